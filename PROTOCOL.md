@@ -1,0 +1,31 @@
+# What a robot has to do
+
+A robot listens on TCP. For each poll the keeper connects, sends one line of JSON, reads one line back and closes. Several robots may share an address, as they do behind a radio gateway. Nothing is encrypted or signed, so keep robots on a network of their own.
+
+## The poll
+
+    {"robot":"ada","number":7,"order":{"do":"pick","row":3,"from_cm":0,"to_cm":4000}}
+
+A poll with no `order` only asks for a report. An order replaces the one before it, **unless the robot has already taken one with a higher `number`**, since a poll may arrive late.
+
+| `order` | The robot |
+|-|-|
+| `{"do":"stop"}` | stands still |
+| `{"do":"pick","row":3,"from_cm":0,"to_cm":4000}` | drives to `from_cm` in that row, and picks away from the mouth until it's at `to_cm` or its tray is full. If it's already just past `from_cm`, it begins where it is |
+| `{"do":"leave_row"}` | backs out onto the headland |
+| `{"do":"go_to_yard"}` | drives to the yard, from the headland or a dock |
+| `{"do":"dock","dock":2}` | drives into that dock, where it's unloaded and charged for as long as it stays |
+
+When an order ends, the robot stands still. It may go on with an order while it's out of contact. After a reboot it stands still, and its number is 0. Robots avoid each other by themselves on the headland and in the yard.
+
+## The report
+
+    {"robot":"ada","number":7,"stopped":false,"place":{"in":"row","row":3,"cm":1250},"battery_mwh":310000,"capacity_mwh":500000,"tray_percent":40}
+
+The robot takes the poll's order first, and then reports.
+
+- `number` is that of the latest order that it has taken.
+- `stopped` is a promise that it's at rest, and won't move until it takes another order.
+- `place` is `{"in":"yard"}`, `{"in":"dock","dock":2}`, `{"in":"headland","cm":300}` from the yard, or `{"in":"row","row":3,"cm":1250}` from the row's mouth. It's a row or a dock until the robot is completely clear of it.
+
+A report that's malformed, comes from another robot or names a row or a dock that the field lacks counts as no answer.
