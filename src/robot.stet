@@ -1,0 +1,259 @@
+// What the keeper knows about one robot, and what it has told it to do.
+//
+// Polls get lost and arrive late, so a robot keeps its task, and with it the row or the dock that
+// the task uses, until it confirms that it has stopped under the latest order number.
+import /share/field { Centimeters, MilliwattHours, Percent, Place, Row, Stretch }
+import /share/wire { Dock, OrderNumber, Pick, Poll }
+import ./energy { Budget, Gauge, Rate }
+
+pub data Reading { place: Place, charge: MilliwattHours, capacity: MilliwattHours, tray: Percent }
+pub data Report { number: OrderNumber, is_stopped: Bool, reading: Reading }
+
+// `reached` is how far into the row the robot is known to have come.
+pub data Job { row: Row, stretch: Stretch, reached: Centimeters }
+
+pub type Task =
+  | idle
+  | pick(Job)
+  | leave_row(Row, Centimeters)  // from this depth
+  | go_to_yard
+  | dock(Int)
+
+pub type Phase =
+  | to_send    // The next poll carries the task's order.
+  | under_way  // The robot has taken that order.
+  | stopping   // It's being told to stop, and may still be doing its task.
+  | at_rest    // It has confirmed that it's standing still.
+
+pub type Contact =
+  | answering  // It answered the latest poll.
+  | overdue    // It didn't, but it's too soon to raise the alarm.
+  | silent
+  | removed  // The supervisor has found it and carried it away.
+
+pub type Robot {
+  pub readonly name: Text,
+  pub readonly reserve: MilliwattHours,
+  pub readonly driving: Gauge,
+  pub readonly picking: Gauge,
+  pub readonly task: Task = :idle,
+  pub readonly phase: Phase = :stopping,
+  pub readonly number: Int = 1,
+  pub readonly contact: Contact = :overdue,
+  pub readonly unheard_for: Duration = 0s,
+  // This is none until it first answers, and after it's removed.
+  pub readonly reading: Reading? = none,
+}
+  claim if @phase is :at_rest { @task is :idle }
+  // An order only goes out straight after the report that it was based on.
+  claim if @phase is :to_send { @contact is :answering }
+  claim if @phase is :to_send and @task is :pick(job) { can_afford(self, job) }
+
+// The first rule, written out from the spec without the code's arithmetic. Distances are in
+// centimeters and rates are for a meter, hence the 100.
+pub spec fn can_afford(robot: Robot, job: Job) -> Bool {
+  reading = robot.reading else return false
+  way_out = match reading.place {
+    :yard | :dock(_) => job.row.mouth + job.stretch.from
+    :headland(along) => (along - job.row.mouth).abs() + job.stretch.from
+    :row(row, depth) if row.number == job.row.number => (depth - job.stretch.from).abs()
+    :row(row, depth) => depth + (row.mouth - job.row.mouth).abs() + job.stretch.from
+  }
+
+  way_back = job.stretch.to + job.row.mouth
+  picked = job.stretch.to - job.stretch.from
+  cost = (way_out + way_back) * robot.driving.rate + picked * robot.picking.rate
+  100 * reading.charge >= cost + 100 * robot.reserve
+}
+
+pub fn Robot.new(name: Str, reserve: MilliwattHours, driving: Rate, picking: Rate) -> Robot {
+  Robot { name, reserve, driving: Gauge.new(driving), picking: Gauge.new(picking) }
+}
+
+pub fn Robot.place(self) -> Place? { @reading?.place }
+
+pub fn Robot.is_ready(self) -> Bool { @phase is :at_rest and @contact is :answering }
+
+pub fn Robot.budget(self) -> Budget? {
+  reading = try @reading
+  Budget {
+    place: reading.place,
+    charge: reading.charge,
+    reserve: @reserve,
+    driving: @driving.rate,
+    picking: @picking.rate,
+  }
+}
+
+// Returns the next poll for this robot. Any order but a stop is sent just once, so that a robot
+// which comes back after an hour isn't given a job that was costed an hour ago.
+pub fn Robot.poll(self) -> Poll {
+  claim result.robot == @name and result.number == @number
+  claim match result.order {
+    some(:pick(sent)) => @task is :pick(job)
+      and sent == Pick { row: job.row.number, from_cm: job.stretch.from, to_cm: job.stretch.to }
+      and @contact is :answering
+      and can_afford(self, job)
+    some(:leave_row) => @task is :leave_row(_, _)
+    some(:go_to_yard) => @task is :go_to_yard
+    some(:dock(sent)) => @task == :dock(sent.dock)
+    some(:stop) => true
+    none => @phase is :under_way
+  }
+
+  claim if @phase is :stopping { result.order == :stop }
+
+  order: wire.Order? = match @phase {
+    :to_send => @task.order()
+    :under_way => none
+    :stopping | :at_rest => :stop
+  }
+
+  Poll { robot: @name, number: @number, order }
+}
+
+fn Task.order(self) -> wire.Order {
+  match self {
+    :idle => :stop
+    :pick(job) =>
+      :pick(Pick { row: job.row.number, from_cm: job.stretch.from, to_cm: job.stretch.to })
+    :leave_row(_, _) => :leave_row
+    :go_to_yard => :go_to_yard
+    :dock(dock) => :dock(Dock { dock })
+  }
+}
+
+// Gives the robot a task. Whether the other robots allow that is for the fleet to say.
+pub fn Robot.assign(edit self, task: Task) {
+  proved require @is_ready()
+  proved require if task is :pick(job) { can_afford(self, job) }
+
+  @task = task
+  @phase = :to_send
+  @number += 1
+}
+
+pub fn Robot.stop(edit self) {
+  if @phase is :stopping { return }
+  @phase = :stopping
+  @number += 1
+}
+
+// Takes in the answer to a poll.
+pub fn Robot.hear(edit self, report: Report) {
+  // A task ends only when the robot confirms that it has stopped under the latest order.
+  claim if report.is_stopped and report.number == old @number {
+    @task is :idle and @is_ready()
+  } else {
+    is_continued(old @task, @task, report.reading.place) and not @is_ready()
+  }
+
+  claim @reading == report.reading and @contact is :answering and @phase is not :to_send
+
+  if report.number == @number { @learn(report.reading) }
+
+  if report.number > @number {
+    // It has had orders that this keeper doesn't remember, and would ignore a lower number.
+    @number = report.number + 1
+    @phase = :stopping
+  } else if report.number == @number and report.is_stopped {
+    @task = :idle
+    @phase = :at_rest
+  } else if report.number == @number and @phase is :to_send | :under_way {
+    @phase = :under_way
+    @task.advance(report.reading.place)
+  } else {
+    @stop()
+  }
+
+  @reading = report.reading
+  @contact = :answering
+  @unheard_for = 0s
+}
+
+// It's the same task, but a picker may have given up the part of its row that it has passed.
+pub spec fn is_continued(before: Task, after: Task, place: Place) -> Bool {
+  after == before
+    or (before is :pick(was)
+      and after is :pick(now)
+      and now.row == was.row
+      and now.stretch == was.stretch
+      and place is :row(row, depth)
+      and row.number == was.row.number
+      and was.reached <= now.reached <= min(depth, was.stretch.to))
+}
+
+fn Task.advance(edit self, place: Place) {
+  if edit self is :pick(job) and place.depth_in(job.row.number) is some(depth) {
+    job.reached = max(job.reached, min(depth, job.stretch.to))
+  }
+}
+
+// Learns from the time since the previous report, if all of it went on picking or on driving.
+fn Robot.learn(edit self, now: Reading) {
+  if @phase is not :under_way or @contact is not :answering { return }
+  before = @reading else return
+  used = before.charge - now.charge
+  distance = before.place.distance_to(now.place)
+
+  if @task.picked_by(before.place) is not none {
+    // Standing at a plant is part of what a picked meter costs.
+    if @task.picked_by(now.place) is not none { @picking.observe(used, distance, now.capacity) }
+  } else if distance > 0 and @task.picked_by(now.place) is none {
+    is_charging = before.place is :dock(_) or now.place is :dock(_)
+    if not is_charging { @driving.observe(used, distance, now.capacity) }
+  }
+}
+
+// Returns what a robot on this task has picked by the time that it's at this place.
+pub fn Task.picked_by(self, place: Place) -> (Row, Stretch)? {
+  claim if result is some((row, picked)) {
+    self is :pick(job)
+      and row == job.row
+      and place is :row(there, depth)
+      and there.number == row.number
+      and picked.from == job.stretch.from
+      and picked.to <= min(depth, job.stretch.to)
+  }
+
+  :pick(job) = self else return none
+  depth = try place.depth_in(job.row.number)
+  if depth <= job.stretch.from { return none }
+  (job.row, Stretch { from: job.stretch.from, to: min(depth, job.stretch.to) })
+}
+
+// Notes that a poll got no answer. `elapsed` is the time since the poll before.
+pub fn Robot.miss(edit self, elapsed: Duration, silent_after: Duration) {
+  // However long the silence, the robot is still where it was, with the task that it had.
+  claim @task == old @task and @reading == old @reading
+  claim @contact is not :answering and @phase is not :to_send
+  claim (@contact is :removed) == (old @contact is :removed)
+
+  if @contact is :removed { return }
+  is_silent = @contact is :silent or @unheard_for + elapsed >= silent_after
+  if is_silent or @phase is :to_send { @stop() }
+  @unheard_for += elapsed
+  @contact = if is_silent { :silent } else { :overdue }
+}
+
+// Takes the supervisor's word that a silent robot is off the field. Returns false for any other.
+pub fn Robot.remove(edit self) -> Bool {
+  claim result == (old @contact is :silent)
+  claim if result { @task is :idle and @reading is none } else { self == old self }
+
+  if @contact is not :silent { return false }
+  @stop()
+  @task = :idle
+  @reading = none
+  @contact = :removed
+  true
+}
+
+// Doubts all that an earlier run of the keeper knew, until the robot answers again.
+pub fn Robot.resume(edit self, reserve: MilliwattHours) {
+  claim @task == old @task and @reading == old @reading and @phase is :stopping
+
+  @stop()
+  @reserve = reserve
+  if @contact is :answering { @contact = :overdue }
+}
