@@ -10,7 +10,7 @@ pub data Reading { place: Place, charge: MilliwattHours, capacity: MilliwattHour
 pub data Report { number: OrderNumber, is_stopped: Bool, reading: Reading }
 
 // `reached` is how far into the row the robot is known to have come.
-pub data Job { row: Row, stretch: Stretch, reached: Centimeters }
+pub data Job { row: Row, stretch: Stretch, reached: Centimeters } where reached <= stretch.to
 
 pub type Task =
   | idle
@@ -18,6 +18,17 @@ pub type Task =
   | leave_row(Row, Centimeters)  // from this depth
   | go_to_yard
   | dock(Int)
+
+// The part of a row that a task lets its robot move in.
+pub data Track { row: Int, near: Centimeters, far: Centimeters }
+
+pub fn Task.track(self) -> Track? {
+  match self {
+    :pick(job) => Track { row: job.row.number, near: job.reached, far: job.stretch.to }
+    :leave_row(row, depth) => Track { row: row.number, near: 0, far: depth }
+    :idle | :go_to_yard | :dock(_) => none
+  }
+}
 
 pub type Phase =
   | to_send    // The next poll carries the task's order.
@@ -73,6 +84,23 @@ pub fn Robot.new(name: Str, reserve: MilliwattHours, driving: Rate, picking: Rat
 pub fn Robot.place(self) -> Place? { @reading?.place }
 
 pub fn Robot.is_ready(self) -> Bool { @phase is :at_rest and @contact is :answering }
+
+// Nobody knows where it is, so it might be in any row or dock.
+pub fn Robot.is_unlocated(self) -> Bool { @reading is none and @contact is not :removed }
+
+pub fn Robot.depth_in(self, row: Int) -> Centimeters? { (try @reading).place.depth_in(row) }
+
+pub fn Robot.track_in(self, row: Int) -> Track? {
+  track = try @task.track()
+  if track.row == row { track } else { none }
+}
+
+// It was last seen in this row, or has been sent there.
+pub fn Robot.uses_row(self, row: Int) -> Bool {
+  @depth_in(row) is not none or @track_in(row) is not none
+}
+
+pub fn Robot.uses_dock(self, dock: Int) -> Bool { @task == :dock(dock) or @place() == :dock(dock) }
 
 pub fn Robot.budget(self) -> Budget? {
   reading = try @reading

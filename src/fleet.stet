@@ -1,0 +1,196 @@
+// All the robots, and the rules between them. Every task is given through `try_assign`, so the
+// planner can propose what it likes and can't make the field unsafe.
+//
+// As on a railway, a robot that moves in a row has its piece of the row to itself.
+import /share/field { Centimeters, MilliwattHours, Place, Row, Stretch }
+import ./robot { Job, Report, Robot, Task, can_afford, is_continued }
+
+// A robot that has rolled this far past the start of a stretch may still begin it.
+pub const overshoot = 10
+
+// `gap` is the distance that a picker stays short of the robot ahead.
+pub type Fleet { pub readonly robots: List<Robot>, pub readonly gap: Centimeters }
+  claim every i in 0..@robots.size {
+    every j in 0..@robots.size {
+      if i != j { can_coexist(@robots[i].task, @robots[j].task) }
+    }
+  }
+
+// No two tasks share a dock, or any part of a row.
+spec fn can_coexist(a: Task, b: Task) -> Bool {
+  match (a, b) {
+    (:dock(one), :dock(other)) => one != other
+    (:pick(one), :pick(other)) => one.row.number != other.row.number
+      or one.stretch.to < other.reached
+      or other.stretch.to < one.reached
+    // A robot that's heading in has to be deeper already than one that's heading out.
+    (:leave_row(row, depth), :pick(job)) | (:pick(job), :leave_row(row, depth)) =>
+      row.number != job.row.number or depth < job.reached
+    (:leave_row(one, _), :leave_row(other, _)) => one.number != other.number
+    else => true
+  }
+}
+
+pub fn Fleet.new(gap: Centimeters) -> Fleet { Fleet { robots: [], gap } }
+
+pub fn Fleet.add(edit self, take robot: Robot) {
+  require robot.task is :idle
+
+  @robots.push(robot)
+}
+
+// Gives the robot the task if that's safe, and returns whether it did.
+pub fn Fleet.try_assign(edit self, index: Size, task: Task) -> Bool {
+  require index < @robots.size
+  claim result == old @allows(index, task)
+  claim if result { @robots[index].task == task } else { self == old self }
+  claim @robots.size == old @robots.size
+  claim every other in 0..@robots.size {
+    if other != index { @robots[other] == (old @robots)[other] }
+  }
+
+  if not @allows(index, task) { return false }
+  @robots[index].assign(task)
+  true
+}
+
+pub fn Fleet.allows(self, index: Size, task: Task) -> Bool {
+  require index < @robots.size
+  claim if result {
+    @robots[index].is_ready() and is_honest(task, @robots[index])
+  }
+
+  claim if result and task is :pick(job) { can_afford(@robots[index], job) }
+  claim if result {
+    every other in 0..@robots.size {
+      if other != index {
+        can_coexist(task, @robots[other].task) and is_harmless(task, @robots[other])
+      }
+    }
+  }
+
+  robot = @robots[index]
+  robot.is_ready()
+    and can_begin(robot, task)
+    and every other in 0..@robots.size { other == index or leaves_room(@robots[other], task, @gap) }
+}
+
+// The task describes the robot as it is: the piece of row that it reserves begins where the robot
+// stands, and a robot can't get out of a row on a task that reserves none of it.
+spec fn is_honest(task: Task, robot: Robot) -> Bool {
+  reading = robot.reading else return false
+  match (task, reading.place) {
+    (:pick(job), :row(row, depth)) => row.number == job.row.number
+      and job.reached == depth
+      and depth <= job.stretch.from + overshoot
+    (:pick(job), _) => job.reached == 0
+    (:leave_row(row, from), place) => place == :row(row, from)
+    (_, place) => place is not :row(_, _)
+  }
+}
+
+// What the task must never do to another robot, whatever that one has been told.
+spec fn is_harmless(task: Task, other: Robot) -> Bool {
+  reading = other.reading else return other.contact is :removed or task is :go_to_yard
+  match (task, reading.place) {
+    (:dock(dock), :dock(occupied)) => dock != occupied
+    (:leave_row(row, from), :row(there, depth)) => row.number != there.number or from < depth
+    (:pick(job), :row(there, depth)) if job.row.number == there.number =>
+      other.contact is :answering and not (job.reached <= depth <= job.stretch.to)
+    // One that isn't answering may have entered the row since it was last heard.
+    (:pick(job), _) if other.task is :pick(theirs) and theirs.row.number == job.row.number =>
+      other.contact is :answering
+    else => true
+  }
+}
+
+fn can_begin(robot: Robot, task: Task) -> Bool {
+  budget = robot.budget() else return false
+  match task {
+    :idle => false
+    :pick(job) => entry_depth(budget.place, job.row, job.stretch) == job.reached
+      and budget.covers(job.row, job.stretch)
+    :leave_row(row, depth) => budget.place == :row(row, depth)
+    :go_to_yard | :dock(_) => budget.place is not :row(_, _)
+  }
+}
+
+// Returns where in the row a drive to the stretch begins, or none if it would have to back up.
+pub fn entry_depth(place: Place, row: Row, stretch: Stretch) -> Centimeters? {
+  :row(current, depth) = place else return 0
+  is_ahead = depth <= stretch.from + overshoot and depth <= stretch.to
+  if current.number == row.number and is_ahead { depth } else { none }
+}
+
+fn leaves_room(other: Robot, task: Task, gap: Centimeters) -> Bool {
+  match task {
+    :idle | :go_to_yard => true
+    :dock(dock) => not other.is_unlocated() and not other.uses_dock(dock)
+    :leave_row(row, depth) => is_outside(other, row.number, 0, depth)
+    :pick(job) => is_outside(other, job.row.number, job.reached, job.stretch.to + gap)
+      and (other.contact is :answering or not other.uses_row(job.row.number))
+  }
+}
+
+// The robot isn't in this part of the row, and has no task that could take it there.
+fn is_outside(robot: Robot, row: Int, near: Int, far: Int) -> Bool {
+  if robot.is_unlocated() { return false }
+  if robot.depth_in(row) is some(depth) and near <= depth <= far { return false }
+  track = robot.track_in(row) else return true
+  track.far < near or far < track.near
+}
+
+pub fn Fleet.hear(edit self, index: Size, report: Report) {
+  require index < @robots.size
+  claim @robots.size == old @robots.size and @robots[index].reading == report.reading
+  claim every other in 0..@robots.size {
+    if other != index { @robots[other] == (old @robots)[other] }
+  }
+
+  claim (report.is_stopped and report.number == (old @robots)[index].number)
+    or is_continued((old @robots)[index].task, @robots[index].task, report.reading.place)
+
+  @robots[index].hear(report)
+}
+
+pub fn Fleet.miss(edit self, index: Size, elapsed: Duration, silent_after: Duration) {
+  require index < @robots.size
+  claim frees_nothing(old @robots, @robots) and @robots[index].contact is not :answering
+
+  @robots[index].miss(elapsed, silent_after)
+}
+
+pub fn Fleet.stop(edit self, index: Size) {
+  require index < @robots.size
+  claim frees_nothing(old @robots, @robots)
+
+  @robots[index].stop()
+}
+
+// Frees a silent robot's row or dock. Returns false if the robot isn't silent.
+pub fn Fleet.remove(edit self, index: Size) -> Bool {
+  require index < @robots.size
+  claim result == ((old @robots)[index].contact is :silent)
+  claim @robots.size == old @robots.size
+  claim every other in 0..@robots.size {
+    if other != index or not result { @robots[other] == (old @robots)[other] }
+  }
+
+  @robots[index].remove()
+}
+
+// Takes up a fleet that an earlier run saved, with this run's settings.
+pub fn Fleet.resume(edit self, gap: Centimeters, reserve: MilliwattHours) {
+  claim frees_nothing(old @robots, @robots)
+
+  @gap = gap
+  for edit robot in @robots { robot.resume(reserve) }
+}
+
+spec fn frees_nothing(before: [Robot], after: [Robot]) -> Bool {
+  after.size == before.size and every i in 0..after.size {
+    after[i].task == before[i].task
+      and after[i].reading == before[i].reading
+      and (after[i].contact is :removed) == (before[i].contact is :removed)
+  }
+}

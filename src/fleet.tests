@@ -1,0 +1,90 @@
+import ./samples { full, moving, new_robot, row_1, row_2, stopped, stretch }
+
+// Makes a fleet of robots that are at rest in these places, under order number 1.
+fn fleet_at(places: [Place]) -> Fleet {
+  var fleet = Fleet.new(gap: 200)
+  for index, place in places {
+    fleet.add(new_robot("robot {index}"))
+    fleet.hear(index, stopped(1, place))
+  }
+
+  fleet
+}
+
+fn pick(from: Centimeters, to: Centimeters, reached: Centimeters = 0) -> Task {
+  :pick(Job { row: row_1, stretch: stretch(from, to), reached })
+}
+
+test "a job is refused unless the charge covers it, the way home and the reserve" {
+  var fleet = fleet_at([:yard])
+  needed = 10 * 10 + 100 * 100 + 110 * 10 + 10_000
+  fleet.hear(0, stopped(1, :yard, needed - 1))
+  expect not fleet.try_assign(0, pick(0, 10_000))
+  fleet.hear(0, stopped(1, :yard, needed))
+  expect fleet.try_assign(0, pick(0, 10_000))
+}
+
+test "a second picker may follow the first, and stays a gap behind it" {
+  var fleet = fleet_at([:yard, :yard])
+  expect fleet.try_assign(0, pick(5000, 10_000))
+  expect not fleet.allows(1, pick(0, 100))
+  fleet.hear(0, moving(2, :row(row_1, 3000)))
+  expect not fleet.allows(1, pick(0, 2800))
+  expect fleet.allows(1, pick(0, 2799))
+}
+
+test "a robot leaves only when those behind it are out, and nobody enters meanwhile" {
+  var fleet = fleet_at([:row(row_1, 8000), :row(row_1, 3000), :yard])
+  expect not fleet.allows(0, :leave_row(row_1, 8000))
+  expect not fleet.allows(0, :go_to_yard)
+  expect fleet.try_assign(1, :leave_row(row_1, 3000))
+  expect not fleet.allows(2, pick(0, 100))
+  expect fleet.allows(0, pick(8000, 9000, reached: 8000))  // These two move apart.
+
+  fleet.hear(1, stopped(2, :headland(1000)))
+  expect fleet.try_assign(0, :leave_row(row_1, 8000))
+  expect not fleet.allows(2, pick(0, 100))
+}
+
+test "a robot can't be sent to a stretch behind it, or to another row" {
+  fleet = fleet_at([:row(row_1, 3000), :row(row_2, 3000)])
+  expect not fleet.allows(0, pick(2989, 5000, reached: 3000))
+  expect fleet.allows(0, pick(2990, 5000, reached: 3000))
+  expect not fleet.allows(1, pick(0, 100))
+}
+
+test "a dock stays taken until its robot reports from elsewhere" {
+  var fleet = fleet_at([:dock(1), :yard])
+  expect fleet.try_assign(0, :go_to_yard)
+  fleet.hear(0, moving(2, :dock(1)))
+  expect not fleet.allows(1, :dock(1)) and fleet.allows(1, :dock(2))
+  fleet.miss(0, 24h, 10s)
+  expect not fleet.allows(1, :dock(1))
+  fleet.hear(0, stopped(3, :yard))
+  expect fleet.allows(1, :dock(1))
+}
+
+test "a dock is held for a robot that may be on its way there" {
+  var fleet = fleet_at([:yard, :yard])
+  expect fleet.try_assign(0, :dock(1))
+  fleet.miss(0, 24h, 10s)
+  fleet.resume(200, 0)
+  fleet.hear(1, stopped(2, :yard))
+  expect not fleet.allows(1, :dock(1))
+  expect fleet.remove(0) and fleet.allows(1, :dock(1))
+}
+
+test "a silent robot blocks its whole row until it's found, and no other row" {
+  var fleet = fleet_at([:row(row_1, 9000), :yard])
+  expect fleet.allows(1, pick(0, 100))
+  fleet.miss(0, 10s, 10s)
+  expect not fleet.allows(1, pick(0, 100))
+  expect fleet.allows(1, :pick(Job { row: row_2, stretch: stretch(0, 100), reached: 0 }))
+  expect fleet.remove(0) and fleet.allows(1, pick(0, 10_000))
+}
+
+test "a robot that has never answered blocks every row and dock" {
+  var fleet = fleet_at([:yard])
+  fleet.add(new_robot("unheard"))
+  expect not fleet.allows(0, pick(0, 100)) and not fleet.allows(0, :dock(1))
+}
