@@ -1,0 +1,53 @@
+// What's still to be picked. Nothing here belongs to a robot, so whatever one leaves unfinished is
+// there for the next.
+import /share/field { Field, Row, Stretch }
+
+// `unpicked` is in order from the row's mouth.
+pub type RowCrop { pub readonly row: Row, pub readonly unpicked: List<Stretch> }
+
+pub data Crop { rows: List<RowCrop> }
+
+pub fn Crop.new(field: Field) -> Crop { Crop { rows: field.rows.map(row => RowCrop.new(row)) } }
+
+pub fn Crop.is_picked(self) -> Bool { @rows.all(row => row.unpicked.is_empty()) }
+
+pub fn RowCrop.new(row: Row) -> RowCrop {
+  claim every at: Int { includes(result.unpicked, at) == (0 <= at < row.length) }
+
+  if row.length == 0 { return RowCrop { row, unpicked: [] } }
+  RowCrop { row, unpicked: [Stretch { from: 0, to: row.length }] }
+}
+
+pub fn RowCrop.length_left(self) -> Int { @unpicked.sum(stretch => stretch.to - stretch.from) }
+
+pub fn RowCrop.is_started(self) -> Bool { @length_left() < @row.length }
+
+pub fn RowCrop.mark_picked(edit self, picked: Stretch) {
+  // Exactly that stretch is crossed off.
+  claim every at: Int {
+    includes(@unpicked, at) == (includes(old @unpicked, at) and not (picked.from <= at < picked.to))
+  }
+
+  var rest = List<Stretch>()
+  for index, stretch in @unpicked {
+    invariant every at: Int {
+      includes(rest, at)
+        == (includes(@unpicked[..index], at) and not (picked.from <= at < picked.to))
+    }
+
+    if stretch.from < picked.from {
+      rest.push(Stretch { from: stretch.from, to: min(stretch.to, picked.from) })
+    }
+
+    if picked.to < stretch.to {
+      rest.push(Stretch { from: max(stretch.from, picked.to), to: stretch.to })
+    }
+  }
+
+  @unpicked = rest
+}
+
+// Does one of the stretches hold the centimeter that begins at `at`?
+spec fn includes(stretches: [Stretch], at: Int) -> Bool {
+  any stretch in stretches { stretch.from <= at < stretch.to }
+}
