@@ -1,0 +1,43 @@
+// How each robot has spent its time.
+import ./robot { Reading, Robot }
+
+pub type Activity =
+  | picking
+  | waiting  // It's standing, for a dock, for the way to clear or for work.
+  | driving
+  | docked  // It's being charged or unloaded.
+  | absent  // It's silent, or off the field.
+
+// Charging slows down near the top, and the dock is better given to another robot.
+const rested_percent = 90
+
+pub fn is_rested(reading: Reading) -> Bool {
+  reading.tray == 0 and reading.charge * 100 >= reading.capacity * rested_percent
+}
+
+// Returns what the robot is doing, as far as the keeper knows.
+pub fn activity(robot: Robot) -> Activity {
+  reading = robot.reading else return :absent
+  if robot.contact is :silent { return :absent }
+  if robot.phase is :under_way {
+    return if robot.task.picked_by(reading.place) is none { :driving } else { :picking }
+  }
+
+  if reading.place is :dock(_) and not is_rested(reading) { :docked } else { :waiting }
+}
+
+pub type Timesheet { times: [Duration; 5] = [0s; 5] }
+
+pub fn Timesheet.new() -> Timesheet { Timesheet {} }
+
+pub fn Timesheet.spent(self, activity: Activity) -> Duration { @times[Int(activity)] }
+
+pub fn Timesheet.add(edit self, activity: Activity, time: Duration) {
+  @times[Int(activity)] += time
+}
+
+pub fn Timesheet.total(self) -> Duration {
+  var total = 0s
+  for time in @times { total += time }
+  total
+}
