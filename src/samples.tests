@@ -1,5 +1,7 @@
 // Values that several modules' tests use.
-import /share/field { Centimeters, MilliwattHours, Percent, Place, Row, Stretch }
+import /share/field { Centimeters, Field, MilliwattHours, Percent, Place, Row, Stretch }
+import ./fleet { Fleet }
+import ./harvest { Harvest }
 import ./robot { Reading, Report, Robot }
 
 pub const row_1 = Row { number: 1, mouth: 1000, length: 10_000 }
@@ -28,4 +30,15 @@ pub fn moving(
   tray: Percent = 0,
 ) -> Report {
   Report { ..stopped(number, place, charge, tray), is_stopped: false }
+}
+
+// Makes a harvest whose robots are at rest in these places, under order number 1.
+pub fn harvest_with(places: [Place], rows: [Row] = [row_1, row_2], docks: Int = 1) -> Harvest {
+  var fleet = Fleet.new(gap: 200)
+  for index, place in places {
+    fleet.add(new_robot(["ada", "bo", "cy", "di"][index]))
+    fleet.hear(index, stopped(1, place))
+  }
+
+  Harvest.new(Field { rows: copy rows, docks }, fleet)
 }

@@ -1,0 +1,53 @@
+// The state of one harvest, and how a round of polls changes it.
+import /share/field { Field }
+import ./crop { Crop }
+import ./fleet { Fleet }
+import ./robot { Report, Robot }
+import ./timesheet { Timesheet, activity }
+
+// `duties` has one entry for each of the fleet's robots, in the same order.
+pub data Harvest { field: Field, crop: Crop, fleet: Fleet, duties: List<Duty> }
+
+pub data Duty {
+  timesheet: Timesheet = Timesheet.new(),
+  recall: Recall? = none,  // It gets no work until it's rested.
+  picked: Int = 0,         // in centimeters
+}
+
+pub table Recall | reason: Str {
+  low_battery    | "its battery is low"
+  full_tray      | "its tray is full"
+}
+
+pub fn Harvest.new(field: Field, take fleet: Fleet) -> Harvest {
+  duties = fleet.robots.map(_ => Duty {})
+  Harvest { field, crop: Crop.new(field), fleet, duties }
+}
+
+pub fn Harvest.robots(self) -> [Robot] { @fleet.robots }
+
+// Takes in each robot's answer, or none for one that gave no answer. `elapsed` is the time since
+// the round before.
+pub fn Harvest.record(edit self, answers: [Report?], elapsed: Duration, silent_after: Duration) {
+  require answers.size == @fleet.robots.size
+
+  for index, answer in answers {
+    @duties[index].timesheet.add(activity(@fleet.robots[index]), elapsed)
+    if answer is some(report) {
+      @cross_off(index, report)
+      @fleet.hear(index, report)
+    } else {
+      @fleet.miss(index, elapsed, silent_after)
+    }
+  }
+}
+
+// This has to come before the fleet hears the report, which may end the task.
+fn Harvest.cross_off(edit self, index: Size, report: Report) {
+  (row, picked) = @fleet.robots[index].task.picked_by(report.reading.place) else return
+  edit crop = @crop.rows.first_where(each_row => each_row.row == row)
+    else panic("a job is in one of the field's rows")
+  left_before = crop.length_left()
+  crop.mark_picked(picked)
+  @duties[index].picked += left_before - crop.length_left()
+}

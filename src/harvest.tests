@@ -1,0 +1,34 @@
+import ./robot { Job }
+import ./samples { harvest_with, moving, row_1, stopped, stretch }
+
+fn picking_far_half() -> Harvest {
+  var harvest = harvest_with([:yard])
+  job = Job { row: row_1, stretch: stretch(5000, 10_000), reached: 0 }
+  _ = harvest.fleet.try_assign(0, :pick(job))
+  harvest
+}
+
+test "only what a robot has passed while picking is crossed off" {
+  var harvest = picking_far_half()
+  harvest.record([moving(2, :row(row_1, 4000))], 1s, 10s)
+  expect not harvest.crop.rows[0].is_started()
+
+  harvest.record([moving(2, :row(row_1, 6000))], 20s, 10s)
+  harvest.record([stopped(2, :row(row_1, 7000))], 300s, 10s)
+  expect harvest.crop.rows[0].unpicked == [stretch(0, 5000), stretch(7000, 10_000)]
+  expect harvest.duties[0].picked == 2000
+
+  sheet = harvest.duties[0].timesheet
+  expect sheet.spent(:waiting) == 1s and sheet.spent(:driving) == 20s
+  expect sheet.spent(:picking) == 300s
+}
+
+test "what a silent robot may have picked isn't crossed off until it answers" {
+  var harvest = picking_far_half()
+  harvest.record([moving(2, :row(row_1, 6000))], 1s, 10s)
+  harvest.record([none], 1h, 10s)
+  expect harvest.crop.rows[0].length_left() == 9000
+
+  harvest.record([stopped(3, :row(row_1, 10_000))], 1s, 10s)
+  expect harvest.crop.rows[0].length_left() == 5000
+}
