@@ -56,6 +56,7 @@ pub type Robot {
   pub readonly reading: Reading? = none,
 }
   claim if @phase is :at_rest { @task is :idle }
+  claim if @contact is :answering { @reading is not none }
   // An order only goes out straight after the report that it was based on.
   claim if @phase is :to_send { @contact is :answering }
   claim if @phase is :to_send and @task is :pick(job) { can_afford(self, job) }
@@ -84,6 +85,11 @@ pub fn Robot.new(name: Str, reserve: MilliwattHours, driving: Rate, picking: Rat
 pub fn Robot.place(self) -> Place? { @reading?.place }
 
 pub fn Robot.is_ready(self) -> Bool { @phase is :at_rest and @contact is :answering }
+
+pub fn Robot.is_on_job(self) -> Bool { @task is :pick(_) and @phase is :to_send | :under_way }
+
+// Returns the latest reading, of a robot that's known to have given one.
+pub fn Robot.known(self) -> Reading { @reading else panic("this robot has answered a poll") }
 
 // Nobody knows where it is, so it might be in any row or dock.
 pub fn Robot.is_unlocated(self) -> Bool { @reading is none and @contact is not :removed }

@@ -1,0 +1,107 @@
+// Hands out the picking.
+import /share/field { Centimeters, Row, Stretch }
+import ./fleet { entry_depth }
+import ./harvest { Harvest }
+import ./robot { Job, Reading, Robot }
+import ./timesheet { is_rested }
+
+// A shorter job is only given if it finishes its stretch.
+pub const shortest_job = 100
+
+// Gives a job to each robot that's free for one, and the first choice to the best charged.
+pub fn hand_out_jobs(edit harvest: Harvest) {
+  var free = List<Size>()
+  for index in 0..harvest.robots().size {
+    if is_free(harvest, index) { free.push(index) }
+  }
+
+  for index in free.sorted_by(index => -harvest.robots()[index].known().charge) {
+    for job in jobs_for(harvest, index) {
+      if harvest.fleet.try_assign(index, :pick(job)) { break }
+    }
+  }
+}
+
+fn is_free(harvest: Harvest, index: Size) -> Bool {
+  robot = harvest.robots()[index]
+  if not robot.is_ready() or harvest.duties[index].recall is not none { return false }
+  reading = robot.known()
+  match reading.place {
+    :row(_, _) => true
+    :dock(_) => is_rested(reading)
+    :yard | :headland(_) => is_fit(reading)
+  }
+}
+
+// It's worth sending to another row before its next visit to a dock.
+pub fn is_fit(reading: Reading) -> Bool {
+  reading.charge * 2 >= reading.capacity and reading.tray <= 50
+}
+
+// Returns at most one job in each row, the best first. An empty row is better than a shared one,
+// then an unfinished row than a new one, and then a near one than a far one.
+fn jobs_for(harvest: Harvest, index: Size) -> List<Job> {
+  robot = harvest.robots()[index]
+  place = robot.known().place
+  var choices = List<((Bool, Bool, Int), Job)>()
+  for crop in harvest.crop.rows {
+    row = crop.row
+    stretch = crop.unpicked.first_where(s => entry_depth(place, row, s) is not none) else continue
+    if not is_open_to(harvest, index, row) { continue }
+    job = cut_to_fit(harvest, index, row, stretch) else continue
+    distance = place.distance_to(:row(row, stretch.from))
+    choices.push(((is_in_use(harvest, row), not crop.is_started(), distance), job))
+  }
+
+  choices.sorted_by(choice => choice.0).map(choice => choice.1)
+}
+
+fn is_in_use(harvest: Harvest, row: Row) -> Bool {
+  harvest.robots().any(robot => robot.uses_row(row.number))
+}
+
+// A robot only follows others into a row while they're at work, so that it doesn't box in one
+// that's about to leave.
+fn is_open_to(harvest: Harvest, index: Size, row: Row) -> Bool {
+  if must_clear(harvest, index, row) { return false }
+  harvest.robots()[index].depth_in(row.number) is not none
+    or harvest.robots().all(other => not other.uses_row(row.number) or other.is_on_job())
+}
+
+// Should this robot get out of the row, or keep out? It should if a silent robot has to be fetched
+// from there, or if it would stand between a recalled robot and the mouth.
+pub fn must_clear(harvest: Harvest, index: Size, row: Row) -> Bool {
+  own_depth = harvest.robots()[index].depth_in(row.number)
+  for other, robot in harvest.robots() {
+    if other == index or not robot.uses_row(row.number) { continue }
+    if robot.contact is :silent { return true }
+    if harvest.duties[other].recall is not none and robot.depth_in(row.number) is some(depth) {
+      if own_depth is none or own_depth is some(own) and own < depth { return true }
+    }
+  }
+
+  false
+}
+
+// Returns as much of the stretch as the robot's charge and the robots ahead of it allow.
+fn cut_to_fit(harvest: Harvest, index: Size, row: Row, stretch: Stretch) -> Job? {
+  robot = harvest.robots()[index]
+  budget = try robot.budget()
+  reached = try entry_depth(budget.place, row, stretch)
+  var to = min(Int(stretch.to), stretch.from + budget.reach(row, stretch.from))
+  for other in harvest.robots() {
+    if nearest_point(other, row) is some(point) and point > reached {
+      to = min(to, point - harvest.fleet.gap - 1)
+    }
+  }
+
+  if to < stretch.to and to - stretch.from < shortest_job { return none }
+  Job { row, stretch: Stretch { from: stretch.from, to }, reached }
+}
+
+// Returns the closest to the row's mouth that this robot is, or may go.
+fn nearest_point(robot: Robot, row: Row) -> Centimeters? {
+  depth = robot.depth_in(row.number)
+  track = robot.track_in(row.number) else return depth
+  min(track.near, depth else track.near)
+}
