@@ -1,0 +1,85 @@
+import /share/field { Place, Stretch }
+import /share/wire { Order, Pick }
+import ./robot { Job, Report }
+import ./samples { full, harvest_with, moving, row_1, row_2, stopped, stretch }
+
+// Plays one round of a second, and returns the orders that the next polls carry.
+fn round(edit harvest: Harvest, answers: [Report?]) -> List<Order?> {
+  harvest.record(answers, 1s, silent_after: 2s)
+  plan(edit harvest)
+  harvest.robots().map(robot => robot.poll().order)
+}
+
+fn pick(row: Int, stretch: Stretch) -> Order {
+  :pick(Pick { row, from_cm: stretch.from, to_cm: stretch.to })
+}
+
+fn at(depth: Int) -> Place { :row(row_1, depth) }
+
+// Ada is picking the far half of row 1 and Bo is behind her, both under order number 2.
+fn shared_row() -> Harvest {
+  var harvest = harvest_with([at(5000), at(0)], rows: [row_1])
+  for index, part in [stretch(5000, 10_000), stretch(0, 4000)] {
+    job = Job { row: row_1, stretch: part, reached: part.from }
+    _ = harvest.fleet.try_assign(index, :pick(job))
+  }
+
+  _ = round(edit harvest, [moving(2, at(6000)), moving(2, at(1000))])
+  harvest
+}
+
+test "a robot with a full tray is called back, and a rested one takes over its row" {
+  var harvest = harvest_with([:yard], rows: [row_1])
+  expect round(edit harvest, [stopped(1, :yard)]) == [pick(1, stretch(0, 10_000))]
+  expect round(edit harvest, [moving(2, at(3000), tray: 94)]) == [none]
+  expect round(edit harvest, [moving(2, at(3100), tray: 95)]) == [:stop]
+  expect round(edit harvest, [stopped(3, at(3105), tray: 95)]) == [:leave_row]
+  expect round(edit harvest, [stopped(4, :headland(1000), tray: 95)]) == [:go_to_yard]
+  expect harvest.duties[0].recall == :full_tray
+  expect round(edit harvest, [stopped(5, :yard)]) == [pick(1, stretch(3105, 10_000))]
+}
+
+test "a robot that uses more than was expected gets a shorter job, and is then called back" {
+  var harvest = harvest_with([:yard], rows: [row_1])
+  _ = round(edit harvest, [stopped(1, :yard)])
+  expect round(edit harvest, [moving(2, at(3000), 12_000)]) == [:stop]
+  expect round(edit harvest, [stopped(3, at(3000), 12_000)]) == [pick(1, stretch(3000, 4272))]
+  expect round(edit harvest, [stopped(4, at(4272), 10_600)]) == [:leave_row]
+  expect harvest.duties[0].recall == :low_battery
+}
+
+test "the way out is cleared for a recalled robot" {
+  var harvest = shared_row()
+  ada = stopped(2, at(6000), tray: 100)
+  expect round(edit harvest, [ada, moving(2, at(1000))]) == [:stop, :stop]
+  expect round(edit harvest, [ada, stopped(3, at(1000))]) == [:stop, :leave_row]
+  expect round(edit harvest, [ada, moving(4, at(0))]) == [:stop, none]
+  expect round(edit harvest, [ada, stopped(4, :headland(1000))]) == [:leave_row, :go_to_yard]
+}
+
+test "a recall doesn't disturb the robot ahead" {
+  var harvest = shared_row()
+  answers: [Report?] = [moving(2, at(6000)), stopped(2, at(1000), tray: 100)]
+  expect round(edit harvest, answers) == [none, :leave_row]
+}
+
+test "a robot behind a silent one comes out, so that it can be fetched" {
+  var harvest = shared_row()
+  expect round(edit harvest, [none, moving(2, at(1000))]) == [none, none]
+  expect round(edit harvest, [none, moving(2, at(1000))]) == [:stop, :stop]
+  expect round(edit harvest, [none, stopped(3, at(1000))]) == [:stop, :leave_row]
+}
+
+test "a robot beyond a silent one saves its charge until that one is found" {
+  var harvest = shared_row()
+  for _ in 0..2 { _ = round(edit harvest, [moving(2, at(6000)), none]) }
+  expect round(edit harvest, [stopped(3, at(6000)), none]) == [:stop, :stop]
+  expect harvest.fleet.remove(1)
+  expect round(edit harvest, [stopped(3, at(6000)), none])[0] == pick(1, stretch(6000, 10_000))
+}
+
+test "a robot that turns up in another's way stops them both" {
+  var harvest = harvest_with([:yard, :yard])
+  _ = round(edit harvest, [stopped(1, :yard), stopped(1, :yard)])
+  expect round(edit harvest, [moving(2, at(100)), moving(2, at(5000))]) == [:stop, :stop]
+}

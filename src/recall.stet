@@ -1,0 +1,90 @@
+// Calls robots back, and clears the way for them.
+import /share/field { Stretch }
+import ./dispatch { must_clear, shortest_job }
+import ./harvest { Harvest, Recall }
+import ./robot { Job, Robot }
+import ./timesheet { is_rested }
+
+// A little room is left for what's picked between the report and the stop.
+const full_tray_percent = 95
+
+// Recalls each robot that needs a dock, and ends the recall of each that's rested.
+pub fn review_recalls(edit harvest: Harvest) {
+  for index, robot in harvest.fleet.robots {
+    if robot.contact is not :answering { continue }
+    edit duty = harvest.duties[index]
+    if robot.known().place.is_home() and is_rested(robot.known()) {
+      duty.recall = none
+    } else if duty.recall is none {
+      duty.recall = need(robot)
+    }
+  }
+}
+
+// A picker's job ends before its charge does, so its battery is only judged once it has stopped.
+fn need(robot: Robot) -> Recall? {
+  budget = try robot.budget()
+  if budget.place is :dock(_) { return none }
+  if robot.known().tray >= full_tray_percent { return :full_tray }
+  :row(row, depth) = budget.place else return none
+  if robot.is_ready() and budget.reach(row, depth) < shortest_job { :low_battery } else { none }
+}
+
+// Stops each robot whose task should no longer be finished. It's planned for again once it's at
+// rest.
+pub fn interrupt(edit harvest: Harvest) {
+  for index in 0..harvest.robots().size {
+    robot = harvest.robots()[index]
+    if robot.phase is not :under_way { continue }
+    if is_off_course(robot)
+        or is_obstructed(harvest, index)
+        or robot.task is :pick(job) and should_stop_picking(harvest, index, job) {
+      harvest.fleet.stop(index)
+    }
+  }
+}
+
+fn should_stop_picking(harvest: Harvest, index: Size, job: Job) -> Bool {
+  harvest.duties[index].recall is not none
+    or must_clear(harvest, index, job.row)
+    or not can_finish(harvest.robots()[index], job)
+}
+
+// The job was affordable when it was given, but the robot may have used more than was expected.
+fn can_finish(robot: Robot, job: Job) -> Bool {
+  budget = robot.budget() else panic("a robot that's under way has answered a poll")
+  from = max(job.stretch.from, job.reached)
+  from >= job.stretch.to or budget.covers(job.row, Stretch { from, to: job.stretch.to })
+}
+
+fn is_off_course(robot: Robot) -> Bool {
+  robot.known().place is :row(row, _) and robot.track_in(row.number) is none
+}
+
+// The fleet never puts a robot in another's way, but a person or a fault can.
+fn is_obstructed(harvest: Harvest, index: Size) -> Bool {
+  task = harvest.robots()[index].task
+  for other, robot in harvest.robots() {
+    if other == index { continue }
+    if task is :dock(dock) and robot.uses_dock(dock) { return true }
+    if task.track() is some(track) and robot.depth_in(track.row) is some(depth) {
+      if track.near <= depth <= track.far { return true }
+    }
+  }
+
+  false
+}
+
+// Sends each robot that was given no job toward the yard. One whose way out isn't clear is refused
+// by the fleet, and waits where it is.
+pub fn bring_back(edit harvest: Harvest) {
+  for index in 0..harvest.robots().size {
+    robot = harvest.robots()[index]
+    if not robot.is_ready() { continue }
+    match robot.known().place {
+      :row(row, depth) => { _ = harvest.fleet.try_assign(index, :leave_row(row, depth)) }
+      :headland(_) => { _ = harvest.fleet.try_assign(index, :go_to_yard) }
+      :yard | :dock(_) => {}
+    }
+  }
+}
