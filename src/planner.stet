@@ -1,5 +1,6 @@
 // Decides what every robot does next, after a round of polls has been recorded.
 import ./dispatch
+import ./docks
 import ./harvest { Harvest }
 import ./recall
 
@@ -9,4 +10,5 @@ pub fn plan(edit harvest: Harvest) {
   recall.interrupt(edit harvest)
   dispatch.hand_out_jobs(edit harvest)
   recall.bring_back(edit harvest)
+  docks.share_out(edit harvest)
 }
