@@ -11,7 +11,7 @@ A poll with no `order` only asks for a report. An order replaces the one before 
 | `order` | The robot |
 |-|-|
 | `{"do":"stop"}` | stands still |
-| `{"do":"pick","row":3,"from_cm":0,"to_cm":4000}` | drives to `from_cm` in that row, and picks away from the mouth until it's at `to_cm` or its tray is full. If it's already just past `from_cm`, it begins where it is |
+| `{"do":"pick","row":3,"from_cm":0,"to_cm":4000}` | drives to `from_cm` in that row, and picks away from the mouth until it's at `to_cm` or its tray is full |
 | `{"do":"leave_row"}` | backs out onto the headland |
 | `{"do":"go_to_yard"}` | drives to the yard, from the headland or a dock |
 | `{"do":"dock","dock":2}` | drives into that dock, where it's unloaded and charged for as long as it stays |

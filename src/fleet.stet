@@ -5,9 +5,6 @@
 import /share/field { Centimeters, MilliwattHours, Place, Row, Stretch }
 import ./robot { Job, Report, Robot, Task, can_afford, is_continued }
 
-// A robot that has rolled this far past the start of a stretch may still begin it.
-pub const overshoot = 10
-
 // `gap` is the distance that a picker stays short of the robot ahead.
 pub type Fleet { pub readonly robots: List<Robot>, pub readonly gap: Centimeters }
   claim every i in 0..@robots.size {
@@ -80,9 +77,8 @@ pub fn Fleet.allows(self, index: Size, task: Task) -> Bool {
 spec fn is_honest(task: Task, robot: Robot) -> Bool {
   reading = robot.reading else return false
   match (task, reading.place) {
-    (:pick(job), :row(row, depth)) => row.number == job.row.number
-      and job.reached == depth
-      and depth <= job.stretch.from + overshoot
+    (:pick(job), :row(row, depth)) =>
+      row.number == job.row.number and job.reached == depth and depth <= job.stretch.from
     (:pick(job), _) => job.reached == 0
     (:leave_row(row, from), place) => place == :row(row, from)
     (_, place) => place is not :row(_, _)
@@ -118,8 +114,7 @@ fn can_begin(robot: Robot, task: Task) -> Bool {
 // Returns where in the row a drive to the stretch begins, or none if it would have to back up.
 pub fn entry_depth(place: Place, row: Row, stretch: Stretch) -> Centimeters? {
   :row(current, depth) = place else return 0
-  is_ahead = depth <= stretch.from + overshoot and depth <= stretch.to
-  if current.number == row.number and is_ahead { depth } else { none }
+  if current.number == row.number and depth <= stretch.from { depth } else { none }
 }
 
 fn leaves_room(other: Robot, task: Task, gap: Centimeters) -> Bool {

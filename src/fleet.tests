@@ -48,8 +48,8 @@ test "a robot leaves only when those behind it are out, and nobody enters meanwh
 
 test "a robot can't be sent to a stretch behind it, or to another row" {
   fleet = fleet_at([:row(row_1, 3000), :row(row_2, 3000)])
-  expect not fleet.allows(0, pick(2989, 5000, reached: 3000))
-  expect fleet.allows(0, pick(2990, 5000, reached: 3000))
+  expect not fleet.allows(0, pick(2999, 5000, reached: 3000))
+  expect fleet.allows(0, pick(3000, 5000, reached: 3000))
   expect not fleet.allows(1, pick(0, 100))
 }
 
