@@ -1,0 +1,186 @@
+// A simulated field, whose robots follow PROTOCOL.md. They have no bumpers and no common sense, so
+// that any bad order shows as an accident. It shares none of the keeper's logic.
+import /share/field { Field }
+import /share/wire { Dock, InRow, OnHeadland, Order, Poll, Position, Report }
+
+// The world moves a second at a time, and these are for one second.
+const drive_cm = 50
+const pick_cm = 5
+const standby_mwh = 1
+const charge_mwh = 100
+const unload_percent = 2
+
+const robot_length_cm = 80
+
+// How one robot is built.
+pub data Build {
+  capacity_mwh: Int = 100_000,
+  drive_mwh_per_m: Int = 20,
+  pick_mwh_per_m: Int = 400,
+  tray_cm: Int = 15_000,  // how much of a row fills the tray
+}
+
+pub data Machine {
+  name: Text,
+  build: Build,
+  charge: Int,  // in hundredths of a milliwatt-hour
+  position: Position = :yard,
+  load_cm: Int = 0,
+  number: Int = 0,
+  order: Order = :stop,
+  is_muted: Bool = false,
+  is_switched_off: Bool = false,
+}
+
+pub fn Machine.new(name: Str, build: Build) -> Machine {
+  Machine { name, build, charge: build.capacity_mwh * 100 }
+}
+
+// `picked` has an entry for each centimeter of each row.
+pub data World {
+  field: Field,
+  machines: List<Machine>,
+  picked: List<List<Bool>>,
+  accidents: Set<Text> = Set(),
+}
+
+pub fn World.new(field: Field, take machines: List<Machine>) -> World {
+  World { field, machines, picked: field.rows.map(row => List.filled(row.length, false)) }
+}
+
+pub fn World.unpicked_cm(self) -> Int { @picked.sum(row => row.count(is_picked => not is_picked)) }
+
+pub fn World.answer(edit self, poll: Poll) -> Report? {
+  edit machine = try @machines.first_where(each_one => each_one.name == poll.robot)
+  if machine.is_muted or machine.is_switched_off { return none }
+  if poll.order is some(order) and poll.number >= machine.number {
+    machine.number = poll.number
+    machine.order = order
+  }
+
+  Report {
+    robot: machine.name,
+    number: machine.number,
+    stopped: machine.order is :stop,
+    place: machine.position,
+    battery_mwh: machine.charge / 100,
+    capacity_mwh: machine.build.capacity_mwh,
+    tray_percent: machine.load_cm * 100 / machine.build.tray_cm,
+  }
+}
+
+pub fn Machine.reboot(edit self) {
+  @number = 0
+  @order = :stop
+}
+
+// A person switches the robot off, and takes it to the yard.
+pub fn Machine.carry_off(edit self) {
+  @reboot()
+  @is_switched_off = true
+  @position = :yard
+}
+
+pub fn World.pass_second(edit self) {
+  for edit machine in @machines {
+    if machine.is_switched_off { continue }
+    machine.follow_order(@field, edit @picked) catch Confused(_) {
+      @accidents.add("{machine.name} got an order that it can't follow")
+      machine.order = :stop
+    }
+
+    machine.stand_by()
+    if machine.charge <= 0 {
+      @accidents.add("{machine.name} ran flat")
+      machine.charge = 0
+      machine.order = :stop
+    }
+  }
+
+  for index, one in @machines {
+    for other in @machines[..index] {
+      if (accident_between(one, other) else accident_between(other, one)) is some(accident) {
+        @accidents.add("{one.name} and {other.name} {accident}")
+      }
+    }
+  }
+}
+
+fn accident_between(one: Machine, other: Machine) -> Str? {
+  if one.position is :dock(_) and one.position == other.position { return "are in one dock" }
+  :row(here) = one.position else return none
+  :row(there) = other.position else return none
+  if here.row != there.row { return none }
+  if (here.cm - there.cm).abs() < robot_length_cm { return "collided" }
+  if one.order is :pick(_) and other.order is :leave_row and here.cm < there.cm {
+    return "are heading for each other"
+  }
+
+  none
+}
+
+data Confused {}
+
+fn Machine.follow_order(edit self, field: Field, edit picked: List<List<Bool>>) {
+  match (@order, @position) {
+    (:stop, _) => {}
+    (:leave_row, :row(at)) if at.cm > 0 => @drive_in_row(at, 0)
+    (:leave_row, :row(at)) => @arrive(:headland(OnHeadland { cm: field.rows[at.row - 1].mouth }))
+    (:leave_row, _) => @order = :stop
+    (:pick(job), :row(at)) if at.row == job.row and at.cm < job.from_cm =>
+      @drive_in_row(at, job.from_cm)
+    (:pick(job), :row(at)) if at.row == job.row => @pick(at, job.to_cm, edit picked[at.row - 1])
+    (_, :row(_)) => fail Confused {}
+    (:pick(job), _) => {
+      row = field.row(job.row) else fail Confused {}
+      if job.to_cm > row.length { fail Confused {} }
+      if @drive_along(row.mouth) { @position = :row(InRow { row: job.row, cm: 0 }) }
+    }
+    (:go_to_yard, _) => if @drive_along(0) { @arrive(:yard) }
+    (:dock(dock), _) => if @drive_along(0) { @arrive(:dock(dock)) }
+  }
+}
+
+fn Machine.arrive(edit self, position: Position) {
+  @position = position
+  @order = :stop
+}
+
+// Drives along the headland, or returns true if it's there already.
+fn Machine.drive_along(edit self, target: Int) -> Bool {
+  along = if @position is :headland(at) { Int(at.cm) } else { 0 }
+  if along == target { return true }
+  @position = :headland(OnHeadland { cm: @drive(along, target) })
+  false
+}
+
+fn Machine.drive_in_row(edit self, at: InRow, target: Int) {
+  @position = :row(InRow { row: at.row, cm: @drive(at.cm, target) })
+}
+
+// Pays for a second of driving, and returns the point that it gets to.
+fn Machine.drive(edit self, from: Int, target: Int) -> Int {
+  step = (target - from).clamp(-drive_cm, drive_cm)
+  @charge -= step.abs() * @build.drive_mwh_per_m
+  from + step
+}
+
+fn Machine.pick(edit self, at: InRow, end: Int, edit picked: [Bool]) {
+  step = min(pick_cm, min(end - at.cm, @build.tray_cm - @load_cm))
+  if step <= 0 {
+    @order = :stop
+    return
+  }
+
+  for cm in at.cm..at.cm + step { picked[cm] = true }
+  @charge -= step * @build.pick_mwh_per_m
+  @load_cm += step
+  @position = :row(InRow { row: at.row, cm: at.cm + step })
+}
+
+fn Machine.stand_by(edit self) {
+  @charge -= standby_mwh * 100
+  if @position is not :dock(_) { return }
+  @charge = min(@charge + charge_mwh * 100, @build.capacity_mwh * 100)
+  @load_cm = max(@load_cm - (@build.tray_cm * unload_percent).ceil_div(100), 0)
+}

@@ -1,0 +1,46 @@
+import /share/field { Row }
+import /share/wire { Pick }
+
+fn two_robots() -> World {
+  field = Field { rows: [Row { number: 1, mouth: 500, length: 1000 }], docks: 1 }
+  World.new(field, [Machine.new("ada", Build {}), Machine.new("bo", Build {})])
+}
+
+fn World.tell(edit self, robot: Str, order: Order, number: Int = 1, seconds: Int = 0) {
+  _ = @answer(Poll { robot, number, order })
+  for _ in 0..seconds { @pass_second() }
+}
+
+const far_half = Order.pick(Pick { row: 1, from_cm: 500, to_cm: 1000 })
+
+test "a robot drives to its stretch, picks it and stops, and ignores a late order" {
+  var world = two_robots()
+  world.tell("ada", far_half, number: 2)
+  world.tell("ada", :stop, number: 1, seconds: 200)
+  report = world.answer(Poll { robot: "ada", number: 2 }) else panic("ada answers")
+  expect report.stopped and report.place == :row(InRow { row: 1, cm: 1000 })
+  expect report.battery_mwh == 100_000 - 10 * 20 - 5 * 400 - 200 and report.tray_percent == 3
+  expect world.unpicked_cm() == 500 and world.accidents.is_empty()
+}
+
+// The keeper's trials only mean something if the world notices these.
+test "each kind of accident is noticed" {
+  var world = two_robots()
+  world.tell("ada", far_half, seconds: 200)
+  world.tell("bo", far_half, seconds: 15)
+  world.tell("ada", :leave_row, seconds: 60)
+  world.tell("bo", :go_to_yard, seconds: 1)
+  world.tell("bo", :leave_row, seconds: 60)
+  world.tell("ada", :dock(Dock { dock: 1 }))
+  world.tell("bo", :dock(Dock { dock: 1 }), seconds: 60)
+  world.machines[0].charge = 0
+  world.machines[0].position = :yard
+  world.pass_second()
+  expect world.accidents.keys() == [
+    "bo and ada are heading for each other",
+    "bo and ada collided",
+    "bo got an order that it can't follow",
+    "bo and ada are in one dock",
+    "ada ran flat",
+  ]
+}
