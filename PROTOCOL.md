@@ -6,7 +6,7 @@ A robot listens on TCP. For each poll the keeper connects, sends one line of JSO
 
     {"robot":"ada","number":7,"order":{"do":"pick","row":3,"from_cm":0,"to_cm":4000}}
 
-A poll with no `order` only asks for a report. An order replaces the one before it, **unless the robot has already taken one with a higher `number`**, since a poll may arrive late.
+A poll with no `order` only asks for a report. A poll may arrive late, so a robot takes an order **only if its `number` is higher than the robot's own**, or equal to it in the case of a stop. That order replaces the one before, and the number becomes the robot's.
 
 | `order` | The robot |
 |-|-|
@@ -16,7 +16,7 @@ A poll with no `order` only asks for a report. An order replaces the one before 
 | `{"do":"go_to_yard"}` | drives to the yard, from the headland or a dock |
 | `{"do":"dock","dock":2}` | drives into that dock, where it's unloaded and charged for as long as it stays |
 
-When an order ends, the robot stands still. It may go on with an order while it's out of contact. After a reboot it stands still, and its number is 0. Robots avoid each other by themselves on the headland and in the yard.
+When an order ends, the robot stands still. It may go on with an order while it's out of contact. When it's switched on or reboots, it stands still and adds 1 to the number that it had before, which cancels any order that's still on its way. Robots avoid each other by themselves on the headland and in the yard.
 
 ## The report
 
@@ -24,7 +24,7 @@ When an order ends, the robot stands still. It may go on with an order while it'
 
 The robot takes the poll's order first, and then reports.
 
-- `number` is that of the latest order that it has taken.
+- `number` is the robot's own, which is 0 when it's new.
 - `stopped` is a promise that it's at rest, and won't move until it takes another order.
 - `place` is `{"in":"yard"}`, `{"in":"dock","dock":2}`, `{"in":"headland","cm":300}` from the yard, or `{"in":"row","row":3,"cm":1250}` from the row's mouth. It's a row or a dock until the robot is completely clear of it.
 

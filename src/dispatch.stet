@@ -89,6 +89,7 @@ fn cut_to_fit(harvest: Harvest, index: Size, row: Row, stretch: Stretch) -> Job?
   budget = try robot.budget()
   reached = try entry_depth(budget.place, row, stretch)
   var to = min(Int(stretch.to), stretch.from + budget.reach(row, stretch.from))
+  if not robot.picking.is_confirmed { to = min(to, stretch.from + trial_length(robot)) }
   for other in harvest.robots() {
     if nearest_point(other, row) is some(point) and point > reached {
       to = min(to, point - harvest.fleet.gap - 1)
@@ -97,6 +98,12 @@ fn cut_to_fit(harvest: Harvest, index: Size, row: Row, stretch: Stretch) -> Job?
 
   if to < stretch.to and to - stretch.from < shortest_job { return none }
   Job { row, stretch: Stretch { from: stretch.from, to }, reached }
+}
+
+// A robot goes on with its job if it loses contact, so while its picking rate is only a guess, it's
+// given what should take 2% of its battery at a time.
+fn trial_length(robot: Robot) -> Int {
+  max(robot.known().capacity * 2 / robot.picking.rate, shortest_job)
 }
 
 // Returns the closest to the row's mouth that this robot is, or may go.

@@ -6,8 +6,14 @@ pub const max_rate = 1_000_000_000
 // In milliwatt-hours for each meter.
 pub type Rate = Int where 1 <= it <= max_rate
 
-// One learned rate, and the measurement that's being collected for it.
-pub type Gauge { pub readonly rate: Rate, used: Int = 0, distance: Int = 0 }
+// One learned rate, and the measurement that's being collected for it. It's confirmed once a
+// measurement has come out no higher than the rate that followed from it.
+pub type Gauge {
+  pub readonly rate: Rate,
+  pub readonly is_confirmed: Bool = false,
+  used: Int = 0,
+  distance: Int = 0,
+}
 
 pub fn Gauge.new(first_guess: Rate) -> Gauge { Gauge { rate: first_guess } }
 
@@ -19,7 +25,12 @@ pub fn Gauge.observe(edit self, used: Int, distance: Int, capacity: MilliwattHou
   if @used.abs() * 100 < capacity or @distance < 100 { return }
 
   // A battery that has gained charge was swapped or misread, and teaches nothing.
-  if @used > 0 { @rate = revised(@rate, (@used * 100).ceil_div(@distance)) }
+  if @used > 0 {
+    measured = (@used * 100).ceil_div(@distance)
+    @rate = revised(@rate, measured)
+    @is_confirmed = measured <= @rate
+  }
+
   @used = 0
   @distance = 0
 }

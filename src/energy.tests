@@ -48,9 +48,9 @@ test "a battery that reports whole percents still teaches the rate" {
 test "a wild reading at most doubles a rate, and a swapped battery is ignored" {
   var gauge = Gauge.new(100)
   gauge.observe(100_000, 100, 100_000)
-  expect gauge.rate == 200
+  expect gauge.rate == 200 and not gauge.is_confirmed
   gauge.observe(-100_000, 100, 100_000)
   expect gauge.rate == 200
   gauge.observe(3000, 1000, 100_000)
-  expect gauge.rate == 300
+  expect gauge.rate == 300 and gauge.is_confirmed
 }

@@ -3,6 +3,7 @@ import ./dispatch
 import ./docks
 import ./harvest { Harvest }
 import ./recall
+import ./robot { Robot }
 
 // Each step only sees the robots that the earlier ones left without a task.
 pub fn plan(edit harvest: Harvest) {
@@ -11,4 +12,18 @@ pub fn plan(edit harvest: Harvest) {
   dispatch.hand_out_jobs(edit harvest)
   recall.bring_back(edit harvest)
   docks.share_out(edit harvest)
+}
+
+// The picking is done, and every robot that's still on the field is safely home and unloaded.
+pub fn is_over(harvest: Harvest) -> Bool {
+  harvest.crop.is_picked() and harvest.robots().all(robot => is_put_away(robot))
+}
+
+// This asks less than being rested. A robot that waits in the yard slowly drains, so with few docks
+// there might never be a time when they're all rested at once.
+fn is_put_away(robot: Robot) -> Bool {
+  if robot.contact is :removed { return true }
+  if not robot.is_ready() { return false }
+  reading = robot.known()
+  reading.place.is_home() and reading.tray == 0 and dispatch.is_fit(reading)
 }

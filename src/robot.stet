@@ -2,12 +2,37 @@
 //
 // Polls get lost and arrive late, so a robot keeps its task, and with it the row or the dock that
 // the task uses, until it confirms that it has stopped under the latest order number.
-import /share/field { Centimeters, MilliwattHours, Percent, Place, Row, Stretch }
+import /share/field { Centimeters, Field, MilliwattHours, Percent, Place, Row, Stretch }
 import /share/wire { Dock, OrderNumber, Pick, Poll }
 import ./energy { Budget, Gauge, Rate }
 
 pub data Reading { place: Place, charge: MilliwattHours, capacity: MilliwattHours, tray: Percent }
 pub data Report { number: OrderNumber, is_stopped: Bool, reading: Reading }
+
+// Returns none if the report names a row or a dock that the field doesn't have.
+pub fn Report.from_wire(sent: wire.Report, field: Field) -> Report? {
+  claim if result is some(report) {
+    report.number == sent.number
+      and report.is_stopped == sent.stopped
+      and report.reading.charge == sent.battery_mwh
+  }
+
+  place: Place = match sent.place {
+    :yard => :yard
+    :dock(at) => if field.has_dock(at.dock) { :dock(at.dock) } else { return none }
+    :headland(at) => :headland(at.cm)
+    :row(at) => :row(try field.row(at.row), at.cm)
+  }
+
+  reading = Reading {
+    place,
+    charge: sent.battery_mwh,
+    capacity: sent.capacity_mwh,
+    tray: sent.tray_percent,
+  }
+
+  Report { number: sent.number, is_stopped: sent.stopped, reading }
+}
 
 // `reached` is how far into the row the robot is known to have come.
 pub data Job { row: Row, stretch: Stretch, reached: Centimeters } where reached <= stretch.to
@@ -78,8 +103,8 @@ pub spec fn can_afford(robot: Robot, job: Job) -> Bool {
   100 * reading.charge >= cost + 100 * robot.reserve
 }
 
-pub fn Robot.new(name: Str, reserve: MilliwattHours, driving: Rate, picking: Rate) -> Robot {
-  Robot { name, reserve, driving: Gauge.new(driving), picking: Gauge.new(picking) }
+pub fn Robot.new(name: Str, reserve: MilliwattHours, driving: Gauge, picking: Gauge) -> Robot {
+  Robot { name, reserve, driving, picking }
 }
 
 pub fn Robot.place(self) -> Place? { @reading?.place }
@@ -110,11 +135,15 @@ pub fn Robot.uses_dock(self, dock: Int) -> Bool { @task == :dock(dock) or @place
 
 pub fn Robot.budget(self) -> Budget? {
   reading = try @reading
+
+  // A robot can pick its way far into a row before it has driven enough to be measured. Until then
+  // the way back is costed as picking, which includes driving and so can't cost less.
+  is_guess = not @driving.is_confirmed and reading.place is :row(_, _)
   Budget {
     place: reading.place,
     charge: reading.charge,
     reserve: @reserve,
-    driving: @driving.rate,
+    driving: if is_guess { max(@driving.rate, @picking.rate) } else { @driving.rate },
     picking: @picking.rate,
   }
 }

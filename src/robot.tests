@@ -44,7 +44,7 @@ test "a few missed polls don't interrupt a job, but silence does" {
   expect ada.is_ready()
 }
 
-test "a robot that has rebooted, or has had another keeper's orders, is stopped" {
+test "a robot that has lost its memory, or has had another keeper's orders, is stopped" {
   var ada = with_job()
   ada.hear(moving(2, :yard))
   (theirs, next) = each((0, 3), (500, 501))
@@ -70,4 +70,12 @@ test "nothing is learned across a missed poll" {
   ada.miss(1s, 10s)
   ada.hear(moving(2, :row(row_1, 5000), full / 2))
   expect ada.driving.rate == 10
+}
+
+test "until driving has been measured, the way out of a row is costed as picking" {
+  var ada = Robot.new("ada", 0, driving: Gauge.new(10), picking: Gauge.new(100))
+  ada.hear(stopped(1, :yard))
+  expect ada.budget()?.driving == 10
+  ada.hear(stopped(1, :row(row_1, 0)))
+  expect ada.budget()?.driving == 100
 }

@@ -1,5 +1,6 @@
 // Values that several modules' tests use.
 import /share/field { Centimeters, Field, MilliwattHours, Percent, Place, Row, Stretch }
+import ./energy { Gauge, Rate }
 import ./fleet { Fleet }
 import ./harvest { Harvest }
 import ./robot { Reading, Report, Robot }
@@ -12,7 +13,15 @@ pub const full = 100_000
 pub fn stretch(from: Centimeters, to: Centimeters) -> Stretch { Stretch { from, to } }
 
 // It keeps a tenth of its battery in reserve, and can pick about seven rows on the rest.
-pub fn new_robot(name: Str) -> Robot { Robot.new(name, full / 10, driving: 10, picking: 100) }
+pub fn new_robot(name: Str) -> Robot {
+  Robot.new(name, full / 10, driving: measured(10), picking: measured(100))
+}
+
+fn measured(rate: Rate) -> Gauge {
+  var gauge = Gauge.new(rate)
+  gauge.observe(rate * 100, 10_000, full)
+  gauge
+}
 
 pub fn stopped(
   number: Int,

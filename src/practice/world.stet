@@ -53,7 +53,8 @@ pub fn World.unpicked_cm(self) -> Int { @picked.sum(row => row.count(is_picked =
 pub fn World.answer(edit self, poll: Poll) -> Report? {
   edit machine = try @machines.first_where(each_one => each_one.name == poll.robot)
   if machine.is_muted or machine.is_switched_off { return none }
-  if poll.order is some(order) and poll.number >= machine.number {
+  is_current = poll.number > machine.number or poll.number == machine.number and poll.order == :stop
+  if is_current and poll.order is some(order) {
     machine.number = poll.number
     machine.order = order
   }
@@ -70,7 +71,7 @@ pub fn World.answer(edit self, poll: Poll) -> Report? {
 }
 
 pub fn Machine.reboot(edit self) {
-  @number = 0
+  @number += 1
   @order = :stop
 }
 

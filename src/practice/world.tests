@@ -6,8 +6,9 @@ fn two_robots() -> World {
   World.new(field, [Machine.new("ada", Build {}), Machine.new("bo", Build {})])
 }
 
-fn World.tell(edit self, robot: Str, order: Order, number: Int = 1, seconds: Int = 0) {
-  _ = @answer(Poll { robot, number, order })
+fn World.tell(edit self, robot: Str, order: Order, number: Int? = none, seconds: Int = 0) {
+  next = (@machines.map(machine => machine.number).max() else 0) + 1
+  _ = @answer(Poll { robot, number: number else next, order })
   for _ in 0..seconds { @pass_second() }
 }
 

@@ -1,0 +1,211 @@
+// Whole harvests, in which the planner drives the simulated robots. The world judges by what
+// physically happens, so these don't depend on the keeper's own idea of what's safe.
+import random
+import /share/field { Field, Row }
+import /share/wire { Poll }
+import ./energy { Gauge }
+import ./fleet { Fleet }
+import ./harvest { Harvest }
+import ./planner
+import ./practice/world { Build, Machine, World }
+import ./robot { Report, Robot }
+import ./timesheet { Activity }
+
+const poll_seconds = 4
+const reserve = 10_000
+
+type Trial {
+  world: World,
+  harvest: Harvest,
+  rng: random.Rng,
+  loss_percent: Int = 0,  // of polls that are lost, held up or unanswered
+  late_polls: List<Poll> = [],
+  seconds: Int = 0,
+}
+
+// The keeper's first guesses are right only for the default build.
+fn Trial.new(builds: [Build], rows: Int, length: Int, docks: Int, seed: Int = 0) -> Trial {
+  field = Field {
+    rows: List.filled_by(rows, i => Row { number: i + 1, mouth: 1000 + 150 * i, length }),
+    docks,
+  }
+
+  var fleet = Fleet.new(gap: 200), machines = List<Machine>()
+  for index, build in builds {
+    fleet.add(Robot.new("robot {index}", reserve, driving: Gauge.new(20), picking: Gauge.new(400)))
+    machines.push(Machine.new("robot {index}", build))
+  }
+
+  Trial {
+    world: World.new(field, machines),
+    harvest: Harvest.new(field, fleet),
+    rng: random.new(u64(seed)),
+  }
+}
+
+fn Trial.deliver(edit self, poll: Poll) -> Report? {
+  if @rng.below(100) < @loss_percent {
+    match @rng.below(3) {
+      0 => {}
+      1 => @late_polls.push(poll)
+      else => { _ = @world.answer(poll) }
+    }
+
+    return none
+  }
+
+  Report.from_wire(try @world.answer(poll), @world.field)
+}
+
+fn Trial.play_round(edit self) {
+  if not @late_polls.is_empty() and @rng.below(4) == 0 {
+    _ = @world.answer(@late_polls.remove(@rng.below(@late_polls.size)))
+  }
+
+  var answers = List<Report?>()
+  for poll in @harvest.robots().map(robot => robot.poll()) { answers.push(@deliver(poll)) }
+  @harvest.record(answers, 1s * poll_seconds, silent_after: 30s)
+  planner.plan(edit @harvest)
+  for _ in 0..poll_seconds { @world.pass_second() }
+  @seconds += poll_seconds
+  expect @world.accidents.keys() == []
+}
+
+fn Trial.play(edit self, seconds: Int) {
+  for _ in 0..seconds / poll_seconds { @play_round() }
+}
+
+fn Trial.play_to_end(edit self) {
+  while not planner.is_over(@harvest) {
+    @play_round()
+    expect @seconds < 24 * 3600
+  }
+
+  expect @world.unpicked_cm() == 0
+  expect @world.machines.all(machine => machine.position is :yard | :dock(_))
+  expect @harvest.duties.all(duty => duty.timesheet.total() == 1s * @seconds)
+}
+
+fn Trial.fleet_seconds(self, activity: Activity) -> Int {
+  @harvest.duties.sum(duty => duty.timesheet.spent(activity).seconds())
+}
+
+test "a field is picked, and the account of picking time is within 5% of the truth" {
+  var trial = Trial.new([Build {}; 4], rows: 10, length: 8000, docks: 1)
+  trial.play_to_end()
+  true_seconds = 10 * 8000 / 5
+  expect (trial.fleet_seconds(:picking) - true_seconds).abs() * 20 < true_seconds
+}
+
+test "a thirsty robot's rates are learned before they can strand it" {
+  thirsty = Build { drive_mwh_per_m: 100, pick_mwh_per_m: 1600 }
+  var trial = Trial.new([thirsty, Build {}], rows: 3, length: 12_000, docks: 1)
+  trial.play_to_end()
+
+  // What a robot uses just to stay on counts too, which is 2 a meter driving and 20 picking.
+  robots = trial.harvest.robots()
+  expect 100 <= robots[0].driving.rate <= 110 and 1600 <= robots[0].picking.rate <= 1700
+  expect 20 <= robots[1].driving.rate <= 25 and 400 <= robots[1].picking.rate <= 440
+}
+
+test "a row that's too far for the battery is left, and nobody is stranded trying" {
+  var trial = Trial.new([Build { drive_mwh_per_m: 400 }], rows: 1, length: 20_000, docks: 1)
+  trial.play(12 * 3600)
+  expect 9000 < trial.world.unpicked_cm() < 11_000 and trial.world.machines[0].position is :dock(_)
+}
+
+type Slot = Int where 0 <= it < 5
+type Few = Int where 1 <= it <= 3
+type Loss = Int where 0 <= it <= 30
+type Pause = Int where 0 <= it <= 300
+
+type Mishap =
+  | goes_quiet(Slot, Pause)  // for that many seconds
+  | is_carried_off(Slot, Pause)
+  | reboots(Slot)
+  | keeper_restarts(Pause)
+
+type Mishaps = List<(Pause, Mishap)> where it.size <= 6
+
+fn Trial.suffer(edit self, mishap: Mishap) {
+  count = @world.machines.size
+  match mishap {
+    :goes_quiet(slot, seconds) => {
+      @world.machines[slot % count].is_muted = true
+      @play(seconds)
+      @world.machines[slot % count].is_muted = false
+    }
+    :is_carried_off(slot, seconds) => {
+      @world.machines[slot % count].is_muted = true
+      @play(40)
+      @world.machines[slot % count].carry_off()
+      _ = @harvest.fleet.remove(slot % count)  // It may not have come back from the last time.
+      expect @harvest.robots()[slot % count].contact is :removed
+      @play(seconds)
+      @world.machines[slot % count].is_muted = false
+      @world.machines[slot % count].is_switched_off = false
+    }
+    :reboots(slot) => @world.machines[slot % count].reboot()
+    :keeper_restarts(seconds) => {
+      for _ in 0..seconds { @world.pass_second() }
+      @harvest.fleet.resume(200, reserve)
+    }
+  }
+}
+
+fn play_through(robots: Int, rows: Int, docks: Int, loss: Loss, mishaps: Mishaps, seed: Int) {
+  builds = [
+    Build { tray_cm: 1500 },
+    Build { pick_mwh_per_m: 3000, drive_mwh_per_m: 60 },
+    Build { capacity_mwh: 25_000 },
+    Build {},
+    Build { pick_mwh_per_m: 100, tray_cm: 700 },
+  ]
+  var trial = Trial.new(builds[..robots], rows, length: 5000, docks, seed)
+  trial.loss_percent = loss
+  for (pause, mishap) in mishaps {
+    trial.play(pause)
+    trial.suffer(mishap)
+  }
+
+  trial.play_to_end()
+}
+
+test "whatever goes wrong, there's no accident and the field gets picked" (
+  last_robot: Slot,
+  rows: Few,
+  docks: Few,
+  loss: Loss,
+  mishaps: Mishaps,
+  seed: u16,
+) {
+  set_time_limit(120s)
+  play_through(last_robot + 1, rows, docks, loss, mishaps, seed)
+}
+
+// This failed while the protocol let a robot forget its order number.
+test "an old order that arrives just after a reboot is ignored" {
+  mishaps: Mishaps = [
+    (256, :keeper_restarts(5)),
+    (212, :is_carried_off(1, 4)),
+    (264, :reboots(0)),
+    (152, :reboots(2)),
+  ]
+  play_through(robots: 5, rows: 3, docks: 1, loss: 26, mishaps, seed: 65_535)
+}
+
+test "a thirsty robot that loses contact on its first job doesn't pick itself flat" {
+  mishaps: Mishaps = [
+    (20, :goes_quiet(0, 8)),
+    (0, :keeper_restarts(8)),
+    (28, :goes_quiet(1, 300)),
+    (12, :keeper_restarts(300)),
+  ]
+  play_through(robots: 2, rows: 2, docks: 1, loss: 0, mishaps, seed: 0)
+}
+
+// This failed before a robot had to add 1 to its number when it's switched on.
+test "an order from before a robot was carried off is ignored when it's switched on again" {
+  mishaps: Mishaps = [(12, :is_carried_off(0, 8)), (4, :keeper_restarts(17))]
+  play_through(robots: 5, rows: 1, docks: 1, loss: 30, mishaps, seed: 1)
+}
