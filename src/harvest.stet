@@ -11,12 +11,14 @@ pub data Harvest { field: Field, crop: Crop, fleet: Fleet, duties: List<Duty> }
 pub data Duty {
   timesheet: Timesheet = Timesheet.new(),
   recall: Recall? = none,  // It gets no work until it's rested.
-  picked: Int = 0,         // in centimeters
+  picked: Int = 0,         // in centimeters, as is the next
+  picked_since_rest: Int = 0,
 }
 
 pub table Recall | reason: Str {
   low_battery    | "its battery is low"
   full_tray      | "its tray is full"
+  early          | "a dock is free now, and won't be later"
 }
 
 pub fn Harvest.new(field: Field, take fleet: Fleet) -> Harvest {
@@ -49,5 +51,7 @@ fn Harvest.cross_off(edit self, index: Size, report: Report) {
     else panic("a job is in one of the field's rows")
   left_before = crop.length_left()
   crop.mark_picked(picked)
-  @duties[index].picked += left_before - crop.length_left()
+  newly_picked = left_before - crop.length_left()
+  @duties[index].picked += newly_picked
+  @duties[index].picked_since_rest += newly_picked
 }

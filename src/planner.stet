@@ -8,6 +8,7 @@ import ./robot { Robot }
 // Each step only sees the robots that the earlier ones left without a task.
 pub fn plan(edit harvest: Harvest) {
   recall.review_recalls(edit harvest)
+  recall.stagger(edit harvest)
   recall.interrupt(edit harvest)
   dispatch.hand_out_jobs(edit harvest)
   recall.bring_back(edit harvest)

@@ -48,6 +48,15 @@ test "a robot that uses more than was expected gets a shorter job, and is then c
   expect harvest.duties[0].recall == :low_battery
 }
 
+test "of two half spent robots with one dock, only the more spent comes in early" {
+  var harvest = harvest_with([:yard, :yard])
+  _ = round(edit harvest, [stopped(1, :yard), stopped(1, :yard)])
+  ada = moving(2, at(3000), tray: 50)
+  expect round(edit harvest, [ada, moving(2, :row(row_2, 3000), tray: 49)]) == [none, none]
+  expect round(edit harvest, [ada, moving(2, :row(row_2, 3000), tray: 60)]) == [none, :stop]
+  expect harvest.duties.map(duty => duty.recall) == [none, :early]
+}
+
 test "the way out is cleared for a recalled robot" {
   var harvest = shared_row()
   ada = stopped(2, at(6000), tray: 100)

@@ -15,6 +15,7 @@ pub fn review_recalls(edit harvest: Harvest) {
     edit duty = harvest.duties[index]
     if robot.known().place.is_home() and is_rested(robot.known()) {
       duty.recall = none
+      duty.picked_since_rest = 0
     } else if duty.recall is none {
       duty.recall = need(robot)
     }
@@ -28,6 +29,53 @@ fn need(robot: Robot) -> Recall? {
   if robot.known().tray >= full_tray_percent { return :full_tray }
   :row(row, depth) = budget.place else return none
   if robot.is_ready() and budget.reach(row, depth) < shortest_job { :low_battery } else { none }
+}
+
+// Robots that set out together come due together, and would queue for docks that had stood empty.
+// So when more pickers are half spent than there are docks, the most spent come in early, but only
+// as many as will find a dock.
+pub fn stagger(edit harvest: Harvest) {
+  var half_spent = List<(Int, Size)>()
+  for index in 0..harvest.robots().size {
+    if percent_spent(harvest, index) is some(spent) and spent >= 50 {
+      half_spent.push((spent, index))
+    }
+  }
+
+  surplus = half_spent.size - harvest.field.docks
+  early = min(surplus, spare_docks(harvest))
+  if early <= 0 { return }
+  for (_, index) in half_spent.sorted().last_items(early) { harvest.duties[index].recall = :early }
+}
+
+// Returns how far a picker is toward its next recall, by its tray or by its battery.
+fn percent_spent(harvest: Harvest, index: Size) -> Int? {
+  robot = harvest.robots()[index]
+  duty = harvest.duties[index]
+  if duty.recall is not none or robot.contact is not :answering { return none }
+  budget = try robot.budget()
+  (row, picked) = try robot.task.picked_by(budget.place)
+  done = duty.picked_since_rest
+  to_come = max(budget.reach(row, picked.to), 1)
+  max(Int(robot.known().tray), 100 * done / (done + to_come))
+}
+
+// Returns the number of docks, less the robots that hold one or will soon ask for one.
+fn spare_docks(harvest: Harvest) -> Int {
+  var spare = harvest.field.docks
+  for index, robot in harvest.robots() {
+    reading = robot.reading else continue
+    has_dock = reading.place is :dock(_) or robot.task is :dock(_)
+    is_coming = harvest.duties[index].recall is not none
+      or robot.task.track() is none and not is_rested(reading)
+    if robot.contact is :silent {
+      if has_dock { spare -= 1 }
+    } else if is_coming {
+      spare -= 1
+    }
+  }
+
+  spare
 }
 
 // Stops each robot whose task should no longer be finished. It's planned for again once it's at

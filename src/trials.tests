@@ -3,11 +3,14 @@
 import random
 import /share/field { Field, Row }
 import /share/wire { Poll }
+import ./dispatch
+import ./docks { share_out }
 import ./energy { Gauge }
 import ./fleet { Fleet }
 import ./harvest { Harvest }
 import ./planner
 import ./practice/world { Build, Machine, World }
+import ./recall
 import ./robot { Report, Robot }
 import ./timesheet { Activity }
 
@@ -21,6 +24,7 @@ type Trial {
   loss_percent: Int = 0,  // of polls that are lost, held up or unanswered
   late_polls: List<Poll> = [],
   seconds: Int = 0,
+  is_staggered: Bool = true,
 }
 
 // The keeper's first guesses are right only for the default build.
@@ -65,10 +69,18 @@ fn Trial.play_round(edit self) {
   var answers = List<Report?>()
   for poll in @harvest.robots().map(robot => robot.poll()) { answers.push(@deliver(poll)) }
   @harvest.record(answers, 1s * poll_seconds, silent_after: 30s)
-  planner.plan(edit @harvest)
+  if @is_staggered { planner.plan(edit @harvest) } else { plan_without_stagger(edit @harvest) }
   for _ in 0..poll_seconds { @world.pass_second() }
   @seconds += poll_seconds
   expect @world.accidents.keys() == []
+}
+
+fn plan_without_stagger(edit harvest: Harvest) {
+  recall.review_recalls(edit harvest)
+  recall.interrupt(edit harvest)
+  dispatch.hand_out_jobs(edit harvest)
+  recall.bring_back(edit harvest)
+  share_out(edit harvest)
 }
 
 fn Trial.play(edit self, seconds: Int) {
@@ -112,6 +124,15 @@ test "a row that's too far for the battery is left, and nobody is stranded tryin
   var trial = Trial.new([Build { drive_mwh_per_m: 400 }], rows: 1, length: 20_000, docks: 1)
   trial.play(12 * 3600)
   expect 9000 < trial.world.unpicked_cm() < 11_000 and trial.world.machines[0].position is :dock(_)
+}
+
+test "staggering the recalls cuts waiting by a third, and finishes sooner" {
+  var staggered = Trial.new([Build {}; 6], rows: 24, length: 10_000, docks: 2)
+  var plain = Trial { ..staggered, is_staggered: false }
+  staggered.play_to_end()
+  plain.play_to_end()
+  expect staggered.fleet_seconds(:waiting) * 3 < plain.fleet_seconds(:waiting) * 2
+  expect staggered.seconds < plain.seconds
 }
 
 type Slot = Int where 0 <= it < 5
