@@ -8,6 +8,9 @@ import ./timesheet { is_rested }
 // A shorter job is only given if it finishes its stretch.
 pub const shortest_job = 100
 
+// A shorter stretch isn't worth a second robot's trip.
+const shortest_to_share = 2000
+
 // Gives a job to each robot that's free for one, and the first choice to the best charged.
 pub fn hand_out_jobs(edit harvest: Harvest) {
   var free = List<Size>()
@@ -16,10 +19,22 @@ pub fn hand_out_jobs(edit harvest: Harvest) {
   }
 
   for index in free.sorted_by(index => -harvest.robots()[index].known().charge) {
-    for job in jobs_for(harvest, index) {
+    for job in jobs_for(harvest, index, leaves_room: has_spare_robots(harvest)) {
       if harvest.fleet.try_assign(index, :pick(job)) { break }
     }
   }
+}
+
+// There are more robots waiting to enter a row than there are empty rows with work in them.
+fn has_spare_robots(harvest: Harvest) -> Bool {
+  var waiting = 0
+  for index, robot in harvest.robots() {
+    if is_free(harvest, index) and robot.known().place is not :row(_, _) { waiting += 1 }
+  }
+
+  waiting > harvest.crop.rows.count(crop => {
+    not crop.unpicked.is_empty() and not is_in_use(harvest, crop.row)
+  })
 }
 
 fn is_free(harvest: Harvest, index: Size) -> Bool {
@@ -39,8 +54,9 @@ pub fn is_fit(reading: Reading) -> Bool {
 }
 
 // Returns at most one job in each row, the best first. An empty row is better than a shared one,
-// then an unfinished row than a new one, and then a near one than a far one.
-fn jobs_for(harvest: Harvest, index: Size) -> List<Job> {
+// then an unfinished row than a new one, and then a near one than a far one. With `leaves_room`, a
+// robot that enters an empty row takes the far half, so that another can pick behind it.
+fn jobs_for(harvest: Harvest, index: Size, leaves_room: Bool) -> List<Job> {
   robot = harvest.robots()[index]
   place = robot.known().place
   var choices = List<((Bool, Bool, Int), Job)>()
@@ -48,12 +64,24 @@ fn jobs_for(harvest: Harvest, index: Size) -> List<Job> {
     row = crop.row
     stretch = crop.unpicked.first_where(s => entry_depth(place, row, s) is not none) else continue
     if not is_open_to(harvest, index, row) { continue }
-    job = cut_to_fit(harvest, index, row, stretch) else continue
+    is_shared = is_in_use(harvest, row)
+    far_job = if leaves_room and not is_shared and far_half(stretch) is some(half) {
+      cut_to_fit(harvest, index, row, half)
+    } else {
+      none
+    }
+
+    job = far_job else cut_to_fit(harvest, index, row, stretch) else continue
     distance = place.distance_to(:row(row, stretch.from))
-    choices.push(((is_in_use(harvest, row), not crop.is_started(), distance), job))
+    choices.push(((is_shared, not crop.is_started(), distance), job))
   }
 
   choices.sorted_by(choice => choice.0).map(choice => choice.1)
+}
+
+fn far_half(stretch: Stretch) -> Stretch? {
+  if stretch.to - stretch.from < shortest_to_share { return none }
+  Stretch { from: (stretch.from + stretch.to) / 2, to: stretch.to }
 }
 
 fn is_in_use(harvest: Harvest, row: Row) -> Bool {

@@ -53,3 +53,10 @@ test "a robot picks behind another, unless that one is silent, recalled or done"
   if trouble == "done" { harvest.fleet.hear(0, stopped(2, :row(row_1, 10_000))) }
   expect tasks_given(edit harvest)[1] == if trouble == "none" { job(row_1, 0, 3799) } else { :idle }
 }
+
+test "with more robots than rows, the first leaves the near half for the next" {
+  var harvest = harvest_with([:yard, :yard], rows: [row_1])
+  expect tasks_given(edit harvest) == [job(row_1, 5000, 10_000), :idle]
+  harvest.record([moving(2, :row(row_1, 5500)), stopped(1, :yard)], 1s, 10s)
+  expect tasks_given(edit harvest)[1] == job(row_1, 0, 5000)
+}

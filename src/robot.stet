@@ -7,6 +7,8 @@ import /share/wire { Dock, OrderNumber, Pick, Poll }
 import ./energy { Budget, Gauge, Rate }
 
 pub data Reading { place: Place, charge: MilliwattHours, capacity: MilliwattHours, tray: Percent }
+  where capacity > 0
+
 pub data Report { number: OrderNumber, is_stopped: Bool, reading: Reading }
 
 // Returns none if the report names a row or a dock that the field doesn't have.

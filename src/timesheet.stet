@@ -1,4 +1,5 @@
 // How each robot has spent its time.
+import /share/field { MilliwattHours }
 import ./robot { Reading, Robot }
 
 pub type Activity =
@@ -11,8 +12,10 @@ pub type Activity =
 // Charging slows down near the top, and the dock is better given to another robot.
 const rested_percent = 90
 
+pub fn rested_charge(capacity: MilliwattHours) -> MilliwattHours { capacity * rested_percent / 100 }
+
 pub fn is_rested(reading: Reading) -> Bool {
-  reading.tray == 0 and reading.charge * 100 >= reading.capacity * rested_percent
+  reading.tray == 0 and reading.charge >= rested_charge(reading.capacity)
 }
 
 // Returns what the robot is doing, as far as the keeper knows.

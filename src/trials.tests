@@ -135,6 +135,14 @@ test "staggering the recalls cuts waiting by a third, and finishes sooner" {
   expect staggered.seconds < plain.seconds
 }
 
+test "two robots in one row pick it in less than two thirds of the time" {
+  var pair = Trial.new([Build {}; 2], rows: 1, length: 10_000, docks: 2)
+  var single = Trial.new([Build {}], rows: 1, length: 10_000, docks: 2)
+  pair.play_to_end()
+  single.play_to_end()
+  expect pair.seconds * 3 < single.seconds * 2
+}
+
 type Slot = Int where 0 <= it < 5
 type Few = Int where 1 <= it <= 3
 type Loss = Int where 0 <= it <= 30

@@ -1,0 +1,101 @@
+// The supervisor's running account: where the time has gone, and what's holding things up.
+import unicode
+import /share/field { meters }
+import ./crop { RowCrop }
+import ./dispatch { shortest_job }
+import ./energy { Budget }
+import ./harvest { Duty, Harvest }
+import ./robot { Robot }
+import ./timesheet { Activity, activity, rested_charge }
+
+pub fn account(harvest: Harvest) -> Text {
+  var text = time_table(harvest)
+  left = harvest.crop.rows.filter(crop => not crop.unpicked.is_empty())
+  text.add("Left to pick: {meters(left.sum(crop => crop.length_left()))}")
+  text.add(" in {left.size.with_noun("row", "rows")}.\n")
+  for robot in harvest.robots() {
+    if robot.contact is :silent { text.add("{silence(robot)}\n") }
+  }
+
+  for crop in left {
+    if is_out_of_reach(harvest, crop) {
+      text.add("What's left of row {crop.row.number} is too far for any robot's battery.\n")
+    }
+  }
+
+  text
+}
+
+fn time_table(harvest: Harvest) -> Text {
+  var header: List<Text> = ["robot"], totals: List<Text> = ["all"]
+  for heading in Activity.all {
+    var total = 0s
+    for duty in harvest.duties { total += duty.timesheet.spent(heading) }
+    header.push(copy heading.name)
+    totals.push(clock_time(total))
+  }
+
+  header.append(["picked", "battery", "tray", "mWh/m", "now"])
+  totals.push(meters(harvest.duties.sum(duty => duty.picked)))
+
+  var rows: List<List<Text>> = [header]
+  for index, robot in harvest.robots() { rows.push(cells(robot, harvest.duties[index])) }
+  rows.push(totals)
+  unicode.format_table(rows, [unicode.Align.left] + List.filled(9, unicode.Align.right))
+}
+
+fn cells(robot: Robot, duty: Duty) -> List<Text> {
+  var row: List<Text> = [robot.name]
+  for heading in Activity.all { row.push(clock_time(duty.timesheet.spent(heading))) }
+  row.push(meters(duty.picked))
+  row.push(robot.reading.map(r => "{r.charge * 100 / r.capacity}%") else "-")
+  row.push(robot.reading.map(r => "{r.tray}%") else "-")
+  row.push("{robot.driving.rate}/{robot.picking.rate}")
+  row.push(status(robot))
+  row
+}
+
+fn status(robot: Robot) -> Text {
+  if robot.contact is :removed { return "off the field" }
+  place = robot.place() else return "not heard yet"
+  if robot.contact is :silent { return "silent, {place.describe()}" }
+  "{activity(robot).name}, {place.describe()}"
+}
+
+// Says where to look for a silent robot, and what it's keeping others out of.
+pub fn silence(robot: Robot) -> Text {
+  place = robot.place()
+    else return "{robot.name} has never answered. It blocks every row and dock until it's found."
+
+  var blocked = List<Text>()
+  if place is :row(row, _) { blocked.push("row {row.number}") }
+  if robot.task.track() is some(track) { blocked.push_unique("row {track.row}") }
+  if place is :dock(dock) { blocked.push("dock {dock}") }
+  if robot.task is :dock(dock) { blocked.push_unique("dock {dock}") }
+
+  last_seen = "{robot.name} is silent, and was last heard from {place.describe()}."
+  if blocked.is_empty() { return last_seen }
+  "{last_seen} It blocks {blocked.join(" and ")} until it's found."
+}
+
+// No robot could begin on it, even straight from a dock.
+fn is_out_of_reach(harvest: Harvest, crop: RowCrop) -> Bool {
+  next = crop.unpicked.first() else return false
+  known = harvest.robots().filter(robot => robot.reading is not none)
+  not known.is_empty() and known.all(robot => {
+    rested = Budget {
+      place: :yard,
+      charge: max(robot.known().charge, rested_charge(robot.known().capacity)),
+      reserve: robot.reserve,
+      driving: robot.driving.rate,
+      picking: robot.picking.rate,
+    }
+
+    rested.reach(crop.row, next.from) < min(shortest_job, next.to - next.from)
+  })
+}
+
+fn clock_time(time: Duration) -> Text {
+  seconds = time.seconds()
+  "{seconds / 3600}:{(seconds / 60 % 60).zero_pad(2)}:{(seconds % 60).zero_pad(2)}"
+}

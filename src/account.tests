@@ -1,0 +1,33 @@
+import /share/field { Row }
+import ./planner
+import ./samples { harvest_with, moving, new_robot, row_1, stopped }
+
+test "the account shows each robot's time, and what's holding things up" {
+  distant = Row { number: 2, mouth: 500_000, length: 5000 }
+  var harvest = harvest_with([:yard], rows: [row_1, distant])
+  planner.plan(edit harvest)
+  harvest.fleet.add(new_robot("bo"))
+  harvest.duties.push(Duty {})
+  harvest.record([moving(2, :row(row_1, 100)), stopped(1, :dock(1), 50_000)], 5s, 10s)
+  harvest.record([moving(2, :row(row_1, 2550), 97_550, tray: 30), none], 3700s, 10s)
+  harvest.record([moving(2, :row(row_1, 2550), 97_550, tray: 30), none], 60s, 10s)
+
+  expect account(harvest) == """
+    robot  picking  waiting  driving   docked   absent  picked  battery  tray   mWh/m  now
+    ada    1:02:40  0:00:05  0:00:00  0:00:00  0:00:00  25.5 m      97%   30%  10/100  picking, row 1 at 25.5 m
+    bo     0:00:00  0:00:00  0:00:00  1:01:40  0:01:05   0.0 m      50%    0%  10/100  silent, dock 1
+    all    1:02:40  0:00:05  0:00:00  1:01:40  0:01:05  25.5 m
+    Left to pick: 124.5 m in 2 rows.
+    bo is silent, and was last heard from dock 1. It blocks dock 1 until it's found.
+    What's left of row 2 is too far for any robot's battery.
+
+    """
+}
+
+test "a robot that falls silent on its way blocks the row that it was sent to" {
+  var harvest = harvest_with([:headland(300)])
+  planner.plan(edit harvest)
+  harvest.record([none], 10s, 10s)
+  expect silence(harvest.robots()[0])
+    == "ada is silent, and was last heard from the headland at 3.0 m. It blocks row 1 until it's found."
+}

@@ -1,0 +1,48 @@
+// Tells the supervisor what a round has changed. It compares the two states, so that the planner
+// has nothing to print.
+import /share/field { meters }
+import ./account { silence }
+import ./harvest { Harvest }
+import ./robot { Robot }
+
+pub fn between(before: Harvest, after: Harvest) -> List<Text> {
+  var lines = List<Text>()
+  for index, crop in after.crop.rows {
+    if crop.unpicked.is_empty() and not before.crop.rows[index].unpicked.is_empty() {
+      lines.push("Row {crop.row.number} is picked.")
+    }
+  }
+
+  for index, robot in after.robots() {
+    if change_of_contact(before.robots()[index], robot) is some(line) { lines.push(line) }
+    if before.duties[index].recall is none and after.duties[index].recall is some(recall) {
+      lines.push("{robot.name} is recalled, because {recall.reason}.")
+    }
+
+    if new_order(robot) is some(line) { lines.push(line) }
+  }
+
+  lines
+}
+
+fn change_of_contact(before: Robot, after: Robot) -> Text? {
+  if before.contact is not :silent and after.contact is :silent { return silence(after) }
+  if before.contact is :silent | :removed and after.contact is :answering {
+    return "{after.name} is answering again, from {after.known().place.describe()}."
+  }
+
+  none
+}
+
+fn new_order(robot: Robot) -> Text? {
+  if robot.phase is not :to_send { return none }
+  match robot.task {
+    :pick(job) => {
+      stretch = "from {meters(job.stretch.from)} to {meters(job.stretch.to)}"
+      "{robot.name} picks row {job.row.number}, {stretch}."
+    }
+    :leave_row(row, _) => "{robot.name} leaves row {row.number}."
+    :dock(dock) => "{robot.name} goes to dock {dock}."
+    :idle | :go_to_yard => none
+  }
+}

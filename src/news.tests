@@ -1,0 +1,26 @@
+import ./planner
+import ./robot { Report }
+import ./samples { harvest_with, moving, row_1, stopped }
+
+fn round(edit harvest: Harvest, answer: Report?) -> List<Text> {
+  before = copy harvest
+  harvest.record([answer], 10s, 10s)
+  planner.plan(edit harvest)
+  between(before, harvest)
+}
+
+test "each change is told once" {
+  var harvest = harvest_with([:yard], rows: [row_1])
+  expect round(edit harvest, stopped(1, :yard)) == ["ada picks row 1, from 0.0 m to 100.0 m."]
+  expect round(edit harvest, moving(2, :row(row_1, 100))) == []
+  expect round(edit harvest, none)
+    == ["ada is silent, and was last heard from row 1 at 1.0 m. It blocks row 1 until it's found."]
+  expect round(edit harvest, none) == []
+  expect round(edit harvest, stopped(3, :row(row_1, 10_000), tray: 99)) == [
+    "Row 1 is picked.",
+    "ada is answering again, from row 1 at 100.0 m.",
+    "ada is recalled, because its tray is full.",
+    "ada leaves row 1.",
+  ]
+  expect round(edit harvest, stopped(4, :yard, tray: 99)) == ["ada goes to dock 1."]
+}
