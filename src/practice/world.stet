@@ -50,6 +50,8 @@ pub fn World.new(field: Field, take machines: List<Machine>) -> World {
 
 pub fn World.unpicked_cm(self) -> Int { @picked.sum(row => row.count(is_picked => not is_picked)) }
 
+pub fn World.list_accidents(self) -> List<Text> { @accidents.keys() }
+
 pub fn World.answer(edit self, poll: Poll) -> Report? {
   edit machine = try @machines.first_where(each_one => each_one.name == poll.robot)
   if machine.is_muted or machine.is_switched_off { return none }
