@@ -1,9 +1,12 @@
 // What's still to be picked. Nothing here belongs to a robot, so whatever one leaves unfinished is
 // there for the next.
+import bytes { Bytes }
 import /share/field { Field, Row, Stretch }
 
 // `unpicked` is in order from the row's mouth.
 pub type RowCrop { pub readonly row: Row, pub readonly unpicked: List<Stretch> }
+
+pub RowCrop is Bytes
 
 pub data Crop { rows: List<RowCrop> }
 

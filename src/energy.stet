@@ -1,4 +1,5 @@
 // Learns what a robot uses for each meter, and estimates what a job will cost it.
+import bytes { Bytes }
 import /share/field { Centimeters, MilliwattHours, Place, Row, Stretch }
 
 pub const max_rate = 1_000_000_000
@@ -14,6 +15,8 @@ pub type Gauge {
   used: Int = 0,
   distance: Int = 0,
 }
+
+pub Gauge is Bytes
 
 pub fn Gauge.new(first_guess: Rate) -> Gauge { Gauge { rate: first_guess } }
 

@@ -2,16 +2,20 @@
 // planner can propose what it likes and can't make the field unsafe.
 //
 // As on a railway, a robot that moves in a row has its piece of the row to itself.
+import bytes { Bytes }
 import /share/field { Centimeters, MilliwattHours, Place, Row, Stretch }
 import ./robot { Job, Report, Robot, Task, can_afford, is_continued }
 
 // `gap` is the distance that a picker stays short of the robot ahead.
 pub type Fleet { pub readonly robots: List<Robot>, pub readonly gap: Centimeters }
+  // allow(slow-guard): It's tested once, at startup, on a file that the keeper itself wrote.
   claim every i in 0..@robots.size {
     every j in 0..@robots.size {
       if i != j { can_coexist(@robots[i].task, @robots[j].task) }
     }
   }
+
+pub Fleet is Bytes
 
 // No two tasks share a dock, or any part of a row.
 spec fn can_coexist(a: Task, b: Task) -> Bool {

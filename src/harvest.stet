@@ -1,4 +1,5 @@
 // The state of one harvest, and how a round of polls changes it.
+import bytes { Bytes }
 import /share/field { Field }
 import ./crop { Crop }
 import ./fleet { Fleet }
@@ -7,6 +8,8 @@ import ./timesheet { Timesheet, activity }
 
 // `duties` has one entry for each of the fleet's robots, in the same order.
 pub data Harvest { field: Field, crop: Crop, fleet: Fleet, duties: List<Duty> }
+
+pub Harvest is Bytes { is_saved = true }
 
 pub data Duty {
   timesheet: Timesheet = Timesheet.new(),
@@ -24,6 +27,23 @@ pub table Recall | reason: Str {
 pub fn Harvest.new(field: Field, take fleet: Fleet) -> Harvest {
   duties = fleet.robots.map(_ => Duty {})
   Harvest { field, crop: Crop.new(field), fleet, duties }
+}
+
+// Does this saved harvest describe these rows and robots?
+pub fn Harvest.fits(self, field: Field, names: [Text]) -> Bool {
+  @field.rows == field.rows
+    and @crop.rows.map(crop => crop.row) == field.rows
+    and @fleet.robots.map(robot => robot.name) == names
+    and @duties.size == names.size
+}
+
+// Makes every row unpicked and clears the timesheets, but keeps what's known about the robots.
+// Returns false if a robot still has a job, whose picking would count toward the wrong harvest.
+pub fn Harvest.begin_again(edit self) -> Bool {
+  if @fleet.robots.any(robot => robot.task is :pick(_)) { return false }
+  @crop = Crop.new(@field)
+  for edit duty in @duties { duty = Duty { recall: duty.recall } }
+  true
 }
 
 pub fn Harvest.robots(self) -> [Robot] { @fleet.robots }

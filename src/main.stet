@@ -1,20 +1,25 @@
-// keeper FIELD [--poll DURATION] [--silent-after DURATION] [--account-every DURATION]
+// keeper FIELD STATE [--new-harvest]
+//   [--poll DURATION] [--silent-after DURATION] [--account-every DURATION]
 import cli
 import error
 import io
 import settings
+import sockets
 import system
 import zone
 import /share/site { Site }
 import ./energy { Gauge }
 import ./fleet { Fleet }
 import ./harvest { Harvest }
+import ./logbook { Logbook }
 import ./robot { Robot }
 import ./shift { Pace, Setup }
 
 // Keeps picking robots at work, and calls each back for charging or unloading in time.
 data Options {
-  field: cli.File,
+  field: cli.File,               // the JSON file that describes the rows, docks and robots
+  state: cli.File,               // the folder in which to keep the harvest between runs
+  new_harvest: Bool,             // pick every row again
   poll: Interval = 1s,           // how often to poll, and how long to wait for an answer
   silent_after: Interval = 10s,  // how long without an answer makes a robot silent
   account_every: Interval = 1m,  // how often to print the account
@@ -24,6 +29,7 @@ type Interval = Duration where it > 0s, "has to be above 0s"
 
 Options is cli.Cli {
   field as "FIELD"
+  state as "STATE"
   poll as "--poll DURATION"
   silent_after as "--silent-after DURATION"
   account_every as "--account-every DURATION"
@@ -57,10 +63,35 @@ fn new_harvest(site: Site) -> Harvest {
   Harvest.new(site.field(), fleet)
 }
 
+fn take_up_harvest(logbook: Logbook, site: Site, options: Options) -> Harvest {
+  var harvest = logbook.load() else return new_harvest(site)
+  if not harvest.fits(site.field(), site.robots.map(entry => entry.name)) {
+    fail error.other("{options.state} was kept for other rows or robots, so use a new folder")
+  }
+
+  if options.new_harvest and not harvest.begin_again() {
+    fail error.other("a robot may still be picking, so run once without --new-harvest")
+  }
+
+  harvest.field.docks = site.docks
+  harvest.fleet.resume(site.gap_cm, site.reserve_wh * 1000)
+  harvest
+}
+
+fn run(take setup: Setup, site: Site, options: Options) {
+  logbook = Logbook.open(options.state.path())
+  shift.run(setup, logbook, take_up_harvest(logbook, site, options))
+}
+
 fn main() -> u8 {
   options = cli.read<Options>("keeper") catch e { return cli.report(e) }
   site = read_site() catch e { return io.report(2, "keeper: {e}") }
   setup = setup_for(site, options) catch e { return io.report(2, "keeper: {e}") }
-  shift.run(setup, new_harvest(site)) catch e { return io.report(1, "keeper: {e}") }
-  0
+  (exit_code, received) = sockets.until_signal([:int, :term, :hup], 30s, () => {
+    run(setup, site, options) catch e { return io.report(1, "keeper: {e}") }
+    0
+  })
+
+  if received is some(signal) { Signals.exit_with_signal(signal) }
+  exit_code
 }

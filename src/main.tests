@@ -1,6 +1,10 @@
 // These tests run the real main on a simulated machine, against simulated robots on its network.
+import bytes
 import net
-import server/scenarios { CommandResult, run_command, write_file }
+import server/scenarios {
+  CommandResult, HostProcess, power_loss, read_file, read_file_bytes, run_command, set_disk_fault,
+  start_command, wait, write_file,
+}
 import /share/field { Field, Row }
 import ./practice/gateway { Farm }
 import ./practice/world { Build, Machine, World }
@@ -46,7 +50,7 @@ fn with_field(scene: fn()) {
 
 test "the field is picked, and the keeper ends with the robots home" with scenarios {
   with_field(() => {
-    run = run_command("field.json --account-every 30s")
+    run = run_command("field.json state --account-every 30s")
     expect run.exit_code == 0 and run.stderr == ""
     expect run.stdout.contains("ada is recalled, because a dock is free now")
     expect run.stdout.contains("bo is recalled, because its tray is full.")
@@ -68,17 +72,137 @@ test "a mistake in the field's file is refused, with its reason" with scenarios 
   )
   with_field(() => {
     write_file("field.json", field_file.replace(good, bad))
-    run = run_command("field.json")
+    run = run_command("field.json state")
     expect run.exit_code == 2 and run.stdout == "" and run.stderr.contains(reason)
   })
 }
 
 test "wrong options are refused" with scenarios {
   with_field(() => {
-    expect run_command(each("", "field.json --poll 0s", "field.json --poll 6s")).exit_code == 2
-    expect run_command("x") == CommandResult {
+    expect run_command(
+      each("", "field.json state --poll 0s", "field.json state --poll 6s")
+    ).exit_code == 2
+    expect run_command("x state") == CommandResult {
       exit_code: 2,
       stderr: "keeper: \"x\" can't be read: no such file or folder\n",
     }
+  })
+}
+
+// Starts the keeper, and returns when both robots are picking.
+fn start_picking() -> HostProcess {
+  keeper = start_command("field.json state")
+  wait(6s)
+  expect ["ada", "bo"].all(name => Farm.machine(name)?.order is some(:pick(_)))
+  keeper
+}
+
+fn finish_harvest() {
+  expect run_command("field.json state").exit_code == 0
+  expect Farm.unpicked_cm() == 0 and Farm.list_accidents() == []
+}
+
+test "Ctrl-C stops the robots, and the next run carries on" with scenarios {
+  with_field(() => {
+    keeper = start_picking()
+    keeper.signal(:int)
+    expect keeper.wait_for_exit(2s) == 130 and keeper.stderr() == ""
+    expect keeper.stdout().contains("The account so far:")
+    expect ["ada", "bo"].all(name => Farm.machine(name)?.order == :stop)
+    finish_harvest()
+  })
+}
+
+test "a robot that doesn't confirm the last stop is named" with scenarios {
+  with_field(() => {
+    keeper = start_picking()
+    _ = Farm.set_muted("bo", true)
+    keeper.signal(:term)
+    expect keeper.wait_for_exit(10s) == 143
+    expect keeper.stderr() == "keeper: bo hasn't confirmed that it has stopped\n"
+  })
+}
+
+test "a silent robot still blocks its row after a power cut" with scenarios {
+  with_field(() => {
+    _ = start_picking()
+    _ = Farm.set_muted("bo", true)
+    power_loss()
+
+    keeper = start_command("field.json state")
+    wait(2m)
+    expect keeper.stdout().contains("It blocks row 2 until it's found.")
+    expect keeper.stdout().contains("Row 1 is picked.")
+    expect not keeper.stdout().contains("picks row 2")
+
+    _ = Farm.set_muted("bo", false)
+    expect keeper.wait_for_exit(2m) == 0
+    expect Farm.unpicked_cm() == 0 and Farm.list_accidents() == []
+  })
+}
+
+test "a job is on the disk before the robot hears of it" with scenarios {
+  with_field(() => {
+    _ = start_command("field.json state")
+    wait(500ms)
+    power_loss()
+    saved = bytes.try_decode<Harvest>(read_file_bytes("state/harvest") else [])
+    expect saved is some(harvest) and harvest.robots().all(robot => robot.task is :pick(_))
+    expect ["ada", "bo"].all(name => Farm.machine(name)?.order == :stop)
+  })
+}
+
+test "a keeper that can't save stops the robots and says why" with scenarios {
+  with_field(() => {
+    keeper = start_picking()
+    set_disk_fault(:full)
+    expect keeper.wait_for_exit(5s) == 1 and keeper.stderr().contains("state/harvest")
+    expect ["ada", "bo"].all(name => Farm.machine(name)?.order == :stop)
+    set_disk_fault(:ok)
+    finish_harvest()
+  })
+}
+
+test "whatever fails in the keeper's machine, the next run finishes safely" with scenarios {
+  set_time_limit(120s)
+  with_field(() => {
+    simulate(() => {
+      keeper = start_command("field.json state")
+      wait(3s)
+      keeper.signal(:kill)
+    })
+
+    finish_harvest()
+  })
+}
+
+test "a second keeper can't use the same folder" with scenarios {
+  with_field(() => {
+    _ = start_picking()
+    second = run_command("field.json state")
+    expect second.exit_code == 1 and second.stderr.contains("another keeper is using")
+  })
+}
+
+test "a saved harvest that's damaged or is another field's is left alone" with scenarios {
+  with_field(() => {
+    start_picking().signal(:kill)
+    (was, now) = each(("350", "400"), (`"bo"`, `"cy"`))
+    write_file("field.json", field_file.replace(was, now))
+    expect run_command("field.json state").stderr.contains("was kept for other rows or robots")
+
+    write_file("state/harvest", "x")
+    expect run_command("field.json state").stderr.contains("is damaged")
+    expect read_file("state/harvest") == "x"
+  })
+}
+
+test "a picked field is only picked again for a new harvest" with scenarios {
+  with_field(() => {
+    start_picking().signal(:kill)
+    expect run_command("field.json state --new-harvest").stderr.contains("may still be picking")
+    finish_harvest()
+    expect not run_command("field.json state").stdout.contains("picks row")
+    expect run_command("field.json state --new-harvest").stdout.contains("Row 2 is picked.")
   })
 }

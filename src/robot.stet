@@ -2,6 +2,7 @@
 //
 // Polls get lost and arrive late, so a robot keeps its task, and with it the row or the dock that
 // the task uses, until it confirms that it has stopped under the latest order number.
+import bytes { Bytes }
 import /share/field { Centimeters, Field, MilliwattHours, Percent, Place, Row, Stretch }
 import /share/wire { Dock, OrderNumber, Pick, Poll }
 import ./energy { Budget, Gauge, Rate }
@@ -87,6 +88,8 @@ pub type Robot {
   // An order only goes out straight after the report that it was based on.
   claim if @phase is :to_send { @contact is :answering }
   claim if @phase is :to_send and @task is :pick(job) { can_afford(self, job) }
+
+pub Robot is Bytes
 
 // The first rule, written out from the spec without the code's arithmetic. Distances are in
 // centimeters and rates are for a meter, hence the 100.

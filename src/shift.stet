@@ -5,9 +5,14 @@ import tasks
 import zone
 import ./account { account }
 import ./harvest { Harvest }
+import ./logbook { Logbook }
 import ./news
 import ./planner
 import ./radio
+import ./robot { Robot }
+
+// How long the robots have to confirm that they've stopped, when the keeper ends.
+const halt_time = 5s
 
 pub data Pace { poll: Duration, silent_after: Duration, account_every: Duration }
 
@@ -16,31 +21,80 @@ pub data Setup { addresses: List<settings.Peer>, pace: Pace, zone: zone.Zone }
 
 type Shift {
   setup: Setup,
+  logbook: read Logbook,
   harvest: Harvest,
   last_round: MonotonicTime,
   last_account: MonotonicTime,
 }
 
-pub fn run(take setup: Setup, take harvest: Harvest) {
+// However the run ends, by a cancel or by a failure, the robots are told to stop.
+pub fn run(take setup: Setup, logbook: Logbook, take harvest: Harvest) {
   now = Clock.monotonic()
-  var shift = Shift { setup, harvest, last_round: now, last_account: now }
-  shift.keep()
-  shift.say_account()
+  var shift = Shift { setup, logbook, harvest, last_round: now, last_account: now }
+  shift.keep() catch e {
+    if not tasks.is_canceled() {
+      tasks.uncanceled(forever, () => shift.halt())
+      fail e
+    }
+  }
+
+  tasks.uncanceled(forever, () => {
+    shift.halt()
+    logbook.save(shift.harvest)
+    shift.say_account()
+  })
 }
 
 fn Shift.keep(edit self) {
+  var next_round = Clock.monotonic()
   loop {
+    // A row or a dock has to be on record as taken before a robot is sent there.
+    @logbook.save(@harvest)
+    if tasks.sleep(max(next_round - Clock.monotonic(), 0s)) is not :woke { return }
     next_round = Clock.monotonic() + @setup.pace.poll
+
+    // If the keeper itself was held up, its plans rest on reports that are too old.
+    if Clock.monotonic() - @last_round >= @setup.pace.silent_after { @stop_all() }
+
     @play_round()
     if planner.is_over(@harvest) { return @say("The robots are home.") }
     if @last_round - @last_account >= @setup.pace.account_every { @say_account() }
-    if tasks.sleep(max(next_round - Clock.monotonic(), 0s)) is not :woke { return }
+  }
+}
+
+// Stops every robot where it is, and allows them a few polls to confirm that.
+fn Shift.halt(edit self) {
+  @stop_all()
+  deadline = Clock.monotonic() + halt_time
+  while Clock.monotonic() < deadline and @harvest.robots().any(robot => may_be_moving(robot)) {
+    next_poll = Clock.monotonic() + min(@setup.pace.poll, halt_time)
+    _ = @poll(timeout: min(@setup.pace.poll, halt_time))
+    if @harvest.robots().any(robot => may_be_moving(robot)) {
+      _ = tasks.sleep(max(next_poll - Clock.monotonic(), 0s))
+    }
+  }
+
+  for robot in @harvest.robots() {
+    if may_be_moving(robot) {
+      Log.line("keeper: {robot.name} hasn't confirmed that it has stopped")
+    }
+  }
+}
+
+fn may_be_moving(robot: Robot) -> Bool {
+  robot.phase is not :at_rest and robot.contact is not :removed
+}
+
+fn Shift.stop_all(edit self) {
+  for index in 0..@harvest.robots().size {
+    if @harvest.robots()[index].phase is not :at_rest { @harvest.fleet.stop(index) }
   }
 }
 
 fn Shift.play_round(edit self) {
   before = copy @harvest
-  answers = @poll()
+  answers = @poll(timeout: @setup.pace.poll)
+  if tasks.is_canceled() { return }
   planner.plan(edit @harvest)
 
   for line in news.between(before, @harvest) { @say(line) }
@@ -53,9 +107,9 @@ fn Shift.play_round(edit self) {
 }
 
 // Sends each robot its order, and records its answer.
-fn Shift.poll(edit self) -> List<radio.Answer> {
+fn Shift.poll(edit self, timeout: Duration) -> List<radio.Answer> {
   polls = @harvest.robots().map(robot => robot.poll())
-  answers = radio.poll_all(@setup.addresses, polls, @harvest.field, @setup.pace.poll)
+  answers = radio.poll_all(@setup.addresses, polls, @harvest.field, timeout)
   now = Clock.monotonic()
   reports = answers.map(answer => answer.report())
   @harvest.record(reports, now - @last_round, @setup.pace.silent_after)

@@ -1,4 +1,5 @@
 // How each robot has spent its time.
+import bytes { Bytes }
 import /share/field { MilliwattHours }
 import ./robot { Reading, Robot }
 
@@ -30,6 +31,8 @@ pub fn activity(robot: Robot) -> Activity {
 }
 
 pub type Timesheet { times: [Duration; 5] = [0s; 5] }
+
+pub Timesheet is Bytes
 
 pub fn Timesheet.new() -> Timesheet { Timesheet {} }
 

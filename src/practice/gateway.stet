@@ -6,7 +6,14 @@ import tasks
 import /share/wire { Poll }
 import ./world { World }
 
-pub shared port Farm = World { answer, pass_second, unpicked_cm, list_accidents }
+pub shared port Farm = World {
+  answer,
+  pass_second,
+  unpicked_cm,
+  list_accidents,
+  set_muted,
+  machine,
+}
 
 // Answers polls, and lets a simulated second pass every `tick`, until it's canceled.
 pub fn serve(listener: net.Conn, tick: Duration) {

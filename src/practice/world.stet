@@ -72,6 +72,17 @@ pub fn World.answer(edit self, poll: Poll) -> Report? {
   }
 }
 
+pub fn World.machine(self, name: Str) -> Machine? {
+  copy try @machines.first_where(machine => machine.name == name)
+}
+
+// Returns false if there's no such robot.
+pub fn World.set_muted(edit self, name: Str, is_muted: Bool) -> Bool {
+  edit machine = @machines.first_where(each_one => each_one.name == name) else return false
+  machine.is_muted = is_muted
+  true
+}
+
 pub fn Machine.reboot(edit self) {
   @number += 1
   @order = :stop
