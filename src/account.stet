@@ -9,7 +9,7 @@ import ./robot { Robot }
 import ./timesheet { Activity, activity, rested_charge }
 
 pub fn account(harvest: Harvest) -> Text {
-  var text = time_table(harvest)
+  var text = "The account so far:\n{time_table(harvest)}"
   left = harvest.crop.rows.filter(crop => not crop.unpicked.is_empty())
   text.add("Left to pick: {meters(left.sum(crop => crop.length_left()))}")
   text.add(" in {left.size.with_noun("row", "rows")}.\n")

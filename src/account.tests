@@ -13,6 +13,7 @@ test "the account shows each robot's time, and what's holding things up" {
   harvest.record([moving(2, :row(row_1, 2550), 97_550, tray: 30), none], 60s, 10s)
 
   expect account(harvest) == """
+    The account so far:
     robot  picking  waiting  driving   docked   absent  picked  battery  tray   mWh/m  now
     ada    1:02:40  0:00:05  0:00:00  0:00:00  0:00:00  25.5 m      97%   30%  10/100  picking, row 1 at 25.5 m
     bo     0:00:00  0:00:00  0:00:00  1:01:40  0:01:05   0.0 m      50%    0%  10/100  silent, dock 1

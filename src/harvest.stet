@@ -7,7 +7,13 @@ import ./robot { Report, Robot }
 import ./timesheet { Timesheet, activity }
 
 // `duties` has one entry for each of the fleet's robots, in the same order.
-pub data Harvest { field: Field, crop: Crop, fleet: Fleet, duties: List<Duty> }
+pub data Harvest {
+  field: Field,
+  crop: Crop,
+  fleet: Fleet,
+  duties: List<Duty>,
+  is_finishing: Bool = false,  // The supervisor has ended the picking for this run.
+}
 
 pub Harvest is Bytes { is_saved = true }
 

@@ -8,6 +8,7 @@ import sockets
 import system
 import zone
 import /share/site { Site }
+import ./desk
 import ./energy { Gauge }
 import ./fleet { Fleet }
 import ./harvest { Harvest }
@@ -73,6 +74,7 @@ fn take_up_harvest(logbook: Logbook, site: Site, options: Options) -> Harvest {
     fail error.other("a robot may still be picking, so run once without --new-harvest")
   }
 
+  harvest.is_finishing = false
   harvest.field.docks = site.docks
   harvest.fleet.resume(site.gap_cm, site.reserve_wh * 1000)
   harvest
@@ -80,7 +82,8 @@ fn take_up_harvest(logbook: Logbook, site: Site, options: Options) -> Harvest {
 
 fn run(take setup: Setup, site: Site, options: Options) {
   logbook = Logbook.open(options.state.path())
-  shift.run(setup, logbook, take_up_harvest(logbook, site, options))
+  harvest = take_up_harvest(logbook, site, options)
+  desk.attend(() => shift.run(setup, logbook, harvest))
 }
 
 fn main() -> u8 {

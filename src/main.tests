@@ -206,3 +206,37 @@ test "a picked field is only picked again for a new harvest" with scenarios {
     expect run_command("field.json state --new-harvest").stdout.contains("Row 2 is picked.")
   })
 }
+
+test "once a silent robot is found, another finishes its row" with scenarios {
+  with_field(() => {
+    keeper = start_picking()
+    _ = Farm.set_muted("bo", true)
+    wait(2m)
+    expect keeper.stdout().contains("The last poll of bo failed: ")
+    expect not keeper.stdout().contains("ada picks row 2")
+
+    _ = Farm.carry_off("bo")
+    keeper.type_text("found bo\n")
+    expect keeper.wait_for_exit(2m) == 0 and keeper.stdout().contains("ada picks row 2")
+    expect Farm.unpicked_cm() == 0 and Farm.list_accidents() == []
+  })
+}
+
+test "finish ends the run with the robots home, and the next run picks the rest" with scenarios {
+  with_field(() => {
+    keeper = start_picking()
+    keeper.type_text("finish\n")
+    expect keeper.wait_for_exit(1m) == 0 and Farm.unpicked_cm() > 0
+    expect ["ada", "bo"].all(name => Farm.machine(name)?.position is some(:yard | :dock(_)))
+    finish_harvest()
+  })
+}
+
+test "the robots are stopped if the supervisor's output is closed" with scenarios {
+  with_field(() => {
+    keeper = start_picking()
+    keeper.close_output()
+    expect keeper.wait_for_exit(1m) == 1
+    expect ["ada", "bo"].all(name => Farm.machine(name)?.order == :stop)
+  })
+}

@@ -10,14 +10,16 @@ pub fn plan(edit harvest: Harvest) {
   recall.review_recalls(edit harvest)
   recall.stagger(edit harvest)
   recall.interrupt(edit harvest)
-  dispatch.hand_out_jobs(edit harvest)
+  if not harvest.is_finishing { dispatch.hand_out_jobs(edit harvest) }
   recall.bring_back(edit harvest)
   docks.share_out(edit harvest)
 }
 
-// The picking is done, and every robot that's still on the field is safely home and unloaded.
+// The picking is done or called off, and every robot that's still on the field is safely home and
+// unloaded.
 pub fn is_over(harvest: Harvest) -> Bool {
-  harvest.crop.is_picked() and harvest.robots().all(robot => is_put_away(robot))
+  (harvest.is_finishing or harvest.crop.is_picked())
+    and harvest.robots().all(robot => is_put_away(robot))
 }
 
 // This asks less than being rested. A robot that waits in the yard slowly drains, so with few docks

@@ -93,7 +93,8 @@ pub fn interrupt(edit harvest: Harvest) {
 }
 
 fn should_stop_picking(harvest: Harvest, index: Size, job: Job) -> Bool {
-  harvest.duties[index].recall is not none
+  harvest.is_finishing
+    or harvest.duties[index].recall is not none
     or must_clear(harvest, index, job.row)
     or not can_finish(harvest.robots()[index], job)
 }

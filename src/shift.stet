@@ -1,9 +1,10 @@
 // One run of the keeper: rounds of polling and planning, until the harvest is over.
-import io
 import settings
 import tasks
 import zone
 import ./account { account }
+import ./commands
+import ./desk
 import ./harvest { Harvest }
 import ./logbook { Logbook }
 import ./news
@@ -46,6 +47,7 @@ pub fn run(take setup: Setup, logbook: Logbook, take harvest: Harvest) {
 }
 
 fn Shift.keep(edit self) {
+  @say(commands.help)
   var next_round = Clock.monotonic()
   loop {
     // A row or a dock has to be on record as taken before a robot is sent there.
@@ -95,6 +97,7 @@ fn Shift.play_round(edit self) {
   before = copy @harvest
   answers = @poll(timeout: @setup.pace.poll)
   if tasks.is_canceled() { return }
+  for line in desk.take_lines() { @say(commands.obey(edit @harvest, line)) }
   planner.plan(edit @harvest)
 
   for line in news.between(before, @harvest) { @say(line) }
@@ -118,12 +121,12 @@ fn Shift.poll(edit self, timeout: Duration) -> List<radio.Answer> {
 }
 
 fn Shift.say_account(edit self) {
-  @say("The account so far:\n{account(@harvest)}")
+  @say(account(@harvest))
   @last_account = @last_round
 }
 
 fn Shift.say(self, message: Str) {
   now = @setup.zone.to_local(Clock.now()).time
   stamp = [now.hour, now.minute, now.second].map(part => part.zero_pad(2)).join(":")
-  io.write_stdout("{stamp} {message}\n")
+  desk.say("{stamp} {message}\n")
 }

@@ -167,7 +167,7 @@ fn Trial.suffer(edit self, mishap: Mishap) {
     :is_carried_off(slot, seconds) => {
       @world.machines[slot % count].is_muted = true
       @play(40)
-      @world.machines[slot % count].carry_off()
+      expect @world.carry_off("robot {slot % count}")
       _ = @harvest.fleet.remove(slot % count)  // It may not have come back from the last time.
       expect @harvest.robots()[slot % count].contact is :removed
       @play(seconds)

@@ -12,6 +12,7 @@ pub shared port Farm = World {
   unpicked_cm,
   list_accidents,
   set_muted,
+  carry_off,
   machine,
 }
 

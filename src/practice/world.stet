@@ -88,11 +88,14 @@ pub fn Machine.reboot(edit self) {
   @order = :stop
 }
 
-// A person switches the robot off, and takes it to the yard.
-pub fn Machine.carry_off(edit self) {
-  @reboot()
-  @is_switched_off = true
-  @position = :yard
+// A person switches the robot off, and takes it to the yard. Returns false if there's no such
+// robot.
+pub fn World.carry_off(edit self, name: Str) -> Bool {
+  edit machine = @machines.first_where(each_one => each_one.name == name) else return false
+  machine.reboot()
+  machine.is_switched_off = true
+  machine.position = :yard
+  true
 }
 
 pub fn World.pass_second(edit self) {
