@@ -48,11 +48,7 @@ pub fn run(take setup: Setup, logbook: Logbook, take harvest: Harvest) {
 
 fn Shift.keep(edit self) {
   @say(commands.help)
-  var next_round = Clock.monotonic()
   loop {
-    // A row or a dock has to be on record as taken before a robot is sent there.
-    @logbook.save(@harvest)
-    if tasks.sleep(max(next_round - Clock.monotonic(), 0s)) is not :woke { return }
     next_round = Clock.monotonic() + @setup.pace.poll
 
     // If the keeper itself was held up, its plans rest on reports that are too old.
@@ -61,6 +57,7 @@ fn Shift.keep(edit self) {
     @play_round()
     if planner.is_over(@harvest) { return @say("The robots are home.") }
     if @last_round - @last_account >= @setup.pace.account_every { @say_account() }
+    if tasks.sleep(max(next_round - Clock.monotonic(), 0s)) is not :woke { return }
   }
 }
 
@@ -97,10 +94,14 @@ fn Shift.play_round(edit self) {
   before = copy @harvest
   answers = @poll(timeout: @setup.pace.poll)
   if tasks.is_canceled() { return }
-  for line in desk.take_lines() { @say(commands.obey(edit @harvest, line)) }
+  var replies = List<Text>()
+  for line in desk.take_lines() { replies.push(commands.obey(edit @harvest, line)) }
   planner.plan(edit @harvest)
 
-  for line in news.between(before, @harvest) { @say(line) }
+  // A row or a dock has to be on record as taken before a robot is sent there, or anyone is told.
+  @logbook.save(@harvest)
+
+  for line in replies + news.between(before, @harvest) { @say(line) }
   for index, robot in @harvest.robots() {
     has_fallen_silent = robot.contact is :silent and before.robots()[index].contact is not :silent
     if has_fallen_silent and answers[index] is :unheard(why) {
