@@ -5,3 +5,7 @@ limits src/main.stet
   may read $1, /etc/localtime, /usr/share/zoneinfo
   may edit $2
   may connect to config
+
+limits src/practice/main.stet
+  may read $1
+  may listen on $--listen
