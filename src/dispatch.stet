@@ -13,27 +13,46 @@ const shortest_to_share = 2000
 
 // Gives a job to each robot that's free for one, and the first choice to the best charged.
 pub fn hand_out_jobs(edit harvest: Harvest) {
+  // The fleet would refuse every job, one at a time.
+  if harvest.robots().any(robot => robot.is_unlocated()) { return }
+
   var free = List<Size>()
   for index in 0..harvest.robots().size {
     if is_free(harvest, index) { free.push(index) }
   }
 
   for index in free.sorted_by(index => -harvest.robots()[index].known().charge) {
-    for job in jobs_for(harvest, index, leaves_room: has_spare_robots(harvest)) {
+    for job in jobs_for(harvest, index, RowUsers.of(harvest)) {
       if harvest.fleet.try_assign(index, :pick(job)) { break }
     }
   }
 }
 
+// The robots that are in each row or have been sent there, so that a look at one row doesn't have
+// to go through the whole fleet.
+pub type RowUsers { by_row: Map<Int, List<Size>> }
+
+pub fn RowUsers.of(harvest: Harvest) -> RowUsers {
+  var by_row = Map<Int, List<Size>>()
+  for index, robot in harvest.robots() {
+    if robot.place() is some(:row(row, _)) { by_row.get_or_insert(row.number, []).push(index) }
+    if robot.task.track() is some(track) { by_row.get_or_insert(track.row, []).push_unique(index) }
+  }
+
+  RowUsers { by_row }
+}
+
+pub fn RowUsers.in_row(self, row: Row) -> [Size] { @by_row.get(row.number) else [] }
+
 // There are more robots waiting to enter a row than there are empty rows with work in them.
-fn has_spare_robots(harvest: Harvest) -> Bool {
+fn has_spare_robots(harvest: Harvest, users: RowUsers) -> Bool {
   var waiting = 0
   for index, robot in harvest.robots() {
     if is_free(harvest, index) and robot.known().place is not :row(_, _) { waiting += 1 }
   }
 
   waiting > harvest.crop.rows.count(crop => {
-    not crop.unpicked.is_empty() and not is_in_use(harvest, crop.row)
+    not crop.unpicked.is_empty() and users.in_row(crop.row).is_empty()
   })
 }
 
@@ -54,26 +73,27 @@ pub fn is_fit(reading: Reading) -> Bool {
 }
 
 // Returns at most one job in each row, the best first. An empty row is better than a shared one,
-// then an unfinished row than a new one, and then a near one than a far one. With `leaves_room`, a
-// robot that enters an empty row takes the far half, so that another can pick behind it.
-fn jobs_for(harvest: Harvest, index: Size, leaves_room: Bool) -> List<Job> {
-  robot = harvest.robots()[index]
-  place = robot.known().place
+// then an unfinished row than a new one, and then a near one than a far one.
+fn jobs_for(harvest: Harvest, index: Size, users: RowUsers) -> List<Job> {
+  place = harvest.robots()[index].known().place
+  is_crowded = has_spare_robots(harvest, users)
   var choices = List<((Bool, Bool, Int), Job)>()
   for crop in harvest.crop.rows {
     row = crop.row
     stretch = crop.unpicked.first_where(s => entry_depth(place, row, s) is not none) else continue
-    if not is_open_to(harvest, index, row) { continue }
-    is_shared = is_in_use(harvest, row)
-    far_job = if leaves_room and not is_shared and far_half(stretch) is some(half) {
-      cut_to_fit(harvest, index, row, half)
+    in_row = users.in_row(row)
+    if not is_open_to(harvest, index, row, in_row) { continue }
+
+    // Starting halfway leaves room for a spare robot to pick behind this one.
+    far_job = if is_crowded and in_row.is_empty() and far_half(stretch) is some(half) {
+      cut_to_fit(harvest, index, row, half, in_row)
     } else {
       none
     }
 
-    job = far_job else cut_to_fit(harvest, index, row, stretch) else continue
+    job = far_job else cut_to_fit(harvest, index, row, stretch, in_row) else continue
     distance = place.distance_to(:row(row, stretch.from))
-    choices.push(((is_shared, not crop.is_started(), distance), job))
+    choices.push(((not in_row.is_empty(), not crop.is_started(), distance), job))
   }
 
   choices.sorted_by(choice => choice.0).map(choice => choice.1)
@@ -84,24 +104,21 @@ fn far_half(stretch: Stretch) -> Stretch? {
   Stretch { from: (stretch.from + stretch.to) / 2, to: stretch.to }
 }
 
-fn is_in_use(harvest: Harvest, row: Row) -> Bool {
-  harvest.robots().any(robot => robot.uses_row(row.number))
-}
-
 // A robot only follows others into a row while they're at work, so that it doesn't box in one
 // that's about to leave.
-fn is_open_to(harvest: Harvest, index: Size, row: Row) -> Bool {
-  if must_clear(harvest, index, row) { return false }
+fn is_open_to(harvest: Harvest, index: Size, row: Row, in_row: [Size]) -> Bool {
+  if must_clear(harvest, index, row, in_row) { return false }
   harvest.robots()[index].depth_in(row.number) is not none
-    or harvest.robots().all(other => not other.uses_row(row.number) or other.is_on_job())
+    or in_row.all(other => harvest.robots()[other].is_on_job())
 }
 
 // Should this robot get out of the row, or keep out? It should if a silent robot has to be fetched
 // from there, or if it would stand between a recalled robot and the mouth.
-pub fn must_clear(harvest: Harvest, index: Size, row: Row) -> Bool {
+pub fn must_clear(harvest: Harvest, index: Size, row: Row, in_row: [Size]) -> Bool {
   own_depth = harvest.robots()[index].depth_in(row.number)
-  for other, robot in harvest.robots() {
-    if other == index or not robot.uses_row(row.number) { continue }
+  for other in in_row {
+    if other == index { continue }
+    robot = harvest.robots()[other]
     if robot.contact is :silent { return true }
     if harvest.duties[other].recall is not none and robot.depth_in(row.number) is some(depth) {
       if own_depth is none or own_depth is some(own) and own < depth { return true }
@@ -112,14 +129,14 @@ pub fn must_clear(harvest: Harvest, index: Size, row: Row) -> Bool {
 }
 
 // Returns as much of the stretch as the robot's charge and the robots ahead of it allow.
-fn cut_to_fit(harvest: Harvest, index: Size, row: Row, stretch: Stretch) -> Job? {
+fn cut_to_fit(harvest: Harvest, index: Size, row: Row, stretch: Stretch, in_row: [Size]) -> Job? {
   robot = harvest.robots()[index]
   budget = try robot.budget()
   reached = try entry_depth(budget.place, row, stretch)
   var to = min(Int(stretch.to), stretch.from + budget.reach(row, stretch.from))
   if not robot.picking.is_confirmed { to = min(to, stretch.from + trial_length(robot)) }
-  for other in harvest.robots() {
-    if nearest_point(other, row) is some(point) and point > reached {
+  for other in in_row {
+    if nearest_point(harvest.robots()[other], row) is some(point) and point > reached {
       to = min(to, point - harvest.fleet.gap - 1)
     }
   }

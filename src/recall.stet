@@ -1,6 +1,6 @@
 // Calls robots back, and clears the way for them.
 import /share/field { Stretch }
-import ./dispatch { must_clear, shortest_job }
+import ./dispatch { RowUsers, must_clear, shortest_job }
 import ./harvest { Harvest, Recall }
 import ./robot { Job, Robot }
 import ./timesheet { is_rested }
@@ -81,21 +81,22 @@ fn spare_docks(harvest: Harvest) -> Int {
 // Stops each robot whose task should no longer be finished. It's planned for again once it's at
 // rest.
 pub fn interrupt(edit harvest: Harvest) {
+  users = RowUsers.of(harvest)
   for index in 0..harvest.robots().size {
     robot = harvest.robots()[index]
     if robot.phase is not :under_way { continue }
     if is_off_course(robot)
         or is_obstructed(harvest, index)
-        or robot.task is :pick(job) and should_stop_picking(harvest, index, job) {
+        or robot.task is :pick(job) and should_stop_picking(harvest, index, job, users) {
       harvest.fleet.stop(index)
     }
   }
 }
 
-fn should_stop_picking(harvest: Harvest, index: Size, job: Job) -> Bool {
+fn should_stop_picking(harvest: Harvest, index: Size, job: Job, users: RowUsers) -> Bool {
   harvest.is_finishing
     or harvest.duties[index].recall is not none
-    or must_clear(harvest, index, job.row)
+    or must_clear(harvest, index, job.row, users.in_row(job.row))
     or not can_finish(harvest.robots()[index], job)
 }
 
