@@ -87,25 +87,41 @@ pub type Robot {
   claim if @contact is :answering { @reading is not none }
   // An order only goes out straight after the report that it was based on.
   claim if @phase is :to_send { @contact is :answering }
-  claim if @phase is :to_send and @task is :pick(job) { can_afford(self, job) }
+  claim if @phase is :to_send and @task is :pick(job) {
+    @reading is some(now) and is_covered(job, now, @driving.rate, @picking.rate, @reserve)
+  }
 
 pub Robot is Bytes
 
+pub spec fn can_afford(robot: Robot, job: Job) -> Bool {
+  robot.reading is some(now)
+    and is_covered(job, now, robot.driving.rate, robot.picking.rate, robot.reserve)
+}
+
 // The first rule, written out from the spec without the code's arithmetic. Distances are in
 // centimeters and rates are for a meter, hence the 100.
-pub spec fn can_afford(robot: Robot, job: Job) -> Bool {
-  reading = robot.reading else return false
+spec fn is_covered(
+  job: Job,
+  reading: Reading,
+  driving: Rate,
+  picking: Rate,
+  reserve: MilliwattHours,
+) -> Bool {
   way_out = match reading.place {
     :yard | :dock(_) => job.row.mouth + job.stretch.from
-    :headland(along) => (along - job.row.mouth).abs() + job.stretch.from
-    :row(row, depth) if row.number == job.row.number => (depth - job.stretch.from).abs()
-    :row(row, depth) => depth + (row.mouth - job.row.mouth).abs() + job.stretch.from
+    :headland(along) => apart(along, job.row.mouth) + job.stretch.from
+    :row(row, depth) if row.number == job.row.number => apart(depth, job.stretch.from)
+    :row(row, depth) => depth + apart(row.mouth, job.row.mouth) + job.stretch.from
   }
 
   way_back = job.stretch.to + job.row.mouth
   picked = job.stretch.to - job.stretch.from
-  cost = (way_out + way_back) * robot.driving.rate + picked * robot.picking.rate
-  100 * reading.charge >= cost + 100 * robot.reserve
+  cost = (way_out + way_back) * driving + picked * picking
+  100 * reading.charge >= cost + 100 * reserve
+}
+
+spec fn apart(a: Int, b: Int) -> Int {
+  if a < b { b - a } else { a - b }
 }
 
 pub fn Robot.new(name: Str, reserve: MilliwattHours, driving: Gauge, picking: Gauge) -> Robot {
