@@ -2,8 +2,8 @@
 import bytes
 import net
 import server/scenarios {
-  CommandResult, HostProcess, power_loss, read_file, read_file_bytes, run_command, set_disk_fault,
-  start_command, wait, write_file,
+  CommandResult, HostProcess, becomes_true, main_host, power_loss, read_file, read_file_bytes,
+  run_command, set_disk_fault, start_command, wait, write_file,
 }
 import /share/field { Field, Row }
 import ./practice/gateway { Farm }
@@ -238,5 +238,31 @@ test "the robots are stopped if the supervisor's output is closed" with scenario
     keeper.close_output()
     expect keeper.wait_for_exit(1m) == 1
     expect ["ada", "bo"].all(name => Farm.machine(name)?.order == :stop)
+  })
+}
+
+test "a keeper that was frozen doesn't send the orders that it had planned" with scenarios {
+  with_field(() => {
+    keeper = start_command("field.json state")
+    wait(500ms)
+    main_host().pause(20s)
+    expect becomes_true(30s, () => Farm.machine("ada")?.number != 1)
+    expect keeper.stdout().contains("ada picks row 1") and Farm.machine("ada")?.order == :stop
+    expect keeper.wait_for_exit(3m) == 0
+  })
+}
+
+test "nothing moves until a robot that has never answered is found" with scenarios {
+  with_field(() => {
+    _ = Farm.set_muted("bo", true)
+    keeper = start_command("field.json state")
+    wait(20s)
+    keeper.type_text("account\n")
+    wait(2s)
+    expect keeper.stdout().count("bo has never answered. It blocks every row and dock") == 2
+    expect Farm.machine("ada")?.position == :yard
+
+    keeper.type_text("found bo\n")
+    expect keeper.wait_for_exit(5m) == 0 and Farm.unpicked_cm() == 0
   })
 }

@@ -92,3 +92,9 @@ test "a robot that turns up in another's way stops them both" {
   _ = round(edit harvest, [stopped(1, :yard), stopped(1, :yard)])
   expect round(edit harvest, [moving(2, at(100)), moving(2, at(5000))]) == [:stop, :stop]
 }
+
+test "a robot is stopped if another turns up in the dock that it's heading for" {
+  var harvest = harvest_with([:yard, :yard], rows: [])
+  expect round(edit harvest, [stopped(1, :yard, tray: 9), stopped(1, :yard)])[0] is some(:dock(_))
+  expect round(edit harvest, [moving(2, :yard, tray: 9), stopped(1, :dock(1))])[0] == :stop
+}

@@ -48,12 +48,13 @@ pub fn run(take setup: Setup, logbook: Logbook, take harvest: Harvest) {
 
 fn Shift.keep(edit self) {
   @say(commands.help)
+  var began = Clock.monotonic()
   loop {
-    next_round = Clock.monotonic() + @setup.pace.poll
-
     // If the keeper itself was held up, its plans rest on reports that are too old.
-    if Clock.monotonic() - @last_round >= @setup.pace.silent_after { @stop_all() }
+    if Clock.monotonic() - began >= @setup.pace.silent_after { @stop_all() }
 
+    began = Clock.monotonic()
+    next_round = began + @setup.pace.poll
     @play_round()
     if planner.is_over(@harvest) { return @say("The robots are home.") }
     if @last_round - @last_account >= @setup.pace.account_every { @say_account() }
