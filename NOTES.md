@@ -14,3 +14,36 @@ SPEC.md is a short brief. These were decided without the owner.
 4. A silent robot blocks its row until it's found, even if the keeper restarts.
 5. Every meter of every row is handed to some robot, and none is written off as picked when it wasn't.
 6. Every moment of a robot's time is in the supervisor's account exactly once.
+
+## Other rules that a user would notice
+Recalls
+- A robot is recalled when its tray is 95% full, or when it can't pick another meter and still get home with its reserve.
+- When more pickers are half spent than there are docks, the most spent come in early, as many as will find a dock.
+- Robots between a recalled one and the row's mouth are backed out. One that has only finished its stretch waits for them.
+
+Docks
+- The emptiest battery in the yard gets the next dock.
+- A robot stays docked until it's rested, which is an empty tray and 90% charge. After that it leaves only for work, or for another that's waiting.
+
+Jobs
+- A robot goes on to another row without docking if it has half its charge and its tray is at most half full.
+- The best charged robot chooses first. It takes an empty row before a shared one, an unfinished row before a new one, and then the nearest.
+- With more free robots than empty rows, a stretch of 20 m or more is split, and a second robot picks behind the first.
+- A job uses at most nine tenths of the charge above the reserve. It's cut short if it stops being affordable.
+- A stretch that no robot can afford is named in the account, and the keeper runs on until `finish`.
+
+Learning
+- Driving and picking have separate rates, each measured over at least a meter and 1% of the battery. A rate rises at once, by up to double, and falls by a quarter of the difference.
+- Until a robot's picking is measured, its jobs are short. Until its driving is, the way out of a row is costed as picking.
+
+Silence
+- When a robot falls silent in a row, those nearer the mouth come out, and those beyond it stand still to save their charge.
+- A robot that has never answered might be anywhere, so it blocks every row and dock.
+- A robot that was found and carried away rejoins when it answers.
+
+Runs
+- A run ends when the picking is done and every robot on the field is home, unloaded and at least half charged.
+- If the keeper can't save or print, it stops the robots and exits. Output that's merely unread holds nothing up, and past 16 MB it's dropped and counted.
+- The account covers the whole harvest, but not the time when no keeper was running.
+- A STATE folder belongs to one list of rows and robots' names. The other settings may change between runs.
+- `--new-harvest` keeps the learned rates, and is refused while a robot may still be picking.
