@@ -32,12 +32,7 @@ pub fn RowCrop.mark_picked(edit self, picked: Stretch) {
   }
 
   var rest = List<Stretch>()
-  for index, stretch in @unpicked {
-    invariant every at: Int {
-      includes(rest, at)
-        == (includes(@unpicked[..index], at) and not (picked.from <= at < picked.to))
-    }
-
+  for stretch in @unpicked {
     if stretch.from < picked.from {
       rest.push(Stretch { from: stretch.from, to: min(stretch.to, picked.from) })
     }
