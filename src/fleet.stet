@@ -14,8 +14,19 @@ pub type Fleet { pub readonly robots: List<Robot>, pub readonly gap: Centimeters
       if i != j { can_coexist(@robots[i].task, @robots[j].task) }
     }
   }
+  claim every method except [resume] { keeps_settings(old self, self) }
 
 pub Fleet is Bytes
+
+pub spec fn has_settings(fleet: Fleet, gap: Int, reserve: Int) -> Bool {
+  fleet.gap == gap and every robot in fleet.robots { robot.reserve == reserve }
+}
+
+spec fn keeps_settings(before: Fleet, after: Fleet) -> Bool {
+  after.gap == before.gap
+    and after.robots.size >= before.robots.size
+    and every i in 0..before.robots.size { after.robots[i].reserve == before.robots[i].reserve }
+}
 
 // No two tasks share a dock, or any part of a row.
 spec fn can_coexist(a: Task, b: Task) -> Bool {
@@ -181,6 +192,7 @@ pub fn Fleet.remove(edit self, index: Size) -> Bool {
 // Takes up a fleet that an earlier run saved, with this run's settings.
 pub fn Fleet.resume(edit self, gap: Centimeters, reserve: MilliwattHours) {
   claim frees_nothing(old @robots, @robots)
+  claim has_settings(self, gap, reserve)
 
   @gap = gap
   for edit robot in @robots { robot.resume(reserve) }

@@ -88,3 +88,23 @@ test "a robot that has never answered blocks every row and dock" {
   fleet.add(new_robot("unheard"))
   expect not fleet.allows(0, pick(0, 100)) and not fleet.allows(0, :dock(1))
 }
+
+test "a resumed fleet goes by the new gap, whether that's wider or narrower" {
+  var fleet = fleet_at([:row(row_1, 3000), :yard])
+  gap = each(50, 500)
+  fleet.resume(gap, full / 10)
+  fleet.hear(0, stopped(2, :row(row_1, 3000)))
+  fleet.hear(1, stopped(2, :yard))
+  expect not fleet.allows(1, pick(0, 3000 - gap)) and fleet.allows(1, pick(0, 2999 - gap))
+}
+
+test "a resumed fleet goes by the new reserve, whether that's higher or lower" {
+  var fleet = fleet_at([:yard])
+  reserve = each(0, full / 2)
+  fleet.resume(200, reserve)
+  needed = 10 * 10 + 100 * 100 + 110 * 10 + reserve
+  fleet.hear(0, stopped(2, :yard, needed - 1))
+  expect not fleet.allows(0, pick(0, 10_000))
+  fleet.hear(0, stopped(2, :yard, needed))
+  expect fleet.allows(0, pick(0, 10_000))
+}

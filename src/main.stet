@@ -10,7 +10,7 @@ import zone
 import /share/site { Site }
 import ./desk
 import ./energy { Gauge }
-import ./fleet { Fleet }
+import ./fleet { Fleet, has_settings }
 import ./harvest { Harvest }
 import ./logbook { Logbook }
 import ./robot { Robot }
@@ -65,6 +65,12 @@ fn new_harvest(site: Site) -> Harvest {
 }
 
 fn take_up_harvest(logbook: Logbook, site: Site, options: Options) -> Harvest {
+  // Whatever an earlier run saved, the settings are those that FIELD has now.
+  claim if succeeds {
+    has_settings(result.fleet, site.gap_cm, site.reserve_wh * 1000)
+      and result.field.docks == site.docks
+  }
+
   var harvest = logbook.load() else return new_harvest(site)
   if not harvest.fits(site.field(), site.robots.map(entry => entry.name)) {
     fail error.other("{options.state} was kept for other rows or robots, so use a new folder")

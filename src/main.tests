@@ -266,3 +266,14 @@ test "nothing moves until a robot that has never answered is found" with scenari
     expect keeper.wait_for_exit(5m) == 0 and Farm.unpicked_cm() == 0
   })
 }
+
+test "a reserve that's raised between runs holds from the start of the next" with scenarios {
+  with_field(() => {
+    start_picking().signal(:kill)
+    write_file("field.json", field_file.replace(`"reserve_wh": 10`, `"reserve_wh": 100`))
+    keeper = start_command("field.json state")
+    wait(1m)
+    expect keeper.stdout().contains("ada is recalled, because its battery is low.")
+    expect not keeper.stdout().contains("picks row")
+  })
+}

@@ -90,6 +90,7 @@ pub type Robot {
   claim if @phase is :to_send and @task is :pick(job) {
     @reading is some(now) and is_covered(job, now, @driving.rate, @picking.rate, @reserve)
   }
+  claim every method except [resume] { @reserve == old @reserve }
 
 pub Robot is Bytes
 
@@ -125,6 +126,8 @@ spec fn apart(a: Int, b: Int) -> Int {
 }
 
 pub fn Robot.new(name: Str, reserve: MilliwattHours, driving: Gauge, picking: Gauge) -> Robot {
+  claim result.reserve == reserve
+
   Robot { name, reserve, driving, picking }
 }
 
@@ -336,6 +339,7 @@ pub fn Robot.remove(edit self) -> Bool {
 // Doubts all that an earlier run of the keeper knew, until the robot answers again.
 pub fn Robot.resume(edit self, reserve: MilliwattHours) {
   claim @task == old @task and @reading == old @reading and @phase is :stopping
+  claim @reserve == reserve
 
   @stop()
   @reserve = reserve
