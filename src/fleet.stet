@@ -4,7 +4,7 @@
 // As on a railway, a robot that moves in a row has its piece of the row to itself.
 import bytes { Bytes }
 import /share/field { Centimeters, MilliwattHours, Place, Row, Stretch }
-import ./robot { Job, Report, Robot, Task, can_afford, is_continued }
+import ./robot { Job, Report, Robot, Task, can_afford, is_continued, still_blocks }
 
 // `gap` is the distance that a picker stays short of the robot ahead.
 pub type Fleet { pub readonly robots: List<Robot>, pub readonly gap: Centimeters }
@@ -47,6 +47,7 @@ pub fn Fleet.new(gap: Centimeters) -> Fleet { Fleet { robots: [], gap } }
 
 pub fn Fleet.add(edit self, take robot: Robot) {
   require robot.task is :idle
+  claim @robots == old @robots + [old robot]
 
   @robots.push(robot)
 }
@@ -192,16 +193,13 @@ pub fn Fleet.remove(edit self, index: Size) -> Bool {
 // Takes up a fleet that an earlier run saved, with this run's settings.
 pub fn Fleet.resume(edit self, gap: Centimeters, reserve: MilliwattHours) {
   claim frees_nothing(old @robots, @robots)
+  claim every robot in @robots { robot.contact is not :answering and robot.phase is :stopping }
   claim has_settings(self, gap, reserve)
 
   @gap = gap
   for edit robot in @robots { robot.resume(reserve) }
 }
 
-spec fn frees_nothing(before: [Robot], after: [Robot]) -> Bool {
-  after.size == before.size and every i in 0..after.size {
-    after[i].task == before[i].task
-      and after[i].reading == before[i].reading
-      and (after[i].contact is :removed) == (before[i].contact is :removed)
-  }
+pub spec fn frees_nothing(before: [Robot], after: [Robot]) -> Bool {
+  after.size == before.size and every i in 0..after.size { still_blocks(before[i], after[i]) }
 }

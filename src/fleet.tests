@@ -108,3 +108,14 @@ test "a resumed fleet goes by the new reserve, whether that's higher or lower" {
   fleet.hear(0, stopped(2, :yard, needed))
   expect fleet.allows(0, pick(0, 10_000))
 }
+
+test "after a restart, a robot blocks its row until it answers, whether or not it was silent" {
+  var fleet = fleet_at([:row(row_1, 9000), :yard])
+  was_silent = each(false, true)
+  if was_silent { fleet.miss(0, 10s, 10s) }
+  fleet.resume(200, 0)
+  fleet.hear(1, stopped(2, :yard))
+  expect not fleet.allows(1, pick(0, 100)) and (fleet.robots[0].contact is :silent) == was_silent
+  fleet.hear(0, stopped(2, :row(row_1, 9000)))
+  expect fleet.allows(1, pick(0, 100))
+}

@@ -10,7 +10,7 @@ import zone
 import /share/site { Site }
 import ./desk
 import ./energy { Gauge }
-import ./fleet { Fleet, has_settings }
+import ./fleet { Fleet, frees_nothing, has_settings }
 import ./harvest { Harvest }
 import ./logbook { Logbook }
 import ./robot { Robot }
@@ -69,6 +69,11 @@ fn take_up_harvest(logbook: Logbook, site: Site, options: Options) -> Harvest {
   claim if succeeds {
     has_settings(result.fleet, site.gap_cm, site.reserve_wh * 1000)
       and result.field.docks == site.docks
+  }
+
+  claim if succeeds {
+    last Logbook.load returned loaded
+      and if loaded is some(saved) { frees_nothing(saved.fleet.robots, result.fleet.robots) }
   }
 
   var harvest = logbook.load() else return new_harvest(site)

@@ -127,6 +127,7 @@ spec fn apart(a: Int, b: Int) -> Int {
 
 pub fn Robot.new(name: Str, reserve: MilliwattHours, driving: Gauge, picking: Gauge) -> Robot {
   claim result.reserve == reserve
+  claim result.reading is none and result.contact is :overdue
 
   Robot { name, reserve, driving, picking }
 }
@@ -236,6 +237,7 @@ pub fn Robot.hear(edit self, report: Report) {
   }
 
   claim @reading == report.reading and @contact is :answering and @phase is not :to_send
+  claim @unheard_for == 0s
 
   if report.number == @number { @learn(report.reading) }
 
@@ -311,10 +313,14 @@ pub fn Task.picked_by(self, place: Place) -> (Row, Stretch)? {
 
 // Notes that a poll got no answer. `elapsed` is the time since the poll before.
 pub fn Robot.miss(edit self, elapsed: Duration, silent_after: Duration) {
-  // However long the silence, the robot is still where it was, with the task that it had.
-  claim @task == old @task and @reading == old @reading
+  claim still_blocks(old self, self)
   claim @contact is not :answering and @phase is not :to_send
-  claim (@contact is :removed) == (old @contact is :removed)
+  claim if old @contact is :answering | :overdue {
+    @unheard_for == old @unheard_for + elapsed
+      and (@contact is :silent) == (@unheard_for >= silent_after)
+  }
+
+  claim if @contact is :silent { @phase is :stopping }
 
   if @contact is :removed { return }
   is_silent = @contact is :silent or @unheard_for + elapsed >= silent_after
@@ -326,7 +332,8 @@ pub fn Robot.miss(edit self, elapsed: Duration, silent_after: Duration) {
 // Takes the supervisor's word that a silent robot is off the field. Returns false for any other.
 pub fn Robot.remove(edit self) -> Bool {
   claim result == (old @contact is :silent)
-  claim if result { @task is :idle and @reading is none } else { self == old self }
+  claim if result { @task is :idle and @reading is none and @contact is :removed }
+  claim if not result { self == old self }
 
   if @contact is not :silent { return false }
   @stop()
@@ -338,10 +345,21 @@ pub fn Robot.remove(edit self) -> Bool {
 
 // Doubts all that an earlier run of the keeper knew, until the robot answers again.
 pub fn Robot.resume(edit self, reserve: MilliwattHours) {
-  claim @task == old @task and @reading == old @reading and @phase is :stopping
+  claim still_blocks(old self, self)
+  claim @contact is not :answering and @phase is :stopping
   claim @reserve == reserve
 
   @stop()
   @reserve = reserve
   if @contact is :answering { @contact = :overdue }
+}
+
+// The robot is still where it was, with the task that it had. It hasn't been found either, by
+// answering or by being carried away, since that would open its row.
+pub spec fn still_blocks(before: Robot, after: Robot) -> Bool {
+  after.task == before.task and after.reading == before.reading and match before.contact {
+    :answering => after.contact is not :removed
+    :overdue => after.contact is :overdue | :silent
+    :silent | :removed => after.contact == before.contact
+  }
 }
