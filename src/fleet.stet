@@ -74,12 +74,16 @@ pub fn Fleet.allows(self, index: Size, task: Task) -> Bool {
   }
 
   claim if result and task is :pick(job) { can_afford(@robots[index], job) }
-  claim if result {
-    every other in 0..@robots.size {
-      if other != index {
-        can_coexist(task, @robots[other].task) and is_harmless(task, @robots[other])
-      }
-    }
+  claim if result { spares_others(self, index, task) }
+
+  // Nothing else is refused, once the robot's driving has been measured.
+  claim if @robots[index].is_ready()
+      and task is not :idle
+      and is_honest(task, @robots[index])
+      and spares_others(self, index, task) {
+    result
+      or task is :pick(job)
+        and not (@robots[index].driving.is_confirmed and can_afford(@robots[index], job))
   }
 
   robot = @robots[index]
@@ -101,17 +105,50 @@ spec fn is_honest(task: Task, robot: Robot) -> Bool {
   }
 }
 
+spec fn spares_others(fleet: Fleet, index: Int, task: Task) -> Bool {
+  every position, other in fleet.robots {
+    if position != index {
+      can_coexist(task, other.task)
+        and is_harmless(task, other)
+        and keeps_gap(task, other, fleet.gap)
+    }
+  }
+}
+
+// A job ends more than the gap short of where a robot ahead was last heard from, and of anywhere
+// that its task may take it.
+spec fn keeps_gap(task: Task, other: Robot, gap: Int) -> Bool {
+  :pick(job) = task else return true
+  is_place_clear = if other.reading?.place is some(:row(row, depth)) {
+    row.number != job.row.number or depth < job.reached or depth - job.stretch.to > gap
+  } else {
+    true
+  }
+
+  is_place_clear and match other.task {
+    :pick(theirs) => theirs.row.number != job.row.number
+      or theirs.stretch.to < job.reached
+      or theirs.reached - job.stretch.to > gap
+    // One that's leaving may go as far as the mouth, so it can't be ahead at all.
+    :leave_row(row, from) => row.number != job.row.number or from < job.reached
+    :idle | :go_to_yard | :dock(_) => true
+  }
+}
+
 // What the task must never do to another robot, whatever that one has been told.
 spec fn is_harmless(task: Task, other: Robot) -> Bool {
+  // One that isn't answering may be in the row of its task, wherever it was last heard from.
+  if task is :pick(job) and other.contact is not :answering {
+    if other.task is :pick(theirs) and theirs.row.number == job.row.number { return false }
+    if other.task is :leave_row(row, _) and row.number == job.row.number { return false }
+  }
+
   reading = other.reading else return other.contact is :removed or task is :go_to_yard
   match (task, reading.place) {
     (:dock(dock), :dock(occupied)) => dock != occupied
     (:leave_row(row, from), :row(there, depth)) => row.number != there.number or from < depth
     (:pick(job), :row(there, depth)) if job.row.number == there.number =>
       other.contact is :answering and not (job.reached <= depth <= job.stretch.to)
-    // One that isn't answering may have entered the row since it was last heard.
-    (:pick(job), _) if other.task is :pick(theirs) and theirs.row.number == job.row.number =>
-      other.contact is :answering
     else => true
   }
 }

@@ -119,3 +119,11 @@ test "after a restart, a robot blocks its row until it answers, whether or not i
   fleet.hear(0, stopped(2, :row(row_1, 9000)))
   expect fleet.allows(1, pick(0, 100))
 }
+
+test "a job ends a gap short of a robot that's standing ahead, or that was pushed back" {
+  var fleet = fleet_at([:row(row_1, 3000), :yard])
+  expect not fleet.allows(1, pick(0, 2800)) and fleet.allows(1, pick(0, 2799))
+  expect fleet.try_assign(0, pick(3000, 10_000, reached: 3000))
+  fleet.hear(0, moving(2, :row(row_1, 2000)))
+  expect not fleet.allows(1, pick(0, 1800)) and fleet.allows(1, pick(0, 1799))
+}
