@@ -30,6 +30,7 @@ Jobs
 - The best charged robot chooses first. It takes an empty row before a shared one, an unfinished row before a new one, and then the nearest.
 - With more free robots than empty rows, a stretch of 20 m or more is split, and a second robot picks behind the first.
 - A job uses at most nine tenths of the charge above the reserve. It's cut short if it stops being affordable.
+- A robot is stopped if another turns up in its way. For a picker, that includes the gap past the end of its job.
 - A stretch that no robot can afford is named in the account, and the keeper runs on until `finish`.
 
 Learning

@@ -98,3 +98,9 @@ test "a robot is stopped if another turns up in the dock that it's heading for" 
   expect round(edit harvest, [stopped(1, :yard, tray: 9), stopped(1, :yard)])[0] is some(:dock(_))
   expect round(edit harvest, [moving(2, :yard, tray: 9), stopped(1, :dock(1))])[0] == :stop
 }
+
+test "a picker is stopped if another turns up within the gap past the end of its job" {
+  var harvest = shared_row()
+  expect round(edit harvest, [stopped(2, at(4201)), moving(2, at(1000))])[1] is none
+  expect round(edit harvest, [stopped(3, at(each(4001, 4200))), moving(2, at(1000))])[1] == :stop
+}

@@ -114,11 +114,12 @@ fn is_off_course(robot: Robot) -> Bool {
 // The fleet never puts a robot in another's way, but a person or a fault can.
 fn is_obstructed(harvest: Harvest, index: Size) -> Bool {
   task = harvest.robots()[index].task
+  gap = if task is :pick(_) { harvest.fleet.gap } else { 0 }
   for other, robot in harvest.robots() {
     if other == index { continue }
     if task is :dock(dock) and robot.uses_dock(dock) { return true }
     if task.track() is some(track) and robot.depth_in(track.row) is some(depth) {
-      if track.near <= depth <= track.far { return true }
+      if track.near <= depth <= track.far + gap { return true }
     }
   }
 

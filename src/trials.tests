@@ -1,8 +1,8 @@
 // Whole harvests, in which the planner drives the simulated robots. The world judges by what
 // physically happens, so these don't depend on the keeper's own idea of what's safe.
 import random
-import /share/field { Field, Row }
-import /share/wire { Poll }
+import /share/field { Field, Row, Stretch }
+import /share/wire { InRow, Poll }
 import ./dispatch
 import ./docks { share_out }
 import ./energy { Gauge }
@@ -237,4 +237,21 @@ test "a thirsty robot that loses contact on its first job doesn't pick itself fl
 test "an order from before a robot was carried off is ignored when it's switched on again" {
   mishaps: Mishaps = [(12, :is_carried_off(0, 8)), (4, :keeper_restarts(17))]
   play_through(robots: 5, rows: 1, docks: 1, loss: 30, mishaps, seed: 1)
+}
+
+// They collided while only a robot on the job's own stretch counted as being in the way.
+test "a robot that's switched on just past the end of another's job isn't run into" {
+  var trial = Trial.new([Build {}; 2], rows: 1, length: 10_000, docks: 2)
+  trial.world.machines[1].is_switched_off = true
+  trial.play(40)
+  expect trial.harvest.fleet.remove(1)
+  trial.play(60)
+
+  :pick(job) = trial.world.machines[0].order else panic("the first robot has its trial job")
+  trial.world.machines[1].position = :row(InRow { row: 1, cm: job.to_cm + 10 })
+  trial.world.machines[1].is_switched_off = false
+
+  // With nothing to pick ahead of it, it stays where it is.
+  trial.harvest.crop.rows[0].mark_picked(Stretch { from: job.to_cm, to: 10_000 })
+  trial.play(300)
 }
