@@ -210,7 +210,7 @@ pub fn Fleet.miss(edit self, index: Size, elapsed: Duration, silent_after: Durat
 
 pub fn Fleet.stop(edit self, index: Size) {
   require index < @robots.size
-  claim frees_nothing(old @robots, @robots)
+  claim frees_nothing(old @robots, @robots) and @robots[index].phase is :stopping
 
   @robots[index].stop()
 }

@@ -91,8 +91,25 @@ pub type Robot {
     @reading is some(now) and is_covered(job, now, @driving.rate, @picking.rate, @reserve)
   }
   claim every method except [resume] { @reserve == old @reserve }
+  claim every method { @name == old @name }
+  // Only an answer can confirm a stop.
+  claim every method except [hear] {
+    if @phase is :at_rest { old @phase is :at_rest }
+  }
+  // A number is never used for two orders, or an answer to the first could confirm the second.
+  claim every method { @number > old @number or is_same_order(old self, self) }
 
 pub Robot is Bytes
+
+// The order can only have been taken or finished. It hasn't been replaced, or called off.
+spec fn is_same_order(before: Robot, after: Robot) -> Bool {
+  after.number == before.number and match after.phase {
+    :to_send => before.phase is :to_send and after.task == before.task
+    :under_way => before.phase is :to_send | :under_way
+    :stopping => before.phase is :stopping
+    :at_rest => true
+  }
+}
 
 pub spec fn can_afford(robot: Robot, job: Job) -> Bool {
   robot.reading is some(now)
@@ -190,6 +207,7 @@ pub fn Robot.poll(self) -> Poll {
   }
 
   claim if @phase is :stopping { result.order == :stop }
+  claim (result.order is none | some(:stop)) == (@phase is not :to_send or @task is :idle)
 
   order: wire.Order? = match @phase {
     :to_send => @task.order()
@@ -215,6 +233,8 @@ fn Task.order(self) -> wire.Order {
 pub fn Robot.assign(edit self, task: Task) {
   proved require @is_ready()
   proved require if task is :pick(job) { can_afford(self, job) }
+  claim @number > old @number
+  claim self == Robot { ..old self, task, phase: :to_send, number: @number }
 
   @task = task
   @phase = :to_send
@@ -222,6 +242,10 @@ pub fn Robot.assign(edit self, task: Task) {
 }
 
 pub fn Robot.stop(edit self) {
+  // A stop that's repeated keeps its number, so that the robot's answer can catch up with it.
+  claim if old @phase is :stopping { @number == old @number } else { @number > old @number }
+  claim self == Robot { ..old self, phase: :stopping, number: @number }
+
   if @phase is :stopping { return }
   @phase = :stopping
   @number += 1
@@ -238,6 +262,9 @@ pub fn Robot.hear(edit self, report: Report) {
 
   claim @reading == report.reading and @contact is :answering and @phase is not :to_send
   claim @unheard_for == 0s
+
+  // A robot that's on some other order is told to stop, under a number that it will take.
+  claim if report.number != old @number { @phase is :stopping and @number > report.number }
 
   if report.number == @number { @learn(report.reading) }
 

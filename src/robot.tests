@@ -79,3 +79,16 @@ test "until driving has been measured, the way out of a row is costed as picking
   ada.hear(stopped(1, :row(row_1, 0)))
   expect ada.budget()?.driving == 100
 }
+
+test "an answer from before an order doesn't confirm it" {
+  var ada = with_job()
+  ada.hear(stopped(1, :yard))
+  expect ada.task == :pick(job) and not ada.is_ready()
+}
+
+test "a stop has a number of its own, which it keeps when it's repeated" {
+  var ada = with_job()
+  for _ in 0..each(1, 2) { ada.stop() }
+  ada.hear(stopped(2, :yard))
+  expect ada.task == :pick(job) and ada.poll() == Poll { robot: "ada", number: 3, order: :stop }
+}
