@@ -32,6 +32,11 @@ fn is_one_word(text: Str) -> Bool {
 }
 
 pub fn Site.field(self) -> Field {
+  claim result.docks == @docks and result.rows.size == @rows.size
+  claim every i, row in result.rows {
+    row.number == i + 1 and row.mouth == @rows[i].mouth_cm and row.length == @rows[i].length_cm
+  }
+
   var rows = List<Row>()
   for index, entry in @rows {
     rows.push(Row { number: index + 1, mouth: entry.mouth_cm, length: entry.length_cm })

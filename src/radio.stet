@@ -42,6 +42,13 @@ fn exchange(address: settings.Peer, poll: Poll) -> List<u8>? {
 }
 
 fn understand(line: [u8]?, name: Str, field: Field) -> Answer {
+  claim if result is :heard(report) {
+    line is some(bytes)
+      and json.decode<wire.Report>(bytes) returns sent
+      and sent.robot == name
+      and Report.from_wire(sent, field) == report
+  }
+
   some(bytes) = line else return :unheard("it hung up")
   sent = json.decode<wire.Report>(bytes) catch e { return :unheard("its report is malformed: {e}") }
   if sent.robot != name { return :unheard("another robot answered") }

@@ -17,7 +17,16 @@ pub fn Report.from_wire(sent: wire.Report, field: Field) -> Report? {
   claim if result is some(report) {
     report.number == sent.number
       and report.is_stopped == sent.stopped
+      and is_same_place(sent.place, report.reading.place, field)
       and report.reading.charge == sent.battery_mwh
+      and report.reading.capacity == sent.capacity_mwh
+      and report.reading.tray == sent.tray_percent
+  }
+
+  claim (result is not none) == match sent.place {
+    :yard | :headland(_) => true
+    :dock(at) => 1 <= at.dock <= field.docks
+    :row(at) => field.rows.any(row => row.number == at.row)
   }
 
   place: Place = match sent.place {
@@ -35,6 +44,16 @@ pub fn Report.from_wire(sent: wire.Report, field: Field) -> Report? {
   }
 
   Report { number: sent.number, is_stopped: sent.stopped, reading }
+}
+
+spec fn is_same_place(sent: wire.Position, place: Place, field: Field) -> Bool {
+  match place {
+    :yard => sent is :yard
+    :dock(dock) => sent is :dock(at) and at.dock == dock
+    :headland(along) => sent is :headland(at) and at.cm == along
+    :row(row, depth) =>
+      sent is :row(at) and at.row == row.number and at.cm == depth and field.rows.has(row)
+  }
 }
 
 // `reached` is how far into the row the robot is known to have come.
