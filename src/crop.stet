@@ -10,7 +10,20 @@ pub RowCrop is Bytes
 
 pub data Crop { rows: List<RowCrop> }
 
-pub fn Crop.new(field: Field) -> Crop { Crop { rows: field.rows.map(row => RowCrop.new(row)) } }
+pub fn Crop.new(field: Field) -> Crop {
+  claim is_untouched(result, field)
+
+  Crop { rows: field.rows.map(row => RowCrop.new(row)) }
+}
+
+// Every centimeter of every row is still to be picked.
+pub spec fn is_untouched(crop: Crop, field: Field) -> Bool {
+  crop.rows.size == field.rows.size and every i, row in field.rows {
+    crop.rows[i].row == row and every at: Int {
+      includes(crop.rows[i].unpicked, at) == (0 <= at < row.length)
+    }
+  }
+}
 
 pub fn Crop.is_picked(self) -> Bool { @rows.all(row => row.unpicked.is_empty()) }
 
@@ -46,6 +59,6 @@ pub fn RowCrop.mark_picked(edit self, picked: Stretch) {
 }
 
 // Does one of the stretches hold the centimeter that begins at `at`?
-spec fn includes(stretches: [Stretch], at: Int) -> Bool {
+pub spec fn includes(stretches: [Stretch], at: Int) -> Bool {
   any stretch in stretches { stretch.from <= at < stretch.to }
 }

@@ -1,9 +1,9 @@
 // The state of one harvest, and how a round of polls changes it.
 import bytes { Bytes }
-import /share/field { Field }
-import ./crop { Crop }
+import /share/field { Field, Row }
+import ./crop { Crop, includes, is_untouched }
 import ./fleet { Fleet }
-import ./robot { Report, Robot }
+import ./robot { Report, Robot, Task }
 import ./timesheet { Timesheet, activity }
 
 // `duties` has one entry for each of the fleet's robots, in the same order.
@@ -46,6 +46,9 @@ pub fn Harvest.fits(self, field: Field, names: [Text]) -> Bool {
 // Makes every row unpicked and clears the timesheets, but keeps what's known about the robots.
 // Returns false if a robot still has a job, whose picking would count toward the wrong harvest.
 pub fn Harvest.begin_again(edit self) -> Bool {
+  claim result == every robot in (old self).fleet.robots { robot.task is not :pick(_) }
+  claim if result { is_untouched(@crop, @field) } else { self == old self }
+
   if @fleet.robots.any(robot => robot.task is :pick(_)) { return false }
   @crop = Crop.new(@field)
   for edit duty in @duties { duty = Duty { recall: duty.recall } }
@@ -58,8 +61,13 @@ pub fn Harvest.robots(self) -> [Robot] { @fleet.robots }
 // the round before.
 pub fn Harvest.record(edit self, answers: [Report?], elapsed: Duration, silent_after: Duration) {
   require answers.size == @fleet.robots.size
+  claim is_crossed_off(old @crop, @crop, (old self).fleet.robots, answers)
 
   for index, answer in answers {
+    invariant is_crossed_off(old @crop, @crop, (old self).fleet.robots, answers[..index])
+    invariant @fleet.robots.size == answers.size
+    invariant every i in index..answers.size { @fleet.robots[i] == (old self).fleet.robots[i] }
+
     @duties[index].timesheet.add(activity(@fleet.robots[index]), elapsed)
     if answer is some(report) {
       @cross_off(index, report)
@@ -68,6 +76,35 @@ pub fn Harvest.record(edit self, answers: [Report?], elapsed: Duration, silent_a
       @fleet.miss(index, elapsed, silent_after)
     }
   }
+}
+
+// Exactly what the robots have passed on their jobs is crossed off.
+spec fn is_crossed_off(before: Crop, after: Crop, robots: [Robot], answers: [Report?]) -> Bool {
+  if answers.size > robots.size or after.rows.size != before.rows.size { return false }
+  every position, was in before.rows {
+    now = after.rows[position]
+    now.row == was.row and every at: Int {
+      is_picked = not is_repeat(before, position)
+        and any i in 0..answers.size { has_passed(robots[i].task, answers[i], was.row, at) }
+      includes(now.unpicked, at) == (includes(was.unpicked, at) and not is_picked)
+    }
+  }
+}
+
+// The type lets a crop list a row twice, though FIELD can't, since its rows are numbered in order.
+spec fn is_repeat(crop: Crop, position: Int) -> Bool {
+  position < crop.rows.size and any i in 0..position { crop.rows[i].row == crop.rows[position].row }
+}
+
+// The centimeter that begins at `at` is in the robot's job, and it has answered from beyond there.
+spec fn has_passed(task: Task, answer: Report?, row: Row, at: Int) -> Bool {
+  task is :pick(job)
+    and job.row == row
+    and job.stretch.from <= at < job.stretch.to
+    and answer is some(report)
+    and report.reading.place is :row(there, depth)
+    and there.number == row.number
+    and at < depth
 }
 
 // This has to come before the fleet hears the report, which may end the task.

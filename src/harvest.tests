@@ -1,5 +1,5 @@
 import ./robot { Job }
-import ./samples { harvest_with, moving, row_1, stopped, stretch }
+import ./samples { harvest_with, moving, row_1, row_2, stopped, stretch }
 
 fn picking_far_half() -> Harvest {
   var harvest = harvest_with([:yard])
@@ -31,4 +31,16 @@ test "what a silent robot may have picked isn't crossed off until it answers" {
 
   harvest.record([stopped(3, :row(row_1, 10_000))], 1s, 10s)
   expect harvest.crop.rows[0].length_left() == 5000
+}
+
+test "nothing is crossed off past a job's end, in another row, or for a robot with no job" {
+  var harvest = harvest_with([:yard, :yard])
+  job = Job { row: row_1, stretch: stretch(5000, 6000), reached: 0 }
+  expect harvest.fleet.try_assign(1, :pick(job))
+  harvest.record([stopped(1, :row(row_1, 9000)), moving(2, :row(row_2, 7000))], 1s, 10s)
+  expect harvest.crop == Crop.new(harvest.field)
+
+  harvest.record([none, stopped(2, :row(row_1, 6010))], 1s, 10s)
+  expect harvest.crop.rows[0].unpicked == [stretch(0, 5000), stretch(6000, 10_000)]
+  expect harvest.duties.map(duty => duty.picked) == [0, 1000]
 }

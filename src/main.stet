@@ -8,6 +8,7 @@ import sockets
 import system
 import zone
 import /share/site { Site }
+import ./crop { is_untouched }
 import ./desk
 import ./energy { Gauge }
 import ./fleet { Fleet, frees_nothing, has_settings }
@@ -74,6 +75,17 @@ fn take_up_harvest(logbook: Logbook, site: Site, options: Options) -> Harvest {
   claim if succeeds {
     last Logbook.load returned loaded
       and if loaded is some(saved) { frees_nothing(saved.fleet.robots, result.fleet.robots) }
+  }
+
+  // It goes on with what was left to pick, or else with the whole field.
+  claim if succeeds {
+    not result.is_finishing
+      and last Logbook.load returned loaded
+      and if loaded is some(saved) and not options.new_harvest {
+        result.crop == saved.crop
+      } else {
+        is_untouched(result.crop, site.field())
+      }
   }
 
   var harvest = logbook.load() else return new_harvest(site)

@@ -18,6 +18,10 @@ pub fn plan(edit harvest: Harvest) {
 // The picking is done or called off, and every robot that's still on the field is safely home and
 // unloaded.
 pub fn is_over(harvest: Harvest) -> Bool {
+  claim if result and not harvest.is_finishing {
+    every crop in harvest.crop.rows { crop.unpicked.size == 0 }
+  }
+
   (harvest.is_finishing or harvest.crop.is_picked())
     and harvest.robots().all(robot => is_put_away(robot))
 }
