@@ -4,7 +4,7 @@ import /share/field { Field, Row }
 import ./crop { Crop, includes, is_untouched }
 import ./fleet { Fleet }
 import ./robot { Report, Robot, Task }
-import ./timesheet { Timesheet, activity }
+import ./timesheet { Activity, Timesheet, activity }
 
 // `duties` has one entry for each of the fleet's robots, in the same order.
 pub data Harvest {
@@ -62,10 +62,22 @@ pub fn Harvest.robots(self) -> [Robot] { @fleet.robots }
 pub fn Harvest.record(edit self, answers: [Report?], elapsed: Duration, silent_after: Duration) {
   require answers.size == @fleet.robots.size
   claim is_crossed_off(old @crop, @crop, (old self).fleet.robots, answers)
+  claim is_accounted_for(old self, self, elapsed)
 
   for index, answer in answers {
     invariant is_crossed_off(old @crop, @crop, (old self).fleet.robots, answers[..index])
     invariant @fleet.robots.size == answers.size
+    invariant @duties.size == (old @duties).size and index <= @duties.size
+    invariant every i in index..@duties.size { @duties[i] == (old @duties)[i] }
+    invariant every i in 0..index {
+      has_gained(
+        (old @duties)[i].timesheet,
+        @duties[i].timesheet,
+        activity((old self).fleet.robots[i]),
+        elapsed,
+      )
+    }
+
     invariant every i in index..answers.size { @fleet.robots[i] == (old self).fleet.robots[i] }
 
     @duties[index].timesheet.add(activity(@fleet.robots[index]), elapsed)
@@ -75,6 +87,20 @@ pub fn Harvest.record(edit self, answers: [Report?], elapsed: Duration, silent_a
     } else {
       @fleet.miss(index, elapsed, silent_after)
     }
+  }
+}
+
+// The time is on every robot's timesheet, whether or not it answered, under what it had been doing.
+pub spec fn is_accounted_for(before: Harvest, after: Harvest, time: Duration) -> Bool {
+  after.duties.size == before.duties.size and every i, robot in before.fleet.robots {
+    i < after.duties.size
+      and has_gained(before.duties[i].timesheet, after.duties[i].timesheet, activity(robot), time)
+  }
+}
+
+spec fn has_gained(before: Timesheet, after: Timesheet, doing: Activity, time: Duration) -> Bool {
+  every heading: Activity {
+    after.spent(heading) == before.spent(heading) + if heading == doing { time } else { 0s }
   }
 }
 

@@ -16,6 +16,7 @@ import ./harvest { Harvest }
 import ./logbook { Logbook }
 import ./robot { Robot }
 import ./shift { Pace, Setup }
+import ./timesheet { Timesheet }
 
 // Keeps picking robots at work, and calls each back for charging or unloading in time.
 data Options {
@@ -77,14 +78,15 @@ fn take_up_harvest(logbook: Logbook, site: Site, options: Options) -> Harvest {
       and if loaded is some(saved) { frees_nothing(saved.fleet.robots, result.fleet.robots) }
   }
 
-  // It goes on with what was left to pick, or else with the whole field.
+  // It goes on with the saved crop and account, or else with the whole field and a blank account.
   claim if succeeds {
     not result.is_finishing
       and last Logbook.load returned loaded
       and if loaded is some(saved) and not options.new_harvest {
-        result.crop == saved.crop
+        result.crop == saved.crop and result.duties == saved.duties
       } else {
         is_untouched(result.crop, site.field())
+          and every duty in result.duties { duty.timesheet == Timesheet.new() }
       }
   }
 

@@ -5,7 +5,7 @@ import zone
 import ./account { account }
 import ./commands
 import ./desk
-import ./harvest { Harvest }
+import ./harvest { Harvest, is_accounted_for }
 import ./logbook { Logbook }
 import ./news
 import ./planner
@@ -113,6 +113,10 @@ fn Shift.play_round(edit self) {
 
 // Sends each robot its order, and records its answer.
 fn Shift.poll(edit self, timeout: Duration) -> List<radio.Answer> {
+  // A round's time runs from the end of the one before to now, so none is lost or counted twice.
+  claim last Clock.monotonic returned now and @last_round == now
+  claim is_accounted_for(old @harvest, @harvest, @last_round - old @last_round)
+
   polls = @harvest.robots().map(robot => robot.poll())
   answers = radio.poll_all(@setup.addresses, polls, @harvest.field, timeout)
   now = Clock.monotonic()

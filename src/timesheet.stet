@@ -34,7 +34,11 @@ pub type Timesheet { times: [Duration; 5] = [0s; 5] }
 
 pub Timesheet is Bytes
 
-pub fn Timesheet.new() -> Timesheet { Timesheet {} }
+pub fn Timesheet.new() -> Timesheet {
+  claim every heading: Activity { result.spent(heading) == 0s }
+
+  Timesheet {}
+}
 
 pub fn Timesheet.spent(self, activity: Activity) -> Duration { @times[Int(activity)] }
 
