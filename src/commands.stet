@@ -1,11 +1,20 @@
 // What the supervisor can type while the keeper runs.
 import ./account { account }
-import ./harvest { Harvest }
+import ./harvest { Harvest, keeps_books }
 
 pub const help = "Type `account`, `found NAME` or `finish`."
 
 // Carries out one line, and returns the reply.
 pub fn obey(edit harvest: Harvest, line: Str) -> Text {
+  claim keeps_books(old harvest, harvest)
+  claim every i, was in (old harvest).fleet.robots {
+    harvest.fleet.robots[i] == was
+      or was.contact is :silent
+        and line.word_list() is [verb, name]
+        and verb == "found"
+        and name == was.name
+  }
+
   match line.words().list() {
     [] | ["account"] => account(harvest)
     ["found", name] => mark_found(edit harvest, name)

@@ -1,6 +1,6 @@
 // Hands out the picking.
 import /share/field { Centimeters, Row, Stretch }
-import ./fleet { entry_depth }
+import ./fleet { entry_depth, forgets_nothing }
 import ./harvest { Harvest }
 import ./robot { Job, Reading, Robot }
 import ./timesheet { is_rested }
@@ -13,6 +13,8 @@ const shortest_to_share = 2000
 
 // Gives a job to each robot that's free for one, and the first choice to the best charged.
 pub fn hand_out_jobs(edit harvest: Harvest) {
+  claim forgets_nothing(old harvest.fleet, harvest.fleet)
+
   // The fleet would refuse every job, one at a time.
   if harvest.robots().any(robot => robot.is_unlocated()) { return }
 

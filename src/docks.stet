@@ -1,4 +1,5 @@
 // Shares the docks among the robots that are waiting in the yard.
+import ./fleet { forgets_nothing }
 import ./harvest { Harvest }
 import ./robot { Robot }
 import ./timesheet { is_rested }
@@ -6,6 +7,8 @@ import ./timesheet { is_rested }
 // The emptiest battery goes first, since waiting drains it further. A rested robot stays on charge
 // until another needs its dock.
 pub fn share_out(edit harvest: Harvest) {
+  claim forgets_nothing(old harvest.fleet, harvest.fleet)
+
   var queue = List<Size>()
   for index, robot in harvest.robots() {
     if robot.is_ready() and robot.known().place is :yard and not is_rested(robot.known()) {

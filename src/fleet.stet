@@ -22,7 +22,7 @@ pub spec fn has_settings(fleet: Fleet, gap: Int, reserve: Int) -> Bool {
   fleet.gap == gap and every robot in fleet.robots { robot.reserve == reserve }
 }
 
-spec fn keeps_settings(before: Fleet, after: Fleet) -> Bool {
+pub spec fn keeps_settings(before: Fleet, after: Fleet) -> Bool {
   after.gap == before.gap
     and after.robots.size >= before.robots.size
     and every i in 0..before.robots.size { after.robots[i].reserve == before.robots[i].reserve }
@@ -239,4 +239,15 @@ pub fn Fleet.resume(edit self, gap: Centimeters, reserve: MilliwattHours) {
 
 pub spec fn frees_nothing(before: [Robot], after: [Robot]) -> Bool {
   after.size == before.size and every i in 0..after.size { still_blocks(before[i], after[i]) }
+}
+
+// Idle robots may have been given tasks. But no room has been made by forgetting where a robot is,
+// what it was told, or that it isn't answering.
+pub spec fn forgets_nothing(before: Fleet, after: Fleet) -> Bool {
+  after.robots.size == before.robots.size and every i, was in before.robots {
+    now = after.robots[i]
+    now.reading == was.reading
+      and now.contact == was.contact
+      and (now.task == was.task or was.task is :idle)
+  }
 }

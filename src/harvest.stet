@@ -2,8 +2,8 @@
 import bytes { Bytes }
 import /share/field { Field, Row }
 import ./crop { Crop, includes, is_untouched }
-import ./fleet { Fleet }
-import ./robot { Report, Robot, Task }
+import ./fleet { Fleet, keeps_settings }
+import ./robot { Report, Robot, Task, is_continued, still_blocks }
 import ./timesheet { Activity, Timesheet, activity }
 
 // `duties` has one entry for each of the fleet's robots, in the same order.
@@ -57,16 +57,35 @@ pub fn Harvest.begin_again(edit self) -> Bool {
 
 pub fn Harvest.robots(self) -> [Robot] { @fleet.robots }
 
+// The crop, the timesheets and the settings are as they were.
+pub spec fn keeps_books(before: Harvest, after: Harvest) -> Bool {
+  after.field == before.field
+    and after.crop == before.crop
+    and keeps_settings(before.fleet, after.fleet)
+    and after.fleet.robots.size == before.fleet.robots.size
+    and after.duties.size == before.duties.size
+    and every i, duty in before.duties { after.duties[i].timesheet == duty.timesheet }
+}
+
 // Takes in each robot's answer, or none for one that gave no answer. `elapsed` is the time since
 // the round before.
 pub fn Harvest.record(edit self, answers: [Report?], elapsed: Duration, silent_after: Duration) {
   require answers.size == @fleet.robots.size
   claim is_crossed_off(old @crop, @crop, (old self).fleet.robots, answers)
   claim is_accounted_for(old self, self, elapsed)
+  claim keeps_settings(old @fleet, @fleet) and @fleet.robots.size == answers.size
+  claim every i, answer in answers {
+    follows((old self).fleet.robots[i], @fleet.robots[i], answer)
+  }
 
   for index, answer in answers {
     invariant is_crossed_off(old @crop, @crop, (old self).fleet.robots, answers[..index])
     invariant @fleet.robots.size == answers.size
+    invariant keeps_settings(old @fleet, @fleet)
+    invariant every i in 0..index {
+      follows((old self).fleet.robots[i], @fleet.robots[i], answers[i])
+    }
+
     invariant @duties.size == (old @duties).size and index <= @duties.size
     invariant every i in index..@duties.size { @duties[i] == (old @duties)[i] }
     invariant every i in 0..index {
@@ -88,6 +107,14 @@ pub fn Harvest.record(edit self, answers: [Report?], elapsed: Duration, silent_a
       @fleet.miss(index, elapsed, silent_after)
     }
   }
+}
+
+// A robot is only moved by its own answer, and its task only ends if that confirms a stop.
+spec fn follows(before: Robot, after: Robot, answer: Report?) -> Bool {
+  report = answer else return still_blocks(before, after) and after.contact is not :answering
+  after.reading == report.reading
+    and (report.is_stopped and report.number == before.number
+      or is_continued(before.task, after.task, report.reading.place))
 }
 
 // The time is on every robot's timesheet, whether or not it answered, under what it had been doing.

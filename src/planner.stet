@@ -1,12 +1,16 @@
 // Decides what every robot does next, after a round of polls has been recorded.
 import ./dispatch
 import ./docks
-import ./harvest { Harvest }
+import ./fleet { forgets_nothing }
+import ./harvest { Harvest, keeps_books }
 import ./recall
 import ./robot { Robot }
 
 // Each step only sees the robots that the earlier ones left without a task.
 pub fn plan(edit harvest: Harvest) {
+  claim keeps_books(old harvest, harvest)
+  claim forgets_nothing(old harvest.fleet, harvest.fleet)
+
   recall.review_recalls(edit harvest)
   recall.stagger(edit harvest)
   recall.interrupt(edit harvest)

@@ -1,6 +1,7 @@
 // Calls robots back, and clears the way for them.
 import /share/field { Stretch }
 import ./dispatch { RowUsers, must_clear, shortest_job }
+import ./fleet { forgets_nothing }
 import ./harvest { Harvest, Recall }
 import ./robot { Job, Robot }
 import ./timesheet { is_rested }
@@ -129,6 +130,8 @@ fn is_obstructed(harvest: Harvest, index: Size) -> Bool {
 // Sends each robot that was given no job toward the yard. One whose way out isn't clear is refused
 // by the fleet, and waits where it is.
 pub fn bring_back(edit harvest: Harvest) {
+  claim forgets_nothing(old harvest.fleet, harvest.fleet)
+
   for index in 0..harvest.robots().size {
     robot = harvest.robots()[index]
     if not robot.is_ready() { continue }
