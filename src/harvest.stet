@@ -74,6 +74,7 @@ pub fn Harvest.record(edit self, answers: [Report?], elapsed: Duration, silent_a
   claim is_crossed_off(old @crop, @crop, (old self).fleet.robots, answers)
   claim is_accounted_for(old self, self, elapsed)
   claim keeps_settings(old @fleet, @fleet) and @fleet.robots.size == answers.size
+  claim every robot in @fleet.robots { robot.phase is not :to_send }
   claim every i, answer in answers {
     follows((old self).fleet.robots[i], @fleet.robots[i], answer)
   }
@@ -82,6 +83,7 @@ pub fn Harvest.record(edit self, answers: [Report?], elapsed: Duration, silent_a
     invariant is_crossed_off(old @crop, @crop, (old self).fleet.robots, answers[..index])
     invariant @fleet.robots.size == answers.size
     invariant keeps_settings(old @fleet, @fleet)
+    invariant every i in 0..index { @fleet.robots[i].phase is not :to_send }
     invariant every i in 0..index {
       follows((old self).fleet.robots[i], @fleet.robots[i], answers[i])
     }

@@ -8,15 +8,28 @@ import sockets
 import system
 import zone
 import /share/site { Site }
+import ./commands
 import ./crop { is_untouched }
 import ./desk
 import ./energy { Gauge }
 import ./fleet { Fleet, frees_nothing, has_settings }
 import ./harvest { Harvest }
 import ./logbook { Logbook }
+import ./radio
 import ./robot { Robot }
 import ./shift { Pace, Setup }
 import ./timesheet { Timesheet }
+
+// The claims on these functions are about the whole keeper, since nothing goes around them.
+claim never uses network except [radio.poll_all]
+claim never uses radio.poll_all except [shift.Shift.poll]
+claim never uses shift.Shift.poll except [shift.run]
+claim never uses Fleet.remove except [commands.obey]
+claim never uses Fleet.resume except [take_up_harvest]
+claim never uses Fleet.hear except [Harvest.record]
+claim never uses crop.RowCrop.mark_picked except [Harvest.record]
+claim never uses Timesheet.add except [Harvest.record]
+claim never uses Harvest.record except [shift.Shift.poll]
 
 // Keeps picking robots at work, and calls each back for charging or unloading in time.
 data Options {

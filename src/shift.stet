@@ -30,6 +30,11 @@ type Shift {
 
 // However the run ends, by a cancel or by a failure, the robots are told to stop.
 pub fn run(take setup: Setup, logbook: Logbook, take harvest: Harvest) {
+  proved require has_no_new_orders(harvest)
+
+  // An order is saved before it's sent, so the next run knows of it whenever this one dies.
+  claim before Shift.poll(polling, _) { is_on_record(polling.harvest) }
+
   now = Clock.monotonic()
   var shift = Shift { setup, logbook, harvest, last_round: now, last_account: now }
   shift.keep() catch e {
@@ -46,10 +51,22 @@ pub fn run(take setup: Setup, logbook: Logbook, take harvest: Harvest) {
   })
 }
 
+spec fn has_no_new_orders(harvest: Harvest) -> Bool {
+  every robot in harvest.fleet.robots { robot.phase is not :to_send }
+}
+
+spec fn is_on_record(harvest: Harvest) -> Bool {
+  has_no_new_orders(harvest) or last Logbook.save(_, saved) returned _ and saved == harvest
+}
+
 fn Shift.keep(edit self) {
+  proved require has_no_new_orders(@harvest)
+
   @say(commands.help)
   var began = Clock.monotonic()
   loop {
+    invariant is_on_record(@harvest)
+
     // If the keeper itself was held up, its plans rest on reports that are too old.
     if Clock.monotonic() - began >= @setup.pace.silent_after { @stop_all() }
 
@@ -86,6 +103,8 @@ fn may_be_moving(robot: Robot) -> Bool {
 }
 
 fn Shift.stop_all(edit self) {
+  claim every robot in @harvest.fleet.robots { robot.phase is :stopping | :at_rest }
+
   for index in 0..@harvest.robots().size {
     if @harvest.robots()[index].phase is not :at_rest { @harvest.fleet.stop(index) }
   }
@@ -116,6 +135,12 @@ fn Shift.poll(edit self, timeout: Duration) -> List<radio.Answer> {
   // A round's time runs from the end of the one before to now, so none is lost or counted twice.
   claim last Clock.monotonic returned now and @last_round == now
   claim is_accounted_for(old @harvest, @harvest, @last_round - old @last_round)
+
+  claim has_no_new_orders(@harvest)
+  claim before radio.poll_all(_, sent, _, _) {
+    sent.size == (old @harvest).fleet.robots.size
+      and every i, robot in (old @harvest).fleet.robots { sent[i] == robot.poll() }
+  }
 
   polls = @harvest.robots().map(robot => robot.poll())
   answers = radio.poll_all(@setup.addresses, polls, @harvest.field, timeout)
