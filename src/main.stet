@@ -86,6 +86,13 @@ fn take_up_harvest(logbook: Logbook, site: Site, options: Options) -> Harvest {
       and result.field.docks == site.docks
   }
 
+  // Each robot blocks what it did before, and has to answer and confirm a stop to be given work.
+  claim if succeeds {
+    every robot in result.fleet.robots {
+      robot.contact is not :answering and robot.phase is :stopping
+    }
+  }
+
   claim if succeeds {
     last Logbook.load returned loaded
       and if loaded is some(saved) { frees_nothing(saved.fleet.robots, result.fleet.robots) }
@@ -119,6 +126,8 @@ fn take_up_harvest(logbook: Logbook, site: Site, options: Options) -> Harvest {
 }
 
 fn run(take setup: Setup, site: Site, options: Options) {
+  claim before shift.run(_, _, given) { last take_up_harvest returned taken and given == taken }
+
   logbook = Logbook.open(options.state.path())
   harvest = take_up_harvest(logbook, site, options)
   desk.attend(() => shift.run(setup, logbook, harvest))

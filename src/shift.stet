@@ -5,6 +5,7 @@ import zone
 import ./account { account }
 import ./commands
 import ./desk
+import ./fleet { keeps_settings }
 import ./harvest { Harvest, is_accounted_for }
 import ./logbook { Logbook }
 import ./news
@@ -27,6 +28,7 @@ type Shift {
   last_round: MonotonicTime,
   last_account: MonotonicTime,
 }
+  claim every method { keeps_settings((old @harvest).fleet, @harvest.fleet) }
 
 // However the run ends, by a cancel or by a failure, the robots are told to stop.
 pub fn run(take setup: Setup, logbook: Logbook, take harvest: Harvest) {
@@ -111,6 +113,8 @@ fn Shift.stop_all(edit self) {
 }
 
 fn Shift.play_round(edit self) {
+  claim is_accounted_for(old @harvest, @harvest, @last_round - old @last_round)
+
   before = copy @harvest
   answers = @poll(timeout: @setup.pace.poll)
   if tasks.is_canceled() { return }
