@@ -277,3 +277,27 @@ test "a reserve that's raised between runs holds from the start of the next" wit
     expect not keeper.stdout().contains("picks row")
   })
 }
+
+fn saved_totals() -> List<Duration> {
+  saved = bytes.try_decode<Harvest>(read_file_bytes("state/harvest") else [])
+    else panic("the keeper has saved its harvest")
+  saved.duties.map(duty => duty.timesheet.total())
+}
+
+test "the account holds all of each run's time, and none from between runs" with scenarios {
+  with_field(() => {
+    // With the larger reserve no robot can afford a job, so they're all at rest.
+    write_file(
+      "field.json",
+      field_file.replace(`"reserve_wh": 10`, each(`"reserve_wh": 10`, `"reserve_wh": 100`)),
+    )
+    for runs in 1..=2 {
+      keeper = start_command("field.json state --poll 5s --account-every 5s")
+      wait(14s)
+      keeper.signal(:int)
+      expect keeper.wait_for_exit(2s) == 130
+      expect saved_totals().map(total => (total + 500ms).round_down(1s)) == [14s * runs, 14s * runs]
+      wait(30s)
+    }
+  })
+}

@@ -81,16 +81,17 @@ fn Shift.keep(edit self) {
   }
 }
 
-// Stops every robot where it is, and allows them a few polls to confirm that.
+// Stops every robot where it is, and allows them a few polls to confirm that. There's a poll even
+// if they're all at rest, since it brings the account up to the end of the run.
 fn Shift.halt(edit self) {
   @stop_all()
   deadline = Clock.monotonic() + halt_time
-  while Clock.monotonic() < deadline and @harvest.robots().any(robot => may_be_moving(robot)) {
+  loop {
     next_poll = Clock.monotonic() + min(@setup.pace.poll, halt_time)
     _ = @poll(timeout: min(@setup.pace.poll, halt_time))
-    if @harvest.robots().any(robot => may_be_moving(robot)) {
-      _ = tasks.sleep(max(next_poll - Clock.monotonic(), 0s))
-    }
+    if not @harvest.robots().any(robot => may_be_moving(robot)) { return }
+    _ = tasks.sleep(max(next_poll - Clock.monotonic(), 0s))
+    if Clock.monotonic() >= deadline { break }
   }
 
   for robot in @harvest.robots() {
