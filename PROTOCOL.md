@@ -29,4 +29,4 @@ The robot takes the poll's order first, and then reports.
 - `tray_percent` has to be 0 once the tray has been unloaded.
 - `place` is `{"in":"yard"}`, `{"in":"dock","dock":2}`, `{"in":"headland","cm":300}` from the yard, or `{"in":"row","row":3,"cm":1250}` from the row's mouth. It's a row or a dock until the robot is completely clear of it.
 
-A report that's malformed, comes from another robot or names a row or a dock that the field lacks counts as no answer.
+A report that's malformed, comes from another robot or names a row or a dock that the field lacks counts as no answer. So does one from more than a meter past the end of its row.

@@ -22,7 +22,11 @@ pub data Stretch { from: Centimeters, to: Centimeters } where from < to
 
 pub data Field { rows: List<Row>, docks: Int }
 
-pub fn Field.row(self, number: Int) -> Row? { @rows.first_where(row => row.number == number) }
+pub fn Field.row(self, number: Int) -> Row? {
+  claim (result is not none) == @rows.any(row => row.number == number)
+
+  @rows.first_where(row => row.number == number)
+}
 
 pub fn Field.has_dock(self, number: Int) -> Bool { 1 <= number <= @docks }
 

@@ -23,3 +23,8 @@ test "a report that can't be trusted counts as no answer" {
   expect answer_to(`{"in":"row","row":0,"cm":30}`) == :unheard("it isn't anywhere in this field")
   expect answer_to("[") is :unheard(why) and why.starts_with("its report is malformed")
 }
+
+test "a place far past the end of its row counts as no answer, but an overshoot doesn't" {
+  expect answer_to(`{"in":"row","row":1,"cm":10100}`) == heard_from(:row(row_1, 10_100))
+  expect answer_to(`{"in":"row","row":1,"cm":10101}`) == :unheard("it isn't anywhere in this field")
+}

@@ -12,7 +12,11 @@ pub data Reading { place: Place, charge: MilliwattHours, capacity: MilliwattHour
 
 pub data Report { number: OrderNumber, is_stopped: Bool, reading: Reading }
 
-// Returns none if the report names a row or a dock that the field doesn't have.
+// How far past a row's end a robot may say that it is. To believe a wilder report would be to cross
+// off its whole job, and to take the row for empty.
+const max_overshoot = 100
+
+// Returns none if the report names a place that the field doesn't have.
 pub fn Report.from_wire(sent: wire.Report, field: Field) -> Report? {
   claim if result is some(report) {
     report.number == sent.number
@@ -26,14 +30,18 @@ pub fn Report.from_wire(sent: wire.Report, field: Field) -> Report? {
   claim (result is not none) == match sent.place {
     :yard | :headland(_) => true
     :dock(at) => 1 <= at.dock <= field.docks
-    :row(at) => field.rows.any(row => row.number == at.row)
+    :row(at) => field.row(at.row) is some(row) and at.cm <= row.length + 100
   }
 
   place: Place = match sent.place {
     :yard => :yard
     :dock(at) => if field.has_dock(at.dock) { :dock(at.dock) } else { return none }
     :headland(at) => :headland(at.cm)
-    :row(at) => :row(try field.row(at.row), at.cm)
+    :row(at) => {
+      row = try field.row(at.row)
+      if at.cm > row.length + max_overshoot { return none }
+      :row(row, at.cm)
+    }
   }
 
   reading = Reading {
