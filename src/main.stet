@@ -69,6 +69,14 @@ fn setup_for(site: Site, options: Options) -> Setup {
 }
 
 fn new_harvest(site: Site) -> Harvest {
+  claim result.fleet.robots.size == site.robots.size
+  claim every i, robot in result.fleet.robots {
+    robot.name == site.robots[i].name
+      and robot.driving.rate == site.drive_mwh_per_m
+      and robot.picking.rate == site.pick_mwh_per_m
+      and robot.is_unlocated()
+  }
+
   var fleet = Fleet.new(site.gap_cm)
   for entry in site.robots {
     driving = Gauge.new(site.drive_mwh_per_m)
@@ -84,6 +92,7 @@ fn take_up_harvest(logbook: Logbook, site: Site, options: Options) -> Harvest {
   claim if succeeds {
     has_settings(result.fleet, site.gap_cm, site.reserve_wh * 1000)
       and result.field.docks == site.docks
+      and result.duties.size == result.fleet.robots.size
   }
 
   // Each robot blocks what it did before, and has to answer and confirm a stop to be given work.

@@ -23,6 +23,9 @@ pub fn poll_all(
   timeout: Duration,
 ) -> List<Answer> {
   require addresses.size == polls.size
+  claim before exchange(address, poll) {
+    any i in 0..polls.size { identical(address, addresses[i]) and poll == polls[i] }
+  }
 
   tasks.map_index(polls.size, index => {
     line = tasks.limit_waits(timeout, () => exchange(addresses[index], polls[index])) catch e {

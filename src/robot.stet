@@ -119,7 +119,8 @@ pub type Robot {
   }
   claim every method except [resume] { @reserve == old @reserve }
   claim every method { @name == old @name }
-  // Only an answer can confirm a stop.
+  // Only an answer can teach a rate, or confirm a stop.
+  claim every method except [hear, learn] { @driving == old @driving and @picking == old @picking }
   claim every method except [hear] {
     if @phase is :at_rest { old @phase is :at_rest }
   }

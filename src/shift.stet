@@ -29,6 +29,13 @@ type Shift {
   last_account: MonotonicTime,
 }
   claim every method { keeps_settings((old @harvest).fleet, @harvest.fleet) }
+  // The timesheets and `last_round` move together, so no time is lost or counted twice. The two
+  // exceptions play many rounds, by calling the other methods.
+  claim every method except [keep, halt] {
+    if (old @harvest).duties.size >= (old @harvest).fleet.robots.size {
+      is_accounted_for(old @harvest, @harvest, @last_round - old @last_round)
+    }
+  }
 
 // However the run ends, by a cancel or by a failure, the robots are told to stop.
 pub fn run(take setup: Setup, logbook: Logbook, take harvest: Harvest) {
@@ -114,8 +121,6 @@ fn Shift.stop_all(edit self) {
 }
 
 fn Shift.play_round(edit self) {
-  claim is_accounted_for(old @harvest, @harvest, @last_round - old @last_round)
-
   before = copy @harvest
   answers = @poll(timeout: @setup.pace.poll)
   if tasks.is_canceled() { return }
@@ -137,10 +142,7 @@ fn Shift.play_round(edit self) {
 
 // Sends each robot its order, and records its answer.
 fn Shift.poll(edit self, timeout: Duration) -> List<radio.Answer> {
-  // A round's time runs from the end of the one before to now, so none is lost or counted twice.
   claim last Clock.monotonic returned now and @last_round == now
-  claim is_accounted_for(old @harvest, @harvest, @last_round - old @last_round)
-
   claim has_no_new_orders(@harvest)
   claim before radio.poll_all(_, sent, _, _) {
     sent.size == (old @harvest).fleet.robots.size
