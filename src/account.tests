@@ -32,3 +32,21 @@ test "a robot that falls silent on its way blocks the row that it was sent to" {
   expect silence(harvest.robots()[0])
     == "ada is silent, and was last heard from the headland at 3.0 m. It blocks row 1 until it's found."
 }
+
+test "a silent robot is said to block the row that it stands in, or the dock that it was sent to" {
+  var harvest = harvest_with([:row(row_1, 500), :yard, :yard])
+  expect harvest.fleet.try_assign(1, :dock(1))
+  harvest.record([none, none, none], 10s, 10s)
+  expect harvest.robots().map(robot => silence(robot)) == [
+    "ada is silent, and was last heard from row 1 at 5.0 m. It blocks row 1 until it's found.",
+    "bo is silent, and was last heard from the yard. It blocks dock 1 until it's found.",
+    "cy is silent, and was last heard from the yard.",
+  ]
+}
+
+test "the last line of the table adds up all the robots' times" {
+  var harvest = harvest_with([:yard, :yard])
+  harvest.record([stopped(1, :yard), stopped(1, :yard)], 40s, 1m)
+  totals = account(harvest).lines()[4].words().list().join(" ")
+  expect totals == "all 0:00:00 0:01:20 0:00:00 0:00:00 0:00:00 0.0 m"
+}

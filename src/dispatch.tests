@@ -60,3 +60,12 @@ test "with more robots than rows, the first leaves the near half for the next" {
   harvest.record([moving(2, :row(row_1, 5500)), stopped(1, :yard)], 1s, 10s)
   expect tasks_given(edit harvest)[1] == job(row_1, 0, 5000)
 }
+
+test "a job behind another robot is cut to the fleet's gap" {
+  var harvest = harvest_with([:yard, :yard], rows: [row_1])
+  gap = each(50, 500)
+  harvest.fleet.resume(gap, full / 10)
+  harvest.record([stopped(2, :row(row_1, 5000)), stopped(2, :yard)], 1s, 10s)
+  expect harvest.fleet.try_assign(0, job(row_1, 5000, 10_000, reached: 5000))
+  expect tasks_given(edit harvest)[1] == job(row_1, 0, 4999 - gap)
+}

@@ -44,3 +44,12 @@ test "nothing is crossed off past a job's end, in another row, or for a robot wi
   expect harvest.crop.rows[0].unpicked == [stretch(0, 5000), stretch(6000, 10_000)]
   expect harvest.duties.map(duty => duty.picked) == [0, 1000]
 }
+
+test "a new harvest clears the account, but keeps the fleet and its recalls" {
+  var harvest = picking_far_half()
+  harvest.record([stopped(2, :row(row_1, 7000))], 1s, 10s)
+  harvest.duties[0].recall = :full_tray
+  fleet_before = copy harvest.fleet
+  expect harvest.begin_again()
+  expect harvest.duties == [Duty { recall: :full_tray }] and harvest.fleet == fleet_before
+}

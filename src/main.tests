@@ -301,3 +301,15 @@ test "the account holds all of each run's time, and none from between runs" with
     }
   })
 }
+
+test "--silent-after says when a robot is reported as silent" with scenarios {
+  with_field(() => {
+    _ = Farm.set_muted("bo", true)
+    limit = each(4s, 20s)
+    keeper = start_command("field.json state --silent-after {limit}")
+    wait(limit - 1s)
+    expect not keeper.stdout().contains("bo has never answered")
+    wait(3s)
+    expect keeper.stdout().contains("bo has never answered")
+  })
+}

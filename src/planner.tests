@@ -104,3 +104,45 @@ test "a picker is stopped if another turns up within the gap past the end of its
   expect round(edit harvest, [stopped(2, at(4201)), moving(2, at(1000))])[1] is none
   expect round(edit harvest, [stopped(3, at(each(4001, 4200))), moving(2, at(1000))])[1] == :stop
 }
+
+test "a robot that's leaving isn't stopped for one that's just beyond it" {
+  var harvest = harvest_with([at(3000), at(3100)], rows: [row_1])
+  harvest.is_finishing = true
+  expect round(edit harvest, [stopped(1, at(3000)), stopped(1, at(3100))]) == [:leave_row, :stop]
+  expect round(edit harvest, [moving(2, at(2990)), stopped(1, at(3100))]) == [none, :stop]
+}
+
+test "a picker is stopped when one that was sent in behind it falls silent on the way" {
+  var harvest = harvest_with([at(5000), :yard], rows: [row_1])
+  harvest.crop.rows[0].mark_picked(stretch(4000, 5000))
+  expect round(edit harvest, [stopped(1, at(5000)), stopped(1, :yard)])
+    == [pick(1, stretch(5000, 10_000)), pick(1, stretch(0, 4000))]
+  expect round(edit harvest, [moving(2, at(5010)), none])[0] is none
+  expect round(edit harvest, [moving(2, at(5020)), none])[0] == :stop
+}
+
+test "nobody comes in early for a dock that a silent robot holds" {
+  var harvest = harvest_with([:yard, :yard, :dock(1)])
+  for _ in 0..2 {
+    harvest.record([stopped(1, :yard), stopped(1, :yard), none], 1s, 2s)
+  }
+
+  plan(edit harvest)
+  answers: [Report?] = [moving(2, at(3000), tray: 50), moving(2, :row(row_2, 3000), tray: 60), none]
+  expect round(edit harvest, answers) == [none, none, :stop]
+}
+
+test "a run isn't over until each robot is home, unloaded, half charged and answering" {
+  var harvest = harvest_with([:yard], rows: [])
+  harvest.record([stopped(1, :yard, full / 2)], 1s, 2s)
+  expect is_over(harvest)
+
+  answer: Report? = each(
+    stopped(1, :yard, full / 2 - 1),
+    stopped(1, :yard, tray: 1),
+    stopped(1, :headland(1)),
+    none,
+  )
+  harvest.record([answer], 1s, 2s)
+  expect not is_over(harvest)
+}

@@ -92,3 +92,10 @@ test "a stop has a number of its own, which it keeps when it's repeated" {
   ada.hear(stopped(2, :yard))
   expect ada.task == :pick(job) and ada.poll() == Poll { robot: "ada", number: 3, order: :stop }
 }
+
+test "nothing is learned from a drive that began on charge" {
+  var ada = with_job()
+  ada.hear(moving(2, :dock(1), full))
+  ada.hear(moving(2, :row(row_1, 5000), full - 60 * 18))
+  expect ada.driving.rate == 10
+}

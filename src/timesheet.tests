@@ -16,6 +16,8 @@ test "a robot's activity follows its reports" {
   expect activity(ada) is :driving
   ada.hear(moving(2, :row(row_1, 5001)))
   expect activity(ada) is :picking
+  ada.miss(1s, 10s)
+  expect activity(ada) is :picking
   ada.miss(10s, 10s)
   expect activity(ada) is :absent
 }
