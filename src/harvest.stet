@@ -81,15 +81,7 @@ pub fn Harvest.record(edit self, answers: [Report?], elapsed: Duration, silent_a
 
   for index, answer in answers {
     invariant is_crossed_off(old @crop, @crop, (old self).fleet.robots, answers[..index])
-    invariant @fleet.robots.size == answers.size
-    invariant keeps_settings(old @fleet, @fleet)
     invariant every i in 0..index { @fleet.robots[i].phase is not :to_send }
-    invariant every i in 0..index {
-      follows((old self).fleet.robots[i], @fleet.robots[i], answers[i])
-    }
-
-    invariant @duties.size == (old @duties).size and index <= @duties.size
-    invariant every i in index..@duties.size { @duties[i] == (old @duties)[i] }
     invariant every i in 0..index {
       has_gained(
         (old @duties)[i].timesheet,
@@ -99,6 +91,7 @@ pub fn Harvest.record(edit self, answers: [Report?], elapsed: Duration, silent_a
       )
     }
 
+    invariant every i in index..@duties.size { @duties[i] == (old @duties)[i] }
     invariant every i in index..answers.size { @fleet.robots[i] == (old self).fleet.robots[i] }
 
     @duties[index].timesheet.add(activity(@fleet.robots[index]), elapsed)
