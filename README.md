@@ -37,19 +37,39 @@ It exits with 0 once the robots are home, with 2 for a mistake in the options or
 
 ## What's proved
 
-These hold for whatever the planner proposes, going by what the robots have reported.
+These hold for whatever the planner proposes. They go by what the robots have reported, and take it that robots follow PROTOCOL.md.
 
+Orders
 - A poll only sends a robot to pick if its latest charge, at its learned rates, covers the drive out, the picking, the drive home and the reserve.
 - Two robots never hold orders for the same piece of a row, so they're never directed toward each other. None is sent through the spot where another was last heard from.
+- When a job is given, it ends more than `gap_cm` short of any robot ahead, and of anywhere that robot's order may take it.
 - A dock is never given to a robot while another holds an order for it, or was last heard from it.
-- No robot is sent to pick in a row if one that isn't answering was last heard from there, or was sent to pick there.
-- A robot's order is held until it confirms that it has stopped, or it's silent and the supervisor has found it. Missed polls and resuming a saved harvest free nothing.
-- Crossing off a picked stretch crosses off exactly that stretch.
+- No robot is sent to pick in a row if one that isn't answering was last heard from there, holds an order there, or has never answered and hasn't been found.
+- A task that breaks none of these rules, and that a robot at rest can begin from where it stands, isn't refused. The exception is a job for a robot whose driving hasn't been measured.
+- A run starts with the reserve, the gap and the number of docks that FIELD has now, whatever an earlier run saved. No round changes the reserve or the gap.
+
+Lost polls and restarts
+- A report is only taken from the robot that was polled, and its place, charge, tray and order number are taken as they were sent.
+- Each new order, and each stop that calls one off, has a higher number than the last. An order is held until the robot confirms that it has stopped under the latest number, or it's silent and the supervisor types `found` and its name.
+- Missed polls, planning and resuming a saved harvest free nothing, and never make a robot count as answering or found.
+- No order but a stop is sent until the harvest that holds it has been saved.
+
+The crop and the account
+- A harvest starts with every centimeter unpicked, and a resumed one with the crop and the timesheets that were loaded.
+- A round crosses off exactly the part of each robot's job that lies behind the place in its answer. The harvest doesn't count as over while anything is left, unless the supervisor has called it off.
+- The time from one round to the next goes on every robot's timesheet once, under one heading, whether or not it answered.
+
+## What's checked at run time
+
+- FIELD, the options and each report are checked as they're read.
+- A saved harvest is refused if two of its orders share a dock or a piece of a row, or if it's for other rows or robots.
 
 ## What's only tested
 
-- That the learned rates are good enough to get a robot home, and that the planner gets the field picked at all. Staggering, clearing the way and the queue for docks are tested too. src/trials.tests plays whole harvests with lost and late polls, reboots and restarts, against simulated robots that notice collisions and flat batteries.
-- Reading the reports, sending the polls, working out what was picked, and the account.
-- That each order is saved before it's sent, and what happens on a kill, a power cut or a full disk (src/main.tests). test/harvest.py runs the built programs, with up to 100 robots.
+- That the learned rates are good enough to get a robot home, and that every meter is handed to some robot in the end. Staggering, clearing the way and the queue for docks are tested too. src/trials.tests plays whole harvests with lost and late polls, reboots and restarts, against simulated robots that notice collisions and flat batteries.
+- Stopping a robot that's already under way, when another turns up in its way or falls silent in its row, or its job stops being affordable. So is dropping the orders that a frozen keeper had planned.
+- The JSON of the polls and the reports, and carrying them over the network to and from the right robot's record.
+- Which heading a robot's time goes under, its meters picked, the printed account, and that a run's rounds cover it from start to end.
+- That a saved harvest reads back as it was, and what happens on a kill, a power cut or a full disk (src/main.tests). test/harvest.py runs the built programs, with up to 100 robots.
 
-It has never driven a real robot.
+It has never driven a real robot. Nothing checks that a robot really picked what it passed (see NOTES.md).
