@@ -45,14 +45,14 @@ Orders
 - When a job is given, it ends more than `gap_cm` short of any robot ahead, and of anywhere that robot's order may take it.
 - A dock is never given to a robot while another holds an order for it, or was last heard from it.
 - No robot is sent to pick in a row if one that isn't answering was last heard from there, holds an order there, or has never answered and hasn't been found.
-- A task that breaks none of these rules, and that a robot at rest can begin from where it stands, isn't refused. The exception is a job for a robot whose driving hasn't been measured.
+- A task that breaks none of these rules, and that an answering robot at rest can begin from where it stands, isn't refused. The exception is a job for a robot whose driving hasn't been measured.
 - A run starts with the reserve, the gap and the number of docks that FIELD has now, whatever an earlier run saved. No round changes the reserve or the gap.
 
 Lost polls and restarts
 - A report is only taken from the robot that was polled, and its place, charge, tray and order number are taken as they were sent.
 - Each new order, and each stop that calls one off, has a higher number than the last. An order is held until the robot confirms that it has stopped under the latest number, or it's silent and the supervisor types `found` and its name.
 - Missed polls, planning and resuming a saved harvest free nothing, and never make a robot count as answering or found.
-- No order but a stop is sent until the harvest that holds it has been saved.
+- No order but a stop is sent until the harvest that holds it has been saved, in bytes that decode to the same harvest.
 
 The crop and the account
 - A harvest starts with every centimeter unpicked, and a resumed one with the crop and the timesheets that were loaded.
@@ -70,6 +70,6 @@ The crop and the account
 - Stopping a robot that's already under way, when another turns up in its way or falls silent in its row, or its job stops being affordable. So is dropping the orders that a frozen keeper had planned.
 - The JSON of the polls and the reports, and carrying them over the network to and from the right robot's record.
 - Which heading a robot's time goes under, its meters picked, the printed account, and that a run's rounds cover it from start to end.
-- That a saved harvest reads back as it was, and what happens on a kill, a power cut or a full disk (src/main.tests). test/harvest.py runs the built programs, with up to 100 robots.
+- Loading the saved file, and what happens on a kill, a power cut or a full disk (src/main.tests). test/harvest.py runs the built programs, with up to 100 robots.
 
 It has never driven a real robot. Nothing checks that a robot really picked what it passed (see NOTES.md).

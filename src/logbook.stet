@@ -23,4 +23,11 @@ pub fn Logbook.load(self) -> Harvest? {
   bytes.try_decode<Harvest>(saved) else fail error.other("{@file.display()} is damaged")
 }
 
-pub fn Logbook.save(self, harvest: Harvest) { io.save(@file, bytes.encode(harvest)) }
+pub fn Logbook.save(self, harvest: Harvest) {
+  claim before io.save(_, written, is_durable) { is_durable and written == bytes.encode(harvest) }
+  claim if succeeds { io.save returned _ }
+
+  io.save(@file, bytes.encode(harvest))
+}
+
+claim every harvest: Harvest { bytes.try_decode<Harvest>(bytes.encode(harvest)) == harvest }
