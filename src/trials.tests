@@ -27,24 +27,31 @@ type Trial {
   is_staggered: Bool = true,
 }
 
-// The keeper's first guesses are right only for the default build.
 fn Trial.new(builds: [Build], rows: Int, length: Int, docks: Int, seed: Int = 0) -> Trial {
   field = Field {
     rows: List.filled_by(rows, i => Row { number: i + 1, mouth: 1000 + 150 * i, length }),
     docks,
   }
 
-  var fleet = Fleet.new(gap: 200), machines = List<Machine>()
-  for index, build in builds {
-    fleet.add(Robot.new("robot {index}", reserve, driving: Gauge.new(20), picking: Gauge.new(400)))
-    machines.push(Machine.new("robot {index}", build))
+  machines = List.filled_by(builds.size, i => Machine.new("robot {i}", builds[i]))
+  world = World.new(field, machines)
+  Trial { harvest: new_harvest(world), world, rng: random.new(u64(seed)) }
+}
+
+// The keeper's first guesses are right only for the default build.
+fn new_harvest(world: World) -> Harvest {
+  var fleet = Fleet.new(gap: 200)
+  for machine in world.machines {
+    fleet.add(Robot.new(machine.name, reserve, driving: Gauge.new(20), picking: Gauge.new(400)))
   }
 
-  Trial {
-    world: World.new(field, machines),
-    harvest: Harvest.new(field, fleet),
-    rng: random.new(u64(seed)),
-  }
+  Harvest.new(world.field, fleet)
+}
+
+// The keeper is killed, and started with a new STATE folder.
+fn Trial.start_afresh(edit self) {
+  @harvest = new_harvest(@world)
+  @seconds = 0
 }
 
 fn Trial.deliver(edit self, poll: Poll) -> Report? {
@@ -254,4 +261,15 @@ test "a robot that's switched on just past the end of another's job isn't run in
   // With nothing to pick ahead of it, it stays where it is.
   trial.harvest.crop.rows[0].mark_picked(Stretch { from: job.to_cm, to: 10_000 })
   trial.play(300)
+}
+
+test "a robot that goes quiet on an order from before a new STATE folder isn't run into" {
+  var trial = Trial.new([Build {}; 2], rows: 1, length: 1500, docks: 1)
+  trial.play(12)
+  expect trial.world.machines.map(machine => machine.order is :pick(_)) == [true, false]
+
+  trial.start_afresh()
+  trial.play_round()
+  trial.suffer(:goes_quiet(0, 300))
+  trial.play_to_end()
 }
