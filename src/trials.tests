@@ -160,6 +160,7 @@ type Mishap =
   | is_carried_off(Slot, Pause)
   | reboots(Slot)
   | keeper_restarts(Pause)
+  | keeper_starts_afresh
 
 type Mishaps = List<(Pause, Mishap)> where it.size <= 6
 
@@ -186,6 +187,7 @@ fn Trial.suffer(edit self, mishap: Mishap) {
       for _ in 0..seconds { @world.pass_second() }
       @harvest.fleet.resume(200, reserve)
     }
+    :keeper_starts_afresh => @start_afresh()
   }
 }
 

@@ -125,6 +125,11 @@ pub fn World.pass_second(edit self) {
 
 fn accident_between(one: Machine, other: Machine) -> Str? {
   if one.position is :dock(_) and one.position == other.position { return "are in one dock" }
+  if one.order is :dock(_) and one.order == other.order { return "are sent to one dock" }
+  if one.order is :pick(job) and other.order is :pick(theirs) and job.row == theirs.row {
+    if one.depth() <= other.depth() <= job.to_cm { return "are sent to one piece of a row" }
+  }
+
   :row(here) = one.position else return none
   :row(there) = other.position else return none
   if here.row != there.row { return none }
@@ -134,6 +139,11 @@ fn accident_between(one: Machine, other: Machine) -> Str? {
   }
 
   none
+}
+
+// Returns how far into its row the robot is, or 0 if it isn't in one.
+fn Machine.depth(self) -> Int {
+  if @position is :row(at) { at.cm } else { 0 }
 }
 
 data Confused {}

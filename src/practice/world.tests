@@ -41,7 +41,18 @@ test "each kind of accident is noticed" {
     "bo and ada are heading for each other",
     "bo and ada collided",
     "bo got an order that it can't follow",
+    "bo and ada are sent to one dock",
     "bo and ada are in one dock",
     "ada ran flat",
   ]
+}
+
+test "a job that reaches another picker is noticed before they meet" {
+  var world = two_robots()
+  world.tell("ada", far_half, seconds: 21)
+  expect world.machines[0].position == :row(InRow { row: 1, cm: 500 })
+  world.tell("bo", :pick(Pick { row: 1, from_cm: 0, to_cm: 400 }), seconds: 1)
+  expect world.accidents.is_empty()
+  world.tell("bo", :pick(Pick { row: 1, from_cm: 0, to_cm: 600 }), seconds: 1)
+  expect world.accidents.keys() == ["bo and ada are sent to one piece of a row"]
 }
