@@ -41,6 +41,7 @@ Learning
 Silence
 - When a robot falls silent in a row, those nearer the mouth come out, and those beyond it stand still to save their charge.
 - A robot that has never answered might be anywhere, so it blocks every row and dock.
+- So does one that's moving on an order that the keeper has no record of, as after a change of STATE folder, until it confirms a stop or is found.
 - A robot that was found and carried away rejoins when it answers.
 
 Runs

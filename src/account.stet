@@ -74,6 +74,10 @@ pub fn silence(robot: Robot) -> Text {
   if robot.task is :dock(dock) { blocked.push_unique("dock {dock}") }
 
   last_seen = "{robot.name} is silent, and was last heard from {place.describe()}."
+  if robot.task is :unknown {
+    return "{last_seen} It's on an unknown order, and blocks every row and dock until it's found."
+  }
+
   if blocked.is_empty() { return last_seen }
   "{last_seen} It blocks {blocked.join(" and ")} until it's found."
 }

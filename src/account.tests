@@ -50,3 +50,11 @@ test "the last line of the table adds up all the robots' times" {
   totals = account(harvest).lines()[4].words().list().join(" ")
   expect totals == "all 0:00:00 0:01:20 0:00:00 0:00:00 0:00:00 0.0 m"
 }
+
+test "a robot that falls silent on an unknown order is said to block every row and dock" {
+  var harvest = harvest_with([:yard])
+  harvest.record([moving(7, :yard)], 1s, 10s)
+  harvest.record([none], 10s, 10s)
+  expect silence(harvest.robots()[0])
+    == "ada is silent, and was last heard from the yard. It's on an unknown order, and blocks every row and dock until it's found."
+}

@@ -4,7 +4,7 @@
 // As on a railway, a robot that moves in a row has its piece of the row to itself.
 import bytes { Bytes }
 import /share/field { Centimeters, MilliwattHours, Place, Row, Stretch }
-import ./robot { Job, Report, Robot, Task, can_afford, is_continued, still_blocks }
+import ./robot { Job, Report, Robot, Task, can_afford, is_task_after, still_blocks }
 
 // `gap` is the distance that a picker stays short of the robot ahead.
 pub type Fleet { pub readonly robots: List<Robot>, pub readonly gap: Centimeters }
@@ -97,6 +97,7 @@ pub fn Fleet.allows(self, index: Size, task: Task) -> Bool {
 spec fn is_honest(task: Task, robot: Robot) -> Bool {
   reading = robot.reading else return false
   match (task, reading.place) {
+    (:unknown, _) => false
     (:pick(job), :row(row, depth)) =>
       row.number == job.row.number and job.reached == depth and depth <= job.stretch.from
     (:pick(job), _) => job.reached == 0
@@ -132,11 +133,14 @@ spec fn keeps_gap(task: Task, other: Robot, gap: Int) -> Bool {
     // One that's leaving may go as far as the mouth, so it can't be ahead at all.
     :leave_row(row, from) => row.number != job.row.number or from < job.reached
     :idle | :go_to_yard | :dock(_) => true
+    :unknown => false
   }
 }
 
 // What the task must never do to another robot, whatever that one has been told.
 spec fn is_harmless(task: Task, other: Robot) -> Bool {
+  if other.task is :unknown { return task is :go_to_yard }
+
   // One that isn't answering may be in the row of its task, wherever it was last heard from.
   if task is :pick(job) and other.contact is not :answering {
     if other.task is :pick(theirs) and theirs.row.number == job.row.number { return false }
@@ -156,7 +160,7 @@ spec fn is_harmless(task: Task, other: Robot) -> Bool {
 fn can_begin(robot: Robot, task: Task) -> Bool {
   budget = robot.budget() else return false
   match task {
-    :idle => false
+    :idle | :unknown => false
     :pick(job) => entry_depth(budget.place, job.row, job.stretch) == job.reached
       and budget.covers(job.row, job.stretch)
     :leave_row(row, depth) => budget.place == :row(row, depth)
@@ -173,6 +177,7 @@ pub fn entry_depth(place: Place, row: Row, stretch: Stretch) -> Centimeters? {
 fn leaves_room(other: Robot, task: Task, gap: Centimeters) -> Bool {
   match task {
     :idle | :go_to_yard => true
+    :unknown => false
     :dock(dock) => not other.is_unlocated() and not other.uses_dock(dock)
     :leave_row(row, depth) => is_outside(other, row.number, 0, depth)
     :pick(job) => is_outside(other, job.row.number, job.reached, job.stretch.to + gap)
@@ -195,8 +200,7 @@ pub fn Fleet.hear(edit self, index: Size, report: Report) {
     if other != index { @robots[other] == (old @robots)[other] }
   }
 
-  claim (report.is_stopped and report.number == (old @robots)[index].number)
-    or is_continued((old @robots)[index].task, @robots[index].task, report.reading.place)
+  claim is_task_after((old @robots)[index], report, @robots[index].task)
 
   @robots[index].hear(report)
 }

@@ -127,3 +127,23 @@ test "a job ends a gap short of a robot that's standing ahead, or that was pushe
   fleet.hear(0, moving(2, :row(row_1, 2000)))
   expect not fleet.allows(1, pick(0, 1800)) and fleet.allows(1, pick(0, 1799))
 }
+
+test "a robot on an unknown order blocks every row and dock, until it stops or is found" {
+  var fleet = fleet_at([:yard, :yard, :row(row_2, 500)])
+  tasks: List<(Size, Task)> = [(1, pick(0, 100)), (1, :dock(1)), (2, :leave_row(row_2, 500))]
+  fleet.hear(0, moving(7, :headland(300)))
+  expect not tasks.any(((index, task)) => fleet.allows(index, task))
+
+  fleet.miss(0, 10s, 10s)
+  expect not tasks.any(((index, task)) => fleet.allows(index, task))
+
+  if each(true, false) { fleet.hear(0, stopped(8, :headland(400))) } else { expect fleet.remove(0) }
+  expect tasks.all(((index, task)) => fleet.allows(index, task))
+}
+
+test "a robot that has only rebooted keeps its task, and blocks nothing more" {
+  var fleet = fleet_at([:yard, :yard])
+  expect fleet.try_assign(0, pick(0, 100))
+  fleet.hear(0, stopped(3, :yard))
+  expect fleet.robots[0].task == pick(0, 100) and fleet.allows(1, :dock(1))
+}

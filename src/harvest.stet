@@ -3,7 +3,7 @@ import bytes { Bytes }
 import /share/field { Field, Row }
 import ./crop { Crop, includes, is_untouched }
 import ./fleet { Fleet, keeps_settings }
-import ./robot { Report, Robot, Task, is_continued, still_blocks }
+import ./robot { Report, Robot, Task, is_task_after, still_blocks }
 import ./timesheet { Activity, Timesheet, activity }
 
 // `duties` has one entry for each of the fleet's robots, in the same order.
@@ -107,9 +107,7 @@ pub fn Harvest.record(edit self, answers: [Report?], elapsed: Duration, silent_a
 // A robot is only moved by its own answer, and its task only ends if that confirms a stop.
 spec fn follows(before: Robot, after: Robot, answer: Report?) -> Bool {
   report = answer else return still_blocks(before, after) and after.contact is not :answering
-  after.reading == report.reading
-    and (report.is_stopped and report.number == before.number
-      or is_continued(before.task, after.task, report.reading.place))
+  after.reading == report.reading and is_task_after(before, report, after.task)
 }
 
 // The time is on every robot's timesheet, whether or not it answered, under what it had been doing.

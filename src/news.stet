@@ -43,6 +43,6 @@ fn new_order(robot: Robot) -> Text? {
     }
     :leave_row(row, _) => "{robot.name} leaves row {row.number}."
     :dock(dock) => "{robot.name} goes to dock {dock}."
-    :idle | :go_to_yard => none
+    :idle | :go_to_yard | :unknown => none
   }
 }

@@ -73,6 +73,7 @@ pub type Task =
   | leave_row(Row, Centimeters)  // from this depth
   | go_to_yard
   | dock(Int)
+  | unknown  // It's moving on an order that this keeper has no record of.
 
 // The part of a row that a task lets its robot move in.
 pub data Track { row: Int, near: Centimeters, far: Centimeters }
@@ -81,7 +82,7 @@ pub fn Task.track(self) -> Track? {
   match self {
     :pick(job) => Track { row: job.row.number, near: job.reached, far: job.stretch.to }
     :leave_row(row, depth) => Track { row: row.number, near: 0, far: depth }
-    :idle | :go_to_yard | :dock(_) => none
+    :idle | :go_to_yard | :dock(_) | :unknown => none
   }
 }
 
@@ -186,8 +187,10 @@ pub fn Robot.is_on_job(self) -> Bool { @task is :pick(_) and @phase is :to_send 
 // Returns the latest reading, of a robot that's known to have given one.
 pub fn Robot.known(self) -> Reading { @reading else panic("this robot has answered a poll") }
 
-// Nobody knows where it is, so it might be in any row or dock.
-pub fn Robot.is_unlocated(self) -> Bool { @reading is none and @contact is not :removed }
+// Nobody knows where it is, or where it's going, so it might be in any row or dock.
+pub fn Robot.is_unlocated(self) -> Bool {
+  @task is :unknown or @reading is none and @contact is not :removed
+}
 
 pub fn Robot.depth_in(self, row: Int) -> Centimeters? { (try @reading).place.depth_in(row) }
 
@@ -235,7 +238,8 @@ pub fn Robot.poll(self) -> Poll {
   }
 
   claim if @phase is :stopping { result.order == :stop }
-  claim (result.order is none | some(:stop)) == (@phase is not :to_send or @task is :idle)
+  claim (result.order is none | some(:stop))
+    == (@phase is not :to_send or @task is :idle | :unknown)
 
   order: wire.Order? = match @phase {
     :to_send => @task.order()
@@ -248,7 +252,7 @@ pub fn Robot.poll(self) -> Poll {
 
 fn Task.order(self) -> wire.Order {
   match self {
-    :idle => :stop
+    :idle | :unknown => :stop
     :pick(job) =>
       :pick(Pick { row: job.row.number, from_cm: job.stretch.from, to_cm: job.stretch.to })
     :leave_row(_, _) => :leave_row
@@ -281,13 +285,8 @@ pub fn Robot.stop(edit self) {
 
 // Takes in the answer to a poll.
 pub fn Robot.hear(edit self, report: Report) {
-  // A task ends only when the robot confirms that it has stopped under the latest order.
-  claim if report.is_stopped and report.number == old @number {
-    @task is :idle and @is_ready()
-  } else {
-    is_continued(old @task, @task, report.reading.place) and not @is_ready()
-  }
-
+  claim is_task_after(old self, report, @task)
+  claim @is_ready() == (report.is_stopped and report.number == old @number)
   claim @reading == report.reading and @contact is :answering and @phase is not :to_send
   claim @unheard_for == 0s
 
@@ -298,6 +297,7 @@ pub fn Robot.hear(edit self, report: Report) {
 
   if report.number > @number {
     // It has had orders that this keeper doesn't remember, and would ignore a lower number.
+    if not report.is_stopped { @task = :unknown }
     @number = report.number + 1
     @phase = :stopping
   } else if report.number == @number and report.is_stopped {
@@ -315,8 +315,16 @@ pub fn Robot.hear(edit self, report: Report) {
   @unheard_for = 0s
 }
 
+// A task ends only when the robot confirms that it has stopped under the latest order. One that's
+// moving under a number that it was never given could be going anywhere.
+pub spec fn is_task_after(before: Robot, report: Report, task: Task) -> Bool {
+  if report.is_stopped and report.number == before.number { return task is :idle }
+  if not report.is_stopped and report.number > before.number { return task is :unknown }
+  is_continued(before.task, task, report.reading.place)
+}
+
 // It's the same task, but a picker may have given up the part of its row that it has passed.
-pub spec fn is_continued(before: Task, after: Task, place: Place) -> Bool {
+spec fn is_continued(before: Task, after: Task, place: Place) -> Bool {
   after == before
     or (before is :pick(was)
       and after is :pick(now)
