@@ -275,3 +275,15 @@ test "a robot that goes quiet on an order from before a new STATE folder isn't r
   trial.suffer(:goes_quiet(0, 300))
   trial.play_to_end()
 }
+
+test "a large fleet's run ends soon after it's home, though a tenth of the polls are lost" {
+  var trial = Trial.new([Build {}; 100], rows: 100, length: 300, docks: 10)
+  trial.loss_percent = 10
+  trial.play(1200)
+  expect trial.world.unpicked_cm() == 0
+  expect trial.world.machines.all(machine => machine.position is :yard | :dock(_))
+  expect trial.world.machines.all(machine => machine.load_cm == 0)
+
+  trial.play_to_end()
+  expect trial.seconds < 1500
+}
