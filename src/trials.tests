@@ -94,15 +94,25 @@ fn Trial.play(edit self, seconds: Int) {
   for _ in 0..seconds / poll_seconds { @play_round() }
 }
 
+// Once there's nothing more for the keeper to do, it has five minutes to end the run.
 fn Trial.play_to_end(edit self) {
+  var last_busy = @seconds
   while not planner.is_over(@harvest) {
     @play_round()
-    expect @seconds < 24 * 3600
+    if not (@world.machines.all(is_put_away) and @harvest.crop.is_picked()) { last_busy = @seconds }
+    expect @seconds < 24 * 3600 and @seconds - last_busy < 300
   }
 
   expect @world.unpicked_cm() == 0
   expect @world.machines.all(machine => machine.position is :yard | :dock(_))
   expect @harvest.duties.all(duty => duty.timesheet.total() == 1s * @seconds)
+}
+
+// It's home, with less than 1% in its tray and at least half its charge.
+fn is_put_away(machine: Machine) -> Bool {
+  machine.position is :yard | :dock(_)
+    and machine.load_cm * 100 < machine.build.tray_cm
+    and machine.charge >= machine.build.capacity_mwh * 50
 }
 
 fn Trial.fleet_seconds(self, activity: Activity) -> Int {
@@ -219,6 +229,22 @@ test "whatever goes wrong, there's no accident and the field gets picked" (
 ) {
   set_time_limit(120s)
   play_through(last_robot + 1, rows, docks, loss, mishaps, seed)
+}
+
+type Dozens = Int where 1 <= it <= 8
+
+test "a fleet of any size ends its run, however many docks it has and polls it loses" (
+  dozens: Dozens,
+  robots_per_dock: Dozens,
+  loss: Loss,
+  seed: u16,
+) {
+  set_time_limit(120s)
+  robots = 12 * dozens
+  builds = List.filled(robots, Build { capacity_mwh: 25_000 })
+  var trial = Trial.new(builds, rows: robots, length: 300, docks: robots / robots_per_dock, seed)
+  trial.loss_percent = loss
+  trial.play_to_end()
 }
 
 // This failed while the protocol let a robot forget its order number.
