@@ -45,7 +45,7 @@ Silence
 - A robot that was found and carried away rejoins when it answers.
 
 Runs
-- A run ends when the picking is done and every robot on the field is home, unloaded and at least half charged.
+- A run ends when the picking is done and every robot on the field is home, unloaded and at least half charged. A silent robot holds that up, but a missed poll doesn't.
 - If the keeper can't save or print, it stops the robots and exits. Output that's merely unread holds nothing up, and past 16 MB it's dropped and counted.
 - The account covers the whole harvest, but not the time when no keeper was running. One that is killed, or can't save, loses the time since its last save.
 - A STATE folder belongs to one list of rows and robots' names. The other settings may change between runs, and hold from the start of the next. The first guesses only count in a new folder.

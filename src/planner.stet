@@ -26,15 +26,23 @@ pub fn is_over(harvest: Harvest) -> Bool {
     every crop in harvest.crop.rows { crop.unpicked.size == 0 }
   }
 
+  claim if result {
+    every robot in harvest.fleet.robots {
+      robot.contact is :removed
+        or robot.phase is :at_rest and robot.reading?.place is some(:yard | :dock(_))
+    }
+  }
+
   (harvest.is_finishing or harvest.crop.is_picked())
     and harvest.robots().all(robot => is_put_away(robot))
 }
 
 // This asks less than being rested. A robot that waits in the yard slowly drains, so with few docks
-// there might never be a time when they're all rested at once.
+// there might never be a time when they're all rested at once. Nor might they ever all answer in
+// one round, and a robot that has confirmed a stop stays where it is.
 fn is_put_away(robot: Robot) -> Bool {
   if robot.contact is :removed { return true }
-  if not robot.is_ready() { return false }
+  if robot.phase is not :at_rest { return false }
   reading = robot.known()
   reading.place.is_home() and reading.tray == 0 and dispatch.is_fit(reading)
 }

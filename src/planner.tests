@@ -132,15 +132,18 @@ test "nobody comes in early for a dock that a silent robot holds" {
   expect round(edit harvest, answers) == [none, none, :stop]
 }
 
-test "a run isn't over until each robot is home, unloaded, half charged and answering" {
+test "a run isn't over until each robot is home, unloaded, half charged and not silent" {
   var harvest = harvest_with([:yard], rows: [])
   harvest.record([stopped(1, :yard, full / 2)], 1s, 2s)
+  expect is_over(harvest)
+  harvest.record([none], 1s, 2s)
   expect is_over(harvest)
 
   answer: Report? = each(
     stopped(1, :yard, full / 2 - 1),
     stopped(1, :yard, tray: 1),
     stopped(1, :headland(1)),
+    moving(1, :yard),
     none,
   )
   harvest.record([answer], 1s, 2s)
