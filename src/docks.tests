@@ -1,5 +1,6 @@
+import ./harvest { Duty }
 import ./robot { Task }
-import ./samples { full, harvest_with, moving, stopped }
+import ./samples { full, harvest_with, moving, new_robot, stopped }
 
 fn tasks_given(edit harvest: Harvest) -> List<Task> {
   share_out(edit harvest)
@@ -40,4 +41,12 @@ test "nobody waits on a silent robot that was leaving its dock" {
   share_out(edit harvest)
   harvest.fleet.miss(0, 10s, 10s)
   expect tasks_given(edit harvest) == [:go_to_yard, :go_to_yard, :idle]
+}
+
+test "a huge number of docks isn't searched one by one while a robot blocks them all" {
+  var harvest = harvest_with([:yard], docks: 1_000_000_000_000)
+  harvest.fleet.hear(0, stopped(1, :yard, tray: 60))
+  harvest.fleet.add(new_robot("unheard"))
+  harvest.duties.push(Duty {})
+  expect tasks_given(edit harvest) == [:idle, :idle]
 }
