@@ -1,6 +1,8 @@
-import /share/field { Place, Stretch }
+import /share/field { Centimeters, Field, MilliwattHours, Percent, Place, Row, Stretch }
 import /share/wire { Order, Pick }
-import ./robot { Job, Report }
+import ./energy { Gauge, Rate }
+import ./fleet { Fleet }
+import ./robot { Job, Reading, Report }
 import ./samples { full, harvest_with, moving, row_1, row_2, stopped, stretch }
 
 // Plays one round of a second, and returns the orders that the next polls carry.
@@ -148,4 +150,58 @@ test "a run isn't over until each robot is home, unloaded, half charged and not 
   )
   harvest.record([answer], 1s, 2s)
   expect not is_over(harvest)
+}
+
+type Docks = Int where it >= 1
+type Capacity = MilliwattHours where it > 0
+type Spot = in_yard | in_dock | on_headland(Centimeters) | in_row(Percent)
+
+// An answer from any field. `lead` is how far its number is ahead of the keeper's.
+data Sighting {
+  lead: Lead,
+  is_stopped: Bool,
+  spot: Spot,
+  capacity: Capacity,
+  battery: Percent,
+  tray: Percent,
+}
+
+type Lead = Int where -1 <= it <= 1
+
+fn Sighting.report(self, robot: Robot, row: Row) -> Report {
+  place: Place = match @spot {
+    :in_yard => :yard
+    :in_dock => :dock(1)
+    :on_headland(along) => :headland(along)
+    :in_row(percent) => :row(row, row.length * percent / 100)
+  }
+
+  charge = @capacity * @battery / 100
+  reading = Reading { place, charge, capacity: @capacity, tray: @tray }
+  Report { number: max(robot.number + @lead, 0), is_stopped: @is_stopped, reading }
+}
+
+test "a round is planned in time and within the field, whatever FIELD and the robots say" (
+  docks: Docks,
+  mouth: Centimeters,
+  length: Centimeters,
+  gap: Centimeters,
+  reserve: MilliwattHours,
+  guess: Rate,
+  rounds: List<[Sighting?; 3]>,
+) {
+  var fleet = Fleet.new(gap)
+  for name in ["ada", "bo", "cy"] {
+    fleet.add(Robot.new(name, reserve, Gauge.new(guess), Gauge.new(guess)))
+  }
+
+  row = Row { number: 1, mouth, length }
+  var harvest = Harvest.new(Field { rows: [row], docks }, fleet)
+  for seen in rounds {
+    answers = List.filled_by(3, i => seen[i].map(it => it.report(harvest.robots()[i], row)))
+    for order in round(edit harvest, answers) {
+      if order is some(:dock(sent)) { expect 1 <= sent.dock <= docks }
+      if order is some(:pick(sent)) { expect sent.row == 1 and sent.to_cm <= length }
+    }
+  }
 }
