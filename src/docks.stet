@@ -29,9 +29,11 @@ pub fn share_out(edit harvest: Harvest) {
   }
 }
 
+// If the fleet refuses one free dock it would refuse them all, and FIELD may give any number.
 fn send_to_free_dock(edit harvest: Harvest, index: Size) -> Bool {
   for dock in 1..=harvest.field.docks {
-    if harvest.fleet.try_assign(index, :dock(dock)) { return true }
+    if harvest.robots().any(robot => robot.uses_dock(dock)) { continue }
+    return harvest.fleet.try_assign(index, :dock(dock))
   }
 
   false
