@@ -58,6 +58,7 @@ Lost polls and restarts
 The crop and the account
 - A harvest starts with every centimeter unpicked, and a resumed one with the crop and the timesheets that were loaded.
 - A round crosses off exactly the part of each robot's job that lies behind the place in its answer. The harvest doesn't count as over while anything is left, unless the supervisor has called it off. Nor does it until every robot on the field has confirmed a stop in the yard or a dock.
+- Typing `finish` calls it off. No other command, no answer and no plan does.
 - The time from one round to the next goes on every robot's timesheet once, under one heading, whether or not it answered.
 
 ## What's checked at run time

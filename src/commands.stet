@@ -7,6 +7,8 @@ pub const help = "Type `account`, `found NAME` or `finish`."
 // Carries out one line, and returns the reply.
 pub fn obey(edit harvest: Harvest, line: Str) -> Text {
   claim keeps_books(old harvest, harvest)
+  claim harvest.is_finishing
+    == (old harvest.is_finishing or line.word_list() is [verb] and verb == "finish")
   claim every i, was in (old harvest).fleet.robots {
     harvest.fleet.robots[i] == was
       or was.contact is :silent

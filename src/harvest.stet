@@ -73,6 +73,7 @@ pub fn Harvest.record(edit self, answers: [Report?], elapsed: Duration, silent_a
   require answers.size == @fleet.robots.size
   claim is_crossed_off(old @crop, @crop, (old self).fleet.robots, answers)
   claim is_accounted_for(old self, self, elapsed)
+  claim @is_finishing == old @is_finishing and @field == old @field
   claim keeps_settings(old @fleet, @fleet) and @fleet.robots.size == answers.size
   claim every robot in @fleet.robots { robot.phase is not :to_send }
   claim every i, answer in answers {

@@ -8,7 +8,7 @@ import ./robot { Robot }
 
 // Each step only sees the robots that the earlier ones left without a task.
 pub fn plan(edit harvest: Harvest) {
-  claim keeps_books(old harvest, harvest)
+  claim keeps_books(old harvest, harvest) and harvest.is_finishing == old harvest.is_finishing
   claim forgets_nothing(old harvest.fleet, harvest.fleet)
 
   recall.review_recalls(edit harvest)
