@@ -47,6 +47,7 @@ Orders
 - No robot is sent to pick in a row if one that isn't answering was last heard from there, holds an order there, or has never answered and hasn't been found.
 - Once a robot reports that it's moving under a higher number than the keeper gave it, nobody is sent into or along a row, or to a dock, until it confirms a stop or is found.
 - A task that breaks none of these rules, and that an answering robot at rest can begin from where it stands, isn't refused. The exception is a job for a robot whose driving hasn't been measured.
+- The planner only gives a dock that the field has, or a job that lies in an unpicked stretch of one of its rows, costed from where that row really is.
 - A run starts with the reserve, the gap and the number of docks that FIELD has now, whatever an earlier run saved. No round changes the reserve or the gap.
 
 Lost polls and restarts

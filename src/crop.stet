@@ -25,6 +25,13 @@ pub spec fn is_untouched(crop: Crop, field: Field) -> Bool {
   }
 }
 
+pub spec fn is_unpicked(crop: Crop, row: Row, part: Stretch) -> Bool {
+  any left in crop.rows {
+    left.row == row
+      and any whole in left.unpicked { whole.from <= part.from and part.to <= whole.to }
+  }
+}
+
 pub fn Crop.is_picked(self) -> Bool { @rows.all(row => row.unpicked.is_empty()) }
 
 pub fn RowCrop.new(row: Row) -> RowCrop {

@@ -1,7 +1,8 @@
 // Hands out the picking.
 import /share/field { Centimeters, Row, Stretch }
+import ./crop { is_unpicked }
 import ./fleet { entry_depth, forgets_nothing }
-import ./harvest { Harvest }
+import ./harvest { Harvest, stays_in_field }
 import ./robot { Job, Reading, Robot }
 import ./timesheet { is_rested }
 
@@ -14,6 +15,7 @@ const shortest_to_share = 2000
 // Gives a job to each robot that's free for one, and the first choice to the best charged.
 pub fn hand_out_jobs(edit harvest: Harvest) {
   claim forgets_nothing(old harvest.fleet, harvest.fleet)
+  claim stays_in_field(old harvest, harvest.fleet)
 
   // The fleet would refuse every job, one at a time.
   if harvest.robots().any(robot => robot.is_unlocated()) { return }
@@ -77,10 +79,14 @@ pub fn is_fit(reading: Reading) -> Bool {
 // Returns at most one job in each row, the best first. An empty row is better than a shared one,
 // then an unfinished row than a new one, and then a near one than a far one.
 fn jobs_for(harvest: Harvest, index: Size, users: RowUsers) -> List<Job> {
+  claim every job in result { is_unpicked(harvest.crop, job.row, job.stretch) }
+
   place = harvest.robots()[index].known().place
   is_crowded = has_spare_robots(harvest, users)
   var choices = List<((Bool, Bool, Int), Job)>()
   for crop in harvest.crop.rows {
+    invariant every (_, job) in choices { is_unpicked(harvest.crop, job.row, job.stretch) }
+
     row = crop.row
     stretch = crop.unpicked.first_where(s => entry_depth(place, row, s) is not none) else continue
     in_row = users.in_row(row)
@@ -132,6 +138,10 @@ pub fn must_clear(harvest: Harvest, index: Size, row: Row, in_row: [Size]) -> Bo
 
 // Returns as much of the stretch as the robot's charge and the robots ahead of it allow.
 fn cut_to_fit(harvest: Harvest, index: Size, row: Row, stretch: Stretch, in_row: [Size]) -> Job? {
+  claim if result is some(job) {
+    job.row == row and job.stretch.from == stretch.from and job.stretch.to <= stretch.to
+  }
+
   robot = harvest.robots()[index]
   budget = try robot.budget()
   reached = try entry_depth(budget.place, row, stretch)

@@ -1,6 +1,6 @@
 // Shares the docks among the robots that are waiting in the yard.
 import ./fleet { forgets_nothing }
-import ./harvest { Harvest }
+import ./harvest { Harvest, stays_in_field }
 import ./robot { Robot }
 import ./timesheet { is_rested }
 
@@ -8,6 +8,7 @@ import ./timesheet { is_rested }
 // until another needs its dock.
 pub fn share_out(edit harvest: Harvest) {
   claim forgets_nothing(old harvest.fleet, harvest.fleet)
+  claim stays_in_field(old harvest, harvest.fleet)
 
   var queue = List<Size>()
   for index, robot in harvest.robots() {

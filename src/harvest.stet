@@ -1,7 +1,7 @@
 // The state of one harvest, and how a round of polls changes it.
 import bytes { Bytes }
 import /share/field { Field, Row }
-import ./crop { Crop, includes, is_untouched }
+import ./crop { Crop, includes, is_unpicked, is_untouched }
 import ./fleet { Fleet, keeps_settings }
 import ./robot { Report, Robot, Task, is_task_after, still_blocks }
 import ./timesheet { Activity, Timesheet, activity }
@@ -65,6 +65,18 @@ pub spec fn keeps_books(before: Harvest, after: Harvest) -> Bool {
     and after.fleet.robots.size == before.fleet.robots.size
     and after.duties.size == before.duties.size
     and every i, duty in before.duties { after.duties[i].timesheet == duty.timesheet }
+}
+
+// The fleet takes a task's word for its row and its dock. So each new task has to name a dock that
+// the field has, or an unpicked stretch of one of its rows, with that row's true position.
+pub spec fn stays_in_field(before: Harvest, after: Fleet) -> Bool {
+  after.robots.size == before.fleet.robots.size and every i, robot in after.robots {
+    robot.task == before.fleet.robots[i].task or match robot.task {
+      :pick(job) => is_unpicked(before.crop, job.row, job.stretch)
+      :dock(dock) => 1 <= dock <= before.field.docks
+      else => true
+    }
+  }
 }
 
 // Takes in each robot's answer, or none for one that gave no answer. `elapsed` is the time since

@@ -2,7 +2,7 @@
 import ./dispatch
 import ./docks
 import ./fleet { forgets_nothing }
-import ./harvest { Harvest, keeps_books }
+import ./harvest { Harvest, keeps_books, stays_in_field }
 import ./recall
 import ./robot { Robot }
 
@@ -10,6 +10,7 @@ import ./robot { Robot }
 pub fn plan(edit harvest: Harvest) {
   claim keeps_books(old harvest, harvest) and harvest.is_finishing == old harvest.is_finishing
   claim forgets_nothing(old harvest.fleet, harvest.fleet)
+  claim stays_in_field(old harvest, harvest.fleet)
 
   recall.review_recalls(edit harvest)
   recall.stagger(edit harvest)

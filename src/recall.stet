@@ -2,7 +2,7 @@
 import /share/field { Stretch }
 import ./dispatch { RowUsers, must_clear, shortest_job }
 import ./fleet { forgets_nothing }
-import ./harvest { Harvest, Recall }
+import ./harvest { Harvest, Recall, stays_in_field }
 import ./robot { Job, Robot }
 import ./timesheet { is_rested }
 
@@ -131,6 +131,7 @@ fn is_obstructed(harvest: Harvest, index: Size) -> Bool {
 // by the fleet, and waits where it is.
 pub fn bring_back(edit harvest: Harvest) {
   claim forgets_nothing(old harvest.fleet, harvest.fleet)
+  claim stays_in_field(old harvest, harvest.fleet)
 
   for index in 0..harvest.robots().size {
     robot = harvest.robots()[index]
