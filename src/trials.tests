@@ -313,3 +313,23 @@ test "a large fleet's run ends soon after it's home, though a tenth of the polls
   trial.play_to_end()
   expect trial.seconds < 1500
 }
+
+test "an order that arrives late from before a new STATE folder isn't taken for a new one" {
+  var trial = Trial.new([Build {}; 2], rows: 1, length: 1500, docks: 1)
+  trial.world.machines[0].charge = 95_000 * 100
+  while not trial.harvest.robots()[1].is_on_job() { trial.play_round() }
+  held_up = trial.harvest.robots()[1].poll()
+
+  // This time the other robot is the better charged, and gets the job.
+  trial.start_afresh()
+  trial.world.machines[1].charge = 91_000 * 100
+  while not trial.harvest.robots()[0].is_on_job() { trial.play_round() }
+  _ = trial.world.answer(held_up)
+  trial.world.machines[1].is_muted = true
+  trial.play(300)
+}
+
+test "a late order that's taken just after a robot's first answer does no harm" {
+  mishaps: Mishaps = [(4, :keeper_restarts(0)), (8, :keeper_starts_afresh)]
+  play_through(robots: 3, rows: 2, docks: 1, loss: 29, mishaps, seed: 7)
+}
