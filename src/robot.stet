@@ -293,6 +293,12 @@ pub fn Robot.hear(edit self, report: Report) {
   // A robot that's on some other order is told to stop, under a number that it will take.
   claim if report.number != old @number { @phase is :stopping and @number > report.number }
 
+  // An earlier keeper's order may still be on its way, numbered one above the robot's own. So a
+  // robot blocks everything until it has stopped under a number that it didn't come with.
+  claim if (old self).reading is none and old @contact is not :removed {
+    @is_unlocated() and @phase is :stopping and @number > report.number
+  }
+
   if report.number == @number { @learn(report.reading) }
 
   if report.number > @number {
