@@ -41,7 +41,7 @@ Learning
 Silence
 - When a robot falls silent in a row, those nearer the mouth come out, and those beyond it stand still to save their charge.
 - A robot that has never answered might be anywhere, so it blocks every row and dock.
-- So does one that's moving on an order that the keeper has no record of, as after a change of STATE folder, until it confirms a stop or is found.
+- It goes on blocking them until it has confirmed a stop or is found, since it may hold an order from before this STATE folder. That takes a second poll. The same goes for one that's moving on an order that the keeper has no record of.
 - A robot that was found and carried away rejoins when it answers.
 
 Runs

@@ -45,7 +45,7 @@ Orders
 - When a job is given, it ends more than `gap_cm` short of any robot ahead, and of anywhere that robot's order may take it.
 - A dock is never given to a robot while another holds an order for it, or was last heard from it.
 - No robot is sent to pick in a row if one that isn't answering was last heard from there, holds an order there, or has never answered and hasn't been found.
-- Once a robot reports that it's moving under a higher number than the keeper gave it, nobody is sent into or along a row, or to a dock, until it confirms a stop or is found.
+- Nobody is sent into or along a row, or to a dock, while a robot may hold an order that the keeper has no record of. That's one that is new to the STATE folder, or has reported moving under a higher number than it was given. It lasts until the robot confirms a stop under a still higher number, or is found.
 - A task that breaks none of these rules, and that an answering robot at rest can begin from where it stands, isn't refused. The exception is a job for a robot whose driving hasn't been measured.
 - The planner only gives a dock that the field has, or a job that lies in an unpicked stretch of one of its rows, costed from where that row really is.
 - A run starts with the reserve, the gap and the number of docks that FIELD has now, whatever an earlier run saved. No round changes the reserve or the gap.

@@ -75,7 +75,7 @@ pub fn silence(robot: Robot) -> Text {
 
   last_seen = "{robot.name} is silent, and was last heard from {place.describe()}."
   if robot.task is :unknown {
-    return "{last_seen} It's on an unknown order, and blocks every row and dock until it's found."
+    return "{last_seen} It may be anywhere, and blocks every row and dock until it's found."
   }
 
   if blocked.is_empty() { return last_seen }

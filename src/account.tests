@@ -8,7 +8,8 @@ test "the account shows each robot's time, and what's holding things up" {
   planner.plan(edit harvest)
   harvest.fleet.add(new_robot("bo"))
   harvest.duties.push(Duty {})
-  harvest.record([moving(2, :row(row_1, 100)), stopped(1, :dock(1), 50_000)], 5s, 10s)
+  harvest.record([moving(2, :row(row_1, 100)), stopped(0, :dock(1), 50_000)], 5s, 10s)
+  harvest.record([moving(2, :row(row_1, 100)), stopped(1, :dock(1), 50_000)], 0s, 10s)
   harvest.record([moving(2, :row(row_1, 2550), 97_550, tray: 30), none], 3700s, 10s)
   harvest.record([moving(2, :row(row_1, 2550), 97_550, tray: 30), none], 60s, 10s)
 
@@ -56,5 +57,5 @@ test "a robot that falls silent on an unknown order is said to block every row a
   harvest.record([moving(7, :yard)], 1s, 10s)
   harvest.record([none], 10s, 10s)
   expect silence(harvest.robots()[0])
-    == "ada is silent, and was last heard from the yard. It's on an unknown order, and blocks every row and dock until it's found."
+    == "ada is silent, and was last heard from the yard. It may be anywhere, and blocks every row and dock until it's found."
 }

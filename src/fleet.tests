@@ -5,7 +5,7 @@ fn fleet_at(places: [Place]) -> Fleet {
   var fleet = Fleet.new(gap: 200)
   for index, place in places {
     fleet.add(new_robot("robot {index}"))
-    fleet.hear(index, stopped(1, place))
+    for number in 0..=1 { fleet.hear(index, stopped(number, place)) }
   }
 
   fleet

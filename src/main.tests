@@ -144,7 +144,7 @@ test "a silent robot still blocks its row after a power cut" with scenarios {
 test "a job is on the disk before the robot hears of it" with scenarios {
   with_field(() => {
     _ = start_command("field.json state")
-    wait(500ms)
+    wait(1500ms)
     power_loss()
     saved = bytes.try_decode<Harvest>(read_file_bytes("state/harvest") else [])
     expect saved is some(harvest) and harvest.robots().all(robot => robot.task is :pick(_))
@@ -168,7 +168,7 @@ test "whatever fails in the keeper's machine, the next run finishes safely" with
   with_field(() => {
     simulate(() => {
       keeper = start_command("field.json state")
-      wait(3s)
+      wait(4s)
       keeper.signal(:kill)
     })
 
@@ -244,9 +244,9 @@ test "the robots are stopped if the supervisor's output is closed" with scenario
 test "a keeper that was frozen doesn't send the orders that it had planned" with scenarios {
   with_field(() => {
     keeper = start_command("field.json state")
-    wait(500ms)
+    wait(1500ms)
     main_host().pause(20s)
-    expect becomes_true(30s, () => Farm.machine("ada")?.number != 1)
+    expect becomes_true(30s, () => Farm.machine("ada")?.number != 2)
     expect keeper.stdout().contains("ada picks row 1") and Farm.machine("ada")?.order == :stop
     expect keeper.wait_for_exit(3m) == 0
   })

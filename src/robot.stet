@@ -73,7 +73,7 @@ pub type Task =
   | leave_row(Row, Centimeters)  // from this depth
   | go_to_yard
   | dock(Int)
-  | unknown  // It's moving on an order that this keeper has no record of.
+  | unknown  // It may be on an order that this keeper has no record of.
 
 // The part of a row that a task lets its robot move in.
 pub data Track { row: Int, near: Centimeters, far: Centimeters }
@@ -187,10 +187,11 @@ pub fn Robot.is_on_job(self) -> Bool { @task is :pick(_) and @phase is :to_send 
 // Returns the latest reading, of a robot that's known to have given one.
 pub fn Robot.known(self) -> Reading { @reading else panic("this robot has answered a poll") }
 
+// It has never answered, and hasn't been found either.
+fn Robot.is_stranger(self) -> Bool { @reading is none and @contact is not :removed }
+
 // Nobody knows where it is, or where it's going, so it might be in any row or dock.
-pub fn Robot.is_unlocated(self) -> Bool {
-  @task is :unknown or @reading is none and @contact is not :removed
-}
+pub fn Robot.is_unlocated(self) -> Bool { @is_stranger() or @task is :unknown }
 
 pub fn Robot.depth_in(self, row: Int) -> Centimeters? { (try @reading).place.depth_in(row) }
 
@@ -286,7 +287,7 @@ pub fn Robot.stop(edit self) {
 // Takes in the answer to a poll.
 pub fn Robot.hear(edit self, report: Report) {
   claim is_task_after(old self, report, @task)
-  claim @is_ready() == (report.is_stopped and report.number == old @number)
+  claim @is_ready() == confirms_stop(old self, report)
   claim @reading == report.reading and @contact is :answering and @phase is not :to_send
   claim @unheard_for == 0s
 
@@ -301,11 +302,11 @@ pub fn Robot.hear(edit self, report: Report) {
 
   if report.number == @number { @learn(report.reading) }
 
-  if report.number > @number {
-    // It has had orders that this keeper doesn't remember, and would ignore a lower number.
-    if not report.is_stopped { @task = :unknown }
-    @number = report.number + 1
-    @phase = :stopping
+  if @is_stranger() or report.number > @number {
+    // It may have had orders that this keeper doesn't remember, and would ignore a lower number.
+    @stop()
+    if @is_stranger() or not report.is_stopped { @task = :unknown }
+    @number = max(@number, report.number + 1)
   } else if report.number == @number and report.is_stopped {
     @task = :idle
     @phase = :at_rest
@@ -321,11 +322,18 @@ pub fn Robot.hear(edit self, report: Report) {
   @unheard_for = 0s
 }
 
-// A task ends only when the robot confirms that it has stopped under the latest order. One that's
-// moving under a number that it was never given could be going anywhere.
+spec fn confirms_stop(robot: Robot, report: Report) -> Bool {
+  report.is_stopped and report.number == robot.number and not robot.is_stranger()
+}
+
+// A task ends only when the robot confirms that it has stopped under the latest order. A stranger
+// could be going anywhere, and so could one that's moving under a number that it was never given.
 pub spec fn is_task_after(before: Robot, report: Report, task: Task) -> Bool {
-  if report.is_stopped and report.number == before.number { return task is :idle }
-  if not report.is_stopped and report.number > before.number { return task is :unknown }
+  if confirms_stop(before, report) { return task is :idle }
+  if before.is_stranger() or not report.is_stopped and report.number > before.number {
+    return task is :unknown
+  }
+
   is_continued(before.task, task, report.reading.place)
 }
 

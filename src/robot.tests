@@ -5,7 +5,7 @@ const job = Job { row: row_1, stretch: stretch(5000, 9000), reached: 0 }
 // Its job is order number 2.
 fn with_job() -> Robot {
   var ada = new_robot("ada")
-  ada.hear(stopped(1, :yard))
+  for number in 0..=1 { ada.hear(stopped(number, :yard)) }
   ada.assign(:pick(job))
   ada
 }
@@ -98,4 +98,14 @@ test "nothing is learned from a drive that began on charge" {
   ada.hear(moving(2, :dock(1), full))
   ada.hear(moving(2, :row(row_1, 5000), full - 60 * 18))
   expect ada.driving.rate == 10
+}
+
+test "a first answer confirms nothing, and the robot is stopped under a higher number" {
+  var ada = new_robot("ada")
+  theirs = each(1, 2, 500)
+  ada.hear(stopped(theirs, :yard))
+  expect ada.is_unlocated()
+    and ada.poll() == Poll { robot: "ada", number: theirs + 1, order: :stop }
+  ada.hear(stopped(theirs + 1, :yard))
+  expect ada.is_ready() and not ada.is_unlocated()
 }

@@ -46,7 +46,7 @@ pub fn harvest_with(places: [Place], rows: [Row] = [row_1, row_2], docks: Int = 
   var fleet = Fleet.new(gap: 200)
   for index, place in places {
     fleet.add(new_robot(["ada", "bo", "cy", "di"][index]))
-    fleet.hear(index, stopped(1, place))
+    for number in 0..=1 { fleet.hear(index, stopped(number, place)) }
   }
 
   Harvest.new(Field { rows: copy rows, docks }, fleet)

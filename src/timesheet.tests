@@ -4,7 +4,7 @@ import ./samples { full, moving, new_robot, row_1, stopped, stretch }
 test "a robot's activity follows its reports" {
   var ada = new_robot("ada")
   expect activity(ada) is :absent
-  ada.hear(stopped(1, :dock(1), full, tray: 5))
+  ada.hear(stopped(0, :dock(1), full, tray: 5))
   expect activity(ada) is :docked
   ada.hear(stopped(1, :dock(1), full * 89 / 100))
   expect activity(ada) is :docked

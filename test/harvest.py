@@ -65,7 +65,7 @@ def is_back_from_work(robot):
     with socket.create_connection(("127.0.0.1", int(os.environ["PORT"]))) as connection:
         connection.sendall(json.dumps({"robot": robot, "number": 0}).encode() + b"\n")
         report = json.loads(connection.makefile().readline())
-    has_had_orders = report["number"] > 3
+    has_had_orders = report["number"] > 4
     return has_had_orders and report["place"]["in"] in ("yard", "dock")
 
 
