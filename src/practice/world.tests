@@ -56,3 +56,9 @@ test "a job that reaches another picker is noticed before they meet" {
   world.tell("bo", :pick(Pick { row: 1, from_cm: 0, to_cm: 600 }), seconds: 1)
   expect world.accidents.keys() == ["bo and ada are sent to one piece of a row"]
 }
+
+test "a poll whose number no report could carry gets no answer, and changes nothing" {
+  var world = two_robots()
+  expect world.answer(Poll { robot: "ada", number: (1 << 53) + 1, order: :go_to_yard }) is none
+  expect world == two_robots()
+}
