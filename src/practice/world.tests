@@ -62,3 +62,17 @@ test "a poll whose number no report could carry gets no answer, and changes noth
   expect world.answer(Poll { robot: "ada", number: (1 << 53) + 1, order: :go_to_yard }) is none
   expect world == two_robots()
 }
+
+type Wait = Int where 0 <= it <= 100
+
+test "no poll ends the practice, whatever it orders" (
+  is_in_row: Bool,
+  polls: List<(Int, Order?, Wait)>,
+) {
+  var world = two_robots()
+  if is_in_row { world.tell("ada", far_half, seconds: 100) }
+  for (number, order, seconds) in polls {
+    _ = world.answer(Poll { robot: "ada", number, order })
+    for _ in 0..seconds { world.pass_second() }
+  }
+}
