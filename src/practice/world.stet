@@ -1,7 +1,7 @@
 // A simulated field, whose robots follow PROTOCOL.md. They have no bumpers and no common sense, so
 // that any bad order shows as an accident. It shares none of the keeper's logic.
 import /share/field { Field }
-import /share/wire { Dock, InRow, OnHeadland, Order, Poll, Position, Report }
+import /share/wire { Dock, InRow, OnHeadland, Order, OrderNumber, Poll, Position, Report }
 
 // The world moves a second at a time, and these are for one second.
 const drive_cm = 50
@@ -55,6 +55,7 @@ pub fn World.list_accidents(self) -> List<Text> { @accidents.keys() }
 pub fn World.answer(edit self, poll: Poll) -> Report? {
   edit machine = try @machines.first_where(each_one => each_one.name == poll.robot)
   if machine.is_muted or machine.is_switched_off { return none }
+  if OrderNumber.of(poll.number) is none { return none }
   is_current = poll.number > machine.number or poll.number == machine.number and poll.order == :stop
   if is_current and poll.order is some(order) {
     machine.number = poll.number
@@ -154,13 +155,14 @@ fn Machine.follow_order(edit self, field: Field, edit picked: List<List<Bool>>) 
     (:leave_row, :row(at)) if at.cm > 0 => @drive_in_row(at, 0)
     (:leave_row, :row(at)) => @arrive(:headland(OnHeadland { cm: field.rows[at.row - 1].mouth }))
     (:leave_row, _) => @order = :stop
+    (:pick(job), _)
+      if field.row(job.row) is some(row) and job.to_cm > row.length => fail Confused {}
     (:pick(job), :row(at)) if at.row == job.row and at.cm < job.from_cm =>
       @drive_in_row(at, job.from_cm)
     (:pick(job), :row(at)) if at.row == job.row => @pick(at, job.to_cm, edit picked[at.row - 1])
     (_, :row(_)) => fail Confused {}
     (:pick(job), _) => {
       row = field.row(job.row) else fail Confused {}
-      if job.to_cm > row.length { fail Confused {} }
       if @drive_along(row.mouth) { @position = :row(InRow { row: job.row, cm: 0 }) }
     }
     (:go_to_yard, _) => if @drive_along(0) { @arrive(:yard) }

@@ -76,3 +76,10 @@ test "no poll ends the practice, whatever it orders" (
     for _ in 0..seconds { world.pass_second() }
   }
 }
+
+test "a job past the end of the row is an accident, even for a robot that's in the row" {
+  var world = two_robots()
+  world.tell("ada", far_half, seconds: 100)
+  world.tell("ada", :pick(Pick { row: 1, from_cm: 900, to_cm: 1001 }), seconds: 100)
+  expect world.accidents.keys() == ["ada got an order that it can't follow"]
+}
