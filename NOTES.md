@@ -6,7 +6,9 @@ SPEC.md is a short brief. These were decided without the owner.
 - **What do real robots speak?** The brief names no protocol, so PROTOCOL.md defines one. Real robots need an adapter.
 - **Are rows open at both ends?** They're taken to be dead ends, off one headland that is wide enough for passing. That's the harder case, since a robot can be boxed in.
 - **What does "found" mean?** The robot answers again, or the supervisor says that it has been switched off and carried away. Time alone never frees a row or a dock.
-- **How far is a report believed?** A place more than a meter past the end of its row counts as no answer, and the meter is a guess at a robot's overshoot. Any other place is believed. A report doesn't say what was picked, so a robot is taken to have picked the part of its job that's behind it, even if someone pushed it there. Only a longer report could tell.
+- **How far is a report believed?** A place more than a meter past the end of its row counts as no answer, and the meter is a guess at a robot's overshoot. Any other place is believed. A report doesn't say what was picked, so a robot is taken to have picked the part of its job that's behind it, even if someone pushed it there. Only a longer report could tell. A robot that stops even a centimeter past the end of its job backs out of the row before it gets the next stretch.
+- **Should a dock be given up to a robot that's about to run flat?** Today it isn't, and the reserve has to last through any queue. In simulation, with 10 Wh in reserve and one dock, 20 robots got by, but one of 30 ran flat. The alternatives are to cut a charge short, or to send out fewer robots.
+- **What if `docks` is lowered while a robot stands in a dock that's gone?** Its reports count as no answer, so it's silent until someone moves it. The alternative is to believe it, and send it to the yard.
 
 ## Rules that must always hold
 1. A robot is never sent to a row unless its estimated charge covers the job, the return trip and the reserve.
@@ -48,5 +50,6 @@ Runs
 - A run ends when the picking is done and every robot on the field is home, unloaded and at least half charged. A silent robot holds that up, but a missed poll doesn't.
 - If the keeper can't save or print, it stops the robots and exits. Output that's merely unread holds nothing up, and past 16 MB it's dropped and counted.
 - The account covers the whole harvest, but not the time when no keeper was running. One that is killed, or can't save, loses the time since its last save.
+- A robot that's being told to stop counts as waiting. So does all the time for which the keeper was frozen, though the robots may have gone on picking.
 - A STATE folder belongs to one list of rows and robots' names. The other settings may change between runs, and hold from the start of the next. The first guesses only count in a new folder.
 - `--new-harvest` keeps the learned rates, and is refused while a robot may still be picking.

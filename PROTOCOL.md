@@ -26,6 +26,7 @@ The robot takes the poll's order first, and then reports.
 
 - `number` is the robot's own, which is 0 when it's new.
 - `stopped` is a promise that it's at rest, and won't move until it takes another order.
+- All numbers are whole, and none is negative. `number` is at most 2^53, `tray_percent` at most 100, and `battery_mwh` at most `capacity_mwh`, which is above 0.
 - `tray_percent` has to be 0 once the tray has been unloaded.
 - `place` is `{"in":"yard"}`, `{"in":"dock","dock":2}`, `{"in":"headland","cm":300}` from the yard, or `{"in":"row","row":3,"cm":1250}` from the row's mouth. It's a row or a dock until the robot is completely clear of it.
 

@@ -69,7 +69,8 @@ The crop and the account
 
 ## What's only tested
 
-- That the learned rates are good enough to get a robot home, and that every meter is handed to some robot in the end. Staggering, clearing the way and the queue for docks are tested too. src/trials.tests plays whole harvests with lost and late polls, reboots and restarts, against simulated robots that notice collisions and flat batteries.
+- That the learned rates are good enough to get a robot home, and that every meter is handed to some robot in the end. Staggering, clearing the way and the queue for docks are tested too. src/trials.tests plays whole harvests with lost and late polls, reboots, restarts and new STATE folders, against simulated robots that notice clashing orders, collisions and flat batteries.
+- That a round is planned in good time, and that a run ends soon after the robots are home.
 - Stopping a robot that's already under way, when another turns up in its way or falls silent in its row, or its job stops being affordable. So is dropping the orders that a frozen keeper had planned.
 - The JSON of the polls and the reports, and carrying them over the network to and from the right robot's record.
 - Which heading a robot's time goes under, its meters picked, the printed account, and that a run's rounds cover it from start to end.
