@@ -1,5 +1,5 @@
 import /share/field { Centimeters, Field, MilliwattHours, Percent, Place, Row, Stretch }
-import /share/wire { Order, Pick }
+import /share/wire { Dock, Order, Pick }
 import ./energy { Gauge, Rate }
 import ./fleet { Fleet }
 import ./robot { Job, Reading, Report }
@@ -204,4 +204,46 @@ test "a round is planned in time and within the field, whatever FIELD and the ro
       if order is some(:pick(sent)) { expect sent.row == 1 and sent.to_cm <= length }
     }
   }
+}
+
+// A robot with a battery of 500 Wh is at rest.
+fn large(number: Int, place: Place, charge: MilliwattHours) -> Report {
+  Report {
+    number,
+    is_stopped: true,
+    reading: Reading { place, charge, capacity: 500_000, tray: 0 },
+  }
+}
+
+fn to_dock(dock: Int) -> Order { :dock(Dock { dock }) }
+
+test "the best charged robot alone gives way to one with less than half the reserve" {
+  var harvest = harvest_with([:dock(1), :dock(2), :yard], docks: 2)
+  harvest.fleet.resume(200, 30_000)
+  harvest.duties[1].recall = :low_battery
+  ada = large(2, :dock(1), 100_000)
+  bo = large(2, :dock(2), 200_000)
+  expect round(edit harvest, [ada, bo, large(2, :yard, 15_000)]) == [:stop, :stop, :stop]
+
+  cy = large(2, :yard, 14_999)
+  expect round(edit harvest, [ada, bo, cy]) == [:stop, :go_to_yard, :stop]
+  leaving = Report { ..bo, number: 3, is_stopped: false }
+  for _ in 0..20 {
+    expect round(edit harvest, [ada, leaving, cy]) == [:stop, none, :stop]
+    expect round(edit harvest, [ada, none, cy]) == [:stop, none, :stop]
+  }
+
+  expect round(edit harvest, [ada, large(3, :yard, 200_000), cy]) == [:stop, :stop, to_dock(2)]
+  expect harvest.duties[1].recall == :low_battery
+}
+
+test "a robot gives way once it holds the reserve, and keeps its dock until it's known to be gone" {
+  var harvest = harvest_with([:dock(1), :yard])
+  harvest.fleet.resume(200, 30_000)
+  waiter = large(2, :yard, 10_000)
+  expect round(edit harvest, [large(2, :dock(1), 29_999), waiter]) == [:stop, :stop]
+  expect round(edit harvest, [large(2, :dock(1), 30_000), waiter]) == [:go_to_yard, :stop]
+  for _ in 0..20 { expect round(edit harvest, [none, waiter]) == [:stop, :stop] }
+  expect harvest.fleet.remove(0)
+  expect round(edit harvest, [none, waiter]) == [:stop, to_dock(1)]
 }

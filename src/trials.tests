@@ -333,3 +333,18 @@ test "a late order that's taken just after a robot's first answer does no harm" 
   mishaps: Mishaps = [(4, :keeper_restarts(0)), (8, :keeper_starts_afresh)]
   play_through(robots: 3, rows: 2, docks: 1, loss: 29, mishaps, seed: 7)
 }
+
+// The robots start in the yard with this much of 500 Wh, and the reserve is 30 Wh. One dock makes
+// up for what ten of them use while they wait.
+fn slow_chargers(charges_wh: [Int], rows: Int, docks: Int) -> Trial {
+  build = Build { capacity_mwh: 500_000, standby_mwh: 5, charge_mwh: 50 }
+  var trial = Trial.new(List.filled(charges_wh.size, build), rows, length: 10_000, docks)
+  trial.harvest.fleet.resume(200, 30_000)
+  for index, wh in charges_wh { trial.world.machines[index].charge = wh * 1000 * 100 }
+  trial
+}
+
+test "six robots at 12% share two docks, and none runs flat" {
+  var trial = slow_chargers([60; 6], rows: 12, docks: 2)
+  trial.play_to_end()
+}

@@ -6,8 +6,6 @@ import /share/wire { Dock, InRow, OnHeadland, Order, OrderNumber, Poll, Position
 // The world moves a second at a time, and these are for one second.
 const drive_cm = 50
 const pick_cm = 5
-const standby_mwh = 1
-const charge_mwh = 100
 const unload_percent = 2
 
 const robot_length_cm = 80
@@ -18,6 +16,8 @@ pub data Build {
   drive_mwh_per_m: Int = 20,
   pick_mwh_per_m: Int = 400,
   tray_cm: Int = 15_000,  // how much of a row fills the tray
+  standby_mwh: Int = 1,   // what it uses each second, whatever it's doing
+  charge_mwh: Int = 100,  // what a dock gives it each second
 }
 
 pub data Machine {
@@ -208,8 +208,8 @@ fn Machine.pick(edit self, at: InRow, end: Int, edit picked: [Bool]) {
 }
 
 fn Machine.stand_by(edit self) {
-  @charge -= standby_mwh * 100
+  @charge -= @build.standby_mwh * 100
   if @position is not :dock(_) { return }
-  @charge = min(@charge + charge_mwh * 100, @build.capacity_mwh * 100)
+  @charge = min(@charge + @build.charge_mwh * 100, @build.capacity_mwh * 100)
   @load_cm = max(@load_cm - (@build.tray_cm * unload_percent).ceil_div(100), 0)
 }
