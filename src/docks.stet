@@ -9,6 +9,7 @@ import ./timesheet { is_rested }
 pub fn share_out(edit harvest: Harvest) {
   claim forgets_nothing(old harvest.fleet, harvest.fleet)
   claim stays_in_field(old harvest, harvest.fleet)
+  claim leaves_none_in_danger(harvest.fleet.robots, harvest.field.docks)
 
   var queue = List<Size>()
   for index, robot in harvest.robots() {
@@ -28,6 +29,35 @@ pub fn share_out(edit harvest: Harvest) {
       if harvest.fleet.try_assign(index, :go_to_yard) { unserved -= 1 }
     }
   }
+}
+
+// There's a dock coming for each robot that waits in the yard with less than half the reserve, or
+// else no docked robot holds the reserve and could be told to give way.
+pub spec fn leaves_none_in_danger(robots: [Robot], docks: Int) -> Bool {
+  coming = range_list(1, docks + 1).count(dock => is_coming(robots, dock))
+  robots.count(robot => is_in_danger(robot)) <= coming or every robot in robots {
+    if robot.is_ready() and robot.reading is some(now) and now.place is :dock(dock) {
+      now.charge < robot.reserve or not (1 <= dock <= docks)
+    }
+  }
+}
+
+// The dock is free, or whoever is in it has been sent away and hasn't fallen silent.
+spec fn is_coming(robots: [Robot], dock: Int) -> Bool {
+  every robot in robots {
+    not (robot.task is :dock(given) and given == dock)
+      and if robot.reading?.place is some(:dock(there)) and there == dock {
+        robot.task is :pick(_) | :go_to_yard and robot.contact is not :silent
+      }
+  }
+}
+
+fn is_in_danger(robot: Robot) -> Bool {
+  robot.is_ready()
+    and robot.reading is some(now)
+    and now.place is :yard
+    and now.charge * 2 < robot.reserve
+    and not is_rested(now)
 }
 
 // If the fleet refuses one free dock it would refuse them all, and FIELD may give any number.

@@ -11,6 +11,7 @@ pub fn plan(edit harvest: Harvest) {
   claim keeps_books(old harvest, harvest) and harvest.is_finishing == old harvest.is_finishing
   claim forgets_nothing(old harvest.fleet, harvest.fleet)
   claim stays_in_field(old harvest, harvest.fleet)
+  claim docks.leaves_none_in_danger(harvest.fleet.robots, harvest.field.docks)
 
   recall.review_recalls(edit harvest)
   recall.stagger(edit harvest)

@@ -348,3 +348,17 @@ test "six robots at 12% share two docks, and none runs flat" {
   var trial = slow_chargers([60; 6], rows: 12, docks: 2)
   trial.play_to_end()
 }
+
+type LowCharge = Int where 30 <= it <= 100
+type LowFleet = List<LowCharge> where 1 <= it.size <= 6
+
+test "nobody runs flat while the docks can keep up, however low the fleet starts" (
+  charges_wh: LowFleet,
+  docks: Few,
+  loss: Loss,
+) {
+  set_time_limit(120s)
+  var trial = slow_chargers(charges_wh, rows: 1, docks)
+  trial.loss_percent = loss
+  trial.play(6 * 3600)
+}
