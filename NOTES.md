@@ -7,16 +7,16 @@ SPEC.md is a short brief. These were decided without the owner.
 - **Are rows open at both ends?** They're taken to be dead ends, off one headland that is wide enough for passing. That's the harder case, since a robot can be boxed in.
 - **What does "found" mean?** The robot answers again, or the supervisor says that it has been switched off and carried away. Time alone never frees a row or a dock.
 - **How far is a report believed?** A place more than a meter past the end of its row counts as no answer, and the meter is a guess at a robot's overshoot. Any other place is believed. A report doesn't say what was picked, so a robot is taken to have picked the part of its job that's behind it, even if someone pushed it there. Only a longer report could tell. A robot that stops even a centimeter past the end of its job backs out of the row before it gets the next stretch.
-- **Should a dock be given up to a robot that's about to run flat?** Today it isn't, and the reserve has to last through any queue. In simulation, with 10 Wh in reserve and one dock, 20 robots got by, but one of 30 ran flat. The alternatives are to cut a charge short, or to send out fewer robots.
 - **What if `docks` is lowered while a robot stands in a dock that's gone?** Its reports count as no answer, so it's silent until someone moves it. The alternative is to believe it, and send it to the yard.
 
 ## Rules that must always hold
 1. A robot is never sent to a row unless its estimated charge covers the job, the return trip and the reserve.
 2. No two robots are directed toward each other in one row, and none is directed into one that's standing there.
-3. A dock is reassigned only after its occupant is confirmed gone.
+3. A dock is reassigned only after its occupant is confirmed gone, even if it was given up.
 4. A silent robot blocks its row until it's found, even if the keeper restarts.
 5. Every meter of every row is handed to some robot, and none is written off as picked when it wasn't.
 6. Every moment of a robot's time is in the supervisor's account exactly once.
+7. No robot is left in danger, with no dock coming, while a docked robot could give way.
 
 ## Other rules that a user would notice
 Recalls
@@ -26,7 +26,9 @@ Recalls
 
 Docks
 - The emptiest battery in the yard gets the next dock.
-- A robot stays docked until it's rested, which is an empty tray and 90% charge. After that it leaves only for work, or for another that's waiting.
+- Unless it gives way, a robot stays docked until it's rested, which is an empty tray and 90% charge. After that it leaves only for work, or for another that's waiting.
+- Only a robot that has confirmed a stop is in danger, or gives way. A rested one is never in danger, however large the reserve.
+- For a robot in danger, a dock is being vacated from when its occupant is sent away until that one falls silent. A free dock counts as coming even while a robot that might be anywhere blocks it.
 
 Jobs
 - A robot goes on to another row without docking if it has half its charge and its tray is at most half full.

@@ -35,6 +35,10 @@ STATE is a folder where the keeper saves the harvest, so that the next run carri
 
 It exits with 0 once the robots are home, with 2 for a mistake in the options or in FIELD, and with 1 for any other failure.
 
+## When docks are short
+
+A robot that waits in the yard with less than half the reserve is in danger. If no dock is free or being vacated for it, the answering docked robot with the most charge gives way, provided that it holds the reserve. Ties go to the first in FIELD. It goes to the yard, keeps any recall and queues like any other, and the supervisor is told. This can't help with a reserve of 0, or when the docks can't keep up with what the robots use.
+
 ## What's proved
 
 These hold for whatever the planner proposes. They go by what the robots have reported, and take it that robots follow PROTOCOL.md.
@@ -44,6 +48,7 @@ Orders
 - Two robots never hold orders for the same piece of a row, so they're never directed toward each other. None is sent through the spot where another was last heard from.
 - When a job is given, it ends more than `gap_cm` short of any robot ahead, and of anywhere that robot's order may take it.
 - A dock is never given to a robot while another holds an order for it, or was last heard from it.
+- After each plan, there's a dock free or being vacated for each robot in danger, or else no answering robot at rest in a dock holds the reserve.
 - No robot is sent to pick in a row if one that isn't answering was last heard from there, holds an order there, or has never answered and hasn't been found.
 - Nobody is sent into or along a row, or to a dock, while a robot may hold an order that the keeper has no record of. That's one that is new to the STATE folder, or has reported moving under a higher number than it was given. It lasts until the robot confirms a stop under a still higher number, or is found.
 - A task that breaks none of these rules, and that an answering robot at rest can begin from where it stands, isn't refused. The exception is a job for a robot whose driving hasn't been measured.
@@ -69,7 +74,7 @@ The crop and the account
 
 ## What's only tested
 
-- That the learned rates are good enough to get a robot home, and that every meter is handed to some robot in the end. Staggering, clearing the way and the queue for docks are tested too. src/trials.tests plays whole harvests with lost and late polls, reboots, restarts and new STATE folders, against simulated robots that notice clashing orders, collisions and flat batteries.
+- That the learned rates are good enough to get a robot home, and that every meter is handed to some robot in the end. Staggering, clearing the way, the queue for docks, which robot gives way and that no more do than are needed are tested too. src/trials.tests plays whole harvests with lost and late polls, reboots, restarts and new STATE folders, against simulated robots that notice clashing orders, collisions and flat batteries.
 - That a round is planned in good time, and that a run ends soon after the robots are home.
 - Stopping a robot that's already under way, when another turns up in its way or falls silent in its row, or its job stops being affordable. So is dropping the orders that a frozen keeper had planned.
 - The JSON of the polls and the reports, and carrying them over the network to and from the right robot's record.

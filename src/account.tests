@@ -5,7 +5,7 @@ import ./samples { harvest_with, moving, new_robot, row_1, stopped }
 test "the account shows each robot's time, and what's holding things up" {
   distant = Row { number: 2, mouth: 500_000, length: 5000 }
   var harvest = harvest_with([:yard], rows: [row_1, distant])
-  planner.plan(edit harvest)
+  _ = planner.plan(edit harvest)
   harvest.fleet.add(new_robot("bo"))
   harvest.duties.push(Duty {})
   harvest.record([moving(2, :row(row_1, 100)), stopped(0, :dock(1), 50_000)], 5s, 10s)
@@ -28,7 +28,7 @@ test "the account shows each robot's time, and what's holding things up" {
 
 test "a robot that falls silent on its way blocks the row that it was sent to" {
   var harvest = harvest_with([:headland(300)])
-  planner.plan(edit harvest)
+  _ = planner.plan(edit harvest)
   harvest.record([none], 10s, 10s)
   expect silence(harvest.robots()[0])
     == "ada is silent, and was last heard from the headland at 3.0 m. It blocks row 1 until it's found."

@@ -15,7 +15,7 @@ test "only a silent robot can be marked as found" {
 
 test "finish brings a picker home, and leaves the rest of its row" {
   var harvest = harvest_with([:yard])
-  planner.plan(edit harvest)
+  _ = planner.plan(edit harvest)
   _ = obey(edit harvest, "finish")
   steps: List<(Report, Order)> = [
     (moving(2, :row(row_1, 500)), :stop),
@@ -26,7 +26,7 @@ test "finish brings a picker home, and leaves the rest of its row" {
   for (report, order) in steps {
     expect not planner.is_over(harvest)
     harvest.record([report], 1s, 10s)
-    planner.plan(edit harvest)
+    _ = planner.plan(edit harvest)
     expect harvest.robots()[0].poll().order == order
   }
 

@@ -4,42 +4,53 @@ import ./harvest { Harvest, stays_in_field }
 import ./robot { Robot }
 import ./timesheet { is_rested }
 
+// The robot at `leaver` in the fleet gives up its dock, because the one at `waiter` is in danger.
+pub data GivingWay { leaver: Size, waiter: Size }
+
 // The emptiest battery goes first, since waiting drains it further. A rested robot stays on charge
 // until another needs its dock.
-pub fn share_out(edit harvest: Harvest) {
+pub fn share_out(edit harvest: Harvest) -> List<GivingWay> {
   claim forgets_nothing(old harvest.fleet, harvest.fleet)
   claim stays_in_field(old harvest, harvest.fleet)
   claim leaves_none_in_danger(harvest.fleet.robots, harvest.field.docks)
 
-  var queue = List<Size>()
-  for index, robot in harvest.robots() {
-    if robot.is_ready() and robot.known().place is :yard and not is_rested(robot.known()) {
-      queue.push(index)
-    }
-  }
+  queue = emptiest_first(harvest.robots(), robot => {
+    robot.is_ready() and robot.known().place is :yard and not is_rested(robot.known())
+  })
 
   var unserved = 0
-  for index in queue.sorted_by(index => harvest.robots()[index].known().charge) {
+  for index in queue {
     if not send_to_free_dock(edit harvest, index) { unserved += 1 }
   }
 
+  given_way = give_way(edit harvest)
   unserved -= harvest.robots().count(robot => is_leaving_dock(robot))
   for index in 0..harvest.robots().size {
     if unserved > 0 and is_done_docking(harvest.robots()[index]) {
       if harvest.fleet.try_assign(index, :go_to_yard) { unserved -= 1 }
     }
   }
+
+  given_way
 }
 
 // There's a dock coming for each robot that waits in the yard with less than half the reserve, or
 // else no docked robot holds the reserve and could be told to give way.
 pub spec fn leaves_none_in_danger(robots: [Robot], docks: Int) -> Bool {
-  coming = range_list(1, docks + 1).count(dock => is_coming(robots, dock))
-  robots.count(robot => is_in_danger(robot)) <= coming or every robot in robots {
+  coming = docks_coming(robots, docks)
+  robots.count(robot => is_in_danger(robot)) <= coming or none_can_give_way(robots, docks)
+}
+
+spec fn none_can_give_way(robots: [Robot], docks: Int) -> Bool {
+  every robot in robots {
     if robot.is_ready() and robot.reading is some(now) and now.place is :dock(dock) {
       now.charge < robot.reserve or not (1 <= dock <= docks)
     }
   }
+}
+
+spec fn docks_coming(robots: [Robot], docks: Int) -> Int {
+  range_list(1, docks + 1).count(dock => is_coming(robots, dock))
 }
 
 // The dock is free, or whoever is in it has been sent away and hasn't fallen silent.
@@ -52,12 +63,80 @@ spec fn is_coming(robots: [Robot], dock: Int) -> Bool {
   }
 }
 
+// For each robot in danger that has no dock coming, the best charged docked robot goes to the yard.
+fn give_way(edit harvest: Harvest) -> List<GivingWay> {
+  claim leaves_none_in_danger(harvest.fleet.robots, harvest.field.docks)
+
+  var given_way = List<GivingWay>()
+  loop {
+    waiter = first_unserved_in_danger(harvest.robots(), harvest.field.docks) else return given_way
+    leaver = best_to_give_way(harvest) else return given_way
+    if not harvest.fleet.try_assign(leaver, :go_to_yard) {
+      panic("nothing blocks the way to the yard")
+    }
+
+    given_way.push(GivingWay { leaver, waiter })
+  }
+}
+
+// The docks that are coming will go to the emptiest, so this is the emptiest of the rest. A free
+// dock counts even while an unlocated robot blocks it, and so does one whose robot misses a poll as
+// it leaves. Otherwise one robot in danger would empty every dock.
+fn first_unserved_in_danger(robots: [Robot], docks: Int) -> Size? {
+  claim (result is none)
+    == (robots.count(robot => is_in_danger(robot)) <= docks_coming(robots, docks))
+
+  in_danger = emptiest_first(robots, is_in_danger)
+  var served = 0
+  for dock in 1..=docks {
+    invariant served == docks_coming(robots, dock - 1)
+
+    if served == in_danger.size { return none }
+    if not robots.any(robot => keeps_dock(robot, dock)) { served += 1 }
+  }
+
+  in_danger.get(served)
+}
+
+fn keeps_dock(robot: Robot, dock: Int) -> Bool {
+  robot.uses_dock(dock) and (robot.task is not :pick(_) | :go_to_yard or robot.contact is :silent)
+}
+
+fn best_to_give_way(harvest: Harvest) -> Size? {
+  claim if result is none { none_can_give_way(harvest.fleet.robots, harvest.field.docks) }
+
+  var able = List<Size>()
+  for index, robot in harvest.robots() {
+    if robot.is_ready()
+        and robot.known().place is :dock(dock)
+        and harvest.field.has_dock(dock)
+        and robot.known().charge >= robot.reserve {
+      able.push(index)
+    }
+  }
+
+  able.max_by(index => harvest.robots()[index].known().charge)
+}
+
+// A rested robot isn't waiting for a dock, however large the reserve is.
 fn is_in_danger(robot: Robot) -> Bool {
   robot.is_ready()
     and robot.reading is some(now)
     and now.place is :yard
     and now.charge * 2 < robot.reserve
     and not is_rested(now)
+}
+
+// Returns the positions of the robots that pass the test, which have to have answered a poll.
+fn emptiest_first(robots: [Robot], is_chosen: fn(Robot) -> Bool) -> List<Size> {
+  claim result.size == robots.count(is_chosen)
+
+  var chosen = List<Size>()
+  for index, robot in robots {
+    if is_chosen(robot) { chosen.push(index) }
+  }
+
+  chosen.sorted_by(index => robots[index].known().charge)
 }
 
 // If the fleet refuses one free dock it would refuse them all, and FIELD may give any number.

@@ -1,9 +1,10 @@
+import /share/field { MilliwattHours, Place }
 import ./harvest { Duty }
 import ./robot { Task }
 import ./samples { full, harvest_with, moving, new_robot, stopped }
 
 fn tasks_given(edit harvest: Harvest) -> List<Task> {
-  share_out(edit harvest)
+  _ = share_out(edit harvest)
   harvest.robots().map(robot => robot.task)
 }
 
@@ -38,7 +39,7 @@ test "a robot that's still charging keeps its dock" {
 test "nobody waits on a silent robot that was leaving its dock" {
   var harvest = harvest_with([:dock(1), :dock(2), :yard], docks: 2)
   harvest.fleet.hear(2, stopped(1, :yard, tray: 1))
-  share_out(edit harvest)
+  _ = share_out(edit harvest)
   harvest.fleet.miss(0, 10s, 10s)
   expect tasks_given(edit harvest) == [:go_to_yard, :go_to_yard, :idle]
 }
@@ -49,4 +50,55 @@ test "a huge number of docks isn't searched one by one while a robot blocks them
   harvest.fleet.add(new_robot("unheard"))
   harvest.duties.push(Duty {})
   expect tasks_given(edit harvest) == [:idle, :idle]
+}
+
+// The robots are at rest in these places with these charges, and the reserve is 10,000.
+fn charged(robots: [(Place, MilliwattHours)], docks: Int) -> Harvest {
+  var harvest = harvest_with(robots.map(robot => robot.0), docks: docks)
+  for index, (place, charge) in robots { harvest.fleet.hear(index, stopped(1, place, charge)) }
+  harvest
+}
+
+test "of two docked robots with the same charge, the first gives way" {
+  var harvest = charged([(:dock(2), 20_000), (:dock(1), 20_000), (:yard, 4999)], docks: 2)
+  expect tasks_given(edit harvest) == [:go_to_yard, :idle, :idle]
+}
+
+test "of two rested robots, only the better charged gives way" {
+  var harvest = charged([(:dock(1), 91_000), (:dock(2), 92_000), (:yard, 4999)], docks: 2)
+  expect tasks_given(edit harvest) == [:idle, :go_to_yard, :idle]
+}
+
+test "one robot gives way for each in danger that no free dock will serve" {
+  free = each(0..=2)
+  var harvest =
+    charged([(:dock(1), 20_000), (:dock(2), 30_000), (:yard, 4000), (:yard, 3000)], docks: 2 + free)
+  given_way = share_out(edit harvest).map(pair => (pair.leaver, pair.waiter))
+  expected: List<List<(Size, Size)>> = [[(1, 3), (0, 2)], [(1, 2)], []]
+  expect given_way == expected[free]
+}
+
+test "a robot that isn't answering neither gives way, nor is in danger" {
+  var harvest =
+    charged([(:dock(1), 20_000), (:dock(2), 30_000), (:yard, 4000), (:yard, 3000)], docks: 2)
+  for index in [1, 3] { harvest.fleet.miss(index, 1s, 10s) }
+  expect tasks_given(edit harvest) == [:go_to_yard, :idle, :idle, :idle]
+}
+
+test "if the robot that gave way falls silent in its dock, the next gives way" {
+  var harvest = charged([(:dock(1), 20_000), (:dock(2), 30_000), (:yard, 4999)], docks: 2)
+  expect tasks_given(edit harvest) == [:idle, :go_to_yard, :idle]
+  harvest.fleet.miss(1, 9s, 10s)
+  expect tasks_given(edit harvest) == [:idle, :go_to_yard, :idle]
+  harvest.fleet.miss(1, 1s, 10s)
+  expect tasks_given(edit harvest) == [:go_to_yard, :go_to_yard, :idle]
+}
+
+test "one robot in danger doesn't empty every dock while an unheard robot blocks them" {
+  var harvest = charged([(:dock(1), 20_000), (:dock(2), 30_000), (:yard, 4999)], docks: 2)
+  harvest.fleet.add(new_robot("unheard"))
+  harvest.duties.push(Duty {})
+  expect tasks_given(edit harvest) == [:idle, :go_to_yard, :idle, :idle]
+  harvest.fleet.hear(1, stopped(2, :yard, 30_000))
+  expect tasks_given(edit harvest) == [:idle, :idle, :idle, :idle]
 }

@@ -2,10 +2,11 @@
 // has nothing to print.
 import /share/field { meters }
 import ./account { silence }
+import ./docks { GivingWay }
 import ./harvest { Harvest }
 import ./robot { Robot }
 
-pub fn between(before: Harvest, after: Harvest) -> List<Text> {
+pub fn between(before: Harvest, after: Harvest, given_way: [GivingWay]) -> List<Text> {
   var lines = List<Text>()
   for index, crop in after.crop.rows {
     if crop.unpicked.is_empty() and not before.crop.rows[index].unpicked.is_empty() {
@@ -22,7 +23,16 @@ pub fn between(before: Harvest, after: Harvest) -> List<Text> {
     if new_order(robot) is some(line) { lines.push(line) }
   }
 
+  for pair in given_way {
+    lines.push(giving_way(after.robots()[pair.leaver], after.robots()[pair.waiter]))
+  }
+
   lines
+}
+
+fn giving_way(leaver: Robot, waiter: Robot) -> Text {
+  reason = "{waiter.name} is waiting with less than half the reserve"
+  "{leaver.name} gives way at {leaver.known().place.describe()}, because {reason}."
 }
 
 fn change_of_contact(before: Robot, after: Robot) -> Text? {

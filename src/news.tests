@@ -5,8 +5,8 @@ import ./samples { harvest_with, moving, row_1, stopped }
 fn round(edit harvest: Harvest, answer: Report?) -> List<Text> {
   before = copy harvest
   harvest.record([answer], 10s, 10s)
-  planner.plan(edit harvest)
-  between(before, harvest)
+  given_way = planner.plan(edit harvest)
+  between(before, harvest, given_way)
 }
 
 test "each change is told once" {
@@ -23,4 +23,14 @@ test "each change is told once" {
     "ada leaves row 1.",
   ]
   expect round(edit harvest, stopped(4, :yard, tray: 99)) == ["ada goes to dock 1."]
+}
+
+test "the supervisor is told once who gave way, and why" {
+  var harvest = harvest_with([:yard, :dock(1)])
+  harvest.record([stopped(1, :yard, 4999), stopped(1, :dock(1), 20_000)], 1s, 10s)
+  before = copy harvest
+  given_way = planner.plan(edit harvest)
+  expect between(before, harvest, given_way)
+    == ["bo gives way at dock 1, because ada is waiting with less than half the reserve."]
+  expect planner.plan(edit harvest) == []
 }

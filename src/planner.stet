@@ -1,13 +1,14 @@
 // Decides what every robot does next, after a round of polls has been recorded.
 import ./dispatch
-import ./docks
+import ./docks { GivingWay }
 import ./fleet { forgets_nothing }
 import ./harvest { Harvest, keeps_books, stays_in_field }
 import ./recall
 import ./robot { Robot }
 
-// Each step only sees the robots that the earlier ones left without a task.
-pub fn plan(edit harvest: Harvest) {
+// Each step only sees the robots that the earlier ones left without a task. Returns who gave up a
+// dock and for whom, which the new state doesn't show.
+pub fn plan(edit harvest: Harvest) -> List<GivingWay> {
   claim keeps_books(old harvest, harvest) and harvest.is_finishing == old harvest.is_finishing
   claim forgets_nothing(old harvest.fleet, harvest.fleet)
   claim stays_in_field(old harvest, harvest.fleet)

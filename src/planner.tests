@@ -8,7 +8,7 @@ import ./samples { full, harvest_with, moving, row_1, row_2, stopped, stretch }
 // Plays one round of a second, and returns the orders that the next polls carry.
 fn round(edit harvest: Harvest, answers: [Report?]) -> List<Order?> {
   harvest.record(answers, 1s, silent_after: 2s)
-  plan(edit harvest)
+  _ = plan(edit harvest)
   harvest.robots().map(robot => robot.poll().order)
 }
 
@@ -129,7 +129,7 @@ test "nobody comes in early for a dock that a silent robot holds" {
     harvest.record([stopped(1, :yard), stopped(1, :yard), none], 1s, 2s)
   }
 
-  plan(edit harvest)
+  _ = plan(edit harvest)
   answers: [Report?] = [moving(2, at(3000), tray: 50), moving(2, :row(row_2, 3000), tray: 60), none]
   expect round(edit harvest, answers) == [none, none, :stop]
 }

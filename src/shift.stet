@@ -126,12 +126,12 @@ fn Shift.play_round(edit self) {
   if tasks.is_canceled() { return }
   var replies = List<Text>()
   for line in desk.take_lines() { replies.push(commands.obey(edit @harvest, line)) }
-  planner.plan(edit @harvest)
+  given_way = planner.plan(edit @harvest)
 
   // A row or a dock has to be on record as taken before a robot is sent there, or anyone is told.
   @logbook.save(@harvest)
 
-  for line in replies + news.between(before, @harvest) { @say(line) }
+  for line in replies + news.between(before, @harvest, given_way) { @say(line) }
   for index, robot in @harvest.robots() {
     has_fallen_silent = robot.contact is :silent and before.robots()[index].contact is not :silent
     if has_fallen_silent and answers[index] is :unheard(why) {

@@ -76,7 +76,7 @@ fn Trial.play_round(edit self) {
   var answers = List<Report?>()
   for poll in @harvest.robots().map(robot => robot.poll()) { answers.push(@deliver(poll)) }
   @harvest.record(answers, 1s * poll_seconds, silent_after: 30s)
-  if @is_staggered { planner.plan(edit @harvest) } else { plan_without_stagger(edit @harvest) }
+  if @is_staggered { _ = planner.plan(edit @harvest) } else { plan_without_stagger(edit @harvest) }
   for _ in 0..poll_seconds { @world.pass_second() }
   @seconds += poll_seconds
   expect @world.accidents.keys() == []
@@ -87,7 +87,7 @@ fn plan_without_stagger(edit harvest: Harvest) {
   recall.interrupt(edit harvest)
   dispatch.hand_out_jobs(edit harvest)
   recall.bring_back(edit harvest)
-  share_out(edit harvest)
+  _ = share_out(edit harvest)
 }
 
 fn Trial.play(edit self, seconds: Int) {
