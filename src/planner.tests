@@ -247,3 +247,32 @@ test "a robot gives way once it holds the reserve, and keeps its dock until it's
   expect harvest.fleet.remove(0)
   expect round(edit harvest, [none, waiter]) == [:stop, to_dock(1)]
 }
+
+const short_row = Row { number: 1, mouth: 1000, length: 4000 }
+
+// A lone robot is picking from the mouth of the short row to here, under order number 2.
+fn picking_to(end: Centimeters) -> Harvest {
+  var harvest = harvest_with([:yard], rows: [short_row])
+  job = Job { row: short_row, stretch: stretch(0, end), reached: 0 }
+  expect harvest.fleet.try_assign(0, :pick(job))
+  harvest
+}
+
+test "a picker that stops up to a meter past its job carries on without leaving the row" {
+  var harvest = picking_to(500)
+  depth = each(503, 600, 601)
+  expect round(edit harvest, [stopped(2, :row(short_row, depth))])
+    == [if depth == 601 { :leave_row } else { pick(1, stretch(500, 4000)) }]
+}
+
+test "nothing is crossed off for a robot that reboots while it's backing up" {
+  var harvest = picking_to(500)
+  _ = round(edit harvest, [stopped(2, :row(short_row, 600))])
+  for depth in [600, 550] {
+    expect round(edit harvest, [moving(3, :row(short_row, depth))]) == [none]
+  }
+
+  expect round(edit harvest, [stopped(4, :row(short_row, 550))]) == [:stop]
+  expect round(edit harvest, [stopped(5, :row(short_row, 550))]) == [pick(1, stretch(500, 4000))]
+  expect harvest.crop.rows[0].length_left() == 3500
+}

@@ -362,3 +362,11 @@ test "nobody runs flat while the docks can keep up, however low the fleet starts
   trial.loss_percent = loss
   trial.play(6 * 3600)
 }
+
+test "five robots that roll on 3 cm after each job take less than 2% longer" {
+  var exact = Trial.new([Build {}; 5], rows: 3, length: 10_000, docks: 2)
+  var rolling = Trial.new([Build { overshoot_cm: 3 }; 5], rows: 3, length: 10_000, docks: 2)
+  exact.play_to_end()
+  rolling.play_to_end()
+  expect rolling.seconds * 100 < exact.seconds * 102
+}

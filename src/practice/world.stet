@@ -18,6 +18,7 @@ pub data Build {
   tray_cm: Int = 15_000,  // how much of a row fills the tray
   standby_mwh: Int = 1,   // what it uses each second, whatever it's doing
   charge_mwh: Int = 100,  // what a dock gives it each second
+  overshoot_cm: Int = 0,  // how far it rolls on past the end of a job, without picking
 }
 
 pub data Machine {
@@ -197,6 +198,7 @@ fn Machine.drive(edit self, from: Int, target: Int) -> Int {
 fn Machine.pick(edit self, at: InRow, end: Int, edit picked: [Bool]) {
   step = min(pick_cm, min(end - at.cm, @build.tray_cm - @load_cm))
   if step <= 0 {
+    if at.cm == end { @position = :row(InRow { row: at.row, cm: end + @build.overshoot_cm }) }
     @order = :stop
     return
   }
