@@ -164,6 +164,7 @@ type Slot = Int where 0 <= it < 5
 type Few = Int where 1 <= it <= 3
 type Loss = Int where 0 <= it <= 30
 type Pause = Int where 0 <= it <= 300
+type Overshoot = Int where 0 <= it <= 100
 
 type Mishap =
   | goes_quiet(Slot, Pause)  // for that many seconds
@@ -201,7 +202,15 @@ fn Trial.suffer(edit self, mishap: Mishap) {
   }
 }
 
-fn play_through(robots: Int, rows: Int, docks: Int, loss: Loss, mishaps: Mishaps, seed: Int) {
+fn play_through(
+  robots: Int,
+  rows: Int,
+  docks: Int,
+  loss: Loss,
+  mishaps: Mishaps,
+  seed: Int,
+  overshoot: Overshoot = 0,
+) {
   builds = [
     Build { tray_cm: 1500 },
     Build { pick_mwh_per_m: 3000, drive_mwh_per_m: 60 },
@@ -211,6 +220,7 @@ fn play_through(robots: Int, rows: Int, docks: Int, loss: Loss, mishaps: Mishaps
   ]
   var trial = Trial.new(builds[..robots], rows, length: 5000, docks, seed)
   trial.loss_percent = loss
+  for edit machine in trial.world.machines { machine.build.overshoot_cm = overshoot }
   for (pause, mishap) in mishaps {
     trial.play(pause)
     trial.suffer(mishap)
@@ -226,9 +236,10 @@ test "whatever goes wrong, there's no accident and the field gets picked" (
   loss: Loss,
   mishaps: Mishaps,
   seed: u16,
+  overshoot: Overshoot,
 ) {
   set_time_limit(120s)
-  play_through(last_robot + 1, rows, docks, loss, mishaps, seed)
+  play_through(last_robot + 1, rows, docks, loss, mishaps, seed, overshoot)
 }
 
 type Dozens = Int where 1 <= it <= 8
@@ -369,4 +380,20 @@ test "five robots that roll on 3 cm after each job take less than 2% longer" {
   exact.play_to_end()
   rolling.play_to_end()
   expect rolling.seconds * 100 < exact.seconds * 102
+}
+
+type Length = Int where 1 <= it <= 10_000
+
+test "a robot with charge and room to spare never leaves its row with fruit ahead of it" (
+  length: Length,
+  overshoot_cm: Overshoot,
+  loss: Loss,
+  seed: u16,
+) {
+  var trial = Trial.new([Build { overshoot_cm }], rows: 1, length, docks: 1, seed)
+  trial.loss_percent = loss
+  while trial.world.machines[0].position is not :row(_) { trial.play_round() }
+  while trial.world.machines[0].position is :row(_) { trial.play_round() }
+  expect trial.world.unpicked_cm() <= overshoot_cm
+  trial.play_to_end()
 }
