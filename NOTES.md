@@ -6,12 +6,12 @@ SPEC.md is a short brief. These were decided without the owner.
 - **What do real robots speak?** The brief names no protocol, so PROTOCOL.md defines one. Real robots need an adapter.
 - **Are rows open at both ends?** They're taken to be dead ends, off one headland that is wide enough for passing. That's the harder case, since a robot can be boxed in.
 - **What does "found" mean?** The robot answers again, or the supervisor says that it has been switched off and carried away. Time alone never frees a row or a dock.
-- **How far is a report believed?** A place more than a meter past the end of its row counts as no answer, and the meter is a guess at a robot's overshoot. Any other place is believed. A report doesn't say what was picked, so a robot is taken to have picked the part of its job that's behind it, even if someone pushed it there. Only a longer report could tell. A robot that stops even a centimeter past the end of its job backs out of the row before it gets the next stretch.
+- **How far is a report believed?** A place more than a meter past the end of its row counts as no answer, and the meter is a guess at a robot's overshoot. Any other place is believed. A report doesn't say what was picked, so a robot is taken to have picked the part of its job that's behind it, even if someone pushed it there. Only a longer report could tell.
 - **What if `docks` is lowered while a robot stands in a dock that's gone?** Its reports count as no answer, so it's silent until someone moves it. The alternative is to believe it, and send it to the yard.
 
 ## Rules that must always hold
 1. A robot is never sent to a row unless its estimated charge covers the job, the return trip and the reserve.
-2. No two robots are directed toward each other in one row, and none is directed into one that's standing there.
+2. No two robots are directed toward each other in one row, and none is directed into one that's standing there. That includes backing up.
 3. A dock is reassigned only after its occupant is confirmed gone, even if it was given up.
 4. A silent robot blocks its row until it's found, even if the keeper restarts.
 5. Every meter of every row is handed to some robot, and none is written off as picked when it wasn't.
@@ -34,13 +34,15 @@ Jobs
 - A robot goes on to another row without docking if it has half its charge and its tray is at most half full.
 - The best charged robot chooses first. It takes an empty row before a shared one, an unfinished row before a new one, and then the nearest.
 - With more free robots than empty rows, a stretch of 20 m or more is split, and a second robot picks behind the first.
+- A robot at rest at most 100 cm past the start of an unpicked stretch backs up to it, if the job ends deeper than it stands and the gap behind is clear. Otherwise it takes the next stretch ahead, or leaves the row.
 - A job uses at most nine tenths of the charge above the reserve. It's cut short if it stops being affordable.
-- A robot is stopped if another turns up in its way. For a picker, that includes the gap past the end of its job.
+- A robot is stopped if another turns up in its way. For a picker, that includes the gap past the end of its job, and the gap behind its start while it may be backing up.
 - A stretch that no robot can afford is named in the account, and the keeper runs on until `finish`.
 
 Learning
 - Driving and picking have separate rates, each measured over at least a meter and 1% of the battery. A rate rises at once, by up to double, and falls by a quarter of the difference.
 - Until a robot's picking is measured, its jobs are short. Until its driving is, the way out of a row is costed as picking.
+- Nothing is learned from a robot that backs up until it's deeper than it stood, and that time counts as driving.
 
 Silence
 - When a robot falls silent in a row, those nearer the mouth come out, and those beyond it stand still to save their charge.

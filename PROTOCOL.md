@@ -11,12 +11,12 @@ A poll with no `order` only asks for a report. A poll may arrive late, so a robo
 | `order` | The robot |
 |-|-|
 | `{"do":"stop"}` | stands still |
-| `{"do":"pick","row":3,"from_cm":0,"to_cm":4000}` | drives to `from_cm` in that row, and picks away from the mouth until it's at `to_cm` or its tray is full |
+| `{"do":"pick","row":3,"from_cm":0,"to_cm":4000}` | drives to `from_cm` in that row, backing up if it stands past there, and then picks away from the mouth until it's at `to_cm` or its tray is full |
 | `{"do":"leave_row"}` | backs out onto the headland |
 | `{"do":"go_to_yard"}` | drives to the yard, from the headland or a dock |
 | `{"do":"dock","dock":2}` | drives into that dock, where it's unloaded and charged for as long as it stays |
 
-When an order ends, the robot stands still. It may go on with an order while it's out of contact. When it's switched on or reboots, it stands still and adds 1 to the number that it had before, which cancels any order that's still on its way. Robots avoid each other by themselves on the headland and in the yard.
+A job has a robot back up by at most 100 cm, and always ends deeper than the robot stands. When an order ends, the robot stands still. It may go on with an order while it's out of contact. When it's switched on or reboots, it stands still and adds 1 to the number that it had before, which cancels any order that's still on its way. Robots avoid each other by themselves on the headland and in the yard.
 
 ## The report
 

@@ -23,7 +23,7 @@ STATE is a folder where the keeper saves the harvest, so that the next run carri
 | `rows` | Each row's `mouth_cm`, along the headland, and its `length_cm`. They're numbered from 1 |
 | `robots` | Each robot's `name` and `address` |
 | `reserve_wh` | What a robot should still have when it gets home. It has to last through any wait for a dock or for the way out |
-| `gap_cm` | How far a picker stays from the robot ahead, including a robot's length. 200 by default |
+| `gap_cm` | How far a picker stays from the robot ahead, or from one that it backs toward, including a robot's length. 200 by default |
 | `drive_mwh_per_m`, `pick_mwh_per_m` | First guesses, until a robot has been measured. 20 and 400 by default |
 
 | The supervisor types | To |
@@ -44,9 +44,10 @@ A robot that waits in the yard with less than half the reserve is in danger. If 
 These hold for whatever the planner proposes. They go by what the robots have reported, and take it that robots follow PROTOCOL.md.
 
 Orders
-- A poll only sends a robot to pick if its latest charge, at its learned rates, covers the drive out, the picking, the drive home and the reserve.
+- A poll only sends a robot to pick if its latest charge, at its learned rates, covers the drive out or the backing up, the picking, the drive home and the reserve.
 - Two robots never hold orders for the same piece of a row, so they're never directed toward each other. None is sent through the spot where another was last heard from.
 - When a job is given, it ends more than `gap_cm` short of any robot ahead, and of anywhere that robot's order may take it.
+- A job only has a robot back up by 100 cm or less, and then ends deeper than it stands. When it's given, it begins more than `gap_cm` from any robot nearer the mouth, and from anywhere that robot's order may take it. While the job lasts, the robot holds the row back to there until it answers from deeper than it stood.
 - A dock is never given to a robot while another holds an order for it, or was last heard from it.
 - After each plan, there's a dock free or being vacated for each robot in danger, or else no answering robot at rest in a dock holds the reserve.
 - No robot is sent to pick in a row if one that isn't answering was last heard from there, holds an order there, or has never answered and hasn't been found.
@@ -63,7 +64,7 @@ Lost polls and restarts
 
 The crop and the account
 - A harvest starts with every centimeter unpicked, and a resumed one with the crop and the timesheets that were loaded.
-- A round crosses off exactly the part of each robot's job that lies behind the place in its answer. The harvest doesn't count as over while anything is left, unless the supervisor has called it off. Nor does it until every robot on the field has confirmed a stop in the yard or a dock.
+- A round crosses off exactly the part of each robot's job that lies behind the place in its answer, but nothing unless that place is deeper than the robot stood when it was given the job. The harvest doesn't count as over while anything is left, unless the supervisor has called it off. Nor does it until every robot on the field has confirmed a stop in the yard or a dock.
 - Typing `finish` calls it off. No other command, no answer and no plan does.
 - The time from one round to the next goes on every robot's timesheet once, under one heading, whether or not it answered.
 
@@ -74,7 +75,7 @@ The crop and the account
 
 ## What's only tested
 
-- That the learned rates are good enough to get a robot home, and that every meter is handed to some robot in the end. Staggering, clearing the way, the queue for docks, which robot gives way and that no more do than are needed are tested too. src/trials.tests plays whole harvests with lost and late polls, reboots, restarts and new STATE folders, against simulated robots that notice clashing orders, collisions and flat batteries.
+- That the learned rates are good enough to get a robot home, and that every meter is handed to some robot in the end. Staggering, clearing the way, the queue for docks, which robot gives way and that no more do than are needed are tested too. src/trials.tests plays whole harvests with lost and late polls, overshoots, reboots, restarts and new STATE folders, against simulated robots that notice clashing orders, collisions and flat batteries.
 - That a round is planned in good time, and that a run ends soon after the robots are home.
 - Stopping a robot that's already under way, when another turns up in its way or falls silent in its row, or its job stops being affordable. So is dropping the orders that a frozen keeper had planned.
 - The JSON of the polls and the reports, and carrying them over the network to and from the right robot's record.

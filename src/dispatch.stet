@@ -76,8 +76,9 @@ pub fn is_fit(reading: Reading) -> Bool {
   reading.charge * 2 >= reading.capacity and reading.tray <= 50
 }
 
-// Returns at most one job in each row, the best first. An empty row is better than a shared one,
-// then an unfinished row than a new one, and then a near one than a far one.
+// Returns a job for the first stretch ahead of the robot in each row, and for any that it could
+// back up to, the best first. An empty row is better than a shared one, then an unfinished row than
+// a new one, and then a near stretch than a far one.
 fn jobs_for(harvest: Harvest, index: Size, users: RowUsers) -> List<Job> {
   claim every job in result { is_unpicked(harvest.crop, job.row, job.stretch) }
 
@@ -88,20 +89,27 @@ fn jobs_for(harvest: Harvest, index: Size, users: RowUsers) -> List<Job> {
     invariant every (_, job) in choices { is_unpicked(harvest.crop, job.row, job.stretch) }
 
     row = crop.row
-    stretch = crop.unpicked.first_where(s => entry_depth(place, row, s) is not none) else continue
     in_row = users.in_row(row)
-    if not is_open_to(harvest, index, row, in_row) { continue }
+    for stretch in crop.unpicked {
+      invariant every (_, job) in choices { is_unpicked(harvest.crop, job.row, job.stretch) }
 
-    // Starting halfway leaves room for a spare robot to pick behind this one.
-    far_job = if is_crowded and in_row.is_empty() and far_half(stretch) is some(half) {
-      cut_to_fit(harvest, index, row, half, in_row)
-    } else {
-      none
+      depth = entry_depth(place, row, stretch) else continue
+      if not is_open_to(harvest, index, row, in_row) { break }
+
+      // Starting halfway leaves room for a spare robot to pick behind this one.
+      far_job = if is_crowded and in_row.is_empty() and far_half(stretch) is some(half) {
+        cut_to_fit(harvest, index, row, half, in_row)
+      } else {
+        none
+      }
+
+      if (far_job else cut_to_fit(harvest, index, row, stretch, in_row)) is some(job) {
+        distance = place.distance_to(:row(row, max(stretch.from, depth)))
+        choices.push(((not in_row.is_empty(), not crop.is_started(), distance), job))
+      }
+
+      if depth <= stretch.from { break }
     }
-
-    job = far_job else cut_to_fit(harvest, index, row, stretch, in_row) else continue
-    distance = place.distance_to(:row(row, stretch.from))
-    choices.push(((not in_row.is_empty(), not crop.is_started(), distance), job))
   }
 
   choices.sorted_by(choice => choice.0).map(choice => choice.1)
@@ -144,17 +152,19 @@ fn cut_to_fit(harvest: Harvest, index: Size, row: Row, stretch: Stretch, in_row:
 
   robot = harvest.robots()[index]
   budget = try robot.budget()
-  reached = try entry_depth(budget.place, row, stretch)
+  stood = try entry_depth(budget.place, row, stretch)
+  reached = min(stood, stretch.from)
   var to = min(Int(stretch.to), stretch.from + budget.reach(row, stretch.from))
   if not robot.picking.is_confirmed { to = min(to, stretch.from + trial_length(robot)) }
   for other in in_row {
+    if other == index { continue }
     if nearest_point(harvest.robots()[other], row) is some(point) and point > reached {
       to = min(to, point - harvest.fleet.gap - 1)
     }
   }
 
-  if to < stretch.to and to - stretch.from < shortest_job { return none }
-  Job { row, stretch: Stretch { from: stretch.from, to }, reached }
+  if to <= stood or to < stretch.to and to - stretch.from < shortest_job { return none }
+  Job { row, stretch: Stretch { from: stretch.from, to }, reached, stood }
 }
 
 // A robot goes on with its job if it loses contact, so while its picking rate is only a guess, it's

@@ -2,7 +2,7 @@ import ./robot { Task }
 import ./samples { full, harvest_with, moving, row_1, row_2, stopped, stretch }
 
 fn job(row: Row, from: Centimeters, to: Centimeters, reached: Centimeters = 0) -> Task {
-  :pick(Job { row, stretch: stretch(from, to), reached })
+  :pick(Job { row, stretch: stretch(from, to), reached, stood: reached })
 }
 
 fn tasks_given(edit harvest: Harvest) -> List<Task> {

@@ -6,7 +6,11 @@ import bytes { Bytes }
 import /share/field { Centimeters, MilliwattHours, Place, Row, Stretch }
 import ./robot { Job, Report, Robot, Task, can_afford, is_task_after, still_blocks }
 
-// `gap` is the distance that a picker stays short of the robot ahead.
+// How far a robot may back up to the start of a job.
+const max_backing = 100
+
+// `gap` is the distance that a picker stays short of the robot ahead, or of one that it backs
+// toward.
 pub type Fleet { pub readonly robots: List<Robot>, pub readonly gap: Centimeters }
   // allow(slow-guard): It's tested once, at startup, on a file that the keeper itself wrote.
   claim every i in 0..@robots.size {
@@ -92,15 +96,18 @@ pub fn Fleet.allows(self, index: Size, task: Task) -> Bool {
     and every other in 0..@robots.size { other == index or leaves_room(@robots[other], task, @gap) }
 }
 
-// The task describes the robot as it is: the piece of row that it reserves begins where the robot
-// stands, and a robot can't get out of a row on a task that reserves none of it.
+// The task describes the robot as it is: the piece of row that it reserves holds both the robot and
+// the start of its job, and a robot can't get out of a row on a task that reserves none of it.
 spec fn is_honest(task: Task, robot: Robot) -> Bool {
   reading = robot.reading else return false
   match (task, reading.place) {
     (:unknown, _) => false
-    (:pick(job), :row(row, depth)) =>
-      row.number == job.row.number and job.reached == depth and depth <= job.stretch.from
-    (:pick(job), _) => job.reached == 0
+    (:pick(job), :row(row, depth)) => row.number == job.row.number
+      and job.stood == depth
+      and job.reached == min(depth, job.stretch.from)
+      and depth <= job.stretch.from + 100
+      and depth < job.stretch.to
+    (:pick(job), _) => job.reached == 0 and job.stood == 0
     (:leave_row(row, from), place) => place == :row(row, from)
     (_, place) => place is not :row(_, _)
   }
@@ -117,21 +124,22 @@ spec fn spares_others(fleet: Fleet, index: Int, task: Task) -> Bool {
 }
 
 // A job ends more than the gap short of where a robot ahead was last heard from, and of anywhere
-// that its task may take it.
+// that its task may take it. One that backs up stays as far from a robot behind.
 spec fn keeps_gap(task: Task, other: Robot, gap: Int) -> Bool {
   :pick(job) = task else return true
+  rear = if job.stretch.from < job.stood { job.stretch.from - gap } else { Int(job.reached) }
   is_place_clear = if other.reading?.place is some(:row(row, depth)) {
-    row.number != job.row.number or depth < job.reached or depth - job.stretch.to > gap
+    row.number != job.row.number or depth < rear or depth - job.stretch.to > gap
   } else {
     true
   }
 
   is_place_clear and match other.task {
     :pick(theirs) => theirs.row.number != job.row.number
-      or theirs.stretch.to < job.reached
+      or theirs.stretch.to < rear
       or theirs.reached - job.stretch.to > gap
     // One that's leaving may go as far as the mouth, so it can't be ahead at all.
-    :leave_row(row, from) => row.number != job.row.number or from < job.reached
+    :leave_row(row, from) => row.number != job.row.number or from < rear
     :idle | :go_to_yard | :dock(_) => true
     :unknown => false
   }
@@ -161,17 +169,20 @@ fn can_begin(robot: Robot, task: Task) -> Bool {
   budget = robot.budget() else return false
   match task {
     :idle | :unknown => false
-    :pick(job) => entry_depth(budget.place, job.row, job.stretch) == job.reached
+    :pick(job) => entry_depth(budget.place, job.row, job.stretch) == job.stood
+      and job.reached == min(job.stood, job.stretch.from)
       and budget.covers(job.row, job.stretch)
     :leave_row(row, depth) => budget.place == :row(row, depth)
     :go_to_yard | :dock(_) => budget.place is not :row(_, _)
   }
 }
 
-// Returns where in the row a drive to the stretch begins, or none if it would have to back up.
+// Returns where in the row a drive to the stretch begins, or none if the robot would have to leave
+// the row that it's in first.
 pub fn entry_depth(place: Place, row: Row, stretch: Stretch) -> Centimeters? {
   :row(current, depth) = place else return 0
-  if current.number == row.number and depth <= stretch.from { depth } else { none }
+  is_near_enough = depth <= stretch.from + max_backing and depth < stretch.to
+  if current.number == row.number and is_near_enough { depth } else { none }
 }
 
 fn leaves_room(other: Robot, task: Task, gap: Centimeters) -> Bool {
@@ -180,9 +191,17 @@ fn leaves_room(other: Robot, task: Task, gap: Centimeters) -> Bool {
     :unknown => false
     :dock(dock) => not other.is_unlocated() and not other.uses_dock(dock)
     :leave_row(row, depth) => is_outside(other, row.number, 0, depth)
-    :pick(job) => is_outside(other, job.row.number, job.reached, job.stretch.to + gap)
-      and (other.contact is :answering or not other.uses_row(job.row.number))
+    :pick(job) => {
+      near = job.reached - gap_behind(task, gap)
+      is_outside(other, job.row.number, near, job.stretch.to + gap)
+        and (other.contact is :answering or not other.uses_row(job.row.number))
+    }
   }
+}
+
+// Returns how much of the row has to be clear behind the task's own piece of it.
+pub fn gap_behind(task: Task, gap: Centimeters) -> Centimeters {
+  if task is :pick(job) and job.may_back_up() { gap } else { 0 }
 }
 
 // The robot isn't in this part of the row, and has no task that could take it there.

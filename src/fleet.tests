@@ -11,8 +11,8 @@ fn fleet_at(places: [Place]) -> Fleet {
   fleet
 }
 
-fn pick(from: Centimeters, to: Centimeters, reached: Centimeters = 0) -> Task {
-  :pick(Job { row: row_1, stretch: stretch(from, to), reached })
+fn pick(from: Centimeters, to: Centimeters, stood: Centimeters = 0) -> Task {
+  :pick(Job { row: row_1, stretch: stretch(from, to), reached: min(stood, from), stood })
 }
 
 test "a job is refused unless the charge covers it, the way home and the reserve" {
@@ -39,17 +39,18 @@ test "a robot leaves only when those behind it are out, and nobody enters meanwh
   expect not fleet.allows(0, :go_to_yard)
   expect fleet.try_assign(1, :leave_row(row_1, 3000))
   expect not fleet.allows(2, pick(0, 100))
-  expect fleet.allows(0, pick(8000, 9000, reached: 8000))  // These two move apart.
+  expect fleet.allows(0, pick(8000, 9000, stood: 8000))  // These two move apart.
 
   fleet.hear(1, stopped(2, :headland(1000)))
   expect fleet.try_assign(0, :leave_row(row_1, 8000))
   expect not fleet.allows(2, pick(0, 100))
 }
 
-test "a robot can't be sent to a stretch behind it, or to another row" {
+test "a robot can't be sent to a stretch that begins over a meter behind it, or to another row" {
   fleet = fleet_at([:row(row_1, 3000), :row(row_2, 3000)])
-  expect not fleet.allows(0, pick(2999, 5000, reached: 3000))
-  expect fleet.allows(0, pick(3000, 5000, reached: 3000))
+  expect not fleet.allows(0, pick(2899, 5000, stood: 3000))
+  expect fleet.allows(0, pick(2900, 5000, stood: 3000))
+  expect fleet.allows(0, pick(3000, 5000, stood: 3000))
   expect not fleet.allows(1, pick(0, 100))
 }
 
@@ -123,7 +124,7 @@ test "after a restart, a robot blocks its row until it answers, whether or not i
 test "a job ends a gap short of a robot that's standing ahead, or that was pushed back" {
   var fleet = fleet_at([:row(row_1, 3000), :yard])
   expect not fleet.allows(1, pick(0, 2800)) and fleet.allows(1, pick(0, 2799))
-  expect fleet.try_assign(0, pick(3000, 10_000, reached: 3000))
+  expect fleet.try_assign(0, pick(3000, 10_000, stood: 3000))
   fleet.hear(0, moving(2, :row(row_1, 2000)))
   expect not fleet.allows(1, pick(0, 1800)) and fleet.allows(1, pick(0, 1799))
 }
@@ -146,4 +147,37 @@ test "a robot that has only rebooted keeps its task, and blocks nothing more" {
   expect fleet.try_assign(0, pick(0, 100))
   fleet.hear(0, stopped(3, :yard))
   expect fleet.robots[0].task == pick(0, 100) and fleet.allows(1, :dock(1))
+}
+
+test "a job that backs up has to end deeper than the robot stands, and to say where that is" {
+  fleet = fleet_at([:row(row_1, 3000)])
+  expect not fleet.allows(0, pick(2950, 3000, stood: 3000))
+  expect not fleet.allows(0, pick(2950, 3001, stood: 2950))
+  expect fleet.allows(0, pick(2950, 3001, stood: 3000))
+}
+
+test "backing up counts in a job's cost" {
+  var fleet = fleet_at([:yard])
+  needed = 1 * 10 + 5 * 100 + 20 * 10 + 10_000
+  fleet.hear(0, stopped(1, :row(row_1, 600), needed - 1))
+  expect not fleet.allows(0, pick(500, 1000, stood: 600))
+  fleet.hear(0, stopped(1, :row(row_1, 600), needed))
+  expect fleet.allows(0, pick(500, 1000, stood: 600))
+}
+
+test "backing up stays more than the gap from a robot behind, and from the end of its job" {
+  is_picking = each(false, true)
+  var fleet = fleet_at([:row(row_1, 3050), :row(row_1, if is_picking { 0 } else { 2800 })])
+  if is_picking { expect fleet.try_assign(1, pick(0, 2800)) }
+  expect not fleet.allows(0, pick(3000, 5000, stood: 3050))
+  expect fleet.allows(0, pick(3001, 5000, stood: 3050))
+}
+
+test "the row behind a robot that backs up stays its own until it's deeper than it stood" {
+  var fleet = fleet_at([:row(row_1, 3100), :yard])
+  expect fleet.try_assign(0, pick(3000, 5000, stood: 3100))
+  fleet.hear(0, moving(2, :row(row_1, 3100)))
+  expect not fleet.allows(1, pick(0, 2800)) and fleet.allows(1, pick(0, 2799))
+  fleet.hear(0, moving(2, :row(row_1, 3101)))
+  expect fleet.allows(1, pick(0, 2900))
 }

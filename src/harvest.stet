@@ -155,7 +155,8 @@ spec fn is_repeat(crop: Crop, position: Int) -> Bool {
   position < crop.rows.size and any i in 0..position { crop.rows[i].row == crop.rows[position].row }
 }
 
-// The centimeter that begins at `at` is in the robot's job, and it has answered from beyond there.
+// The centimeter that begins at `at` is in the robot's job, and it has answered from beyond there,
+// and from beyond where it stood when it was given the job.
 spec fn has_passed(task: Task, answer: Report?, row: Row, at: Int) -> Bool {
   task is :pick(job)
     and job.row == row
@@ -164,6 +165,7 @@ spec fn has_passed(task: Task, answer: Report?, row: Row, at: Int) -> Bool {
     and report.reading.place is :row(there, depth)
     and there.number == row.number
     and at < depth
+    and job.stood < depth
 }
 
 // This has to come before the fleet hears the report, which may end the task.

@@ -22,7 +22,7 @@ fn at(depth: Int) -> Place { :row(row_1, depth) }
 fn shared_row() -> Harvest {
   var harvest = harvest_with([at(5000), at(0)], rows: [row_1])
   for index, part in [stretch(5000, 10_000), stretch(0, 4000)] {
-    job = Job { row: row_1, stretch: part, reached: part.from }
+    job = Job { row: row_1, stretch: part, reached: part.from, stood: part.from }
     _ = harvest.fleet.try_assign(index, :pick(job))
   }
 
@@ -275,4 +275,36 @@ test "nothing is crossed off for a robot that reboots while it's backing up" {
   expect round(edit harvest, [stopped(4, :row(short_row, 550))]) == [:stop]
   expect round(edit harvest, [stopped(5, :row(short_row, 550))]) == [pick(1, stretch(500, 4000))]
   expect harvest.crop.rows[0].length_left() == 3500
+}
+
+test "a job that backs up is crossed off once the robot is deeper than it stood" {
+  var harvest = picking_to(500)
+  _ = round(edit harvest, [stopped(2, :row(short_row, 600))])
+  for depth in [600, 500, 600] { _ = round(edit harvest, [moving(3, :row(short_row, depth))]) }
+  expect harvest.crop.rows[0].length_left() == 3500
+  _ = round(edit harvest, [moving(3, :row(short_row, 601))])
+  expect harvest.crop.rows[0].length_left() == 3399
+}
+
+test "the meter that's picked after backing up isn't learned as driving" {
+  var harvest = picking_to(500)
+  _ = round(edit harvest, [stopped(2, :row(short_row, 600))])
+  _ = round(edit harvest, [moving(3, :row(short_row, 500))])
+  _ = round(edit harvest, [moving(3, :row(short_row, 600), full - 1000)])
+  expect harvest.robots()[0].driving.rate == 10
+}
+
+test "a robot backs up before it goes on to the next stretch, unless another is too close behind" {
+  (behind, expected) = each((2799, stretch(3000, 3110)), (2800, stretch(3120, 10_000)))
+  var harvest = harvest_with([at(3100), at(behind)], rows: [row_1])
+  for picked in [stretch(0, 3000), stretch(3110, 3120)] { harvest.crop.rows[0].mark_picked(picked) }
+  expect round(edit harvest, [stopped(1, at(3100)), stopped(1, at(behind))])[0] == pick(1, expected)
+}
+
+test "a robot that's backing up is stopped if another turns up within the gap behind it" {
+  var harvest = harvest_with([at(3100), :yard], rows: [row_1])
+  harvest.crop.rows[0].mark_picked(stretch(0, 3000))
+  _ = round(edit harvest, [stopped(1, at(3100)), stopped(1, :yard)])
+  expect round(edit harvest, [moving(2, at(3090)), stopped(1, at(2799))])[0] is none
+  expect round(edit harvest, [moving(2, at(3080)), stopped(2, at(2800))])[0] == :stop
 }

@@ -1,7 +1,7 @@
 // Calls robots back, and clears the way for them.
 import /share/field { Stretch }
 import ./dispatch { RowUsers, must_clear, shortest_job }
-import ./fleet { forgets_nothing }
+import ./fleet { forgets_nothing, gap_behind }
 import ./harvest { Harvest, Recall, stays_in_field }
 import ./robot { Job, Robot }
 import ./timesheet { is_rested }
@@ -120,7 +120,7 @@ fn is_obstructed(harvest: Harvest, index: Size) -> Bool {
     if other == index { continue }
     if task is :dock(dock) and robot.uses_dock(dock) { return true }
     if task.track() is some(track) and robot.depth_in(track.row) is some(depth) {
-      if track.near <= depth <= track.far + gap { return true }
+      if track.near - gap_behind(task, gap) <= depth <= track.far + gap { return true }
     }
   }
 

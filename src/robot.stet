@@ -64,8 +64,15 @@ spec fn is_same_place(sent: wire.Position, place: Place, field: Field) -> Bool {
   }
 }
 
-// `reached` is how far into the row the robot is known to have come.
-pub data Job { row: Row, stretch: Stretch, reached: Centimeters } where reached <= stretch.to
+pub data Job {
+  row: Row,
+  stretch: Stretch,
+  reached: Centimeters,    // The robot is known to be done with the row up to here.
+  stood: Centimeters = 0,  // how far into the row it was when it was given the job
+} where reached <= stretch.to
+
+// The job begins by backing up, and the robot isn't yet known to have done that.
+pub fn Job.may_back_up(self) -> Bool { @reached < @stood }
 
 pub type Task =
   | idle
@@ -344,13 +351,17 @@ spec fn is_continued(before: Task, after: Task, place: Place) -> Bool {
       and after is :pick(now)
       and now.row == was.row
       and now.stretch == was.stretch
+      and now.stood == was.stood
       and place is :row(row, depth)
       and row.number == was.row.number
+      and depth > was.stood
       and was.reached <= now.reached <= min(depth, was.stretch.to))
 }
 
 fn Task.advance(edit self, place: Place) {
-  if edit self is :pick(job) and place.depth_in(job.row.number) is some(depth) {
+  if edit self is :pick(job)
+      and place.depth_in(job.row.number) is some(depth)
+      and depth > job.stood {
     job.reached = max(job.reached, min(depth, job.stretch.to))
   }
 }
@@ -359,6 +370,9 @@ fn Task.advance(edit self, place: Place) {
 fn Robot.learn(edit self, now: Reading) {
   if @phase is not :under_way or @contact is not :answering { return }
   before = @reading else return
+
+  // Until it's past where it stood, there's no telling its backing from its picking.
+  if @task is :pick(job) and job.may_back_up() { return }
   used = before.charge - now.charge
   distance = before.place.distance_to(now.place)
 
@@ -371,20 +385,22 @@ fn Robot.learn(edit self, now: Reading) {
   }
 }
 
-// Returns what a robot on this task has picked by the time that it's at this place.
+// Returns what a robot on this task has picked by the time that it's at this place. One that had
+// to back up may not have begun, until it's deeper than it stood.
 pub fn Task.picked_by(self, place: Place) -> (Row, Stretch)? {
   claim if result is some((row, picked)) {
     self is :pick(job)
       and row == job.row
       and place is :row(there, depth)
       and there.number == row.number
+      and depth > job.stood
       and picked.from == job.stretch.from
       and picked.to <= min(depth, job.stretch.to)
   }
 
   :pick(job) = self else return none
   depth = try place.depth_in(job.row.number)
-  if depth <= job.stretch.from { return none }
+  if depth <= max(job.stretch.from, job.stood) { return none }
   (job.row, Stretch { from: job.stretch.from, to: min(depth, job.stretch.to) })
 }
 

@@ -390,10 +390,12 @@ test "a robot with charge and room to spare never leaves its row with fruit ahea
   loss: Loss,
   seed: u16,
 ) {
-  var trial = Trial.new([Build { overshoot_cm }], rows: 1, length, docks: 1, seed)
+  build = Build { capacity_mwh: 200_000, overshoot_cm }
+  var trial = Trial.new([build], rows: 1, length, docks: 1, seed)
   trial.loss_percent = loss
   while trial.world.machines[0].position is not :row(_) { trial.play_round() }
   while trial.world.machines[0].position is :row(_) { trial.play_round() }
+  expect trial.harvest.duties[0].recall is none
   expect trial.world.unpicked_cm() <= overshoot_cm
   trial.play_to_end()
 }

@@ -1,7 +1,7 @@
 // A simulated field, whose robots follow PROTOCOL.md. They have no bumpers and no common sense, so
 // that any bad order shows as an accident. It shares none of the keeper's logic.
 import /share/field { Field }
-import /share/wire { Dock, InRow, OnHeadland, Order, OrderNumber, Poll, Position, Report }
+import /share/wire { Dock, InRow, OnHeadland, Order, OrderNumber, Pick, Poll, Position, Report }
 
 // The world moves a second at a time, and these are for one second.
 const drive_cm = 50
@@ -29,6 +29,7 @@ pub data Machine {
   load_cm: Int = 0,
   number: Int = 0,
   order: Order = :stop,
+  has_begun: Bool = false,  // It has been to the start of the job in `order`.
   is_muted: Bool = false,
   is_switched_off: Bool = false,
 }
@@ -61,6 +62,7 @@ pub fn World.answer(edit self, poll: Poll) -> Report? {
   if is_current and poll.order is some(order) {
     machine.number = poll.number
     machine.order = order
+    machine.has_begun = false
   }
 
   Report {
@@ -129,7 +131,9 @@ fn accident_between(one: Machine, other: Machine) -> Str? {
   if one.position is :dock(_) and one.position == other.position { return "are in one dock" }
   if one.order is :dock(_) and one.order == other.order { return "are sent to one dock" }
   if one.order is :pick(job) and other.order is :pick(theirs) and job.row == theirs.row {
-    if one.depth() <= other.depth() <= job.to_cm { return "are sent to one piece of a row" }
+    if one.nearest(job) <= other.nearest(theirs) <= job.to_cm {
+      return "are sent to one piece of a row"
+    }
   }
 
   :row(here) = one.position else return none
@@ -143,9 +147,10 @@ fn accident_between(one: Machine, other: Machine) -> Str? {
   none
 }
 
-// Returns how far into its row the robot is, or 0 if it isn't in one.
-fn Machine.depth(self) -> Int {
-  if @position is :row(at) { at.cm } else { 0 }
+// Returns the closest to the row's mouth that the rest of its job takes the robot.
+fn Machine.nearest(self, job: Pick) -> Int {
+  :row(at) = @position else return 0
+  if @has_begun { at.cm } else { min(at.cm, job.from_cm) }
 }
 
 data Confused {}
@@ -158,7 +163,7 @@ fn Machine.follow_order(edit self, field: Field, edit picked: List<List<Bool>>) 
     (:leave_row, _) => @order = :stop
     (:pick(job), _)
       if field.row(job.row) is some(row) and job.to_cm > row.length => fail Confused {}
-    (:pick(job), :row(at)) if at.row == job.row and at.cm < job.from_cm =>
+    (:pick(job), :row(at)) if at.row == job.row and at.cm != job.from_cm and not @has_begun =>
       @drive_in_row(at, job.from_cm)
     (:pick(job), :row(at)) if at.row == job.row => @pick(at, job.to_cm, edit picked[at.row - 1])
     (_, :row(_)) => fail Confused {}
@@ -196,9 +201,13 @@ fn Machine.drive(edit self, from: Int, target: Int) -> Int {
 }
 
 fn Machine.pick(edit self, at: InRow, end: Int, edit picked: [Bool]) {
+  @has_begun = true
   step = min(pick_cm, min(end - at.cm, @build.tray_cm - @load_cm))
   if step <= 0 {
-    if at.cm == end { @position = :row(InRow { row: at.row, cm: end + @build.overshoot_cm }) }
+    if at.cm == end {
+      @position = :row(InRow { row: at.row, cm: end + @build.overshoot_cm })
+    }
+
     @order = :stop
     return
   }

@@ -83,3 +83,21 @@ test "a job past the end of the row is an accident, even for a robot that's in t
   world.tell("ada", :pick(Pick { row: 1, from_cm: 900, to_cm: 1001 }), seconds: 100)
   expect world.accidents.keys() == ["ada got an order that it can't follow"]
 }
+
+test "a robot that's past the start of its job backs up to it, and then picks" {
+  var world = two_robots()
+  world.machines[0].position = :row(InRow { row: 1, cm: 600 })
+  world.tell("ada", far_half, seconds: 2)
+  expect world.machines[0].position == :row(InRow { row: 1, cm: 500 })
+    and world.unpicked_cm() == 1000
+  for _ in 0..100 { world.pass_second() }
+  expect world.unpicked_cm() == 500 and world.accidents.is_empty()
+}
+
+test "backing up into another's job is noticed before they meet" {
+  var world = two_robots()
+  world.machines[0].position = :row(InRow { row: 1, cm: 600 })
+  world.tell("bo", :pick(Pick { row: 1, from_cm: 0, to_cm: 510 }))
+  world.tell("ada", far_half, seconds: 1)
+  expect world.accidents.keys() == ["bo and ada are sent to one piece of a row"]
+}
