@@ -6,6 +6,7 @@ import server/scenarios {
   run_command, set_disk_fault, start_command, wait, write_file,
 }
 import /share/field { Field, Row }
+import /share/wire { Dock }
 import ./practice/gateway { Farm }
 import ./practice/world { Build, Machine, World }
 
@@ -311,5 +312,30 @@ test "--silent-after says when a robot is reported as silent" with scenarios {
     expect not keeper.stdout().contains("bo has never answered")
     wait(3s)
     expect keeper.stdout().contains("bo has never answered")
+  })
+}
+
+fn world_with_bo_in_dock_2() -> World {
+  var world = new_world()
+  world.machines[1].position = :dock(Dock { dock: 2 })
+  world.machines[1].charge = 38_000 * 100
+  world
+}
+
+test "a robot in a dock that's taken out of FIELD moves to one that's left"
+    with scenarios, Farm = world_with_bo_in_dock_2() {
+  with_field(() => {
+    write_file("field.json", field_file.replace(`"docks": 1`, `"docks": 2`))
+    first = start_command("field.json state")
+    wait(3s)
+    first.signal(:kill)
+
+    write_file("field.json", field_file)
+    keeper = start_command("field.json state")
+    expect becomes_true(10s, () => Farm.machine("bo")?.position == :yard)
+    expect keeper.wait_for_exit(10m) == 0
+    expect keeper.stdout().contains("bo goes to dock 1.")
+    expect not keeper.stdout().contains("silent") and not keeper.stdout().contains("goes to dock 2")
+    expect Farm.unpicked_cm() == 0 and Farm.list_accidents() == []
   })
 }
