@@ -65,7 +65,7 @@ fn Trial.deliver(edit self, poll: Poll) -> Report? {
     return none
   }
 
-  Report.from_wire(try @world.answer(poll), @world.field)
+  Report.from_wire(try @world.answer(poll), @harvest.field)
 }
 
 fn Trial.play_round(edit self) {
@@ -105,6 +105,10 @@ fn Trial.play_to_end(edit self) {
 
   expect @world.unpicked_cm() == 0
   expect @world.machines.all(machine => machine.position is :yard | :dock(_))
+  for machine in @world.machines {
+    if machine.position is :dock(at) { expect at.dock <= @world.field.docks }
+  }
+
   expect @harvest.duties.all(duty => duty.timesheet.total() == 1s * @seconds)
 }
 
@@ -172,6 +176,7 @@ type Mishap =
   | reboots(Slot)
   | keeper_restarts(Pause)
   | keeper_starts_afresh
+  | docks_change(Few)  // between two runs
 
 type Mishaps = List<(Pause, Mishap)> where it.size <= 6
 
@@ -199,6 +204,11 @@ fn Trial.suffer(edit self, mishap: Mishap) {
       @harvest.fleet.resume(200, reserve)
     }
     :keeper_starts_afresh => @start_afresh()
+    :docks_change(docks) => {
+      @world.field.docks = docks
+      @harvest.field.docks = docks
+      @harvest.fleet.resume(200, reserve)
+    }
   }
 }
 
@@ -397,5 +407,20 @@ test "a robot with charge and room to spare never leaves its row with fruit ahea
   while trial.world.machines[0].position is :row(_) { trial.play_round() }
   expect trial.harvest.duties[0].recall is none
   expect trial.world.unpicked_cm() <= overshoot_cm
+  trial.play_to_end()
+}
+
+type Minutes = Int where 0 <= it <= 20
+
+test "a run ends in the docks that FIELD has, whenever their number changes" (
+  before: Few,
+  after: Few,
+  minutes: Minutes,
+  loss: Loss,
+) {
+  var trial = Trial.new([Build { tray_cm: 700 }; 4], rows: 4, length: 1500, docks: before)
+  trial.loss_percent = loss
+  trial.play(minutes * 60)
+  trial.suffer(:docks_change(after))
   trial.play_to_end()
 }
