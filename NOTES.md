@@ -7,7 +7,6 @@ SPEC.md is a short brief. These were decided without the owner.
 - **Are rows open at both ends?** They're taken to be dead ends, off one headland that is wide enough for passing. That's the harder case, since a robot can be boxed in.
 - **What does "found" mean?** The robot answers again, or the supervisor says that it has been switched off and carried away. Time alone never frees a row or a dock.
 - **How far is a report believed?** A place more than a meter past the end of its row counts as no answer, and the meter is a guess at a robot's overshoot. Any other place is believed. A report doesn't say what was picked, so a robot is taken to have picked the part of its job that's behind it, even if someone pushed it there. Only a longer report could tell.
-- **What if `docks` is lowered while a robot stands in a dock that's gone?** Its reports count as no answer, so it's silent until someone moves it. The alternative is to believe it, and send it to the yard.
 
 ## Rules that must always hold
 1. A robot is never sent to a row unless its estimated charge covers the job, the return trip and the reserve.

@@ -30,4 +30,4 @@ The robot takes the poll's order first, and then reports.
 - `tray_percent` has to be 0 once the tray has been unloaded.
 - `place` is `{"in":"yard"}`, `{"in":"dock","dock":2}`, `{"in":"headland","cm":300}` from the yard, or `{"in":"row","row":3,"cm":1250}` from the row's mouth. It's a row or a dock until the robot is completely clear of it.
 
-A report that's malformed, comes from another robot or names a row or a dock that the field lacks counts as no answer. So does one from more than a meter past the end of its row.
+A report that's malformed, comes from another robot or names a row that the field lacks counts as no answer. So does one from a dock numbered below 1, or from more than a meter past the end of its row. One from a dock above the field's last is believed, and the robot is sent to the yard.

@@ -19,7 +19,7 @@ STATE is a folder where the keeper saves the harvest, so that the next run carri
 
 | In FIELD | What it is |
 |-|-|
-| `docks` | How many docks there are. They're in the yard, where the headland begins |
+| `docks` | How many docks there are. They're in the yard, where the headland begins. A robot in a dock with a higher number is sent to the yard, and that dock is never used or counted |
 | `rows` | Each row's `mouth_cm`, along the headland, and its `length_cm`. They're numbered from 1 |
 | `robots` | Each robot's `name` and `address` |
 | `reserve_wh` | What a robot should still have when it gets home. It has to last through any wait for a dock or for the way out |
@@ -54,6 +54,7 @@ Orders
 - Nobody is sent into or along a row, or to a dock, while a robot may hold an order that the keeper has no record of. That's one that is new to the STATE folder, or has reported moving under a higher number than it was given. It lasts until the robot confirms a stop under a still higher number, or is found.
 - A task that breaks none of these rules, and that an answering robot at rest can begin from where it stands, isn't refused. The exception is a job for a robot whose driving hasn't been measured.
 - The planner only gives a dock that the field has, or a job that lies in an unpicked stretch of one of its rows, costed from where that row really is.
+- A report from a dock above `docks` is believed, and no plan leaves an answering robot at rest there.
 - A run starts with the reserve, the gap and the number of docks that FIELD has now, whatever an earlier run saved. No round changes the reserve or the gap.
 
 Lost polls and restarts
@@ -75,7 +76,7 @@ The crop and the account
 
 ## What's only tested
 
-- That the learned rates are good enough to get a robot home, and that every meter is handed to some robot in the end. Staggering, clearing the way, the queue for docks, which robot gives way and that no more do than are needed are tested too. src/trials.tests plays whole harvests with lost and late polls, overshoots, reboots, restarts and new STATE folders, against simulated robots that notice clashing orders, collisions and flat batteries.
+- That the learned rates are good enough to get a robot home, and that every meter is handed to some robot in the end. Staggering, clearing the way, the queue for docks, which robot gives way and that no more do than are needed are tested too. src/trials.tests plays whole harvests with lost and late polls, overshoots, reboots, restarts, changes to `docks` and new STATE folders, against simulated robots that notice clashing orders, collisions and flat batteries.
 - That a round is planned in good time, and that a run ends soon after the robots are home.
 - Stopping a robot that's already under way, when another turns up in its way or falls silent in its row, or its job stops being affordable. So is dropping the orders that a frozen keeper had planned.
 - The JSON of the polls and the reports, and carrying them over the network to and from the right robot's record.

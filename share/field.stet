@@ -30,6 +30,10 @@ pub fn Field.row(self, number: Int) -> Row? {
 
 pub fn Field.has_dock(self, number: Int) -> Bool { 1 <= number <= @docks }
 
+pub fn Field.is_working_dock(self, place: Place) -> Bool {
+  place is :dock(dock) and @has_dock(dock)
+}
+
 pub fn Place.is_home(self) -> Bool { self is :yard | :dock(_) }
 
 // Returns how far into this row the place is, or none if it's elsewhere.

@@ -1,6 +1,7 @@
 // Shares the docks among the robots that are waiting in the yard.
+import /share/field { Field }
 import ./fleet { forgets_nothing }
-import ./harvest { Harvest, stays_in_field }
+import ./harvest { Harvest, leaves_none_in_old_docks, stays_in_field }
 import ./robot { Robot }
 import ./timesheet { is_rested }
 
@@ -12,6 +13,7 @@ pub data GivingWay { leaver: Size, waiter: Size }
 pub fn share_out(edit harvest: Harvest) -> List<GivingWay> {
   claim forgets_nothing(old harvest.fleet, harvest.fleet)
   claim stays_in_field(old harvest, harvest.fleet)
+  claim if leaves_none_in_old_docks(old harvest) { leaves_none_in_old_docks(harvest) }
   claim leaves_none_in_danger(harvest.fleet.robots, harvest.field.docks)
 
   queue = emptiest_first(harvest.robots(), robot => {
@@ -24,7 +26,7 @@ pub fn share_out(edit harvest: Harvest) -> List<GivingWay> {
   }
 
   given_way = give_way(edit harvest)
-  unserved -= harvest.robots().count(robot => is_leaving_dock(robot))
+  unserved -= harvest.robots().count(robot => is_leaving_dock(robot, harvest.field))
   for index in 0..harvest.robots().size {
     if unserved > 0 and is_done_docking(harvest.robots()[index]) {
       if harvest.fleet.try_assign(index, :go_to_yard) { unserved -= 1 }
@@ -108,8 +110,7 @@ fn best_to_give_way(harvest: Harvest) -> Size? {
   var able = List<Size>()
   for index, robot in harvest.robots() {
     if robot.is_ready()
-        and robot.known().place is :dock(dock)
-        and harvest.field.has_dock(dock)
+        and harvest.field.is_working_dock(robot.known().place)
         and robot.known().charge >= robot.reserve {
       able.push(index)
     }
@@ -149,9 +150,9 @@ fn send_to_free_dock(edit harvest: Harvest, index: Size) -> Bool {
   false
 }
 
-fn is_leaving_dock(robot: Robot) -> Bool {
+fn is_leaving_dock(robot: Robot, field: Field) -> Bool {
   robot.contact is :answering
-    and robot.place() is some(:dock(_))
+    and field.is_working_dock(robot.known().place)
     and robot.task is :pick(_) | :go_to_yard
 }
 

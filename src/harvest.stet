@@ -79,6 +79,15 @@ pub spec fn stays_in_field(before: Harvest, after: Fleet) -> Bool {
   }
 }
 
+// No robot that could be given a task is standing in a dock that has been taken out of FIELD.
+pub spec fn leaves_none_in_old_docks(harvest: Harvest) -> Bool {
+  every robot in harvest.fleet.robots {
+    if robot.is_ready() and robot.reading?.place is some(:dock(dock)) {
+      dock <= harvest.field.docks
+    }
+  }
+}
+
 // Takes in each robot's answer, or none for one that gave no answer. `elapsed` is the time since
 // the round before.
 pub fn Harvest.record(edit self, answers: [Report?], elapsed: Duration, silent_after: Duration) {

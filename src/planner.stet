@@ -2,7 +2,7 @@
 import ./dispatch
 import ./docks { GivingWay }
 import ./fleet { forgets_nothing }
-import ./harvest { Harvest, keeps_books, stays_in_field }
+import ./harvest { Harvest, keeps_books, leaves_none_in_old_docks, stays_in_field }
 import ./recall
 import ./robot { Robot }
 
@@ -13,6 +13,7 @@ pub fn plan(edit harvest: Harvest) -> List<GivingWay> {
   claim forgets_nothing(old harvest.fleet, harvest.fleet)
   claim stays_in_field(old harvest, harvest.fleet)
   claim docks.leaves_none_in_danger(harvest.fleet.robots, harvest.field.docks)
+  claim leaves_none_in_old_docks(harvest)
 
   recall.review_recalls(edit harvest)
   recall.stagger(edit harvest)

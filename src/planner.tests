@@ -154,7 +154,7 @@ test "a run isn't over until each robot is home, unloaded, half charged and not 
 
 type Docks = Int where it >= 1
 type Capacity = MilliwattHours where it > 0
-type Spot = in_yard | in_dock | on_headland(Centimeters) | in_row(Percent)
+type Spot = in_yard | in_dock(Docks) | on_headland(Centimeters) | in_row(Percent)
 
 // An answer from any field. `lead` is how far its number is ahead of the keeper's.
 data Sighting {
@@ -171,7 +171,7 @@ type Lead = Int where -1 <= it <= 1
 fn Sighting.report(self, robot: Robot, row: Row) -> Report {
   place: Place = match @spot {
     :in_yard => :yard
-    :in_dock => :dock(1)
+    :in_dock(dock) => :dock(dock)
     :on_headland(along) => :headland(along)
     :in_row(percent) => :row(row, row.length * percent / 100)
   }
@@ -307,4 +307,28 @@ test "a robot that's backing up is stopped if another turns up within the gap be
   _ = round(edit harvest, [stopped(1, at(3100)), stopped(1, :yard)])
   expect round(edit harvest, [moving(2, at(3090)), stopped(1, at(2799))])[0] is none
   expect round(edit harvest, [moving(2, at(3080)), stopped(2, at(2800))])[0] == :stop
+}
+
+test "a robot in a dock that's gone is sent to the yard, rested or not, though there's work" {
+  var harvest = harvest_with([:dock(2)])
+  expect round(edit harvest, [stopped(1, :dock(2), each(38_000, full))]) == [:go_to_yard]
+}
+
+test "a dock that's gone doesn't count as being vacated" {
+  var harvest = harvest_with([:dock(2), :dock(1), :yard], rows: [])
+  (docked, waiting) = each((full, 38_000), (38_000, 4999))
+  answers: [Report?] = [
+    stopped(1, :dock(2)),
+    stopped(1, :dock(1), docked),
+    stopped(1, :yard, waiting),
+  ]
+  expect round(edit harvest, answers) == [:go_to_yard, :go_to_yard, :stop]
+}
+
+test "a silent robot in a dock that's gone doesn't hold up an early recall" {
+  var harvest = harvest_with([:yard, :yard, :dock(2)])
+  harvest.record([stopped(1, :yard), stopped(1, :yard), none], 2s, 2s)
+  _ = plan(edit harvest)
+  answers: [Report?] = [moving(2, at(3000), tray: 50), moving(2, :row(row_2, 3000), tray: 60), none]
+  expect round(edit harvest, answers) == [none, :stop, :stop]
 }

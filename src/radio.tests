@@ -13,13 +13,14 @@ fn heard_from(place: Place) -> Answer { :heard(stopped(7, place, charge: 5, tray
 test "a report is taken as it was sent" {
   expect answer_to(`{"in":"yard"}`) == heard_from(:yard)
   expect answer_to(`{"in":"dock","dock":2}`) == heard_from(:dock(2))
+  expect answer_to(`{"in":"dock","dock":3}`) == heard_from(:dock(3))
   expect answer_to(`{"in":"headland","cm":30}`) == heard_from(:headland(30))
   expect answer_to(`{"in":"row","row":1,"cm":30}`) == heard_from(:row(row_1, 30))
 }
 
 test "a report that can't be trusted counts as no answer" {
   expect answer_to(`{"in":"yard"}`, robot: "bo") == :unheard("another robot answered")
-  expect answer_to(`{"in":"dock","dock":3}`) == :unheard("it isn't anywhere in this field")
+  expect answer_to(`{"in":"dock","dock":0}`) == :unheard("it isn't anywhere in this field")
   expect answer_to(`{"in":"row","row":0,"cm":30}`) == :unheard("it isn't anywhere in this field")
   expect answer_to("[") is :unheard(why) and why.starts_with("its report is malformed")
 }

@@ -2,7 +2,7 @@
 import /share/field { Stretch }
 import ./dispatch { RowUsers, must_clear, shortest_job }
 import ./fleet { forgets_nothing, gap_behind }
-import ./harvest { Harvest, Recall, stays_in_field }
+import ./harvest { Harvest, Recall, leaves_none_in_old_docks, stays_in_field }
 import ./robot { Job, Robot }
 import ./timesheet { is_rested }
 
@@ -66,7 +66,8 @@ fn spare_docks(harvest: Harvest) -> Int {
   var spare = harvest.field.docks
   for index, robot in harvest.robots() {
     reading = robot.reading else continue
-    has_dock = reading.place is :dock(_) or robot.task is :dock(_)
+    has_dock = harvest.field.is_working_dock(reading.place)
+      or robot.task is :dock(dock) and harvest.field.has_dock(dock)
     is_coming = harvest.duties[index].recall is not none
       or robot.task.track() is none and not is_rested(reading)
     if robot.contact is :silent {
@@ -132,14 +133,16 @@ fn is_obstructed(harvest: Harvest, index: Size) -> Bool {
 pub fn bring_back(edit harvest: Harvest) {
   claim forgets_nothing(old harvest.fleet, harvest.fleet)
   claim stays_in_field(old harvest, harvest.fleet)
+  claim leaves_none_in_old_docks(harvest)
 
   for index in 0..harvest.robots().size {
     robot = harvest.robots()[index]
     if not robot.is_ready() { continue }
     match robot.known().place {
       :row(row, depth) => { _ = harvest.fleet.try_assign(index, :leave_row(row, depth)) }
-      :headland(_) => { _ = harvest.fleet.try_assign(index, :go_to_yard) }
-      :yard | :dock(_) => {}
+      :yard => {}
+      :dock(dock) if harvest.field.has_dock(dock) => {}
+      :headland(_) | :dock(_) => { _ = harvest.fleet.try_assign(index, :go_to_yard) }
     }
   }
 }

@@ -16,7 +16,8 @@ pub data Report { number: OrderNumber, is_stopped: Bool, reading: Reading }
 // off its whole job, and to take the row for empty.
 const max_overshoot = 100
 
-// Returns none if the report names a place that the field doesn't have.
+// Returns none if the report names a place that the field can't have. A dock above the field's last
+// is believed, since a robot may have been in it when it was taken out of FIELD.
 pub fn Report.from_wire(sent: wire.Report, field: Field) -> Report? {
   claim if result is some(report) {
     report.number == sent.number
@@ -29,13 +30,13 @@ pub fn Report.from_wire(sent: wire.Report, field: Field) -> Report? {
 
   claim (result is not none) == match sent.place {
     :yard | :headland(_) => true
-    :dock(at) => 1 <= at.dock <= field.docks
+    :dock(at) => at.dock >= 1
     :row(at) => field.row(at.row) is some(row) and at.cm <= row.length + 100
   }
 
   place: Place = match sent.place {
     :yard => :yard
-    :dock(at) => if field.has_dock(at.dock) { :dock(at.dock) } else { return none }
+    :dock(at) => if at.dock >= 1 { :dock(at.dock) } else { return none }
     :headland(at) => :headland(at.cm)
     :row(at) => {
       row = try field.row(at.row)
