@@ -3,6 +3,7 @@
 import random
 import /share/field { Field, Row, Stretch }
 import /share/wire { InRow, Poll }
+import ./account { account }
 import ./dispatch
 import ./docks { share_out }
 import ./energy { Gauge }
@@ -27,9 +28,16 @@ type Trial {
   is_staggered: Bool = true,
 }
 
-fn Trial.new(builds: [Build], rows: Int, length: Int, docks: Int, seed: Int = 0) -> Trial {
+fn Trial.new(
+  builds: [Build],
+  rows: Int,
+  length: Int,
+  docks: Int,
+  seed: Int = 0,
+  first_mouth: Int = 1000,
+) -> Trial {
   field = Field {
-    rows: List.filled_by(rows, i => Row { number: i + 1, mouth: 1000 + 150 * i, length }),
+    rows: List.filled_by(rows, i => Row { number: i + 1, mouth: first_mouth + 150 * i, length }),
     docks,
   }
 
@@ -423,4 +431,32 @@ test "a run ends in the docks that FIELD has, whenever their number changes" (
   trial.play(minutes * 60)
   trial.suffer(:docks_change(after))
   trial.play_to_end()
+}
+
+// There's one dock, and one row of a meter. The robots are in the yard with this much of 100 Wh.
+fn distant_row(mouth: Int, charges_wh: [Int]) -> Trial {
+  builds = List.filled(charges_wh.size, Build {})
+  var trial = Trial.new(builds, rows: 1, length: 100, docks: 1, first_mouth: mouth)
+  for index, wh in charges_wh { trial.world.machines[index].charge = wh * 1000 * 100 }
+  trial
+}
+
+fn Trial.says_too_far(self) -> Bool { account(@harvest).contains("too far") }
+
+test "a robot at 92% charges on for a row that needs 95%, which is never called too far" {
+  var trial = distant_row(188_000, [92])
+  while not planner.is_over(trial.harvest) {
+    trial.play_round()
+    expect not trial.says_too_far() and trial.seconds < 3 * 3600
+  }
+
+  expect trial.world.unpicked_cm() == 0
+}
+
+test "a row that a full robot can't reach is called too far, and nobody is sent anywhere" {
+  var trial = distant_row(250_000, [92])
+  for _ in 0..100 {
+    trial.play_round()
+    expect trial.says_too_far() and trial.harvest.robots()[0].poll().order == :stop
+  }
 }
