@@ -460,3 +460,31 @@ test "a row that a full robot can't reach is called too far, and nobody is sent 
     expect trial.says_too_far() and trial.harvest.robots()[0].poll().order == :stop
   }
 }
+
+// Plays until a robot has a job, for longer than it takes to charge three from empty.
+fn Trial.begins_picking(edit self) -> Bool {
+  while @seconds < 3600 {
+    @play_round()
+    if @harvest.robots().any(robot => robot.is_on_job()) { return true }
+  }
+
+  false
+}
+
+// A rested robot can begin a row about 1,800 m away, and a full one about 2,000 m.
+type FarMouth = Int where 170_000 <= it <= 210_000
+type Charge = Int where 5 <= it <= 100
+type Charges = List<Charge> where 1 <= it.size <= 3
+
+test "a row is begun if full robots would begin it, and is otherwise called too far" (
+  mouth: FarMouth,
+  charges_wh: Charges,
+) {
+  var with_full = distant_row(mouth, [100])
+  is_in_reach = with_full.begins_picking()
+
+  var trial = distant_row(mouth, charges_wh)
+  trial.play_round()
+  expect trial.says_too_far() != is_in_reach
+  expect trial.begins_picking() == is_in_reach
+}
