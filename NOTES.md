@@ -26,6 +26,7 @@ Recalls
 Docks
 - The emptiest battery in the yard gets the next dock.
 - Unless it gives way, a robot stays docked until it's rested, which is an empty tray and 90% charge. After that it leaves only for work, or for another that's waiting.
+- When no robot could begin any of what's left at 90%, each that could begin some of it when full queues for a dock, and keeps it until it can or has to give way. Silent robots, and the rows that they block, don't hold that up. Its time above 90% counts as waiting.
 - Only a robot that has confirmed a stop is in danger, or gives way. A rested one is never in danger, however large the reserve.
 - For a robot in danger, a dock is being vacated from when its occupant is sent away until that one falls silent. A free dock counts as coming even while a robot that might be anywhere blocks it.
 
@@ -36,7 +37,7 @@ Jobs
 - A robot at rest at most 100 cm past the start of an unpicked stretch backs up to it, if the job ends deeper than it stands and the gap behind is clear. Otherwise it takes the next stretch ahead, or leaves the row.
 - A job uses at most nine tenths of the charge above the reserve. It's cut short if it stops being affordable.
 - A robot is stopped if another turns up in its way. For a picker, that includes the gap past the end of its job, and the gap behind its start while it may be backing up.
-- A stretch that no robot can afford is named in the account, and the keeper runs on until `finish`.
+- The account calls a stretch too far if no robot on the field could begin it when full, and the keeper runs on until `finish`. It doesn't while a robot has a job there, or one has never answered.
 
 Learning
 - Driving and picking have separate rates, each measured over at least a meter and 1% of the battery. A rate rises at once, by up to double, and falls by a quarter of the difference.

@@ -77,6 +77,7 @@ The crop and the account
 ## What's only tested
 
 - That the learned rates are good enough to get a robot home, and that every meter is handed to some robot in the end. Staggering, clearing the way, the queue for docks, which robot gives way and that no more do than are needed are tested too. src/trials.tests plays whole harvests with lost and late polls, overshoots, reboots, restarts, changes to `docks` and new STATE folders, against simulated robots that notice clashing orders, collisions and flat batteries.
+- That a robot charges past 90% when only work that needs it is left, and when the account calls a row too far.
 - That a round is planned in good time, and that a run ends soon after the robots are home.
 - Stopping a robot that's already under way, when another turns up in its way or falls silent in its row, or its job stops being affordable. So is dropping the orders that a frozen keeper had planned.
 - The JSON of the polls and the reports, and carrying them over the network to and from the right robot's record.

@@ -1,12 +1,10 @@
 // The supervisor's running account: where the time has gone, and what's holding things up.
 import unicode
 import /share/field { meters }
-import ./crop { RowCrop }
-import ./dispatch { shortest_job }
-import ./energy { Budget }
 import ./harvest { Duty, Harvest }
+import ./reach { is_too_far }
 import ./robot { Robot }
-import ./timesheet { Activity, activity, rested_charge }
+import ./timesheet { Activity, activity }
 
 pub fn account(harvest: Harvest) -> Text {
   var text = "The account so far:\n{time_table(harvest)}"
@@ -18,7 +16,7 @@ pub fn account(harvest: Harvest) -> Text {
   }
 
   for crop in left {
-    if is_out_of_reach(harvest, crop) {
+    if is_too_far(crop, harvest.robots()) {
       text.add("What's left of row {crop.row.number} is too far for any robot's battery.\n")
     }
   }
@@ -80,23 +78,6 @@ pub fn silence(robot: Robot) -> Text {
 
   if blocked.is_empty() { return last_seen }
   "{last_seen} It blocks {blocked.join(" and ")} until it's found."
-}
-
-// No robot could begin on it, even straight from a dock.
-fn is_out_of_reach(harvest: Harvest, crop: RowCrop) -> Bool {
-  next = crop.unpicked.first() else return false
-  known = harvest.robots().filter(robot => robot.reading is not none)
-  not known.is_empty() and known.all(robot => {
-    rested = Budget {
-      place: :yard,
-      charge: max(robot.known().charge, rested_charge(robot.known().capacity)),
-      reserve: robot.reserve,
-      driving: robot.driving.rate,
-      picking: robot.picking.rate,
-    }
-
-    rested.reach(crop.row, next.from) < min(shortest_job, next.to - next.from)
-  })
 }
 
 fn clock_time(time: Duration) -> Text {

@@ -1,23 +1,26 @@
 // Shares the docks among the robots that are waiting in the yard.
 import /share/field { Field }
+import ./crop { RowCrop }
 import ./fleet { forgets_nothing }
 import ./harvest { Harvest, leaves_none_in_old_docks, stays_in_field }
+import ./reach { far_work, needs_dock }
 import ./robot { Robot }
 import ./timesheet { is_rested }
 
 // The robot at `leaver` in the fleet gives up its dock, because the one at `waiter` is in danger.
 pub data GivingWay { leaver: Size, waiter: Size }
 
-// The emptiest battery goes first, since waiting drains it further. A rested robot stays on charge
-// until another needs its dock.
+// The emptiest battery goes first, since waiting drains it further. A robot that has charged enough
+// stays until another needs its dock.
 pub fn share_out(edit harvest: Harvest) -> List<GivingWay> {
   claim forgets_nothing(old harvest.fleet, harvest.fleet)
   claim stays_in_field(old harvest, harvest.fleet)
   claim if leaves_none_in_old_docks(old harvest) { leaves_none_in_old_docks(harvest) }
   claim leaves_none_in_danger(harvest.fleet.robots, harvest.field.docks)
 
+  far_rows = far_work(harvest)
   queue = emptiest_first(harvest.robots(), robot => {
-    robot.is_ready() and robot.known().place is :yard and not is_rested(robot.known())
+    robot.is_ready() and robot.known().place is :yard and needs_dock(robot, far_rows)
   })
 
   var unserved = 0
@@ -28,7 +31,7 @@ pub fn share_out(edit harvest: Harvest) -> List<GivingWay> {
   given_way = give_way(edit harvest)
   unserved -= harvest.robots().count(robot => is_leaving_dock(robot, harvest.field))
   for index in 0..harvest.robots().size {
-    if unserved > 0 and is_done_docking(harvest.robots()[index]) {
+    if unserved > 0 and is_done_docking(harvest.robots()[index], far_rows) {
       if harvest.fleet.try_assign(index, :go_to_yard) { unserved -= 1 }
     }
   }
@@ -156,6 +159,6 @@ fn is_leaving_dock(robot: Robot, field: Field) -> Bool {
     and robot.task is :pick(_) | :go_to_yard
 }
 
-fn is_done_docking(robot: Robot) -> Bool {
-  robot.is_ready() and robot.known().place is :dock(_) and is_rested(robot.known())
+fn is_done_docking(robot: Robot, far_rows: [RowCrop]) -> Bool {
+  robot.is_ready() and robot.known().place is :dock(_) and not needs_dock(robot, far_rows)
 }

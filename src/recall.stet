@@ -3,6 +3,7 @@ import /share/field { Stretch }
 import ./dispatch { RowUsers, must_clear, shortest_job }
 import ./fleet { forgets_nothing, gap_behind }
 import ./harvest { Harvest, Recall, leaves_none_in_old_docks, stays_in_field }
+import ./reach { far_work, needs_dock }
 import ./robot { Job, Robot }
 import ./timesheet { is_rested }
 
@@ -63,13 +64,14 @@ fn percent_spent(harvest: Harvest, index: Size) -> Int? {
 
 // Returns the number of docks, less the robots that hold one or will soon ask for one.
 fn spare_docks(harvest: Harvest) -> Int {
+  far_rows = far_work(harvest)
   var spare = harvest.field.docks
   for index, robot in harvest.robots() {
     reading = robot.reading else continue
     has_dock = harvest.field.is_working_dock(reading.place)
       or robot.task is :dock(dock) and harvest.field.has_dock(dock)
     is_coming = harvest.duties[index].recall is not none
-      or robot.task.track() is none and not is_rested(reading)
+      or robot.task.track() is none and needs_dock(robot, far_rows)
     if robot.contact is :silent {
       if has_dock { spare -= 1 }
     } else if is_coming {
