@@ -42,8 +42,18 @@ pub fn share_out(edit harvest: Harvest) -> List<GivingWay> {
 // There's a dock coming for each robot that waits in the yard with less than half the reserve, or
 // else no docked robot holds the reserve and could be told to give way.
 pub spec fn leaves_none_in_danger(robots: [Robot], docks: Int) -> Bool {
-  coming = docks_coming(robots, docks)
-  robots.count(robot => is_in_danger(robot)) <= coming or none_can_give_way(robots, docks)
+  number_in_danger(robots) <= docks_coming(robots, docks) or none_can_give_way(robots, docks)
+}
+
+spec fn number_in_danger(robots: [Robot]) -> Int {
+  robots.count(robot => {
+    robot.contact is :answering
+      and robot.phase is :at_rest
+      and robot.reading is some(now)
+      and now.place is :yard
+      and 2 * now.charge < robot.reserve
+      and (now.tray > 0 or now.charge < now.capacity * 90 / 100)
+  })
 }
 
 spec fn none_can_give_way(robots: [Robot], docks: Int) -> Bool {
@@ -70,6 +80,7 @@ spec fn is_coming(robots: [Robot], dock: Int) -> Bool {
 
 // For each robot in danger that has no dock coming, the best charged docked robot goes to the yard.
 fn give_way(edit harvest: Harvest) -> List<GivingWay> {
+  claim forgets_nothing(old harvest.fleet, harvest.fleet)
   claim leaves_none_in_danger(harvest.fleet.robots, harvest.field.docks)
 
   var given_way = List<GivingWay>()
@@ -88,8 +99,7 @@ fn give_way(edit harvest: Harvest) -> List<GivingWay> {
 // dock counts even while an unlocated robot blocks it, and so does one whose robot misses a poll as
 // it leaves. Otherwise one robot in danger would empty every dock.
 fn first_unserved_in_danger(robots: [Robot], docks: Int) -> Size? {
-  claim (result is none)
-    == (robots.count(robot => is_in_danger(robot)) <= docks_coming(robots, docks))
+  claim (result is none) == (number_in_danger(robots) <= docks_coming(robots, docks))
 
   in_danger = emptiest_first(robots, is_in_danger)
   var served = 0
@@ -109,6 +119,13 @@ fn keeps_dock(robot: Robot, dock: Int) -> Bool {
 
 fn best_to_give_way(harvest: Harvest) -> Size? {
   claim if result is none { none_can_give_way(harvest.fleet.robots, harvest.field.docks) }
+
+  // Giving way doesn't put the one that leaves in danger.
+  claim if result is some(index) {
+    harvest.fleet.robots.get(index) is some(robot)
+      and robot.reading is some(now)
+      and now.charge >= robot.reserve
+  }
 
   var able = List<Size>()
   for index, robot in harvest.robots() {
