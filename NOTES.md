@@ -1,12 +1,10 @@
 # Notes
 
 ## Open questions
-SPEC.md is a short brief. These were decided without the owner.
+These were decided without the owner.
 
-- **What do real robots speak?** The brief names no protocol, so PROTOCOL.md defines one. Real robots need an adapter.
-- **Are rows open at both ends?** They're taken to be dead ends, off one headland that is wide enough for passing. That's the harder case, since a robot can be boxed in.
-- **What does "found" mean?** The robot answers again, or the supervisor says that it has been switched off and carried away. Time alone never frees a row or a dock.
-- **How far is a report believed?** A place more than a meter past the end of its row counts as no answer, and the meter is a guess at a robot's overshoot. Any other place is believed. A report doesn't say what was picked, so a robot is taken to have picked the part of its job that's behind it, even if someone pushed it there. Only a longer report could tell.
+- **Should a robot give way while nobody can be given a dock?** That's while another might be anywhere, and blocks them all. Today one still does for each robot in danger, as rule 7 asks, so its dock stands empty until the block ends. The alternative is to let it charge until then.
+- **Should a robot that charges on for far work take a margin?** Today it sets out as soon as it can afford the shortest job. If its driving proves over a tenth dearer than was thought, it turns back. The alternative is to charge it fully first.
 
 ## Rules that must always hold
 1. A robot is never sent to a row unless its estimated charge covers the job, the return trip and the reserve.
@@ -48,6 +46,7 @@ Silence
 - When a robot falls silent in a row, those nearer the mouth come out, and those beyond it stand still to save their charge.
 - A robot that has never answered might be anywhere, so it blocks every row and dock.
 - It goes on blocking them until it has confirmed a stop or is found, since it may hold an order from before this STATE folder. That takes a second poll. The same goes for one that's moving on an order that the keeper has no record of.
+- A robot is found when it answers again, or the supervisor says that it has been carried away. Time alone never frees a row or a dock.
 - A robot that was found and carried away rejoins when it answers.
 
 Runs

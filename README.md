@@ -49,7 +49,7 @@ Orders
 - When a job is given, it ends more than `gap_cm` short of any robot ahead, and of anywhere that robot's order may take it.
 - A job only has a robot back up by 100 cm or less, and then ends deeper than it stands. When it's given, it begins more than `gap_cm` from any robot nearer the mouth, and from anywhere that robot's order may take it. While the job lasts, the robot holds the row back to there until it answers from deeper than it stood.
 - A dock is never given to a robot while another holds an order for it, or was last heard from it.
-- After each plan, there's a dock free or being vacated for each robot in danger, or else no answering robot at rest in a dock holds the reserve. Here a robot in danger is one that's answering, has confirmed a stop and isn't rested.
+- After each plan, there's a dock free or being vacated for each robot in danger, or else no answering robot at rest in a dock holds the reserve. Here a robot in danger is one that's answering, has confirmed a stop and isn't rested. The one that's chosen to give way holds the reserve.
 - No robot is sent to pick in a row if one that isn't answering was last heard from there, holds an order there, or has never answered and hasn't been found.
 - Nobody is sent into or along a row, or to a dock, while a robot may hold an order that the keeper has no record of. That's one that is new to the STATE folder, or has reported moving under a higher number than it was given. It lasts until the robot confirms a stop under a still higher number, or is found.
 - A task that breaks none of these rules, and that an answering robot at rest can begin from where it stands, isn't refused. The exception is a job for a robot whose driving hasn't been measured.
@@ -84,4 +84,4 @@ The crop and the account
 - Which heading a robot's time goes under, its meters picked, the printed account, and that a run's rounds cover it from start to end.
 - Loading the saved file, and what happens on a kill, a power cut or a full disk (src/main.tests). test/harvest.py runs the built programs, with up to 100 robots.
 
-It has never driven a real robot. Nothing checks that a robot really picked what it passed (see NOTES.md).
+It has never driven a real robot. A report doesn't say what was picked, so a robot that's pushed along its job can't be told from one that picked, and that stretch is crossed off.
