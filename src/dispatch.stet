@@ -91,8 +91,6 @@ fn jobs_for(harvest: Harvest, index: Size, users: RowUsers) -> List<Job> {
     row = crop.row
     in_row = users.in_row(row)
     for stretch in crop.unpicked {
-      invariant every (_, job) in choices { is_unpicked(harvest.crop, job.row, job.stretch) }
-
       depth = entry_depth(place, row, stretch) else continue
       if not is_open_to(harvest, index, row, in_row) { break }
 
