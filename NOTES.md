@@ -3,17 +3,20 @@
 ## Open questions
 These were decided without the owner.
 
-- **Should a robot give way while nobody can be given a dock?** That's while another might be anywhere, and blocks them all. Today one still does for each robot in danger, as rule 7 asks, so its dock stands empty until the block ends. The alternative is to let it charge until then.
-- **Should a robot that charges on for far work take a margin?** Today it sets out as soon as it can afford the shortest job. If its driving proves over a tenth dearer than was thought, it turns back. The alternative is to charge it fully first.
+- **What should happen to a last dock that's doing nothing, once another is opened?** Today it gets the whole limit again, from the charge that its robot has then, and is closed if that runs out. The alternatives are to close it at once, though the power may just have come back, or to leave its robot there for good.
+- **Is a robot that charges on past 90% for far work "rested", when a docking is judged?** Today it isn't. So a dead dock is closed under it, and at a second it's stuck. Otherwise it would either wait there for ever, or close every dock but one.
+- **Should the robot in a last dock that's doing nothing still give way?** Today it does, since rule 7 outranks its staying there. The one in danger is then in the dock when the power comes back, but is stuck there if it has already had a dock closed.
 
 ## Rules that must always hold
 1. A robot is never sent to a row unless its estimated charge covers the job, the return trip and the reserve.
 2. No two robots are directed toward each other in one row, and none is directed into one that's standing there. That includes backing up.
-3. A dock is reassigned only after its occupant is confirmed gone, even if it was given up.
+3. A dock is reassigned only after its occupant is confirmed gone, even if it was given up, the dock was closed or opened, or the occupant was freed.
 4. A silent robot blocks its row until it's found, even if the keeper restarts.
 5. Every meter of every row is handed to some robot, and none is written off as picked when it wasn't.
 6. Every moment of a robot's time is in the supervisor's account exactly once.
 7. No robot is left in danger, with no dock coming, while a docked robot could give way.
+8. From the alarm until it's freed or found, a stuck robot is sent no order but a stop, even across a restart.
+9. Nobody is sent to a closed dock, or to pick in a row where a stuck robot stands.
 
 ## Other rules that a user would notice
 Recalls
@@ -24,9 +27,9 @@ Recalls
 Docks
 - The emptiest battery in the yard gets the next dock.
 - Unless it gives way, a robot stays docked until it's rested, which is an empty tray and 90% charge. After that it leaves only for work, or for another that's waiting.
-- When no robot could begin any of what's left at 90%, each that could begin some of it when full queues for a dock, and keeps it until it can or has to give way. Silent robots, and the rows that they block, don't hold that up. Its time above 90% counts as waiting.
-- Only a robot that has confirmed a stop is in danger, or gives way. A rested one is never in danger, however large the reserve.
-- For a robot in danger, a dock is being vacated from when its occupant is sent away until that one falls silent. A free dock counts as coming even while a robot that might be anywhere blocks it.
+- When no robot could begin any of what's left at 90%, each that could begin some of it when full queues for a dock, and keeps it until it can or has to give way. Silent and stuck robots, and the rows that they block, don't hold that up. Its time above 90% counts as waiting.
+- Only a robot that has confirmed a stop, and isn't stuck, is in danger, or gives way. A rested one is never in danger, however large the reserve.
+- For a robot in danger, a dock is being vacated from when its occupant is sent away until that one falls silent or is stuck. A free dock counts as coming even while a robot that might be anywhere blocks it.
 
 Jobs
 - A robot goes on to another row without docking if it has half its charge and its tray is at most half full.
@@ -49,10 +52,23 @@ Silence
 - A robot is found when it answers again, or the supervisor says that it has been carried away. Time alone never frees a row or a dock.
 - A robot that was found and carried away rejoins when it answers.
 
+Stuck robots
+- The spot may be any that the robot has reported from. The wait for the poll that carries an order counts as time on it, but a robot that answers that it has set off has until its next answer to move. Time spent being told to stop doesn't count.
+- Until it confirms the stop, a stuck robot also blocks the row or dock that it was sent to. Neither clock runs while it's stuck, and it isn't recalled.
+- `freed` on a robot that's also silent ends its being stuck, and it goes on blocking as a silent one.
+- One round puts at most `--silent-after` on either clock, so a keeper that was frozen doesn't blame the robots.
+- What's typed is obeyed before that round's alarms, so `freed` and `open dock` never undo one that the supervisor hasn't seen.
+
+Failed and closed docks
+- A docking's clock starts afresh, with its highest charge and lowest tray, whenever a robot comes to need the open dock that it's in. It doesn't run while the robot is on an order to move.
+- A robot has "had a dock closed" only if its own docking failed, and not by `close dock`. Being found, a restart and `open dock` don't clear that.
+- A last dock that's doing nothing is told of once for each docking. It stays in the account through silence and restarts, until its robot gains, leaves or no longer needs it, or it's no longer the only open dock.
+- A closed dock that's taken out of FIELD isn't listed and can't be opened, and is still closed if it's put back.
+
 Runs
-- A run ends when the picking is done and every robot on the field is home, unloaded and at least half charged. A silent robot holds that up, but a missed poll doesn't.
+- A run ends when the picking is done and every robot on the field is home, unloaded and at least half charged. A silent or stuck robot holds that up, even after `finish`, but a missed poll doesn't. So does one that needs a dock while they're all closed or dead.
 - If the keeper can't save or print, it stops the robots and exits. Output that's merely unread holds nothing up, and past 16 MB it's dropped and counted.
 - The account covers the whole harvest, but not the time when no keeper was running. One that is killed, or can't save, loses the time since its last save.
 - A robot that's being told to stop counts as waiting. So does all the time for which the keeper was frozen, though the robots may have gone on picking.
 - A STATE folder belongs to one list of rows and robots' names. The other settings may change between runs, and hold from the start of the next. The first guesses only count in a new folder.
-- `--new-harvest` keeps the learned rates, and is refused while a robot may still be picking.
+- `--new-harvest` keeps the learned rates and all that's known of stuck robots and failed docks, and is refused while a robot may still be picking.
