@@ -12,6 +12,8 @@ pub shared port Farm = World {
   unpicked_cm,
   list_accidents,
   set_muted,
+  set_jammed,
+  set_broken,
   carry_off,
   machine,
 }

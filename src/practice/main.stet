@@ -19,7 +19,8 @@ type Speed = Int where 1 <= it <= 1000
 
 Options is cli.Cli { field as "FIELD", listen as "--listen HOST:PORT" }
 
-const help = "Type `mute NAME`, `unmute NAME` or `carry NAME`. Ctrl-D ends the practice."
+const help = "Type `mute NAME`, `unmute NAME`, `carry NAME`, `jam NAME`, `unjam NAME`, `break N` "
+  + "or `mend N`. Ctrl-D ends the practice."
 
 // The robots differ a little, so that the keeper has something to learn.
 fn new_world(site: Site) -> World {
@@ -32,12 +33,16 @@ fn new_world(site: Site) -> World {
   World.new(site.field(), machines)
 }
 
-// Returns false if the line isn't a command for one of the robots.
+// Returns false if the line isn't a command for one of the robots or docks.
 fn obey(line: Str) -> Bool {
   match line.words().list() {
     ["mute", name] => Farm.set_muted(name, true)
     ["unmute", name] => Farm.set_muted(name, false)
     ["carry", name] => Farm.carry_off(name)
+    ["jam", name] => Farm.set_jammed(name, true)
+    ["unjam", name] => Farm.set_jammed(name, false)
+    ["break", number] => number.to_int() is some(dock) and Farm.set_broken(dock, true)
+    ["mend", number] => number.to_int() is some(dock) and Farm.set_broken(dock, false)
     else => false
   }
 }

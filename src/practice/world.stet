@@ -32,6 +32,7 @@ pub data Machine {
   has_begun: Bool = false,  // It has been to the start of the job in `order`.
   is_muted: Bool = false,
   is_switched_off: Bool = false,
+  is_jammed: Bool = false,  // It takes orders and answers, but can't move or pick.
 }
 
 pub fn Machine.new(name: Str, build: Build) -> Machine {
@@ -44,6 +45,7 @@ pub data World {
   machines: List<Machine>,
   picked: List<List<Bool>>,
   accidents: Set<Text> = Set(),
+  broken_docks: Set<Int> = Set(),  // These neither charge nor unload.
 }
 
 pub fn World.new(field: Field, take machines: List<Machine>) -> World {
@@ -87,6 +89,20 @@ pub fn World.set_muted(edit self, name: Str, is_muted: Bool) -> Bool {
   true
 }
 
+// Returns false if there's no such robot.
+pub fn World.set_jammed(edit self, name: Str, is_jammed: Bool) -> Bool {
+  edit machine = @machines.first_where(each_one => each_one.name == name) else return false
+  machine.is_jammed = is_jammed
+  true
+}
+
+// Returns false if there's no such dock.
+pub fn World.set_broken(edit self, dock: Int, is_broken: Bool) -> Bool {
+  if dock < 1 or dock > @field.docks { return false }
+  if is_broken { @broken_docks.add(dock) } else { _ = @broken_docks.swap_remove(dock) }
+  true
+}
+
 pub fn Machine.reboot(edit self) {
   @number += 1
   @order = :stop
@@ -110,7 +126,7 @@ pub fn World.pass_second(edit self) {
       machine.order = :stop
     }
 
-    machine.stand_by()
+    machine.stand_by(@broken_docks)
     if machine.charge <= 0 {
       @accidents.add("{machine.name} ran flat")
       machine.charge = 0
@@ -156,6 +172,7 @@ fn Machine.nearest(self, job: Pick) -> Int {
 data Confused {}
 
 fn Machine.follow_order(edit self, field: Field, edit picked: List<List<Bool>>) {
+  if @is_jammed { return }
   match (@order, @position) {
     (:stop, _) => {}
     (:leave_row, :row(at)) if at.cm > 0 => @drive_in_row(at, 0)
@@ -218,9 +235,10 @@ fn Machine.pick(edit self, at: InRow, end: Int, edit picked: [Bool]) {
   @position = :row(InRow { row: at.row, cm: at.cm + step })
 }
 
-fn Machine.stand_by(edit self) {
+fn Machine.stand_by(edit self, broken_docks: Set<Int>) {
   @charge -= @build.standby_mwh * 100
-  if @position is not :dock(_) { return }
+  :dock(at) = @position else return
+  if broken_docks.has(at.dock) { return }
   @charge = min(@charge + @build.charge_mwh * 100, @build.capacity_mwh * 100)
   @load_cm = max(@load_cm - (@build.tray_cm * unload_percent).ceil_div(100), 0)
 }

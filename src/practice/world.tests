@@ -101,3 +101,30 @@ test "backing up into another's job is noticed before they meet" {
   world.tell("ada", far_half, seconds: 1)
   expect world.accidents.keys() == ["bo and ada are sent to one piece of a row"]
 }
+
+test "a jammed robot keeps its order and gets nowhere, until it's unjammed" {
+  var world = two_robots()
+  world.tell("ada", far_half, number: 1, seconds: 31)
+  expect world.set_jammed("ada", true) and not world.set_jammed("eve", true)
+  for _ in 0..100 { world.pass_second() }
+  report = world.answer(Poll { robot: "ada", number: 1 }) else panic("ada answers")
+  expect not report.stopped and report.place == :row(InRow { row: 1, cm: 550 })
+  expect world.unpicked_cm() == 950
+
+  expect world.set_jammed("ada", false)
+  for _ in 0..100 { world.pass_second() }
+  expect world.unpicked_cm() == 500
+}
+
+test "a broken dock neither charges nor unloads, until it's mended" {
+  var world = two_robots()
+  world.machines[0].charge = 50_000 * 100
+  world.machines[0].load_cm = 600
+  expect world.set_broken(1, true) and not world.set_broken(each(0, 2), true)
+  world.tell("ada", :dock(Dock { dock: 1 }), seconds: 10)
+  expect world.machines[0].charge == 49_990 * 100 and world.machines[0].load_cm == 600
+
+  expect world.set_broken(1, false)
+  world.pass_second()
+  expect world.machines[0].charge == 50_089 * 100 and world.machines[0].load_cm == 300
+}
