@@ -20,7 +20,8 @@ pub type Place =
 // A part of a row, measured from its mouth.
 pub data Stretch { from: Centimeters, to: Centimeters } where from < to
 
-pub data Field { rows: List<Row>, docks: Int }
+// `closed_docks` may have numbers above `docks`, from before those were taken out of FIELD.
+pub data Field { rows: List<Row>, docks: Int, closed_docks: List<Int> = [] }
 
 pub fn Field.row(self, number: Int) -> Row? {
   claim (result is not none) == @rows.any(row => row.number == number)
@@ -30,9 +31,15 @@ pub fn Field.row(self, number: Int) -> Row? {
 
 pub fn Field.has_dock(self, number: Int) -> Bool { 1 <= number <= @docks }
 
-pub fn Field.is_working_dock(self, place: Place) -> Bool {
-  place is :dock(dock) and @has_dock(dock)
+pub fn Field.is_open(self, dock: Int) -> Bool {
+  claim result == (1 <= dock <= @docks and every closed in @closed_docks { closed != dock })
+
+  @has_dock(dock) and not @closed_docks.has(dock)
 }
+
+pub fn Field.open_dock_count(self) -> Int { @docks - @closed_docks.count(dock => @has_dock(dock)) }
+
+pub fn Field.is_working_dock(self, place: Place) -> Bool { place is :dock(dock) and @is_open(dock) }
 
 pub fn Place.is_home(self) -> Bool { self is :yard | :dock(_) }
 

@@ -15,6 +15,10 @@ pub fn account(harvest: Harvest) -> Text {
     if robot.contact is :silent { text.add("{silence(robot)}\n") }
   }
 
+  for dock in harvest.field.closed_docks.sorted() {
+    if harvest.field.has_dock(dock) { text.add("{closure(dock)}\n") }
+  }
+
   for crop in left {
     if is_too_far(crop, harvest.robots()) {
       text.add("What's left of row {crop.row.number} is too far for any robot's battery.\n")
@@ -79,6 +83,8 @@ pub fn silence(robot: Robot) -> Text {
   if blocked.is_empty() { return last_seen }
   "{last_seen} It blocks {blocked.join(" and ")} until it's found."
 }
+
+pub fn closure(dock: Int) -> Text { "Dock {dock} is closed, until you type `open dock {dock}`." }
 
 fn clock_time(time: Duration) -> Text {
   seconds = time.seconds()

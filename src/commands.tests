@@ -1,4 +1,4 @@
-import /share/wire { Order }
+import /share/wire { Dock, Order }
 import ./planner
 import ./robot { Report }
 import ./samples { harvest_with, moving, row_1, stopped }
@@ -31,4 +31,63 @@ test "finish brings a picker home, and leaves the rest of its row" {
   }
 
   expect planner.is_over(harvest) and harvest.crop.rows[0].length_left() == 9500
+}
+
+fn round(edit harvest: Harvest, answers: [Report?]) -> List<Order?> {
+  harvest.record(answers, 10s, silent_after: 10s)
+  _ = planner.plan(edit harvest)
+  harvest.robots().map(robot => robot.poll().order)
+}
+
+const to_dock_2 = Order.dock(Dock { dock: 2 })
+
+test "a robot on its way to a dock that's closed queues again, and a silent one keeps its dock" {
+  var harvest = harvest_with([:dock(1), :yard], docks: 2)
+  expect round(edit harvest, [none, stopped(1, :yard, 40_000)]) == [:stop, to_dock_2]
+  expect obey(edit harvest, "close dock 2") == "Dock 2 is closed, until you type `open dock 2`."
+  expect round(edit harvest, [none, moving(2, :headland(50), 40_000)]) == [:stop, :stop]
+  expect round(edit harvest, [none, stopped(3, each(:headland(20), :dock(2)), 40_000)])
+    == [:stop, :go_to_yard]
+
+  waiting: [Report?] = [none, stopped(4, :yard, 40_000)]
+  for line in ["", "close dock 1", "open dock 1"] {
+    _ = obey(edit harvest, line)
+    expect round(edit harvest, waiting) == [:stop, :stop]
+  }
+
+  expect obey(edit harvest, "open dock 2") == "Dock 2 is open again."
+  expect round(edit harvest, waiting) == [:stop, to_dock_2]
+}
+
+test "a command that names nothing, or asks for what's already so, says why it changes nothing" {
+  var harvest = harvest_with([:dock(1), :yard], docks: 2)
+  for line in ["close dock 1", "finish"] { _ = obey(edit harvest, line) }
+  before = copy harvest
+  (line, reply) = each(
+    ("close dock 0", "No dock has that number."),
+    ("close dock 3", "No dock has that number."),
+    ("close dock x", "No dock has that number."),
+    ("open dock 99999999999999999999", "No dock has that number."),
+    ("close dock 1", "Dock 1 is already closed, so nothing has changed."),
+    ("open dock 2", "Dock 2 is already open, so nothing has changed."),
+    ("finish", "All the robots are being called home already, so nothing has changed."),
+  )
+  expect obey(edit harvest, line) == reply and harvest == before
+}
+
+test "the occupant of a closed dock goes to the yard, rested or not, though there's work" {
+  var harvest = harvest_with([:dock(1)])
+  _ = obey(edit harvest, "close dock 1")
+  expect round(edit harvest, [stopped(1, :dock(1), each(40_000, 100_000))]) == [:go_to_yard]
+}
+
+test "the account lists the closed docks that FIELD has" {
+  var harvest = harvest_with([:yard], docks: 3)
+  for dock in [3, 2, 1] { _ = obey(edit harvest, "close dock {dock}") }
+  harvest.field.docks = 2
+  expect obey(edit harvest, "account").lines().last_items(2) == [
+    "Dock 1 is closed, until you type `open dock 1`.",
+    "Dock 2 is closed, until you type `open dock 2`.",
+  ]
+  expect harvest.field.open_dock_count() == 0
 }

@@ -66,7 +66,7 @@ fn is_free(harvest: Harvest, index: Size) -> Bool {
   reading = robot.known()
   match reading.place {
     :row(_, _) => true
-    :dock(dock) => harvest.field.has_dock(dock) and is_rested(reading)
+    :dock(dock) => harvest.field.is_open(dock) and is_rested(reading)
     :yard | :headland(_) => is_fit(reading)
   }
 }

@@ -16,7 +16,7 @@ pub fn share_out(edit harvest: Harvest) -> List<GivingWay> {
   claim forgets_nothing(old harvest.fleet, harvest.fleet)
   claim stays_in_field(old harvest, harvest.fleet)
   claim if leaves_none_in_old_docks(old harvest) { leaves_none_in_old_docks(harvest) }
-  claim leaves_none_in_danger(harvest.fleet.robots, harvest.field.docks)
+  claim leaves_none_in_danger(harvest.fleet.robots, harvest.field)
 
   far_rows = far_work(harvest)
   queue = emptiest_first(harvest.robots(), robot => {
@@ -41,8 +41,9 @@ pub fn share_out(edit harvest: Harvest) -> List<GivingWay> {
 
 // There's a dock coming for each robot that waits in the yard with less than half the reserve, or
 // else no docked robot holds the reserve and could be told to give way.
-pub spec fn leaves_none_in_danger(robots: [Robot], docks: Int) -> Bool {
-  number_in_danger(robots) <= docks_coming(robots, docks) or none_can_give_way(robots, docks)
+pub spec fn leaves_none_in_danger(robots: [Robot], field: Field) -> Bool {
+  number_in_danger(robots) <= docks_coming(robots, field, field.docks)
+    or none_can_give_way(robots, field)
 }
 
 spec fn number_in_danger(robots: [Robot]) -> Int {
@@ -56,16 +57,18 @@ spec fn number_in_danger(robots: [Robot]) -> Int {
   })
 }
 
-spec fn none_can_give_way(robots: [Robot], docks: Int) -> Bool {
+spec fn none_can_give_way(robots: [Robot], field: Field) -> Bool {
   every robot in robots {
     if robot.is_ready() and robot.reading is some(now) and now.place is :dock(dock) {
-      now.charge < robot.reserve or not (1 <= dock <= docks)
+      now.charge < robot.reserve or not field.is_open(dock)
     }
   }
 }
 
-spec fn docks_coming(robots: [Robot], docks: Int) -> Int {
-  range_list(1, docks + 1).count(dock => is_coming(robots, dock))
+// This counts the docks up to number `last`.
+spec fn docks_coming(robots: [Robot], field: Field, last: Int) -> Int {
+  range_list(1, last + 1)
+    .count(dock => not field.closed_docks.has(dock) and is_coming(robots, dock))
 }
 
 // The dock is free, or whoever is in it has been sent away and hasn't fallen silent.
@@ -81,11 +84,11 @@ spec fn is_coming(robots: [Robot], dock: Int) -> Bool {
 // For each robot in danger that has no dock coming, the best charged docked robot goes to the yard.
 fn give_way(edit harvest: Harvest) -> List<GivingWay> {
   claim forgets_nothing(old harvest.fleet, harvest.fleet)
-  claim leaves_none_in_danger(harvest.fleet.robots, harvest.field.docks)
+  claim leaves_none_in_danger(harvest.fleet.robots, harvest.field)
 
   var given_way = List<GivingWay>()
   loop {
-    waiter = first_unserved_in_danger(harvest.robots(), harvest.field.docks) else return given_way
+    waiter = first_unserved_in_danger(harvest.robots(), harvest.field) else return given_way
     leaver = best_to_give_way(harvest) else return given_way
     if not harvest.fleet.try_assign(leaver, :go_to_yard) {
       panic("nothing blocks the way to the yard")
@@ -98,16 +101,16 @@ fn give_way(edit harvest: Harvest) -> List<GivingWay> {
 // The docks that are coming will go to the emptiest, so this is the emptiest of the rest. A free
 // dock counts even while an unlocated robot blocks it, and so does one whose robot misses a poll as
 // it leaves. Otherwise one robot in danger would empty every dock.
-fn first_unserved_in_danger(robots: [Robot], docks: Int) -> Size? {
-  claim (result is none) == (number_in_danger(robots) <= docks_coming(robots, docks))
+fn first_unserved_in_danger(robots: [Robot], field: Field) -> Size? {
+  claim (result is none) == (number_in_danger(robots) <= docks_coming(robots, field, field.docks))
 
   in_danger = emptiest_first(robots, is_in_danger)
   var served = 0
-  for dock in 1..=docks {
-    invariant served == docks_coming(robots, dock - 1)
+  for dock in 1..=field.docks {
+    invariant served == docks_coming(robots, field, dock - 1)
 
     if served == in_danger.size { return none }
-    if not robots.any(robot => keeps_dock(robot, dock)) { served += 1 }
+    if field.is_open(dock) and not robots.any(robot => keeps_dock(robot, dock)) { served += 1 }
   }
 
   in_danger.get(served)
@@ -118,7 +121,7 @@ fn keeps_dock(robot: Robot, dock: Int) -> Bool {
 }
 
 fn best_to_give_way(harvest: Harvest) -> Size? {
-  claim if result is none { none_can_give_way(harvest.fleet.robots, harvest.field.docks) }
+  claim if result is none { none_can_give_way(harvest.fleet.robots, harvest.field) }
 
   // Giving way doesn't put the one that leaves in danger.
   claim if result is some(index) {
@@ -163,6 +166,7 @@ fn emptiest_first(robots: [Robot], is_chosen: fn(Robot) -> Bool) -> List<Size> {
 // If the fleet refuses one free dock it would refuse them all, and FIELD may give any number.
 fn send_to_free_dock(edit harvest: Harvest, index: Size) -> Bool {
   for dock in 1..=harvest.field.docks {
+    if not harvest.field.is_open(dock) { continue }
     if harvest.robots().any(robot => robot.uses_dock(dock)) { continue }
     return harvest.fleet.try_assign(index, :dock(dock))
   }

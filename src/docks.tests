@@ -102,3 +102,9 @@ test "one robot in danger doesn't empty every dock while an unheard robot blocks
   harvest.fleet.hear(1, stopped(2, :yard, 30_000))
   expect tasks_given(edit harvest) == [:idle, :idle, :idle, :idle]
 }
+
+test "a closed dock isn't coming for a robot in danger, so another gives way" {
+  var harvest = charged([(:dock(2), 20_000), (:yard, 4999)], docks: 2)
+  harvest.field.closed_docks.push(1)
+  expect tasks_given(edit harvest) == [:go_to_yard, :idle]
+}

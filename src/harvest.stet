@@ -57,9 +57,10 @@ pub fn Harvest.begin_again(edit self) -> Bool {
 
 pub fn Harvest.robots(self) -> [Robot] { @fleet.robots }
 
-// The crop, the timesheets and the settings are as they were.
+// The crop, the timesheets and the settings from FIELD are as they were.
 pub spec fn keeps_books(before: Harvest, after: Harvest) -> Bool {
-  after.field == before.field
+  after.field.rows == before.field.rows
+    and after.field.docks == before.field.docks
     and after.crop == before.crop
     and keeps_settings(before.fleet, after.fleet)
     and after.fleet.robots.size == before.fleet.robots.size
@@ -67,23 +68,24 @@ pub spec fn keeps_books(before: Harvest, after: Harvest) -> Bool {
     and every i, duty in before.duties { after.duties[i].timesheet == duty.timesheet }
 }
 
-// The fleet takes a task's word for its row and its dock. So each new task has to name a dock that
-// the field has, or an unpicked stretch of one of its rows, with that row's true position.
+// The fleet takes a task's word for its row and its dock. So each new task has to name an open
+// dock, or an unpicked stretch of one of its rows, with that row's true position.
 pub spec fn stays_in_field(before: Harvest, after: Fleet) -> Bool {
   after.robots.size == before.fleet.robots.size and every i, robot in after.robots {
     robot.task == before.fleet.robots[i].task or match robot.task {
       :pick(job) => is_unpicked(before.crop, job.row, job.stretch)
-      :dock(dock) => 1 <= dock <= before.field.docks
+      :dock(dock) => before.field.is_open(dock)
       else => true
     }
   }
 }
 
-// No robot that could be given a task is standing in a dock that has been taken out of FIELD.
+// No robot that could be given a task is standing in a dock that's closed, or has been taken out
+// of FIELD.
 pub spec fn leaves_none_in_old_docks(harvest: Harvest) -> Bool {
   every robot in harvest.fleet.robots {
     if robot.is_ready() and robot.reading?.place is some(:dock(dock)) {
-      dock <= harvest.field.docks
+      harvest.field.is_open(dock)
     }
   }
 }

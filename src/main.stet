@@ -96,6 +96,7 @@ fn take_up_harvest(logbook: Logbook, site: Site, options: Options) -> Harvest {
   }
 
   // Each robot blocks what it did before, and has to answer and confirm a stop to be given work.
+  // A closed dock stays closed.
   claim if succeeds {
     every robot in result.fleet.robots {
       robot.contact is not :answering and robot.phase is :stopping
@@ -104,7 +105,10 @@ fn take_up_harvest(logbook: Logbook, site: Site, options: Options) -> Harvest {
 
   claim if succeeds {
     last Logbook.load returned loaded
-      and if loaded is some(saved) { frees_nothing(saved.fleet.robots, result.fleet.robots) }
+      and if loaded is some(saved) {
+        frees_nothing(saved.fleet.robots, result.fleet.robots)
+          and result.field.closed_docks == saved.field.closed_docks
+      }
   }
 
   // It goes on with the saved crop and account, or else with the whole field and a blank account.

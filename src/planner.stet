@@ -10,9 +10,10 @@ import ./robot { Robot }
 // dock and for whom, which the new state doesn't show.
 pub fn plan(edit harvest: Harvest) -> List<GivingWay> {
   claim keeps_books(old harvest, harvest) and harvest.is_finishing == old harvest.is_finishing
+  claim harvest.field == old harvest.field
   claim forgets_nothing(old harvest.fleet, harvest.fleet)
   claim stays_in_field(old harvest, harvest.fleet)
-  claim docks.leaves_none_in_danger(harvest.fleet.robots, harvest.field.docks)
+  claim docks.leaves_none_in_danger(harvest.fleet.robots, harvest.field)
   claim leaves_none_in_old_docks(harvest)
 
   recall.review_recalls(edit harvest)

@@ -332,3 +332,12 @@ test "a silent robot in a dock that's gone doesn't hold up an early recall" {
   answers: [Report?] = [moving(2, at(3000), tray: 50), moving(2, :row(row_2, 3000), tray: 60), none]
   expect round(edit harvest, answers) == [none, :stop, :stop]
 }
+
+test "early recalls go by the docks that are open" {
+  (closed, expected) = each((0, 0), (1, 1), (2, 0))
+  var harvest = harvest_with([:yard, :yard], docks: 2)
+  for dock in 1..=closed { harvest.field.closed_docks.push(dock) }
+  _ = round(edit harvest, [stopped(1, :yard), stopped(1, :yard)])
+  _ = round(edit harvest, [moving(2, at(3000), tray: 50), moving(2, :row(row_2, 3000), tray: 60)])
+  expect harvest.duties.count(duty => duty.recall == :early) == expected
+}

@@ -44,7 +44,7 @@ pub fn stagger(edit harvest: Harvest) {
     }
   }
 
-  surplus = half_spent.size - harvest.field.docks
+  surplus = half_spent.size - harvest.field.open_dock_count()
   early = min(surplus, spare_docks(harvest))
   if early <= 0 { return }
   for (_, index) in half_spent.sorted().last_items(early) { harvest.duties[index].recall = :early }
@@ -62,14 +62,14 @@ fn percent_spent(harvest: Harvest, index: Size) -> Int? {
   max(Int(robot.known().tray), 100 * done / (done + to_come))
 }
 
-// Returns the number of docks, less the robots that hold one or will soon ask for one.
+// Returns the number of open docks, less the robots that hold one or will soon ask for one.
 fn spare_docks(harvest: Harvest) -> Int {
   far_rows = far_work(harvest)
-  var spare = harvest.field.docks
+  var spare = harvest.field.open_dock_count()
   for index, robot in harvest.robots() {
     reading = robot.reading else continue
     has_dock = harvest.field.is_working_dock(reading.place)
-      or robot.task is :dock(dock) and harvest.field.has_dock(dock)
+      or robot.task is :dock(dock) and harvest.field.is_open(dock)
     is_coming = harvest.duties[index].recall is not none
       or robot.task.track() is none and needs_dock(robot, far_rows)
     if robot.contact is :silent {
@@ -91,6 +91,7 @@ pub fn interrupt(edit harvest: Harvest) {
     if robot.phase is not :under_way { continue }
     if is_off_course(robot)
         or is_obstructed(harvest, index)
+        or robot.task is :dock(dock) and not harvest.field.is_open(dock)
         or robot.task is :pick(job) and should_stop_picking(harvest, index, job, users) {
       harvest.fleet.stop(index)
     }
@@ -143,7 +144,7 @@ pub fn bring_back(edit harvest: Harvest) {
     match robot.known().place {
       :row(row, depth) => { _ = harvest.fleet.try_assign(index, :leave_row(row, depth)) }
       :yard => {}
-      :dock(dock) if harvest.field.has_dock(dock) => {}
+      :dock(dock) if harvest.field.is_open(dock) => {}
       :headland(_) | :dock(_) => { _ = harvest.fleet.try_assign(index, :go_to_yard) }
     }
   }
