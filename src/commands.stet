@@ -2,8 +2,10 @@
 import /share/field { Field }
 import ./account { account, closure }
 import ./harvest { Harvest, keeps_books }
+import ./robot { is_only_freed }
 
-pub const help = "Type `account`, `found NAME`, `close dock N`, `open dock N` or `finish`."
+pub const help =
+  "Type `account`, `found NAME`, `freed NAME`, `close dock N`, `open dock N` or `finish`."
 
 // Carries out one line, and returns the reply.
 pub fn obey(edit harvest: Harvest, line: Str) -> Text {
@@ -11,11 +13,15 @@ pub fn obey(edit harvest: Harvest, line: Str) -> Text {
   claim harvest.is_finishing
     == (old harvest.is_finishing or line.word_list() is [verb] and verb == "finish")
   claim every i, was in (old harvest).fleet.robots {
-    harvest.fleet.robots[i] == was
-      or was.contact is :silent
-        and line.word_list() is [verb, name]
-        and verb == "found"
+    now = harvest.fleet.robots[i]
+    now == was
+      or line.word_list() is [verb, name]
         and name == was.name
+        and if verb == "freed" {
+          is_only_freed(was, now)
+        } else {
+          verb == "found" and was.contact is :silent
+        }
   }
 
   // Only `open dock N` reopens a dock.
@@ -27,6 +33,7 @@ pub fn obey(edit harvest: Harvest, line: Str) -> Text {
   match line.words().list() {
     [] | ["account"] => account(harvest)
     ["found", name] => mark_found(edit harvest, name)
+    ["freed", name] => mark_freed(edit harvest, name)
     ["close", "dock", number] => close_dock(edit harvest.field, number)
     ["open", "dock", number] => open_dock(edit harvest.field, number)
     ["finish"] if harvest.is_finishing =>
@@ -46,6 +53,17 @@ fn mark_found(edit harvest: Harvest, name: Str) -> Text {
     "{name} is off the field, and blocks nothing. It rejoins when it answers."
   } else {
     "{name} isn't silent, so nothing has changed."
+  }
+}
+
+fn mark_freed(edit harvest: Harvest, name: Str) -> Text {
+  index =
+    harvest.robots().find_where(robot => robot.name == name) else return "No robot has that name."
+  if not harvest.fleet.free(index) { return "{name} isn't stuck, so nothing has changed." }
+  if harvest.robots()[index].contact is :silent {
+    "{name} is no longer stuck, but it's still silent. It may move as soon as it answers."
+  } else {
+    "{name} is no longer stuck, and may move at once."
   }
 }
 

@@ -70,6 +70,8 @@ test "a command that names nothing, or asks for what's already so, says why it c
     ("open dock 99999999999999999999", "No dock has that number."),
     ("close dock 1", "Dock 1 is already closed, so nothing has changed."),
     ("open dock 2", "Dock 2 is already open, so nothing has changed."),
+    ("freed bo", "bo isn't stuck, so nothing has changed."),
+    ("freed nobody", "No robot has that name."),
     ("finish", "All the robots are being called home already, so nothing has changed."),
   )
   expect obey(edit harvest, line) == reply and harvest == before
@@ -90,4 +92,34 @@ test "the account lists the closed docks that FIELD has" {
     "Dock 2 is closed, until you type `open dock 2`.",
   ]
   expect harvest.field.open_dock_count() == 0
+}
+
+test "found only applies to a stuck robot once it's silent, and then ends its being stuck" {
+  var harvest = harvest_with([:row(row_1, 500)])
+  harvest.fleet.mark_stuck(0)
+  before = copy harvest
+  expect obey(edit harvest, "found ada").ends_with("nothing has changed.") and harvest == before
+  _ = round(edit harvest, [none])
+  expect obey(edit harvest, "found ada").starts_with("ada is off the field")
+  expect round(edit harvest, [stopped(2, :yard)]) is [some(:pick(_))]
+}
+
+test "freed doesn't end a silence" {
+  var harvest = harvest_with([:row(row_1, 500), :yard], rows: [row_1])
+  harvest.fleet.mark_stuck(0)
+  _ = round(edit harvest, [none, stopped(1, :yard)])
+  expect obey(edit harvest, "freed ada")
+    .starts_with("ada is no longer stuck, but it's still silent.")
+  expect round(edit harvest, [none, stopped(1, :yard)]) == [:stop, :stop]
+  expect harvest.robots()[0].contact is :silent and not harvest.robots()[0].is_stuck
+}
+
+test "a stuck robot keeps a closed dock, and still does when it's freed and the dock is opened" {
+  var harvest = harvest_with([:dock(1), :yard], rows: [])
+  harvest.fleet.mark_stuck(0)
+  answers: [Report?] = [stopped(2, :dock(1), 40_000), stopped(1, :yard, 40_000)]
+  for line in ["close dock 1", "open dock 1", "freed ada"] {
+    _ = obey(edit harvest, line)
+    expect round(edit harvest, answers) == [:stop, :stop]
+  }
 }

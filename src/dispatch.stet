@@ -126,14 +126,14 @@ fn is_open_to(harvest: Harvest, index: Size, row: Row, in_row: [Size]) -> Bool {
     or in_row.all(other => harvest.robots()[other].is_on_job())
 }
 
-// Should this robot get out of the row, or keep out? It should if a silent robot has to be fetched
-// from there, or if it would stand between a recalled robot and the mouth.
+// Should this robot get out of the row, or keep out? It should if someone has to get to a silent or
+// stuck robot there, or if it would stand between a recalled robot and the mouth.
 pub fn must_clear(harvest: Harvest, index: Size, row: Row, in_row: [Size]) -> Bool {
   own_depth = harvest.robots()[index].depth_in(row.number)
   for other in in_row {
     if other == index { continue }
     robot = harvest.robots()[other]
-    if robot.contact is :silent { return true }
+    if robot.needs_help() { return true }
     if harvest.duties[other].recall is not none and robot.depth_in(row.number) is some(depth) {
       if own_depth is none or own_depth is some(own) and own < depth { return true }
     }

@@ -49,6 +49,7 @@ pub spec fn leaves_none_in_danger(robots: [Robot], field: Field) -> Bool {
 spec fn number_in_danger(robots: [Robot]) -> Int {
   robots.count(robot => {
     robot.contact is :answering
+      and not robot.is_stuck
       and robot.phase is :at_rest
       and robot.reading is some(now)
       and now.place is :yard
@@ -71,12 +72,12 @@ spec fn docks_coming(robots: [Robot], field: Field, last: Int) -> Int {
     .count(dock => not field.closed_docks.has(dock) and is_coming(robots, dock))
 }
 
-// The dock is free, or whoever is in it has been sent away and hasn't fallen silent.
+// The dock is free, or whoever is in it has been sent away and is neither silent nor stuck.
 spec fn is_coming(robots: [Robot], dock: Int) -> Bool {
   every robot in robots {
     not (robot.task is :dock(given) and given == dock)
       and if robot.reading?.place is some(:dock(there)) and there == dock {
-        robot.task is :pick(_) | :go_to_yard and robot.contact is not :silent
+        robot.task is :pick(_) | :go_to_yard and robot.contact is not :silent and not robot.is_stuck
       }
   }
 }
@@ -117,7 +118,7 @@ fn first_unserved_in_danger(robots: [Robot], field: Field) -> Size? {
 }
 
 fn keeps_dock(robot: Robot, dock: Int) -> Bool {
-  robot.uses_dock(dock) and (robot.task is not :pick(_) | :go_to_yard or robot.contact is :silent)
+  robot.uses_dock(dock) and (robot.task is not :pick(_) | :go_to_yard or robot.needs_help())
 }
 
 fn best_to_give_way(harvest: Harvest) -> Size? {
@@ -175,7 +176,7 @@ fn send_to_free_dock(edit harvest: Harvest, index: Size) -> Bool {
 }
 
 fn is_leaving_dock(robot: Robot, field: Field) -> Bool {
-  robot.contact is :answering
+  robot.is_in_service()
     and field.is_working_dock(robot.known().place)
     and robot.task is :pick(_) | :go_to_yard
 }

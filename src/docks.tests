@@ -108,3 +108,18 @@ test "a closed dock isn't coming for a robot in danger, so another gives way" {
   harvest.field.closed_docks.push(1)
   expect tasks_given(edit harvest) == [:go_to_yard, :idle]
 }
+
+test "a stuck robot doesn't give way, and its dock isn't being vacated" {
+  var harvest = charged([(:dock(1), 20_000), (:dock(2), 30_000), (:yard, 4999)], docks: 2)
+  expect tasks_given(edit harvest) == [:idle, :go_to_yard, :idle]
+  harvest.fleet.mark_stuck(1)
+  if each(false, true) { harvest.fleet.hear(1, stopped(3, :dock(2), 30_000)) }
+  expect share_out(edit harvest) == [GivingWay { leaver: 0, waiter: 2 }]
+}
+
+test "nobody waits on a stuck robot that was leaving its dock" {
+  var harvest = charged([(:dock(1), full), (:dock(2), full), (:yard, 40_000)], docks: 2)
+  _ = share_out(edit harvest)
+  harvest.fleet.mark_stuck(0)
+  expect tasks_given(edit harvest) == [:go_to_yard, :go_to_yard, :idle]
+}

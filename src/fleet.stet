@@ -4,7 +4,7 @@
 // As on a railway, a robot that moves in a row has its piece of the row to itself.
 import bytes { Bytes }
 import /share/field { Centimeters, MilliwattHours, Place, Row, Stretch }
-import ./robot { Job, Report, Robot, Task, can_afford, is_task_after, still_blocks }
+import ./robot { Job, Report, Robot, Task, can_afford, is_only_freed, is_task_after, still_blocks }
 
 // How far a robot may back up to the start of a job.
 const max_backing = 100
@@ -74,7 +74,7 @@ pub fn Fleet.try_assign(edit self, index: Size, task: Task) -> Bool {
 pub fn Fleet.allows(self, index: Size, task: Task) -> Bool {
   require index < @robots.size
   claim if result {
-    @robots[index].is_ready() and is_honest(task, @robots[index])
+    @robots[index].is_ready() and not @robots[index].is_stuck and is_honest(task, @robots[index])
   }
 
   claim if result and task is :pick(job) { can_afford(@robots[index], job) }
@@ -149,8 +149,9 @@ spec fn keeps_gap(task: Task, other: Robot, gap: Int) -> Bool {
 spec fn is_harmless(task: Task, other: Robot) -> Bool {
   if other.task is :unknown { return task is :go_to_yard }
 
-  // One that isn't answering may be in the row of its task, wherever it was last heard from.
-  if task is :pick(job) and other.contact is not :answering {
+  // One that's stuck or isn't answering may be in the row of its task, wherever it was last heard
+  // from.
+  if task is :pick(job) and (other.contact is not :answering or other.is_stuck) {
     if other.task is :pick(theirs) and theirs.row.number == job.row.number { return false }
     if other.task is :leave_row(row, _) and row.number == job.row.number { return false }
   }
@@ -159,8 +160,10 @@ spec fn is_harmless(task: Task, other: Robot) -> Bool {
   match (task, reading.place) {
     (:dock(dock), :dock(occupied)) => dock != occupied
     (:leave_row(row, from), :row(there, depth)) => row.number != there.number or from < depth
-    (:pick(job), :row(there, depth)) if job.row.number == there.number =>
-      other.contact is :answering and not (job.reached <= depth <= job.stretch.to)
+    (:pick(job), :row(there, depth)) if job.row.number == there.number => other.contact
+        is :answering
+      and not other.is_stuck
+      and not (job.reached <= depth <= job.stretch.to)
     else => true
   }
 }
@@ -194,7 +197,7 @@ fn leaves_room(other: Robot, task: Task, gap: Centimeters) -> Bool {
     :pick(job) => {
       near = job.reached - gap_behind(task, gap)
       is_outside(other, job.row.number, near, job.stretch.to + gap)
-        and (other.contact is :answering or not other.uses_row(job.row.number))
+        and (other.is_in_service() or not other.uses_row(job.row.number))
     }
   }
 }
@@ -220,6 +223,7 @@ pub fn Fleet.hear(edit self, index: Size, report: Report) {
   }
 
   claim is_task_after((old @robots)[index], report, @robots[index].task)
+  claim @robots[index].is_stuck == (old @robots)[index].is_stuck
 
   @robots[index].hear(report)
 }
@@ -236,6 +240,25 @@ pub fn Fleet.stop(edit self, index: Size) {
   claim frees_nothing(old @robots, @robots) and @robots[index].phase is :stopping
 
   @robots[index].stop()
+}
+
+pub fn Fleet.mark_stuck(edit self, index: Size) {
+  require index < @robots.size
+  claim only_sticks(old @robots, @robots) and @robots[index].is_stuck
+
+  @robots[index].mark_stuck()
+}
+
+// Returns false if the robot isn't stuck.
+pub fn Fleet.free(edit self, index: Size) -> Bool {
+  require index < @robots.size
+  claim result == (old @robots)[index].is_stuck
+  claim @robots.size == old @robots.size
+  claim every i, was in old @robots {
+    if i == index { is_only_freed(was, @robots[i]) } else { @robots[i] == was }
+  }
+
+  @robots[index].free()
 }
 
 // Frees a silent robot's row or dock. Returns false if the robot isn't silent.
@@ -264,13 +287,26 @@ pub spec fn frees_nothing(before: [Robot], after: [Robot]) -> Bool {
   after.size == before.size and every i in 0..after.size { still_blocks(before[i], after[i]) }
 }
 
+// Robots may have been stopped as stuck, and each still holds all that it did.
+pub spec fn only_sticks(before: [Robot], after: [Robot]) -> Bool {
+  after.size == before.size and every i, was in before {
+    now = after[i]
+    now == was
+      or now.is_stuck
+        and now.task == was.task
+        and now.reading == was.reading
+        and now.contact == was.contact
+  }
+}
+
 // Idle robots may have been given tasks. But no room has been made by forgetting where a robot is,
-// what it was told, or that it isn't answering.
+// what it was told, or that it's stuck or isn't answering.
 pub spec fn forgets_nothing(before: Fleet, after: Fleet) -> Bool {
   after.robots.size == before.robots.size and every i, was in before.robots {
     now = after.robots[i]
     now.reading == was.reading
       and now.contact == was.contact
+      and now.is_stuck == was.is_stuck
       and (now.task == was.task or was.task is :idle)
   }
 }

@@ -181,3 +181,14 @@ test "the row behind a robot that backs up stays its own until it's deeper than 
   fleet.hear(0, moving(2, :row(row_1, 3101)))
   expect fleet.allows(1, pick(0, 2900))
 }
+
+test "a stuck robot takes no task and blocks its whole row, across a restart, until it's freed" {
+  var fleet = fleet_at([:row(row_1, 9000), :yard])
+  fleet.mark_stuck(0)
+  fleet.resume(200, 0)
+  fleet.hear(0, stopped(2, :row(row_1, 9000)))
+  fleet.hear(1, stopped(2, :yard))
+  expect not fleet.allows(0, :leave_row(row_1, 9000)) and not fleet.allows(1, pick(0, 100))
+  expect fleet.free(0) and not fleet.free(0)
+  expect fleet.allows(0, :leave_row(row_1, 9000)) and fleet.allows(1, pick(0, 100))
+}

@@ -131,7 +131,9 @@ pub fn Harvest.record(edit self, answers: [Report?], elapsed: Duration, silent_a
 // A robot is only moved by its own answer, and its task only ends if that confirms a stop.
 spec fn follows(before: Robot, after: Robot, answer: Report?) -> Bool {
   report = answer else return still_blocks(before, after) and after.contact is not :answering
-  after.reading == report.reading and is_task_after(before, report, after.task)
+  after.reading == report.reading
+    and is_task_after(before, report, after.task)
+    and after.is_stuck == before.is_stuck
 }
 
 // The time is on every robot's timesheet, whether or not it answered, under what it had been doing.

@@ -25,6 +25,7 @@ claim never uses network except [radio.poll_all]
 claim never uses radio.poll_all except [shift.Shift.poll]
 claim never uses shift.Shift.poll except [shift.run]
 claim never uses Fleet.remove except [commands.obey]
+claim never uses Fleet.free except [commands.obey]
 claim never uses Fleet.resume except [take_up_harvest]
 claim never uses Fleet.hear except [Harvest.record]
 claim never uses crop.RowCrop.mark_picked except [Harvest.record]

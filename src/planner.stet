@@ -34,7 +34,9 @@ pub fn is_over(harvest: Harvest) -> Bool {
   claim if result {
     every robot in harvest.fleet.robots {
       robot.contact is :removed
-        or robot.phase is :at_rest and robot.reading?.place is some(:yard | :dock(_))
+        or robot.phase is :at_rest
+          and not robot.is_stuck
+          and robot.reading?.place is some(:yard | :dock(_))
     }
   }
 
@@ -47,7 +49,7 @@ pub fn is_over(harvest: Harvest) -> Bool {
 // one round, and a robot that has confirmed a stop stays where it is.
 fn is_put_away(robot: Robot) -> Bool {
   if robot.contact is :removed { return true }
-  if robot.phase is not :at_rest { return false }
+  if robot.phase is not :at_rest or robot.is_stuck { return false }
   reading = robot.known()
   reading.place.is_home() and reading.tray == 0 and dispatch.is_fit(reading)
 }

@@ -341,3 +341,51 @@ test "early recalls go by the docks that are open" {
   _ = round(edit harvest, [moving(2, at(3000), tray: 50), moving(2, :row(row_2, 3000), tray: 60)])
   expect harvest.duties.count(duty => duty.recall == :early) == expected
 }
+
+test "a robot behind a stuck one comes out, and one beyond it stands still" {
+  var harvest = shared_row()
+  (stuck, expected): (Size, List<Order?>) = each((0, [:stop, :leave_row]), (1, [:stop, :stop]))
+  harvest.fleet.mark_stuck(stuck)
+  expect round(edit harvest, [moving(2, at(6000)), moving(2, at(1000))]) == [:stop, :stop]
+  expect round(edit harvest, [stopped(3, at(6000)), stopped(3, at(1000))]) == expected
+}
+
+test "the row or dock that a stuck robot hadn't reached is free once it confirms the stop" {
+  tray = each(0, 60)
+  var harvest = harvest_with([:yard, :yard], rows: [Row { ..row_1, length: 500 }])
+  bo = stopped(1, :yard, tray: tray)
+  [order, _] = round(edit harvest, [stopped(1, :yard, tray: tray), bo]) else panic("two robots")
+  harvest.fleet.mark_stuck(0)
+  expect round(edit harvest, [moving(3, :headland(300)), bo]) == [:stop, :stop]
+  expect round(edit harvest, [stopped(3, :headland(300)), bo]) == [:stop, order]
+  expect order == if tray == 0 { pick(1, stretch(0, 500)) } else { to_dock(1) }
+}
+
+test "a stuck robot in the yard gets no dock, isn't recalled, and nobody gives way for it" {
+  var harvest = harvest_with([:yard, :dock(1)], docks: each(1, 2))
+  harvest.fleet.mark_stuck(0)
+  answers: [Report?] = [stopped(2, :yard, 4000, tray: 100), stopped(1, :dock(1), 40_000)]
+  expect round(edit harvest, answers) == [:stop, :stop] and harvest.duties[0].recall is none
+}
+
+test "a stuck robot holds up the end of a run, even at home" {
+  var harvest = harvest_with([:yard], rows: [])
+  harvest.fleet.mark_stuck(0)
+  _ = round(edit harvest, [stopped(2, :yard)])
+  expect not is_over(harvest)
+  expect harvest.fleet.free(0) and is_over(harvest)
+}
+
+test "early recalls count a stuck robot's dock as taken, but don't save one for it" {
+  (place, expected): (Place, Int) = each((:dock(1), 0), (:yard, 1))
+  var harvest = harvest_with([:yard, :yard, place])
+  harvest.fleet.mark_stuck(2)
+  cy = stopped(2, place, if place is :yard { 40_000 } else { full })
+  _ = round(edit harvest, [stopped(1, :yard), stopped(1, :yard), cy])
+  _ = round(edit harvest, [
+    moving(2, at(3000), tray: 50),
+    moving(2, :row(row_2, 3000), tray: 60),
+    cy,
+  ])
+  expect harvest.duties.count(duty => duty.recall == :early) == expected
+}

@@ -8,7 +8,7 @@ import ./robot { Robot }
 import ./timesheet { is_rested, rested_charge }
 
 // Returns the rows that are left, if no robot that's merely rested could begin any of them. A
-// silent robot and its row don't count against that, since it may be hours before it's found.
+// silent or stuck robot and its row don't count against that, since help may take hours.
 pub fn far_work(harvest: Harvest) -> List<RowCrop> {
   if harvest.is_finishing { return [] }
   for crop in harvest.crop.rows {
@@ -20,10 +20,10 @@ pub fn far_work(harvest: Harvest) -> List<RowCrop> {
 
 fn is_ordinary_work(crop: RowCrop, robots: [Robot]) -> Bool {
   not crop.unpicked.is_empty()
-    and not robots.any(robot => robot.contact is :silent and robot.uses_row(crop.row.number))
+    and not robots.any(robot => robot.needs_help() and robot.uses_row(crop.row.number))
     and robots.any(robot => {
       reading = robot.reading else return false
-      robot.contact is not :silent and could_begin(robot, crop, rested_charge(reading.capacity))
+      not robot.needs_help() and could_begin(robot, crop, rested_charge(reading.capacity))
     })
 }
 

@@ -64,3 +64,10 @@ test "nothing is too far while a robot with an unknown battery is on the field" 
   expect not is_too_far(harvest.crop.rows[0], harvest.robots())
   expect harvest.fleet.remove(1) and is_too_far(harvest.crop.rows[0], harvest.robots())
 }
+
+test "neither a stuck robot's row nor its larger battery holds up charging on" {
+  var harvest = harvest_with([:row(row_1, 0), :yard], rows: [row_1, far_row])
+  harvest.fleet.mark_stuck(0)
+  stuck = with_battery(stopped(2, :row(row_1, 0)), each(full, 2 * full))
+  expect round(edit harvest, [stuck, stopped(1, :yard, 92_000)]) == [:idle, :dock(1)]
+}

@@ -13,7 +13,7 @@ const full_tray_percent = 95
 // Recalls each robot that needs a dock, and ends the recall of each that's rested.
 pub fn review_recalls(edit harvest: Harvest) {
   for index, robot in harvest.fleet.robots {
-    if robot.contact is not :answering { continue }
+    if not robot.is_in_service() { continue }
     edit duty = harvest.duties[index]
     if robot.known().place.is_home() and is_rested(robot.known()) {
       duty.recall = none
@@ -54,7 +54,7 @@ pub fn stagger(edit harvest: Harvest) {
 fn percent_spent(harvest: Harvest, index: Size) -> Int? {
   robot = harvest.robots()[index]
   duty = harvest.duties[index]
-  if duty.recall is not none or robot.contact is not :answering { return none }
+  if duty.recall is not none or not robot.is_in_service() { return none }
   budget = try robot.budget()
   (row, picked) = try robot.task.picked_by(budget.place)
   done = duty.picked_since_rest
@@ -72,7 +72,7 @@ fn spare_docks(harvest: Harvest) -> Int {
       or robot.task is :dock(dock) and harvest.field.is_open(dock)
     is_coming = harvest.duties[index].recall is not none
       or robot.task.track() is none and needs_dock(robot, far_rows)
-    if robot.contact is :silent {
+    if robot.needs_help() {
       if has_dock { spare -= 1 }
     } else if is_coming {
       spare -= 1

@@ -118,7 +118,11 @@ pub type Robot {
   pub readonly unheard_for: Duration = 0s,
   // This is none until it first answers, and after it's removed.
   pub readonly reading: Reading? = none,
+  // Someone may have their hands in it, so it's given no task, wherever it reports from.
+  pub readonly is_stuck: Bool = false,
 }
+  claim if @is_stuck { @phase is :stopping | :at_rest }
+  claim every method except [mark_stuck, free, remove] { @is_stuck == old @is_stuck }
   claim if @phase is :at_rest { @task is :idle }
   claim if @contact is :answering { @reading is not none }
   // An order only goes out straight after the report that it was based on.
@@ -188,7 +192,12 @@ pub fn Robot.new(name: Str, reserve: MilliwattHours, driving: Gauge, picking: Ga
 
 pub fn Robot.place(self) -> Place? { @reading?.place }
 
-pub fn Robot.is_ready(self) -> Bool { @phase is :at_rest and @contact is :answering }
+pub fn Robot.is_in_service(self) -> Bool { @contact is :answering and not @is_stuck }
+
+pub fn Robot.is_ready(self) -> Bool { @phase is :at_rest and @is_in_service() }
+
+// It may be hours before it moves, so nobody should wait for it.
+pub fn Robot.needs_help(self) -> Bool { @contact is :silent or @is_stuck }
 
 pub fn Robot.is_on_job(self) -> Bool { @task is :pick(_) and @phase is :to_send | :under_way }
 
@@ -246,7 +255,7 @@ pub fn Robot.poll(self) -> Poll {
     none => @phase is :under_way
   }
 
-  claim if @phase is :stopping { result.order == :stop }
+  claim if @phase is :stopping or @is_stuck { result.order == :stop }
   claim (result.order is none | some(:stop))
     == (@phase is not :to_send or @task is :idle | :unknown)
 
@@ -295,7 +304,7 @@ pub fn Robot.stop(edit self) {
 // Takes in the answer to a poll.
 pub fn Robot.hear(edit self, report: Report) {
   claim is_task_after(old self, report, @task)
-  claim @is_ready() == confirms_stop(old self, report)
+  claim (@phase is :at_rest) == confirms_stop(old self, report)
   claim @reading == report.reading and @contact is :answering and @phase is not :to_send
   claim @unheard_for == 0s
 
@@ -423,10 +432,33 @@ pub fn Robot.miss(edit self, elapsed: Duration, silent_after: Duration) {
   @contact = if is_silent { :silent } else { :overdue }
 }
 
+pub fn Robot.mark_stuck(edit self) {
+  claim self == Robot { ..old self, is_stuck: true, phase: :stopping, number: @number }
+
+  @stop()
+  @is_stuck = true
+}
+
+// Takes the supervisor's word that a stuck robot may move again. Returns false for any other.
+pub fn Robot.free(edit self) -> Bool {
+  claim result == old @is_stuck
+  claim is_only_freed(old self, self)
+
+  replace(edit @is_stuck, false)
+}
+
+// It holds its row or dock as before, and is just as silent.
+pub spec fn is_only_freed(before: Robot, after: Robot) -> Bool {
+  after == Robot { ..before, is_stuck: false }
+}
+
 // Takes the supervisor's word that a silent robot is off the field. Returns false for any other.
 pub fn Robot.remove(edit self) -> Bool {
   claim result == (old @contact is :silent)
-  claim if result { @task is :idle and @reading is none and @contact is :removed }
+  claim if result {
+    @task is :idle and @reading is none and @contact is :removed and not @is_stuck
+  }
+
   claim if not result { self == old self }
 
   if @contact is not :silent { return false }
@@ -434,6 +466,7 @@ pub fn Robot.remove(edit self) -> Bool {
   @task = :idle
   @reading = none
   @contact = :removed
+  @is_stuck = false
   true
 }
 
@@ -449,8 +482,9 @@ pub fn Robot.resume(edit self, reserve: MilliwattHours) {
 }
 
 // The robot is still where it was, with the task that it had. It hasn't been found either, by
-// answering or by being carried away, since that would open its row.
+// answering or by being carried away, since that would open its row. Nor has it been freed.
 pub spec fn still_blocks(before: Robot, after: Robot) -> Bool {
+  if after.is_stuck != before.is_stuck { return false }
   after.task == before.task and after.reading == before.reading and match before.contact {
     :answering => after.contact is not :removed
     :overdue => after.contact is :overdue | :silent
