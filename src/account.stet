@@ -12,6 +12,7 @@ pub fn account(harvest: Harvest) -> Text {
   text.add("Left to pick: {meters(left.sum(crop => crop.length_left()))}")
   text.add(" in {left.size.with_noun("row", "rows")}.\n")
   for robot in harvest.robots() {
+    if robot.is_stuck { text.add("{sticking(robot)}\n") }
     if robot.contact is :silent { text.add("{silence(robot)}\n") }
   }
 
@@ -43,7 +44,7 @@ fn time_table(harvest: Harvest) -> Text {
   var rows: List<List<Text>> = [header]
   for index, robot in harvest.robots() { rows.push(cells(robot, harvest.duties[index])) }
   rows.push(totals)
-  unicode.format_table(rows, [unicode.Align.left] + List.filled(9, unicode.Align.right))
+  unicode.format_table(rows, [unicode.Align.left] + List.filled(10, unicode.Align.right))
 }
 
 fn cells(robot: Robot, duty: Duty) -> List<Text> {
@@ -82,6 +83,33 @@ pub fn silence(robot: Robot) -> Text {
 
   if blocked.is_empty() { return last_seen }
   "{last_seen} It blocks {blocked.join(" and ")} until it's found."
+}
+
+// Says where a stuck robot is, and what it's keeping others out of.
+pub fn sticking(robot: Robot) -> Text {
+  place = robot.known().place
+  stands_in: Text? = match place {
+    :row(row, _) => "row {row.number}"
+    :dock(dock) => "dock {dock}"
+    :yard | :headland(_) => none
+  }
+
+  sent_to: Text? = match robot.task {
+    :pick(job) => "row {job.row.number}"
+    :leave_row(row, _) => "row {row.number}"
+    :dock(dock) => "dock {dock}"
+    :unknown => "every row and dock"
+    :idle | :go_to_yard => none
+  }
+
+  var blocked = List<Text>()
+  if stands_in is some(name) { blocked.push("{name} until it's freed") }
+  if sent_to is some(name) and sent_to != stands_in {
+    blocked.push("{name} until it confirms the stop")
+  }
+
+  if blocked.is_empty() { blocked.push("no row or dock") }
+  "{robot.name} is stuck at {place.describe()}. It blocks {blocked.join(", and ")}."
 }
 
 pub fn closure(dock: Int) -> Text { "Dock {dock} is closed, until you type `open dock {dock}`." }

@@ -1,5 +1,6 @@
 // These tests run the real main on a simulated machine, against simulated robots on its network.
 import bytes
+import codec
 import net
 import server/scenarios {
   CommandResult, HostProcess, becomes_true, main_host, power_loss, read_file, read_file_bytes,
@@ -9,6 +10,7 @@ import /share/field { Field, Row }
 import /share/wire { Dock }
 import ./practice/gateway { Farm }
 import ./practice/world { Build, Machine, World }
+import ./timesheet { Activity }
 
 const field_file = """
   \{
@@ -337,5 +339,30 @@ test "a robot in a dock that's taken out of FIELD moves to one that's left"
     expect keeper.stdout().contains("bo goes to dock 1.")
     expect not keeper.stdout().contains("silent") and not keeper.stdout().contains("goes to dock 2")
     expect Farm.unpicked_cm() == 0 and Farm.list_accidents() == []
+  })
+}
+
+// The release before stuck robots saved this, and was killed. Both robots had jobs, and bo was
+// silent.
+const old_harvest = """
+  heUFR08kf3SGD9iCSwevmQGiA3ZrxbX59QEZWAIYyAIZWAIZXgGiBPgmCYONgzHnGJaB3bPqBSbPWwD8jR4Auo8eAAAAAAAw
+  AgAAGJbgCoHds+oFsJAeAPyNHgC6jx4AAAAAAKZAPQAK4ACBr5miAnVZwIODdmvFtfn1ARlYAhjIoQJhCrgVGVgCGJaDdmvF
+  tfn1AhlYAhleAaECYQq4FRlYAgqC2GkMixjIogqHAt8w1TViPHZrxXkkfGy3eOgg+gBDYWRhhMgE5DLROgj1GC0UGMgAGRAn
+  A4SRpa3Iu+Mq+hqghgEBGvGDAcJ1WYN2a8W1+fUBGVgCGMgYlsG5F4QADTJDdVm0j4JhCrgVGfQBAACDdmvFtfn1ARlYAhjI
+  GJaEyATkMtE6CPUZDQIZkAEYfQDAhn7AVKIaJs9bQmJvhMgE5DLROgj1GEQUGPoAGRAnBISRpa3Iu+Mq+hqghgEAGvuFAcJ1
+  WYN2a8W1+fUCGVgCGV4BCsG5F4QADTJDdVm0j4JhCrgVGfQBAACDdmvFtfn1AhlYAhleAQqEyATkMtE6CPUAGZABAADAo1vA
+  9ls=
+  """
+
+test "a STATE folder from before stuck robots opens, with each time under its old heading"
+    with scenarios {
+  saved = codec.from_base64(old_harvest.replace("\n", "")) else panic("it's base64")
+  harvest = bytes.try_decode<Harvest>(saved) else panic("an old harvest can be read")
+  seconds = Activity.all.map(heading => harvest.duties[1].timesheet.spent(heading).seconds())
+  expect seconds == [2, 2, 2, 0, 0, 4]  // as that release printed them
+  with_field(() => {
+    write_file("state/harvest", saved)
+    run = run_command("field.json state")
+    expect run.exit_code == 0 and run.stdout.contains("ada picks row 1, from 1.5 m")
   })
 }

@@ -8,6 +8,7 @@ pub type Activity =
   | waiting  // It's standing, for a dock, for the way to clear or for work.
   | driving
   | docked  // It's being charged or unloaded.
+  | stuck
   | absent  // It's silent, or off the field.
 
 // Charging slows down near the top, and the dock is better given to another robot.
@@ -23,6 +24,7 @@ pub fn is_rested(reading: Reading) -> Bool {
 pub fn activity(robot: Robot) -> Activity {
   reading = robot.reading else return :absent
   if robot.contact is :silent { return :absent }
+  if robot.is_stuck { return :stuck }
   if robot.phase is :under_way {
     return if robot.task.picked_by(reading.place) is none { :driving } else { :picking }
   }
@@ -30,9 +32,20 @@ pub fn activity(robot: Robot) -> Activity {
   if reading.place is :dock(_) and not is_rested(reading) { :docked } else { :waiting }
 }
 
-pub type Timesheet { times: [Duration; 5] = [0s; 5] }
+pub type Timesheet { times: [Duration; 6] = [0s; 6] }
 
-pub Timesheet is Bytes
+pub Timesheet is Bytes {
+  version = 2
+  fn upgrade(take old: TimesheetV1) -> Timesheet {
+    [picking, waiting, driving, docked, absent] = old.times
+    Timesheet { times: [picking, waiting, driving, docked, 0s, absent] }
+  }
+}
+
+// This is what was saved before a robot could be stuck.
+type TimesheetV1 { times: [Duration; 5] = [0s; 5] }
+
+pub TimesheetV1 is Bytes
 
 pub fn Timesheet.new() -> Timesheet {
   claim every heading: Activity { result.spent(heading) == 0s }
