@@ -1,5 +1,5 @@
 // keeper FIELD STATE [--new-harvest]
-//   [--poll DURATION] [--silent-after DURATION] [--account-every DURATION]
+//   [--poll DURATION] [--silent-after DURATION] [--stuck-after DURATION] [--account-every DURATION]
 import cli
 import error
 import io
@@ -39,6 +39,7 @@ data Options {
   new_harvest: Bool,             // pick every row again
   poll: Interval = 1s,           // how often to poll, and how long to wait for an answer
   silent_after: Interval = 10s,  // how long without an answer makes a robot silent
+  stuck_after: Interval = 5m,    // how long a robot may get nowhere, or nothing from a dock
   account_every: Interval = 1m,  // how often to print the account
 } where silent_after >= poll * 2, "--silent-after has to be at least twice --poll"
 
@@ -49,6 +50,7 @@ Options is cli.Cli {
   state as "STATE"
   poll as "--poll DURATION"
   silent_after as "--silent-after DURATION"
+  stuck_after as "--stuck-after DURATION"
   account_every as "--account-every DURATION"
 }
 
@@ -64,8 +66,8 @@ fn setup_for(site: Site, options: Options) -> Setup {
     addresses.push(address)
   }
 
-  Options { poll, silent_after, account_every, .. } = options
-  pace = Pace { poll, silent_after, account_every }
+  Options { poll, silent_after, stuck_after, account_every, .. } = options
+  pace = Pace { poll, silent_after, stuck_after, account_every }
   Setup { addresses, pace, zone: zone.local(system.time_zone()) }
 }
 

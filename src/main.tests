@@ -85,6 +85,8 @@ test "wrong options are refused" with scenarios {
     expect run_command(
       each("", "field.json state --poll 0s", "field.json state --poll 6s")
     ).exit_code == 2
+    refused = run_command("field.json state --stuck-after 0s")
+    expect refused.exit_code == 2 and refused.stderr.contains("--stuck-after")
     expect run_command("x state") == CommandResult {
       exit_code: 2,
       stderr: "keeper: \"x\" can't be read: no such file or folder\n",

@@ -1,7 +1,7 @@
 // Tells the supervisor what a round has changed. It compares the two states, so that the planner
 // has nothing to print.
 import /share/field { meters }
-import ./account { silence }
+import ./account { silence, sticking }
 import ./docks { GivingWay }
 import ./harvest { Harvest }
 import ./robot { Robot }
@@ -16,6 +16,7 @@ pub fn between(before: Harvest, after: Harvest, given_way: [GivingWay]) -> List<
 
   for index, robot in after.robots() {
     if change_of_contact(before.robots()[index], robot) is some(line) { lines.push(line) }
+    if robot.is_stuck and not before.robots()[index].is_stuck { lines.push(sticking(robot)) }
     if before.duties[index].recall is none and after.duties[index].recall is some(recall) {
       lines.push("{robot.name} is recalled, because {recall.reason}.")
     }

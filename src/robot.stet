@@ -199,6 +199,8 @@ pub fn Robot.is_ready(self) -> Bool { @phase is :at_rest and @is_in_service() }
 // It may be hours before it moves, so nobody should wait for it.
 pub fn Robot.needs_help(self) -> Bool { @contact is :silent or @is_stuck }
 
+pub fn Robot.has_order_to_move(self) -> Bool { @phase is :to_send | :under_way }
+
 pub fn Robot.is_on_job(self) -> Bool { @task is :pick(_) and @phase is :to_send | :under_way }
 
 // Returns the latest reading, of a robot that's known to have given one.

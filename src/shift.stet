@@ -12,11 +12,17 @@ import ./news
 import ./planner
 import ./radio
 import ./robot { Robot }
+import ./watch { Watch }
 
 // How long the robots have to confirm that they've stopped, when the keeper ends.
 const halt_time = 5s
 
-pub data Pace { poll: Duration, silent_after: Duration, account_every: Duration }
+pub data Pace {
+  poll: Duration,
+  silent_after: Duration,
+  stuck_after: Duration,
+  account_every: Duration,
+}
 
 // `addresses` has one entry for each robot, in the fleet's order.
 pub data Setup { addresses: List<settings.Peer>, pace: Pace, zone: zone.Zone }
@@ -25,6 +31,7 @@ type Shift {
   setup: Setup,
   logbook: read Logbook,
   harvest: Harvest,
+  watch: Watch,
   last_round: MonotonicTime,
   last_account: MonotonicTime,
 }
@@ -45,7 +52,8 @@ pub fn run(take setup: Setup, logbook: Logbook, take harvest: Harvest) {
   claim before Shift.poll(polling, _) { is_on_record(polling.harvest) }
 
   now = Clock.monotonic()
-  var shift = Shift { setup, logbook, harvest, last_round: now, last_account: now }
+  watch = Watch.new(harvest.robots().size, setup.pace.stuck_after)
+  var shift = Shift { setup, logbook, harvest, watch, last_round: now, last_account: now }
   shift.keep() catch e {
     if not tasks.is_canceled() {
       tasks.uncanceled(forever, () => shift.halt())
@@ -122,10 +130,16 @@ fn Shift.stop_all(edit self) {
 
 fn Shift.play_round(edit self) {
   before = copy @harvest
+  previous_round = @last_round
   answers = @poll(timeout: @setup.pace.poll)
   if tasks.is_canceled() { return }
   var replies = List<Text>()
   for line in desk.take_lines() { replies.push(commands.obey(edit @harvest, line)) }
+
+  // The alarms come after the commands, which can't have been meant for them. If the keeper itself
+  // was held up, the answers may be from before that, so the clocks don't take all of the time.
+  elapsed = min(@last_round - previous_round, @setup.pace.silent_after)
+  @watch.review(edit @harvest, before.robots(), elapsed)
   given_way = planner.plan(edit @harvest)
 
   // A row or a dock has to be on record as taken before a robot is sent there, or anyone is told.
