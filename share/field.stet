@@ -39,6 +39,8 @@ pub fn Field.is_open(self, dock: Int) -> Bool {
 
 pub fn Field.open_dock_count(self) -> Int { @docks - @closed_docks.count(dock => @has_dock(dock)) }
 
+pub fn Field.is_last_open(self, dock: Int) -> Bool { @is_open(dock) and @open_dock_count() == 1 }
+
 pub fn Field.is_working_dock(self, place: Place) -> Bool { place is :dock(dock) and @is_open(dock) }
 
 pub fn Place.is_home(self) -> Bool { self is :yard | :dock(_) }

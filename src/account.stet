@@ -20,6 +20,14 @@ pub fn account(harvest: Harvest) -> Text {
     if harvest.field.has_dock(dock) { text.add("{closure(dock)}\n") }
   }
 
+  // A command that was typed in this round may have opened another, or had the robot taken away.
+  for index, robot in harvest.robots() {
+    dock = harvest.duties[index].dead_dock else continue
+    if harvest.field.is_last_open(dock) and robot.place() == :dock(dock) {
+      text.add("Dock {dock}, the last that's open, is still doing nothing for {robot.name}.\n")
+    }
+  }
+
   for crop in left {
     if is_too_far(crop, harvest.robots()) {
       text.add("What's left of row {crop.row.number} is too far for any robot's battery.\n")

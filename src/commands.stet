@@ -60,6 +60,7 @@ fn mark_freed(edit harvest: Harvest, name: Str) -> Text {
   index =
     harvest.robots().find_where(robot => robot.name == name) else return "No robot has that name."
   if not harvest.fleet.free(index) { return "{name} isn't stuck, so nothing has changed." }
+  harvest.duties[index].has_closed_dock = false
   if harvest.robots()[index].contact is :silent {
     "{name} is no longer stuck, but it's still silent. It may move as soon as it answers."
   } else {

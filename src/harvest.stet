@@ -22,6 +22,10 @@ pub data Duty {
   recall: Recall? = none,  // It gets no work until it's rested.
   picked: Int = 0,         // in centimeters, as is the next
   picked_since_rest: Int = 0,
+  // A dock was closed for doing nothing for it, since it was last rested or freed.
+  has_closed_dock: Bool = false,
+  // It's in this dock, which is doing nothing for it, and was kept open because it's the last.
+  dead_dock: Int? = none,
 }
 
 pub table Recall | reason: Str {
@@ -51,7 +55,10 @@ pub fn Harvest.begin_again(edit self) -> Bool {
 
   if @fleet.robots.any(robot => robot.task is :pick(_)) { return false }
   @crop = Crop.new(@field)
-  for edit duty in @duties { duty = Duty { recall: duty.recall } }
+  for edit duty in @duties {
+    duty = Duty { ..duty, timesheet: Timesheet.new(), picked: 0, picked_since_rest: 0 }
+  }
+
   true
 }
 

@@ -1,13 +1,19 @@
 // Tells the supervisor what a round has changed. It compares the two states, so that the planner
 // has nothing to print.
 import /share/field { meters }
-import ./account { silence, sticking }
+import ./account { closure, silence, sticking }
 import ./docks { GivingWay }
 import ./harvest { Harvest }
 import ./robot { Robot }
+import ./watch { FailedDocking }
 
-pub fn between(before: Harvest, after: Harvest, given_way: [GivingWay]) -> List<Text> {
-  var lines = List<Text>()
+pub fn between(
+  before: Harvest,
+  after: Harvest,
+  given_way: [GivingWay],
+  failures: [FailedDocking] = [],
+) -> List<Text> {
+  var lines = failures.map(failure => failed_docking(failure, after.robots()[failure.robot].name))
   for index, crop in after.crop.rows {
     if crop.unpicked.is_empty() and not before.crop.rows[index].unpicked.is_empty() {
       lines.push("Row {crop.row.number} is picked.")
@@ -29,6 +35,16 @@ pub fn between(before: Harvest, after: Harvest, given_way: [GivingWay]) -> List<
   }
 
   lines
+}
+
+fn failed_docking(failure: FailedDocking, name: Str) -> Text {
+  outcome: Text = match failure.outcome {
+    :robot_stuck => "It's the second, so the fault may be the robot's, and this dock stays open."
+    :dock_kept => "It's the last open dock, so it stays open and {name} stays in it."
+    :dock_closed => closure(failure.dock)
+  }
+
+  "Dock {failure.dock} is doing nothing for {name}. {outcome}"
 }
 
 fn giving_way(leaver: Robot, waiter: Robot) -> Text {

@@ -139,13 +139,13 @@ fn Shift.play_round(edit self) {
   // The alarms come after the commands, which can't have been meant for them. If the keeper itself
   // was held up, the answers may be from before that, so the clocks don't take all of the time.
   elapsed = min(@last_round - previous_round, @setup.pace.silent_after)
-  @watch.review(edit @harvest, before.robots(), elapsed)
+  failures = @watch.review(edit @harvest, before.robots(), elapsed)
   given_way = planner.plan(edit @harvest)
 
   // A row or a dock has to be on record as taken before a robot is sent there, or anyone is told.
   @logbook.save(@harvest)
 
-  for line in replies + news.between(before, @harvest, given_way) { @say(line) }
+  for line in replies + news.between(before, @harvest, given_way, failures) { @say(line) }
   for index, robot in @harvest.robots() {
     has_fallen_silent = robot.contact is :silent and before.robots()[index].contact is not :silent
     if has_fallen_silent and answers[index] is :unheard(why) {

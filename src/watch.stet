@@ -1,8 +1,11 @@
-// Notices a robot that answers but gets nowhere. The clocks aren't saved, so a restart resets them.
-import /share/field { Place }
+// Notices a robot that answers but gets nowhere, and a dock that does nothing for its robot. The
+// clocks aren't saved, so a restart resets them.
+import /share/field { Field, MilliwattHours, Percent, Place }
+import ./crop { RowCrop }
 import ./fleet { only_sticks }
 import ./harvest { Harvest, keeps_books }
-import ./robot { Robot }
+import ./reach { far_work, needs_dock }
+import ./robot { Reading, Robot }
 
 // A robot has to get farther than this from a spot to count as moving.
 const max_wander = 10
@@ -12,10 +15,18 @@ pub type Watch { limit: Duration, clocks: List<Clocks> }
 
 // `spots` has each place that the robot has reported from and stayed near ever since, the oldest
 // first. With only one, a robot that rocks to either side of another would seem to be moving.
-data Clocks { spots: List<Spot> = [] }
+data Clocks { spots: List<Spot> = [], docking: Docking? = none }
 
 // `time` is how long the robot has been on orders to move since it first reported from here.
 data Spot { place: Place, time: Duration }
+
+// `time` is how long the robot has stood in the dock since its highest charge or lowest tray.
+data Docking { dock: Int, highest: MilliwattHours, lowest: Percent, time: Duration }
+
+// `robot` is a position in the fleet.
+pub data FailedDocking { robot: Size, dock: Int, outcome: Outcome }
+
+pub type Outcome = robot_stuck | dock_kept | dock_closed
 
 pub fn Watch.new(robots: Size, limit: Duration) -> Watch {
   Watch { limit, clocks: List.filled(robots, Clocks {}) }
@@ -23,22 +34,40 @@ pub fn Watch.new(robots: Size, limit: Duration) -> Watch {
 
 // Runs the clocks over a round that has just been recorded, and acts on those that have run out.
 // `before` has the robots as they were when they were polled.
-pub fn Watch.review(edit self, edit harvest: Harvest, before: [Robot], elapsed: Duration) {
+pub fn Watch.review(
+  edit self,
+  edit harvest: Harvest,
+  before: [Robot],
+  elapsed: Duration,
+) -> List<FailedDocking> {
   claim keeps_books(old harvest, harvest) and harvest.is_finishing == old harvest.is_finishing
   claim only_sticks((old harvest).fleet.robots, harvest.fleet.robots)
+  claim every dock in (old harvest).field.closed_docks { harvest.field.closed_docks.has(dock) }
 
-  // Only an answer sets off an alarm.
+  // However many dockings fail, the keeper never leaves itself without a dock.
+  claim if (old harvest).field.open_dock_count() >= 1 { harvest.field.open_dock_count() >= 1 }
+
+  // Only an answer makes a robot stuck.
   claim every i, was in (old harvest).fleet.robots {
     if was.contact is not :answering { harvest.fleet.robots[i] == was }
   }
 
+  @check_robots(edit harvest, before, elapsed)
+  @check_docks(edit harvest, before, elapsed)
+}
+
+fn Watch.check_robots(edit self, edit harvest: Harvest, before: [Robot], elapsed: Duration) {
   for index, was in before {
     if @clocks[index].time_standing(was, harvest.robots()[index], elapsed) is some(time)
         and time >= @limit {
-      harvest.fleet.mark_stuck(index)
-      @clocks[index] = Clocks {}
+      @mark_stuck(edit harvest, index)
     }
   }
+}
+
+fn Watch.mark_stuck(edit self, edit harvest: Harvest, index: Size) {
+  harvest.fleet.mark_stuck(index)
+  @clocks[index] = Clocks {}
 }
 
 // Returns how long the robot has been on orders to move without leaving some spot, or none if this
@@ -65,4 +94,82 @@ fn is_near(spot: Place, place: Place) -> Bool {
     (:row(row, one), :row(there, other)) => row == there and (one - other).abs() <= max_wander
     else => spot == place
   }
+}
+
+fn Watch.check_docks(
+  edit self,
+  edit harvest: Harvest,
+  before: [Robot],
+  elapsed: Duration,
+) -> List<FailedDocking> {
+  far_rows = far_work(harvest)
+  var failures = List<FailedDocking>()
+  for index, was in before {
+    robot = harvest.robots()[index]
+    edit duty = harvest.duties[index]
+    edit clocks = @clocks[index]
+    if robot.is_in_service() and not needs_dock(robot, far_rows) { duty.has_closed_dock = false }
+
+    // A dock that was kept because it was the last is tried afresh once another is open.
+    needed = needed_dock(robot, harvest.field, far_rows)
+    if duty.dead_dock is some(dead) and (needed != dead or not harvest.field.is_last_open(dead)) {
+      duty.dead_dock = none
+      clocks.docking = none
+    }
+
+    if robot.contact is :silent or clocks.docking?.dock != needed { clocks.docking = none }
+    if edit clocks.docking is some(docking) and not was.has_order_to_move() {
+      docking.time += elapsed
+    }
+
+    dock = needed else continue
+    if robot.contact is not :answering { continue }
+    if clocks.note_gain(dock, robot.known()) { duty.dead_dock = none }
+    if duty.dead_dock is none and clocks.docking is some(docking) and docking.time >= @limit {
+      failures.push(FailedDocking { robot: index, dock, outcome: @act(edit harvest, index, dock) })
+    }
+  }
+
+  failures
+}
+
+// Returns the open dock that the robot is in, if it needs charge or unloading and isn't stuck.
+fn needed_dock(robot: Robot, field: Field, far_rows: [RowCrop]) -> Int? {
+  :dock(dock) = try robot.place() else return none
+  if field.is_open(dock) and not robot.is_stuck and needs_dock(robot, far_rows) {
+    dock
+  } else {
+    none
+  }
+}
+
+// Starts the docking's clock if it has none. Returns whether the reading has reset one that it had.
+fn Clocks.note_gain(edit self, dock: Int, now: Reading) -> Bool {
+  best = @docking else {
+    @docking = Docking { dock, highest: now.charge, lowest: now.tray, time: 0s }
+    return false
+  }
+
+  if now.charge <= best.highest and now.tray >= best.lowest { return false }
+  highest = max(best.highest, now.charge)
+  @docking = Docking { dock, highest, lowest: min(best.lowest, now.tray), time: 0s }
+  true
+}
+
+// Decides what follows from a failed docking, and does it.
+fn Watch.act(edit self, edit harvest: Harvest, index: Size, dock: Int) -> Outcome {
+  if harvest.duties[index].has_closed_dock {
+    @mark_stuck(edit harvest, index)
+    return :robot_stuck
+  }
+
+  if harvest.field.is_last_open(dock) {
+    harvest.duties[index].dead_dock = dock
+    return :dock_kept
+  }
+
+  harvest.field.closed_docks.push(dock)
+  harvest.duties[index].has_closed_dock = true
+  @clocks[index].docking = none
+  :dock_closed
 }
