@@ -6,10 +6,11 @@ import server/scenarios {
   CommandResult, HostProcess, becomes_true, main_host, power_loss, read_file, read_file_bytes,
   run_command, set_disk_fault, start_command, wait, write_file,
 }
-import /share/field { Field, Row }
-import /share/wire { Dock }
+import /share/field { Field, Row, Stretch }
+import /share/wire { Dock, InRow }
 import ./practice/gateway { Farm }
 import ./practice/world { Build, Machine, World }
+import ./samples { harvest_with }
 import ./timesheet { Activity }
 
 const field_file = """
@@ -36,9 +37,9 @@ fn new_world() -> World {
 with Farm = new_world()
 
 // The robots run five times as fast as real ones, to keep the tests short.
-fn run_robots() {
+fn run_robots(tick: Duration = 200ms) {
   listener = net.listen("127.0.0.1", net.Port(7400)) catch e { panic("can't listen: {e}") }
-  gateway.serve(listener, tick: 200ms)
+  gateway.serve(listener, tick)
 }
 
 fn with_field(scene: fn()) {
@@ -46,7 +47,7 @@ fn with_field(scene: fn()) {
     main,
     autostart: false,
     files: [("field.json", field_file)],
-    beside: run_robots,
+    beside: () => run_robots(),
     scene,
   )
 }
@@ -283,11 +284,7 @@ test "a reserve that's raised between runs holds from the start of the next" wit
   })
 }
 
-fn saved_totals() -> List<Duration> {
-  saved = bytes.try_decode<Harvest>(read_file_bytes("state/harvest") else [])
-    else panic("the keeper has saved its harvest")
-  saved.duties.map(duty => duty.timesheet.total())
-}
+fn saved_totals() -> List<Duration> { saved_harvest().duties.map(duty => duty.timesheet.total()) }
 
 test "the account holds all of each run's time, and none from between runs" with scenarios {
   with_field(() => {
@@ -366,5 +363,241 @@ test "a STATE folder from before stuck robots opens, with each time under its ol
     write_file("state/harvest", saved)
     run = run_command("field.json state")
     expect run.exit_code == 0 and run.stdout.contains("ada picks row 1, from 1.5 m")
+  })
+}
+
+// These robots run at their real speed, in a field with these rows, and start full in the yard.
+fn with_real_field(names: [Str], lengths: [Int], docks: Int, scene: fn()) {
+  rows = List.filled_by(lengths.size, i => Row {
+    number: i + 1,
+    mouth: 500 + 150 * i,
+    length: lengths[i],
+  })
+
+  row_list = rows.map(row => "\{\"mouth_cm\": {row.mouth}, \"length_cm\": {row.length}}").join(",")
+  robots = names.map(name => "\{\"name\": \"{name}\", \"address\": \"127.0.0.1:7400\"}").join(",")
+  file = """
+    \{"docks": {docks}, "reserve_wh": 10, "rows": [{row_list}], "robots": [{robots}]}
+    """
+  Farm.field = Field { rows, docks }
+  Farm.picked = lengths.map(length => List.filled(length, false))
+  Farm.machines = names.map(name => Machine.new(name, Build {}))
+  scenarios.run(
+    main,
+    autostart: false,
+    files: [("field.json", file)],
+    beside: () => run_robots(tick: 1s),
+    scene,
+  )
+}
+
+fn start_keeper(more: Str = "") -> HostProcess {
+  start_command("field.json state --stuck-after 60s --account-every 24h {more}")
+}
+
+fn wait_to_hear(keeper: HostProcess, text: Str, limit: Duration) {
+  expect becomes_true(limit, () => keeper.stdout().contains(text))
+}
+
+// Returns all that the keeper says in the second after the line is typed.
+fn ask(keeper: HostProcess, line: Str) -> Text {
+  said = keeper.stdout().size
+  keeper.type_text("{line}\n")
+  wait(1s)
+  copy keeper.stdout()[said..]
+}
+
+fn saved_harvest() -> Harvest {
+  bytes.try_decode<Harvest>(read_file_bytes("state/harvest") else [])
+    else panic("the keeper has saved its harvest")
+}
+
+fn seconds_of_ada(heading: Activity) -> Int {
+  (saved_harvest().duties[0].timesheet.spent(heading) + 500ms).seconds()
+}
+
+fn expect_clean_end(keeper: HostProcess) {
+  expect keeper.wait_for_exit(1h) == 0
+  expect Farm.unpicked_cm() == 0 and Farm.list_accidents() == []
+}
+
+test "a stuck robot's row is cleared, and is finished once it's freed" with scenarios {
+  with_real_field(["ada", "bo", "cy"], [6000, 600], docks: 1, () => {
+    // Each robot stands at the start of a stretch, with the 3 m behind it picked.
+    var harvest = harvest_with([:yard, :yard, :yard], rows: Farm.field.rows)
+    for index, cm in [2000, 5000, 200] {
+      Farm.machines[index].position = :row(InRow { row: 1, cm })
+      picked = Stretch { from: max(cm - 300, 0), to: cm }
+      harvest.crop.rows[0].mark_picked(picked)
+      for at in picked.from..picked.to { Farm.picked[0][at] = true }
+    }
+
+    write_file("state/harvest", bytes.encode(harvest))
+    _ = Farm.set_jammed("ada", true)
+    keeper = start_keeper()
+    wait_to_hear(keeper, "ada is stuck at row 1 at 20.0 m. It blocks row 1", 65s)
+    (picking, jobs) = (seconds_of_ada(:picking), keeper.stdout().count("picks row 1"))
+    wait(3s)
+    bo = Farm.machine("bo")?.position
+    expect ask(keeper, "found ada").contains("nothing has changed")
+    wait(96s)
+    expect seconds_of_ada(:stuck) == 100 and seconds_of_ada(:picking) == picking
+    expect keeper.stdout().contains("cy picks row 2")
+      and keeper.stdout().count("picks row 1") == jobs
+    expect Farm.machine("bo")?.position == bo and bo is some(:row(_))
+
+    _ = Farm.set_jammed("ada", false)
+    _ = ask(keeper, "freed ada")
+    expect_clean_end(keeper)
+    expect keeper.stdout().count("is stuck") == 1
+  })
+}
+
+test "a robot stays stuck through a kill and being carried home, until it's freed" with scenarios {
+  with_real_field(["ada", "bo"], [1500], docks: 1, () => {
+    first = start_keeper()
+    wait(30s)
+    _ = Farm.set_jammed("ada", true)
+    wait_to_hear(first, "ada is stuck at row 1", 65s)
+    wait(2s)
+    first.signal(:kill)
+
+    _ = Farm.set_jammed("ada", false)
+    keeper = start_keeper(each("", "--new-harvest"))
+    wait(30s)
+    expect ask(keeper, "account").contains("ada is stuck at row 1")
+    expect not keeper.stdout().contains("picks row")
+    Farm.machines[0].position = :yard
+    Farm.machines[0].charge = 4000 * 100
+    number = Farm.machine("ada")?.number
+    wait_to_hear(keeper, "bo picks row 1", 2s)
+    wait(2m)
+    _ = ask(keeper, "finish")
+    wait(5m)
+    expect Farm.machine("ada")?.number == number and Farm.machine("ada")?.order == :stop
+    expect Farm.machine("bo")?.position == :dock(Dock { dock: 1 })
+    expect not keeper.stdout().contains("gives way") and not keeper.stdout().contains("are home")
+
+    _ = ask(keeper, "freed ada")
+    expect keeper.wait_for_exit(1h) == 0 and keeper.stdout().contains("ada goes to dock 1.")
+    expect Farm.list_accidents() == []
+  })
+}
+
+test "a robot that sticks on the headland loses its job, and can fall silent and be found"
+    with scenarios {
+  with_real_field(["ada", "bo"], [500], docks: 1, () => {
+    keeper = start_keeper()
+    wait(5s)
+    _ = Farm.set_jammed("ada", true)
+    wait_to_hear(keeper, "ada is stuck at the headland", 65s)
+    expect not keeper.stdout().contains("bo picks")
+    wait_to_hear(keeper, "bo picks row 1, from 0.0 m to 5.0 m.", 2s)
+
+    _ = Farm.carry_off("ada")
+    wait_to_hear(keeper, "ada is silent", 12s)
+    wait(500ms)  // so as to read the account between two saves
+    (stuck, absent) = (seconds_of_ada(:stuck), seconds_of_ada(:absent))
+    wait(20s)
+    expect seconds_of_ada(:stuck) == stuck and seconds_of_ada(:absent) == absent + 20
+
+    _ = ask(keeper, "found ada")
+    if each(false, true) {
+      Farm.machines[0].is_switched_off = false
+      wait_to_hear(keeper, "ada is answering again, from the yard.", 3s)
+      expect not ask(keeper, "account").contains("is stuck")
+    }
+
+    expect_clean_end(keeper)
+  })
+}
+
+fn put_in_dock(index: Size, dock: Int, tray_percent: Int = 0) {
+  Farm.machines[index].position = :dock(Dock { dock })
+  Farm.machines[index].charge = 40_000 * 100
+  Farm.machines[index].load_cm = 150 * tray_percent
+}
+
+test "a dead dock is closed, and stays closed in the next harvest until it's opened"
+    with scenarios {
+  with_real_field(["ada"], [300, 300], docks: 2, () => {
+    put_in_dock(0, dock: 1, tray_percent: 50)
+    _ = Farm.set_broken(1, true)
+    first = start_keeper()
+    wait(59s)
+    expect not first.stdout().contains("doing nothing")
+    wait_to_hear(first, "Dock 1 is doing nothing for ada. Dock 1 is closed", 2s)
+    expect_clean_end(first)
+    expect first.stdout().count("doing nothing") == 1 and not first.stdout().contains("to dock 1")
+
+    _ = Farm.set_broken(1, false)
+    keeper = start_keeper("--new-harvest")
+    wait(5s)
+    expect ask(keeper, "account").contains("Dock 1 is closed")
+    is_opened = each(false, true)
+    if is_opened { _ = ask(keeper, "open dock 1") }
+    expect_clean_end(keeper)
+    expect keeper.stdout().contains("ada goes to dock 1.") == is_opened
+  })
+}
+
+test "in a power cut the last dock stays open, and serves both robots afterward" with scenarios {
+  with_real_field(["ada", "bo"], [300], docks: 2, () => {
+    for dock in 1..=2 {
+      put_in_dock(dock - 1, dock)
+      _ = Farm.set_broken(dock, true)
+    }
+
+    keeper = start_keeper()
+    wait(10m)
+    expect keeper.stdout().count("Dock 1 is doing nothing for ada. Dock 1 is closed") == 1
+    expect keeper.stdout().count("Dock 2 is doing nothing for bo. It's the last") == 1
+    expect Farm.machines.map(machine => machine.position) == [:yard, :dock(Dock { dock: 2 })]
+    expect ask(keeper, "account").contains("still doing nothing for bo")
+
+    for dock in 1..=2 { _ = Farm.set_broken(dock, false) }
+    wait(10s)
+    expect not ask(keeper, "account").contains("doing nothing")
+    expect_clean_end(keeper)
+    expect keeper.stdout().contains("ada goes to dock 2.")
+  })
+}
+
+test "a robot that won't charge closes one dock, and is stuck in the next" with scenarios {
+  with_real_field(["ada", "bo"], [3000], docks: 3, () => {
+    put_in_dock(0, dock: 1)
+    Farm.machines[0].build.charge_mwh = 0
+    Farm.machines[1].build.tray_cm = 800
+    keeper = start_keeper()
+    wait_to_hear(keeper, "Dock 1 is doing nothing for ada.", 62s)
+    wait(60s)
+    expect not keeper.stdout().contains("is stuck")
+    wait_to_hear(keeper, "ada is stuck at dock 2.", 5s)
+    wait_to_hear(keeper, "bo goes to dock 3.", 5m)
+    expect saved_harvest().field.closed_docks == [1]
+  })
+}
+
+test "time for which the keeper was frozen doesn't close a dock" with scenarios {
+  with_real_field(["ada"], [300], docks: 2, () => {
+    put_in_dock(0, dock: 1)
+    _ = Farm.set_broken(1, true)
+    keeper = start_keeper()
+    wait(5s)
+    main_host().pause(5m)
+    wait(5m + 20s)
+    expect not keeper.stdout().contains("doing nothing")
+    wait_to_hear(keeper, "doing nothing", 40s)
+  })
+}
+
+test "the limit is five minutes unless it's given" with scenarios {
+  with_real_field(["ada"], [300], docks: 1, () => {
+    _ = Farm.set_jammed("ada", true)
+    keeper = start_command("field.json state")
+    wait_to_hear(keeper, "ada picks row 1", 2s)
+    wait(5m - 1s)
+    expect not keeper.stdout().contains("is stuck")
+    wait_to_hear(keeper, "ada is stuck at the yard.", 2s)
   })
 }
