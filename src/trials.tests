@@ -4,6 +4,7 @@ import random
 import /share/field { Field, Row, Stretch }
 import /share/wire { InRow, Poll }
 import ./account { account }
+import ./commands { obey }
 import ./dispatch
 import ./docks { share_out }
 import ./energy { Gauge }
@@ -14,18 +15,25 @@ import ./practice/world { Build, Machine, World }
 import ./recall
 import ./robot { Report, Robot }
 import ./timesheet { Activity }
+import ./watch { Watch }
 
 const poll_seconds = 4
 const reserve = 10_000
+const stuck_after = 60s
 
 type Trial {
   world: World,
   harvest: Harvest,
+  watch: Watch,
   rng: random.Rng,
   loss_percent: Int = 0,  // of polls that are lost, held up or unanswered
   late_polls: List<Poll> = [],
+  typed: List<Text> = [],  // by the supervisor, since the last round
   seconds: Int = 0,
   is_staggered: Bool = true,
+  // Only these may set off an alarm.
+  ever_jammed: Set<Text> = Set(),
+  ever_broken: Set<Int> = Set(),
 }
 
 fn Trial.new(
@@ -41,9 +49,10 @@ fn Trial.new(
     docks,
   }
 
-  machines = List.filled_by(builds.size, i => Machine.new("robot {i}", builds[i]))
+  machines = List.filled_by(builds.size, i => Machine.new("r{i}", builds[i]))
   world = World.new(field, machines)
-  Trial { harvest: new_harvest(world), world, rng: random.new(u64(seed)) }
+  watch = Watch.new(builds.size, stuck_after)
+  Trial { harvest: new_harvest(world), world, watch, rng: random.new(u64(seed)) }
 }
 
 // The keeper's first guesses are right only for the default build.
@@ -59,7 +68,13 @@ fn new_harvest(world: World) -> Harvest {
 // The keeper is killed, and started with a new STATE folder.
 fn Trial.start_afresh(edit self) {
   @harvest = new_harvest(@world)
+  @watch = Watch.new(@world.machines.size, stuck_after)
   @seconds = 0
+}
+
+fn Trial.restart(edit self) {
+  @harvest.fleet.resume(200, reserve)
+  @watch = Watch.new(@world.machines.size, stuck_after)
 }
 
 fn Trial.deliver(edit self, poll: Poll) -> Report? {
@@ -82,12 +97,54 @@ fn Trial.play_round(edit self) {
   }
 
   var answers = List<Report?>()
-  for poll in @harvest.robots().map(robot => robot.poll()) { answers.push(@deliver(poll)) }
+  before = copy @harvest.robots()
+  for robot in before {
+    poll = robot.poll()
+    @expect_harmless(robot, poll)
+    answers.push(@deliver(poll))
+  }
+
   @harvest.record(answers, 1s * poll_seconds, silent_after: 30s)
+  for line in replace(edit @typed, []) { _ = obey(edit @harvest, line) }
+  @review(before)
   if @is_staggered { _ = planner.plan(edit @harvest) } else { plan_without_stagger(edit @harvest) }
   for _ in 0..poll_seconds { @world.pass_second() }
   @seconds += poll_seconds
   expect @world.accidents.keys() == []
+}
+
+// A poll with no order lets the robot go on with the one that it has.
+fn Trial.expect_harmless(self, robot: Robot, poll: Poll) {
+  if poll.order == :stop { return }
+  expect not robot.is_stuck
+  if robot.task is :dock(dock) { expect not @harvest.field.closed_docks.has(dock) }
+  if robot.task is :pick(job) {
+    expect not @harvest.robots().any(other => {
+      other.is_stuck and other.depth_in(job.row.number) is not none
+    })
+  }
+}
+
+// Runs the clocks, and expects no false alarm.
+fn Trial.review(edit self, before: [Robot]) {
+  failures = @watch.review(edit @harvest, before, 1s * poll_seconds)
+  expect failures.all(failure => @ever_broken.has(failure.dock))
+  for index, robot in @harvest.robots() {
+    if robot.is_stuck and not before[index].is_stuck {
+      expect @ever_jammed.has(robot.name) or failures.any(failure => failure.robot == index)
+    }
+  }
+}
+
+// The supervisor mends everything, and tells the keeper.
+fn Trial.help(edit self) {
+  @world.broken_docks = Set()
+  for edit machine in @world.machines { machine.is_jammed = false }
+  for index in 0..@harvest.robots().size {
+    if @harvest.robots()[index].is_stuck { @typed.push("freed r{index}") }
+  }
+
+  for dock in @harvest.field.closed_docks { @typed.push("open dock {dock}") }
 }
 
 fn plan_without_stagger(edit harvest: Harvest) {
@@ -106,6 +163,7 @@ fn Trial.play(edit self, seconds: Int) {
 fn Trial.play_to_end(edit self) {
   var last_busy = @seconds
   while not planner.is_over(@harvest) {
+    @help()
     @play_round()
     if not (@world.machines.all(is_put_away) and @harvest.crop.is_picked()) { last_busy = @seconds }
     expect @seconds < 24 * 3600 and @seconds - last_busy < 300
@@ -185,6 +243,10 @@ type Mishap =
   | keeper_restarts(Pause)
   | keeper_starts_afresh
   | docks_change(Few)  // between two runs
+  | jams(Slot)         // until help comes, as for the next two
+  | dock_breaks(Few)
+  | dock_is_closed(Few)
+  | help_comes
 
 type Mishaps = List<(Pause, Mishap)> where it.size <= 6
 
@@ -199,7 +261,7 @@ fn Trial.suffer(edit self, mishap: Mishap) {
     :is_carried_off(slot, seconds) => {
       @world.machines[slot % count].is_muted = true
       @play(40)
-      expect @world.carry_off("robot {slot % count}")
+      expect @world.carry_off("r{slot % count}")
       _ = @harvest.fleet.remove(slot % count)  // It may not have come back from the last time.
       expect @harvest.robots()[slot % count].contact is :removed
       @play(seconds)
@@ -209,13 +271,20 @@ fn Trial.suffer(edit self, mishap: Mishap) {
     :reboots(slot) => @world.machines[slot % count].reboot()
     :keeper_restarts(seconds) => {
       for _ in 0..seconds { @world.pass_second() }
-      @harvest.fleet.resume(200, reserve)
+      @restart()
     }
     :keeper_starts_afresh => @start_afresh()
+    :jams(slot) => {
+      expect @world.set_jammed("r{slot % count}", true)
+      @ever_jammed.add("r{slot % count}")
+    }
+    :dock_breaks(dock) => if @world.set_broken(dock, true) { @ever_broken.add(dock) }
+    :dock_is_closed(dock) => @typed.push("close dock {dock}")
+    :help_comes => @help()
     :docks_change(docks) => {
       @world.field.docks = docks
       @harvest.field.docks = docks
-      @harvest.fleet.resume(200, reserve)
+      @restart()
     }
   }
 }
@@ -487,4 +556,49 @@ test "a row is begun if full robots would begin it, and is otherwise called too 
   trial.play_round()
   expect trial.says_too_far() != is_in_reach
   expect trial.begins_picking() == is_in_reach
+}
+
+type Victim = Int where 0 <= it < 4
+
+test "a robot that jams at any time is noticed, if it's ever told to move" (
+  victim: Victim,
+  pause: Pause,
+  loss: Loss,
+  seed: u16,
+) {
+  var trial = Trial.new([Build { tray_cm: 700 }; 4], rows: 4, length: 3000, docks: 2, seed)
+  trial.loss_percent = loss
+  trial.play(pause)
+  trial.suffer(:jams(victim))
+  var seconds_on_orders = 0
+  for _ in 0..300 {
+    trial.play_round()
+    robot = trial.harvest.robots()[victim]
+    if robot.contact is :silent { seconds_on_orders = 0 }
+    if robot.phase is :under_way and robot.contact is :answering {
+      seconds_on_orders += poll_seconds
+    }
+
+    expect seconds_on_orders <= 60 + 2 * poll_seconds
+  }
+
+  trial.play_to_end()
+}
+
+test "a field is picked without help, whenever one of its docks dies" (
+  dock: Few,
+  minutes: Minutes,
+  loss: Loss,
+  seed: u16,
+) {
+  var trial = Trial.new([Build { tray_cm: 700 }; 4], rows: 4, length: 3000, docks: 3, seed)
+  trial.loss_percent = loss
+  trial.play(minutes * 60)
+  trial.suffer(:dock_breaks(dock))
+  while not planner.is_over(trial.harvest) {
+    trial.play_round()
+    expect trial.seconds < 3 * 3600
+  }
+
+  expect trial.world.unpicked_cm() == 0
 }

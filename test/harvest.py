@@ -35,8 +35,9 @@ def start_field(robots, rows, length_cm, docks, speed):
     return field
 
 
-def start_keeper(state, poll):
-    return start(os.environ["PROGRAM"], "field.json", state, "--poll", poll, "--silent-after", "2s")
+def start_keeper(state, poll, *more):
+    return start(os.environ["PROGRAM"], "field.json", state, "--poll", poll, "--silent-after", "2s",
+                 *more)
 
 
 def expect_clean_finish(keeper, field):
@@ -58,6 +59,20 @@ def a_kill_and_a_lost_robot():
     read_until(keeper, "It blocks row")
     type_line(field, "carry r0")
     type_line(keeper, "found r0")
+    expect_clean_finish(keeper, field)
+
+
+def a_jam_and_a_dead_dock():
+    field = start_field(robots=3, rows=3, length_cm=4000, docks=2, speed=200)
+    type_line(field, "jam r0")
+    type_line(field, "break 1")
+    keeper = start_keeper("stuck", "50ms", "--stuck-after", "2s")
+    read_until(keeper, "r0 is stuck at the yard.")
+    read_until(keeper, "Dock 1 is doing nothing for")
+    type_line(field, "unjam r0")
+    type_line(field, "mend 1")
+    type_line(keeper, "open dock 1")
+    type_line(keeper, "freed r0")
     expect_clean_finish(keeper, field)
 
 
@@ -93,6 +108,7 @@ signal.signal(signal.SIGALRM, give_up)
 signal.alarm(240)
 try:
     a_kill_and_a_lost_robot()
+    a_jam_and_a_dead_dock()
     output_that_nobody_reads()
     a_large_farm()
 finally:
