@@ -1,7 +1,7 @@
 // What the supervisor can type while the keeper runs.
 import /share/field { Field }
 import ./account { account, closure }
-import ./harvest { Harvest, keeps_books }
+import ./harvest { Harvest, has_no_new_orders, keeps_books }
 import ./robot { is_only_freed }
 
 pub const help =
@@ -10,6 +10,7 @@ pub const help =
 // Carries out one line, and returns the reply.
 pub fn obey(edit harvest: Harvest, line: Str) -> Text {
   claim keeps_books(old harvest, harvest)
+  claim if has_no_new_orders(old harvest) { has_no_new_orders(harvest) }
   claim harvest.is_finishing
     == (old harvest.is_finishing or line.word_list() is [verb] and verb == "finish")
   claim every i, was in (old harvest).fleet.robots {

@@ -2,7 +2,7 @@
 import /share/field { Centimeters, Row, Stretch }
 import ./crop { is_unpicked }
 import ./fleet { entry_depth, forgets_nothing }
-import ./harvest { Harvest, stays_in_field }
+import ./harvest { Harvest, sends_none_to_closed_docks, stays_in_field }
 import ./robot { Job, Reading, Robot }
 import ./timesheet { is_rested }
 
@@ -16,6 +16,7 @@ const shortest_to_share = 2000
 pub fn hand_out_jobs(edit harvest: Harvest) {
   claim forgets_nothing(old harvest.fleet, harvest.fleet)
   claim stays_in_field(old harvest, harvest.fleet)
+  claim if sends_none_to_closed_docks(old harvest) { sends_none_to_closed_docks(harvest) }
 
   // The fleet would refuse every job, one at a time.
   if harvest.robots().any(robot => robot.is_unlocated()) { return }

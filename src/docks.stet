@@ -2,7 +2,7 @@
 import /share/field { Field }
 import ./crop { RowCrop }
 import ./fleet { forgets_nothing }
-import ./harvest { Harvest, leaves_none_in_old_docks, stays_in_field }
+import ./harvest { Harvest, leaves_none_in_old_docks, sends_none_to_closed_docks, stays_in_field }
 import ./reach { far_work, needs_dock }
 import ./robot { Robot }
 import ./timesheet { is_rested }
@@ -15,6 +15,7 @@ pub data GivingWay { leaver: Size, waiter: Size }
 pub fn share_out(edit harvest: Harvest) -> List<GivingWay> {
   claim forgets_nothing(old harvest.fleet, harvest.fleet)
   claim stays_in_field(old harvest, harvest.fleet)
+  claim if sends_none_to_closed_docks(old harvest) { sends_none_to_closed_docks(harvest) }
   claim if leaves_none_in_old_docks(old harvest) { leaves_none_in_old_docks(harvest) }
   claim leaves_none_in_danger(harvest.fleet.robots, harvest.field)
 

@@ -87,6 +87,17 @@ pub spec fn stays_in_field(before: Harvest, after: Fleet) -> Bool {
   }
 }
 
+pub spec fn has_no_new_orders(harvest: Harvest) -> Bool {
+  every robot in harvest.fleet.robots { robot.phase is not :to_send }
+}
+
+// Any robot that holds a dock which isn't open is being told to stop.
+pub spec fn sends_none_to_closed_docks(harvest: Harvest) -> Bool {
+  every robot in harvest.fleet.robots {
+    if robot.task is :dock(dock) and not harvest.field.is_open(dock) { robot.phase is :stopping }
+  }
+}
+
 // No robot that could be given a task is standing in a dock that's closed, or has been taken out
 // of FIELD.
 pub spec fn leaves_none_in_old_docks(harvest: Harvest) -> Bool {

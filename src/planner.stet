@@ -2,7 +2,10 @@
 import ./dispatch
 import ./docks { GivingWay }
 import ./fleet { forgets_nothing }
-import ./harvest { Harvest, keeps_books, leaves_none_in_old_docks, stays_in_field }
+import ./harvest {
+  Harvest, has_no_new_orders, keeps_books, leaves_none_in_old_docks, sends_none_to_closed_docks,
+  stays_in_field,
+}
 import ./recall
 import ./robot { Robot }
 
@@ -15,6 +18,7 @@ pub fn plan(edit harvest: Harvest) -> List<GivingWay> {
   claim stays_in_field(old harvest, harvest.fleet)
   claim docks.leaves_none_in_danger(harvest.fleet.robots, harvest.field)
   claim leaves_none_in_old_docks(harvest)
+  claim if has_no_new_orders(old harvest) { sends_none_to_closed_docks(harvest) }
 
   recall.review_recalls(edit harvest)
   recall.stagger(edit harvest)

@@ -2,7 +2,10 @@
 import /share/field { Stretch }
 import ./dispatch { RowUsers, must_clear, shortest_job }
 import ./fleet { forgets_nothing, gap_behind }
-import ./harvest { Harvest, Recall, leaves_none_in_old_docks, stays_in_field }
+import ./harvest {
+  Harvest, Recall, has_no_new_orders, leaves_none_in_old_docks, sends_none_to_closed_docks,
+  stays_in_field,
+}
 import ./reach { far_work, needs_dock }
 import ./robot { Job, Robot }
 import ./timesheet { is_rested }
@@ -85,6 +88,8 @@ fn spare_docks(harvest: Harvest) -> Int {
 // Stops each robot whose task should no longer be finished. It's planned for again once it's at
 // rest.
 pub fn interrupt(edit harvest: Harvest) {
+  claim if has_no_new_orders(old harvest) { sends_none_to_closed_docks(harvest) }
+
   users = RowUsers.of(harvest)
   for index in 0..harvest.robots().size {
     robot = harvest.robots()[index]
@@ -136,6 +141,7 @@ fn is_obstructed(harvest: Harvest, index: Size) -> Bool {
 pub fn bring_back(edit harvest: Harvest) {
   claim forgets_nothing(old harvest.fleet, harvest.fleet)
   claim stays_in_field(old harvest, harvest.fleet)
+  claim if sends_none_to_closed_docks(old harvest) { sends_none_to_closed_docks(harvest) }
   claim leaves_none_in_old_docks(harvest)
 
   for index in 0..harvest.robots().size {

@@ -6,7 +6,7 @@ import ./account { account }
 import ./commands
 import ./desk
 import ./fleet { keeps_settings }
-import ./harvest { Harvest, is_accounted_for }
+import ./harvest { Harvest, has_no_new_orders, is_accounted_for, sends_none_to_closed_docks }
 import ./logbook { Logbook }
 import ./news
 import ./planner
@@ -68,10 +68,6 @@ pub fn run(take setup: Setup, logbook: Logbook, take harvest: Harvest) {
   })
 }
 
-spec fn has_no_new_orders(harvest: Harvest) -> Bool {
-  every robot in harvest.fleet.robots { robot.phase is not :to_send }
-}
-
 spec fn is_on_record(harvest: Harvest) -> Bool {
   has_no_new_orders(harvest) or last Logbook.save(_, saved) returned _ and saved == harvest
 }
@@ -129,6 +125,9 @@ fn Shift.stop_all(edit self) {
 }
 
 fn Shift.play_round(edit self) {
+  // Whatever was typed or has failed, the orders that are saved and sent are for open docks.
+  claim before Logbook.save(_, saved) { sends_none_to_closed_docks(saved) }
+
   before = copy @harvest
   previous_round = @last_round
   answers = @poll(timeout: @setup.pace.poll)

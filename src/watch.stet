@@ -3,7 +3,7 @@
 import /share/field { Field, MilliwattHours, Percent, Place }
 import ./crop { RowCrop }
 import ./fleet { only_sticks }
-import ./harvest { Harvest, keeps_books }
+import ./harvest { Harvest, has_no_new_orders, keeps_books }
 import ./reach { far_work, needs_dock }
 import ./robot { Reading, Robot }
 
@@ -41,6 +41,7 @@ pub fn Watch.review(
   elapsed: Duration,
 ) -> List<FailedDocking> {
   claim keeps_books(old harvest, harvest) and harvest.is_finishing == old harvest.is_finishing
+  claim if has_no_new_orders(old harvest) { has_no_new_orders(harvest) }
   claim only_sticks((old harvest).fleet.robots, harvest.fleet.robots)
   claim every dock in (old harvest).field.closed_docks { harvest.field.closed_docks.has(dock) }
 
