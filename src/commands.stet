@@ -28,7 +28,10 @@ pub fn obey(edit harvest: Harvest, line: Str) -> Text {
   // Only `open dock N` reopens a dock.
   claim every dock in (old harvest).field.closed_docks {
     harvest.field.closed_docks.has(dock)
-      or line.word_list() is [verb, _, number] and verb == "open" and number.to_int() == dock
+      or line.word_list() is [verb, noun, number]
+        and verb == "open"
+        and noun == "dock"
+        and number.to_int() == dock
   }
 
   match line.words().list() {

@@ -123,3 +123,20 @@ test "a stuck robot keeps a closed dock, and still does when it's freed and the 
     expect round(edit harvest, answers) == [:stop, :stop]
   }
 }
+
+type Number = Int where 0 <= it <= 5
+
+test "the count of open docks is right, whatever is typed and whatever FIELD then has" (
+  lines: List<(Bool, Number)>,
+  docks: Number,
+) {
+  var harvest = harvest_with([:yard], docks: 4)
+  var is_closed = [false; 6]
+  for (closes, dock) in lines {
+    _ = obey(edit harvest, if closes { "close dock {dock}" } else { "open dock {dock}" })
+    if dock <= 4 { is_closed[dock] = closes }
+  }
+
+  harvest.field.docks = docks
+  expect harvest.field.open_dock_count() == is_closed[1..docks + 1].count(closed => not closed)
+}

@@ -160,10 +160,10 @@ spec fn is_harmless(task: Task, other: Robot) -> Bool {
   match (task, reading.place) {
     (:dock(dock), :dock(occupied)) => dock != occupied
     (:leave_row(row, from), :row(there, depth)) => row.number != there.number or from < depth
-    (:pick(job), :row(there, depth)) if job.row.number == there.number => other.contact
-        is :answering
-      and not other.is_stuck
-      and not (job.reached <= depth <= job.stretch.to)
+    (:pick(job), :row(there, depth)) if job.row.number == there.number => {
+      is_in_the_way = job.reached <= depth <= job.stretch.to
+      other.contact is :answering and not other.is_stuck and not is_in_the_way
+    }
     else => true
   }
 }
