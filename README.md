@@ -1,19 +1,19 @@
 # Picking Robot Recall Keeper
 
-The keeper runs a fleet of strawberry robots in dead-end rows that are too narrow for passing. It polls them all at once, learns what each uses per meter, and calls each back in time to charge or unload. It staggers those recalls, backs out any robot that's in the way, and hands unfinished rows to rested robots. The supervisor sees what happens, and a running account of picking and waiting time.
+The keeper runs a fleet of strawberry robots in dead-end rows that are too narrow for passing. It polls them all at once, learns what each uses per meter, and calls each back in time to charge or unload. It staggers those recalls, backs out any robot that's in the way, and hands unfinished rows to rested robots. It notices a robot that's stuck and a dock that's dead. The supervisor sees what happens, and a running account of picking and waiting time.
 
 ## Try it
 
 `stet release` builds the keeper as out/main, and a simulated field as out/practice. Start these in two terminals. The harvest takes about 80 seconds.
 
     out/practice demo/field.json --listen 127.0.0.1:7400
-    out/main demo/field.json data --poll 100ms --silent-after 1s --account-every 20s
+    out/main demo/field.json data --poll 100ms --silent-after 1s --stuck-after 5s --account-every 20s
 
-To lose a robot, type `mute bo` in the first. Then type `unmute bo` there, or `carry bo` there and `found bo` in the second.
+To lose a robot, type `mute bo` in the first. Then type `unmute bo` there, or `carry bo` there and `found bo` in the second. `jam bo` and `unjam bo` put it in the mud and take it out, and `break 1` and `mend 1` cut a dock's power and restore it.
 
 ## Running it
 
-    out/main FIELD STATE [--new-harvest] [--poll 1s] [--silent-after 10s] [--account-every 1m]
+    out/main FIELD STATE [--new-harvest] [--poll 1s] [--silent-after 10s] [--stuck-after 5m] [--account-every 1m]
 
 STATE is a folder where the keeper saves the harvest, so that the next run carries on. Add `--new-harvest` to pick every row again. FIELD is a JSON file like demo/field.json, and the robots in it have to follow PROTOCOL.md.
 
@@ -30,6 +30,9 @@ STATE is a folder where the keeper saves the harvest, so that the next run carri
 |-|-|
 | `account`, or just Enter | See the account now. `mWh/m` is what's been learned, for driving and for picking |
 | `found NAME` | Say that a silent robot has been **switched off and carried away**, which frees its row or dock |
+| `freed NAME` | Say that a stuck robot is free, and that **everyone is clear of it**. It may move at once |
+| `close dock N` | Take a dock out of use, as if it weren't in FIELD. Its occupant goes to the yard unless it's stuck, and a robot on its way there is stopped and queues again |
+| `open dock N` | Put it back in use. Nothing else does |
 | `finish` | Call all the robots home, and end the run |
 | Ctrl-C | Stop the robots where they are, and end the run |
 
@@ -38,6 +41,24 @@ It exits with 0 once the robots are home, with 2 for a mistake in the options or
 ## When docks are short
 
 A robot that waits in the yard with less than half the reserve is in danger. If no dock is free or being vacated for it, the answering docked robot with the most charge gives way, provided that it holds the reserve. Ties go to the first in FIELD. It goes to the yard, keeps any recall and queues like any other, and the supervisor is told. This can't help with a reserve of 0, or when the docks can't keep up with what the robots use.
+
+## Stuck robots and dead docks
+
+`--stuck-after` is the limit for both. Only an answer sets off an alarm. Silence or a restart resets the clocks, but a missed poll doesn't.
+
+A robot is **stuck** once it has spent the limit on orders to move, without getting more than 10 cm from one spot. Entering or leaving a row, a dock or the yard is moving. It's stopped, and stays stuck until you type `freed`, even if it's carried somewhere else. Like a silent robot, it blocks the row or dock where it stands, and the run doesn't end. If it also falls silent, `found` ends both.
+
+A **docking fails** when a robot that needs charge or unloading stands in an open dock for the limit, with no new highest charge or lowest tray. The first of these that fits applies, taking robots in FIELD's order:
+
+1. If that robot has had a dock closed since it was last rested or freed, it's stuck, and the dock stays open.
+2. If it's the last open dock, it stays open with the robot in it, since the power may come back.
+3. Otherwise the dock is closed.
+
+The account lists stuck robots, closed docks and a last dock that's still doing nothing. They outlast restarts and `--new-harvest`.
+
+There are two limits to this:
+- **A dead dock can't be told from a robot that won't charge.** Such a robot gets a sound dock closed before it's called stuck, or keeps the last one. A sound robot that meets two dead docks is called stuck.
+- **A slow picker needs a longer limit.** Make it longer than a robot ever takes to gain more than 10 cm, to cross the yard, or to show a gain in a dock.
 
 ## What's proved
 
@@ -49,13 +70,21 @@ Orders
 - When a job is given, it ends more than `gap_cm` short of any robot ahead, and of anywhere that robot's order may take it.
 - A job only has a robot back up by 100 cm or less, and then ends deeper than it stands. When it's given, it begins more than `gap_cm` from any robot nearer the mouth, and from anywhere that robot's order may take it. While the job lasts, the robot holds the row back to there until it answers from deeper than it stood.
 - A dock is never given to a robot while another holds an order for it, or was last heard from it.
-- After each plan, there's a dock free or being vacated for each robot in danger, or else no answering robot at rest in a dock holds the reserve. Here a robot in danger is one that's answering, has confirmed a stop and isn't rested. The one that's chosen to give way holds the reserve.
-- No robot is sent to pick in a row if one that isn't answering was last heard from there, holds an order there, or has never answered and hasn't been found.
+- After each plan, there's a dock free or being vacated for each robot in danger, or else no answering robot at rest in a dock holds the reserve. Only open docks and robots that aren't stuck count here, and a robot in danger is one that's answering, has confirmed a stop and isn't rested. The one that's chosen to give way holds the reserve.
+- No robot is sent to pick in a row if one that's stuck or isn't answering was last heard from there or holds an order there, or if one has never answered and hasn't been found.
 - Nobody is sent into or along a row, or to a dock, while a robot may hold an order that the keeper has no record of. That's one that is new to the STATE folder, or has reported moving under a higher number than it was given. It lasts until the robot confirms a stop under a still higher number, or is found.
-- A task that breaks none of these rules, and that an answering robot at rest can begin from where it stands, isn't refused. The exception is a job for a robot whose driving hasn't been measured.
-- The planner only gives a dock that the field has, or a job that lies in an unpicked stretch of one of its rows, costed from where that row really is.
-- A report from a dock above `docks` is believed, and no plan leaves an answering robot at rest there.
+- A task that breaks none of these rules, and that an answering robot at rest can begin from where it stands, isn't refused unless that robot is stuck. The exception is a job for a robot whose driving hasn't been measured.
+- The planner only gives an open dock that the field has, or a job that lies in an unpicked stretch of one of its rows, costed from where that row really is.
+- A report from a dock above `docks` is believed, and no plan leaves an answering robot at rest there or in a closed dock, unless it's stuck.
 - A run starts with the reserve, the gap and the number of docks that FIELD has now, whatever an earlier run saved. No round changes the reserve or the gap.
+
+Stuck robots and closed docks
+- Every poll of a stuck robot carries a stop. It stays stuck through answers, missed polls, plans and resuming a saved harvest, until the supervisor types `freed` and its name, or `found` while it's silent. The harvest doesn't count as over meanwhile.
+- After each round's plan, any robot that holds an order for a closed dock is being told to stop.
+- Closing, opening, freeing and the alarms leave every robot holding the dock or row that it did, so none is reassigned before its occupant is confirmed gone. `freed` doesn't end a silence.
+- No round reopens a dock unless `open dock` and its number are typed, and a resumed harvest has the closed docks that were saved.
+- Failed dockings never bring the count of open docks to 0. That count is only tested.
+- The clocks only make a robot stuck in a round in which it answered.
 
 Lost polls and restarts
 - A report is only taken from the robot that was polled, and its place, charge, tray and order number are taken as they were sent.
@@ -76,10 +105,11 @@ The crop and the account
 
 ## What's only tested
 
-- That the learned rates are good enough to get a robot home, and that every meter is handed to some robot in the end. Staggering, clearing the way, the queue for docks, which robot gives way and that no more do than are needed are tested too. src/trials.tests plays whole harvests with lost and late polls, overshoots, reboots, restarts, changes to `docks` and new STATE folders, against simulated robots that notice clashing orders, collisions and flat batteries.
+- That the learned rates are good enough to get a robot home, and that every meter is handed to some robot in the end. Staggering, clearing the way, the queue for docks, which robot gives way and that no more do than are needed are tested too. src/trials.tests plays whole harvests with lost and late polls, overshoots, reboots, restarts, jams, dead and closed docks, changes to `docks` and new STATE folders, against simulated robots that notice clashing orders, collisions and flat batteries.
+- Both clocks, which of the three outcomes a failed docking has, and what the supervisor is told. So is that a STATE folder from before stuck robots opens.
 - That a robot charges past 90% when only work that needs it is left, and when the account calls a row too far.
 - That a round is planned in good time, and that a run ends soon after the robots are home.
-- Stopping a robot that's already under way, when another turns up in its way or falls silent in its row, or its job stops being affordable. So is dropping the orders that a frozen keeper had planned.
+- Stopping a robot that's already under way, when another turns up in its way, or falls silent or sticks in its row, or its job stops being affordable. So is dropping the orders that a frozen keeper had planned.
 - The JSON of the polls and the reports, and carrying them over the network to and from the right robot's record.
 - Which heading a robot's time goes under, its meters picked, the printed account, and that a run's rounds cover it from start to end.
 - Loading the saved file, and what happens on a kill, a power cut or a full disk (src/main.tests). test/harvest.py runs the built programs, with up to 100 robots.
