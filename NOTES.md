@@ -1,11 +1,7 @@
 # Notes
 
 ## Open questions
-These were decided without the owner.
-
-- **What should happen to a last dock that's doing nothing, once another is opened?** Today it gets the whole limit again, from the charge that its robot has then, and is closed if that runs out. The alternatives are to close it at once, though the power may just have come back, or to leave its robot there for good.
-- **Is a robot that charges on past 90% for far work "rested", when a docking is judged?** Today it isn't. So a dead dock is closed under it, and at a second it's stuck. Otherwise it would either wait there for ever, or close every dock but one.
-- **Should the robot in a last dock that's doing nothing still give way?** Today it does, since rule 7 outranks its staying there. The one in danger is then in the dock when the power comes back, but is stuck there if it has already had a dock closed.
+None.
 
 ## Rules that must always hold
 1. A robot is never sent to a row unless its estimated charge covers the job, the return trip and the reserve.
@@ -63,6 +59,9 @@ Failed and closed docks
 - A docking's clock starts afresh, with its highest charge and lowest tray, whenever a robot comes to need the open dock that it's in. It doesn't run while the robot is on an order to move.
 - A robot has "had a dock closed" only if its own docking failed, and not by `close dock`. Being found, a restart and `open dock` don't clear that.
 - A last dock that's doing nothing is told of once for each docking. It stays in the account through silence and restarts, until its robot gains, leaves or no longer needs it, or it's no longer the only open dock.
+- Once another dock is opened, such a dock gets the whole limit again, from the charge that its robot has then, and is closed if that runs out.
+- The robot in such a dock still gives way to one in danger.
+- A robot that charges on past 90% for far work isn't rested when a docking is judged. So a dead dock is closed under it, and at a second it's stuck.
 - A closed dock that's taken out of FIELD isn't listed and can't be opened, and is still closed if it's put back.
 
 Runs
