@@ -1,7 +1,11 @@
 # Notes
 
 ## Open questions
-None.
+These were decided without the owner. All are about `--quick-unload`.
+
+- **Should a well-charged robot with fruit go ahead of one in danger?** Today it doesn't, though the ticket puts it ahead of the whole queue. Rule 7 counts a free dock as coming for the one in danger. If the other took it, either a second robot would be put out of a dock, or the taker would give way as it arrived and then take the dock again, while the one in danger ran down.
+- **Does a quick turnaround start a new trip, for early recalls?** Today it does, though the robot isn't rested. If "half spent" went on counting from its last time at 90%, a robot would soon be called in early as it began each job.
+- **Should a robot wait for more charge when all that it can afford is a very short job?** Today it doesn't. So a row that can't be begun at 60% is picked about a meter to a trip.
 
 ## Rules that must always hold
 1. A robot is never sent to a row unless its estimated charge covers the job, the return trip and the reserve.
@@ -13,6 +17,8 @@ None.
 7. No robot is left in danger, with no dock coming, while a docked robot could give way.
 8. From the alarm until it's freed or found, a stuck robot is sent no order but a stop, even across a restart.
 9. Nobody is sent to a closed dock, or to pick in a row where a stuck robot stands.
+10. With `--quick-unload`, no robot is sent from a dock to a job with fruit in its tray, or with less than 60%.
+11. `--quick-unload` holds only for the run that it's given to. Without it, no order depends on whether a robot is well charged.
 
 ## Other rules that a user would notice
 Recalls
@@ -21,11 +27,17 @@ Recalls
 - Robots between a recalled one and the row's mouth are backed out. One that has only finished its stretch waits for them.
 
 Docks
-- The emptiest battery in the yard gets the next dock.
-- Unless it gives way, a robot stays docked until it's rested, which is an empty tray and 90% charge. After that it leaves only for work, or for another that's waiting.
+- The emptiest battery in the yard gets the next dock, but for `--quick-unload`.
+- Unless it gives way or `--quick-unload` finds it a job, a robot stays docked until it's rested, which is an empty tray and 90% charge. After that it leaves only for work, or for another that's waiting.
 - When no robot could begin any of what's left at 90%, each that could begin some of it when full queues for a dock, and keeps it until it can or has to give way. Silent and stuck robots, and the rows that they block, don't hold that up. Its time above 90% counts as waiting.
 - Only a robot that has confirmed a stop, and isn't stuck, is in danger, or gives way. A rested one is never in danger, however large the reserve.
 - For a robot in danger, a dock is being vacated from when its occupant is sent away until that one falls silent or is stuck. A free dock counts as coming even while a robot that might be anywhere blocks it.
+
+With `--quick-unload`
+- Robots in danger come first in the queue. Among them, and then among the rest, the well charged with fruit go first.
+- A robot in the yard that may go on to another row without docking is still given a job if there is one, and only queues if there isn't.
+- How far a robot's battery is spent, for early recalls, counts from when it was last home, unloaded and well charged.
+- A robot that has had a dock closed is only cleared by 90% or `freed`, however many quick turnarounds it makes.
 
 Jobs
 - A robot goes on to another row without docking if it has half its charge and its tray is at most half full.
