@@ -4,7 +4,7 @@ import ./crop { is_unpicked }
 import ./fleet { entry_depth, forgets_nothing }
 import ./harvest { Harvest, sends_none_to_closed_docks, stays_in_field }
 import ./robot { Job, Reading, Robot }
-import ./timesheet { is_rested }
+import ./timesheet { is_rested, is_well_charged }
 
 // A shorter job is only given if it finishes its stretch.
 pub const shortest_job = 100
@@ -13,7 +13,7 @@ pub const shortest_job = 100
 const shortest_to_share = 2000
 
 // Gives a job to each robot that's free for one, and the first choice to the best charged.
-pub fn hand_out_jobs(edit harvest: Harvest) {
+pub fn hand_out_jobs(edit harvest: Harvest, quick_unload: Bool = false) {
   claim forgets_nothing(old harvest.fleet, harvest.fleet)
   claim stays_in_field(old harvest, harvest.fleet)
   claim if sends_none_to_closed_docks(old harvest) { sends_none_to_closed_docks(harvest) }
@@ -23,11 +23,11 @@ pub fn hand_out_jobs(edit harvest: Harvest) {
 
   var free = List<Size>()
   for index in 0..harvest.robots().size {
-    if is_free(harvest, index) { free.push(index) }
+    if is_free(harvest, index, quick_unload) { free.push(index) }
   }
 
   for index in free.sorted_by(index => -harvest.robots()[index].known().charge) {
-    for job in jobs_for(harvest, index, RowUsers.of(harvest)) {
+    for job in jobs_for(harvest, index, RowUsers.of(harvest), quick_unload) {
       if harvest.fleet.try_assign(index, :pick(job)) { break }
     }
   }
@@ -50,10 +50,12 @@ pub fn RowUsers.of(harvest: Harvest) -> RowUsers {
 pub fn RowUsers.in_row(self, row: Row) -> [Size] { @by_row.get(row.number) else [] }
 
 // There are more robots waiting to enter a row than there are empty rows with work in them.
-fn has_spare_robots(harvest: Harvest, users: RowUsers) -> Bool {
+fn has_spare_robots(harvest: Harvest, users: RowUsers, quick_unload: Bool) -> Bool {
   var waiting = 0
   for index, robot in harvest.robots() {
-    if is_free(harvest, index) and robot.known().place is not :row(_, _) { waiting += 1 }
+    if is_free(harvest, index, quick_unload) and robot.known().place is not :row(_, _) {
+      waiting += 1
+    }
   }
 
   waiting > harvest.crop.rows.count(crop => {
@@ -61,15 +63,20 @@ fn has_spare_robots(harvest: Harvest, users: RowUsers) -> Bool {
   })
 }
 
-fn is_free(harvest: Harvest, index: Size) -> Bool {
+fn is_free(harvest: Harvest, index: Size, quick_unload: Bool) -> Bool {
   robot = harvest.robots()[index]
   if not robot.is_ready() or harvest.duties[index].recall is not none { return false }
   reading = robot.known()
   match reading.place {
     :row(_, _) => true
-    :dock(dock) => harvest.field.is_open(dock) and is_rested(reading)
+    :dock(dock) => harvest.field.is_open(dock) and can_set_out(reading, quick_unload)
     :yard | :headland(_) => is_fit(reading)
   }
+}
+
+// It has had all that it must from a dock.
+pub fn can_set_out(reading: Reading, quick_unload: Bool) -> Bool {
+  if quick_unload { reading.tray == 0 and is_well_charged(reading) } else { is_rested(reading) }
 }
 
 // It's worth sending to another row before its next visit to a dock.
@@ -80,11 +87,11 @@ pub fn is_fit(reading: Reading) -> Bool {
 // Returns a job for the first stretch ahead of the robot in each row, and for any that it could
 // back up to, the best first. An empty row is better than a shared one, then an unfinished row than
 // a new one, and then a near stretch than a far one.
-fn jobs_for(harvest: Harvest, index: Size, users: RowUsers) -> List<Job> {
+fn jobs_for(harvest: Harvest, index: Size, users: RowUsers, quick_unload: Bool) -> List<Job> {
   claim every job in result { is_unpicked(harvest.crop, job.row, job.stretch) }
 
   place = harvest.robots()[index].known().place
-  is_crowded = has_spare_robots(harvest, users)
+  is_crowded = has_spare_robots(harvest, users, quick_unload)
   var choices = List<((Bool, Bool, Int), Job)>()
   for crop in harvest.crop.rows {
     invariant every (_, job) in choices { is_unpicked(harvest.crop, job.row, job.stretch) }

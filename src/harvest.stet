@@ -19,8 +19,9 @@ pub Harvest is Bytes { is_saved = true }
 
 pub data Duty {
   timesheet: Timesheet = Timesheet.new(),
-  recall: Recall? = none,  // It gets no work until it's rested.
+  recall: Recall? = none,  // It gets no work until it's unloaded and charged.
   picked: Int = 0,         // in centimeters, as is the next
+  // A quick turnaround clears this too, or the robot would seem half spent as it set out.
   picked_since_rest: Int = 0,
   // A dock was closed for doing nothing for it, since it was last rested or freed.
   has_closed_dock: Bool = false,

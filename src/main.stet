@@ -1,4 +1,4 @@
-// keeper FIELD STATE [--new-harvest]
+// keeper FIELD STATE [--new-harvest] [--quick-unload]
 //   [--poll DURATION] [--silent-after DURATION] [--stuck-after DURATION] [--account-every DURATION]
 import cli
 import error
@@ -37,6 +37,7 @@ data Options {
   field: cli.File,               // the JSON file that describes the rows, docks and robots
   state: cli.File,               // the folder in which to keep the harvest between runs
   new_harvest: Bool,             // pick every row again
+  quick_unload: Bool,            // let a robot with 60% charge unload and go back to work
   poll: Interval = 1s,           // how often to poll, and how long to wait for an answer
   silent_after: Interval = 10s,  // how long without an answer makes a robot silent
   stuck_after: Interval = 5m,    // how long a robot may get nowhere, or nothing from a dock
@@ -66,9 +67,9 @@ fn setup_for(site: Site, options: Options) -> Setup {
     addresses.push(address)
   }
 
-  Options { poll, silent_after, stuck_after, account_every, .. } = options
+  Options { poll, silent_after, stuck_after, account_every, quick_unload, .. } = options
   pace = Pace { poll, silent_after, stuck_after, account_every }
-  Setup { addresses, pace, zone: zone.local(system.time_zone()) }
+  Setup { addresses, pace, zone: zone.local(system.time_zone()), quick_unload }
 }
 
 fn new_harvest(site: Site) -> Harvest {

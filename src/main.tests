@@ -601,3 +601,21 @@ test "the limit is five minutes unless it's given" with scenarios {
     wait_to_hear(keeper, "ada is stuck at the yard.", 2s)
   })
 }
+
+test "--quick-unload holds only for the run that it's given to" with scenarios {
+  (option, percent) = each(("", 90), ("--quick-unload", 80))
+  with_real_field(["ada"], [300], docks: 1, () => {
+    put_in_dock(0, dock: 1, tray_percent: 100)
+    Farm.machines[0].charge = 75_000 * 100
+    first = start_keeper("--quick-unload")
+    wait(5s)
+    first.signal(:kill)
+
+    // The dock gives 5% in the time that it takes to unload.
+    keeper = start_keeper(option)
+    wait_to_hear(keeper, "ada picks row 1", 3m)
+    expect Farm.machines[0].load_cm == 0
+    expect (Farm.machines[0].charge / 100 - percent * 1000).abs() < 300
+    expect_clean_end(keeper)
+  })
+}

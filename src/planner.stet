@@ -11,7 +11,7 @@ import ./robot { Robot }
 
 // Each step only sees the robots that the earlier ones left without a task. Returns who gave up a
 // dock and for whom, which the new state doesn't show.
-pub fn plan(edit harvest: Harvest) -> List<GivingWay> {
+pub fn plan(edit harvest: Harvest, quick_unload: Bool = false) -> List<GivingWay> {
   claim keeps_books(old harvest, harvest) and harvest.is_finishing == old harvest.is_finishing
   claim harvest.field == old harvest.field
   claim forgets_nothing(old harvest.fleet, harvest.fleet)
@@ -20,10 +20,10 @@ pub fn plan(edit harvest: Harvest) -> List<GivingWay> {
   claim leaves_none_in_old_docks(harvest)
   claim if has_no_new_orders(old harvest) { sends_none_to_closed_docks(harvest) }
 
-  recall.review_recalls(edit harvest)
+  recall.review_recalls(edit harvest, quick_unload)
   recall.stagger(edit harvest)
   recall.interrupt(edit harvest)
-  if not harvest.is_finishing { dispatch.hand_out_jobs(edit harvest) }
+  if not harvest.is_finishing { dispatch.hand_out_jobs(edit harvest, quick_unload) }
   recall.bring_back(edit harvest)
   docks.share_out(edit harvest)
 }

@@ -6,9 +6,9 @@ import ./robot { Job, Reading, Report }
 import ./samples { full, harvest_with, moving, row_1, row_2, stopped, stretch }
 
 // Plays one round of a second, and returns the orders that the next polls carry.
-fn round(edit harvest: Harvest, answers: [Report?]) -> List<Order?> {
+fn round(edit harvest: Harvest, answers: [Report?], quick_unload: Bool = false) -> List<Order?> {
   harvest.record(answers, 1s, silent_after: 2s)
-  _ = plan(edit harvest)
+  _ = plan(edit harvest, quick_unload)
   harvest.robots().map(robot => robot.poll().order)
 }
 
@@ -388,4 +388,92 @@ test "early recalls count a stuck robot's dock as taken, but don't save one for 
     cy,
   ])
   expect harvest.duties.count(duty => duty.recall == :early) == expected
+}
+
+fn quick_round(edit harvest: Harvest, answers: [Report?]) -> List<Order?> {
+  round(edit harvest, answers, quick_unload: true)
+}
+
+const all_of_row_1 = pick(1, stretch(0, 10_000))
+
+// Ada has been recalled for a full tray, and is on her way to the dock under order number 2.
+fn come_to_unload(quick_unload: Bool) -> Harvest {
+  var harvest = harvest_with([:yard])
+  expect round(edit harvest, [stopped(1, :yard, 75_000, tray: 100)], quick_unload) == [to_dock(1)]
+  expect harvest.duties[0].recall == :full_tray
+  harvest
+}
+
+test "with quick unloading, a robot at 75% gets a job as soon as its tray is empty" {
+  var harvest = come_to_unload(quick_unload: true)
+  expect quick_round(edit harvest, [stopped(2, :dock(1), 75_000, tray: 1)]) == [:stop]
+  expect quick_round(edit harvest, [stopped(2, :dock(1), 75_000)]) == [all_of_row_1]
+}
+
+test "without quick unloading, an unloaded robot gets no job until it's at 90%" {
+  var harvest = come_to_unload(quick_unload: false)
+  expect round(edit harvest, [stopped(2, :dock(1), each(75_000, 89_999))]) == [:stop]
+  expect round(edit harvest, [stopped(2, :dock(1), 90_000)]) == [all_of_row_1]
+}
+
+test "with quick unloading, a docked robot gets a job at 60%, whatever it came home for" {
+  var harvest = harvest_with([:dock(1)])
+  harvest.duties[0].recall = each(none, :low_battery, :full_tray, :early)
+  expect quick_round(edit harvest, [stopped(1, :dock(1), 59_999)]) == [:stop]
+  expect quick_round(edit harvest, [stopped(1, :dock(1), 60_000)]) == [all_of_row_1]
+}
+
+test "60% of a battery isn't rounded down" {
+  var harvest = harvest_with([:dock(1)])
+  reading = Reading { place: :dock(1), charge: 60_000, capacity: 100_001, tray: 0 }
+  expect quick_round(edit harvest, [Report { number: 1, is_stopped: true, reading }]) == [:stop]
+}
+
+test "a recall ends at 60% only with quick unloading, and in the yard or an open dock" {
+  quick_unload = each(false, true)
+  place: Place = each(:yard, :dock(1), :dock(2), :dock(3), :headland(1), at(0))
+  var harvest = harvest_with([place], docks: 2)
+  harvest.field.closed_docks.push(2)
+  harvest.duties[0].recall = :early
+  orders = round(edit harvest, [stopped(1, place, 60_000)], quick_unload)
+  is_ended = quick_unload and place is :yard | :dock(1)
+  expect (harvest.duties[0].recall is none) == is_ended and (orders == [all_of_row_1]) == is_ended
+}
+
+test "a robot that waits to unload gets the dock once the one at 60% has left it for a job" {
+  var harvest = harvest_with([:dock(1), :yard])
+  bo = stopped(1, :yard, 80_000, tray: 100)
+  for charge in [40_000, 59_999] {
+    expect quick_round(edit harvest, [stopped(1, :dock(1), charge), bo]) == [:stop, :stop]
+  }
+
+  expect quick_round(edit harvest, [stopped(1, :dock(1), 60_000), bo]) == [all_of_row_1, :stop]
+  expect quick_round(edit harvest, [moving(2, :dock(1), 60_000), bo]) == [none, :stop]
+  expect quick_round(edit harvest, [moving(2, :headland(50), 59_990), bo]) == [none, to_dock(1)]
+}
+
+test "a well-charged robot with no job charges on, and counts as docked until it's at 90%" {
+  var harvest = harvest_with([:dock(1), at(3000)], rows: [row_1])
+  harvest.record([stopped(1, :dock(1), 70_000), none], 2s, 2s)
+  for charge in [70_000, 89_999, 90_000, 90_100, 90_200] {
+    expect quick_round(edit harvest, [stopped(1, :dock(1), charge), none]) == [:stop, :stop]
+  }
+
+  expect harvest.duties[0].timesheet.spent(:docked) == 3s
+}
+
+test "a well-charged robot with no job queues, and isn't put out for one that waits to unload" {
+  var harvest = harvest_with([:yard, :yard], rows: [])
+  expect quick_round(edit harvest, [stopped(1, :yard, 70_000), none]) == [to_dock(1), :stop]
+  bo = stopped(1, :yard, 80_000, tray: 100)
+  expect quick_round(edit harvest, [stopped(2, :dock(1), 89_999), bo]) == [:stop, :stop]
+  expect quick_round(edit harvest, [stopped(2, :dock(1), 90_000), bo]) == [:go_to_yard, :stop]
+}
+
+test "robots that set out at 60% aren't called in early for what they picked on earlier trips" {
+  var harvest = harvest_with([:dock(1), :yard])
+  for edit duty in harvest.duties { duty.picked_since_rest = 70_000 }
+  _ = quick_round(edit harvest, [stopped(1, :dock(1), 60_000), stopped(1, :yard, 60_000)])
+  answers: [Report?] = [moving(2, at(10), 59_800), moving(2, :row(row_2, 10), 59_800)]
+  expect quick_round(edit harvest, answers) == [none, none]
 }

@@ -1,30 +1,35 @@
 // Calls robots back, and clears the way for them.
-import /share/field { Stretch }
-import ./dispatch { RowUsers, must_clear, shortest_job }
+import /share/field { Field, Stretch }
+import ./dispatch { RowUsers, can_set_out, must_clear, shortest_job }
 import ./fleet { forgets_nothing, gap_behind }
 import ./harvest {
   Harvest, Recall, has_no_new_orders, leaves_none_in_old_docks, sends_none_to_closed_docks,
   stays_in_field,
 }
 import ./reach { far_work, needs_dock }
-import ./robot { Job, Robot }
+import ./robot { Job, Reading, Robot }
 import ./timesheet { is_rested }
 
 // A little room is left for what's picked between the report and the stop.
 const full_tray_percent = 95
 
-// Recalls each robot that needs a dock, and ends the recall of each that's rested.
-pub fn review_recalls(edit harvest: Harvest) {
+// Recalls each robot that needs a dock, and ends the recall of each that no longer does.
+pub fn review_recalls(edit harvest: Harvest, quick_unload: Bool = false) {
   for index, robot in harvest.fleet.robots {
     if not robot.is_in_service() { continue }
     edit duty = harvest.duties[index]
-    if robot.known().place.is_home() and is_rested(robot.known()) {
+    if is_trip_over(robot.known(), harvest.field, quick_unload) {
       duty.recall = none
       duty.picked_since_rest = 0
     } else if duty.recall is none {
       duty.recall = need(robot)
     }
   }
+}
+
+fn is_trip_over(now: Reading, field: Field, quick_unload: Bool) -> Bool {
+  if is_rested(now) { return now.place.is_home() }
+  can_set_out(now, quick_unload) and (now.place is :yard or field.is_working_dock(now.place))
 }
 
 // A picker's job ends before its charge does, so its battery is only judged once it has stopped.

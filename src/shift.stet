@@ -25,7 +25,7 @@ pub data Pace {
 }
 
 // `addresses` has one entry for each robot, in the fleet's order.
-pub data Setup { addresses: List<settings.Peer>, pace: Pace, zone: zone.Zone }
+pub data Setup { addresses: List<settings.Peer>, pace: Pace, zone: zone.Zone, quick_unload: Bool }
 
 type Shift {
   setup: Setup,
@@ -139,7 +139,7 @@ fn Shift.play_round(edit self) {
   // was held up, the answers may be from before that, so the clocks don't take all of the time.
   elapsed = min(@last_round - previous_round, @setup.pace.silent_after)
   failures = @watch.review(edit @harvest, before.robots(), elapsed)
-  given_way = planner.plan(edit @harvest)
+  given_way = planner.plan(edit @harvest, @setup.quick_unload)
 
   // A row or a dock has to be on record as taken before a robot is sent there, or anyone is told.
   @logbook.save(@harvest)

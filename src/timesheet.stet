@@ -20,6 +20,13 @@ pub fn is_rested(reading: Reading) -> Bool {
   reading.tray == 0 and reading.charge >= rested_charge(reading.capacity)
 }
 
+// With --quick-unload, this is enough to go back to work on.
+const well_charged_percent = 60
+
+pub fn is_well_charged(reading: Reading) -> Bool {
+  reading.charge * 100 >= reading.capacity * well_charged_percent
+}
+
 // Returns what the robot is doing, as far as the keeper knows.
 pub fn activity(robot: Robot) -> Activity {
   reading = robot.reading else return :absent
