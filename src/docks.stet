@@ -5,14 +5,14 @@ import ./fleet { forgets_nothing }
 import ./harvest { Harvest, leaves_none_in_old_docks, sends_none_to_closed_docks, stays_in_field }
 import ./reach { far_work, needs_dock }
 import ./robot { Robot }
-import ./timesheet { is_rested }
+import ./timesheet { is_rested, is_well_charged }
 
 // The robot at `leaver` in the fleet gives up its dock, because the one at `waiter` is in danger.
 pub data GivingWay { leaver: Size, waiter: Size }
 
-// The emptiest battery goes first, since waiting drains it further. A robot that has charged enough
-// stays until another needs its dock.
-pub fn share_out(edit harvest: Harvest) -> List<GivingWay> {
+// The emptiest battery goes first, since waiting drains it further, unless `quick_unload` lets
+// others past it. A robot that has charged enough stays until another needs its dock.
+pub fn share_out(edit harvest: Harvest, quick_unload: Bool = false) -> List<GivingWay> {
   claim forgets_nothing(old harvest.fleet, harvest.fleet)
   claim stays_in_field(old harvest, harvest.fleet)
   claim if sends_none_to_closed_docks(old harvest) { sends_none_to_closed_docks(harvest) }
@@ -20,9 +20,11 @@ pub fn share_out(edit harvest: Harvest) -> List<GivingWay> {
   claim leaves_none_in_danger(harvest.fleet.robots, harvest.field)
 
   far_rows = far_work(harvest)
-  queue = emptiest_first(harvest.robots(), robot => {
+  var queue = emptiest_first(harvest.robots(), robot => {
     robot.is_ready() and robot.known().place is :yard and needs_dock(robot, far_rows)
   })
+
+  if quick_unload { put_unloaders_first(edit queue, harvest.robots()) }
 
   var unserved = 0
   for index in queue {
@@ -38,6 +40,17 @@ pub fn share_out(edit harvest: Harvest) -> List<GivingWay> {
   }
 
   given_way
+}
+
+// The well charged with fruit go first, by the fullest tray, and the rest keep their order. But
+// those in danger stay ahead of those who aren't, since `give_way` counts the next docks as theirs.
+fn put_unloaders_first(edit queue: [Size], robots: [Robot]) {
+  queue.sort_by(index => {
+    now = robots[index].known()
+    if now.tray > 0 and is_well_charged(now) { (-now.tray, index) } else { (0, 0) }
+  })
+
+  queue.sort_by(index => not is_in_danger(robots[index]))
 }
 
 // There's a dock coming for each robot that waits in the yard with less than half the reserve, or

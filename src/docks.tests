@@ -1,4 +1,5 @@
-import /share/field { MilliwattHours, Place }
+import /share/field { MilliwattHours, Percent, Place }
+import ./commands { obey }
 import ./harvest { Duty }
 import ./robot { Task }
 import ./samples { full, harvest_with, moving, new_robot, stopped }
@@ -122,4 +123,81 @@ test "nobody waits on a stuck robot that was leaving its dock" {
   _ = share_out(edit harvest)
   harvest.fleet.mark_stuck(0)
   expect tasks_given(edit harvest) == [:go_to_yard, :go_to_yard, :idle]
+}
+
+// The robots wait in the yard with these charges and trays, until the only dock is opened. Returns
+// their names in the order in which they're given it.
+fn order_served(waiting: [(MilliwattHours, Percent)], quick_unload: Bool) -> Text {
+  var harvest = harvest_with(waiting.map(_ => Place.yard))
+  for index, (charge, tray) in waiting {
+    harvest.fleet.hear(index, stopped(1, :yard, charge, tray))
+  }
+
+  _ = obey(edit harvest, "close dock 1")
+  _ = share_out(edit harvest, quick_unload)
+  expect harvest.robots().all(robot => robot.task is :idle)
+
+  _ = obey(edit harvest, "open dock 1")
+  var names = List<Text>()
+  loop {
+    _ = share_out(edit harvest, quick_unload)
+    index = harvest.robots().find_where(robot => robot.task == :dock(1)) else return names.join(" ")
+    names.push(harvest.robots()[index].name)
+    harvest.fleet.hear(index, stopped(2, :headland(100)))
+  }
+}
+
+test "with quick unloading, a robot with fruit and 60% goes ahead of an emptier one" {
+  expect order_served([(30_000, 0), (60_000, each(1, 96))], quick_unload: true) == "bo ada"
+  expect order_served([(30_000, 0), (59_999, 96)], quick_unload: true) == "ada bo"
+  expect order_served([(30_000, 0), (60_000, 0)], quick_unload: true) == "ada bo"
+  expect order_served([(30_000, 0), (60_000, 96)], quick_unload: false) == "ada bo"
+}
+
+test "of the well charged, the fullest tray goes first, and then the first in FIELD" {
+  waiting: [(MilliwattHours, Percent)] = [(30_000, 100), (70_000, 60), (85_000, 96), (65_000, 96)]
+  expect order_served(waiting, quick_unload: true) == "cy di bo ada"
+  expect order_served(waiting, quick_unload: false) == "ada di bo cy"
+}
+
+test "those that an unloader passes keep their order" {
+  waiting: [(MilliwattHours, Percent)] = [(50_000, 100), (20_000, 0), (20_000, 70), (full, 60)]
+  expect order_served(waiting, quick_unload: true) == "di bo cy ada"
+}
+
+test "an unloader doesn't pass a robot in danger" {
+  expect order_served([(80_000, 100), (4999, 0), (5000, 0)], quick_unload: true) == "bo ada cy"
+}
+
+test "an unloader that gives way doesn't take its dock back, and nobody else is put out" {
+  var harvest = charged([(:dock(1), 80_000), (:dock(2), 30_000), (:yard, 4999)], docks: 2)
+  harvest.fleet.hear(0, stopped(1, :dock(1), 80_000, tray: 90))
+  expect share_out(edit harvest, quick_unload: true) == [GivingWay { leaver: 0, waiter: 2 }]
+  harvest.fleet.hear(0, stopped(2, :yard, 80_000, tray: 90))
+  expect share_out(edit harvest, quick_unload: true) == []
+  expect harvest.robots().map(robot => robot.task) == [:idle, :idle, :dock(1)]
+}
+
+test "quick unloading puts the same robots out of their docks, and serves the same in danger" {
+  states: [(MilliwattHours, Percent)] = [
+    (4999, 0),
+    (30_000, 0),
+    (70_000, 0),
+    (70_000, 96),
+    (full, 0),
+  ]
+  places: [Place] = [:dock(1), each(:dock(2), :yard), :yard, :yard]
+  var plain = harvest_with(places, docks: each(2, 3))
+  for index, place in places {
+    (charge, tray) = each(states)
+    plain.fleet.hear(index, stopped(1, place, charge, tray))
+  }
+
+  var quick = copy plain
+  expect share_out(edit quick, quick_unload: true) == share_out(edit plain)
+  for index, robot in plain.robots() {
+    if robot.known().place is :dock(_) or robot.known().charge < 5000 {
+      expect quick.robots()[index].task == robot.task
+    }
+  }
 }

@@ -25,7 +25,7 @@ pub fn plan(edit harvest: Harvest, quick_unload: Bool = false) -> List<GivingWay
   recall.interrupt(edit harvest)
   if not harvest.is_finishing { dispatch.hand_out_jobs(edit harvest, quick_unload) }
   recall.bring_back(edit harvest)
-  docks.share_out(edit harvest)
+  docks.share_out(edit harvest, quick_unload)
 }
 
 // The picking is done or called off, and every robot that's still on the field is safely home and
