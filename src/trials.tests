@@ -31,6 +31,7 @@ type Trial {
   typed: List<Text> = [],  // by the supervisor, since the last round
   seconds: Int = 0,
   is_staggered: Bool = true,
+  quick_unload: Bool = false,
   // Only these may set off an alarm.
   ever_jammed: Set<Text> = Set(),
   ever_broken: Set<Int> = Set(),
@@ -107,7 +108,12 @@ fn Trial.play_round(edit self) {
   @harvest.record(answers, 1s * poll_seconds, silent_after: 30s)
   for line in replace(edit @typed, []) { _ = obey(edit @harvest, line) }
   @review(before)
-  if @is_staggered { _ = planner.plan(edit @harvest) } else { plan_without_stagger(edit @harvest) }
+  if @is_staggered {
+    _ = planner.plan(edit @harvest, @quick_unload)
+  } else {
+    plan_without_stagger(edit @harvest)
+  }
+
   for _ in 0..poll_seconds { @world.pass_second() }
   @seconds += poll_seconds
   expect @world.accidents.keys() == []
@@ -122,6 +128,10 @@ fn Trial.expect_harmless(self, robot: Robot, poll: Poll) {
     expect not @harvest.robots().any(other => {
       other.is_stuck and other.depth_in(job.row.number) is not none
     })
+  }
+
+  if poll.order is some(:pick(_)) and robot.reading is some(now) and now.place is :dock(_) {
+    expect now.tray == 0 and now.charge * 100 / now.capacity >= if @quick_unload { 60 } else { 90 }
   }
 }
 
@@ -242,8 +252,9 @@ type Mishap =
   | reboots(Slot)
   | keeper_restarts(Pause)
   | keeper_starts_afresh
-  | docks_change(Few)  // between two runs
-  | jams(Slot)         // until help comes, as for the next two
+  | docks_change(Few)  // between two runs, as is the next
+  | quick_unload_changes
+  | jams(Slot)  // until help comes, as for the next two
   | dock_breaks(Few)
   | dock_is_closed(Few)
   | help_comes
@@ -281,6 +292,10 @@ fn Trial.suffer(edit self, mishap: Mishap) {
     :dock_breaks(dock) => if @world.set_broken(dock, true) { @ever_broken.add(dock) }
     :dock_is_closed(dock) => @typed.push("close dock {dock}")
     :help_comes => @help()
+    :quick_unload_changes => {
+      @quick_unload = not @quick_unload
+      @restart()
+    }
     :docks_change(docks) => {
       @world.field.docks = docks
       @harvest.field.docks = docks
@@ -297,6 +312,7 @@ fn play_through(
   mishaps: Mishaps,
   seed: Int,
   overshoot: Overshoot = 0,
+  quick_unload: Bool = false,
 ) {
   builds = [
     Build { tray_cm: 1500 },
@@ -307,6 +323,7 @@ fn play_through(
   ]
   var trial = Trial.new(builds[..robots], rows, length: 5000, docks, seed)
   trial.loss_percent = loss
+  trial.quick_unload = quick_unload
   for edit machine in trial.world.machines { machine.build.overshoot_cm = overshoot }
   for (pause, mishap) in mishaps {
     trial.play(pause)
@@ -324,9 +341,10 @@ test "whatever goes wrong, there's no accident and the field gets picked" (
   mishaps: Mishaps,
   seed: u16,
   overshoot: Overshoot,
+  quick_unload: Bool,
 ) {
   set_time_limit(120s)
-  play_through(last_robot + 1, rows, docks, loss, mishaps, seed, overshoot)
+  play_through(last_robot + 1, rows, docks, loss, mishaps, seed, overshoot, quick_unload)
 }
 
 type Dozens = Int where 1 <= it <= 8
@@ -548,11 +566,13 @@ type Charges = List<Charge> where 1 <= it.size <= 3
 test "a row is begun if full robots would begin it, and is otherwise called too far" (
   mouth: FarMouth,
   charges_wh: Charges,
+  quick_unload: Bool,
 ) {
   var with_full = distant_row(mouth, [100])
   is_in_reach = with_full.begins_picking()
 
   var trial = distant_row(mouth, charges_wh)
+  trial.quick_unload = quick_unload
   trial.play_round()
   expect trial.says_too_far() != is_in_reach
   expect trial.begins_picking() == is_in_reach
@@ -590,8 +610,10 @@ test "a field is picked without help, whenever one of its docks dies" (
   minutes: Minutes,
   loss: Loss,
   seed: u16,
+  quick_unload: Bool,
 ) {
   var trial = Trial.new([Build { tray_cm: 700 }; 4], rows: 4, length: 3000, docks: 3, seed)
+  trial.quick_unload = quick_unload
   trial.loss_percent = loss
   trial.play(minutes * 60)
   trial.suffer(:dock_breaks(dock))
@@ -601,4 +623,31 @@ test "a field is picked without help, whenever one of its docks dies" (
   }
 
   expect trial.world.unpicked_cm() == 0
+}
+
+// The run itself ends no sooner, since robots with no job left charge to 90% while others queue.
+test "with quick unloading, a heavy crop is picked sooner, and with less than half the waiting" {
+  build = Build { tray_cm: 2500, charge_mwh: 30 }
+  var plain = Trial.new([build; 8], rows: 24, length: 2500, docks: 2)
+  var quick = Trial { ..plain, quick_unload: true }
+  while not plain.harvest.crop.is_picked() { plain.play_round() }
+  while not quick.harvest.crop.is_picked() { quick.play_round() }
+  expect quick.fleet_seconds(:waiting) * 2 < plain.fleet_seconds(:waiting)
+  expect quick.seconds < plain.seconds
+  quick.play_to_end()
+}
+
+test "a low robot doesn't run flat behind an endless line of robots that only unload" {
+  build = Build { capacity_mwh: 500_000, tray_cm: 200, standby_mwh: 5 }
+  var trial = Trial.new([build; 8], rows: 8, length: 10_000, docks: 1)
+  trial.quick_unload = true
+  trial.play(300)
+
+  // It turns up with enough to wait for half an hour.
+  trial.suffer(:is_carried_off(0, 0))
+  trial.world.machines[0].charge = 9000 * 100
+  trial.play(600)
+  expect trial.world.machines[0].position is :yard
+  trial.play(1800)
+  expect trial.world.machines[0].charge > reserve * 100
 }
