@@ -2,7 +2,7 @@
 import /share/field { Centimeters, Row, Stretch }
 import ./crop { is_unpicked }
 import ./fleet { entry_depth, forgets_nothing }
-import ./harvest { Harvest, sends_none_to_closed_docks, stays_in_field }
+import ./harvest { Harvest, sends_none_out_too_soon, sends_none_to_closed_docks, stays_in_field }
 import ./robot { Job, Reading, Robot }
 import ./timesheet { is_rested, is_well_charged }
 
@@ -17,16 +17,24 @@ pub fn hand_out_jobs(edit harvest: Harvest, quick_unload: Bool = false) {
   claim forgets_nothing(old harvest.fleet, harvest.fleet)
   claim stays_in_field(old harvest, harvest.fleet)
   claim if sends_none_to_closed_docks(old harvest) { sends_none_to_closed_docks(harvest) }
+  claim if sends_none_out_too_soon(old harvest, quick_unload) {
+    sends_none_out_too_soon(harvest, quick_unload)
+  }
 
   // The fleet would refuse every job, one at a time.
   if harvest.robots().any(robot => robot.is_unlocated()) { return }
 
   var free = List<Size>()
   for index in 0..harvest.robots().size {
+    invariant every chosen in free { chosen < index and is_free(harvest, chosen, quick_unload) }
+
     if is_free(harvest, index, quick_unload) { free.push(index) }
   }
 
   for index in free.sorted_by(index => -harvest.robots()[index].known().charge) {
+    invariant forgets_nothing(old harvest.fleet, harvest.fleet)
+
+    prove is_free(old harvest, index, quick_unload)
     for job in jobs_for(harvest, index, RowUsers.of(harvest), quick_unload) {
       if harvest.fleet.try_assign(index, :pick(job)) { break }
     }

@@ -2,7 +2,10 @@
 import /share/field { Field }
 import ./crop { RowCrop }
 import ./fleet { forgets_nothing }
-import ./harvest { Harvest, leaves_none_in_old_docks, sends_none_to_closed_docks, stays_in_field }
+import ./harvest {
+  Harvest, leaves_none_in_old_docks, sends_none_out_too_soon, sends_none_to_closed_docks,
+  stays_in_field,
+}
 import ./reach { far_work, needs_dock }
 import ./robot { Robot }
 import ./timesheet { is_rested, is_well_charged }
@@ -16,6 +19,10 @@ pub fn share_out(edit harvest: Harvest, quick_unload: Bool = false) -> List<Givi
   claim forgets_nothing(old harvest.fleet, harvest.fleet)
   claim stays_in_field(old harvest, harvest.fleet)
   claim if sends_none_to_closed_docks(old harvest) { sends_none_to_closed_docks(harvest) }
+  claim if sends_none_out_too_soon(old harvest, quick_unload) {
+    sends_none_out_too_soon(harvest, quick_unload)
+  }
+
   claim if leaves_none_in_old_docks(old harvest) { leaves_none_in_old_docks(harvest) }
   claim leaves_none_in_danger(harvest.fleet.robots, harvest.field)
 
@@ -34,8 +41,14 @@ pub fn share_out(edit harvest: Harvest, quick_unload: Bool = false) -> List<Givi
   given_way = give_way(edit harvest)
   unserved -= harvest.robots().count(robot => is_leaving_dock(robot, harvest.field))
   for index in 0..harvest.robots().size {
+    invariant leaves_none_in_danger(harvest.fleet.robots, harvest.field)
+
     if unserved > 0 and is_done_docking(harvest.robots()[index], far_rows) {
-      if harvest.fleet.try_assign(index, :go_to_yard) { unserved -= 1 }
+      spec before = harvest.fleet.robots
+      if harvest.fleet.try_assign(index, :go_to_yard) {
+        proof leaving_endangers_none(before, harvest.fleet.robots, harvest.field, index)
+        unserved -= 1
+      }
     }
   }
 
@@ -94,6 +107,24 @@ spec fn is_coming(robots: [Robot], dock: Int) -> Bool {
         robot.task is :pick(_) | :go_to_yard and robot.contact is not :silent and not robot.is_stuck
       }
   }
+}
+
+// Sending a robot to the yard adds none to those in danger, and takes no dock from them.
+proof fn leaving_endangers_none(before: [Robot], after: [Robot], field: Field, leaver: Size) {
+  require leaver < before.size, after.size == before.size
+  require every i in 0..before.size {
+    if i != leaver { after[i] == before[i] }
+  }
+
+  require after[leaver].task is :go_to_yard, after[leaver].is_in_service()
+  claim if leaves_none_in_danger(before, field) { leaves_none_in_danger(after, field) }
+
+  prove number_in_danger(after) <= number_in_danger(before)
+  prove every dock: Int {
+    if is_coming(before, dock) { is_coming(after, dock) }
+  }
+
+  prove docks_coming(before, field, field.docks) <= docks_coming(after, field, field.docks)
 }
 
 // For each robot in danger that has no dock coming, the best charged docked robot goes to the yard.

@@ -99,6 +99,24 @@ pub spec fn sends_none_to_closed_docks(harvest: Harvest) -> Bool {
   }
 }
 
+// Any robot that's about to be sent from a dock to a job has an empty tray, and 90% of its charge,
+// or with `quick_unload` 60%.
+pub spec fn sends_none_out_too_soon(harvest: Harvest, quick_unload: Bool) -> Bool {
+  every robot in harvest.fleet.robots {
+    if robot.phase is :to_send
+        and robot.task is :pick(_)
+        and robot.reading is some(now)
+        and now.place is :dock(_) {
+      now.tray == 0
+        and if quick_unload {
+          5 * now.charge >= 3 * now.capacity
+        } else {
+          now.charge >= now.capacity * 90 / 100
+        }
+    }
+  }
+}
+
 // No robot that could be given a task is standing in a dock that's closed, or has been taken out
 // of FIELD.
 pub spec fn leaves_none_in_old_docks(harvest: Harvest) -> Bool {

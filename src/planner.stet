@@ -3,8 +3,8 @@ import ./dispatch
 import ./docks { GivingWay }
 import ./fleet { forgets_nothing }
 import ./harvest {
-  Harvest, has_no_new_orders, keeps_books, leaves_none_in_old_docks, sends_none_to_closed_docks,
-  stays_in_field,
+  Harvest, has_no_new_orders, keeps_books, leaves_none_in_old_docks, sends_none_out_too_soon,
+  sends_none_to_closed_docks, stays_in_field,
 }
 import ./recall
 import ./robot { Robot }
@@ -19,6 +19,7 @@ pub fn plan(edit harvest: Harvest, quick_unload: Bool = false) -> List<GivingWay
   claim docks.leaves_none_in_danger(harvest.fleet.robots, harvest.field)
   claim leaves_none_in_old_docks(harvest)
   claim if has_no_new_orders(old harvest) { sends_none_to_closed_docks(harvest) }
+  claim if has_no_new_orders(old harvest) { sends_none_out_too_soon(harvest, quick_unload) }
 
   recall.review_recalls(edit harvest, quick_unload)
   recall.stagger(edit harvest)

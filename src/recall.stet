@@ -3,8 +3,8 @@ import /share/field { Field, Stretch }
 import ./dispatch { RowUsers, can_set_out, must_clear, shortest_job }
 import ./fleet { forgets_nothing, gap_behind }
 import ./harvest {
-  Harvest, Recall, has_no_new_orders, leaves_none_in_old_docks, sends_none_to_closed_docks,
-  stays_in_field,
+  Harvest, Recall, has_no_new_orders, leaves_none_in_old_docks, sends_none_out_too_soon,
+  sends_none_to_closed_docks, stays_in_field,
 }
 import ./reach { far_work, needs_dock }
 import ./robot { Job, Reading, Robot }
@@ -94,6 +94,7 @@ fn spare_docks(harvest: Harvest) -> Int {
 // rest.
 pub fn interrupt(edit harvest: Harvest) {
   claim if has_no_new_orders(old harvest) { sends_none_to_closed_docks(harvest) }
+  claim if has_no_new_orders(old harvest) { has_no_new_orders(harvest) }
 
   users = RowUsers.of(harvest)
   for index in 0..harvest.robots().size {
@@ -147,6 +148,12 @@ pub fn bring_back(edit harvest: Harvest) {
   claim forgets_nothing(old harvest.fleet, harvest.fleet)
   claim stays_in_field(old harvest, harvest.fleet)
   claim if sends_none_to_closed_docks(old harvest) { sends_none_to_closed_docks(harvest) }
+  claim every quick_unload: Bool {
+    if sends_none_out_too_soon(old harvest, quick_unload) {
+      sends_none_out_too_soon(harvest, quick_unload)
+    }
+  }
+
   claim leaves_none_in_old_docks(harvest)
 
   for index in 0..harvest.robots().size {

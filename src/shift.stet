@@ -6,7 +6,9 @@ import ./account { account }
 import ./commands
 import ./desk
 import ./fleet { keeps_settings }
-import ./harvest { Harvest, has_no_new_orders, is_accounted_for, sends_none_to_closed_docks }
+import ./harvest {
+  Harvest, has_no_new_orders, is_accounted_for, sends_none_out_too_soon, sends_none_to_closed_docks,
+}
 import ./logbook { Logbook }
 import ./news
 import ./planner
@@ -127,6 +129,7 @@ fn Shift.stop_all(edit self) {
 fn Shift.play_round(edit self) {
   // Whatever was typed or has failed, the orders that are saved and sent are for open docks.
   claim before Logbook.save(_, saved) { sends_none_to_closed_docks(saved) }
+  claim before Logbook.save(_, saved) { sends_none_out_too_soon(saved, (old @setup).quick_unload) }
 
   before = copy @harvest
   previous_round = @last_round
