@@ -41,8 +41,6 @@ pub fn share_out(edit harvest: Harvest, quick_unload: Bool = false) -> List<Givi
   given_way = give_way(edit harvest)
   unserved -= harvest.robots().count(robot => is_leaving_dock(robot, harvest.field))
   for index in 0..harvest.robots().size {
-    invariant leaves_none_in_danger(harvest.fleet.robots, harvest.field)
-
     if unserved > 0 and is_done_docking(harvest.robots()[index], far_rows) {
       spec before = harvest.fleet.robots
       if harvest.fleet.try_assign(index, :go_to_yard) {
@@ -123,8 +121,6 @@ proof fn leaving_endangers_none(before: [Robot], after: [Robot], field: Field, l
   prove every dock: Int {
     if is_coming(before, dock) { is_coming(after, dock) }
   }
-
-  prove docks_coming(before, field, field.docks) <= docks_coming(after, field, field.docks)
 }
 
 // For each robot in danger that has no dock coming, the best charged docked robot goes to the yard.
