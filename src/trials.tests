@@ -639,7 +639,7 @@ test "with quick unloading, a heavy crop is picked sooner, and with less than ha
 
 test "a low robot doesn't run flat behind an endless line of robots that only unload" {
   build = Build { capacity_mwh: 500_000, tray_cm: 200, standby_mwh: 5 }
-  var trial = Trial.new([build; 8], rows: 8, length: 10_000, docks: 1)
+  var trial = Trial.new([build; 8], rows: 12, length: 1900, docks: 1)
   trial.quick_unload = true
   trial.play(300)
 
@@ -647,7 +647,11 @@ test "a low robot doesn't run flat behind an endless line of robots that only un
   trial.suffer(:is_carried_off(0, 0))
   trial.world.machines[0].charge = 9000 * 100
   trial.play(600)
-  expect trial.world.machines[0].position is :yard
+  expect trial.world.machines[0].charge == 6000 * 100
+
+  // It's in danger 200 seconds later, and then has the dock within a few polls.
+  trial.play(240)
+  expect trial.world.machines[0].position is :dock(_)
   trial.play(1800)
   expect trial.world.machines[0].charge > reserve * 100
 }

@@ -95,9 +95,9 @@ def output_that_nobody_reads():
     expect_clean_finish(keeper, field)
 
 
-def a_large_farm():
+def a_large_farm(state, *options):
     field = start_field(robots=100, rows=400, length_cm=300, docks=10, speed=100)
-    expect_clean_finish(start_keeper("large", "200ms"), field)
+    expect_clean_finish(start_keeper(state, "200ms", *options), field)
 
 
 def give_up(*_):
@@ -110,7 +110,8 @@ try:
     a_kill_and_a_lost_robot()
     a_jam_and_a_dead_dock()
     output_that_nobody_reads()
-    a_large_farm()
+    a_large_farm("large")
+    a_large_farm("quick", "--quick-unload")
 finally:
     for process in started:
         process.kill()
