@@ -3,9 +3,10 @@
 ## Open questions
 These were decided without the owner. All are about `--quick-unload`.
 
-- **Should a well-charged robot with fruit go ahead of one in danger?** Today it doesn't, though the ticket puts it ahead of the whole queue. Rule 7 counts a free dock as coming for the one in danger. If the other took it, either a second robot would be put out of a dock, or the taker would give way as it arrived and then take the dock again, while the one in danger ran down.
+- **Should a well-charged robot with fruit go ahead of one in danger?** Today it doesn't, though the ticket puts it ahead of the whole queue. Rule 7 counts the docks that are free or being vacated as coming for those in danger, which is only true if they're served first. If an unloader took the only one, either a second robot would be put out of a dock, or the taker would give way as it arrived and then take the dock again, while the one in danger ran down.
 - **Does a quick turnaround start a new trip, for early recalls?** Today it does, though the robot isn't rested. If "half spent" went on counting from its last time at 90%, a robot would soon be called in early as it began each job.
 - **Should a robot wait for more charge when all that it can afford is a very short job?** Today it doesn't. So a row that can't be begun at 60% is picked about a meter to a trip.
+- **Should a well-charged robot with no job leave its dock for one that waits to unload?** Today it doesn't, as the ticket says. But that can use up the gain after the last row. In one simulated heavy crop, the option brought the picking down from 76 minutes to 44, and the whole run up from 87 to 91.
 
 ## Rules that must always hold
 1. A robot is never sent to a row unless its estimated charge covers the job, the return trip and the reserve.

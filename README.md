@@ -13,7 +13,7 @@ To lose a robot, type `mute bo` in the first. Then type `unmute bo` there, or `c
 
 ## Running it
 
-    out/main FIELD STATE [--new-harvest] [--poll 1s] [--silent-after 10s] [--stuck-after 5m] [--account-every 1m]
+    out/main FIELD STATE [--new-harvest] [--quick-unload] [--poll 1s] [--silent-after 10s] [--stuck-after 5m] [--account-every 1m]
 
 STATE is a folder where the keeper saves the harvest, so that the next run carries on. Add `--new-harvest` to pick every row again. FIELD is a JSON file like demo/field.json, and the robots in it have to follow PROTOCOL.md.
 
@@ -42,6 +42,17 @@ It exits with 0 once the robots are home, with 2 for a mistake in the options or
 
 A robot that waits in the yard with less than half the reserve is in danger. If no dock is free or being vacated for it, the answering docked robot with the most charge gives way, provided that it holds the reserve. Ties go to the first in FIELD. It goes to the yard, keeps any recall and queues like any other, and the supervisor is told. This can't help with a reserve of 0, or when the docks can't keep up with what the robots use.
 
+## Quick unloading
+
+A robot normally keeps its dock until it's rested, which is an empty tray and 90% charge. In a heavy crop, trays fill long before batteries empty, so add `--quick-unload`. It's off by default, and holds only for the run that it's given to. With it, a robot is **well charged** while its latest report shows at least 60%, and two things change:
+
+- A well-charged robot that waits in the yard with anything in its tray gets the next dock, ahead of all but those in danger. The fullest tray goes first, and ties go to the first in FIELD. The rest keep their order, and nobody is put out of a dock for it who wouldn't be otherwise.
+- A well-charged robot with an empty tray, in the yard or an open dock, is no longer recalled, and can be given a job from there. If there's none for it, it queues and charges to 90% as usual.
+
+Everywhere else, rested still means 90%.
+
+**The cost is that robots set out with less charge, so jobs in far rows may be shorter.** In a row that can't be begun at 60%, that may be a meter to a trip. A low robot may also wait until it's in danger, which with a reserve of 0 it never is. And the charging is only put off, so the picking may end sooner without the run doing so.
+
 ## Stuck robots and dead docks
 
 `--stuck-after` is the limit for both. Only an answer sets off an alarm. Silence or a restart resets the clocks, but a missed poll doesn't.
@@ -66,6 +77,7 @@ These hold for whatever the planner proposes. They go by what the robots have re
 
 Orders
 - A poll only sends a robot to pick if its latest charge, at its learned rates, covers the drive out or the backing up, the picking, the drive home and the reserve.
+- No round's plan sends a robot from a dock to a job with fruit in its tray, or with less than 90% charge, or 60% when it's planned with `--quick-unload`. That the option reaches the planner, and only in the run that it's given to, is only tested.
 - Two robots never hold orders for the same piece of a row, so they're never directed toward each other. None is sent through the spot where another was last heard from.
 - When a job is given, it ends more than `gap_cm` short of any robot ahead, and of anywhere that robot's order may take it.
 - A job only has a robot back up by 100 cm or less, and then ends deeper than it stands. When it's given, it begins more than `gap_cm` from any robot nearer the mouth, and from anywhere that robot's order may take it. While the job lasts, the robot holds the row back to there until it answers from deeper than it stood.
@@ -106,6 +118,7 @@ The crop and the account
 ## What's only tested
 
 - That the learned rates are good enough to get a robot home, and that every meter is handed to some robot in the end. Staggering, clearing the way, the queue for docks, which robot gives way and that no more do than are needed are tested too. src/trials.tests plays whole harvests with lost and late polls, overshoots, reboots, restarts, jams, dead and closed docks, changes to `docks` and new STATE folders, against simulated robots that notice clashing orders, collisions and flat batteries.
+- With `--quick-unload`, the order of the queue, that robots in danger stay ahead, that nobody more is put out of a dock, and that an unloaded robot's recall ends and it gets a job at 60%. The simulated harvests are played with it and without.
 - Both clocks, which of the three outcomes a failed docking has, and what the supervisor is told. So is that a STATE folder from before stuck robots opens.
 - That a robot charges past 90% when only work that needs it is left, and when the account calls a row too far.
 - That a round is planned in good time, and that a run ends soon after the robots are home.
