@@ -73,21 +73,23 @@ There are two limits to this:
 
 ## What's proved
 
-These hold for whatever the planner proposes. They go by what the robots have reported, and take it that robots follow PROTOCOL.md.
+The keeper works in rounds. In each, it polls the robots, obeys what was typed, raises alarms and plans new orders. Most of these rules are proved of those steps, one by one. That the keeper runs them all, and changes nothing in between, is only tested.
+
+The rules go by what the robots have reported, and take it that robots follow PROTOCOL.md. None of them says that a robot is ever given work or a dock.
 
 Orders
-- A poll only sends a robot to pick if its latest charge, at its learned rates, covers the drive out or the backing up, the picking, the drive home and the reserve.
-- No round's plan sends a robot from a dock to a job with fruit in its tray, or with less than 90% charge, or 60% when it's planned with `--quick-unload`. That the option reaches the planner, and only in the run that it's given to, is only tested.
-- Two robots never hold orders for the same piece of a row, so they're never directed toward each other. None is sent through the spot where another was last heard from.
+- A robot is only sent to pick if its latest charge, at its learned rates, covers the drive to the job, the picking, the drive home and the reserve. That the rates are right isn't proved.
+- No robot is sent from a dock to a job with fruit in its tray, or with less than 90% charge (60% with `--quick-unload`). That the option takes effect, and only in the run that it's given to, is only tested.
+- Two robots never hold orders for the same piece of a row, so they're never directed toward each other. None is sent along a row through the spot where another was last heard from.
 - When a job is given, it ends more than `gap_cm` short of any robot ahead, and of anywhere that robot's order may take it.
-- A job only has a robot back up by 100 cm or less, and then ends deeper than it stands. When it's given, it begins more than `gap_cm` from any robot nearer the mouth, and from anywhere that robot's order may take it. While the job lasts, the robot holds the row back to there until it answers from deeper than it stood.
+- A job has a robot back up by 100 cm at most, and ends deeper than it stands. When such a job is given, it begins more than `gap_cm` from any robot nearer the mouth, and from anywhere that robot's order may take it. The piece that it backs over is kept for it until it answers from deeper than it stood, or the job ends.
 - A dock is never given to a robot while another holds an order for it, or was last heard from it.
-- After each plan, there's a dock free or being vacated for each robot in danger, or else no answering robot at rest in a dock holds the reserve. Only open docks and robots that aren't stuck count here, and a robot in danger is one that's answering, has confirmed a stop and isn't rested. The one that's chosen to give way holds the reserve.
-- No robot is sent to pick in a row if one that's stuck or isn't answering was last heard from there or holds an order there, or if one has never answered and hasn't been found.
-- Nobody is sent into or along a row, or to a dock, while a robot may hold an order that the keeper has no record of. That's one that is new to the STATE folder, or has reported moving under a higher number than it was given. It lasts until the robot confirms a stop under a still higher number, or is found.
-- A task that breaks none of these rules, and that an answering robot at rest can begin from where it stands, isn't refused unless that robot is stuck. The exception is a job for a robot whose driving hasn't been measured.
-- The planner only gives an open dock that the field has, or a job that lies in an unpicked stretch of one of its rows, costed from where that row really is.
-- A report from a dock above `docks` is believed, and no plan leaves an answering robot at rest there or in a closed dock, unless it's stuck.
+- After each plan, there are as many open docks free or being vacated as there are robots in danger, unless no docked robot that holds the reserve can give way. The one that's chosen to give way holds the reserve. Only robots that are answering, have confirmed a stop and aren't stuck count here, and a rested one is never in danger. That those docks then go to the robots in danger is only tested. **A free dock counts even while nobody may be sent to it,** as when another robot has never answered, so a robot can still run flat beside one.
+- No robot is sent to pick in a row if one that's stuck or isn't answering was last heard from there, or holds an order there.
+- Nobody is sent into or along a row, or to a dock, while a robot might be anywhere. That's one that is new to the STATE folder, or has reported moving under a higher order number than it was given. It lasts until the robot confirms a stop under a still higher number, or is found.
+- The safety check refuses no order that keeps these rules, if the robot is answering, at rest, not stuck and able to begin it from where it stands. The exception is a job for a robot whose driving hasn't been measured.
+- A robot is only given a dock that's open and in FIELD, or a job in an unpicked stretch, costed from where that row really is.
+- A report from a dock above `docks` is believed. No plan leaves an answering robot at rest there or in a closed dock, unless it's stuck. That it's sent to the yard is only tested.
 - A run starts with the reserve, the gap and the number of docks that FIELD has now, whatever an earlier run saved. No round changes the reserve or the gap.
 
 Stuck robots and closed docks
@@ -95,18 +97,19 @@ Stuck robots and closed docks
 - After each round's plan, any robot that holds an order for a closed dock is being told to stop.
 - Closing, opening, freeing and the alarms leave every robot holding the dock or row that it did, so none is reassigned before its occupant is confirmed gone. `freed` doesn't end a silence.
 - No round reopens a dock unless `open dock` and its number are typed, and a resumed harvest has the closed docks that were saved.
-- Failed dockings never bring the count of open docks to 0. That count is only tested.
-- The clocks only make a robot stuck in a round in which it answered.
+- A failed docking never closes the last open dock. Counting the open docks is only tested.
+- A robot is only called stuck in a round in which it answered.
 
 Lost polls and restarts
-- A report is only taken from the robot that was polled, and its place, charge, tray and order number are taken as they were sent.
+- A report is only taken if it bears the name of the robot that was polled, and its place, charge, tray and order number are taken as they were sent.
 - Each new order, and each stop that calls one off, has a higher number than the last. An order is held until the robot confirms that it has stopped under the latest number, or it's silent and the supervisor types `found` and its name.
 - Missed polls, planning and resuming a saved harvest free nothing, and never make a robot count as answering or found.
-- No order but a stop is sent until the harvest that holds it has been saved, in bytes that decode to the same harvest.
+- No order but a stop is sent until it has been saved, in a form that reads back the same.
 
 The crop and the account
 - A harvest starts with every centimeter unpicked, and a resumed one with the crop and the timesheets that were loaded.
-- A round crosses off exactly the part of each robot's job that lies behind the place in its answer, but nothing unless that place is deeper than the robot stood when it was given the job. The harvest doesn't count as over while anything is left, unless the supervisor has called it off. Nor does it until every robot on the field has confirmed a stop in the yard or a dock.
+- A round crosses off exactly the part of each robot's job that lies behind the place in its answer, but nothing unless that place is deeper than the robot stood when it was given the job. **That this was really picked isn't proved.** One centimeter deeper is enough to cross off all that a robot was to back over.
+- The harvest doesn't count as over while anything is left, unless the supervisor has called it off. Nor does it until every robot on the field has confirmed a stop in the yard or a dock.
 - Typing `finish` calls it off. No other command, no answer and no plan does.
 - The time from one round to the next goes on every robot's timesheet once, under one heading, whether or not it answered.
 
