@@ -1,5 +1,6 @@
 import /share/field { Centimeters, Field, MilliwattHours, Percent, Place, Row, Stretch }
 import /share/wire { Dock, Order, Pick }
+import ./account { account }
 import ./energy { Gauge, Rate }
 import ./fleet { Fleet }
 import ./robot { Job, Reading, Report }
@@ -476,4 +477,46 @@ test "robots that set out at 60% aren't called in early for what they picked on 
   _ = quick_round(edit harvest, [stopped(1, :dock(1), 60_000), stopped(1, :yard, 60_000)])
   answers: [Report?] = [moving(2, at(10), 59_800), moving(2, :row(row_2, 10), 59_800)]
   expect quick_round(edit harvest, answers) == [none, none]
+}
+
+const row_of_80_m = Row { number: 1, mouth: 1000, length: 8000 }
+const row_of_20_m = Row { number: 1, mouth: 1000, length: 2000 }
+
+// Ada has picked the row to 500 cm and stands at this depth. The rest is order number 3.
+fn on_second_job(row: Row, depth: Centimeters) -> Harvest {
+  var harvest = harvest_with([:yard], rows: [row])
+  expect harvest.fleet.try_assign(0, :pick(Job { row, stretch: stretch(0, 500), reached: 0 }))
+  expect round(edit harvest, [stopped(2, :row(row, depth))]) == [pick(1, stretch(500, row.length))]
+  harvest
+}
+
+test "what one wrong answer crossed off is put back by the next" {
+  var harvest = on_second_job(row_of_80_m, 500)
+  for depth in [1500, each(4520, 8000), 1540] {
+    expect round(edit harvest, [moving(3, :row(row_of_80_m, depth))]) == [none]
+  }
+
+  expect harvest.duties[0].picked == 1540 and account(harvest).contains("Left to pick: 64.6 m")
+  expect round(edit harvest, [stopped(3, :row(row_of_80_m, 2400), tray: 100)]) == [:leave_row]
+  expect round(edit harvest, [stopped(4, :yard)]) == [pick(1, stretch(2400, 8000))]
+}
+
+test "a wrong answer just before a restart is put right by the one that confirms the stop" {
+  var harvest = on_second_job(row_of_80_m, 500)
+  for depth in [1500, each(4520, 8000)] {
+    _ = round(edit harvest, [moving(3, :row(row_of_80_m, depth))])
+  }
+
+  harvest.fleet.resume(200, full / 10)
+  expect round(edit harvest, [stopped(4, :row(row_of_80_m, 1540))])
+    == [pick(1, stretch(1540, 8000))]
+}
+
+test "a robot that never got its job may slip 10 cm without any of it being crossed off" {
+  (depth, from) = each((591, 500), (600, 500), (601, 601))
+  var harvest = on_second_job(row_of_20_m, 590)
+  expect round(edit harvest, [none]) == [:stop]
+  expect round(edit harvest, [stopped(4, :row(row_of_20_m, depth))])
+    == [pick(1, stretch(from, 2000))]
+  expect harvest.crop.rows[0].length_left() == 2000 - from
 }
