@@ -131,7 +131,7 @@ pub spec fn leaves_none_in_old_docks(harvest: Harvest) -> Bool {
 // the round before.
 pub fn Harvest.record(edit self, answers: [Report?], elapsed: Duration, silent_after: Duration) {
   require answers.size == @fleet.robots.size
-  claim is_crossed_off(old @crop, @crop, (old self).fleet.robots, answers)
+  claim follows_answers(old @crop, @crop, (old self).fleet.robots, answers)
   claim is_accounted_for(old self, self, elapsed)
   claim @is_finishing == old @is_finishing and @field == old @field
   claim keeps_settings(old @fleet, @fleet) and @fleet.robots.size == answers.size
@@ -141,7 +141,7 @@ pub fn Harvest.record(edit self, answers: [Report?], elapsed: Duration, silent_a
   }
 
   for index, answer in answers {
-    invariant is_crossed_off(old @crop, @crop, (old self).fleet.robots, answers[..index])
+    invariant follows_answers(old @crop, @crop, (old self).fleet.robots, answers[..index])
     invariant every i in 0..index { @fleet.robots[i].phase is not :to_send }
     invariant every i in 0..index {
       has_gained(
@@ -187,15 +187,21 @@ spec fn has_gained(before: Timesheet, after: Timesheet, doing: Activity, time: D
   }
 }
 
-// Exactly what the robots have passed on their jobs is crossed off.
-spec fn is_crossed_off(before: Crop, after: Crop, robots: [Robot], answers: [Report?]) -> Bool {
+// Of each job whose robot has answered from its row, exactly what that answer has passed is picked,
+// whatever earlier answers said. The rest of the crop is as it was.
+spec fn follows_answers(before: Crop, after: Crop, robots: [Robot], answers: [Report?]) -> Bool {
   if answers.size > robots.size or after.rows.size != before.rows.size { return false }
   every position, was in before.rows {
     now = after.rows[position]
     now.row == was.row and every at: Int {
       is_picked = not is_repeat(before, position)
-        and any i in 0..answers.size { has_passed(robots[i].task, answers[i], was.row, at) }
-      includes(now.unpicked, at) == (includes(was.unpicked, at) and not is_picked)
+        and any i in 0..answers.size { has_passed(robots[i].task, answers[i], was.row, at) == true }
+      is_left = not is_repeat(before, position) and any i in 0..answers.size {
+        has_passed(robots[i].task, answers[i], was.row, at) == false
+      }
+
+      not (is_picked and is_left)
+        and includes(now.unpicked, at) == (is_left or includes(was.unpicked, at) and not is_picked)
     }
   }
 }
@@ -205,17 +211,17 @@ spec fn is_repeat(crop: Crop, position: Int) -> Bool {
   position < crop.rows.size and any i in 0..position { crop.rows[i].row == crop.rows[position].row }
 }
 
-// The centimeter that begins at `at` is in the robot's job, and it has answered from beyond there,
-// and from beyond where it stood when it was given the job.
-spec fn has_passed(task: Task, answer: Report?, row: Row, at: Int) -> Bool {
-  task is :pick(job)
-    and job.row == row
-    and job.stretch.from <= at < job.stretch.to
-    and answer is some(report)
-    and report.reading.place is :row(there, depth)
-    and there.number == row.number
-    and at < depth
-    and job.stood < depth
+// Has the robot passed the centimeter that begins at `at`? This is none unless that's in its job,
+// and it has answered from there. One that had to back up has passed nothing until it's more than
+// 10 cm deeper than it stood, or at the job's end.
+spec fn has_passed(task: Task, answer: Report?, row: Row, at: Int) -> Bool? {
+  :pick(job) = task else return none
+  report = answer else return none
+  :row(there, depth) = report.reading.place else return none
+  if job.row != row or there.number != row.number { return none }
+  if at < job.stretch.from or at >= job.stretch.to { return none }
+  at < depth
+    and (job.stood <= job.stretch.from or depth > job.stood + 10 or depth >= job.stretch.to)
 }
 
 // This has to come before the fleet hears the report, which may end the task.

@@ -1,3 +1,4 @@
+import /share/field { Place, Stretch }
 import ./robot { Job }
 import ./samples { harvest_with, moving, row_1, row_2, stopped, stretch }
 
@@ -52,4 +53,44 @@ test "a new harvest clears the account, but keeps the fleet and its recalls" {
   fleet_before = copy harvest.fleet
   expect harvest.begin_again()
   expect harvest.duties == [Duty { recall: :full_tray }] and harvest.fleet == fleet_before
+}
+
+// These are close together, so that answers often fall near the job's ends and where it began.
+type Depth = Int where 70 <= it <= 150
+type Heard = in_row(Depth) | in_other_row(Depth) | on_headland | missed | restart
+
+test "the crop and the account go by the last answer from a job's row, whatever came before" (
+  stood: Depth,
+  end: Depth,
+  answers: List<Heard>,
+) {
+  (from, to) = (90, max(end, max(stood, 90) + 1))
+  var harvest = harvest_with([:row(row_1, stood)])
+  job = Job { row: row_1, stretch: stretch(from, to), reached: min(stood, from), stood }
+  expect harvest.fleet.try_assign(0, :pick(job))
+
+  var last = stood
+  for heard in answers {
+    place: Place? = match heard {
+      :in_row(depth) => :row(row_1, depth)
+      :in_other_row(depth) => :row(row_2, depth)
+      :on_headland => :headland(500)
+      :missed | :restart => none
+    }
+
+    if heard is :in_row(depth) { last = depth }
+    if heard is :restart { harvest.fleet.resume(200, 0) }
+    harvest.record([place.map(it => moving(harvest.robots()[0].number, it))], 1s, 10s)
+
+    has_begun = last > from and (stood <= from or last > stood + 10 or last >= to)
+    picked_to = if has_begun { min(last, to) } else { from }
+    left: List<Stretch> = if has_begun {
+      [stretch(0, from), stretch(picked_to, 10_000)]
+    } else {
+      [stretch(0, 10_000)]
+    }
+
+    expect harvest.crop.rows.map(crop => crop.unpicked) == [left, [stretch(0, 10_000)]]
+    expect harvest.duties[0].picked == picked_to - from
+  }
 }
