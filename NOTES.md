@@ -13,7 +13,7 @@ These were decided without the owner. All are about `--quick-unload`.
 2. No two robots are directed toward each other in one row, and none is directed into one that's standing there. That includes backing up.
 3. A dock is reassigned only after its occupant is confirmed gone, even if it was given up, the dock was closed or opened, or the occupant was freed.
 4. A silent robot blocks its row until it's found, even if the keeper restarts.
-5. Every meter of every row is handed to some robot, and none is written off as picked when it wasn't.
+5. Every meter of every row is handed to some robot, and none is written off as picked when it wasn't. Nothing counts as picked that lies beyond a robot's last answer on that job.
 6. Every moment of a robot's time is in the supervisor's account exactly once.
 7. No robot is left in danger, with no dock coming, while a docked robot could give way.
 8. From the alarm until it's freed or found, a stuck robot is sent no order but a stop, even across a restart.
@@ -45,6 +45,7 @@ Jobs
 - The best charged robot chooses first. It takes an empty row before a shared one, an unfinished row before a new one, and then the nearest.
 - With more free robots than empty rows, a stretch of 20 m or more is split, and a second robot picks behind the first.
 - A robot at rest at most 100 cm past the start of an unpicked stretch backs up to it, if the job ends deeper than it stands and the gap behind is clear. Otherwise it takes the next stretch ahead, or leaves the row.
+- A job is over once its robot is found, or reports moving on an order that the keeper has no record of. Later answers change nothing of what it picked.
 - A job uses at most nine tenths of the charge above the reserve. It's cut short if it stops being affordable.
 - A robot is stopped if another turns up in its way. For a picker, that includes the gap past the end of its job, and the gap behind its start while it may be backing up.
 - The account calls a stretch too far if no robot on the field could begin it when full, and the keeper runs on until `finish`. It doesn't while a robot has a job there, or one has never answered.
@@ -52,7 +53,7 @@ Jobs
 Learning
 - Driving and picking have separate rates, each measured over at least a meter and 1% of the battery. A rate rises at once, by up to double, and falls by a quarter of the difference.
 - Until a robot's picking is measured, its jobs are short. Until its driving is, the way out of a row is costed as picking.
-- Nothing is learned from a robot that backs up until it's deeper than it stood, and that time counts as driving.
+- Nothing is learned from a robot that backs up until it's more than 10 cm deeper than it stood, and that time counts as driving.
 
 Silence
 - When a robot falls silent in a row, those nearer the mouth come out, and those beyond it stand still to save their charge.

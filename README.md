@@ -38,6 +38,12 @@ STATE is a folder where the keeper saves the harvest, so that the next run carri
 
 It exits with 0 once the robots are home, with 2 for a mistake in the options or in FIELD, and with 1 for any other failure.
 
+## What counts as picked
+
+A report doesn't say what was picked, so the keeper goes by the robot's latest answer from its job's row, up to the one that confirms its stop. The job is picked as far as there. The rest is unpicked and isn't in the account's meters, whatever earlier answers said. Of a job that begins by backing up, nothing is picked unless that answer is more than 10 cm deeper than the robot stood, or at or past the job's end.
+
+**A wrong last answer is believed.** So if a robot is pushed along its job, that stretch is crossed off.
+
 ## When docks are short
 
 A robot that waits in the yard with less than half the reserve is in danger. If no dock is free or being vacated for it, the answering docked robot with the most charge gives way, provided that it holds the reserve. Ties go to the first in FIELD. It goes to the yard, keeps any recall and queues like any other, and the supervisor is told. This can't help with a reserve of 0, or when the docks can't keep up with what the robots use.
@@ -80,9 +86,9 @@ The rules go by what the robots have reported, and take it that robots follow PR
 Orders
 - A robot is only sent to pick if its latest charge, at its learned rates, covers the drive to the job, the picking, the drive home and the reserve. That the rates are right isn't proved.
 - No robot is sent from a dock to a job with fruit in its tray, or with less than 90% charge (60% with `--quick-unload`). That the option takes effect, and only in the run that it's given to, is only tested.
-- Two robots never hold orders for the same piece of a row, so they're never directed toward each other. None is sent along a row through the spot where another was last heard from.
+- Two robots never hold orders for the same fruit or the same piece of a row, so they're never directed toward each other. None is sent along a row through the spot where another was last heard from.
 - When a job is given, it ends more than `gap_cm` short of any robot ahead, and of anywhere that robot's order may take it.
-- A job has a robot back up by 100 cm at most, and ends deeper than it stands. When such a job is given, it begins more than `gap_cm` from any robot nearer the mouth, and from anywhere that robot's order may take it. The piece that it backs over is kept for it until it answers from deeper than it stood, or the job ends.
+- A job has a robot back up by 100 cm at most, and ends deeper than it stands. When such a job is given, it begins more than `gap_cm` from any robot nearer the mouth, and from anywhere that robot's order may take it. The piece that it backs over is kept for it until it answers from more than 10 cm deeper than it stood or from the job's end, or the job is over.
 - A dock is never given to a robot while another holds an order for it, or was last heard from it.
 - After each plan, there are as many open docks free or being vacated as there are robots in danger, unless no docked robot that holds the reserve can give way. The one that's chosen to give way holds the reserve. Only robots that are answering, have confirmed a stop and aren't stuck count here, and a rested one is never in danger. That those docks then go to the robots in danger is only tested. **A free dock counts even while nobody may be sent to it,** as when another robot has never answered, so a robot can still run flat beside one.
 - No robot is sent to pick in a row if one that's stuck or isn't answering was last heard from there, or holds an order there.
@@ -108,7 +114,7 @@ Lost polls and restarts
 
 The crop and the account
 - A harvest starts with every centimeter unpicked, and a resumed one with the crop and the timesheets that were loaded.
-- A round crosses off exactly the part of each robot's job that lies behind the place in its answer, but nothing unless that place is deeper than the robot stood when it was given the job. **That this was really picked isn't proved.** One centimeter deeper is enough to cross off all that a robot was to back over.
+- After a round in which a robot answers from its job's row, exactly the part of that job that lies behind the answer is crossed off, with the 10 cm rule for backing up. A round changes nothing else in the crop. **That this was really picked isn't proved.**
 - The harvest doesn't count as over while anything is left, unless the supervisor has called it off. Nor does it until every robot on the field has confirmed a stop in the yard or a dock.
 - Typing `finish` calls it off. No other command, no answer and no plan does.
 - The time from one round to the next goes on every robot's timesheet once, under one heading, whether or not it answered.
@@ -130,4 +136,4 @@ The crop and the account
 - Which heading a robot's time goes under, its meters picked, the printed account, and that a run's rounds cover it from start to end.
 - Loading the saved file, and what happens on a kill, a power cut or a full disk (src/main.tests). test/harvest.py runs the built programs, with up to 100 robots.
 
-It has never driven a real robot. A report doesn't say what was picked, so a robot that's pushed along its job can't be told from one that picked, and that stretch is crossed off.
+It has never driven a real robot.

@@ -65,6 +65,26 @@ pub fn RowCrop.mark_picked(edit self, picked: Stretch) {
   @unpicked = rest
 }
 
+// Puts a stretch back, as one with any that it touches, so that a single job can take them all.
+pub fn RowCrop.mark_unpicked(edit self, stretch: Stretch) {
+  claim every at: Int {
+    includes(@unpicked, at) == (includes(old @unpicked, at) or stretch.from <= at < stretch.to)
+  }
+
+  var nearer = List<Stretch>(), joined = stretch, deeper = List<Stretch>()
+  for other in @unpicked {
+    if other.to < joined.from {
+      nearer.push(other)
+    } else if joined.to < other.from {
+      deeper.push(other)
+    } else {
+      joined = Stretch { from: min(joined.from, other.from), to: max(joined.to, other.to) }
+    }
+  }
+
+  @unpicked = nearer + [joined] + deeper
+}
+
 // Does one of the stretches hold the centimeter that begins at `at`?
 pub spec fn includes(stretches: [Stretch], at: Int) -> Bool {
   any stretch in stretches { stretch.from <= at < stretch.to }

@@ -32,13 +32,13 @@ pub spec fn keeps_settings(before: Fleet, after: Fleet) -> Bool {
     and every i in 0..before.robots.size { after.robots[i].reserve == before.robots[i].reserve }
 }
 
-// No two tasks share a dock, or any part of a row.
+// No two tasks share a dock, any part of a row, or any fruit.
 spec fn can_coexist(a: Task, b: Task) -> Bool {
   match (a, b) {
     (:dock(one), :dock(other)) => one != other
     (:pick(one), :pick(other)) => one.row.number != other.row.number
-      or one.stretch.to < other.reached
-      or other.stretch.to < one.reached
+      or one.stretch.to < other.reached and one.stretch.to <= other.stretch.from
+      or other.stretch.to < one.reached and other.stretch.to <= one.stretch.from
     // A robot that's heading in has to be deeper already than one that's heading out.
     (:leave_row(row, depth), :pick(job)) | (:pick(job), :leave_row(row, depth)) =>
       row.number != job.row.number or depth < job.reached
@@ -198,8 +198,17 @@ fn leaves_room(other: Robot, task: Task, gap: Centimeters) -> Bool {
       near = job.reached - gap_behind(task, gap)
       is_outside(other, job.row.number, near, job.stretch.to + gap)
         and (other.is_in_service() or not other.uses_row(job.row.number))
+        and not shares_fruit(other.task, job)
     }
   }
+}
+
+// A robot's answers decide how much of its job is picked, even of a part that it has given up.
+fn shares_fruit(task: Task, job: Job) -> Bool {
+  task is :pick(theirs)
+    and theirs.row.number == job.row.number
+    and theirs.stretch.from < job.stretch.to
+    and job.stretch.from < theirs.stretch.to
 }
 
 // Returns how much of the row has to be clear behind the task's own piece of it.

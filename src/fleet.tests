@@ -173,12 +173,12 @@ test "backing up stays more than the gap from a robot behind, and from the end o
   expect fleet.allows(0, pick(3001, 5000, stood: 3050))
 }
 
-test "the row behind a robot that backs up stays its own until it's deeper than it stood" {
+test "the row behind a robot that backs up stays its own until it's 11 cm deeper than it stood" {
   var fleet = fleet_at([:row(row_1, 3100), :yard])
   expect fleet.try_assign(0, pick(3000, 5000, stood: 3100))
-  fleet.hear(0, moving(2, :row(row_1, 3100)))
+  fleet.hear(0, moving(2, :row(row_1, 3110)))
   expect not fleet.allows(1, pick(0, 2800)) and fleet.allows(1, pick(0, 2799))
-  fleet.hear(0, moving(2, :row(row_1, 3101)))
+  fleet.hear(0, moving(2, :row(row_1, 3111)))
   expect fleet.allows(1, pick(0, 2900))
 }
 
@@ -191,4 +191,11 @@ test "a stuck robot takes no task and blocks its whole row, across a restart, un
   expect not fleet.allows(0, :leave_row(row_1, 9000)) and not fleet.allows(1, pick(0, 100))
   expect fleet.free(0) and not fleet.free(0)
   expect fleet.allows(0, :leave_row(row_1, 9000)) and fleet.allows(1, pick(0, 100))
+}
+
+test "nobody is given fruit from another's job, though that robot has said that it's past there" {
+  var fleet = fleet_at([:yard, :yard])
+  expect fleet.try_assign(0, pick(500, 8000))
+  for place in [Place.row(row_1, 4520), :headland(900)] { fleet.hear(0, moving(2, place)) }
+  expect not fleet.allows(1, pick(0, 501)) and fleet.allows(1, pick(0, 500))
 }

@@ -1,6 +1,6 @@
 // The state of one harvest, and how a round of polls changes it.
 import bytes { Bytes }
-import /share/field { Field, Row }
+import /share/field { Field, Row, Stretch }
 import ./crop { Crop, includes, is_unpicked, is_untouched }
 import ./fleet { Fleet, keeps_settings }
 import ./robot { Report, Robot, Task, is_task_after, still_blocks }
@@ -157,7 +157,7 @@ pub fn Harvest.record(edit self, answers: [Report?], elapsed: Duration, silent_a
 
     @duties[index].timesheet.add(activity(@fleet.robots[index]), elapsed)
     if answer is some(report) {
-      @cross_off(index, report)
+      @settle_job(index, report)
       @fleet.hear(index, report)
     } else {
       @fleet.miss(index, elapsed, silent_after)
@@ -224,14 +224,24 @@ spec fn has_passed(task: Task, answer: Report?, row: Row, at: Int) -> Bool? {
     and (job.stood <= job.stretch.from or depth > job.stood + 10 or depth >= job.stretch.to)
 }
 
-// This has to come before the fleet hears the report, which may end the task.
-fn Harvest.cross_off(edit self, index: Size, report: Report) {
-  (row, picked) = @fleet.robots[index].task.picked_by(report.reading.place) else return
-  edit crop = @crop.rows.first_where(each_row => each_row.row == row)
+// Any one answer may be wrong, so each settles the whole of the job afresh. This has to come before
+// the fleet hears the report, which may end the task.
+fn Harvest.settle_job(edit self, index: Size, report: Report) {
+  :pick(job) = @fleet.robots[index].task else return
+  depth = report.reading.place.depth_in(job.row.number) else return
+  edit crop = @crop.rows.first_where(each_row => each_row.row == job.row)
     else panic("a job is in one of the field's rows")
   left_before = crop.length_left()
-  crop.mark_picked(picked)
-  newly_picked = left_before - crop.length_left()
-  @duties[index].picked += newly_picked
-  @duties[index].picked_since_rest += newly_picked
+  crop.mark_picked(job.stretch)
+  picked_to = job.picked_to(depth)
+  if picked_to < job.stretch.to {
+    crop.mark_unpicked(Stretch { from: picked_to, to: job.stretch.to })
+  }
+
+  gained = left_before - crop.length_left()
+  edit duty = @duties[index]
+  duty.picked += gained
+
+  // What's taken back may have been counted before the robot last reported from home.
+  duty.picked_since_rest = max(duty.picked_since_rest + gained, 0)
 }

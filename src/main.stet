@@ -29,6 +29,7 @@ claim never uses Fleet.free except [commands.obey]
 claim never uses Fleet.resume except [take_up_harvest]
 claim never uses Fleet.hear except [Harvest.record]
 claim never uses crop.RowCrop.mark_picked except [Harvest.record]
+claim never uses crop.RowCrop.mark_unpicked except [Harvest.record]
 claim never uses Timesheet.add except [Harvest.record]
 claim never uses Harvest.record except [shift.Shift.poll]
 

@@ -278,13 +278,13 @@ test "nothing is crossed off for a robot that reboots while it's backing up" {
   expect harvest.crop.rows[0].length_left() == 3500
 }
 
-test "a job that backs up is crossed off once the robot is deeper than it stood" {
+test "a job that backs up is crossed off once the robot is over 10 cm deeper than it stood" {
   var harvest = picking_to(500)
   _ = round(edit harvest, [stopped(2, :row(short_row, 600))])
-  for depth in [600, 500, 600] { _ = round(edit harvest, [moving(3, :row(short_row, depth))]) }
+  for depth in [600, 500, 610] { _ = round(edit harvest, [moving(3, :row(short_row, depth))]) }
   expect harvest.crop.rows[0].length_left() == 3500
-  _ = round(edit harvest, [moving(3, :row(short_row, 601))])
-  expect harvest.crop.rows[0].length_left() == 3399
+  _ = round(edit harvest, [moving(3, :row(short_row, 611))])
+  expect harvest.crop.rows[0].length_left() == 3389
 }
 
 test "the meter that's picked after backing up isn't learned as driving" {

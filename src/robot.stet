@@ -68,12 +68,25 @@ spec fn is_same_place(sent: wire.Position, place: Place, field: Field) -> Bool {
 pub data Job {
   row: Row,
   stretch: Stretch,
-  reached: Centimeters,    // The robot is known to be done with the row up to here.
+  reached: Centimeters,    // The robot has given up the row short of here, for others to use.
   stood: Centimeters = 0,  // how far into the row it was when it was given the job
 } where reached <= stretch.to
 
 // The job begins by backing up, and the robot isn't yet known to have done that.
 pub fn Job.may_back_up(self) -> Bool { @reached < @stood }
+
+// How far a robot that stands still may seem to move.
+const max_slip = 10
+
+// Returns where the picked part of the job ends, if the robot is at this depth.
+pub fn Job.picked_to(self, depth: Centimeters) -> Centimeters {
+  if @is_past_backing(depth) { depth.clamp(@stretch.from, @stretch.to) } else { @stretch.from }
+}
+
+// A robot that was to back up may not have begun, until it's clearly deeper than it stood.
+fn Job.is_past_backing(self, depth: Centimeters) -> Bool {
+  @stood <= @stretch.from or depth > @stood + max_slip or depth >= @stretch.to
+}
 
 pub type Task =
   | idle
@@ -366,14 +379,14 @@ spec fn is_continued(before: Task, after: Task, place: Place) -> Bool {
       and now.stood == was.stood
       and place is :row(row, depth)
       and row.number == was.row.number
-      and depth > was.stood
+      and (was.stood <= was.stretch.from or depth > was.stood + 10 or depth >= was.stretch.to)
       and was.reached <= now.reached <= min(depth, was.stretch.to))
 }
 
 fn Task.advance(edit self, place: Place) {
   if edit self is :pick(job)
       and place.depth_in(job.row.number) is some(depth)
-      and depth > job.stood {
+      and job.is_past_backing(depth) {
     job.reached = max(job.reached, min(depth, job.stretch.to))
   }
 }
@@ -397,23 +410,22 @@ fn Robot.learn(edit self, now: Reading) {
   }
 }
 
-// Returns what a robot on this task has picked by the time that it's at this place. One that had
-// to back up may not have begun, until it's deeper than it stood.
+// Returns what a robot on this task has picked by the time that it's at this place.
 pub fn Task.picked_by(self, place: Place) -> (Row, Stretch)? {
   claim if result is some((row, picked)) {
     self is :pick(job)
       and row == job.row
       and place is :row(there, depth)
       and there.number == row.number
-      and depth > job.stood
+      and (job.stood <= job.stretch.from or depth > job.stood + 10 or depth >= job.stretch.to)
       and picked.from == job.stretch.from
       and picked.to <= min(depth, job.stretch.to)
   }
 
   :pick(job) = self else return none
-  depth = try place.depth_in(job.row.number)
-  if depth <= max(job.stretch.from, job.stood) { return none }
-  (job.row, Stretch { from: job.stretch.from, to: min(depth, job.stretch.to) })
+  to = job.picked_to(try place.depth_in(job.row.number))
+  if to == job.stretch.from { return none }
+  (job.row, Stretch { from: job.stretch.from, to })
 }
 
 // Notes that a poll got no answer. `elapsed` is the time since the poll before.
