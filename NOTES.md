@@ -46,6 +46,7 @@ Jobs
 - With more free robots than empty rows, a stretch of 20 m or more is split, and a second robot picks behind the first.
 - A robot at rest at most 100 cm past the start of an unpicked stretch backs up to it, if the job ends deeper than it stands and the gap behind is clear. Otherwise it takes the next stretch ahead, or leaves the row.
 - A job is over once its robot is found, or reports moving on an order that the keeper has no record of. Later answers change nothing of what it picked.
+- The supervisor is told that a row is picked once nothing is left of it and no robot has a job there.
 - A job uses at most nine tenths of the charge above the reserve. It's cut short if it stops being affordable.
 - A robot is stopped if another turns up in its way. For a picker, that includes the gap past the end of its job, and the gap behind its start while it may be backing up.
 - The account calls a stretch too far if no robot on the field could begin it when full, and the keeper runs on until `finish`. It doesn't while a robot has a job there, or one has never answered.

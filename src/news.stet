@@ -14,10 +14,9 @@ pub fn between(
   failures: [FailedDocking] = [],
 ) -> List<Text> {
   var lines = failures.map(failure => failed_docking(failure, after.robots()[failure.robot].name))
-  for index, crop in after.crop.rows {
-    if crop.unpicked.is_empty() and not before.crop.rows[index].unpicked.is_empty() {
-      lines.push("Row {crop.row.number} is picked.")
-    }
+  picked_before = picked_rows(before)
+  for row in picked_rows(after) {
+    if not picked_before.has(row) { lines.push("Row {row} is picked.") }
   }
 
   for index, robot in after.robots() {
@@ -35,6 +34,23 @@ pub fn between(
   }
 
   lines
+}
+
+// While a robot has a job in a row, its next answer may put some of that back.
+fn picked_rows(harvest: Harvest) -> Set<Int> {
+  var with_jobs = Set<Int>()
+  for robot in harvest.robots() {
+    if robot.task is :pick(job) { with_jobs.add(job.row.number) }
+  }
+
+  var picked = Set<Int>()
+  for crop in harvest.crop.rows {
+    if crop.unpicked.is_empty() and not with_jobs.has(crop.row.number) {
+      picked.add(crop.row.number)
+    }
+  }
+
+  picked
 }
 
 fn failed_docking(failure: FailedDocking, name: Str) -> Text {

@@ -34,3 +34,14 @@ test "the supervisor is told once who gave way, and why" {
     == ["bo gives way at dock 1, because ada is waiting with less than half the reserve."]
   expect planner.plan(edit harvest) == []
 }
+
+test "a row isn't called picked until the last answer on its job" {
+  var harvest = harvest_with([:yard], rows: [row_1])
+  _ = round(edit harvest, stopped(1, :yard))
+  for depth in [10_000, 1540, 10_000] {
+    expect round(edit harvest, moving(2, :row(row_1, depth))) == []
+  }
+
+  expect round(edit harvest, stopped(2, :row(row_1, 10_000)))
+    == ["Row 1 is picked.", "ada leaves row 1."]
+}

@@ -520,3 +520,17 @@ test "a robot that never got its job may slip 10 cm without any of it being cros
     == [pick(1, stretch(from, 2000))]
   expect harvest.crop.rows[0].length_left() == 2000 - from
 }
+
+test "after a wrong answer from its end, a job is still cut short if it stops being affordable" {
+  var harvest = on_second_job(row_of_80_m, 500)
+  _ = round(edit harvest, [moving(3, :row(row_of_80_m, 8000))])
+  expect round(edit harvest, [moving(3, :row(row_of_80_m, 1540), 15_000)]) == [:stop]
+}
+
+test "after a wrong answer from far ahead, a picker is still stopped for a robot in its way" {
+  var harvest = harvest_with([:yard, :yard], rows: [Row { ..row_1, length: 1900 }])
+  _ = round(edit harvest, [stopped(1, :yard), stopped(1, :yard, 40_000)])
+  _ = round(edit harvest, [moving(2, at(1800)), none])
+  ada = moving(2, each(at(100), :headland(900)))
+  expect round(edit harvest, [ada, stopped(3, at(1000))])[0] == :stop
+}

@@ -119,7 +119,7 @@ fn should_stop_picking(harvest: Harvest, index: Size, job: Job, users: RowUsers)
 // The job was affordable when it was given, but the robot may have used more than was expected.
 fn can_finish(robot: Robot, job: Job) -> Bool {
   budget = robot.budget() else panic("a robot that's under way has answered a poll")
-  from = max(job.stretch.from, job.reached)
+  from = max(job.stretch.from, robot.depth_in(job.row.number) else 0)
   from >= job.stretch.to or budget.covers(job.row, Stretch { from, to: job.stretch.to })
 }
 
@@ -129,13 +129,16 @@ fn is_off_course(robot: Robot) -> Bool {
 
 // The fleet never puts a robot in another's way, but a person or a fault can.
 fn is_obstructed(harvest: Harvest, index: Size) -> Bool {
-  task = harvest.robots()[index].task
+  mover = harvest.robots()[index]
+  task = mover.task
   gap = if task is :pick(_) { harvest.fleet.gap } else { 0 }
   for other, robot in harvest.robots() {
     if other == index { continue }
     if task is :dock(dock) and robot.uses_dock(dock) { return true }
     if task.track() is some(track) and robot.depth_in(track.row) is some(depth) {
-      if track.near - gap_behind(task, gap) <= depth <= track.far + gap { return true }
+      // One wrong answer can move its track on ahead of it.
+      near = min(track.near, mover.depth_in(track.row) else 0)
+      if near - gap_behind(task, gap) <= depth <= track.far + gap { return true }
     }
   }
 
