@@ -7,7 +7,7 @@ import ./account { account }
 import ./commands { obey }
 import ./dispatch
 import ./docks { share_out }
-import ./energy { Gauge }
+import ./energy { Gauge, Rate }
 import ./fleet { Fleet }
 import ./harvest { Harvest }
 import ./planner
@@ -17,7 +17,6 @@ import ./robot { Report, Robot }
 import ./timesheet { Activity }
 import ./watch { Watch }
 
-const poll_seconds = 4
 const reserve = 10_000
 const stuck_after = 60s
 
@@ -26,6 +25,7 @@ type Trial {
   harvest: Harvest,
   watch: Watch,
   rng: random.Rng,
+  poll_seconds: Int = 4,
   loss_percent: Int = 0,  // of polls that are lost, held up or unanswered
   late_polls: List<Poll> = [],
   typed: List<Text> = [],  // by the supervisor, since the last round
@@ -57,10 +57,12 @@ fn Trial.new(
 }
 
 // The keeper's first guesses are right only for the default build.
-fn new_harvest(world: World) -> Harvest {
+fn new_harvest(world: World, pick_guess: Rate = 400) -> Harvest {
   var fleet = Fleet.new(gap: 200)
   for machine in world.machines {
-    fleet.add(Robot.new(machine.name, reserve, driving: Gauge.new(20), picking: Gauge.new(400)))
+    fleet.add(
+      Robot.new(machine.name, reserve, driving: Gauge.new(20), picking: Gauge.new(pick_guess))
+    )
   }
 
   Harvest.new(world.field, fleet)
@@ -105,7 +107,7 @@ fn Trial.play_round(edit self) {
     answers.push(@deliver(poll))
   }
 
-  @harvest.record(answers, 1s * poll_seconds, silent_after: 30s)
+  @harvest.record(answers, 1s * @poll_seconds, silent_after: 30s)
   for line in replace(edit @typed, []) { _ = obey(edit @harvest, line) }
   @review(before)
   if @is_staggered {
@@ -114,8 +116,8 @@ fn Trial.play_round(edit self) {
     plan_without_stagger(edit @harvest)
   }
 
-  for _ in 0..poll_seconds { @world.pass_second() }
-  @seconds += poll_seconds
+  for _ in 0..@poll_seconds { @world.pass_second() }
+  @seconds += @poll_seconds
   expect @world.accidents.keys() == []
 }
 
@@ -137,7 +139,7 @@ fn Trial.expect_harmless(self, robot: Robot, poll: Poll) {
 
 // Runs the clocks, and expects no false alarm.
 fn Trial.review(edit self, before: [Robot]) {
-  failures = @watch.review(edit @harvest, before, 1s * poll_seconds)
+  failures = @watch.review(edit @harvest, before, 1s * @poll_seconds)
   expect failures.all(failure => @ever_broken.has(failure.dock))
   for index, robot in @harvest.robots() {
     if robot.is_stuck and not before[index].is_stuck {
@@ -166,7 +168,7 @@ fn plan_without_stagger(edit harvest: Harvest) {
 }
 
 fn Trial.play(edit self, seconds: Int) {
-  for _ in 0..seconds / poll_seconds { @play_round() }
+  for _ in 0..seconds / @poll_seconds { @play_round() }
 }
 
 // Once there's nothing more for the keeper to do, it has five minutes to end the run.
@@ -596,10 +598,10 @@ test "a robot that jams at any time is noticed, if it's ever told to move" (
     robot = trial.harvest.robots()[victim]
     if robot.contact is :silent { seconds_on_orders = 0 }
     if robot.phase is :under_way and robot.contact is :answering {
-      seconds_on_orders += poll_seconds
+      seconds_on_orders += trial.poll_seconds
     }
 
-    expect seconds_on_orders <= 60 + 2 * poll_seconds
+    expect seconds_on_orders <= 60 + 2 * trial.poll_seconds
   }
 
   trial.play_to_end()
@@ -654,4 +656,50 @@ test "a low robot doesn't run flat behind an endless line of robots that only un
   expect trial.world.machines[0].position is :dock(_)
   trial.play(1800)
   expect trial.world.machines[0].charge > reserve * 100
+}
+
+// There's one row and one dock, and polls are a second apart, as in the tickets' cases.
+fn one_row(builds: [Build], mouth: Int, length: Int, seed: Int = 0) -> Trial {
+  Trial {
+    ..Trial.new(builds, rows: 1, length, docks: 1, seed, first_mouth: mouth),
+    poll_seconds: 1,
+  }
+}
+
+// Plays a round, in which a job may only be called off to clear the way for another robot, or once
+// it's begun, for a full tray or an early recall.
+fn Trial.play_round_without_turning_back(edit self) {
+  before = copy @harvest.robots()
+  @play_round()
+  for index, robot in @harvest.robots() {
+    if not before[index].is_on_job() or robot.phase is not :stopping { continue }
+    if robot.contact is not :answering { continue }
+    is_due = @world.machines[index].has_begun
+      and @harvest.duties[index].recall is some(:full_tray | :early)
+    is_in_the_way = any other in 0..before.size {
+      other != index and @harvest.duties[other].recall is not none and before[other].uses_row(1)
+    }
+
+    expect is_due or is_in_the_way
+  }
+}
+
+test "two robots share a row of 300 m, and neither is turned back on its way in" {
+  var trial = one_row([Build {}; 2], mouth: 1000, length: 30_000)
+  trial.harvest = new_harvest(trial.world, pick_guess: 500)
+  var is_to_be_lost = each(false, true)
+  while not planner.is_over(trial.harvest) {
+    trial.play_round_without_turning_back()
+    expect trial.seconds < 6 * 3600
+    if is_to_be_lost
+        and trial.harvest.duties[0].recall is not none
+        and trial.world.machines[0].position is :headland(_) {
+      is_to_be_lost = false
+      expect trial.world.carry_off("r0")
+      for _ in 0..30 { trial.play_round_without_turning_back() }
+      trial.typed.push("found r0")
+    }
+  }
+
+  expect trial.world.unpicked_cm() == 0 and not is_to_be_lost
 }
