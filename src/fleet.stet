@@ -80,14 +80,12 @@ pub fn Fleet.allows(self, index: Size, task: Task) -> Bool {
   claim if result and task is :pick(job) { can_afford(@robots[index], job) }
   claim if result { spares_others(self, index, task) }
 
-  // Nothing else is refused, once the robot's driving has been measured.
+  // Nothing else is refused.
   claim if @robots[index].is_ready()
       and task is not :idle
       and is_honest(task, @robots[index])
       and spares_others(self, index, task) {
-    result
-      or task is :pick(job)
-        and not (@robots[index].driving.is_confirmed and can_afford(@robots[index], job))
+    result or task is :pick(job) and not can_afford(@robots[index], job)
   }
 
   robot = @robots[index]

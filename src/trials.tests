@@ -703,3 +703,33 @@ test "two robots share a row of 300 m, and neither is turned back on its way in"
 
   expect trial.world.unpicked_cm() == 0 and not is_to_be_lost
 }
+
+type Meters = Int where 1 <= it <= 300
+type BatteryWh = Int where 25 <= it <= 500
+type PickCost = Int where 100 <= it <= 3000
+type Pair = Int where 1 <= it <= 2
+
+test "a robot that uses no more than its rates say is never turned back for lack of charge" (
+  robots: Pair,
+  mouth_m: Meters,
+  picked_m: Meters,
+  left_m: Meters,
+  battery_wh: BatteryWh,
+  pick_cost: PickCost,
+  overshoot_cm: Overshoot,
+) {
+  set_time_limit(120s)
+  build = Build {
+    capacity_mwh: battery_wh * 1000,
+    pick_mwh_per_m: pick_cost,
+    standby_mwh: 0,
+    overshoot_cm,
+  }
+
+  var trial = one_row(List.filled(robots, build), mouth_m * 100, (picked_m + left_m) * 100)
+  trial.poll_seconds = 4
+  trial.harvest = new_harvest(trial.world, pick_guess: pick_cost)
+  trial.harvest.crop.rows[0].mark_picked(Stretch { from: 0, to: picked_m * 100 })
+  while trial.seconds < 2 * 3600 { trial.play_round_without_turning_back() }
+  expect trial.harvest.duties.any(duty => duty.picked > 0) or trial.says_too_far()
+}
