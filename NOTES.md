@@ -47,13 +47,13 @@ Jobs
 - A robot at rest at most 100 cm past the start of an unpicked stretch backs up to it, if the job ends deeper than it stands and the gap behind is clear. Otherwise it takes the next stretch ahead, or leaves the row.
 - A job is over once its robot is found, or reports moving on an order that the keeper has no record of. Later answers change nothing of what it picked.
 - The supervisor is told that a row is picked once nothing is left of it and no robot has a job there.
-- A job uses at most nine tenths of the charge above the reserve. It's cut short if it stops being affordable.
+- A job uses at most nine tenths of the charge above the reserve. It's cut short if it stops being affordable at the robot's rates.
 - A robot is stopped if another turns up in its way. For a picker, that includes the gap past the end of its job, and the gap behind its start while it may be backing up.
 - The account calls a stretch too far if no robot on the field could begin it when full, and the keeper runs on until `finish`. It doesn't while a robot has a job there, or one has never answered.
 
 Learning
 - Driving and picking have separate rates, each measured over at least a meter and 1% of the battery. A rate rises at once, by up to double, and falls by a quarter of the difference.
-- Until a robot's picking is measured, its jobs are short. Until its driving is, the way out of a row is costed as picking.
+- Until a robot's picking is measured, its jobs are short. Until its driving is, that's costed as picking in sizing its jobs and in recalling it, but a short job that it has to drive to needs only its rates.
 - Nothing is learned from a robot that backs up until it's more than 10 cm deeper than it stood, and that time counts as driving.
 
 Silence

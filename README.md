@@ -93,7 +93,7 @@ Orders
 - After each plan, there are as many open docks free or being vacated as there are robots in danger, unless no docked robot that holds the reserve can give way. The one that's chosen to give way holds the reserve. Only robots that are answering, have confirmed a stop and aren't stuck count here, and a rested one is never in danger. That those docks then go to the robots in danger is only tested. **A free dock counts even while nobody may be sent to it,** as when another robot has never answered, so a robot can still run flat beside one.
 - No robot is sent to pick in a row if one that's stuck or isn't answering was last heard from there, or holds an order there.
 - Nobody is sent into or along a row, or to a dock, while a robot might be anywhere. That's one that is new to the STATE folder, or has reported moving under a higher order number than it was given. It lasts until the robot confirms a stop under a still higher number, or is found.
-- The safety check refuses no order that keeps these rules, if the robot is answering, at rest, not stuck and able to begin it from where it stands. The exception is a job for a robot whose driving hasn't been measured.
+- The safety check refuses no order that keeps these rules, if the robot is answering, at rest, not stuck and able to begin it from where it stands.
 - A robot is only given a dock that's open and in FIELD, or a job in an unpicked stretch, costed from where that row really is.
 - A report from a dock above `docks` is believed. No plan leaves an answering robot at rest there or in a closed dock, unless it's stuck. That it's sent to the yard is only tested.
 - A run starts with the reserve, the gap and the number of docks that FIELD has now, whatever an earlier run saved. No round changes the reserve or the gap.
@@ -129,6 +129,7 @@ The crop and the account
 - That the learned rates are good enough to get a robot home, and that every meter is handed to some robot in the end. Staggering, clearing the way, the queue for docks, which robot gives way and that no more do than are needed are tested too. src/trials.tests plays whole harvests with lost and late polls, overshoots, reboots, restarts, jams, dead and closed docks, changes to `docks` and new STATE folders, against simulated robots that notice clashing orders, collisions and flat batteries.
 - With `--quick-unload`, the order of the queue, that robots in danger stay ahead, that nobody more is put out of a dock, and that an unloaded robot's recall ends and it gets a job at 60%. The simulated harvests are played with it and without.
 - Both clocks, which of the three outcomes a failed docking has, and what the supervisor is told. So is that a STATE folder from before stuck robots opens.
+- That a robot which uses no more than its rates say isn't turned back from a job for lack of charge.
 - That a robot charges past 90% when only work that needs it is left, and when the account calls a row too far.
 - That a round is planned in good time, and that a run ends soon after the robots are home.
 - Stopping a robot that's already under way, when another turns up in its way, or falls silent or sticks in its row, or its job stops being affordable. So is dropping the orders that a frozen keeper had planned.

@@ -165,11 +165,9 @@ fn cut_to_fit(harvest: Harvest, index: Size, row: Row, stretch: Stretch, in_row:
   }
 
   robot = harvest.robots()[index]
-  budget = try robot.budget()
-  stood = try entry_depth(budget.place, row, stretch)
+  stood = try entry_depth(try robot.place(), row, stretch)
   reached = min(stood, stretch.from)
-  var to = min(Int(stretch.to), stretch.from + budget.reach(row, stretch.from))
-  if not robot.picking.is_confirmed { to = min(to, stretch.from + trial_length(robot)) }
+  var to = min(Int(stretch.to), stretch.from + try longest_job(robot, row, stretch.from))
   for other in in_row {
     if other == index { continue }
     if nearest_point(harvest.robots()[other], row) is some(point) and point > reached {
@@ -181,8 +179,18 @@ fn cut_to_fit(harvest: Harvest, index: Size, row: Row, stretch: Stretch, in_row:
   Job { row, stretch: Stretch { from: stretch.from, to }, reached, stood }
 }
 
-// A robot goes on with its job if it loses contact, so while its picking rate is only a guess, it's
-// given what should take 2% of its battery at a time.
+// Returns how far the robot should be sent to pick from here on, which is 0 or less if it can't.
+fn longest_job(robot: Robot, row: Row, from: Centimeters) -> Int? {
+  var length = (try robot.cautious_budget()).reach(row, from)
+
+  // The drive to a job measures the way back from it, so that needs no caution for a short one.
+  if (robot.depth_in(row.number) else -1) < from { length = max(length, trial_length(robot)) }
+  if not robot.picking.is_confirmed { length = min(length, trial_length(robot)) }
+  min(length, (try robot.budget()).reach(row, from))
+}
+
+// A robot goes on with its job if it loses contact, so while a rate is only a guess, it's given
+// what should take 2% of its battery at a time.
 fn trial_length(robot: Robot) -> Int {
   max(robot.known().capacity * 2 / robot.picking.rate, shortest_job)
 }

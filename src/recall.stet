@@ -34,7 +34,7 @@ fn is_trip_over(now: Reading, field: Field, quick_unload: Bool) -> Bool {
 
 // A picker's job ends before its charge does, so its battery is only judged once it has stopped.
 fn need(robot: Robot) -> Recall? {
-  budget = try robot.budget()
+  budget = try robot.cautious_budget()
   if budget.place is :dock(_) { return none }
   if robot.known().tray >= full_tray_percent { return :full_tray }
   :row(row, depth) = budget.place else return none
@@ -63,7 +63,7 @@ fn percent_spent(harvest: Harvest, index: Size) -> Int? {
   robot = harvest.robots()[index]
   duty = harvest.duties[index]
   if duty.recall is not none or not robot.is_in_service() { return none }
-  budget = try robot.budget()
+  budget = try robot.cautious_budget()
   (row, picked) = try robot.task.picked_by(budget.place)
   done = duty.picked_since_rest
   to_come = max(budget.reach(row, picked.to), 1)

@@ -239,19 +239,18 @@ pub fn Robot.uses_row(self, row: Int) -> Bool {
 
 pub fn Robot.uses_dock(self, dock: Int) -> Bool { @task == :dock(dock) or @place() == :dock(dock) }
 
+// This says whether the robot can afford a job, both when that's given and while it's under way.
 pub fn Robot.budget(self) -> Budget? {
-  reading = try @reading
+  Reading { place, charge, .. } = try @reading
+  Budget { place, charge, reserve: @reserve, driving: @driving.rate, picking: @picking.rate }
+}
 
-  // A robot can pick its way far into a row before it has driven enough to be measured. Until then
-  // the way back is costed as picking, which includes driving and so can't cost less.
-  is_guess = not @driving.is_confirmed and reading.place is :row(_, _)
-  Budget {
-    place: reading.place,
-    charge: reading.charge,
-    reserve: @reserve,
-    driving: if is_guess { max(@driving.rate, @picking.rate) } else { @driving.rate },
-    picking: @picking.rate,
-  }
+// This says how much to ask of the robot. It can pick its way far into a row before it has driven
+// enough to be measured, so until then driving is costed as picking, which can't cost less.
+pub fn Robot.cautious_budget(self) -> Budget? {
+  budget = try @budget()
+  if @driving.is_confirmed { return budget }
+  Budget { ..budget, driving: max(@driving.rate, @picking.rate) }
 }
 
 // Returns the next poll for this robot. Any order but a stop is sent just once, so that a robot
@@ -401,9 +400,10 @@ fn Robot.learn(edit self, now: Reading) {
   used = before.charge - now.charge
   distance = before.place.distance_to(now.place)
 
-  if @task.picked_by(before.place) is not none {
-    // Standing at a plant is part of what a picked meter costs.
-    if @task.picked_by(now.place) is not none { @picking.observe(used, distance, now.capacity) }
+  if @task.picked_by(before.place) is some((_, earlier)) {
+    // Standing at a plant is part of what a picked meter costs, but rolling past the end isn't.
+    (_, picked) = @task.picked_by(now.place) else return
+    @picking.observe(used, picked.to - earlier.to, now.capacity)
   } else if distance > 0 and @task.picked_by(now.place) is none {
     is_charging = before.place is :dock(_) or now.place is :dock(_)
     if not is_charging { @driving.observe(used, distance, now.capacity) }

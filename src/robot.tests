@@ -64,6 +64,13 @@ test "driving and picking are learned apart" {
   expect ada.driving.rate == 18 and ada.picking.rate == 150
 }
 
+test "rolling on past a job's end isn't learned as picking" {
+  var ada = with_job()
+  ada.hear(moving(2, :row(row_1, 8000), full))
+  ada.hear(stopped(2, :row(row_1, 9087), full - 1000))
+  expect ada.picking.rate == 100
+}
+
 test "nothing is learned across a missed poll" {
   var ada = with_job()
   ada.hear(moving(2, :yard, full))
@@ -72,12 +79,10 @@ test "nothing is learned across a missed poll" {
   expect ada.driving.rate == 10
 }
 
-test "until driving has been measured, the way out of a row is costed as picking" {
+test "until driving has been measured, it's costed as picking, but only for caution" {
   var ada = Robot.new("ada", 0, driving: Gauge.new(10), picking: Gauge.new(100))
-  ada.hear(stopped(1, :yard))
-  expect ada.budget()?.driving == 10
-  ada.hear(stopped(1, :row(row_1, 0)))
-  expect ada.budget()?.driving == 100
+  ada.hear(stopped(1, each(:yard, :row(row_1, 0))))
+  expect ada.budget()?.driving == 10 and ada.cautious_budget()?.driving == 100
 }
 
 test "an answer from before an order doesn't confirm it" {
