@@ -2,7 +2,7 @@
 // physically happens, so these don't depend on the keeper's own idea of what's safe.
 import random
 import /share/field { Field, Row, Stretch }
-import /share/wire { InRow, Poll }
+import /share/wire { InRow, OnHeadland, Poll, Position }
 import ./account { account }
 import ./commands { obey }
 import ./dispatch
@@ -12,6 +12,7 @@ import ./fleet { Fleet }
 import ./harvest { Harvest }
 import ./planner
 import ./practice/world { Build, Machine, World }
+import ./reach { is_too_far }
 import ./recall
 import ./robot { Report, Robot }
 import ./timesheet { Activity }
@@ -19,6 +20,9 @@ import ./watch { Watch }
 
 const reserve = 10_000
 const stuck_after = 60s
+
+// How the battery readings are out, by up to 1% of the capacity either way.
+type Waver = at_random
 
 type Trial {
   world: World,
@@ -32,6 +36,7 @@ type Trial {
   seconds: Int = 0,
   is_staggered: Bool = true,
   quick_unload: Bool = false,
+  waver: Waver? = none,
   // Only these may set off an alarm.
   ever_jammed: Set<Text> = Set(),
   ever_broken: Set<Int> = Set(),
@@ -91,7 +96,19 @@ fn Trial.deliver(edit self, poll: Poll) -> Report? {
     return none
   }
 
-  Report.from_wire(try @world.answer(poll), @harvest.field)
+  var sent = try @world.answer(poll)
+  if @waver is some(waver) {
+    error = @misreading(waver, most: sent.capacity_mwh / 100)
+    sent.battery_mwh = (sent.battery_mwh + error).clamp(0, sent.capacity_mwh)
+  }
+
+  Report.from_wire(sent, @harvest.field)
+}
+
+fn Trial.misreading(edit self, waver: Waver, most: Int) -> Int {
+  match waver {
+    :at_random => @rng.below(2 * most + 1) - most
+  }
 }
 
 fn Trial.play_round(edit self) {
@@ -732,4 +749,49 @@ test "a robot that uses no more than its rates say is never turned back for lack
   trial.harvest.crop.rows[0].mark_picked(Stretch { from: 0, to: picked_m * 100 })
   while trial.seconds < 2 * 3600 { trial.play_round_without_turning_back() }
   expect trial.harvest.duties.any(duty => duty.picked > 0) or trial.says_too_far()
+}
+
+fn Trial.play_to_end_within_reach(edit self) {
+  while not planner.is_over(@harvest) {
+    @play_round()
+    expect not is_too_far(@harvest.crop.rows[0], @harvest.robots()) and @seconds < 12 * 3600
+  }
+
+  expect @world.unpicked_cm() == 0
+}
+
+test "a robot whose battery readings waver by 1% picks an easy row, even if it's thirsty" {
+  build = each(Build {}, Build { drive_mwh_per_m: 60, pick_mwh_per_m: 1200 })
+  var trial = one_row([build], mouth: 10_000, length: 8000, seed: each(0..10))
+  trial.waver = :at_random
+  trial.play_to_end_within_reach()
+}
+
+// Plays a round, with the first robot in the mud here. It uses this much a second while it has an
+// order to move.
+fn Trial.rock_to(edit self, position: Position, mwh: Int) {
+  expect @world.set_jammed("r0", true)
+  @ever_jammed.add("r0")
+  edit machine = @world.machines[0]
+  if machine.order is not :stop {
+    machine.position = position
+    machine.charge -= (mwh - machine.build.standby_mwh) * 100 * @poll_seconds
+  }
+
+  @play_round()
+}
+
+test "a robot that rocks 2 cm in the mud for five minutes picks its row once it's freed" {
+  mwh = each(11, 31)
+  var trial = one_row([Build {}], mouth: 30_000, length: 2000)
+  trial.watch = Watch.new(1, 5m)
+  while trial.world.machines[0].position != :headland(OnHeadland { cm: 500 }) { trial.play_round() }
+  for second in 0..305 {
+    trial.rock_to(:headland(OnHeadland { cm: 500 + 2 * (second % 2) }), mwh)
+  }
+
+  expect trial.harvest.robots()[0].is_stuck
+
+  trial.help()
+  trial.play_to_end_within_reach()
 }
