@@ -23,6 +23,12 @@ pub fn Gauge.new(first_guess: Rate) -> Gauge { Gauge { rate: first_guess } }
 // Adds to the measurement, which is complete once it spans a meter and 1% of the battery. A shorter
 // one would mostly measure the steps in the battery's readings.
 pub fn Gauge.observe(edit self, used: Int, distance: Int, capacity: MilliwattHours) {
+  // Two readings may be out by 2% of the battery between them. If that explains all the use beyond
+  // what the rate expects, the rate rises by a quarter at most.
+  claim if 100 * (old @used + used) <= old @rate * (old @distance + distance) + 2 * capacity {
+    4 * @rate <= 5 * old @rate + 3
+  }
+
   @used += used
   @distance += distance
   if @used.abs() * 100 < capacity or @distance < 100 { return }

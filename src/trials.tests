@@ -22,7 +22,7 @@ const reserve = 10_000
 const stuck_after = 60s
 
 // How the battery readings are out, by up to 1% of the capacity either way.
-type Waver = at_random
+type Waver = at_random | by_turns | sags_when_moving | drifts | in_steps
 
 type Trial {
   world: World,
@@ -98,16 +98,21 @@ fn Trial.deliver(edit self, poll: Poll) -> Report? {
 
   var sent = try @world.answer(poll)
   if @waver is some(waver) {
-    error = @misreading(waver, most: sent.capacity_mwh / 100)
+    error = @misreading(waver, sent)
     sent.battery_mwh = (sent.battery_mwh + error).clamp(0, sent.capacity_mwh)
   }
 
   Report.from_wire(sent, @harvest.field)
 }
 
-fn Trial.misreading(edit self, waver: Waver, most: Int) -> Int {
+fn Trial.misreading(edit self, waver: Waver, sent: wire.Report) -> Int {
+  most = sent.capacity_mwh / 100
   match waver {
     :at_random => @rng.below(2 * most + 1) - most
+    :by_turns => if @seconds / @poll_seconds % 2 == 0 { most } else { -most }
+    :sags_when_moving => if sent.stopped or sent.place is :yard { most } else { -most }
+    :drifts => most * ((@seconds % 400 - 200).abs() - 100) / 100
+    :in_steps => most - sent.battery_mwh % (2 * most)
   }
 }
 
@@ -794,4 +799,67 @@ test "a robot that rocks 2 cm in the mud for five minutes picks its row once it'
 
   trial.help()
   trial.play_to_end_within_reach()
+}
+
+type Spin = Int where 11 <= it <= 31
+type Jams = List<(Pause, Pause, Spin)> where it.size <= 3
+type LargeBatteryWh = Int where 100 <= it <= 500
+
+// The first robot rocks within 10 cm of one spot, and then gets free or is helped out.
+fn Trial.rock(edit self, seconds: Int, mwh: Int) {
+  spot = @world.machines[0].position
+  for _ in 0..seconds / @poll_seconds {
+    shift = @rng.below(21)
+    position: Position = match spot {
+      :headland(at) => :headland(OnHeadland { cm: max(at.cm + 10 - shift, 0) })
+      :row(at) => :row(InRow { ..at, cm: max(at.cm - shift, 0) })  // never past unpicked fruit
+      :yard | :dock(_) => spot
+    }
+
+    @rock_to(position, mwh)
+  }
+
+  @help()
+}
+
+test "no wavering or rocking within the limits grounds a sound robot, or triples its driving rate" (
+  waver: Waver?,
+  jams: Jams,
+  mouth_m: Meters,
+  battery_wh: LargeBatteryWh,
+  loss: Loss,
+  seed: u16,
+) {
+  set_time_limit(120s)
+  var trial = one_row([Build { capacity_mwh: battery_wh * 1000 }], mouth_m * 100, 4000, seed)
+  trial.watch = Watch.new(1, 4m)
+  trial.waver = waver
+  trial.loss_percent = loss
+  for (pause, seconds, mwh) in jams {
+    trial.play(pause)
+    trial.rock(seconds, mwh)
+    expect trial.harvest.robots()[0].driving.rate < 3 * 22
+  }
+
+  trial.play_to_end_within_reach()
+  expect trial.harvest.robots()[0].driving.rate < 3 * 22
+}
+
+type DriveCost = Int where 20 <= it <= 400
+
+test "a robot that uses more than was guessed never runs flat, however its readings waver" (
+  waver: Waver?,
+  drive_cost: DriveCost,
+  pick_cost: PickCost,
+  mouth_m: Meters,
+  loss: Loss,
+  seed: u16,
+) {
+  set_time_limit(120s)
+  build = Build { drive_mwh_per_m: drive_cost, pick_mwh_per_m: drive_cost + pick_cost }
+  var trial = one_row([build], mouth_m * 100, 30_000, seed)
+  trial.poll_seconds = 2
+  trial.waver = waver
+  trial.loss_percent = loss
+  trial.play(3 * 3600)
 }
