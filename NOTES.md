@@ -47,13 +47,17 @@ Jobs
 - A robot at rest at most 100 cm past the start of an unpicked stretch backs up to it, if the job ends deeper than it stands and the gap behind is clear. Otherwise it takes the next stretch ahead, or leaves the row.
 - A job is over once its robot is found, or reports moving on an order that the keeper has no record of. Later answers change nothing of what it picked.
 - The supervisor is told that a row is picked once nothing is left of it and no robot has a job there.
-- A job uses at most nine tenths of the charge above the reserve. It's cut short if it stops being affordable at the robot's rates.
+- A job uses at most nine tenths of the charge above the reserve. It's cut short if it stops being affordable at the robot's rates, or at the cautious driving rate that it was sized by.
 - A robot is stopped if another turns up in its way. For a picker, that includes the gap past the end of its job, and the gap behind its start while it may be backing up.
 - The account calls a stretch too far if no robot on the field could begin it when full, and the keeper runs on until `finish`. It doesn't while a robot has a job there, or one has never answered.
 
 Learning
-- Driving and picking have separate rates, each measured over at least a meter and 1% of the battery. A rate rises at once, by up to double, and falls by a quarter of the difference.
-- Until a robot's picking is measured, its jobs are short. Until its driving is, that's costed as picking in sizing its jobs and in recalling it, but a short job that it has to drive to needs only its rates.
+- Driving and picking have separate rates, each measured over at least a meter and what is, or at its rate should be, 10% of the battery. A rate rises at once, by up to double, and falls by a quarter of the difference. It doubles sooner if it's too low by half whatever the readings' errors.
+- Only ground that's gained counts, and not rolling past a job's end. What a driving robot uses while it gains none for more than ten answers is left out. An answer from over 20 cm behind an earlier one drops the measurement so far. A missed poll doesn't.
+- A rate is confirmed by a full measurement that's no higher than the rate that follows from it. Until then, jobs are sized and a robot at rest is recalled with caution:
+  - Before 1% of the battery has been measured, jobs are short for picking, and driving is costed as picking.
+  - After that, picking is costed as measured so far, and driving at the most that the errors allow.
+  - A short job that the robot has to drive to needs only its rates.
 - Nothing is learned from a robot that backs up until it's more than 10 cm deeper than it stood, and that time counts as driving.
 
 Silence
@@ -76,7 +80,7 @@ Failed and closed docks
 - A last dock that's doing nothing is told of once for each docking. It stays in the account through silence and restarts, until its robot gains, leaves or no longer needs it, or it's no longer the only open dock.
 - Once another dock is opened, such a dock gets the whole limit again, from the charge that its robot has then, and is closed if that runs out.
 - The robot in such a dock still gives way to one in danger.
-- A robot that charges on past 90% for far work isn't rested when a docking is judged. So a dead dock is closed under it, and at a second it's stuck.
+- A robot that charges on past 90% for far work isn't rested when a docking is judged. So a dead dock is closed under it, and at a second it's stuck. But its clock doesn't run while it reads 99% or more with an empty tray, since it may be full.
 - A closed dock that's taken out of FIELD isn't listed and can't be opened, and is still closed if it's put back.
 
 Runs

@@ -44,6 +44,14 @@ A report doesn't say what was picked, so the keeper goes by the robot's latest a
 
 **A wrong last answer is believed.** So if a robot is pushed along its job, that stretch is crossed off.
 
+## Learning what a robot uses
+
+The keeper allows for **battery readings that are out by up to 1% of the capacity** either way, and for **rocking within 10 cm of one spot**. So it measures a rate over about a tenth of a battery, and is cautious with a robot's jobs until then. A rate that's plainly too low rises sooner.
+
+- Beyond those limits, a sound robot may still be rated too high, and a row called too far for it.
+- Within them, a rate can come out a quarter too high, or more if it was measured over many short orders. That matters for a row near the end of a robot's range.
+- The reserve has to cover the readings' errors too, so make it several percent of the largest battery.
+
 ## When docks are short
 
 A robot that waits in the yard with less than half the reserve is in danger. If no dock is free or being vacated for it, the answering docked robot with the most charge gives way, provided that it holds the reserve. Ties go to the first in FIELD. It goes to the yard, keeps any recall and queues like any other, and the supervisor is told. This can't help with a reserve of 0, or when the docks can't keep up with what the robots use.
@@ -85,6 +93,7 @@ The rules go by what the robots have reported, and take it that robots follow PR
 
 Orders
 - A robot is only sent to pick if its latest charge, at its learned rates, covers the drive to the job, the picking, the drive home and the reserve. That the rates are right isn't proved.
+- A measurement that's within 2% of the battery of what a rate expects raises it by a quarter at most, rounded up. Which answers go into a measurement is only tested.
 - No robot is sent from a dock to a job with fruit in its tray, or with less than 90% charge (60% with `--quick-unload`). That the option takes effect, and only in the run that it's given to, is only tested.
 - Two robots never hold orders for the same fruit or the same piece of a row, so they're never directed toward each other. None is sent along a row through the spot where another was last heard from.
 - When a job is given, it ends more than `gap_cm` short of any robot ahead, and of anywhere that robot's order may take it.
@@ -129,6 +138,7 @@ The crop and the account
 - That the learned rates are good enough to get a robot home, and that every meter is handed to some robot in the end. Staggering, clearing the way, the queue for docks, which robot gives way and that no more do than are needed are tested too. src/trials.tests plays whole harvests with lost and late polls, overshoots, reboots, restarts, jams, dead and closed docks, changes to `docks` and new STATE folders, against simulated robots that notice clashing orders, collisions and flat batteries.
 - With `--quick-unload`, the order of the queue, that robots in danger stay ahead, that nobody more is put out of a dock, and that an unloaded robot's recall ends and it gets a job at 60%. The simulated harvests are played with it and without.
 - Both clocks, which of the three outcomes a failed docking has, and what the supervisor is told. So is that a STATE folder from before stuck robots opens.
+- That wavering readings and rocking don't ground a sound robot, or keep a thirsty one from getting home.
 - That a robot which uses no more than its rates say isn't turned back from a job for lack of charge.
 - That a robot charges past 90% when only work that needs it is left, and when the account calls a row too far.
 - That a round is planned in good time, and that a run ends soon after the robots are home.

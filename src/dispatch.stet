@@ -1,6 +1,7 @@
 // Hands out the picking.
 import /share/field { Centimeters, Row, Stretch }
 import ./crop { is_unpicked }
+import ./energy { Rate }
 import ./fleet { entry_depth, forgets_nothing }
 import ./harvest { Harvest, sends_none_out_too_soon, sends_none_to_closed_docks, stays_in_field }
 import ./robot { Job, Reading, Robot }
@@ -176,7 +177,15 @@ fn cut_to_fit(harvest: Harvest, index: Size, row: Row, stretch: Stretch, in_row:
   }
 
   if to <= stood or to < stretch.to and to - stretch.from < shortest_job { return none }
-  Job { row, stretch: Stretch { from: stretch.from, to }, reached, stood }
+  part = Stretch { from: stretch.from, to }
+  Job { row, stretch: part, reached, stood, cautious_rate: cautious_rate(robot, row, part) }
+}
+
+// Returns the cautious driving rate, if that's above the robot's own and the job fits it.
+fn cautious_rate(robot: Robot, row: Row, part: Stretch) -> Rate? {
+  budget = try robot.cautious_budget()
+  fits = part.to - part.from <= budget.reach(row, part.from)
+  if fits and budget.driving > robot.driving.rate { budget.driving } else { none }
 }
 
 // Returns how far the robot should be sent to pick from here on, which is 0 or less if it can't.
@@ -185,7 +194,10 @@ fn longest_job(robot: Robot, row: Row, from: Centimeters) -> Int? {
 
   // The drive to a job measures the way back from it, so that needs no caution for a short one.
   if (robot.depth_in(row.number) else -1) < from { length = max(length, trial_length(robot)) }
-  if not robot.picking.is_confirmed { length = min(length, trial_length(robot)) }
+  if robot.picking.likely(robot.known().capacity) is none {
+    length = min(length, trial_length(robot))
+  }
+
   min(length, (try robot.budget()).reach(row, from))
 }
 

@@ -291,7 +291,7 @@ test "the meter that's picked after backing up isn't learned as driving" {
   var harvest = picking_to(500)
   _ = round(edit harvest, [stopped(2, :row(short_row, 600))])
   _ = round(edit harvest, [moving(3, :row(short_row, 500))])
-  _ = round(edit harvest, [moving(3, :row(short_row, 600), full - 1000)])
+  _ = round(edit harvest, [moving(3, :row(short_row, 600), full - 10_000)])
   expect harvest.robots()[0].driving.rate == 10
 }
 

@@ -117,8 +117,11 @@ fn should_stop_picking(harvest: Harvest, index: Size, job: Job, users: RowUsers)
 }
 
 // The job was affordable when it was given, but the robot may have used more than was expected.
+// It's held to the caution that it was given with, and to no more, which would turn it back for
+// nothing.
 fn can_finish(robot: Robot, job: Job) -> Bool {
-  budget = robot.budget() else panic("a robot that's under way has answered a poll")
+  var budget = robot.budget() else panic("a robot that's under way has answered a poll")
+  if job.cautious_rate is some(rate) { budget.driving = max(budget.driving, rate) }
   from = max(job.stretch.from, robot.depth_in(job.row.number) else 0)
   from >= job.stretch.to or budget.covers(job.row, Stretch { from, to: job.stretch.to })
 }

@@ -68,8 +68,9 @@ spec fn is_same_place(sent: wire.Position, place: Place, field: Field) -> Bool {
 pub data Job {
   row: Row,
   stretch: Stretch,
-  reached: Centimeters,    // The robot has given up the row short of here, for others to use.
-  stood: Centimeters = 0,  // how far into the row it was when it was given the job
+  reached: Centimeters,         // The robot has given up the row short of here, for others to use.
+  stood: Centimeters = 0,       // how far into the row it was when it was given the job
+  cautious_rate: Rate? = none,  // for driving, if the job was costed at more than the robot's rate
 } where reached <= stretch.to
 
 // The job begins by backing up, and the robot isn't yet known to have done that.
@@ -239,18 +240,20 @@ pub fn Robot.uses_row(self, row: Int) -> Bool {
 
 pub fn Robot.uses_dock(self, dock: Int) -> Bool { @task == :dock(dock) or @place() == :dock(dock) }
 
-// This says whether the robot can afford a job, both when that's given and while it's under way.
+// This says whether the robot can afford a job.
 pub fn Robot.budget(self) -> Budget? {
   Reading { place, charge, .. } = try @reading
   Budget { place, charge, reserve: @reserve, driving: @driving.rate, picking: @picking.rate }
 }
 
-// This says how much to ask of the robot. It can pick its way far into a row before it has driven
-// enough to be measured, so until then driving is costed as picking, which can't cost less.
+// This says how much to ask of the robot, which can pick its way far into a row before its rates
+// are confirmed. Picking includes driving, so driving can't cost more.
 pub fn Robot.cautious_budget(self) -> Budget? {
   budget = try @budget()
-  if @driving.is_confirmed { return budget }
-  Budget { ..budget, driving: max(@driving.rate, @picking.rate) }
+  capacity = @known().capacity
+  picking = @picking.likely(capacity) else @picking.rate
+  driving = max(min(@driving.at_most(capacity) else picking, picking), @driving.rate)
+  Budget { ..budget, driving, picking }
 }
 
 // Returns the next poll for this robot. Any order but a stop is sent just once, so that a robot
@@ -376,6 +379,7 @@ spec fn is_continued(before: Task, after: Task, place: Place) -> Bool {
       and now.row == was.row
       and now.stretch == was.stretch
       and now.stood == was.stood
+      and now.cautious_rate == was.cautious_rate
       and place is :row(row, depth)
       and row.number == was.row.number
       and (was.stood <= was.stretch.from or depth > was.stood + 10 or depth >= was.stretch.to)
@@ -390,24 +394,29 @@ fn Task.advance(edit self, place: Place) {
   }
 }
 
-// Learns from the time since the previous report, if all of it went on picking or on driving.
+// Learns from an answer under the latest order. Each order begins a new run of measuring.
 fn Robot.learn(edit self, now: Reading) {
-  if @phase is not :under_way or @contact is not :answering { return }
-  before = @reading else return
+  picked = @task.picked_by(now.place)
+  to_drive = @task.left_to_drive(now.place)
+  if @phase is not :under_way or picked is none { @picking.end_run() }
+  if @phase is not :under_way or to_drive is none { @driving.end_run() }
+  if not @has_order_to_move() { return }
 
-  // Until it's past where it stood, there's no telling its backing from its picking.
-  if @task is :pick(job) and job.may_back_up() { return }
-  used = before.charge - now.charge
-  distance = before.place.distance_to(now.place)
-
-  if @task.picked_by(before.place) is some((_, earlier)) {
-    // Standing at a plant is part of what a picked meter costs, but rolling past the end isn't.
-    (_, picked) = @task.picked_by(now.place) else return
-    @picking.observe(used, picked.to - earlier.to, now.capacity)
-  } else if distance > 0 and @task.picked_by(now.place) is none {
-    is_charging = before.place is :dock(_) or now.place is :dock(_)
-    if not is_charging { @driving.observe(used, distance, now.capacity) }
+  // Standing at a plant is part of what a picked meter costs, but rolling past the end isn't.
+  if picked is some((_, part)) {
+    @picking.follow(part.to, now.charge, now.capacity, counts_standing: true)
+  } else if to_drive is some(left) {
+    @driving.follow(-left, now.charge, now.capacity, counts_standing: false)
   }
+}
+
+// Returns how far a robot on this task is from its job or from home, or none if it may be charging
+// or picking. If it had to back up, there's no telling that from its picking.
+fn Task.left_to_drive(self, place: Place) -> Int? {
+  if place is :dock(_) or @picked_by(place) is not none { return none }
+  :pick(job) = self else return place.distance_home()
+  if job.stretch.from < job.stood { return none }
+  place.distance_to(:row(job.row, job.stretch.from))
 }
 
 // Returns what a robot on this task has picked by the time that it's at this place.

@@ -19,7 +19,7 @@ pub fn new_robot(name: Str) -> Robot {
 
 fn measured(rate: Rate) -> Gauge {
   var gauge = Gauge.new(rate)
-  gauge.observe(rate * 100, 10_000, full)
+  gauge.observe(rate * 1000, 100_000, full)
   gauge
 }
 

@@ -2,7 +2,7 @@
 // physically happens, so these don't depend on the keeper's own idea of what's safe.
 import random
 import /share/field { Field, Row, Stretch }
-import /share/wire { InRow, OnHeadland, Poll, Position }
+import /share/wire { InRow, OnHeadland, Pick, Poll, Position }
 import ./account { account }
 import ./commands { obey }
 import ./dispatch
@@ -758,6 +758,7 @@ test "a robot that uses no more than its rates say is never turned back for lack
 
 fn Trial.play_to_end_within_reach(edit self) {
   while not planner.is_over(@harvest) {
+    @help()
     @play_round()
     expect not is_too_far(@harvest.crop.rows[0], @harvest.robots()) and @seconds < 12 * 3600
   }
@@ -796,8 +797,6 @@ test "a robot that rocks 2 cm in the mud for five minutes picks its row once it'
   }
 
   expect trial.harvest.robots()[0].is_stuck
-
-  trial.help()
   trial.play_to_end_within_reach()
 }
 
@@ -861,5 +860,20 @@ test "a robot that uses more than was guessed never runs flat, however its readi
   trial.poll_seconds = 2
   trial.waver = waver
   trial.loss_percent = loss
+  trial.play(3 * 3600)
+}
+
+test "with exact readings, one short job is enough for a robot to be given the rest of its row" {
+  var trial = one_row([Build {}], mouth: 1000, length: 8000)
+  trial.play(180)
+  expect trial.world.machines[0].order == :pick(Pick { row: 1, from_cm: 500, to_cm: 8000 })
+}
+
+// This ran flat while a job that was sized with caution was checked without it.
+test "a thirsty robot gets home, though its first job made its picking seem cheap" {
+  build = Build { drive_mwh_per_m: 150, pick_mwh_per_m: 1022 }
+  var trial = one_row([build], mouth: 10_100, length: 30_000)
+  trial.poll_seconds = 2
+  trial.waver = :sags_when_moving
   trial.play(3 * 3600)
 }

@@ -2,6 +2,7 @@
 // clocks aren't saved, so a restart resets them.
 import /share/field { Field, MilliwattHours, Percent, Place }
 import ./crop { RowCrop }
+import ./energy { error_percent }
 import ./fleet { only_sticks }
 import ./harvest { Harvest, has_no_new_orders, keeps_books }
 import ./reach { far_work, needs_dock }
@@ -137,11 +138,13 @@ fn Watch.check_docks(
 // Returns the open dock that the robot is in, if it needs charge or unloading and isn't stuck.
 fn needed_dock(robot: Robot, field: Field, far_rows: [RowCrop]) -> Int? {
   :dock(dock) = try robot.place() else return none
-  if field.is_open(dock) and not robot.is_stuck and needs_dock(robot, far_rows) {
-    dock
-  } else {
-    none
-  }
+  if robot.is_stuck or may_be_full(robot.known()) { return none }
+  if field.is_open(dock) and needs_dock(robot, far_rows) { dock } else { none }
+}
+
+// If the reading is low, a sound dock has nothing more to give it.
+fn may_be_full(now: Reading) -> Bool {
+  now.tray == 0 and now.charge * 100 >= now.capacity * (100 - error_percent)
 }
 
 // Starts the docking's clock if it has none. Returns whether the reading has reset one that it had.

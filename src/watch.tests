@@ -212,6 +212,14 @@ test "a rested robot in a dead dock sets off nothing, unless it has to charge on
   expect bench.closed() == [1] and bench.ada().is_stuck
 }
 
+test "a robot that charges on for far work blames no dock while it reads within 1% of full" {
+  charge = each(98_999, 99_000)
+  far_row = Row { number: 1, mouth: 403_000, length: 100 }
+  var bench = Bench.new(harvest_with([:dock(1)], rows: [far_row], docks: 2))
+  bench.stand(61, charge)
+  expect bench.closed().is_empty() == (charge == 99_000)
+}
+
 test "a robot is stuck in the second dock that fails for it, even if that's the last" {
   var bench = docked([:dock(1)], docks: each(2, 3))
   bench.stand(600)
