@@ -1,7 +1,7 @@
 import /share/field { MilliwattHours, Percent, Place }
 import ./commands { obey }
 import ./harvest { Duty }
-import ./robot { Task }
+import ./robot { Reading, Report, Task }
 import ./samples { full, harvest_with, moving, new_robot, stopped }
 
 fn tasks_given(edit harvest: Harvest) -> List<Task> {
@@ -200,4 +200,23 @@ test "quick unloading puts the same robots out of their docks, and serves the sa
       expect quick.robots()[index].task == robot.task
     }
   }
+}
+
+fn in_yard(charge: MilliwattHours, capacity: MilliwattHours, tray: Percent) -> Report {
+  Report { number: 1, is_stopped: true, reading: Reading { place: :yard, charge, capacity, tray } }
+}
+
+test "a small robot that only tops up queues behind a large one with fruit or less than half" {
+  (ada, tray, bo, served) = each(
+    (150_000, 100, 89_900, 0),
+    (249_999, 0, 89_900, 0),
+    (250_000, 0, 89_900, 1),
+    (280_000, 5, 50_000, 0),
+    (280_000, 5, 49_999, 1),
+  )
+  var harvest = harvest_with([:yard, :yard], rows: [])
+  harvest.fleet.hear(0, in_yard(ada, 500_000, tray))
+  harvest.fleet.hear(1, in_yard(bo, full, 0))
+  _ = share_out(edit harvest, quick_unload: each(false, true))
+  expect harvest.robots()[served].task == :dock(1)
 }

@@ -877,3 +877,15 @@ test "a thirsty robot gets home, though its first job made its picking seem chea
   trial.waver = :sags_when_moving
   trial.play(3 * 3600)
 }
+
+test "six idle robots at 89% don't keep a large one with a full tray from the dock" {
+  small = Build { standby_mwh: 3, charge_mwh: 30 }
+  large = Build { ..small, capacity_mwh: 500_000 }
+  var trial = one_row([large] + List.filled(6, small), mouth: 100_000_000, length: 100)
+  trial.quick_unload = each(false, true)
+  for edit machine in trial.world.machines { machine.charge = 89_000 * 100 }
+  trial.world.machines[0].charge = 150_000 * 100
+  trial.world.machines[0].load_cm = large.tray_cm
+  trial.play(60)
+  expect trial.world.machines[0].load_cm == 0
+}
