@@ -128,10 +128,12 @@ test "nobody waits on a stuck robot that was leaving its dock" {
 // The robots wait in the yard with these charges and trays, until the only dock is opened. Returns
 // their names in the order in which they're given it.
 fn order_served(waiting: [(MilliwattHours, Percent)], quick_unload: Bool) -> Text {
+  order_of(waiting.map(((charge, tray)) => stopped(1, :yard, charge, tray)), quick_unload)
+}
+
+fn order_of(waiting: [Report], quick_unload: Bool) -> Text {
   var harvest = harvest_with(waiting.map(_ => Place.yard))
-  for index, (charge, tray) in waiting {
-    harvest.fleet.hear(index, stopped(1, :yard, charge, tray))
-  }
+  for index, report in waiting { harvest.fleet.hear(index, report) }
 
   _ = obey(edit harvest, "close dock 1")
   _ = share_out(edit harvest, quick_unload)
@@ -219,4 +221,49 @@ test "a small robot that only tops up queues behind a large one with fruit or le
   harvest.fleet.hear(1, in_yard(bo, full, 0))
   _ = share_out(edit harvest, quick_unload: each(false, true))
   expect harvest.robots()[served].task == :dock(1)
+}
+
+table Battery | mwh: MilliwattHours {
+  tiny        | 8000  // It can be in danger with over half its charge.
+  usual       | 100_000
+  large       | 500_000
+}
+
+type Unrested = Int where 0 <= it < 90
+type Load = Int where 0 <= it <= 2
+
+// Should `one` have the dock before `other`? This is none if only FIELD's order tells them apart.
+fn goes_first(one: Reading, other: Reading, quick_unload: Bool) -> Bool? {
+  if (one.charge < 5000) != (other.charge < 5000) { return one.charge < 5000 }
+
+  can_wait = [one, other].map(it => it.tray == 0 and it.charge >= it.capacity / 2)
+  if can_wait[0] != can_wait[1] { return can_wait[1] }
+
+  unloads =
+    [one, other].map(it => quick_unload and it.tray > 0 and it.charge >= it.capacity * 3 / 5)
+  if unloads[0] != unloads[1] { return unloads[0] }
+  if unloads[0] {
+    return if one.tray == other.tray { none } else { one.tray > other.tray }
+  }
+
+  if one.charge == other.charge { none } else { one.charge < other.charge }
+}
+
+test "whatever the batteries, nobody is served ahead of a robot with a better right" (
+  robots: [(Battery, Unrested, Load); 4],
+  quick_unload: Bool,
+) {
+  waiting = robots.map(((battery, percent, load)) => {
+    in_yard(battery.mwh * percent / 100, battery.mwh, 50 * load)
+  })
+
+  order = order_of(waiting, quick_unload)
+  turns =
+    ["ada", "bo", "cy", "di"].map(name => order.bytes.find_bytes(name) else panic("it's served"))
+  for later in 0..4 {
+    for earlier in 0..later {
+      expect (turns[earlier] < turns[later])
+        == (goes_first(waiting[earlier].reading, waiting[later].reading, quick_unload) else true)
+    }
+  }
 }
