@@ -20,6 +20,7 @@ These were decided without the owner. All are about `--quick-unload`.
 9. Nobody is sent to a closed dock, or to pick in a row where a stuck robot stands.
 10. With `--quick-unload`, no robot is sent from a dock to a job with fruit in its tray, or with less than 60%.
 11. `--quick-unload` holds only for the run that it's given to. Without it, no order depends on whether a robot is well charged.
+12. Robots in danger get docks before all others.
 
 ## Other rules that a user would notice
 Recalls
@@ -28,14 +29,13 @@ Recalls
 - Robots between a recalled one and the row's mouth are backed out. One that has only finished its stretch waits for them.
 
 Docks
-- The emptiest battery in the yard gets the next dock, but for `--quick-unload`.
+- Robots in danger come first in the queue. Among them, the order is the same as among the rest.
 - Unless it gives way or `--quick-unload` finds it a job, a robot stays docked until it's rested, which is an empty tray and 90% charge. After that it leaves only for work, or for another that's waiting.
 - When no robot could begin any of what's left at 90%, each that could begin some of it when full queues for a dock, and keeps it until it can or has to give way. Silent and stuck robots, and the rows that they block, don't hold that up. Its time above 90% counts as waiting.
 - Only a robot that has confirmed a stop, and isn't stuck, is in danger, or gives way. A rested one is never in danger, however large the reserve.
 - For a robot in danger, a dock is being vacated from when its occupant is sent away until that one falls silent or is stuck. A free dock counts as coming even while a robot that might be anywhere blocks it.
 
 With `--quick-unload`
-- Robots in danger come first in the queue. Among them, and then among the rest, the well charged with fruit go first.
 - A robot in the yard that may go on to another row without docking is still given a job if there is one, and only queues if there isn't.
 - How far a robot's battery is spent, for early recalls, counts from when it was last home, unloaded and well charged.
 - A robot that has had a dock closed is only cleared by 90% or `freed`, however many quick turnarounds it makes.

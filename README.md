@@ -54,7 +54,9 @@ The keeper allows for **battery readings that are out by up to 1% of the capacit
 
 ## When docks are short
 
-A robot that waits in the yard with less than half the reserve is in danger. If no dock is free or being vacated for it, the answering docked robot with the most charge gives way, provided that it holds the reserve. Ties go to the first in FIELD. It goes to the yard, keeps any recall and queues like any other, and the supervisor is told. This can't help with a reserve of 0, or when the docks can't keep up with what the robots use.
+Robots queue for docks in the yard, with the fewest mWh first. But one with an empty tray and at least half its capacity is behind every robot that has fruit or less than half.
+
+A robot that waits with less than half the reserve is in danger, and comes before all others. If no dock is free or being vacated for it, the answering docked robot with the most charge gives way, provided that it holds the reserve. Ties go to the first in FIELD. It goes to the yard, keeps any recall and queues like any other, and the supervisor is told. This can't help with a reserve of 0, or when the docks can't keep up with what the robots use.
 
 ## Quick unloading
 

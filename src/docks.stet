@@ -1,6 +1,7 @@
 // Shares the docks among the robots that are waiting in the yard.
 import /share/field { Field }
 import ./crop { RowCrop }
+import ./dispatch { is_fit }
 import ./fleet { forgets_nothing }
 import ./harvest {
   Harvest, leaves_none_in_old_docks, sends_none_out_too_soon, sends_none_to_closed_docks,
@@ -13,8 +14,7 @@ import ./timesheet { is_rested, is_well_charged }
 // The robot at `leaver` in the fleet gives up its dock, because the one at `waiter` is in danger.
 pub data GivingWay { leaver: Size, waiter: Size }
 
-// The emptiest battery goes first, since waiting drains it further, unless `quick_unload` lets
-// others past it. A robot that has charged enough stays until another needs its dock.
+// A robot that has charged enough stays until another needs its dock.
 pub fn share_out(edit harvest: Harvest, quick_unload: Bool = false) -> List<GivingWay> {
   claim forgets_nothing(old harvest.fleet, harvest.fleet)
   claim stays_in_field(old harvest, harvest.fleet)
@@ -27,14 +27,8 @@ pub fn share_out(edit harvest: Harvest, quick_unload: Bool = false) -> List<Givi
   claim leaves_none_in_danger(harvest.fleet.robots, harvest.field)
 
   far_rows = far_work(harvest)
-  var queue = emptiest_first(harvest.robots(), robot => {
-    robot.is_ready() and robot.known().place is :yard and needs_dock(robot, far_rows)
-  })
-
-  if quick_unload { put_unloaders_first(edit queue, harvest.robots()) }
-
   var unserved = 0
-  for index in queue {
+  for index in queue(harvest, far_rows, quick_unload) {
     if not send_to_free_dock(edit harvest, index) { unserved += 1 }
   }
 
@@ -53,15 +47,23 @@ pub fn share_out(edit harvest: Harvest, quick_unload: Bool = false) -> List<Givi
   given_way
 }
 
-// The well charged with fruit go first, by the fullest tray, and the rest keep their order. But
-// those in danger stay ahead of those who aren't, since `give_way` counts the next docks as theirs.
-fn put_unloaders_first(edit queue: [Size], robots: [Robot]) {
-  queue.sort_by(index => {
-    now = robots[index].known()
-    if now.tray > 0 and is_well_charged(now) { (-now.tray, index) } else { (0, 0) }
+// Returns the robots that wait for a dock, in the order in which they're served. Those in danger
+// have to be first, since `give_way` counts the next docks as theirs. Those that only top up are
+// last. With `quick_unload`, the well charged with fruit go by the fullest tray, ahead of the rest.
+// Otherwise the emptiest battery goes first, since waiting drains it further.
+fn queue(harvest: Harvest, far_rows: [RowCrop], quick_unload: Bool) -> List<Size> {
+  robots = harvest.robots()
+  waiting = emptiest_first(robots, robot => {
+    robot.is_ready() and robot.known().place is :yard and needs_dock(robot, far_rows)
   })
 
-  queue.sort_by(index => not is_in_danger(robots[index]))
+  waiting.sorted_by(index => {
+    now = robots[index].known()
+    only_tops_up = now.tray == 0 and is_fit(now)
+    only_unloads = quick_unload and now.tray > 0 and is_well_charged(now)
+    turn_to_unload = if only_unloads { (-now.tray, index) } else { (0, 0) }
+    (not is_in_danger(robots[index]), only_tops_up, turn_to_unload)
+  })
 }
 
 // There's a dock coming for each robot that waits in the yard with less than half the reserve, or
