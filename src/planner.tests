@@ -534,3 +534,30 @@ test "after a wrong answer from far ahead, a picker is still stopped for a robot
   ada = moving(2, each(at(100), :headland(900)))
   expect round(edit harvest, [ada, stopped(3, at(1000))])[0] == :stop
 }
+
+const out_of_reach = Row { number: 1, mouth: 1_000_000, length: 100 }
+
+test "a well-charged robot with no job leaves its dock for one that waits with fruit" {
+  var harvest = harvest_with([:dock(1), :yard], rows: [out_of_reach])
+  bo = stopped(1, :yard, 55_000, tray: 96)
+  expect quick_round(edit harvest, [stopped(1, :dock(1), 60_000), bo]) == [:go_to_yard, :stop]
+  expect quick_round(edit harvest, [moving(2, :dock(1), 60_000), bo]) == [none, :stop]
+  expect quick_round(edit harvest, [stopped(2, :yard, 60_000), bo]) == [:stop, to_dock(1)]
+}
+
+test "it stays below 60%, if the other's tray is empty, or without the option" {
+  (charge, tray, quick_unload) = each((59_999, 96, true), (60_000, 0, true), (60_000, 96, false))
+  var harvest = harvest_with([:dock(1), :yard], rows: [out_of_reach])
+  answers: [Report?] = [stopped(1, :dock(1), charge), stopped(1, :yard, 55_000, tray)]
+  expect round(edit harvest, answers, quick_unload) == [:stop, :stop]
+}
+
+test "only the best charged leaves for one that waits with fruit, though it misses a poll" {
+  var harvest = harvest_with([:dock(1), :yard, :dock(2)], rows: [out_of_reach], docks: 2)
+  (ada, bo) = (stopped(1, :dock(1), 60_000), stopped(1, :yard, 55_000, tray: 96))
+  expect quick_round(edit harvest, [ada, bo, stopped(1, :dock(2), 70_000)])
+    == [:stop, :stop, :go_to_yard]
+  for cy in [some(moving(2, :dock(2), 70_000)), none] {
+    expect quick_round(edit harvest, [ada, bo, cy]) == [:stop, :stop, none]
+  }
+}

@@ -889,3 +889,18 @@ test "six idle robots at 89% don't keep a large one with a full tray from the do
   trial.play(60)
   expect trial.world.machines[0].load_cm == 0
 }
+
+test "with quick unloading, a heavy day's last tray is emptied no later than it is without" {
+  build = Build { tray_cm: 2500, charge_mwh: 30 }
+  var plain = Trial.new([build; 8], rows: 24, length: 2500, docks: 2)
+  var quick = Trial { ..plain, quick_unload: true }
+  expect quick.wait_after_last_pick() <= plain.wait_after_last_pick()
+}
+
+// Plays until every tray is empty, and returns how many seconds that took after the picking.
+fn Trial.wait_after_last_pick(edit self) -> Int {
+  while not @harvest.crop.is_picked() { @play_round() }
+  last_pick = @seconds
+  while @world.machines.any(machine => machine.load_cm > 0) { @play_round() }
+  @seconds - last_pick
+}
