@@ -267,3 +267,34 @@ test "whatever the batteries, nobody is served ahead of a robot with a better ri
     }
   }
 }
+
+test "whoever is docked, one that can go leaves for each with fruit, in the ticket's order" {
+  states: [(MilliwattHours, Percent)] = [
+    (59_999, 0),
+    (60_000, 0),
+    (70_000, 0),
+    (90_000, 0),
+    (95_000, 0),
+    (full, 1),
+  ]
+  docked = [each(states), each(states)]
+  (with_fruit, free_docks) = (each(1, 2), each(0, 1))
+  var harvest = harvest_with([:dock(1), :dock(2), :yard, :yard], docks: 2 + free_docks)
+  for index, (charge, tray) in docked {
+    harvest.fleet.hear(index, stopped(1, :dock(index + 1), charge, tray))
+  }
+
+  for index in 2..2 + with_fruit {
+    harvest.fleet.hear(index, stopped(1, :yard, each(30_000, 80_000), tray: 1))
+  }
+
+  // A second round changes nothing.
+  for _ in 0..2 { _ = share_out(edit harvest, quick_unload: true) }
+
+  can_go = docked.map(((charge, tray)) => tray == 0 and charge >= 60_000)
+  for index, other in [1, 0] {
+    is_second = can_go[other] and (docked[other].0, index) > (docked[index].0, other)
+    is_needed = with_fruit - free_docks > if is_second { 1 } else { 0 }
+    expect (harvest.robots()[index].task is :go_to_yard) == (can_go[index] and is_needed)
+  }
+}
