@@ -1,13 +1,5 @@
 # Notes
 
-## Open questions
-These were decided without the owner. All are about `--quick-unload`.
-
-- **Should a well-charged robot with fruit go ahead of one in danger?** Today it doesn't, though the ticket puts it ahead of the whole queue. Rule 7 counts the docks that are free or being vacated as coming for those in danger, which is only true if they're served first. If an unloader took the only one, either a second robot would be put out of a dock, or the taker would give way as it arrived and then take the dock again, while the one in danger ran down.
-- **Does a quick turnaround start a new trip, for early recalls?** Today it does, though the robot isn't rested. If "half spent" went on counting from its last time at 90%, a robot would soon be called in early as it began each job.
-- **Should a robot wait for more charge when all that it can afford is a very short job?** Today it doesn't. So a row that can't be begun at 60% is picked about a meter to a trip.
-- **Should a well-charged robot with no job leave its dock for one that waits to unload?** Today it doesn't, as the ticket says. But that can use up the gain after the last row. In one simulated heavy crop, the option brought the picking down from 76 minutes to 44, and the whole run up from 87 to 91.
-
 ## Rules that must always hold
 1. A robot is never sent to a row unless its estimated charge covers the job, the return trip and the reserve.
 2. No two robots are directed toward each other in one row, and none is directed into one that's standing there. That includes backing up.
@@ -30,14 +22,17 @@ Recalls
 
 Docks
 - Robots in danger come first in the queue. Among them, the order is the same as among the rest.
-- Unless it gives way or `--quick-unload` finds it a job, a robot stays docked until it's rested, which is an empty tray and 90% charge. After that it leaves only for work, or for another that's waiting.
-- When no robot could begin any of what's left at 90%, each that could begin some of it when full queues for a dock, and keeps it until it can or has to give way. Silent and stuck robots, and the rows that they block, don't hold that up. Its time above 90% counts as waiting.
+- Unless it gives way, or `--quick-unload` finds it a job or has it leave for fruit, a robot stays docked until it's rested, which is an empty tray and 90% charge. After that it leaves only for work, or for another that's waiting.
+- When no robot could begin any of what's left at 90%, each that could begin some of it when full queues for a dock, and keeps it until it can, or has to give way or leave for fruit. Silent and stuck robots, and the rows that they block, don't hold that up. Its time above 90% counts as waiting.
 - Only a robot that has confirmed a stop, and isn't stuck, is in danger, or gives way. A rested one is never in danger, however large the reserve.
 - For a robot in danger, a dock is being vacated from when its occupant is sent away until that one falls silent or is stuck. A free dock counts as coming even while a robot that might be anywhere blocks it.
 
 With `--quick-unload`
 - A robot in the yard that may go on to another row without docking is still given a job if there is one, and only queues if there isn't.
 - How far a robot's battery is spent, for early recalls, counts from when it was last home, unloaded and well charged.
+- A robot doesn't wait for more charge when all that it can afford is a very short job.
+- A robot that's charging on for far work leaves for fruit too. One that would be in danger in the yard doesn't.
+- The docks that are free or being vacated are for those at the front of the queue, and count just as they do for a robot in danger.
 - A robot that has had a dock closed is only cleared by 90% or `freed`, however many quick turnarounds it makes.
 
 Jobs

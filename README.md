@@ -60,14 +60,15 @@ A robot that waits with less than half the reserve is in danger, and comes befor
 
 ## Quick unloading
 
-A robot normally keeps its dock until it's rested, which is an empty tray and 90% charge. In a heavy crop, trays fill long before batteries empty, so add `--quick-unload`. It's off by default, and holds only for the run that it's given to. With it, a robot is **well charged** while its latest report shows at least 60%, and two things change:
+A robot normally keeps its dock until it's rested, which is an empty tray and 90% charge. In a heavy crop, trays fill long before batteries empty, so add `--quick-unload`. It's off by default, and holds only for the run that it's given to. With it, a robot is **well charged** while its latest report shows at least 60%, and three things change:
 
-- A well-charged robot that waits in the yard with anything in its tray gets the next dock, ahead of all but those in danger. The fullest tray goes first, and ties go to the first in FIELD. The rest keep their order, and nobody is put out of a dock for it who wouldn't be otherwise.
+- A well-charged robot that waits in the yard with anything in its tray gets the next dock, ahead of all but those in danger. The fullest tray goes first, and ties go to the first in FIELD. The rest keep their order.
 - A well-charged robot with an empty tray, in the yard or an open dock, is no longer recalled, and can be given a job from there. If there's none for it, it queues and charges to 90% as usual.
+- A well-charged robot with an empty tray and no job leaves its dock when a robot waits in the yard with fruit, and no dock is free or being vacated for that one. One leaves for each that waits. Rested robots leave first, then the one with the most charge, and ties go to the first in FIELD.
 
 Everywhere else, rested still means 90%.
 
-**The cost is that robots set out with less charge, so jobs in far rows may be shorter.** In a row that can't be begun at 60%, that may be a meter to a trip. A low robot may also wait until it's in danger, which with a reserve of 0 it never is. And the charging is only put off, so the picking may end sooner without the run doing so.
+**The cost is that robots set out with less charge, so jobs in far rows may be shorter.** In a row that can't be begun at 60%, that may be a meter to a trip. A low robot may also wait until it's in danger, which with a reserve of 0 it never is. And the charging is only put off, so a run may end with robots less charged.
 
 ## Stuck robots and dead docks
 
@@ -138,7 +139,7 @@ The crop and the account
 ## What's only tested
 
 - That the learned rates are good enough to get a robot home, and that every meter is handed to some robot in the end. Staggering, clearing the way, the queue for docks, which robot gives way and that no more do than are needed are tested too. src/trials.tests plays whole harvests with lost and late polls, overshoots, reboots, restarts, jams, dead and closed docks, changes to `docks` and new STATE folders, against simulated robots that notice clashing orders, collisions and flat batteries.
-- With `--quick-unload`, the order of the queue, that robots in danger stay ahead, that nobody more is put out of a dock, and that an unloaded robot's recall ends and it gets a job at 60%. The simulated harvests are played with it and without.
+- With `--quick-unload`, the order of the queue, that robots in danger stay ahead, who leaves a dock for fruit, and that an unloaded robot's recall ends and it gets a job at 60%. The simulated harvests are played with it and without.
 - Both clocks, which of the three outcomes a failed docking has, and what the supervisor is told. So is that a STATE folder from before stuck robots opens.
 - That wavering readings and rocking don't ground a sound robot, or keep a thirsty one from getting home.
 - That a robot which uses no more than its rates say isn't turned back from a job for lack of charge.

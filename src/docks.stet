@@ -1,7 +1,7 @@
 // Shares the docks among the robots that are waiting in the yard.
 import /share/field { Field }
 import ./crop { RowCrop }
-import ./dispatch { is_fit }
+import ./dispatch { can_set_out, is_fit }
 import ./fleet { forgets_nothing }
 import ./harvest {
   Harvest, leaves_none_in_old_docks, sends_none_out_too_soon, sends_none_to_closed_docks,
@@ -27,13 +27,15 @@ pub fn share_out(edit harvest: Harvest, quick_unload: Bool = false) -> List<Givi
   claim leaves_none_in_danger(harvest.fleet.robots, harvest.field)
 
   far_rows = far_work(harvest)
-  var unserved = 0
+  var waiting = List<Size>()
   for index in queue(harvest, far_rows, quick_unload) {
-    if not send_to_free_dock(edit harvest, index) { unserved += 1 }
+    if not send_to_free_dock(edit harvest, index) { waiting.push(index) }
   }
 
   given_way = give_way(edit harvest)
-  unserved -= harvest.robots().count(robot => is_leaving_dock(robot, harvest.field))
+  if quick_unload { make_way_for_fruit(edit harvest, waiting) }
+  var unserved =
+    waiting.size - harvest.robots().count(robot => is_leaving_dock(robot, harvest.field))
   for index in 0..harvest.robots().size {
     if unserved > 0 and is_done_docking(harvest.robots()[index], far_rows) {
       spec before = harvest.fleet.robots
@@ -63,6 +65,44 @@ fn queue(harvest: Harvest, far_rows: [RowCrop], quick_unload: Bool) -> List<Size
     only_unloads = quick_unload and now.tray > 0 and is_well_charged(now)
     turn_to_unload = if only_unloads { (-now.tray, index) } else { (0, 0) }
     (not is_in_danger(robots[index]), only_tops_up, turn_to_unload)
+  })
+}
+
+// For each robot in the queue that has fruit and no dock coming, a well-charged one that has been
+// unloaded goes to the yard. It would have been given a job by now, if there were one.
+fn make_way_for_fruit(edit harvest: Harvest, waiting: [Size]) {
+  claim if leaves_none_in_danger((old harvest).fleet.robots, harvest.field) {
+    leaves_none_in_danger(harvest.fleet.robots, harvest.field)
+  }
+
+  served = count_coming(harvest.robots(), harvest.field, at_most: waiting.size)
+  for waiter in waiting[served..] {
+    if harvest.robots()[waiter].known().tray == 0 { continue }
+    leaver = best_to_make_way(harvest) else return
+    spec before = harvest.fleet.robots
+    if not harvest.fleet.try_assign(leaver, :go_to_yard) {
+      panic("nothing blocks the way to the yard")
+    }
+
+    proof leaving_endangers_none(before, harvest.fleet.robots, harvest.field, leaver)
+  }
+}
+
+// One that would be in danger in the yard stays, since it would only take its dock back.
+fn best_to_make_way(harvest: Harvest) -> Size? {
+  var able = List<Size>()
+  for index, robot in harvest.robots() {
+    if robot.is_ready()
+        and harvest.field.is_working_dock(robot.known().place)
+        and can_set_out(robot.known(), quick_unload: true)
+        and not is_running_out(robot) {
+      able.push(index)
+    }
+  }
+
+  able.max_by(index => {
+    now = harvest.robots()[index].known()
+    (is_rested(now), now.charge)
   })
 }
 
@@ -142,22 +182,29 @@ fn give_way(edit harvest: Harvest) -> List<GivingWay> {
   }
 }
 
-// The docks that are coming will go to the emptiest, so this is the emptiest of the rest. A free
-// dock counts even while an unlocated robot blocks it, and so does one whose robot misses a poll as
-// it leaves. Otherwise one robot in danger would empty every dock.
+// The docks that are coming will go to the emptiest, so this is the emptiest of the rest.
 fn first_unserved_in_danger(robots: [Robot], field: Field) -> Size? {
   claim (result is none) == (number_in_danger(robots) <= docks_coming(robots, field, field.docks))
 
   in_danger = emptiest_first(robots, is_in_danger)
-  var served = 0
-  for dock in 1..=field.docks {
-    invariant served == docks_coming(robots, field, dock - 1)
+  in_danger.get(count_coming(robots, field, at_most: in_danger.size))
+}
 
-    if served == in_danger.size { return none }
-    if field.is_open(dock) and not robots.any(robot => keeps_dock(robot, dock)) { served += 1 }
+// Counts the docks that are free or being vacated. A free one counts even while an unlocated robot
+// blocks it, and so does one whose robot misses a poll as it leaves. Otherwise one robot that waits
+// would empty every dock.
+fn count_coming(robots: [Robot], field: Field, at_most: Size) -> Size {
+  claim result == min(at_most, docks_coming(robots, field, field.docks))
+
+  var coming = 0
+  for dock in 1..=field.docks {
+    invariant coming == docks_coming(robots, field, dock - 1)
+
+    if coming == at_most { break }
+    if field.is_open(dock) and not robots.any(robot => keeps_dock(robot, dock)) { coming += 1 }
   }
 
-  in_danger.get(served)
+  coming
 }
 
 fn keeps_dock(robot: Robot, dock: Int) -> Bool {
@@ -186,13 +233,13 @@ fn best_to_give_way(harvest: Harvest) -> Size? {
   able.max_by(index => harvest.robots()[index].known().charge)
 }
 
-// A rested robot isn't waiting for a dock, however large the reserve is.
 fn is_in_danger(robot: Robot) -> Bool {
-  robot.is_ready()
-    and robot.reading is some(now)
-    and now.place is :yard
-    and now.charge * 2 < robot.reserve
-    and not is_rested(now)
+  robot.is_ready() and robot.known().place is :yard and is_running_out(robot)
+}
+
+// A rested robot isn't waiting for a dock, however large the reserve is.
+fn is_running_out(robot: Robot) -> Bool {
+  robot.known().charge * 2 < robot.reserve and not is_rested(robot.known())
 }
 
 // Returns the positions of the robots that pass the test, which have to have answered a poll.

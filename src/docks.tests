@@ -180,7 +180,7 @@ test "an unloader that gives way doesn't take its dock back, and nobody else is 
   expect harvest.robots().map(robot => robot.task) == [:idle, :idle, :dock(1)]
 }
 
-test "quick unloading puts the same robots out of their docks, and serves the same in danger" {
+test "with quick unloading, the same robots give way, and the same in danger are served" {
   states: [(MilliwattHours, Percent)] = [
     (4999, 0),
     (30_000, 0),
@@ -197,8 +197,12 @@ test "quick unloading puts the same robots out of their docks, and serves the sa
 
   var quick = copy plain
   expect share_out(edit quick, quick_unload: true) == share_out(edit plain)
+  is_fruit_waiting =
+    plain.robots().any(robot => robot.known().place is :yard and robot.known().tray > 0)
   for index, robot in plain.robots() {
-    if robot.known().place is :dock(_) or robot.known().charge < 5000 {
+    now = robot.known()
+    may_leave_for_fruit = is_fruit_waiting and now.tray == 0 and now.charge >= 60_000
+    if now.place is :dock(_) and not may_leave_for_fruit or now.charge < 5000 {
       expect quick.robots()[index].task == robot.task
     }
   }
@@ -297,4 +301,31 @@ test "whoever is docked, one that can go leaves for each with fruit, in the tick
     is_needed = with_fruit - free_docks > if is_second { 1 } else { 0 }
     expect (harvest.robots()[index].task is :go_to_yard) == (can_go[index] and is_needed)
   }
+}
+
+test "a rested robot leaves for fruit before a larger one with more charge" {
+  var harvest = charged([(:dock(1), full), (:dock(2), 90_000), (:yard, full)], docks: 2)
+  large = Reading { place: :dock(1), charge: 400_000, capacity: 500_000, tray: 0 }
+  harvest.fleet.hear(0, Report { number: 1, is_stopped: true, reading: large })
+  harvest.fleet.hear(2, stopped(1, :yard, tray: 1))
+  _ = share_out(edit harvest, quick_unload: true)
+  expect harvest.robots().map(robot => robot.task) == [:idle, :go_to_yard, :idle]
+}
+
+test "a robot doesn't leave for fruit if that would put it in danger" {
+  var harvest = harvest_with([:dock(1), :yard])
+  tiny = Reading { place: :dock(1), charge: 4999, capacity: 8000, tray: 0 }
+  harvest.fleet.hear(0, Report { number: 1, is_stopped: true, reading: tiny })
+  harvest.fleet.hear(1, stopped(1, :yard, tray: 1))
+  _ = share_out(edit harvest, quick_unload: true)
+  expect harvest.robots()[0].task is :idle
+}
+
+test "nobody leaves for fruit while a dock is free, though an unheard robot blocks it" {
+  var harvest = charged([(:dock(1), 70_000), (:yard, full)], docks: 2)
+  harvest.fleet.hear(1, stopped(1, :yard, tray: 1))
+  harvest.fleet.add(new_robot("unheard"))
+  harvest.duties.push(Duty {})
+  _ = share_out(edit harvest, quick_unload: true)
+  expect harvest.robots().all(robot => robot.task is :idle)
 }

@@ -463,12 +463,14 @@ test "a well-charged robot with no job charges on, and counts as docked until it
   expect harvest.duties[0].timesheet.spent(:docked) == 3s
 }
 
-test "a well-charged robot with no job queues, and isn't put out for one that waits to unload" {
+test "a well-charged robot with no job queues, and keeps its dock until it's rested or fruit waits" {
   var harvest = harvest_with([:yard, :yard], rows: [])
   expect quick_round(edit harvest, [stopped(1, :yard, 70_000), none]) == [to_dock(1), :stop]
-  bo = stopped(1, :yard, 80_000, tray: 100)
-  expect quick_round(edit harvest, [stopped(2, :dock(1), 89_999), bo]) == [:stop, :stop]
-  expect quick_round(edit harvest, [stopped(2, :dock(1), 90_000), bo]) == [:go_to_yard, :stop]
+  expect quick_round(edit harvest, [stopped(2, :dock(1), 89_999), stopped(1, :yard, 80_000)])
+    == [:stop, :stop]
+  (charge, tray) = each((90_000, 0), (89_999, 100))
+  answers: [Report?] = [stopped(2, :dock(1), charge), stopped(1, :yard, 80_000, tray)]
+  expect quick_round(edit harvest, answers) == [:go_to_yard, :stop]
 }
 
 test "robots that set out at 60% aren't called in early for what they picked on earlier trips" {

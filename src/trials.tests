@@ -649,7 +649,6 @@ test "a field is picked without help, whenever one of its docks dies" (
   expect trial.world.unpicked_cm() == 0
 }
 
-// The run itself ends no sooner, since robots with no job left charge to 90% while others queue.
 test "with quick unloading, a heavy crop is picked sooner, and with less than half the waiting" {
   build = Build { tray_cm: 2500, charge_mwh: 30 }
   var plain = Trial.new([build; 8], rows: 24, length: 2500, docks: 2)
