@@ -1,5 +1,12 @@
 # Notes
 
+## Open questions
+These were decided without the owner.
+
+- **Should a dock that's given up for fruit go to a lower robot with an empty tray?** By the order of the queue it would, but the ticket says that the fruit is served first. So today, while a robot waits for which another left early, all with fruit go ahead of all without, but for those in danger. A dock that's simply free, or that a rested robot leaves, goes by the usual order.
+- **Should a rate that an earlier release learned wrongly be forgotten?** Today it's kept, since it can't be told from a thirsty robot's. A robot that's already grounded stays so until it has a job that it can afford, or a new STATE folder.
+- **Should a job go on when a low reading is all that makes it unaffordable?** Today it's cut short, since allowing for the error would spend the reserve. That takes a job that was given with less than a fifth of the battery to spare, or a rate that the errors have raised.
+
 ## Rules that must always hold
 1. A robot is never sent to a row unless its estimated charge covers the job, the return trip and the reserve.
 2. No two robots are directed toward each other in one row, and none is directed into one that's standing there. That includes backing up.

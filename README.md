@@ -64,7 +64,7 @@ A robot normally keeps its dock until it's rested, which is an empty tray and 90
 
 - A well-charged robot that waits in the yard with anything in its tray gets the next dock, ahead of all but those in danger. The fullest tray goes first, and ties go to the first in FIELD. The rest keep their order.
 - A well-charged robot with an empty tray, in the yard or an open dock, is no longer recalled, and can be given a job from there. If there's none for it, it queues and charges to 90% as usual.
-- A well-charged robot with an empty tray and no job leaves its dock when a robot waits in the yard with fruit, and no dock is free or being vacated for that one. One leaves for each that waits. Rested robots leave first, then the one with the most charge, and ties go to the first in FIELD.
+- A well-charged robot with an empty tray and no job leaves its dock when a robot waits in the yard with fruit, and no dock is free or being vacated for that one. One leaves for each that waits, and the fruit is served first, unless a robot is in danger. Rested robots leave first, then the one with the most charge, and ties go to the first in FIELD.
 
 Everywhere else, rested still means 90%.
 

@@ -26,6 +26,7 @@ pub fn share_out(edit harvest: Harvest, quick_unload: Bool = false) -> List<Givi
   claim if leaves_none_in_old_docks(old harvest) { leaves_none_in_old_docks(harvest) }
   claim leaves_none_in_danger(harvest.fleet.robots, harvest.field)
 
+  review_docks_owed(edit harvest, quick_unload)
   far_rows = far_work(harvest)
   var waiting = List<Size>()
   for index in queue(harvest, far_rows, quick_unload) {
@@ -33,7 +34,7 @@ pub fn share_out(edit harvest: Harvest, quick_unload: Bool = false) -> List<Givi
   }
 
   given_way = give_way(edit harvest)
-  if quick_unload { make_way_for_fruit(edit harvest, waiting) }
+  if quick_unload { make_way_for_fruit(edit harvest, waiting, far_rows) }
   var unserved =
     waiting.size - harvest.robots().count(robot => is_leaving_dock(robot, harvest.field))
   for index in 0..harvest.robots().size {
@@ -49,28 +50,39 @@ pub fn share_out(edit harvest: Harvest, quick_unload: Bool = false) -> List<Givi
   given_way
 }
 
+// A dock is only owed to a robot until it's sent somewhere, or has no fruit.
+fn review_docks_owed(edit harvest: Harvest, quick_unload: Bool) {
+  for index, robot in harvest.fleet.robots {
+    still_waits = quick_unload and robot.task is :idle and robot.reading?.tray != 0
+    if not still_waits { harvest.duties[index].is_owed_dock = false }
+  }
+}
+
 // Returns the robots that wait for a dock, in the order in which they're served. Those in danger
 // have to be first, since `give_way` counts the next docks as theirs. Those that only top up are
-// last. With `quick_unload`, the well charged with fruit go by the fullest tray, ahead of the rest.
-// Otherwise the emptiest battery goes first, since waiting drains it further.
+// last. A dock that was given up for fruit goes to fruit. With `quick_unload`, the well charged
+// with fruit go by the fullest tray, ahead of the rest. Otherwise the emptiest battery goes first,
+// since waiting drains it further.
 fn queue(harvest: Harvest, far_rows: [RowCrop], quick_unload: Bool) -> List<Size> {
   robots = harvest.robots()
   waiting = emptiest_first(robots, robot => {
     robot.is_ready() and robot.known().place is :yard and needs_dock(robot, far_rows)
   })
 
+  is_fruit_first = waiting.any(index => harvest.duties[index].is_owed_dock)
   waiting.sorted_by(index => {
     now = robots[index].known()
     only_tops_up = now.tray == 0 and is_fit(now)
     only_unloads = quick_unload and now.tray > 0 and is_well_charged(now)
     turn_to_unload = if only_unloads { (-now.tray, index) } else { (0, 0) }
-    (not is_in_danger(robots[index]), only_tops_up, turn_to_unload)
+    yields_to_fruit = is_fruit_first and now.tray == 0
+    (not is_in_danger(robots[index]), only_tops_up, yields_to_fruit, turn_to_unload)
   })
 }
 
 // For each robot in the queue that has fruit and no dock coming, a well-charged one that has been
 // unloaded goes to the yard. It would have been given a job by now, if there were one.
-fn make_way_for_fruit(edit harvest: Harvest, waiting: [Size]) {
+fn make_way_for_fruit(edit harvest: Harvest, waiting: [Size], far_rows: [RowCrop]) {
   claim if leaves_none_in_danger((old harvest).fleet.robots, harvest.field) {
     leaves_none_in_danger(harvest.fleet.robots, harvest.field)
   }
@@ -79,6 +91,7 @@ fn make_way_for_fruit(edit harvest: Harvest, waiting: [Size]) {
   for waiter in waiting[served..] {
     if harvest.robots()[waiter].known().tray == 0 { continue }
     leaver = best_to_make_way(harvest) else return
+    if needs_dock(harvest.robots()[leaver], far_rows) { harvest.duties[waiter].is_owed_dock = true }
     spec before = harvest.fleet.robots
     if not harvest.fleet.try_assign(leaver, :go_to_yard) {
       panic("nothing blocks the way to the yard")

@@ -27,6 +27,8 @@ pub data Duty {
   has_closed_dock: Bool = false,
   // It's in this dock, which is doing nothing for it, and was kept open because it's the last.
   dead_dock: Int? = none,
+  // It's waiting with fruit, and a robot that would have kept its dock has left that for it.
+  is_owed_dock: Bool = false,
 }
 
 pub table Recall | reason: Str {

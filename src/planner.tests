@@ -563,3 +563,29 @@ test "only the best charged leaves for one that waits with fruit, though it miss
     expect quick_round(edit harvest, [ada, bo, cy]) == [:stop, :stop, none]
   }
 }
+
+test "a dock that's given up for fruit goes to fruit, unless there's danger or the option is gone" {
+  (charge, quick_unload, served) = each((30_000, true, 1), (4999, true, 2), (30_000, false, 2))
+  var harvest = harvest_with([:dock(1), :yard, :yard], rows: [out_of_reach])
+  bo = stopped(1, :yard, 55_000, tray: 96)
+  expect quick_round(edit harvest, [stopped(1, :dock(1), 60_000), bo, stopped(1, :yard, 30_000)])
+    == [:go_to_yard, :stop, :stop]
+  answers: [Report?] = [stopped(2, :yard, 60_000), bo, stopped(1, :yard, charge)]
+  expect round(edit harvest, answers, quick_unload)[served] == to_dock(1)
+}
+
+test "a low robot that waits too puts no second robot out, and is next once the fruit is served" {
+  var harvest = harvest_with([:dock(1), :dock(2), :yard, :yard], rows: [out_of_reach], docks: 2)
+  (ada, cy) = (stopped(1, :dock(1), 60_000), stopped(1, :yard, 55_000, tray: 96))
+  di = stopped(1, :yard, 30_000)
+  _ = quick_round(edit harvest, [ada, stopped(1, :dock(2), 70_000), cy, di])
+  expect quick_round(edit harvest, [ada, moving(2, :dock(2), 70_000), cy, di])
+    == [:stop, none, :stop, :stop]
+  expect quick_round(edit harvest, [ada, stopped(2, :yard, 70_000), cy, di])
+    == [:stop, :stop, to_dock(2), :stop]
+
+  harvest.field.docks = 3
+  bo = stopped(2, :yard, 55_000, tray: 10)
+  expect quick_round(edit harvest, [ada, bo, stopped(2, :dock(2), 55_000, tray: 96), di])[3]
+    == to_dock(3)
+}
