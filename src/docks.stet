@@ -4,8 +4,8 @@ import ./crop { RowCrop }
 import ./dispatch { can_set_out, is_fit }
 import ./fleet { forgets_nothing }
 import ./harvest {
-  Harvest, leaves_none_in_old_docks, sends_none_out_too_soon, sends_none_to_closed_docks,
-  stays_in_field,
+  Harvest, keeps_books, leaves_none_in_old_docks, sends_none_out_too_soon,
+  sends_none_to_closed_docks, stays_in_field,
 }
 import ./reach { far_work, needs_dock }
 import ./robot { Robot }
@@ -38,6 +38,8 @@ pub fn share_out(edit harvest: Harvest, quick_unload: Bool = false) -> List<Givi
   var unserved =
     waiting.size - harvest.robots().count(robot => is_leaving_dock(robot, harvest.field))
   for index in 0..harvest.robots().size {
+    invariant forgets_nothing(old harvest.fleet, harvest.fleet)
+
     if unserved > 0 and is_done_docking(harvest.robots()[index], far_rows) {
       spec before = harvest.fleet.robots
       if harvest.fleet.try_assign(index, :go_to_yard) {
@@ -83,12 +85,17 @@ fn queue(harvest: Harvest, far_rows: [RowCrop], quick_unload: Bool) -> List<Size
 // For each robot in the queue that has fruit and no dock coming, a well-charged one that has been
 // unloaded goes to the yard. It would have been given a job by now, if there were one.
 fn make_way_for_fruit(edit harvest: Harvest, waiting: [Size], far_rows: [RowCrop]) {
+  claim keeps_books(old harvest, harvest) and harvest.is_finishing == old harvest.is_finishing
+  claim harvest.field == old harvest.field
+  claim only_sends_unloaded_to_yard((old harvest).fleet.robots, harvest.fleet.robots)
   claim if leaves_none_in_danger((old harvest).fleet.robots, harvest.field) {
     leaves_none_in_danger(harvest.fleet.robots, harvest.field)
   }
 
   served = count_coming(harvest.robots(), harvest.field, at_most: waiting.size)
   for waiter in waiting[served..] {
+    invariant only_sends_unloaded_to_yard((old harvest).fleet.robots, harvest.fleet.robots)
+
     if harvest.robots()[waiter].known().tray == 0 { continue }
     leaver = best_to_make_way(harvest) else return
     if needs_dock(harvest.robots()[leaver], far_rows) { harvest.duties[waiter].is_owed_dock = true }
@@ -101,8 +108,33 @@ fn make_way_for_fruit(edit harvest: Harvest, waiting: [Size], far_rows: [RowCrop
   }
 }
 
+// It's at rest in a dock, with an empty tray and 60%.
+spec fn may_make_way(robot: Robot) -> Bool {
+  robot.is_ready()
+    and robot.reading is some(now)
+    and now.place is :dock(_)
+    and now.tray == 0
+    and 5 * now.charge >= 3 * now.capacity
+}
+
+spec fn only_sends_unloaded_to_yard(before: [Robot], after: [Robot]) -> Bool {
+  after.size == before.size and every i, was in before {
+    now = after[i]
+    now == was
+      or may_make_way(was)
+        and now.task is :go_to_yard
+        and now.phase is :to_send
+        and now.reading == was.reading
+        and now.is_in_service()
+  }
+}
+
 // One that would be in danger in the yard stays, since it would only take its dock back.
 fn best_to_make_way(harvest: Harvest) -> Size? {
+  claim if result is some(index) {
+    harvest.fleet.robots.get(index) is some(robot) and may_make_way(robot)
+  }
+
   var able = List<Size>()
   for index, robot in harvest.robots() {
     if robot.is_ready()
