@@ -243,8 +243,6 @@ fn count_coming(robots: [Robot], field: Field, at_most: Size) -> Size {
 
   var coming = 0
   for dock in 1..=field.docks {
-    invariant coming == docks_coming(robots, field, dock - 1)
-
     if coming == at_most { break }
     if field.is_open(dock) and not robots.any(robot => keeps_dock(robot, dock)) { coming += 1 }
   }

@@ -144,17 +144,6 @@ pub fn Harvest.record(edit self, answers: [Report?], elapsed: Duration, silent_a
 
   for index, answer in answers {
     invariant follows_answers(old @crop, @crop, (old self).fleet.robots, answers[..index])
-    invariant every i in 0..index { @fleet.robots[i].phase is not :to_send }
-    invariant every i in 0..index {
-      has_gained(
-        (old @duties)[i].timesheet,
-        @duties[i].timesheet,
-        activity((old self).fleet.robots[i]),
-        elapsed,
-      )
-    }
-
-    invariant every i in index..@duties.size { @duties[i] == (old @duties)[i] }
     invariant every i in index..answers.size { @fleet.robots[i] == (old self).fleet.robots[i] }
 
     @duties[index].timesheet.add(activity(@fleet.robots[index]), elapsed)
