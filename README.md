@@ -141,6 +141,7 @@ The crop and the account
 - That the learned rates are good enough to get a robot home, and that every meter is handed to some robot in the end. Staggering, clearing the way, the queue for docks, which robot gives way and that no more do than are needed are tested too. src/trials.tests plays whole harvests with lost and late polls, overshoots, reboots, restarts, jams, dead and closed docks, changes to `docks` and new STATE folders, against simulated robots that notice clashing orders, collisions and flat batteries.
 - With `--quick-unload`, the order of the queue, that robots in danger stay ahead, who leaves a dock for fruit, and that an unloaded robot's recall ends and it gets a job at 60%. The simulated harvests are played with it and without.
 - Both clocks, which of the three outcomes a failed docking has, and what the supervisor is told. So is that a STATE folder from before stuck robots opens.
+- That wrong answers which are later put right lose no fruit, and when a row is announced as picked.
 - That wavering readings and rocking don't ground a sound robot, or keep a thirsty one from getting home.
 - That a robot which uses no more than its rates say isn't turned back from a job for lack of charge.
 - That a robot charges past 90% when only work that needs it is left, and when the account calls a row too far.

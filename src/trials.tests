@@ -37,6 +37,7 @@ type Trial {
   is_staggered: Bool = true,
   quick_unload: Bool = false,
   waver: Waver? = none,
+  wrong_percent: Int = 0,  // of the answers from a moving picker that name a wrong depth
   // Only these may set off an alarm.
   ever_jammed: Set<Text> = Set(),
   ever_broken: Set<Int> = Set(),
@@ -100,6 +101,15 @@ fn Trial.deliver(edit self, poll: Poll) -> Report? {
   if @waver is some(waver) {
     error = @misreading(waver, sent)
     sent.battery_mwh = (sent.battery_mwh + error).clamp(0, sent.capacity_mwh)
+  }
+
+  is_picking =
+    @world.machine(poll.robot) is some(machine) and machine.order is :pick(_) and machine.has_begun
+  if @wrong_percent > 0
+      and is_picking
+      and edit sent.place is :row(at)
+      and @rng.below(100) < @wrong_percent {
+    at.cm = @rng.below(@world.field.rows[at.row - 1].length + 1)
   }
 
   Report.from_wire(sent, @harvest.field)
@@ -902,4 +912,20 @@ fn Trial.wait_after_last_pick(edit self) -> Int {
   last_pick = @seconds
   while @world.machines.any(machine => machine.load_cm > 0) { @play_round() }
   @seconds - last_pick
+}
+
+test "pickers that share rows and now and then report a wrong depth leave no fruit" (
+  robots: Few,
+  rows: Pair,
+  wrong_percent: Few,
+  loss: Loss,
+  seed: u16,
+) {
+  set_time_limit(120s)
+  var trial =
+    Trial.new(List.filled(robots, Build { tray_cm: 1500 }), rows, length: 5000, docks: 1, seed)
+  trial.wrong_percent = wrong_percent
+  trial.loss_percent = loss
+  trial.play_to_end()
+  expect trial.harvest.duties.sum(duty => duty.picked) == rows * 5000
 }
