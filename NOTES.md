@@ -36,7 +36,7 @@ Docks
 
 With `--quick-unload`
 - A robot in the yard that may go on to another row without docking is still given a job if there is one, and only queues if there isn't.
-- How far a robot's battery is spent, for early recalls, counts from when it was last home, unloaded and well charged.
+- A quick turnaround starts a new trip, so how far a robot's battery is spent, for early recalls, counts from when it was last home, unloaded and well charged.
 - A robot doesn't wait for more charge when all that it can afford is a very short job.
 - A robot that's charging on for far work leaves for fruit too. One that would be in danger in the yard doesn't.
 - The docks that are free or being vacated are for those at the front of the queue, and count just as they do for a robot in danger.
@@ -54,7 +54,7 @@ Jobs
 - The account calls a stretch too far if no robot on the field could begin it when full, and the keeper runs on until `finish`. It doesn't while a robot has a job there, or one has never answered.
 
 Learning
-- Driving and picking have separate rates, each measured over at least a meter and what is, or at its rate should be, 10% of the battery. A rate rises at once, by up to double, and falls by a quarter of the difference. It doubles sooner if it's too low by half whatever the readings' errors.
+- Driving and picking have separate rates, each measured over at least a meter and what is, or at its rate should be, 10% of the battery. A rate rises at once, by up to double, and falls by a quarter of the difference. It doubles sooner if the robot uses at least twice as much, whatever the readings' errors.
 - Only ground that's gained counts, and not rolling past a job's end. What a driving robot uses while it gains none for more than ten answers is left out. An answer from over 20 cm behind an earlier one drops the measurement so far. A missed poll doesn't.
 - A rate is confirmed by a full measurement that's no higher than the rate that follows from it. Until then, jobs are sized and a robot at rest is recalled with caution:
   - Before 1% of the battery has been measured, jobs are short for picking, and driving is costed as picking.

@@ -50,6 +50,7 @@ The keeper allows for **battery readings that are out by up to 1% of the capacit
 
 - Beyond those limits, a sound robot may still be rated too high, and a row called too far for it.
 - Within them, a rate can come out a quarter too high, or more if it was measured over many short orders. That matters for a row near the end of a robot's range.
+- A robot that's held up while it picks can't be told from one at a plant, so its picking rate may rise, and its jobs be shorter for a while.
 - The reserve has to cover the readings' errors too, so make it several percent of the largest battery.
 
 ## When docks are short
@@ -134,7 +135,7 @@ The crop and the account
 ## What's checked at run time
 
 - FIELD, the options and each report are checked as they're read.
-- A saved harvest is refused if two of its orders share a dock or a piece of a row, or if it's for other rows or robots.
+- A saved harvest is refused if two of its orders share a dock, fruit or a piece of a row, or if it's for other rows or robots.
 
 ## What's only tested
 
