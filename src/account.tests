@@ -1,13 +1,12 @@
 import /share/field { Row }
 import ./planner
-import ./samples { harvest_with, moving, new_robot, row_1, stopped }
+import ./samples { add_unheard, harvest_with, moving, row_1, stopped }
 
 test "the account shows each robot's time, and what's holding things up" {
   distant = Row { number: 2, mouth: 500_000, length: 5000 }
   var harvest = harvest_with([:yard], rows: [row_1, distant])
   _ = planner.plan(edit harvest)
-  harvest.fleet.add(new_robot("bo"))
-  harvest.duties.push(Duty {})
+  add_unheard(edit harvest, "bo")
   harvest.record([moving(2, :row(row_1, 100)), stopped(0, :dock(1), 50_000)], 5s, 10s)
   harvest.record([moving(2, :row(row_1, 100)), stopped(1, :dock(1), 50_000)], 0s, 10s)
   harvest.record([moving(2, :row(row_1, 2550), 97_550, tray: 30), none], 3700s, 10s)

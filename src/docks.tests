@@ -1,8 +1,7 @@
 import /share/field { MilliwattHours, Percent, Place }
 import ./commands { obey }
-import ./harvest { Duty }
 import ./robot { Reading, Report, Task }
-import ./samples { full, harvest_with, moving, new_robot, stopped }
+import ./samples { add_unheard, full, harvest_with, large, moving, stopped }
 
 fn tasks_given(edit harvest: Harvest) -> List<Task> {
   _ = share_out(edit harvest)
@@ -48,8 +47,7 @@ test "nobody waits on a silent robot that was leaving its dock" {
 test "a huge number of docks isn't searched one by one while a robot blocks them all" {
   var harvest = harvest_with([:yard], docks: 1_000_000_000_000)
   harvest.fleet.hear(0, stopped(1, :yard, tray: 60))
-  harvest.fleet.add(new_robot("unheard"))
-  harvest.duties.push(Duty {})
+  add_unheard(edit harvest)
   expect tasks_given(edit harvest) == [:idle, :idle]
 }
 
@@ -97,8 +95,7 @@ test "if the robot that gave way falls silent in its dock, the next gives way" {
 
 test "one robot in danger doesn't empty every dock while an unheard robot blocks them" {
   var harvest = charged([(:dock(1), 20_000), (:dock(2), 30_000), (:yard, 4999)], docks: 2)
-  harvest.fleet.add(new_robot("unheard"))
-  harvest.duties.push(Duty {})
+  add_unheard(edit harvest)
   expect tasks_given(edit harvest) == [:idle, :go_to_yard, :idle, :idle]
   harvest.fleet.hear(1, stopped(2, :yard, 30_000))
   expect tasks_given(edit harvest) == [:idle, :idle, :idle, :idle]
@@ -208,10 +205,6 @@ test "with quick unloading, the same robots give way, and the same in danger are
   }
 }
 
-fn in_yard(charge: MilliwattHours, capacity: MilliwattHours, tray: Percent) -> Report {
-  Report { number: 1, is_stopped: true, reading: Reading { place: :yard, charge, capacity, tray } }
-}
-
 test "a small robot that only tops up queues behind a large one with fruit or less than half" {
   (ada, tray, bo, served) = each(
     (150_000, 100, 89_900, 0),
@@ -221,8 +214,8 @@ test "a small robot that only tops up queues behind a large one with fruit or le
     (280_000, 5, 49_999, 1),
   )
   var harvest = harvest_with([:yard, :yard], rows: [])
-  harvest.fleet.hear(0, in_yard(ada, 500_000, tray))
-  harvest.fleet.hear(1, in_yard(bo, full, 0))
+  harvest.fleet.hear(0, stopped(1, :yard, ada, tray, capacity: large))
+  harvest.fleet.hear(1, stopped(1, :yard, bo))
   _ = share_out(edit harvest, quick_unload: each(false, true))
   expect harvest.robots()[served].task == :dock(1)
 }
@@ -258,7 +251,7 @@ test "whatever the batteries, nobody is served ahead of a robot with a better ri
   quick_unload: Bool,
 ) {
   waiting = robots.map(((battery, percent, load)) => {
-    in_yard(battery.mwh * percent / 100, battery.mwh, 50 * load)
+    stopped(1, :yard, battery.mwh * percent / 100, tray: 50 * load, capacity: battery.mwh)
   })
 
   order = order_of(waiting, quick_unload)
@@ -305,8 +298,7 @@ test "whoever is docked, one that can go leaves for each with fruit, in the tick
 
 test "a rested robot leaves for fruit before a larger one with more charge" {
   var harvest = charged([(:dock(1), full), (:dock(2), 90_000), (:yard, full)], docks: 2)
-  large = Reading { place: :dock(1), charge: 400_000, capacity: 500_000, tray: 0 }
-  harvest.fleet.hear(0, Report { number: 1, is_stopped: true, reading: large })
+  harvest.fleet.hear(0, stopped(1, :dock(1), 400_000, capacity: large))
   harvest.fleet.hear(2, stopped(1, :yard, tray: 1))
   _ = share_out(edit harvest, quick_unload: true)
   expect harvest.robots().map(robot => robot.task) == [:idle, :go_to_yard, :idle]
@@ -314,8 +306,7 @@ test "a rested robot leaves for fruit before a larger one with more charge" {
 
 test "a robot doesn't leave for fruit if that would put it in danger" {
   var harvest = harvest_with([:dock(1), :yard])
-  tiny = Reading { place: :dock(1), charge: 4999, capacity: 8000, tray: 0 }
-  harvest.fleet.hear(0, Report { number: 1, is_stopped: true, reading: tiny })
+  harvest.fleet.hear(0, stopped(1, :dock(1), 4999, capacity: 8000))
   harvest.fleet.hear(1, stopped(1, :yard, tray: 1))
   _ = share_out(edit harvest, quick_unload: true)
   expect harvest.robots()[0].task is :idle
@@ -324,8 +315,7 @@ test "a robot doesn't leave for fruit if that would put it in danger" {
 test "nobody leaves for fruit while a dock is free, though an unheard robot blocks it" {
   var harvest = charged([(:dock(1), 70_000), (:yard, full)], docks: 2)
   harvest.fleet.hear(1, stopped(1, :yard, tray: 1))
-  harvest.fleet.add(new_robot("unheard"))
-  harvest.duties.push(Duty {})
+  add_unheard(edit harvest)
   _ = share_out(edit harvest, quick_unload: true)
   expect harvest.robots().all(robot => robot.task is :idle)
 }

@@ -1,22 +1,11 @@
-import ./samples { full, moving, new_robot, row_1, row_2, stopped, stretch }
-
-// Makes a fleet of robots that are at rest in these places, under order number 1.
-fn fleet_at(places: [Place]) -> Fleet {
-  var fleet = Fleet.new(gap: 200)
-  for index, place in places {
-    fleet.add(new_robot("robot {index}"))
-    for number in 0..=1 { fleet.hear(index, stopped(number, place)) }
-  }
-
-  fleet
-}
+import ./samples { add_unheard, full, harvest_with, moving, row_1, row_2, stopped, stretch }
 
 fn pick(from: Centimeters, to: Centimeters, stood: Centimeters = 0) -> Task {
   :pick(Job { row: row_1, stretch: stretch(from, to), reached: min(stood, from), stood })
 }
 
 test "a job is refused unless the charge covers it, the way home and the reserve" {
-  var fleet = fleet_at([:yard])
+  var fleet = harvest_with([:yard]).fleet
   needed = 10 * 10 + 100 * 100 + 110 * 10 + 10_000
   fleet.hear(0, stopped(1, :yard, needed - 1))
   expect not fleet.try_assign(0, pick(0, 10_000))
@@ -25,7 +14,7 @@ test "a job is refused unless the charge covers it, the way home and the reserve
 }
 
 test "a second picker may follow the first, and stays a gap behind it" {
-  var fleet = fleet_at([:yard, :yard])
+  var fleet = harvest_with([:yard, :yard]).fleet
   expect fleet.try_assign(0, pick(5000, 10_000))
   expect not fleet.allows(1, pick(0, 100))
   fleet.hear(0, moving(2, :row(row_1, 3000)))
@@ -34,7 +23,7 @@ test "a second picker may follow the first, and stays a gap behind it" {
 }
 
 test "a robot leaves only when those behind it are out, and nobody enters meanwhile" {
-  var fleet = fleet_at([:row(row_1, 8000), :row(row_1, 3000), :yard])
+  var fleet = harvest_with([:row(row_1, 8000), :row(row_1, 3000), :yard]).fleet
   expect not fleet.allows(0, :leave_row(row_1, 8000))
   expect not fleet.allows(0, :go_to_yard)
   expect fleet.try_assign(1, :leave_row(row_1, 3000))
@@ -47,7 +36,7 @@ test "a robot leaves only when those behind it are out, and nobody enters meanwh
 }
 
 test "a robot can't be sent to a stretch that begins over a meter behind it, or to another row" {
-  fleet = fleet_at([:row(row_1, 3000), :row(row_2, 3000)])
+  fleet = harvest_with([:row(row_1, 3000), :row(row_2, 3000)]).fleet
   expect not fleet.allows(0, pick(2899, 5000, stood: 3000))
   expect fleet.allows(0, pick(2900, 5000, stood: 3000))
   expect fleet.allows(0, pick(3000, 5000, stood: 3000))
@@ -55,7 +44,7 @@ test "a robot can't be sent to a stretch that begins over a meter behind it, or 
 }
 
 test "a dock stays taken until its robot reports from elsewhere" {
-  var fleet = fleet_at([:dock(1), :yard])
+  var fleet = harvest_with([:dock(1), :yard]).fleet
   expect fleet.try_assign(0, :go_to_yard)
   fleet.hear(0, moving(2, :dock(1)))
   expect not fleet.allows(1, :dock(1)) and fleet.allows(1, :dock(2))
@@ -66,7 +55,7 @@ test "a dock stays taken until its robot reports from elsewhere" {
 }
 
 test "a dock is held for a robot that may be on its way there" {
-  var fleet = fleet_at([:yard, :yard])
+  var fleet = harvest_with([:yard, :yard]).fleet
   expect fleet.try_assign(0, :dock(1))
   fleet.miss(0, 24h, 10s)
   fleet.resume(200, 0)
@@ -76,7 +65,7 @@ test "a dock is held for a robot that may be on its way there" {
 }
 
 test "a silent robot blocks its whole row until it's found, and no other row" {
-  var fleet = fleet_at([:row(row_1, 9000), :yard])
+  var fleet = harvest_with([:row(row_1, 9000), :yard]).fleet
   expect fleet.allows(1, pick(0, 100))
   fleet.miss(0, 10s, 10s)
   expect not fleet.allows(1, pick(0, 100))
@@ -85,13 +74,13 @@ test "a silent robot blocks its whole row until it's found, and no other row" {
 }
 
 test "a robot that has never answered blocks every row and dock" {
-  var fleet = fleet_at([:yard])
-  fleet.add(new_robot("unheard"))
-  expect not fleet.allows(0, pick(0, 100)) and not fleet.allows(0, :dock(1))
+  var harvest = harvest_with([:yard])
+  add_unheard(edit harvest)
+  expect not harvest.fleet.allows(0, pick(0, 100)) and not harvest.fleet.allows(0, :dock(1))
 }
 
 test "a resumed fleet goes by the new gap, whether that's wider or narrower" {
-  var fleet = fleet_at([:row(row_1, 3000), :yard])
+  var fleet = harvest_with([:row(row_1, 3000), :yard]).fleet
   gap = each(50, 500)
   fleet.resume(gap, full / 10)
   fleet.hear(0, stopped(2, :row(row_1, 3000)))
@@ -100,7 +89,7 @@ test "a resumed fleet goes by the new gap, whether that's wider or narrower" {
 }
 
 test "a resumed fleet goes by the new reserve, whether that's higher or lower" {
-  var fleet = fleet_at([:yard])
+  var fleet = harvest_with([:yard]).fleet
   reserve = each(0, full / 2)
   fleet.resume(200, reserve)
   needed = 10 * 10 + 100 * 100 + 110 * 10 + reserve
@@ -111,7 +100,7 @@ test "a resumed fleet goes by the new reserve, whether that's higher or lower" {
 }
 
 test "after a restart, a robot blocks its row until it answers, whether or not it was silent" {
-  var fleet = fleet_at([:row(row_1, 9000), :yard])
+  var fleet = harvest_with([:row(row_1, 9000), :yard]).fleet
   was_silent = each(false, true)
   if was_silent { fleet.miss(0, 10s, 10s) }
   fleet.resume(200, 0)
@@ -122,7 +111,7 @@ test "after a restart, a robot blocks its row until it answers, whether or not i
 }
 
 test "a job ends a gap short of a robot that's standing ahead, or that was pushed back" {
-  var fleet = fleet_at([:row(row_1, 3000), :yard])
+  var fleet = harvest_with([:row(row_1, 3000), :yard]).fleet
   expect not fleet.allows(1, pick(0, 2800)) and fleet.allows(1, pick(0, 2799))
   expect fleet.try_assign(0, pick(3000, 10_000, stood: 3000))
   fleet.hear(0, moving(2, :row(row_1, 2000)))
@@ -130,7 +119,7 @@ test "a job ends a gap short of a robot that's standing ahead, or that was pushe
 }
 
 test "a robot on an unknown order blocks every row and dock, until it stops or is found" {
-  var fleet = fleet_at([:yard, :yard, :row(row_2, 500)])
+  var fleet = harvest_with([:yard, :yard, :row(row_2, 500)]).fleet
   tasks: List<(Size, Task)> = [(1, pick(0, 100)), (1, :dock(1)), (2, :leave_row(row_2, 500))]
   fleet.hear(0, moving(7, :headland(300)))
   expect not tasks.any(((index, task)) => fleet.allows(index, task))
@@ -143,21 +132,21 @@ test "a robot on an unknown order blocks every row and dock, until it stops or i
 }
 
 test "a robot that has only rebooted keeps its task, and blocks nothing more" {
-  var fleet = fleet_at([:yard, :yard])
+  var fleet = harvest_with([:yard, :yard]).fleet
   expect fleet.try_assign(0, pick(0, 100))
   fleet.hear(0, stopped(3, :yard))
   expect fleet.robots[0].task == pick(0, 100) and fleet.allows(1, :dock(1))
 }
 
 test "a job that backs up has to end deeper than the robot stands, and to say where that is" {
-  fleet = fleet_at([:row(row_1, 3000)])
+  fleet = harvest_with([:row(row_1, 3000)]).fleet
   expect not fleet.allows(0, pick(2950, 3000, stood: 3000))
   expect not fleet.allows(0, pick(2950, 3001, stood: 2950))
   expect fleet.allows(0, pick(2950, 3001, stood: 3000))
 }
 
 test "backing up counts in a job's cost" {
-  var fleet = fleet_at([:yard])
+  var fleet = harvest_with([:yard]).fleet
   needed = 1 * 10 + 5 * 100 + 20 * 10 + 10_000
   fleet.hear(0, stopped(1, :row(row_1, 600), needed - 1))
   expect not fleet.allows(0, pick(500, 1000, stood: 600))
@@ -167,14 +156,15 @@ test "backing up counts in a job's cost" {
 
 test "backing up stays more than the gap from a robot behind, and from the end of its job" {
   is_picking = each(false, true)
-  var fleet = fleet_at([:row(row_1, 3050), :row(row_1, if is_picking { 0 } else { 2800 })])
+  var fleet =
+    harvest_with([:row(row_1, 3050), :row(row_1, if is_picking { 0 } else { 2800 })]).fleet
   if is_picking { expect fleet.try_assign(1, pick(0, 2800)) }
   expect not fleet.allows(0, pick(3000, 5000, stood: 3050))
   expect fleet.allows(0, pick(3001, 5000, stood: 3050))
 }
 
 test "the row behind a robot that backs up stays its own until it's 11 cm deeper than it stood" {
-  var fleet = fleet_at([:row(row_1, 3100), :yard])
+  var fleet = harvest_with([:row(row_1, 3100), :yard]).fleet
   expect fleet.try_assign(0, pick(3000, 5000, stood: 3100))
   fleet.hear(0, moving(2, :row(row_1, 3110)))
   expect not fleet.allows(1, pick(0, 2800)) and fleet.allows(1, pick(0, 2799))
@@ -183,7 +173,7 @@ test "the row behind a robot that backs up stays its own until it's 11 cm deeper
 }
 
 test "a stuck robot takes no task and blocks its whole row, across a restart, until it's freed" {
-  var fleet = fleet_at([:row(row_1, 9000), :yard])
+  var fleet = harvest_with([:row(row_1, 9000), :yard]).fleet
   fleet.mark_stuck(0)
   fleet.resume(200, 0)
   fleet.hear(0, stopped(2, :row(row_1, 9000)))
@@ -194,7 +184,7 @@ test "a stuck robot takes no task and blocks its whole row, across a restart, un
 }
 
 test "nobody is given fruit from another's job, though that robot has said that it's past there" {
-  var fleet = fleet_at([:yard, :yard])
+  var fleet = harvest_with([:yard, :yard]).fleet
   expect fleet.try_assign(0, pick(500, 8000))
   for place in [Place.row(row_1, 4520), :headland(900)] { fleet.hear(0, moving(2, place)) }
   expect not fleet.allows(1, pick(0, 501)) and fleet.allows(1, pick(0, 500))

@@ -4,7 +4,7 @@ import ./account { account }
 import ./energy { Gauge, Rate }
 import ./fleet { Fleet }
 import ./robot { Job, Reading, Report }
-import ./samples { full, harvest_with, moving, row_1, row_2, stopped, stretch }
+import ./samples { full, harvest_with, large, moving, row_1, row_2, stopped, stretch }
 
 // Plays one round of a second, and returns the orders that the next polls carry.
 fn round(edit harvest: Harvest, answers: [Report?], quick_unload: Bool = false) -> List<Order?> {
@@ -207,26 +207,18 @@ test "a round is planned in time and within the field, whatever FIELD and the ro
   }
 }
 
-// A robot with a battery of 500 Wh is at rest.
-fn large(number: Int, place: Place, charge: MilliwattHours) -> Report {
-  Report {
-    number,
-    is_stopped: true,
-    reading: Reading { place, charge, capacity: 500_000, tray: 0 },
-  }
-}
-
 fn to_dock(dock: Int) -> Order { :dock(Dock { dock }) }
 
 test "the best charged robot alone gives way to one with less than half the reserve" {
   var harvest = harvest_with([:dock(1), :dock(2), :yard], docks: 2)
   harvest.fleet.resume(200, 30_000)
   harvest.duties[1].recall = :low_battery
-  ada = large(2, :dock(1), 100_000)
-  bo = large(2, :dock(2), 200_000)
-  expect round(edit harvest, [ada, bo, large(2, :yard, 15_000)]) == [:stop, :stop, :stop]
+  ada = stopped(2, :dock(1), 100_000, capacity: large)
+  bo = stopped(2, :dock(2), 200_000, capacity: large)
+  expect round(edit harvest, [ada, bo, stopped(2, :yard, 15_000, capacity: large)])
+    == [:stop, :stop, :stop]
 
-  cy = large(2, :yard, 14_999)
+  cy = stopped(2, :yard, 14_999, capacity: large)
   expect round(edit harvest, [ada, bo, cy]) == [:stop, :go_to_yard, :stop]
   leaving = Report { ..bo, number: 3, is_stopped: false }
   for _ in 0..20 {
@@ -234,16 +226,19 @@ test "the best charged robot alone gives way to one with less than half the rese
     expect round(edit harvest, [ada, none, cy]) == [:stop, none, :stop]
   }
 
-  expect round(edit harvest, [ada, large(3, :yard, 200_000), cy]) == [:stop, :stop, to_dock(2)]
+  expect round(edit harvest, [ada, stopped(3, :yard, 200_000, capacity: large), cy])
+    == [:stop, :stop, to_dock(2)]
   expect harvest.duties[1].recall == :low_battery
 }
 
 test "a robot gives way once it holds the reserve, and keeps its dock until it's known to be gone" {
   var harvest = harvest_with([:dock(1), :yard])
   harvest.fleet.resume(200, 30_000)
-  waiter = large(2, :yard, 10_000)
-  expect round(edit harvest, [large(2, :dock(1), 29_999), waiter]) == [:stop, :stop]
-  expect round(edit harvest, [large(2, :dock(1), 30_000), waiter]) == [:go_to_yard, :stop]
+  waiter = stopped(2, :yard, 10_000, capacity: large)
+  expect round(edit harvest, [stopped(2, :dock(1), 29_999, capacity: large), waiter])
+    == [:stop, :stop]
+  expect round(edit harvest, [stopped(2, :dock(1), 30_000, capacity: large), waiter])
+    == [:go_to_yard, :stop]
   for _ in 0..20 { expect round(edit harvest, [none, waiter]) == [:stop, :stop] }
   expect harvest.fleet.remove(0)
   expect round(edit harvest, [none, waiter]) == [:stop, to_dock(1)]
@@ -426,8 +421,7 @@ test "with quick unloading, a docked robot gets a job at 60%, whatever it came h
 
 test "60% of a battery isn't rounded down" {
   var harvest = harvest_with([:dock(1)])
-  reading = Reading { place: :dock(1), charge: 60_000, capacity: 100_001, tray: 0 }
-  expect quick_round(edit harvest, [Report { number: 1, is_stopped: true, reading }]) == [:stop]
+  expect quick_round(edit harvest, [stopped(1, :dock(1), 60_000, capacity: 100_001)]) == [:stop]
 }
 
 test "a recall ends at 60% only with quick unloading, and in the yard or an open dock" {

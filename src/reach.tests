@@ -1,8 +1,7 @@
 import /share/field { Row }
-import ./harvest { Duty }
 import ./planner
-import ./robot { Job, Reading, Report, Task }
-import ./samples { full, harvest_with, new_robot, row_1, stopped, stretch }
+import ./robot { Job, Report, Task }
+import ./samples { add_unheard, full, harvest_with, row_1, stopped, stretch }
 
 // A sample robot needs 94,567 mWh to be sent here.
 const far_row = Row { number: 2, mouth: 380_000, length: 100 }
@@ -12,10 +11,6 @@ fn round(edit harvest: Harvest, answers: [Report?]) -> List<Task> {
   harvest.record(answers, 10s, silent_after: 10s)
   _ = planner.plan(edit harvest)
   harvest.robots().map(robot => robot.task)
-}
-
-fn with_battery(report: Report, capacity: MilliwattHours) -> Report {
-  Report { ..report, reading: Reading { ..report.reading, capacity } }
 }
 
 test "a robot keeps its dock until it can reach the far work, though another waits" {
@@ -33,7 +28,7 @@ test "a robot that's charging on still gives way to one in danger" {
 
 test "a rested robot that could never reach the far work makes way for one that could" {
   var harvest = harvest_with([:dock(1), :yard], rows: [far_row])
-  small = with_battery(stopped(1, :dock(1), 46_000), 50_000)
+  small = stopped(1, :dock(1), 46_000, capacity: 50_000)
   expect round(edit harvest, [small, stopped(1, :yard, 92_000)]) == [:go_to_yard, :idle]
 }
 
@@ -52,14 +47,13 @@ test "nobody charges on while nearer work is left, unless a silent robot blocks 
 
 test "far work isn't left for a silent robot with a larger battery" {
   var harvest = harvest_with([:yard, :yard], rows: [far_row])
-  harvest.fleet.hear(0, with_battery(stopped(1, :yard), 2 * full))
+  harvest.fleet.hear(0, stopped(1, :yard, capacity: 2 * full))
   expect round(edit harvest, [none, stopped(1, :yard, 92_000)]) == [:idle, :dock(1)]
 }
 
 test "nothing is too far while a robot with an unknown battery is on the field" {
   var harvest = harvest_with([:yard], rows: [Row { ..far_row, mouth: 500_000 }])
-  harvest.fleet.add(new_robot("unheard"))
-  harvest.duties.push(Duty {})
+  add_unheard(edit harvest)
   _ = round(edit harvest, [stopped(1, :yard), none])
   expect not is_too_far(harvest.crop.rows[0], harvest.robots())
   expect harvest.fleet.remove(1) and is_too_far(harvest.crop.rows[0], harvest.robots())
@@ -68,6 +62,6 @@ test "nothing is too far while a robot with an unknown battery is on the field" 
 test "neither a stuck robot's row nor its larger battery holds up charging on" {
   var harvest = harvest_with([:row(row_1, 0), :yard], rows: [row_1, far_row])
   harvest.fleet.mark_stuck(0)
-  stuck = with_battery(stopped(2, :row(row_1, 0)), each(full, 2 * full))
+  stuck = stopped(2, :row(row_1, 0), capacity: each(full, 2 * full))
   expect round(edit harvest, [stuck, stopped(1, :yard, 92_000)]) == [:idle, :dock(1)]
 }

@@ -1,4 +1,4 @@
-import ./samples { full, moving, new_robot, row_1, stopped, stretch }
+import ./samples { full, moving, new_robot, row_1, small, stopped, stretch }
 
 const job = Job { row: row_1, stretch: stretch(5000, 9000), reached: 0 }
 
@@ -52,36 +52,33 @@ test "a robot that has lost its memory, or has had another keeper's orders, is s
   expect ada.poll() == Poll { robot: "ada", number: next, order: :stop }
 }
 
-// With a battery of 10 Wh, 1 Wh makes a full measurement.
-fn small(report: Report) -> Report {
-  Report { ..report, reading: Reading { ..report.reading, capacity: 10_000 } }
-}
-
+// With the small battery, 1 Wh makes a full measurement.
 test "driving and picking are learned apart" {
   var ada = with_job()
-  ada.hear(small(moving(2, :yard, 10_000)))
-  ada.hear(small(moving(2, :row(row_1, 5000), 10_000 - 60 * 18)))
+  ada.hear(moving(2, :yard, 10_000, capacity: small))
+  ada.hear(moving(2, :row(row_1, 5000), 10_000 - 60 * 18, capacity: small))
   expect ada.driving.rate == 18 and ada.picking.rate == 100
 
-  ada.hear(small(moving(2, :row(row_1, 5100), 5000)))  // This is some of each, so it's left out.
-  ada.hear(small(moving(2, :row(row_1, 5100), 4500)))
-  ada.hear(small(moving(2, :row(row_1, 6100), 3500)))
+  // This is some of each, so it's left out.
+  ada.hear(moving(2, :row(row_1, 5100), 5000, capacity: small))
+  ada.hear(moving(2, :row(row_1, 5100), 4500, capacity: small))
+  ada.hear(moving(2, :row(row_1, 6100), 3500, capacity: small))
   expect ada.driving.rate == 18 and ada.picking.rate == 150
 }
 
 test "rolling on past a job's end isn't learned as picking" {
   var ada = with_job()
-  ada.hear(small(moving(2, :row(row_1, 8000), 10_000)))
-  ada.hear(small(stopped(2, :row(row_1, 9087), 9000)))
+  ada.hear(moving(2, :row(row_1, 8000), 10_000, capacity: small))
+  ada.hear(stopped(2, :row(row_1, 9087), 9000, capacity: small))
   expect ada.picking.rate == 100
 }
 
 test "a measurement goes on across a missed poll, but not across a silence" {
   (unheard_for, rate) = each((1s, 18), (10s, 10))
   var ada = with_job()
-  ada.hear(small(moving(2, :yard, 10_000)))
+  ada.hear(moving(2, :yard, 10_000, capacity: small))
   ada.miss(unheard_for, 10s)
-  ada.hear(small(moving(ada.number, :row(row_1, 5000), 10_000 - 60 * 18)))
+  ada.hear(moving(ada.number, :row(row_1, 5000), 10_000 - 60 * 18, capacity: small))
   expect ada.driving.rate == rate
 }
 
@@ -106,8 +103,8 @@ test "a stop has a number of its own, which it keeps when it's repeated" {
 
 test "nothing is learned from a drive that began on charge" {
   var ada = with_job()
-  ada.hear(small(moving(2, :dock(1), 10_000)))
-  ada.hear(small(moving(2, :row(row_1, 5000), 10_000 - 60 * 18)))
+  ada.hear(moving(2, :dock(1), 10_000, capacity: small))
+  ada.hear(moving(2, :row(row_1, 5000), 10_000 - 60 * 18, capacity: small))
   expect ada.driving.rate == 10
 }
 

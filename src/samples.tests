@@ -2,13 +2,16 @@
 import /share/field { Centimeters, Field, MilliwattHours, Percent, Place, Row, Stretch }
 import ./energy { Gauge, Rate }
 import ./fleet { Fleet }
-import ./harvest { Harvest }
+import ./harvest { Duty, Harvest }
 import ./robot { Reading, Report, Robot }
 
 pub const row_1 = Row { number: 1, mouth: 1000, length: 10_000 }
 pub const row_2 = Row { number: 2, mouth: 1200, length: 10_000 }
 
+// These are the capacities of the usual battery, and of two others.
 pub const full = 100_000
+pub const small = 10_000
+pub const large = 500_000
 
 pub fn stretch(from: Centimeters, to: Centimeters) -> Stretch { Stretch { from, to } }
 
@@ -28,8 +31,9 @@ pub fn stopped(
   place: Place,
   charge: MilliwattHours = full,
   tray: Percent = 0,
+  capacity: MilliwattHours = full,
 ) -> Report {
-  Report { number, is_stopped: true, reading: Reading { place, charge, capacity: full, tray } }
+  Report { number, is_stopped: true, reading: Reading { place, charge, capacity, tray } }
 }
 
 pub fn moving(
@@ -37,8 +41,9 @@ pub fn moving(
   place: Place,
   charge: MilliwattHours = full,
   tray: Percent = 0,
+  capacity: MilliwattHours = full,
 ) -> Report {
-  Report { ..stopped(number, place, charge, tray), is_stopped: false }
+  Report { ..stopped(number, place, charge, tray, capacity), is_stopped: false }
 }
 
 // Makes a harvest whose robots are at rest in these places, under order number 1.
@@ -50,4 +55,10 @@ pub fn harvest_with(places: [Place], rows: [Row] = [row_1, row_2], docks: Int = 
   }
 
   Harvest.new(Field { rows: copy rows, docks }, fleet)
+}
+
+// Adds a robot that has never answered, and so blocks every row and dock.
+pub fn add_unheard(edit harvest: Harvest, name: Str = "unheard") {
+  harvest.fleet.add(new_robot(name))
+  harvest.duties.push(Duty {})
 }
