@@ -1,7 +1,7 @@
-import /share/wire { Dock, Order }
+import /share/wire { Order }
 import ./planner
 import ./robot { Report }
-import ./samples { harvest_with, moving, row_1, stopped }
+import ./samples { harvest_with, long_round, moving, round, row_1, stopped, to_dock }
 
 test "only a silent robot can be marked as found" {
   var harvest = harvest_with([:row(row_1, 500)])
@@ -25,38 +25,28 @@ test "finish brings a picker home, and leaves the rest of its row" {
   ]
   for (report, order) in steps {
     expect not planner.is_over(harvest)
-    harvest.record([report], 1s, 10s)
-    _ = planner.plan(edit harvest)
-    expect harvest.robots()[0].poll().order == order
+    expect round(edit harvest, [report]).orders == [order]
   }
 
   expect planner.is_over(harvest) and harvest.crop.rows[0].length_left() == 9500
 }
 
-fn round(edit harvest: Harvest, answers: [Report?]) -> List<Order?> {
-  harvest.record(answers, 10s, silent_after: 10s)
-  _ = planner.plan(edit harvest)
-  harvest.robots().map(robot => robot.poll().order)
-}
-
-const to_dock_2 = Order.dock(Dock { dock: 2 })
-
 test "a robot on its way to a dock that's closed queues again, and a silent one keeps its dock" {
   var harvest = harvest_with([:dock(1), :yard], docks: 2)
-  expect round(edit harvest, [none, stopped(1, :yard, 40_000)]) == [:stop, to_dock_2]
+  expect long_round(edit harvest, [none, stopped(1, :yard, 40_000)]).orders == [:stop, to_dock(2)]
   expect obey(edit harvest, "close dock 2") == "Dock 2 is closed, until you type `open dock 2`."
-  expect round(edit harvest, [none, moving(2, :headland(50), 40_000)]) == [:stop, :stop]
-  expect round(edit harvest, [none, stopped(3, each(:headland(20), :dock(2)), 40_000)])
+  expect long_round(edit harvest, [none, moving(2, :headland(50), 40_000)]).orders == [:stop, :stop]
+  expect long_round(edit harvest, [none, stopped(3, each(:headland(20), :dock(2)), 40_000)]).orders
     == [:stop, :go_to_yard]
 
   waiting: [Report?] = [none, stopped(4, :yard, 40_000)]
   for line in ["", "close dock 1", "open dock 1"] {
     _ = obey(edit harvest, line)
-    expect round(edit harvest, waiting) == [:stop, :stop]
+    expect long_round(edit harvest, waiting).orders == [:stop, :stop]
   }
 
   expect obey(edit harvest, "open dock 2") == "Dock 2 is open again."
-  expect round(edit harvest, waiting) == [:stop, to_dock_2]
+  expect long_round(edit harvest, waiting).orders == [:stop, to_dock(2)]
 }
 
 test "a command that names nothing, or asks for what's already so, says why it changes nothing" {
@@ -80,7 +70,7 @@ test "a command that names nothing, or asks for what's already so, says why it c
 test "the occupant of a closed dock goes to the yard, rested or not, though there's work" {
   var harvest = harvest_with([:dock(1)])
   _ = obey(edit harvest, "close dock 1")
-  expect round(edit harvest, [stopped(1, :dock(1), each(40_000, 100_000))]) == [:go_to_yard]
+  expect round(edit harvest, [stopped(1, :dock(1), each(40_000, 100_000))]).orders == [:go_to_yard]
 }
 
 test "the account lists the closed docks that FIELD has" {
@@ -99,18 +89,18 @@ test "found only applies to a stuck robot once it's silent, and then ends its be
   harvest.fleet.mark_stuck(0)
   before = copy harvest
   expect obey(edit harvest, "found ada").ends_with("nothing has changed.") and harvest == before
-  _ = round(edit harvest, [none])
+  _ = long_round(edit harvest, [none])
   expect obey(edit harvest, "found ada").starts_with("ada is off the field")
-  expect round(edit harvest, [stopped(2, :yard)]) is [some(:pick(_))]
+  expect round(edit harvest, [stopped(2, :yard)]).orders is [some(:pick(_))]
 }
 
 test "freed doesn't end a silence" {
   var harvest = harvest_with([:row(row_1, 500), :yard], rows: [row_1])
   harvest.fleet.mark_stuck(0)
-  _ = round(edit harvest, [none, stopped(1, :yard)])
+  _ = long_round(edit harvest, [none, stopped(1, :yard)])
   expect obey(edit harvest, "freed ada")
     .starts_with("ada is no longer stuck, but it's still silent.")
-  expect round(edit harvest, [none, stopped(1, :yard)]) == [:stop, :stop]
+  expect long_round(edit harvest, [none, stopped(1, :yard)]).orders == [:stop, :stop]
   expect harvest.robots()[0].contact is :silent and not harvest.robots()[0].is_stuck
 }
 
@@ -120,7 +110,7 @@ test "a stuck robot keeps a closed dock, and still does when it's freed and the 
   answers: [Report?] = [stopped(2, :dock(1), 40_000), stopped(1, :yard, 40_000)]
   for line in ["close dock 1", "open dock 1", "freed ada"] {
     _ = obey(edit harvest, line)
-    expect round(edit harvest, answers) == [:stop, :stop]
+    expect round(edit harvest, answers).orders == [:stop, :stop]
   }
 }
 

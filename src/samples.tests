@@ -1,9 +1,12 @@
 // Values that several modules' tests use.
 import /share/field { Centimeters, Field, MilliwattHours, Percent, Place, Row, Stretch }
+import /share/wire { Dock, Order, Pick }
 import ./energy { Gauge, Rate }
 import ./fleet { Fleet }
 import ./harvest { Duty, Harvest }
-import ./robot { Reading, Report, Robot }
+import ./news
+import ./planner
+import ./robot { Reading, Report, Robot, Task }
 
 pub const row_1 = Row { number: 1, mouth: 1000, length: 10_000 }
 pub const row_2 = Row { number: 2, mouth: 1200, length: 10_000 }
@@ -14,6 +17,14 @@ pub const small = 10_000
 pub const large = 500_000
 
 pub fn stretch(from: Centimeters, to: Centimeters) -> Stretch { Stretch { from, to } }
+
+pub fn at(depth: Centimeters) -> Place { :row(row_1, depth) }
+
+pub fn pick(row: Int, stretch: Stretch) -> Order {
+  :pick(Pick { row, from_cm: stretch.from, to_cm: stretch.to })
+}
+
+pub fn to_dock(dock: Int) -> Order { :dock(Dock { dock }) }
 
 // It keeps a tenth of its battery in reserve, and can pick about seven rows on the rest.
 pub fn new_robot(name: Str) -> Robot {
@@ -61,4 +72,36 @@ pub fn harvest_with(places: [Place], rows: [Row] = [row_1, row_2], docks: Int = 
 pub fn add_unheard(edit harvest: Harvest, name: Str = "unheard") {
   harvest.fleet.add(new_robot(name))
   harvest.duties.push(Duty {})
+}
+
+// After a round, the next polls carry these orders, the robots hold these tasks, and the supervisor
+// has been told this news.
+pub data Played { orders: List<Order?>, tasks: List<Task>, news: List<Text> }
+
+const silent_after = 2s
+
+// Records the answers and plans. In rounds of the usual length, a second missed poll is a silence.
+pub fn round(
+  edit harvest: Harvest,
+  answers: [Report?],
+  quick_unload: Bool = false,
+  elapsed: Duration = 1s,
+) -> Played {
+  before = copy harvest
+  harvest.record(answers, elapsed, silent_after)
+  given_way = planner.plan(edit harvest, quick_unload)
+  Played {
+    orders: harvest.robots().map(robot => robot.poll().order),
+    tasks: harvest.robots().map(robot => robot.task),
+    news: news.between(before, harvest, given_way),
+  }
+}
+
+pub fn quick_round(edit harvest: Harvest, answers: [Report?]) -> Played {
+  round(edit harvest, answers, quick_unload: true)
+}
+
+// A robot that misses this one poll falls silent.
+pub fn long_round(edit harvest: Harvest, answers: [Report?]) -> Played {
+  round(edit harvest, answers, elapsed: silent_after)
 }

@@ -4,7 +4,7 @@ import ./commands { obey }
 import ./news
 import ./planner
 import ./robot { Report }
-import ./samples { harvest_with, moving, row_1, row_2, stopped }
+import ./samples { at, harvest_with, moving, row_1, row_2, stopped }
 
 // A keeper whose limit is a minute, and whose polls are a second apart.
 type Bench { harvest: Harvest, watch: Watch, told: List<Text> = [] }
@@ -30,8 +30,6 @@ fn Bench.hear_ada(edit self, place: Place) {
 }
 
 fn Bench.alarms(self) -> List<Text> { @told.filter(line => line.contains("is stuck")) }
-
-fn at(depth: Centimeters) -> Place { :row(row_1, depth) }
 
 // Ada has come steadily this far along row 1.
 fn picking_at(depth: Centimeters) -> Bench {
