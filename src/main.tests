@@ -13,47 +13,117 @@ import ./practice/world { Build, Machine, World }
 import ./samples { harvest_with }
 import ./timesheet { Activity }
 
-const field_file = """
-  \{
-    "docks": 1,
-    "reserve_wh": 10,
-    "rows": [\{"mouth_cm": 200, "length_cm": 600}, \{"mouth_cm": 350, "length_cm": 600}],
-    "robots": [
-      \{"name": "ada", "address": "127.0.0.1:7400"},
-      \{"name": "bo", "address": "127.0.0.1:7400"}
-    ]
-  }
+// The rows are 150 cm apart, and the robots start full in the yard.
+data Layout {
+  names: List<Text>,
+  lengths: List<Int>,
+  docks: Int,
+  first_mouth: Int = 500,
+  build: Build = Build {},
+  tick: Duration = 1s,  // how long a second of the robots' time takes
+}
+
+// These robots run five times as fast as real ones, to keep the tests short.
+const brisk = Layout {
+  names: ["ada", "bo"],
+  lengths: [600, 600],
+  docks: 1,
+  first_mouth: 200,
+  build: Build { tray_cm: 400 },
+  tick: 200ms,
+}
+
+fn Layout.rows(self) -> List<Row> {
+  List.filled_by(@lengths.size, i => Row {
+    number: i + 1,
+    mouth: @first_mouth + 150 * i,
+    length: @lengths[i],
+  })
+}
+
+// Returns the text of FIELD.
+fn Layout.file(self) -> Text {
+  rows = @rows().map(row => "\{\"mouth_cm\": {row.mouth}, \"length_cm\": {row.length}}").join(",")
+  robots = @names.map(name => "\{\"name\": \"{name}\", \"address\": \"127.0.0.1:7400\"}").join(",")
   """
-
-fn new_world() -> World {
-  rows: List<Row> = [
-    Row { number: 1, mouth: 200, length: 600 },
-    Row { number: 2, mouth: 350, length: 600 },
-  ]
-  build = Build { tray_cm: 400 }
-  World.new(Field { rows, docks: 1 }, [Machine.new("ada", build), Machine.new("bo", build)])
+    \{"docks": {@docks}, "reserve_wh": 10, "rows": [{rows}], "robots": [{robots}]}
+    """
 }
 
-with Farm = new_world()
+// `with_field` lays this out.
+with Farm = World.new(Field { rows: [], docks: 0 }, [])
 
-// The robots run five times as fast as real ones, to keep the tests short.
-fn run_robots(tick: Duration = 200ms) {
-  listener = net.listen("127.0.0.1", net.Port(7400)) catch e { panic("can't listen: {e}") }
-  gateway.serve(listener, tick)
-}
-
-fn with_field(scene: fn()) {
+fn with_field(layout: Layout, scene: fn()) {
+  Farm.field = Field { rows: layout.rows(), docks: layout.docks }
+  Farm.picked = layout.lengths.map(length => List.filled(length, false))
+  Farm.machines = layout.names.map(name => Machine.new(name, layout.build))
   scenarios.run(
     main,
     autostart: false,
-    files: [("field.json", field_file)],
-    beside: () => run_robots(),
+    files: [("field.json", layout.file())],
+    beside: () => run_robots(layout),
     scene,
   )
 }
 
+fn run_robots(layout: Layout) {
+  listener = net.listen("127.0.0.1", net.Port(7400)) catch e { panic("can't listen: {e}") }
+  gateway.serve(listener, layout.tick)
+}
+
+fn put_in_dock(index: Size, dock: Int, mwh: Int = 40_000, tray_percent: Int = 0) {
+  Farm.machines[index].position = :dock(Dock { dock })
+  Farm.machines[index].charge = mwh * 100
+  Farm.machines[index].load_cm = 150 * tray_percent
+}
+
+// Starts the keeper, and returns when both robots are picking.
+fn start_picking() -> HostProcess {
+  keeper = start_command("field.json state")
+  wait(6s)
+  expect ["ada", "bo"].all(name => Farm.machine(name)?.order is some(:pick(_)))
+  keeper
+}
+
+fn start_keeper(more: Str = "") -> HostProcess {
+  start_command("field.json state --stuck-after 60s --account-every 24h {more}")
+}
+
+fn wait_to_hear(keeper: HostProcess, text: Str, limit: Duration) {
+  expect becomes_true(limit, () => keeper.stdout().contains(text))
+}
+
+// Returns all that the keeper says in the second after the line is typed.
+fn ask(keeper: HostProcess, line: Str) -> Text {
+  said = keeper.stdout().size
+  keeper.type_text("{line}\n")
+  wait(1s)
+  copy keeper.stdout()[said..]
+}
+
+fn saved_harvest() -> Harvest {
+  bytes.try_decode<Harvest>(read_file_bytes("state/harvest") else [])
+    else panic("the keeper has saved its harvest")
+}
+
+fn saved_totals() -> List<Duration> { saved_harvest().duties.map(duty => duty.timesheet.total()) }
+
+fn seconds_of_ada(heading: Activity) -> Int {
+  (saved_harvest().duties[0].timesheet.spent(heading) + 500ms).seconds()
+}
+
+fn finish_harvest() {
+  expect run_command("field.json state").exit_code == 0
+  expect Farm.unpicked_cm() == 0 and Farm.list_accidents() == []
+}
+
+fn expect_clean_end(keeper: HostProcess) {
+  expect keeper.wait_for_exit(1h) == 0
+  expect Farm.unpicked_cm() == 0 and Farm.list_accidents() == []
+}
+
 test "the field is picked, and the keeper ends with the robots home" with scenarios {
-  with_field(() => {
+  with_field(brisk, () => {
     run = run_command("field.json state --account-every 30s")
     expect run.exit_code == 0 and run.stderr == ""
     expect run.stdout.contains("ada is recalled, because a dock is free now")
@@ -74,15 +144,15 @@ test "a mistake in the field's file is refused, with its reason" with scenarios 
     (`"bo"`, `"b o"`, "has to be one word"),
     (":7400", "", "the address of ada has to be HOST:PORT"),
   )
-  with_field(() => {
-    write_file("field.json", field_file.replace(good, bad))
+  with_field(brisk, () => {
+    write_file("field.json", brisk.file().replace(good, bad))
     run = run_command("field.json state")
     expect run.exit_code == 2 and run.stdout == "" and run.stderr.contains(reason)
   })
 }
 
 test "wrong options are refused" with scenarios {
-  with_field(() => {
+  with_field(brisk, () => {
     expect run_command(
       each("", "field.json state --poll 0s", "field.json state --poll 6s")
     ).exit_code == 2
@@ -95,21 +165,8 @@ test "wrong options are refused" with scenarios {
   })
 }
 
-// Starts the keeper, and returns when both robots are picking.
-fn start_picking() -> HostProcess {
-  keeper = start_command("field.json state")
-  wait(6s)
-  expect ["ada", "bo"].all(name => Farm.machine(name)?.order is some(:pick(_)))
-  keeper
-}
-
-fn finish_harvest() {
-  expect run_command("field.json state").exit_code == 0
-  expect Farm.unpicked_cm() == 0 and Farm.list_accidents() == []
-}
-
 test "Ctrl-C stops the robots, and the next run carries on" with scenarios {
-  with_field(() => {
+  with_field(brisk, () => {
     keeper = start_picking()
     keeper.signal(:int)
     expect keeper.wait_for_exit(2s) == 130 and keeper.stderr() == ""
@@ -120,7 +177,7 @@ test "Ctrl-C stops the robots, and the next run carries on" with scenarios {
 }
 
 test "a robot that doesn't confirm the last stop is named" with scenarios {
-  with_field(() => {
+  with_field(brisk, () => {
     keeper = start_picking()
     _ = Farm.set_muted("bo", true)
     keeper.signal(:term)
@@ -130,7 +187,7 @@ test "a robot that doesn't confirm the last stop is named" with scenarios {
 }
 
 test "a silent robot still blocks its row after a power cut" with scenarios {
-  with_field(() => {
+  with_field(brisk, () => {
     _ = start_picking()
     _ = Farm.set_muted("bo", true)
     power_loss()
@@ -148,7 +205,7 @@ test "a silent robot still blocks its row after a power cut" with scenarios {
 }
 
 test "a job is on the disk before the robot hears of it" with scenarios {
-  with_field(() => {
+  with_field(brisk, () => {
     _ = start_command("field.json state")
     wait(1500ms)
     power_loss()
@@ -159,7 +216,7 @@ test "a job is on the disk before the robot hears of it" with scenarios {
 }
 
 test "a keeper that can't save stops the robots and says why" with scenarios {
-  with_field(() => {
+  with_field(brisk, () => {
     keeper = start_picking()
     set_disk_fault(:full)
     expect keeper.wait_for_exit(5s) == 1 and keeper.stderr().contains("state/harvest")
@@ -171,7 +228,7 @@ test "a keeper that can't save stops the robots and says why" with scenarios {
 
 test "whatever fails in the keeper's machine, the next run finishes safely" with scenarios {
   set_time_limit(120s)
-  with_field(() => {
+  with_field(brisk, () => {
     simulate(() => {
       keeper = start_command("field.json state")
       wait(4s)
@@ -183,7 +240,7 @@ test "whatever fails in the keeper's machine, the next run finishes safely" with
 }
 
 test "a second keeper can't use the same folder" with scenarios {
-  with_field(() => {
+  with_field(brisk, () => {
     _ = start_picking()
     second = run_command("field.json state")
     expect second.exit_code == 1 and second.stderr.contains("another keeper is using")
@@ -191,10 +248,10 @@ test "a second keeper can't use the same folder" with scenarios {
 }
 
 test "a saved harvest that's damaged or is another field's is left alone" with scenarios {
-  with_field(() => {
+  with_field(brisk, () => {
     start_picking().signal(:kill)
     (was, now) = each(("350", "400"), (`"bo"`, `"cy"`))
-    write_file("field.json", field_file.replace(was, now))
+    write_file("field.json", brisk.file().replace(was, now))
     expect run_command("field.json state").stderr.contains("was kept for other rows or robots")
 
     write_file("state/harvest", "x")
@@ -204,7 +261,7 @@ test "a saved harvest that's damaged or is another field's is left alone" with s
 }
 
 test "a picked field is only picked again for a new harvest" with scenarios {
-  with_field(() => {
+  with_field(brisk, () => {
     start_picking().signal(:kill)
     expect run_command("field.json state --new-harvest").stderr.contains("may still be picking")
     finish_harvest()
@@ -214,7 +271,7 @@ test "a picked field is only picked again for a new harvest" with scenarios {
 }
 
 test "once a silent robot is found, another finishes its row" with scenarios {
-  with_field(() => {
+  with_field(brisk, () => {
     keeper = start_picking()
     _ = Farm.set_muted("bo", true)
     wait(2m)
@@ -229,7 +286,7 @@ test "once a silent robot is found, another finishes its row" with scenarios {
 }
 
 test "finish ends the run with the robots home, and the next run picks the rest" with scenarios {
-  with_field(() => {
+  with_field(brisk, () => {
     keeper = start_picking()
     keeper.type_text("finish\n")
     expect keeper.wait_for_exit(1m) == 0 and Farm.unpicked_cm() > 0
@@ -239,7 +296,7 @@ test "finish ends the run with the robots home, and the next run picks the rest"
 }
 
 test "the robots are stopped if the supervisor's output is closed" with scenarios {
-  with_field(() => {
+  with_field(brisk, () => {
     keeper = start_picking()
     keeper.close_output()
     expect keeper.wait_for_exit(1m) == 1
@@ -248,7 +305,7 @@ test "the robots are stopped if the supervisor's output is closed" with scenario
 }
 
 test "a keeper that was frozen doesn't send the orders that it had planned" with scenarios {
-  with_field(() => {
+  with_field(brisk, () => {
     keeper = start_command("field.json state")
     wait(1500ms)
     main_host().pause(20s)
@@ -259,7 +316,7 @@ test "a keeper that was frozen doesn't send the orders that it had planned" with
 }
 
 test "nothing moves until a robot that has never answered is found" with scenarios {
-  with_field(() => {
+  with_field(brisk, () => {
     _ = Farm.set_muted("bo", true)
     keeper = start_command("field.json state")
     wait(20s)
@@ -274,9 +331,9 @@ test "nothing moves until a robot that has never answered is found" with scenari
 }
 
 test "a reserve that's raised between runs holds from the start of the next" with scenarios {
-  with_field(() => {
+  with_field(brisk, () => {
     start_picking().signal(:kill)
-    write_file("field.json", field_file.replace(`"reserve_wh": 10`, `"reserve_wh": 100`))
+    write_file("field.json", brisk.file().replace(`"reserve_wh": 10`, `"reserve_wh": 100`))
     keeper = start_command("field.json state")
     wait(1m)
     expect keeper.stdout().contains("ada is recalled, because its battery is low.")
@@ -284,14 +341,12 @@ test "a reserve that's raised between runs holds from the start of the next" wit
   })
 }
 
-fn saved_totals() -> List<Duration> { saved_harvest().duties.map(duty => duty.timesheet.total()) }
-
 test "the account holds all of each run's time, and none from between runs" with scenarios {
-  with_field(() => {
+  with_field(brisk, () => {
     // With the larger reserve no robot can afford a job, so they're all at rest.
     write_file(
       "field.json",
-      field_file.replace(`"reserve_wh": 10`, each(`"reserve_wh": 10`, `"reserve_wh": 100`)),
+      brisk.file().replace(`"reserve_wh": 10`, each(`"reserve_wh": 10`, `"reserve_wh": 100`)),
     )
     for runs in 1..=2 {
       keeper = start_command("field.json state --poll 5s --account-every 5s")
@@ -305,7 +360,7 @@ test "the account holds all of each run's time, and none from between runs" with
 }
 
 test "--silent-after says when a robot is reported as silent" with scenarios {
-  with_field(() => {
+  with_field(brisk, () => {
     _ = Farm.set_muted("bo", true)
     limit = each(4s, 20s)
     keeper = start_command("field.json state --silent-after {limit}")
@@ -316,22 +371,15 @@ test "--silent-after says when a robot is reported as silent" with scenarios {
   })
 }
 
-fn world_with_bo_in_dock_2() -> World {
-  var world = new_world()
-  world.machines[1].position = :dock(Dock { dock: 2 })
-  world.machines[1].charge = 38_000 * 100
-  world
-}
-
-test "a robot in a dock that's taken out of FIELD moves to one that's left"
-    with scenarios, Farm = world_with_bo_in_dock_2() {
-  with_field(() => {
-    write_file("field.json", field_file.replace(`"docks": 1`, `"docks": 2`))
+test "a robot in a dock that's taken out of FIELD moves to one that's left" with scenarios {
+  with_field(brisk, () => {
+    put_in_dock(1, dock: 2, mwh: 38_000)
+    write_file("field.json", brisk.file().replace(`"docks": 1`, `"docks": 2`))
     first = start_command("field.json state")
     wait(3s)
     first.signal(:kill)
 
-    write_file("field.json", field_file)
+    write_file("field.json", brisk.file())
     keeper = start_command("field.json state")
     expect becomes_true(10s, () => Farm.machine("bo")?.position == :yard)
     expect keeper.wait_for_exit(10m) == 0
@@ -359,70 +407,15 @@ test "a STATE folder from before stuck robots opens, with each time under its ol
   harvest = bytes.try_decode<Harvest>(saved) else panic("an old harvest can be read")
   seconds = Activity.all.map(heading => harvest.duties[1].timesheet.spent(heading).seconds())
   expect seconds == [2, 2, 2, 0, 0, 4]  // as that release printed them
-  with_field(() => {
+  with_field(brisk, () => {
     write_file("state/harvest", saved)
     run = run_command("field.json state")
     expect run.exit_code == 0 and run.stdout.contains("ada picks row 1, from 1.5 m")
   })
 }
 
-// These robots run at their real speed, in a field with these rows, and start full in the yard.
-fn with_real_field(names: [Str], lengths: [Int], docks: Int, scene: fn()) {
-  rows = List.filled_by(lengths.size, i => Row {
-    number: i + 1,
-    mouth: 500 + 150 * i,
-    length: lengths[i],
-  })
-
-  row_list = rows.map(row => "\{\"mouth_cm\": {row.mouth}, \"length_cm\": {row.length}}").join(",")
-  robots = names.map(name => "\{\"name\": \"{name}\", \"address\": \"127.0.0.1:7400\"}").join(",")
-  file = """
-    \{"docks": {docks}, "reserve_wh": 10, "rows": [{row_list}], "robots": [{robots}]}
-    """
-  Farm.field = Field { rows, docks }
-  Farm.picked = lengths.map(length => List.filled(length, false))
-  Farm.machines = names.map(name => Machine.new(name, Build {}))
-  scenarios.run(
-    main,
-    autostart: false,
-    files: [("field.json", file)],
-    beside: () => run_robots(tick: 1s),
-    scene,
-  )
-}
-
-fn start_keeper(more: Str = "") -> HostProcess {
-  start_command("field.json state --stuck-after 60s --account-every 24h {more}")
-}
-
-fn wait_to_hear(keeper: HostProcess, text: Str, limit: Duration) {
-  expect becomes_true(limit, () => keeper.stdout().contains(text))
-}
-
-// Returns all that the keeper says in the second after the line is typed.
-fn ask(keeper: HostProcess, line: Str) -> Text {
-  said = keeper.stdout().size
-  keeper.type_text("{line}\n")
-  wait(1s)
-  copy keeper.stdout()[said..]
-}
-
-fn saved_harvest() -> Harvest {
-  bytes.try_decode<Harvest>(read_file_bytes("state/harvest") else [])
-    else panic("the keeper has saved its harvest")
-}
-
-fn seconds_of_ada(heading: Activity) -> Int {
-  (saved_harvest().duties[0].timesheet.spent(heading) + 500ms).seconds()
-}
-
-fn expect_clean_end(keeper: HostProcess) {
-  expect keeper.wait_for_exit(1h) == 0
-  expect Farm.unpicked_cm() == 0 and Farm.list_accidents() == []
-}
-
 test "a stuck robot's row is cleared, and is finished once it's freed" with scenarios {
-  with_real_field(["ada", "bo", "cy"], [6000, 600], docks: 1, () => {
+  with_field(Layout { names: ["ada", "bo", "cy"], lengths: [6000, 600], docks: 1 }, () => {
     // Each robot stands at the start of a stretch, with the 3 m behind it picked.
     var harvest = harvest_with([:yard, :yard, :yard], rows: Farm.field.rows)
     for index, cm in [2000, 5000, 200] {
@@ -454,7 +447,7 @@ test "a stuck robot's row is cleared, and is finished once it's freed" with scen
 }
 
 test "a robot stays stuck through a kill and being carried home, until it's freed" with scenarios {
-  with_real_field(["ada", "bo"], [1500], docks: 1, () => {
+  with_field(Layout { names: ["ada", "bo"], lengths: [1500], docks: 1 }, () => {
     first = start_keeper()
     wait(30s)
     _ = Farm.set_jammed("ada", true)
@@ -486,7 +479,7 @@ test "a robot stays stuck through a kill and being carried home, until it's free
 
 test "a robot that sticks on the headland loses its job, and can fall silent and be found"
     with scenarios {
-  with_real_field(["ada", "bo"], [500], docks: 1, () => {
+  with_field(Layout { names: ["ada", "bo"], lengths: [500], docks: 1 }, () => {
     keeper = start_keeper()
     wait(5s)
     _ = Farm.set_jammed("ada", true)
@@ -512,15 +505,9 @@ test "a robot that sticks on the headland loses its job, and can fall silent and
   })
 }
 
-fn put_in_dock(index: Size, dock: Int, tray_percent: Int = 0) {
-  Farm.machines[index].position = :dock(Dock { dock })
-  Farm.machines[index].charge = 40_000 * 100
-  Farm.machines[index].load_cm = 150 * tray_percent
-}
-
 test "a dead dock is closed, and stays closed in the next harvest until it's opened"
     with scenarios {
-  with_real_field(["ada"], [300, 300], docks: 2, () => {
+  with_field(Layout { names: ["ada"], lengths: [300, 300], docks: 2 }, () => {
     put_in_dock(0, dock: 1, tray_percent: 50)
     _ = Farm.set_broken(1, true)
     first = start_keeper()
@@ -542,7 +529,7 @@ test "a dead dock is closed, and stays closed in the next harvest until it's ope
 }
 
 test "in a power cut the last dock stays open, and serves both robots afterward" with scenarios {
-  with_real_field(["ada", "bo"], [300], docks: 2, () => {
+  with_field(Layout { names: ["ada", "bo"], lengths: [300], docks: 2 }, () => {
     for dock in 1..=2 {
       put_in_dock(dock - 1, dock)
       _ = Farm.set_broken(dock, true)
@@ -564,7 +551,7 @@ test "in a power cut the last dock stays open, and serves both robots afterward"
 }
 
 test "a robot that won't charge closes one dock, and is stuck in the next" with scenarios {
-  with_real_field(["ada", "bo"], [3000], docks: 3, () => {
+  with_field(Layout { names: ["ada", "bo"], lengths: [3000], docks: 3 }, () => {
     put_in_dock(0, dock: 1)
     Farm.machines[0].build.charge_mwh = 0
     Farm.machines[1].build.tray_cm = 800
@@ -579,7 +566,7 @@ test "a robot that won't charge closes one dock, and is stuck in the next" with 
 }
 
 test "time for which the keeper was frozen doesn't close a dock" with scenarios {
-  with_real_field(["ada"], [300], docks: 2, () => {
+  with_field(Layout { names: ["ada"], lengths: [300], docks: 2 }, () => {
     put_in_dock(0, dock: 1)
     _ = Farm.set_broken(1, true)
     keeper = start_keeper()
@@ -592,7 +579,7 @@ test "time for which the keeper was frozen doesn't close a dock" with scenarios 
 }
 
 test "the limit is five minutes unless it's given" with scenarios {
-  with_real_field(["ada"], [300], docks: 1, () => {
+  with_field(Layout { names: ["ada"], lengths: [300], docks: 1 }, () => {
     _ = Farm.set_jammed("ada", true)
     keeper = start_command("field.json state")
     wait_to_hear(keeper, "ada picks row 1", 2s)
@@ -604,9 +591,8 @@ test "the limit is five minutes unless it's given" with scenarios {
 
 test "--quick-unload holds only for the run that it's given to" with scenarios {
   (option, percent) = each(("", 90), ("--quick-unload", 80))
-  with_real_field(["ada"], [300], docks: 1, () => {
-    put_in_dock(0, dock: 1, tray_percent: 100)
-    Farm.machines[0].charge = 75_000 * 100
+  with_field(Layout { names: ["ada"], lengths: [300], docks: 1 }, () => {
+    put_in_dock(0, dock: 1, mwh: 75_000, tray_percent: 100)
     first = start_keeper("--quick-unload")
     wait(5s)
     first.signal(:kill)
