@@ -1,7 +1,9 @@
 import /share/field { MilliwattHours, Percent, Place }
 import ./commands { obey }
 import ./robot { Reading, Report, Task }
-import ./samples { add_unheard, full, harvest_with, large, moving, stopped }
+import ./samples {
+  add_unheard, full, harvest_with, large, moving, out_of_reach, quick_round, round, stopped,
+}
 
 fn tasks_given(edit harvest: Harvest) -> List<Task> {
   _ = share_out(edit harvest)
@@ -318,4 +320,30 @@ test "nobody leaves for fruit while a dock is free, though an unheard robot bloc
   add_unheard(edit harvest)
   _ = share_out(edit harvest, quick_unload: true)
   expect harvest.robots().all(robot => robot.task is :idle)
+}
+
+test "if a robot misses a poll as it leaves, another rested one leaves, but no other gives way" {
+  (charges, second): ([MilliwattHours; 3], Task) =
+    each(([95_000, 95_000, 40_000], :go_to_yard), ([30_000, 20_000, 4999], :idle))
+  var harvest = harvest_with([:dock(1), :dock(2), :yard], rows: [out_of_reach], docks: 2)
+  (bo, cy) = (stopped(1, :dock(2), charges[1]), stopped(1, :yard, charges[2]))
+  for ada in [stopped(1, :dock(1), charges[0]), moving(2, :dock(1), charges[0])] {
+    expect round(edit harvest, [ada, bo, cy]).tasks == [:go_to_yard, :idle, :idle]
+  }
+
+  expect round(edit harvest, [none, bo, cy]).tasks == [:go_to_yard, second, :idle]
+}
+
+test "who leaves depends on whether the one that waits needs charge, has fruit or is in danger" {
+  (charge, tray, leaver) = each((40_000, 0, 0), (40_000, 10, 1), (4999, 0, 2))
+  var harvest = harvest_with([:dock(1), :dock(2), :dock(3), :yard], rows: [out_of_reach], docks: 3)
+  answers: [Report?] = [
+    stopped(1, :dock(1), 91_000),
+    stopped(1, :dock(2), 95_000),
+    stopped(1, :dock(3), 400_000, capacity: large),
+    stopped(1, :yard, charge, tray),
+  ]
+  var expected = List.filled(4, Task.idle)
+  expected[leaver] = :go_to_yard
+  expect quick_round(edit harvest, answers).tasks == expected
 }

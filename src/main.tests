@@ -1,13 +1,16 @@
 // These tests run the real main on a simulated machine, against simulated robots on its network.
 import bytes
 import codec
+import json
 import net
 import server/scenarios {
   CommandResult, HostProcess, becomes_true, main_host, power_loss, read_file, read_file_bytes,
   run_command, set_disk_fault, start_command, wait, write_file,
 }
+import streams
+import tasks
 import /share/field { Field, Row, Stretch }
-import /share/wire { Dock, InRow }
+import /share/wire { Dock, InRow, Poll }
 import ./practice/gateway { Farm }
 import ./practice/world { Build, Machine, World }
 import ./samples { harvest_with }
@@ -20,7 +23,8 @@ data Layout {
   docks: Int,
   first_mouth: Int = 500,
   build: Build = Build {},
-  tick: Duration = 1s,  // how long a second of the robots' time takes
+  tick: Duration = 1s,     // how long a second of the robots' time takes
+  hangs_up: Bool = false,  // The robots never move, and a muted one closes each connection.
 }
 
 // These robots run five times as fast as real ones, to keep the tests short.
@@ -31,6 +35,12 @@ const brisk = Layout {
   first_mouth: 200,
   build: Build { tray_cm: 400 },
   tick: 200ms,
+}
+
+// The only row is too far for anyone, and each robot keeps the charge that it's given.
+fn no_work(take names: List<Text>, docks: Int) -> Layout {
+  build = Build { standby_mwh: 0, charge_mwh: 0 }
+  Layout { names, lengths: [100], docks, first_mouth: 10_000_000, build }
 }
 
 fn Layout.rows(self) -> List<Row> {
@@ -68,7 +78,15 @@ fn with_field(layout: Layout, scene: fn()) {
 
 fn run_robots(layout: Layout) {
   listener = net.listen("127.0.0.1", net.Port(7400)) catch e { panic("can't listen: {e}") }
-  gateway.serve(listener, layout.tick)
+  if not layout.hangs_up { return gateway.serve(listener, layout.tick) }
+  tasks.workers(() => listener.next_client(), client => answer_or_hang_up(client) catch _ {})
+}
+
+fn answer_or_hang_up(client: net.Conn) {
+  var lines = streams.LineReader.new_fail_fast(wire.max_line_bytes)
+  if client.next_line(edit lines) and Farm.answer(json.decode<Poll>(lines.line())) is some(report) {
+    client.add("{json.encode(report)}\n")
+  }
 }
 
 fn put_in_dock(index: Size, dock: Int, mwh: Int = 40_000, tray_percent: Int = 0) {
@@ -99,6 +117,10 @@ fn ask(keeper: HostProcess, line: Str) -> Text {
   keeper.type_text("{line}\n")
   wait(1s)
   copy keeper.stdout()[said..]
+}
+
+fn from_base64(text: Str) -> List<u8> {
+  codec.from_base64(text.replace("\n", "")) else panic("it's base64")
 }
 
 fn saved_harvest() -> Harvest {
@@ -403,7 +425,7 @@ const old_harvest = """
 
 test "a STATE folder from before stuck robots opens, with each time under its old heading"
     with scenarios {
-  saved = codec.from_base64(old_harvest.replace("\n", "")) else panic("it's base64")
+  saved = from_base64(old_harvest)
   harvest = bytes.try_decode<Harvest>(saved) else panic("an old harvest can be read")
   seconds = Activity.all.map(heading => harvest.duties[1].timesheet.spent(heading).seconds())
   expect seconds == [2, 2, 2, 0, 0, 4]  // as that release printed them
@@ -603,5 +625,97 @@ test "--quick-unload holds only for the run that it's given to" with scenarios {
     expect Farm.machines[0].load_cm == 0
     expect (Farm.machines[0].charge / 100 - percent * 1000).abs() < 300
     expect_clean_end(keeper)
+  })
+}
+
+// An earlier release saved this, at the point where the next test kills its first run.
+const harvest_with_dock_owed = """
+  heUFR08kf3SGD9iDSwebf6+ZAUChA3ZrxbX59QEYZBqAlpijB04m+CbVVgmDjYMLuDHnAAAAggAA3bMC6gYAAAAAAAAAAAdH
+  DwB3jh4AAAAAALsDAAAA4OABAACCAADdswLqBgAAAAB+1S0AAAAAAAAAAAAAAAAAuwMAAADgwJLRAAAAggAA3bMC6gYAAAAA
+  ftUtAAAAAAAAAAAAAAAAALsDAAAA4OAAga+ZoQJ1WcCDg3ZrxbX59QEYZBqAlpihAmEKuBUYZACC2GkMixjIowuHAt8w1TVi
+  PII/dmvFeSR8bLd46CD6AENhZGGGyATaI+Qy0TqPTwj1AOAUAAAAGRAnAAOEkaWtyLvjKvoaoIYBABlg6sFxGgHAzeCGyATa
+  I+Qy0TqPTwj1AOAZkAEAAADAhn7AVKIAQmJvhsgE2iPkMtE6j08I9QDgFAAAABkQJwAChJGlrci74yr6GqCGARhgGdjWwGLG
+  wJIMhsgE2iPkMtE6j08I9QDgGZABAAAAwOv5wFSiAEJjeYbIBNoj5DLROo9PCPUA4BQAAAAZECcAAoSRpa3Iu+Mq+hqghgEA
+  GTB1wGLGwJIMhsgE2iPkMtE6j08I9QDgGZABAAAAwOv5wFSi
+  """
+
+test "a dock that was given up for fruit goes to that fruit after a kill" with scenarios {
+  with_field(no_work(["ada", "bo", "cy"], docks: 1), () => {
+    put_in_dock(0, dock: 1, mwh: 60_000)
+    Farm.machines[1].charge = 55_000 * 100
+    Farm.machines[1].load_cm = 150 * 96
+    Farm.machines[2].charge = 30_000 * 100
+    _ = Farm.set_jammed("ada", true)
+    first = start_keeper("--quick-unload")
+    wait(5s)
+    expect Farm.machine("ada")?.order == :go_to_yard
+    first.signal(:kill)
+
+    _ = Farm.set_jammed("ada", false)
+    expect becomes_true(5s, () => Farm.machine("ada")?.position == :yard)
+    if each(false, true) {
+      write_file("state/harvest", from_base64(harvest_with_dock_owed))
+    }
+
+    keeper = start_keeper("--quick-unload")
+    wait_to_hear(keeper, "bo goes to dock 1.", 5s)
+    expect keeper.stdout().count("goes to dock") == 1
+  })
+}
+
+test "a closed dock is unknown while it's out of FIELD, and still closed when it's put back"
+    with scenarios {
+  with_field(no_work(["ada"], docks: 2), () => {
+    first = start_keeper()
+    wait(3s)
+    expect ask(first, "close dock 2").contains("Dock 2 is closed")
+    first.signal(:kill)
+
+    write_file("field.json", no_work(["ada"], docks: 1).file())
+    second = start_keeper()
+    wait(3s)
+    account = ask(second, "account")
+    expect account.contains("Left to pick") and not account.contains("closed")
+    expect ask(second, "open dock 2").contains("No dock has that number.")
+    second.signal(:kill)
+
+    write_file("field.json", no_work(["ada"], docks: 2).file())
+    third = start_keeper()
+    wait(3s)
+    expect ask(third, "account").contains("Dock 2 is closed")
+  })
+}
+
+test "FIELD's first guesses only count in a new STATE folder" with scenarios {
+  (state, rates) = each(("state", "20/400"), ("state --new-harvest", "20/400"), ("new", "30/600"))
+  layout = no_work(["ada"], docks: 1)
+  with_field(layout, () => {
+    first = start_keeper()
+    wait(3s)
+    first.signal(:kill)
+
+    guesses = `"drive_mwh_per_m": 30, "pick_mwh_per_m": 600, "docks"`
+    write_file("field.json", layout.file().replace(`"docks"`, guesses))
+    keeper = start_command("field.json {state}")
+    wait(3s)
+    expect ask(keeper, "account").contains(rates)
+  })
+}
+
+test "the supervisor is told once what a robot that hangs up blocks, and why its poll failed"
+    with scenarios {
+  layout = Layout { names: ["ada"], lengths: [2000], docks: 1, first_mouth: 1000, hangs_up: true }
+  with_field(layout, () => {
+    put_in_dock(0, dock: 1, mwh: 100_000)
+    keeper = start_keeper()
+    wait(5s)
+    expect Farm.machine("ada")?.order is some(:pick(_))
+    _ = Farm.set_muted("ada", true)
+    wait(1m)
+    expect keeper.stdout().lines()[1..].map(line => line["09:00:00 ".size..]) == [
+      "ada picks row 1, from 0.0 m to 5.0 m.",
+      "ada is silent, and was last heard from dock 1. It blocks row 1 and dock 1 until it's found.",
+      "The last poll of ada failed: it hung up",
+    ]
   })
 }

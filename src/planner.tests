@@ -5,8 +5,8 @@ import ./energy { Gauge, Rate }
 import ./fleet { Fleet }
 import ./robot { Job, Reading, Report }
 import ./samples {
-  at, full, harvest_with, large, moving, pick, quick_round, round, row_1, row_2, stopped, stretch,
-  to_dock,
+  at, full, harvest_with, large, moving, out_of_reach, pick, quick_round, round, row_1, row_2,
+  stopped, stretch, to_dock,
 }
 
 // Ada is picking the far half of row 1 and Bo is behind her, both under order number 2.
@@ -531,8 +531,6 @@ test "after a wrong answer from far ahead, a picker is still stopped for a robot
   ada = moving(2, each(at(100), :headland(900)))
   expect round(edit harvest, [ada, stopped(3, at(1000))]).orders[0] == :stop
 }
-
-const out_of_reach = Row { number: 1, mouth: 1_000_000, length: 100 }
 
 test "a well-charged robot with no job leaves its dock for one that waits with fruit" {
   var harvest = harvest_with([:dock(1), :yard], rows: [out_of_reach])

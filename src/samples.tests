@@ -10,6 +10,7 @@ import ./robot { Reading, Report, Robot, Task }
 
 pub const row_1 = Row { number: 1, mouth: 1000, length: 10_000 }
 pub const row_2 = Row { number: 2, mouth: 1200, length: 10_000 }
+pub const out_of_reach = Row { number: 1, mouth: 10_000_000, length: 100 }
 
 // These are the capacities of the usual battery, and of two others.
 pub const full = 100_000
