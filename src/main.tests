@@ -144,18 +144,7 @@ fn expect_clean_end(keeper: HostProcess) {
   expect Farm.unpicked_cm() == 0 and Farm.list_accidents() == []
 }
 
-test "the field is picked, and the keeper ends with the robots home" with scenarios {
-  with_field(brisk, () => {
-    run = run_command("field.json state --account-every 30s")
-    expect run.exit_code == 0 and run.stderr == ""
-    expect run.stdout.contains("ada is recalled, because a dock is free now")
-    expect run.stdout.contains("bo is recalled, because its tray is full.")
-    expect run.stdout.contains("The robots are home.")
-    expect run.stdout.count("The account so far:") >= 3
-    expect run.stdout.ends_with("Left to pick: 0.0 m in 0 rows.\n\n")
-    expect Farm.unpicked_cm() == 0 and Farm.list_accidents() == []
-  })
-}
+// ---- FIELD and the options ----
 
 test "a mistake in the field's file is refused, with its reason" with scenarios {
   (good, bad, reason) = each(
@@ -187,6 +176,71 @@ test "wrong options are refused" with scenarios {
   })
 }
 
+test "--silent-after says when a robot is reported as silent" with scenarios {
+  with_field(brisk, () => {
+    _ = Farm.set_muted("bo", true)
+    limit = each(4s, 20s)
+    keeper = start_command("field.json state --silent-after {limit}")
+    wait(limit - 1s)
+    expect not keeper.stdout().contains("bo has never answered")
+    wait(3s)
+    expect keeper.stdout().contains("bo has never answered")
+  })
+}
+
+test "the limit is five minutes unless it's given" with scenarios {
+  with_field(Layout { names: ["ada"], lengths: [300], docks: 1 }, () => {
+    _ = Farm.set_jammed("ada", true)
+    keeper = start_command("field.json state")
+    wait_to_hear(keeper, "ada picks row 1", 2s)
+    wait(5m - 1s)
+    expect not keeper.stdout().contains("is stuck")
+    wait_to_hear(keeper, "ada is stuck at the yard.", 2s)
+  })
+}
+
+test "--quick-unload holds only for the run that it's given to" with scenarios {
+  (option, percent) = each(("", 90), ("--quick-unload", 80))
+  with_field(Layout { names: ["ada"], lengths: [300], docks: 1 }, () => {
+    put_in_dock(0, dock: 1, mwh: 75_000, tray_percent: 100)
+    first = start_keeper("--quick-unload")
+    wait(5s)
+    first.signal(:kill)
+
+    // The dock gives 5% in the time that it takes to unload.
+    keeper = start_keeper(option)
+    wait_to_hear(keeper, "ada picks row 1", 3m)
+    expect Farm.machines[0].load_cm == 0
+    expect (Farm.machines[0].charge / 100 - percent * 1000).abs() < 300
+    expect_clean_end(keeper)
+  })
+}
+
+// ---- How a run ends ----
+
+test "the field is picked, and the keeper ends with the robots home" with scenarios {
+  with_field(brisk, () => {
+    run = run_command("field.json state --account-every 30s")
+    expect run.exit_code == 0 and run.stderr == ""
+    expect run.stdout.contains("ada is recalled, because a dock is free now")
+    expect run.stdout.contains("bo is recalled, because its tray is full.")
+    expect run.stdout.contains("The robots are home.")
+    expect run.stdout.count("The account so far:") >= 3
+    expect run.stdout.ends_with("Left to pick: 0.0 m in 0 rows.\n\n")
+    expect Farm.unpicked_cm() == 0 and Farm.list_accidents() == []
+  })
+}
+
+test "finish ends the run with the robots home, and the next run picks the rest" with scenarios {
+  with_field(brisk, () => {
+    keeper = start_picking()
+    keeper.type_text("finish\n")
+    expect keeper.wait_for_exit(1m) == 0 and Farm.unpicked_cm() > 0
+    expect ["ada", "bo"].all(name => Farm.machine(name)?.position is some(:yard | :dock(_)))
+    finish_harvest()
+  })
+}
+
 test "Ctrl-C stops the robots, and the next run carries on" with scenarios {
   with_field(brisk, () => {
     keeper = start_picking()
@@ -208,31 +262,11 @@ test "a robot that doesn't confirm the last stop is named" with scenarios {
   })
 }
 
-test "a silent robot still blocks its row after a power cut" with scenarios {
+test "the robots are stopped if the supervisor's output is closed" with scenarios {
   with_field(brisk, () => {
-    _ = start_picking()
-    _ = Farm.set_muted("bo", true)
-    power_loss()
-
-    keeper = start_command("field.json state")
-    wait(2m)
-    expect keeper.stdout().contains("It blocks row 2 until it's found.")
-    expect keeper.stdout().contains("Row 1 is picked.")
-    expect not keeper.stdout().contains("picks row 2")
-
-    _ = Farm.set_muted("bo", false)
-    expect keeper.wait_for_exit(2m) == 0
-    expect Farm.unpicked_cm() == 0 and Farm.list_accidents() == []
-  })
-}
-
-test "a job is on the disk before the robot hears of it" with scenarios {
-  with_field(brisk, () => {
-    _ = start_command("field.json state")
-    wait(1500ms)
-    power_loss()
-    saved = bytes.try_decode<Harvest>(read_file_bytes("state/harvest") else [])
-    expect saved is some(harvest) and harvest.robots().all(robot => robot.task is :pick(_))
+    keeper = start_picking()
+    keeper.close_output()
+    expect keeper.wait_for_exit(1m) == 1
     expect ["ada", "bo"].all(name => Farm.machine(name)?.order == :stop)
   })
 }
@@ -248,6 +282,19 @@ test "a keeper that can't save stops the robots and says why" with scenarios {
   })
 }
 
+// ---- Kills, power cuts and freezes ----
+
+test "a job is on the disk before the robot hears of it" with scenarios {
+  with_field(brisk, () => {
+    _ = start_command("field.json state")
+    wait(1500ms)
+    power_loss()
+    saved = bytes.try_decode<Harvest>(read_file_bytes("state/harvest") else [])
+    expect saved is some(harvest) and harvest.robots().all(robot => robot.task is :pick(_))
+    expect ["ada", "bo"].all(name => Farm.machine(name)?.order == :stop)
+  })
+}
+
 test "whatever fails in the keeper's machine, the next run finishes safely" with scenarios {
   set_time_limit(120s)
   with_field(brisk, () => {
@@ -260,6 +307,32 @@ test "whatever fails in the keeper's machine, the next run finishes safely" with
     finish_harvest()
   })
 }
+
+test "a keeper that was frozen doesn't send the orders that it had planned" with scenarios {
+  with_field(brisk, () => {
+    keeper = start_command("field.json state")
+    wait(1500ms)
+    main_host().pause(20s)
+    expect becomes_true(30s, () => Farm.machine("ada")?.number != 2)
+    expect keeper.stdout().contains("ada picks row 1") and Farm.machine("ada")?.order == :stop
+    expect keeper.wait_for_exit(3m) == 0
+  })
+}
+
+test "time for which the keeper was frozen doesn't close a dock" with scenarios {
+  with_field(Layout { names: ["ada"], lengths: [300], docks: 2 }, () => {
+    put_in_dock(0, dock: 1)
+    _ = Farm.set_broken(1, true)
+    keeper = start_keeper()
+    wait(5s)
+    main_host().pause(5m)
+    wait(5m + 20s)
+    expect not keeper.stdout().contains("doing nothing")
+    wait_to_hear(keeper, "doing nothing", 40s)
+  })
+}
+
+// ---- What a STATE folder carries from one run to the next ----
 
 test "a second keeper can't use the same folder" with scenarios {
   with_field(brisk, () => {
@@ -292,77 +365,6 @@ test "a picked field is only picked again for a new harvest" with scenarios {
   })
 }
 
-test "once a silent robot is found, another finishes its row" with scenarios {
-  with_field(brisk, () => {
-    keeper = start_picking()
-    _ = Farm.set_muted("bo", true)
-    wait(2m)
-    expect keeper.stdout().contains("The last poll of bo failed: ")
-    expect not keeper.stdout().contains("ada picks row 2")
-
-    _ = Farm.carry_off("bo")
-    keeper.type_text("found bo\n")
-    expect keeper.wait_for_exit(2m) == 0 and keeper.stdout().contains("ada picks row 2")
-    expect Farm.unpicked_cm() == 0 and Farm.list_accidents() == []
-  })
-}
-
-test "finish ends the run with the robots home, and the next run picks the rest" with scenarios {
-  with_field(brisk, () => {
-    keeper = start_picking()
-    keeper.type_text("finish\n")
-    expect keeper.wait_for_exit(1m) == 0 and Farm.unpicked_cm() > 0
-    expect ["ada", "bo"].all(name => Farm.machine(name)?.position is some(:yard | :dock(_)))
-    finish_harvest()
-  })
-}
-
-test "the robots are stopped if the supervisor's output is closed" with scenarios {
-  with_field(brisk, () => {
-    keeper = start_picking()
-    keeper.close_output()
-    expect keeper.wait_for_exit(1m) == 1
-    expect ["ada", "bo"].all(name => Farm.machine(name)?.order == :stop)
-  })
-}
-
-test "a keeper that was frozen doesn't send the orders that it had planned" with scenarios {
-  with_field(brisk, () => {
-    keeper = start_command("field.json state")
-    wait(1500ms)
-    main_host().pause(20s)
-    expect becomes_true(30s, () => Farm.machine("ada")?.number != 2)
-    expect keeper.stdout().contains("ada picks row 1") and Farm.machine("ada")?.order == :stop
-    expect keeper.wait_for_exit(3m) == 0
-  })
-}
-
-test "nothing moves until a robot that has never answered is found" with scenarios {
-  with_field(brisk, () => {
-    _ = Farm.set_muted("bo", true)
-    keeper = start_command("field.json state")
-    wait(20s)
-    keeper.type_text("account\n")
-    wait(2s)
-    expect keeper.stdout().count("bo has never answered. It blocks every row and dock") == 2
-    expect Farm.machine("ada")?.position == :yard
-
-    keeper.type_text("found bo\n")
-    expect keeper.wait_for_exit(5m) == 0 and Farm.unpicked_cm() == 0
-  })
-}
-
-test "a reserve that's raised between runs holds from the start of the next" with scenarios {
-  with_field(brisk, () => {
-    start_picking().signal(:kill)
-    write_file("field.json", brisk.file().replace(`"reserve_wh": 10`, `"reserve_wh": 100`))
-    keeper = start_command("field.json state")
-    wait(1m)
-    expect keeper.stdout().contains("ada is recalled, because its battery is low.")
-    expect not keeper.stdout().contains("picks row")
-  })
-}
-
 test "the account holds all of each run's time, and none from between runs" with scenarios {
   with_field(brisk, () => {
     // With the larger reserve no robot can afford a job, so they're all at rest.
@@ -381,15 +383,30 @@ test "the account holds all of each run's time, and none from between runs" with
   })
 }
 
-test "--silent-after says when a robot is reported as silent" with scenarios {
+test "a reserve that's raised between runs holds from the start of the next" with scenarios {
   with_field(brisk, () => {
-    _ = Farm.set_muted("bo", true)
-    limit = each(4s, 20s)
-    keeper = start_command("field.json state --silent-after {limit}")
-    wait(limit - 1s)
-    expect not keeper.stdout().contains("bo has never answered")
+    start_picking().signal(:kill)
+    write_file("field.json", brisk.file().replace(`"reserve_wh": 10`, `"reserve_wh": 100`))
+    keeper = start_command("field.json state")
+    wait(1m)
+    expect keeper.stdout().contains("ada is recalled, because its battery is low.")
+    expect not keeper.stdout().contains("picks row")
+  })
+}
+
+test "FIELD's first guesses only count in a new STATE folder" with scenarios {
+  (state, rates) = each(("state", "20/400"), ("state --new-harvest", "20/400"), ("new", "30/600"))
+  layout = no_work(["ada"], docks: 1)
+  with_field(layout, () => {
+    first = start_keeper()
     wait(3s)
-    expect keeper.stdout().contains("bo has never answered")
+    first.signal(:kill)
+
+    guesses = `"drive_mwh_per_m": 30, "pick_mwh_per_m": 600, "docks"`
+    write_file("field.json", layout.file().replace(`"docks"`, guesses))
+    keeper = start_command("field.json {state}")
+    wait(3s)
+    expect ask(keeper, "account").contains(rates)
   })
 }
 
@@ -435,6 +452,111 @@ test "a STATE folder from before stuck robots opens, with each time under its ol
     expect run.exit_code == 0 and run.stdout.contains("ada picks row 1, from 1.5 m")
   })
 }
+
+// An earlier release saved this, at the point where the next test kills its first run.
+const harvest_with_dock_owed = """
+  heUFR08kf3SGD9iDSwebf6+ZAUChA3ZrxbX59QEYZBqAlpijB04m+CbVVgmDjYMLuDHnAAAAggAA3bMC6gYAAAAAAAAAAAdH
+  DwB3jh4AAAAAALsDAAAA4OABAACCAADdswLqBgAAAAB+1S0AAAAAAAAAAAAAAAAAuwMAAADgwJLRAAAAggAA3bMC6gYAAAAA
+  ftUtAAAAAAAAAAAAAAAAALsDAAAA4OAAga+ZoQJ1WcCDg3ZrxbX59QEYZBqAlpihAmEKuBUYZACC2GkMixjIowuHAt8w1TVi
+  PII/dmvFeSR8bLd46CD6AENhZGGGyATaI+Qy0TqPTwj1AOAUAAAAGRAnAAOEkaWtyLvjKvoaoIYBABlg6sFxGgHAzeCGyATa
+  I+Qy0TqPTwj1AOAZkAEAAADAhn7AVKIAQmJvhsgE2iPkMtE6j08I9QDgFAAAABkQJwAChJGlrci74yr6GqCGARhgGdjWwGLG
+  wJIMhsgE2iPkMtE6j08I9QDgGZABAAAAwOv5wFSiAEJjeYbIBNoj5DLROo9PCPUA4BQAAAAZECcAAoSRpa3Iu+Mq+hqghgEA
+  GTB1wGLGwJIMhsgE2iPkMtE6j08I9QDgGZABAAAAwOv5wFSi
+  """
+
+test "a dock that was given up for fruit goes to that fruit after a kill" with scenarios {
+  with_field(no_work(["ada", "bo", "cy"], docks: 1), () => {
+    put_in_dock(0, dock: 1, mwh: 60_000)
+    Farm.machines[1].charge = 55_000 * 100
+    Farm.machines[1].load_cm = 150 * 96
+    Farm.machines[2].charge = 30_000 * 100
+    _ = Farm.set_jammed("ada", true)
+    first = start_keeper("--quick-unload")
+    wait(5s)
+    expect Farm.machine("ada")?.order == :go_to_yard
+    first.signal(:kill)
+
+    _ = Farm.set_jammed("ada", false)
+    expect becomes_true(5s, () => Farm.machine("ada")?.position == :yard)
+    if each(false, true) {
+      write_file("state/harvest", from_base64(harvest_with_dock_owed))
+    }
+
+    keeper = start_keeper("--quick-unload")
+    wait_to_hear(keeper, "bo goes to dock 1.", 5s)
+    expect keeper.stdout().count("goes to dock") == 1
+  })
+}
+
+// ---- Silent robots ----
+
+test "the supervisor is told once what a robot that hangs up blocks, and why its poll failed"
+    with scenarios {
+  layout = Layout { names: ["ada"], lengths: [2000], docks: 1, first_mouth: 1000, hangs_up: true }
+  with_field(layout, () => {
+    put_in_dock(0, dock: 1, mwh: 100_000)
+    keeper = start_keeper()
+    wait(5s)
+    expect Farm.machine("ada")?.order is some(:pick(_))
+    _ = Farm.set_muted("ada", true)
+    wait(1m)
+    expect keeper.stdout().lines()[1..].map(line => line["09:00:00 ".size..]) == [
+      "ada picks row 1, from 0.0 m to 5.0 m.",
+      "ada is silent, and was last heard from dock 1. It blocks row 1 and dock 1 until it's found.",
+      "The last poll of ada failed: it hung up",
+    ]
+  })
+}
+
+test "once a silent robot is found, another finishes its row" with scenarios {
+  with_field(brisk, () => {
+    keeper = start_picking()
+    _ = Farm.set_muted("bo", true)
+    wait(2m)
+    expect keeper.stdout().contains("The last poll of bo failed: ")
+    expect not keeper.stdout().contains("ada picks row 2")
+
+    _ = Farm.carry_off("bo")
+    keeper.type_text("found bo\n")
+    expect keeper.wait_for_exit(2m) == 0 and keeper.stdout().contains("ada picks row 2")
+    expect Farm.unpicked_cm() == 0 and Farm.list_accidents() == []
+  })
+}
+
+test "a silent robot still blocks its row after a power cut" with scenarios {
+  with_field(brisk, () => {
+    _ = start_picking()
+    _ = Farm.set_muted("bo", true)
+    power_loss()
+
+    keeper = start_command("field.json state")
+    wait(2m)
+    expect keeper.stdout().contains("It blocks row 2 until it's found.")
+    expect keeper.stdout().contains("Row 1 is picked.")
+    expect not keeper.stdout().contains("picks row 2")
+
+    _ = Farm.set_muted("bo", false)
+    expect keeper.wait_for_exit(2m) == 0
+    expect Farm.unpicked_cm() == 0 and Farm.list_accidents() == []
+  })
+}
+
+test "nothing moves until a robot that has never answered is found" with scenarios {
+  with_field(brisk, () => {
+    _ = Farm.set_muted("bo", true)
+    keeper = start_command("field.json state")
+    wait(20s)
+    keeper.type_text("account\n")
+    wait(2s)
+    expect keeper.stdout().count("bo has never answered. It blocks every row and dock") == 2
+    expect Farm.machine("ada")?.position == :yard
+
+    keeper.type_text("found bo\n")
+    expect keeper.wait_for_exit(5m) == 0 and Farm.unpicked_cm() == 0
+  })
+}
+
+// ---- Stuck robots ----
 
 test "a stuck robot's row is cleared, and is finished once it's freed" with scenarios {
   with_field(Layout { names: ["ada", "bo", "cy"], lengths: [6000, 600], docks: 1 }, () => {
@@ -527,6 +649,8 @@ test "a robot that sticks on the headland loses its job, and can fall silent and
   })
 }
 
+// ---- Dead and closed docks ----
+
 test "a dead dock is closed, and stays closed in the next harvest until it's opened"
     with scenarios {
   with_field(Layout { names: ["ada"], lengths: [300, 300], docks: 2 }, () => {
@@ -587,82 +711,6 @@ test "a robot that won't charge closes one dock, and is stuck in the next" with 
   })
 }
 
-test "time for which the keeper was frozen doesn't close a dock" with scenarios {
-  with_field(Layout { names: ["ada"], lengths: [300], docks: 2 }, () => {
-    put_in_dock(0, dock: 1)
-    _ = Farm.set_broken(1, true)
-    keeper = start_keeper()
-    wait(5s)
-    main_host().pause(5m)
-    wait(5m + 20s)
-    expect not keeper.stdout().contains("doing nothing")
-    wait_to_hear(keeper, "doing nothing", 40s)
-  })
-}
-
-test "the limit is five minutes unless it's given" with scenarios {
-  with_field(Layout { names: ["ada"], lengths: [300], docks: 1 }, () => {
-    _ = Farm.set_jammed("ada", true)
-    keeper = start_command("field.json state")
-    wait_to_hear(keeper, "ada picks row 1", 2s)
-    wait(5m - 1s)
-    expect not keeper.stdout().contains("is stuck")
-    wait_to_hear(keeper, "ada is stuck at the yard.", 2s)
-  })
-}
-
-test "--quick-unload holds only for the run that it's given to" with scenarios {
-  (option, percent) = each(("", 90), ("--quick-unload", 80))
-  with_field(Layout { names: ["ada"], lengths: [300], docks: 1 }, () => {
-    put_in_dock(0, dock: 1, mwh: 75_000, tray_percent: 100)
-    first = start_keeper("--quick-unload")
-    wait(5s)
-    first.signal(:kill)
-
-    // The dock gives 5% in the time that it takes to unload.
-    keeper = start_keeper(option)
-    wait_to_hear(keeper, "ada picks row 1", 3m)
-    expect Farm.machines[0].load_cm == 0
-    expect (Farm.machines[0].charge / 100 - percent * 1000).abs() < 300
-    expect_clean_end(keeper)
-  })
-}
-
-// An earlier release saved this, at the point where the next test kills its first run.
-const harvest_with_dock_owed = """
-  heUFR08kf3SGD9iDSwebf6+ZAUChA3ZrxbX59QEYZBqAlpijB04m+CbVVgmDjYMLuDHnAAAAggAA3bMC6gYAAAAAAAAAAAdH
-  DwB3jh4AAAAAALsDAAAA4OABAACCAADdswLqBgAAAAB+1S0AAAAAAAAAAAAAAAAAuwMAAADgwJLRAAAAggAA3bMC6gYAAAAA
-  ftUtAAAAAAAAAAAAAAAAALsDAAAA4OAAga+ZoQJ1WcCDg3ZrxbX59QEYZBqAlpihAmEKuBUYZACC2GkMixjIowuHAt8w1TVi
-  PII/dmvFeSR8bLd46CD6AENhZGGGyATaI+Qy0TqPTwj1AOAUAAAAGRAnAAOEkaWtyLvjKvoaoIYBABlg6sFxGgHAzeCGyATa
-  I+Qy0TqPTwj1AOAZkAEAAADAhn7AVKIAQmJvhsgE2iPkMtE6j08I9QDgFAAAABkQJwAChJGlrci74yr6GqCGARhgGdjWwGLG
-  wJIMhsgE2iPkMtE6j08I9QDgGZABAAAAwOv5wFSiAEJjeYbIBNoj5DLROo9PCPUA4BQAAAAZECcAAoSRpa3Iu+Mq+hqghgEA
-  GTB1wGLGwJIMhsgE2iPkMtE6j08I9QDgGZABAAAAwOv5wFSi
-  """
-
-test "a dock that was given up for fruit goes to that fruit after a kill" with scenarios {
-  with_field(no_work(["ada", "bo", "cy"], docks: 1), () => {
-    put_in_dock(0, dock: 1, mwh: 60_000)
-    Farm.machines[1].charge = 55_000 * 100
-    Farm.machines[1].load_cm = 150 * 96
-    Farm.machines[2].charge = 30_000 * 100
-    _ = Farm.set_jammed("ada", true)
-    first = start_keeper("--quick-unload")
-    wait(5s)
-    expect Farm.machine("ada")?.order == :go_to_yard
-    first.signal(:kill)
-
-    _ = Farm.set_jammed("ada", false)
-    expect becomes_true(5s, () => Farm.machine("ada")?.position == :yard)
-    if each(false, true) {
-      write_file("state/harvest", from_base64(harvest_with_dock_owed))
-    }
-
-    keeper = start_keeper("--quick-unload")
-    wait_to_hear(keeper, "bo goes to dock 1.", 5s)
-    expect keeper.stdout().count("goes to dock") == 1
-  })
-}
-
 test "a closed dock is unknown while it's out of FIELD, and still closed when it's put back"
     with scenarios {
   with_field(no_work(["ada"], docks: 2), () => {
@@ -683,39 +731,5 @@ test "a closed dock is unknown while it's out of FIELD, and still closed when it
     third = start_keeper()
     wait(3s)
     expect ask(third, "account").contains("Dock 2 is closed")
-  })
-}
-
-test "FIELD's first guesses only count in a new STATE folder" with scenarios {
-  (state, rates) = each(("state", "20/400"), ("state --new-harvest", "20/400"), ("new", "30/600"))
-  layout = no_work(["ada"], docks: 1)
-  with_field(layout, () => {
-    first = start_keeper()
-    wait(3s)
-    first.signal(:kill)
-
-    guesses = `"drive_mwh_per_m": 30, "pick_mwh_per_m": 600, "docks"`
-    write_file("field.json", layout.file().replace(`"docks"`, guesses))
-    keeper = start_command("field.json {state}")
-    wait(3s)
-    expect ask(keeper, "account").contains(rates)
-  })
-}
-
-test "the supervisor is told once what a robot that hangs up blocks, and why its poll failed"
-    with scenarios {
-  layout = Layout { names: ["ada"], lengths: [2000], docks: 1, first_mouth: 1000, hangs_up: true }
-  with_field(layout, () => {
-    put_in_dock(0, dock: 1, mwh: 100_000)
-    keeper = start_keeper()
-    wait(5s)
-    expect Farm.machine("ada")?.order is some(:pick(_))
-    _ = Farm.set_muted("ada", true)
-    wait(1m)
-    expect keeper.stdout().lines()[1..].map(line => line["09:00:00 ".size..]) == [
-      "ada picks row 1, from 0.0 m to 5.0 m.",
-      "ada is silent, and was last heard from dock 1. It blocks row 1 and dock 1 until it's found.",
-      "The last poll of ada failed: it hung up",
-    ]
   })
 }
