@@ -203,17 +203,27 @@ fn Trial.play(edit self, seconds: Int) {
   for _ in 0..seconds / @poll_seconds { @play_round() }
 }
 
-// Once there's nothing more for the keeper to do, it has five minutes to end the run.
-fn Trial.play_to_end(edit self) {
-  var last_busy = @seconds
+// Calls `play_one` for each round of the harvest, which has to end in time with every row picked.
+fn Trial.play_until_over(edit self, limit: Duration, play_one: fn(edit Trial)) {
   while not planner.is_over(@harvest) {
-    @help()
-    @play_round()
-    if not (@world.machines.all(is_put_away) and @harvest.crop.is_picked()) { last_busy = @seconds }
-    expect @seconds < 24 * 3600 and @seconds - last_busy < 300
+    play_one(edit self)
+    expect @seconds < limit.seconds()
   }
 
   expect @world.unpicked_cm() == 0
+}
+
+// Once there's nothing more for the keeper to do, it has five minutes to end the run.
+fn Trial.play_to_end(edit self) {
+  var last_busy = @seconds
+  @play_until_over(24h, (edit it) => {
+    it.help()
+    it.play_round()
+    is_done = it.world.machines.all(is_put_away) and it.harvest.crop.is_picked()
+    if not is_done { last_busy = it.seconds }
+    expect it.seconds - last_busy < 300
+  })
+
   expect @world.machines.all(machine => machine.position is :yard | :dock(_))
   for machine in @world.machines {
     if machine.position is :dock(at) { expect at.dock <= @world.field.docks }
@@ -566,12 +576,10 @@ fn Trial.says_too_far(self) -> Bool { account(@harvest).contains("too far") }
 
 test "a robot at 92% charges on for a row that needs 95%, which is never called too far" {
   var trial = distant_row(188_000, [92])
-  while not planner.is_over(trial.harvest) {
-    trial.play_round()
-    expect not trial.says_too_far() and trial.seconds < 3 * 3600
-  }
-
-  expect trial.world.unpicked_cm() == 0
+  trial.play_until_over(3h, (edit it) => {
+    it.play_round()
+    expect not it.says_too_far()
+  })
 }
 
 test "a row that a full robot can't reach is called too far, and nobody is sent anywhere" {
@@ -651,12 +659,7 @@ test "a field is picked without help, whenever one of its docks dies" (
   trial.loss_percent = loss
   trial.play(minutes * 60)
   trial.suffer(:dock_breaks(dock))
-  while not planner.is_over(trial.harvest) {
-    trial.play_round()
-    expect trial.seconds < 3 * 3600
-  }
-
-  expect trial.world.unpicked_cm() == 0
+  trial.play_until_over(3h, (edit it) => it.play_round())
 }
 
 test "with quick unloading, a heavy crop is picked sooner, and with less than half the waiting" {
@@ -689,7 +692,7 @@ test "a low robot doesn't run flat behind an endless line of robots that only un
   expect trial.world.machines[0].charge > reserve * 100
 }
 
-// There's one row and one dock, and polls are a second apart, as in the tickets' cases.
+// There's one row and one dock, and polls are a second apart.
 fn one_row(builds: [Build], mouth: Int, length: Int, seed: Int = 0) -> Trial {
   Trial {
     ..Trial.new(builds, rows: 1, length, docks: 1, seed, first_mouth: mouth),
@@ -719,20 +722,19 @@ test "two robots share a row of 300 m, and neither is turned back on its way in"
   var trial = one_row([Build {}; 2], mouth: 1000, length: 30_000)
   trial.harvest = new_harvest(trial.world, pick_guess: 500)
   var is_to_be_lost = each(false, true)
-  while not planner.is_over(trial.harvest) {
-    trial.play_round_without_turning_back()
-    expect trial.seconds < 6 * 3600
+  trial.play_until_over(6h, (edit it) => {
+    it.play_round_without_turning_back()
     if is_to_be_lost
-        and trial.harvest.duties[0].recall is not none
-        and trial.world.machines[0].position is :headland(_) {
+        and it.harvest.duties[0].recall is not none
+        and it.world.machines[0].position is :headland(_) {
       is_to_be_lost = false
-      expect trial.world.carry_off("r0")
-      for _ in 0..30 { trial.play_round_without_turning_back() }
-      trial.typed.push("found r0")
+      expect it.world.carry_off("r0")
+      for _ in 0..30 { it.play_round_without_turning_back() }
+      it.typed.push("found r0")
     }
-  }
+  })
 
-  expect trial.world.unpicked_cm() == 0 and not is_to_be_lost
+  expect not is_to_be_lost
 }
 
 type Meters = Int where 1 <= it <= 300
@@ -766,13 +768,11 @@ test "a robot that uses no more than its rates say is never turned back for lack
 }
 
 fn Trial.play_to_end_within_reach(edit self) {
-  while not planner.is_over(@harvest) {
-    @help()
-    @play_round()
-    expect not is_too_far(@harvest.crop.rows[0], @harvest.robots()) and @seconds < 12 * 3600
-  }
-
-  expect @world.unpicked_cm() == 0
+  @play_until_over(12h, (edit it) => {
+    it.help()
+    it.play_round()
+    expect not is_too_far(it.harvest.crop.rows[0], it.harvest.robots())
+  })
 }
 
 test "a robot whose battery readings waver by 1% picks an easy row, even if it's thirsty" {
