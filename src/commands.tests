@@ -1,6 +1,6 @@
 import /share/wire { Order }
 import ./planner
-import ./robot { Report }
+import ./report { Report }
 import ./samples { harvest_with, long_round, moving, round, row_1, stopped, to_dock }
 
 test "only a silent robot can be marked as found" {

@@ -4,7 +4,9 @@ import ./crop { is_unpicked }
 import ./energy { Rate }
 import ./fleet { entry_depth, forgets_nothing }
 import ./harvest { Harvest, sends_none_out_too_soon, sends_none_to_closed_docks, stays_in_field }
-import ./robot { Job, Reading, Robot }
+import ./report { Reading }
+import ./robot { Robot }
+import ./task { Job }
 import ./timesheet { is_rested, is_well_charged }
 
 // A shorter job is only given if it finishes its stretch.

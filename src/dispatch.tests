@@ -1,5 +1,5 @@
-import ./robot { Task }
 import ./samples { full, harvest_with, moving, row_1, row_2, stopped, stretch }
+import ./task { Task }
 
 fn job(row: Row, from: Centimeters, to: Centimeters, reached: Centimeters = 0) -> Task {
   :pick(Job { row, stretch: stretch(from, to), reached, stood: reached })

@@ -1,9 +1,10 @@
 import /share/field { MilliwattHours, Percent, Place }
 import ./commands { obey }
-import ./robot { Reading, Report, Task }
+import ./report { Reading, Report }
 import ./samples {
   add_unheard, full, harvest_with, large, moving, out_of_reach, quick_round, round, stopped,
 }
+import ./task { Task }
 
 fn tasks_given(edit harvest: Harvest) -> List<Task> {
   _ = share_out(edit harvest)

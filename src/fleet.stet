@@ -4,7 +4,9 @@
 // As on a railway, a robot that moves in a row has its piece of the row to itself.
 import bytes { Bytes }
 import /share/field { Centimeters, MilliwattHours, Place, Row, Stretch }
-import ./robot { Job, Report, Robot, Task, can_afford, is_only_freed, is_task_after, still_blocks }
+import ./report { Report }
+import ./robot { Robot, can_afford, is_only_freed, is_task_after, still_blocks }
+import ./task { Job, Task }
 
 // How far a robot may back up to the start of a job.
 const max_backing = 100

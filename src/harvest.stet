@@ -3,7 +3,9 @@ import bytes { Bytes }
 import /share/field { Field, Row, Stretch }
 import ./crop { Crop, includes, is_unpicked, is_untouched }
 import ./fleet { Fleet, keeps_settings }
-import ./robot { Report, Robot, Task, is_task_after, still_blocks }
+import ./report { Report }
+import ./robot { Robot, is_task_after, still_blocks }
+import ./task { Task }
 import ./timesheet { Activity, Timesheet, activity }
 
 // `duties` has one entry for each of the fleet's robots, in the same order.

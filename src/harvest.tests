@@ -1,6 +1,6 @@
-import /share/field { Place, Stretch }
-import ./robot { Job }
+import /share/field { Place }
 import ./samples { harvest_with, moving, row_1, row_2, stopped, stretch }
+import ./task { Job }
 
 fn picking_far_half() -> Harvest {
   var harvest = harvest_with([:yard])

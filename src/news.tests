@@ -1,5 +1,5 @@
 import ./planner
-import ./robot { Report }
+import ./report { Report }
 import ./samples { harvest_with, long_round, moving, round, row_1, stopped }
 
 test "each change is told once" {

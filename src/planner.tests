@@ -3,11 +3,12 @@ import /share/wire { Order }
 import ./account { account }
 import ./energy { Gauge, Rate }
 import ./fleet { Fleet }
-import ./robot { Job, Reading, Report }
+import ./report { Reading, Report }
 import ./samples {
   at, full, harvest_with, large, moving, out_of_reach, pick, quick_round, round, row_1, row_2,
   stopped, stretch, to_dock,
 }
+import ./task { Job }
 
 // Ada is picking the far half of row 1 and Bo is behind her, both under order number 2.
 fn shared_row() -> Harvest {

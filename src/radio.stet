@@ -6,7 +6,7 @@ import streams
 import tasks
 import /share/field { Field }
 import /share/wire { Poll }
-import ./robot { Report }
+import ./report { Report }
 
 pub type Answer = heard(Report) | unheard(why: Text)
 

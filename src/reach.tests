@@ -1,6 +1,7 @@
 import /share/field { Row }
-import ./robot { Job, Report, Task }
+import ./report { Report }
 import ./samples { add_unheard, full, harvest_with, long_round, round, row_1, stopped, stretch }
+import ./task { Job, Task }
 
 // A sample robot needs 94,567 mWh to be sent here.
 const far_row = Row { number: 2, mouth: 380_000, length: 100 }

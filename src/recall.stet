@@ -7,7 +7,9 @@ import ./harvest {
   sends_none_to_closed_docks, stays_in_field,
 }
 import ./reach { far_work, needs_dock }
-import ./robot { Job, Reading, Robot }
+import ./report { Reading }
+import ./robot { Robot }
+import ./task { Job }
 import ./timesheet { is_rested }
 
 // A little room is left for what's picked between the report and the stop.

@@ -14,7 +14,8 @@ import ./planner
 import ./practice/world { Build, Machine, World }
 import ./reach { is_too_far }
 import ./recall
-import ./robot { Report, Robot }
+import ./report { Report }
+import ./robot { Robot }
 import ./timesheet { Activity }
 import ./watch { Watch }
 

@@ -3,110 +3,11 @@
 // Polls get lost and arrive late, so a robot keeps its task, and with it the row or the dock that
 // the task uses, until it confirms that it has stopped under the latest order number.
 import bytes { Bytes }
-import /share/field { Centimeters, Field, MilliwattHours, Percent, Place, Row, Stretch }
-import /share/wire { Dock, OrderNumber, Pick, Poll }
+import /share/field { Centimeters, MilliwattHours, Place }
+import /share/wire { Pick, Poll }
 import ./energy { Budget, Gauge, Rate }
-
-pub data Reading { place: Place, charge: MilliwattHours, capacity: MilliwattHours, tray: Percent }
-  where capacity > 0
-
-pub data Report { number: OrderNumber, is_stopped: Bool, reading: Reading }
-
-// How far past a row's end a robot may say that it is. To believe a wilder report would be to cross
-// off its whole job, and to take the row for empty.
-const max_overshoot = 100
-
-// Returns none if the report names a place that the field can't have. A dock above the field's last
-// is believed, since a robot may have been in it when it was taken out of FIELD.
-pub fn Report.from_wire(sent: wire.Report, field: Field) -> Report? {
-  claim if result is some(report) {
-    report.number == sent.number
-      and report.is_stopped == sent.stopped
-      and is_same_place(sent.place, report.reading.place, field)
-      and report.reading.charge == sent.battery_mwh
-      and report.reading.capacity == sent.capacity_mwh
-      and report.reading.tray == sent.tray_percent
-  }
-
-  claim (result is not none) == match sent.place {
-    :yard | :headland(_) => true
-    :dock(at) => at.dock >= 1
-    :row(at) => field.row(at.row) is some(row) and at.cm <= row.length + 100
-  }
-
-  place: Place = match sent.place {
-    :yard => :yard
-    :dock(at) => if at.dock >= 1 { :dock(at.dock) } else { return none }
-    :headland(at) => :headland(at.cm)
-    :row(at) => {
-      row = try field.row(at.row)
-      if at.cm > row.length + max_overshoot { return none }
-      :row(row, at.cm)
-    }
-  }
-
-  reading = Reading {
-    place,
-    charge: sent.battery_mwh,
-    capacity: sent.capacity_mwh,
-    tray: sent.tray_percent,
-  }
-
-  Report { number: sent.number, is_stopped: sent.stopped, reading }
-}
-
-spec fn is_same_place(sent: wire.Position, place: Place, field: Field) -> Bool {
-  match place {
-    :yard => sent is :yard
-    :dock(dock) => sent is :dock(at) and at.dock == dock
-    :headland(along) => sent is :headland(at) and at.cm == along
-    :row(row, depth) =>
-      sent is :row(at) and at.row == row.number and at.cm == depth and field.rows.has(row)
-  }
-}
-
-pub data Job {
-  row: Row,
-  stretch: Stretch,
-  reached: Centimeters,         // The robot has given up the row short of here, for others to use.
-  stood: Centimeters = 0,       // how far into the row it was when it was given the job
-  cautious_rate: Rate? = none,  // for driving, if the job was costed at more than the robot's rate
-} where reached <= stretch.to
-
-// The job begins by backing up, and the robot isn't yet known to have done that.
-pub fn Job.may_back_up(self) -> Bool { @reached < @stood }
-
-// How far a robot that stands still may seem to move.
-const max_slip = 10
-
-// Returns where the picked part of the job ends, if the robot is at this depth.
-pub fn Job.picked_to(self, depth: Centimeters) -> Centimeters {
-  if @is_past_backing(depth) { depth.clamp(@stretch.from, @stretch.to) } else { @stretch.from }
-}
-
-// A robot that was to back up may not have begun, until it's clearly deeper than it stood.
-fn Job.is_past_backing(self, depth: Centimeters) -> Bool {
-  @stood <= @stretch.from or depth > @stood + max_slip or depth >= @stretch.to
-}
-
-pub type Task =
-  | idle
-  | pick(Job)
-  | leave_row(Row, Centimeters)  // from this depth
-  | go_to_yard
-  | dock(Int)
-  | unknown  // It may be on an order that this keeper has no record of.
-
-// The part of a row that a task lets its robot move in.
-pub data Track { row: Int, near: Centimeters, far: Centimeters }
-
-pub fn Task.track(self) -> Track? {
-  match self {
-    :pick(job) => Track { row: job.row.number, near: job.reached, far: job.stretch.to }
-    :leave_row(row, depth) => Track { row: row.number, near: 0, far: depth }
-    :idle | :go_to_yard | :dock(_) | :unknown => none
-  }
-}
+import ./report { Reading, Report }
+import ./task { Job, Task, Track, is_continued }
 
 pub type Phase =
   | to_send    // The next poll carries the task's order.
@@ -285,17 +186,6 @@ pub fn Robot.poll(self) -> Poll {
   Poll { robot: @name, number: @number, order }
 }
 
-fn Task.order(self) -> wire.Order {
-  match self {
-    :idle | :unknown => :stop
-    :pick(job) =>
-      :pick(Pick { row: job.row.number, from_cm: job.stretch.from, to_cm: job.stretch.to })
-    :leave_row(_, _) => :leave_row
-    :go_to_yard => :go_to_yard
-    :dock(dock) => :dock(Dock { dock })
-  }
-}
-
 // Gives the robot a task. Whether the other robots allow that is for the fleet to say.
 pub fn Robot.assign(edit self, task: Task) {
   proved require @is_ready()
@@ -371,29 +261,6 @@ pub spec fn is_task_after(before: Robot, report: Report, task: Task) -> Bool {
   is_continued(before.task, task, report.reading.place)
 }
 
-// It's the same task, but a picker may have given up the part of its row that it has passed.
-spec fn is_continued(before: Task, after: Task, place: Place) -> Bool {
-  after == before
-    or (before is :pick(was)
-      and after is :pick(now)
-      and now.row == was.row
-      and now.stretch == was.stretch
-      and now.stood == was.stood
-      and now.cautious_rate == was.cautious_rate
-      and place is :row(row, depth)
-      and row.number == was.row.number
-      and (was.stood <= was.stretch.from or depth > was.stood + 10 or depth >= was.stretch.to)
-      and was.reached <= now.reached <= min(depth, was.stretch.to))
-}
-
-fn Task.advance(edit self, place: Place) {
-  if edit self is :pick(job)
-      and place.depth_in(job.row.number) is some(depth)
-      and job.is_past_backing(depth) {
-    job.reached = max(job.reached, min(depth, job.stretch.to))
-  }
-}
-
 // Learns from an answer under the latest order. Each order begins a new run of measuring.
 fn Robot.learn(edit self, now: Reading) {
   picked = @task.picked_by(now.place)
@@ -408,33 +275,6 @@ fn Robot.learn(edit self, now: Reading) {
   } else if to_drive is some(left) {
     @driving.follow(-left, now.charge, now.capacity, counts_standing: false)
   }
-}
-
-// Returns how far a robot on this task is from its job or from home, or none if it may be charging
-// or picking. If it had to back up, there's no telling that from its picking.
-fn Task.left_to_drive(self, place: Place) -> Int? {
-  if place is :dock(_) or @picked_by(place) is not none { return none }
-  :pick(job) = self else return place.distance_home()
-  if job.stretch.from < job.stood { return none }
-  place.distance_to(:row(job.row, job.stretch.from))
-}
-
-// Returns what a robot on this task has picked by the time that it's at this place.
-pub fn Task.picked_by(self, place: Place) -> (Row, Stretch)? {
-  claim if result is some((row, picked)) {
-    self is :pick(job)
-      and row == job.row
-      and place is :row(there, depth)
-      and there.number == row.number
-      and (job.stood <= job.stretch.from or depth > job.stood + 10 or depth >= job.stretch.to)
-      and picked.from == job.stretch.from
-      and picked.to <= min(depth, job.stretch.to)
-  }
-
-  :pick(job) = self else return none
-  to = job.picked_to(try place.depth_in(job.row.number))
-  if to == job.stretch.from { return none }
-  (job.row, Stretch { from: job.stretch.from, to })
 }
 
 // Notes that a poll got no answer. `elapsed` is the time since the poll before.

@@ -1,4 +1,4 @@
-import ./samples { full, moving, new_robot, row_1, small, stopped, stretch }
+import ./samples { moving, new_robot, row_1, small, stopped, stretch }
 
 const job = Job { row: row_1, stretch: stretch(5000, 9000), reached: 0 }
 

@@ -6,7 +6,9 @@ import ./fleet { Fleet }
 import ./harvest { Duty, Harvest }
 import ./news
 import ./planner
-import ./robot { Reading, Report, Robot, Task }
+import ./report { Reading, Report }
+import ./robot { Robot }
+import ./task { Task }
 
 pub const row_1 = Row { number: 1, mouth: 1000, length: 10_000 }
 pub const row_2 = Row { number: 2, mouth: 1200, length: 10_000 }

@@ -1,7 +1,8 @@
 // How each robot has spent its time.
 import bytes { Bytes }
 import /share/field { MilliwattHours }
-import ./robot { Reading, Robot }
+import ./report { Reading }
+import ./robot { Robot }
 
 pub type Activity =
   | picking

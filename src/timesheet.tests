@@ -1,5 +1,5 @@
-import ./robot { Job }
 import ./samples { full, moving, new_robot, row_1, stopped, stretch }
+import ./task { Job }
 
 test "a robot's activity follows its reports" {
   var ada = new_robot("ada")

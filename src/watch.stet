@@ -6,7 +6,8 @@ import ./energy { error_percent }
 import ./fleet { only_sticks }
 import ./harvest { Harvest, has_no_new_orders, keeps_books }
 import ./reach { far_work, needs_dock }
-import ./robot { Reading, Robot }
+import ./report { Reading }
+import ./robot { Robot }
 
 // A robot has to get farther than this from a spot to count as moving.
 const max_wander = 10

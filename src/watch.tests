@@ -3,8 +3,8 @@ import ./account { account }
 import ./commands { obey }
 import ./news
 import ./planner
-import ./robot { Report }
-import ./samples { at, harvest_with, moving, row_1, row_2, stopped }
+import ./report { Report }
+import ./samples { at, harvest_with, moving, row_2, stopped }
 
 // A keeper whose limit is a minute, and whose polls are a second apart.
 type Bench { harvest: Harvest, watch: Watch, told: List<Text> = [] }
