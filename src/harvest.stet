@@ -5,7 +5,7 @@ import ./crop { Crop, includes, is_unpicked, is_untouched }
 import ./fleet { Fleet, keeps_settings }
 import ./report { Report }
 import ./robot { Robot, is_task_after, still_blocks }
-import ./task { Task }
+import ./task { Task, has_no_backing_left }
 import ./timesheet { Activity, Timesheet, activity }
 
 // `duties` has one entry for each of the fleet's robots, in the same order.
@@ -205,16 +205,14 @@ spec fn is_repeat(crop: Crop, position: Int) -> Bool {
 }
 
 // Has the robot passed the centimeter that begins at `at`? This is none unless that's in its job,
-// and it has answered from there. One that had to back up has passed nothing until it's more than
-// 10 cm deeper than it stood, or at the job's end.
+// and it has answered from there.
 spec fn has_passed(task: Task, answer: Report?, row: Row, at: Int) -> Bool? {
   :pick(job) = task else return none
   report = answer else return none
   :row(there, depth) = report.reading.place else return none
   if job.row != row or there.number != row.number { return none }
   if at < job.stretch.from or at >= job.stretch.to { return none }
-  at < depth
-    and (job.stood <= job.stretch.from or depth > job.stood + 10 or depth >= job.stretch.to)
+  at < depth and has_no_backing_left(job, depth)
 }
 
 // Any one answer may be wrong, so each settles the whole of the job afresh. This has to come before

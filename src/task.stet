@@ -27,6 +27,11 @@ fn Job.is_past_backing(self, depth: Centimeters) -> Bool {
   @stood <= @stretch.from or depth > @stood + max_slip or depth >= @stretch.to
 }
 
+// The 10 cm rule, for the claims. It shares nothing with `Job.is_past_backing`, which they check.
+pub spec fn has_no_backing_left(job: Job, depth: Int) -> Bool {
+  job.stood <= job.stretch.from or depth > job.stood + 10 or depth >= job.stretch.to
+}
+
 pub type Task =
   | idle
   | pick(Job)
@@ -64,7 +69,7 @@ pub fn Task.picked_by(self, place: Place) -> (Row, Stretch)? {
       and row == job.row
       and place is :row(there, depth)
       and there.number == row.number
-      and (job.stood <= job.stretch.from or depth > job.stood + 10 or depth >= job.stretch.to)
+      and has_no_backing_left(job, depth)
       and picked.from == job.stretch.from
       and picked.to <= min(depth, job.stretch.to)
   }
@@ -104,6 +109,6 @@ pub spec fn is_continued(before: Task, after: Task, place: Place) -> Bool {
       and now.cautious_rate == was.cautious_rate
       and place is :row(row, depth)
       and row.number == was.row.number
-      and (was.stood <= was.stretch.from or depth > was.stood + 10 or depth >= was.stretch.to)
+      and has_no_backing_left(was, depth)
       and was.reached <= now.reached <= min(depth, was.stretch.to))
 }
