@@ -141,6 +141,19 @@ pub data Budget {
   picking: Rate,
 }
 
+// A robot can pick its way far into a row before its rates are confirmed, so this costs it at what
+// its measurements so far allow. Picking includes driving, so driving can't cost more.
+pub fn Budget.with_caution(
+  self,
+  driving: Gauge,
+  picking: Gauge,
+  capacity: MilliwattHours,
+) -> Budget {
+  picking_rate = picking.likely(capacity) else picking.rate
+  driving_rate = max(min(driving.at_most(capacity) else picking_rate, picking_rate), driving.rate)
+  Budget { ..self, driving: driving_rate, picking: picking_rate }
+}
+
 // Is there charge to drive to the stretch, pick it, drive home from its end and keep the reserve?
 pub fn Budget.covers(self, row: Row, stretch: Stretch) -> Bool {
   @cost_to_visit(row, stretch.from) + (stretch.to - stretch.from) * @cost_to_advance() <= @spare()

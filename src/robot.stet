@@ -6,14 +6,9 @@ import bytes { Bytes }
 import /share/field { Centimeters, MilliwattHours, Place }
 import /share/wire { Pick, Poll }
 import ./energy { Budget, Gauge, Rate }
+import ./learning { learn }
 import ./report { Reading, Report }
-import ./task { Job, Task, Track, is_continued }
-
-pub type Phase =
-  | to_send    // The next poll carries the task's order.
-  | under_way  // The robot has taken that order.
-  | stopping   // It's being told to stop, and may still be doing its task.
-  | at_rest    // It has confirmed that it's standing still.
+import ./task { Job, Phase, Task, Track, is_continued }
 
 pub type Contact =
   | answering  // It answered the latest poll.
@@ -48,7 +43,7 @@ pub type Robot {
   claim every method except [resume] { @reserve == old @reserve }
   claim every method { @name == old @name }
   // Only an answer can teach a rate, or confirm a stop.
-  claim every method except [hear, learn] { @driving == old @driving and @picking == old @picking }
+  claim every method except [hear] { @driving == old @driving and @picking == old @picking }
   claim every method except [hear] {
     if @phase is :at_rest { old @phase is :at_rest }
   }
@@ -147,14 +142,9 @@ pub fn Robot.budget(self) -> Budget? {
   Budget { place, charge, reserve: @reserve, driving: @driving.rate, picking: @picking.rate }
 }
 
-// This says how much to ask of the robot, which can pick its way far into a row before its rates
-// are confirmed. Picking includes driving, so driving can't cost more.
+// This says how much to ask of the robot.
 pub fn Robot.cautious_budget(self) -> Budget? {
-  budget = try @budget()
-  capacity = @known().capacity
-  picking = @picking.likely(capacity) else @picking.rate
-  driving = max(min(@driving.at_most(capacity) else picking, picking), @driving.rate)
-  Budget { ..budget, driving, picking }
+  (try @budget()).with_caution(@driving, @picking, @known().capacity)
 }
 
 // Returns the next poll for this robot. Any order but a stop is sent just once, so that a robot
@@ -224,7 +214,9 @@ pub fn Robot.hear(edit self, report: Report) {
     @is_unlocated() and @phase is :stopping and @number > report.number
   }
 
-  if report.number == @number { @learn(report.reading) }
+  if report.number == @number {
+    learn(edit @driving, edit @picking, @task, @phase, report.reading)
+  }
 
   if @is_stranger() or report.number > @number {
     // It may have had orders that this keeper doesn't remember, and would ignore a lower number.
@@ -259,22 +251,6 @@ pub spec fn is_task_after(before: Robot, report: Report, task: Task) -> Bool {
   }
 
   is_continued(before.task, task, report.reading.place)
-}
-
-// Learns from an answer under the latest order. Each order begins a new run of measuring.
-fn Robot.learn(edit self, now: Reading) {
-  picked = @task.picked_by(now.place)
-  to_drive = @task.left_to_drive(now.place)
-  if @phase is not :under_way or picked is none { @picking.end_run() }
-  if @phase is not :under_way or to_drive is none { @driving.end_run() }
-  if not @has_order_to_move() { return }
-
-  // Standing at a plant is part of what a picked meter costs, but rolling past the end isn't.
-  if picked is some((_, part)) {
-    @picking.follow(part.to, now.charge, now.capacity, counts_standing: true)
-  } else if to_drive is some(left) {
-    @driving.follow(-left, now.charge, now.capacity, counts_standing: false)
-  }
 }
 
 // Notes that a poll got no answer. `elapsed` is the time since the poll before.

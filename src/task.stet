@@ -112,3 +112,9 @@ pub spec fn is_continued(before: Task, after: Task, place: Place) -> Bool {
       and has_no_backing_left(was, depth)
       and was.reached <= now.reached <= min(depth, was.stretch.to))
 }
+
+pub type Phase =
+  | to_send    // The next poll carries the task's order.
+  | under_way  // The robot has taken that order.
+  | stopping   // It's being told to stop, and may still be doing its task.
+  | at_rest    // It has confirmed that it's standing still.
