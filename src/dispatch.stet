@@ -4,10 +4,9 @@ import ./crop { is_unpicked }
 import ./energy { Rate }
 import ./fleet { entry_depth, forgets_nothing }
 import ./harvest { Harvest, sends_none_out_too_soon, sends_none_to_closed_docks, stays_in_field }
-import ./report { Reading }
+import ./levels { can_set_out, is_fit_for_another_row }
 import ./robot { Robot }
 import ./task { Job }
-import ./timesheet { is_rested, is_well_charged }
 
 // A shorter job is only given if it finishes its stretch.
 pub const shortest_job = 100
@@ -81,18 +80,8 @@ fn is_free(harvest: Harvest, index: Size, quick_unload: Bool) -> Bool {
   match reading.place {
     :row(_, _) => true
     :dock(dock) => harvest.field.is_open(dock) and can_set_out(reading, quick_unload)
-    :yard | :headland(_) => is_fit(reading)
+    :yard | :headland(_) => is_fit_for_another_row(reading)
   }
-}
-
-// It has had all that it must from a dock.
-pub fn can_set_out(reading: Reading, quick_unload: Bool) -> Bool {
-  if quick_unload { reading.tray == 0 and is_well_charged(reading) } else { is_rested(reading) }
-}
-
-// It's worth sending to another row before its next visit to a dock.
-pub fn is_fit(reading: Reading) -> Bool {
-  reading.charge * 2 >= reading.capacity and reading.tray <= 50
 }
 
 // Returns a job for the first stretch ahead of the robot in each row, and for any that it could

@@ -1,15 +1,16 @@
 // Shares the docks among the robots that are waiting in the yard.
 import /share/field { Field }
 import ./crop { RowCrop }
-import ./dispatch { can_set_out, is_fit }
 import ./fleet { forgets_nothing }
 import ./harvest {
   Harvest, keeps_books, leaves_none_in_old_docks, sends_none_out_too_soon,
   sends_none_to_closed_docks, stays_in_field,
 }
+import ./levels {
+  can_set_out, is_rested, is_running_out, is_unloaded_and_half_charged, is_well_charged,
+}
 import ./reach { far_work, needs_dock }
 import ./robot { Robot }
-import ./timesheet { is_rested, is_well_charged }
 
 // The robot at `leaver` in the fleet gives up its dock, because the one at `waiter` is in danger.
 pub data GivingWay { leaver: Size, waiter: Size }
@@ -74,7 +75,7 @@ fn queue(harvest: Harvest, far_rows: [RowCrop], quick_unload: Bool) -> List<Size
   is_fruit_first = waiting.any(index => harvest.duties[index].is_owed_dock)
   waiting.sorted_by(index => {
     now = robots[index].known()
-    only_tops_up = now.tray == 0 and is_fit(now)
+    only_tops_up = is_unloaded_and_half_charged(now)
     only_unloads = quick_unload and now.tray > 0 and is_well_charged(now)
     turn_to_unload = if only_unloads { (-now.tray, index) } else { (0, 0) }
     yields_to_fruit = is_fruit_first and now.tray == 0
@@ -140,7 +141,7 @@ fn best_to_make_way(harvest: Harvest) -> Size? {
     if robot.is_ready()
         and harvest.field.is_working_dock(robot.known().place)
         and can_set_out(robot.known(), quick_unload: true)
-        and not is_running_out(robot) {
+        and not is_running_out(robot.known(), robot.reserve) {
       able.push(index)
     }
   }
@@ -277,12 +278,7 @@ fn best_to_give_way(harvest: Harvest) -> Size? {
 }
 
 fn is_in_danger(robot: Robot) -> Bool {
-  robot.is_ready() and robot.known().place is :yard and is_running_out(robot)
-}
-
-// A rested robot isn't waiting for a dock, however large the reserve is.
-fn is_running_out(robot: Robot) -> Bool {
-  robot.known().charge * 2 < robot.reserve and not is_rested(robot.known())
+  robot.is_ready() and robot.known().place is :yard and is_running_out(robot.known(), robot.reserve)
 }
 
 // Returns the positions of the robots that pass the test, which have to have answered a poll.

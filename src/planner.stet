@@ -6,6 +6,7 @@ import ./harvest {
   Harvest, has_no_new_orders, keeps_books, leaves_none_in_old_docks, sends_none_out_too_soon,
   sends_none_to_closed_docks, stays_in_field,
 }
+import ./levels { is_unloaded_and_half_charged }
 import ./recall
 import ./robot { Robot }
 
@@ -56,5 +57,5 @@ fn is_put_away(robot: Robot) -> Bool {
   if robot.contact is :removed { return true }
   if robot.phase is not :at_rest or robot.is_stuck { return false }
   reading = robot.known()
-  reading.place.is_home() and reading.tray == 0 and dispatch.is_fit(reading)
+  reading.place.is_home() and is_unloaded_and_half_charged(reading)
 }

@@ -4,8 +4,8 @@ import ./crop { RowCrop }
 import ./dispatch { shortest_job }
 import ./energy { Budget }
 import ./harvest { Harvest }
+import ./levels { is_rested, rested_charge }
 import ./robot { Robot }
-import ./timesheet { is_rested, rested_charge }
 
 // Returns the rows that are left, if no robot that's merely rested could begin any of them. A
 // silent or stuck robot and its row don't count against that, since help may take hours.

@@ -1,16 +1,16 @@
 // Calls robots back, and clears the way for them.
 import /share/field { Field, Stretch }
-import ./dispatch { RowUsers, can_set_out, must_clear, shortest_job }
+import ./dispatch { RowUsers, must_clear, shortest_job }
 import ./fleet { forgets_nothing, gap_behind }
 import ./harvest {
   Harvest, Recall, has_no_new_orders, leaves_none_in_old_docks, sends_none_out_too_soon,
   sends_none_to_closed_docks, stays_in_field,
 }
+import ./levels { can_set_out, is_rested }
 import ./reach { far_work, needs_dock }
 import ./report { Reading }
 import ./robot { Robot }
 import ./task { Job }
-import ./timesheet { is_rested }
 
 // A little room is left for what's picked between the report and the stop.
 const full_tray_percent = 95

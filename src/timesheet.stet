@@ -1,7 +1,6 @@
 // How each robot has spent its time.
 import bytes { Bytes }
-import /share/field { MilliwattHours }
-import ./report { Reading }
+import ./levels { is_rested }
 import ./robot { Robot }
 
 pub type Activity =
@@ -11,22 +10,6 @@ pub type Activity =
   | docked  // It's being charged or unloaded.
   | stuck
   | absent  // It's silent, or off the field.
-
-// Charging slows down near the top, and the dock is better given to another robot.
-const rested_percent = 90
-
-pub fn rested_charge(capacity: MilliwattHours) -> MilliwattHours { capacity * rested_percent / 100 }
-
-pub fn is_rested(reading: Reading) -> Bool {
-  reading.tray == 0 and reading.charge >= rested_charge(reading.capacity)
-}
-
-// With --quick-unload, this is enough to go back to work on.
-const well_charged_percent = 60
-
-pub fn is_well_charged(reading: Reading) -> Bool {
-  reading.charge * 100 >= reading.capacity * well_charged_percent
-}
 
 // Returns what the robot is doing, as far as the keeper knows.
 pub fn activity(robot: Robot) -> Activity {

@@ -2,9 +2,9 @@
 // clocks aren't saved, so a restart resets them.
 import /share/field { Field, MilliwattHours, Percent, Place }
 import ./crop { RowCrop }
-import ./energy { error_percent }
 import ./fleet { only_sticks }
 import ./harvest { Harvest, has_no_new_orders, keeps_books }
+import ./levels { may_be_full }
 import ./reach { far_work, needs_dock }
 import ./report { Reading }
 import ./robot { Robot }
@@ -141,11 +141,6 @@ fn needed_dock(robot: Robot, field: Field, far_rows: [RowCrop]) -> Int? {
   :dock(dock) = try robot.place() else return none
   if robot.is_stuck or may_be_full(robot.known()) { return none }
   if field.is_open(dock) and needs_dock(robot, far_rows) { dock } else { none }
-}
-
-// If the reading is low, a sound dock has nothing more to give it.
-fn may_be_full(now: Reading) -> Bool {
-  now.tray == 0 and now.charge * 100 >= now.capacity * (100 - error_percent)
 }
 
 // Starts the docking's clock if it has none. Returns whether the reading has reset one that it had.
