@@ -6,9 +6,8 @@ import ./harvest {
   Harvest, keeps_books, leaves_none_in_old_docks, sends_none_out_too_soon,
   sends_none_to_closed_docks, stays_in_field,
 }
-import ./levels {
-  can_set_out, is_rested, is_running_out, is_unloaded_and_half_charged, is_well_charged,
-}
+import ./levels { can_set_out, is_rested, is_running_out }
+import ./queue { is_in_danger, queue, review_docks_owed }
 import ./reach { far_work, needs_dock }
 import ./robot { Robot }
 
@@ -51,36 +50,6 @@ pub fn share_out(edit harvest: Harvest, quick_unload: Bool = false) -> List<Givi
   }
 
   given_way
-}
-
-// A dock is only owed to a robot until it's sent somewhere, or has no fruit.
-fn review_docks_owed(edit harvest: Harvest, quick_unload: Bool) {
-  for index, robot in harvest.fleet.robots {
-    still_waits = quick_unload and robot.task is :idle and robot.reading?.tray != 0
-    if not still_waits { harvest.duties[index].is_owed_dock = false }
-  }
-}
-
-// Returns the robots that wait for a dock, in the order in which they're served. Those in danger
-// have to be first, since `give_way` counts the next docks as theirs. Those that only top up are
-// last. A dock that was given up for fruit goes to fruit. With `quick_unload`, the well charged
-// with fruit go by the fullest tray, ahead of the rest. Otherwise the emptiest battery goes first,
-// since waiting drains it further.
-fn queue(harvest: Harvest, far_rows: [RowCrop], quick_unload: Bool) -> List<Size> {
-  robots = harvest.robots()
-  waiting = emptiest_first(robots, robot => {
-    robot.is_ready() and robot.known().place is :yard and needs_dock(robot, far_rows)
-  })
-
-  is_fruit_first = waiting.any(index => harvest.duties[index].is_owed_dock)
-  waiting.sorted_by(index => {
-    now = robots[index].known()
-    only_tops_up = is_unloaded_and_half_charged(now)
-    only_unloads = quick_unload and now.tray > 0 and is_well_charged(now)
-    turn_to_unload = if only_unloads { (-now.tray, index) } else { (0, 0) }
-    yields_to_fruit = is_fruit_first and now.tray == 0
-    (not is_in_danger(robots[index]), only_tops_up, yields_to_fruit, turn_to_unload)
-  })
 }
 
 // For each robot in the queue that has fruit and no dock coming, a well-charged one that has been
@@ -275,10 +244,6 @@ fn best_to_give_way(harvest: Harvest) -> Size? {
   }
 
   able.max_by(index => harvest.robots()[index].known().charge)
-}
-
-fn is_in_danger(robot: Robot) -> Bool {
-  robot.is_ready() and robot.known().place is :yard and is_running_out(robot.known(), robot.reserve)
 }
 
 // Returns the positions of the robots that pass the test, which have to have answered a poll.

@@ -1,6 +1,5 @@
 import /share/field { MilliwattHours, Percent, Place }
-import ./commands { obey }
-import ./report { Reading, Report }
+import ./report { Report }
 import ./samples {
   add_unheard, full, harvest_with, large, moving, out_of_reach, quick_round, round, stopped,
 }
@@ -9,15 +8,6 @@ import ./task { Task }
 fn tasks_given(edit harvest: Harvest) -> List<Task> {
   _ = share_out(edit harvest)
   harvest.robots().map(robot => robot.task)
-}
-
-test "the emptiest batteries get the docks" {
-  var harvest = harvest_with([:yard, :yard, :yard, :yard], docks: 2)
-  for index, percent in [40, 30, 20] {
-    harvest.fleet.hear(index, stopped(1, :yard, percent * 1000))
-  }
-
-  expect tasks_given(edit harvest) == [:idle, :dock(2), :dock(1), :idle]
 }
 
 test "one rested robot makes way for each that waits, which docks once it's gone" {
@@ -125,52 +115,6 @@ test "nobody waits on a stuck robot that was leaving its dock" {
   expect tasks_given(edit harvest) == [:go_to_yard, :go_to_yard, :idle]
 }
 
-// The robots wait in the yard with these charges and trays, until the only dock is opened. Returns
-// their names in the order in which they're given it.
-fn order_served(waiting: [(MilliwattHours, Percent)], quick_unload: Bool) -> Text {
-  order_of(waiting.map(((charge, tray)) => stopped(1, :yard, charge, tray)), quick_unload)
-}
-
-fn order_of(waiting: [Report], quick_unload: Bool) -> Text {
-  var harvest = harvest_with(waiting.map(_ => Place.yard))
-  for index, report in waiting { harvest.fleet.hear(index, report) }
-
-  _ = obey(edit harvest, "close dock 1")
-  _ = share_out(edit harvest, quick_unload)
-  expect harvest.robots().all(robot => robot.task is :idle)
-
-  _ = obey(edit harvest, "open dock 1")
-  var names = List<Text>()
-  loop {
-    _ = share_out(edit harvest, quick_unload)
-    index = harvest.robots().find_where(robot => robot.task == :dock(1)) else return names.join(" ")
-    names.push(harvest.robots()[index].name)
-    harvest.fleet.hear(index, stopped(2, :headland(100)))
-  }
-}
-
-test "with quick unloading, a robot with fruit and 60% goes ahead of an emptier one" {
-  expect order_served([(30_000, 0), (60_000, each(1, 96))], quick_unload: true) == "bo ada"
-  expect order_served([(30_000, 0), (59_999, 96)], quick_unload: true) == "ada bo"
-  expect order_served([(30_000, 0), (60_000, 0)], quick_unload: true) == "ada bo"
-  expect order_served([(30_000, 0), (60_000, 96)], quick_unload: false) == "ada bo"
-}
-
-test "of the well charged, the fullest tray goes first, and then the first in FIELD" {
-  waiting: [(MilliwattHours, Percent)] = [(30_000, 100), (70_000, 60), (85_000, 96), (65_000, 96)]
-  expect order_served(waiting, quick_unload: true) == "cy di bo ada"
-  expect order_served(waiting, quick_unload: false) == "ada di bo cy"
-}
-
-test "those that an unloader passes keep their order" {
-  waiting: [(MilliwattHours, Percent)] = [(50_000, 100), (20_000, 0), (20_000, 70), (full, 60)]
-  expect order_served(waiting, quick_unload: true) == "di bo cy ada"
-}
-
-test "an unloader doesn't pass a robot in danger" {
-  expect order_served([(80_000, 100), (4999, 0), (5000, 0)], quick_unload: true) == "bo ada cy"
-}
-
 test "an unloader that gives way doesn't take its dock back, and nobody else is put out" {
   var harvest = charged([(:dock(1), 80_000), (:dock(2), 30_000), (:yard, 4999)], docks: 2)
   harvest.fleet.hear(0, stopped(1, :dock(1), 80_000, tray: 90))
@@ -204,66 +148,6 @@ test "with quick unloading, the same robots give way, and the same in danger are
     may_leave_for_fruit = is_fruit_waiting and now.tray == 0 and now.charge >= 60_000
     if now.place is :dock(_) and not may_leave_for_fruit or now.charge < 5000 {
       expect quick.robots()[index].task == robot.task
-    }
-  }
-}
-
-test "a small robot that only tops up queues behind a large one with fruit or less than half" {
-  (ada, tray, bo, served) = each(
-    (150_000, 100, 89_900, 0),
-    (249_999, 0, 89_900, 0),
-    (250_000, 0, 89_900, 1),
-    (280_000, 5, 50_000, 0),
-    (280_000, 5, 49_999, 1),
-  )
-  var harvest = harvest_with([:yard, :yard], rows: [])
-  harvest.fleet.hear(0, stopped(1, :yard, ada, tray, capacity: large))
-  harvest.fleet.hear(1, stopped(1, :yard, bo))
-  _ = share_out(edit harvest, quick_unload: each(false, true))
-  expect harvest.robots()[served].task == :dock(1)
-}
-
-table Battery | mwh: MilliwattHours {
-  tiny        | 8000  // It can be in danger with over half its charge.
-  usual       | 100_000
-  large       | 500_000
-}
-
-type Unrested = Int where 0 <= it < 90
-type Load = Int where 0 <= it <= 2
-
-// Should `one` have the dock before `other`? This is none if only FIELD's order tells them apart.
-fn goes_first(one: Reading, other: Reading, quick_unload: Bool) -> Bool? {
-  if (one.charge < 5000) != (other.charge < 5000) { return one.charge < 5000 }
-
-  can_wait = [one, other].map(it => it.tray == 0 and it.charge >= it.capacity / 2)
-  if can_wait[0] != can_wait[1] { return can_wait[1] }
-
-  unloads =
-    [one, other].map(it => quick_unload and it.tray > 0 and it.charge >= it.capacity * 3 / 5)
-  if unloads[0] != unloads[1] { return unloads[0] }
-  if unloads[0] {
-    return if one.tray == other.tray { none } else { one.tray > other.tray }
-  }
-
-  if one.charge == other.charge { none } else { one.charge < other.charge }
-}
-
-test "whatever the batteries, nobody is served ahead of a robot with a better right" (
-  robots: [(Battery, Unrested, Load); 4],
-  quick_unload: Bool,
-) {
-  waiting = robots.map(((battery, percent, load)) => {
-    stopped(1, :yard, battery.mwh * percent / 100, tray: 50 * load, capacity: battery.mwh)
-  })
-
-  order = order_of(waiting, quick_unload)
-  turns =
-    ["ada", "bo", "cy", "di"].map(name => order.bytes.find_bytes(name) else panic("it's served"))
-  for later in 0..4 {
-    for earlier in 0..later {
-      expect (turns[earlier] < turns[later])
-        == (goes_first(waiting[earlier].reading, waiting[later].reading, quick_unload) else true)
     }
   }
 }
