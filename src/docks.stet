@@ -1,4 +1,4 @@
-// Shares the docks among the robots that are waiting in the yard.
+// Shares the docks among the robots that are waiting in the yard, and puts others out for them.
 import /share/field { Field }
 import ./crop { RowCrop }
 import ./fleet { forgets_nothing }
@@ -9,12 +9,15 @@ import ./harvest {
 import ./levels { can_set_out, is_rested, is_running_out }
 import ./queue { is_in_danger, queue, review_docks_owed }
 import ./reach { far_work, needs_dock }
+import ./report { Reading }
 import ./robot { Robot }
 
 // The robot at `leaver` in the fleet gives up its dock, because the one at `waiter` is in danger.
 pub data GivingWay { leaver: Size, waiter: Size }
 
-// A robot that has charged enough stays until another needs its dock.
+// The free docks go to the front of the queue. For those that are left waiting, there are three
+// reasons to put a robot out of its dock. They differ in who may leave, who goes first, and how
+// many have to.
 pub fn share_out(edit harvest: Harvest, quick_unload: Bool = false) -> List<GivingWay> {
   claim forgets_nothing(old harvest.fleet, harvest.fleet)
   claim stays_in_field(old harvest, harvest.fleet)
@@ -33,93 +36,179 @@ pub fn share_out(edit harvest: Harvest, quick_unload: Bool = false) -> List<Givi
     if not send_to_free_dock(edit harvest, index) { waiting.push(index) }
   }
 
-  given_way = give_way(edit harvest)
-  if quick_unload { make_way_for_fruit(edit harvest, waiting, far_rows) }
-  var unserved =
-    waiting.size - harvest.robots().count(robot => is_leaving_dock(robot, harvest.field))
-  for index in 0..harvest.robots().size {
-    invariant forgets_nothing(old harvest.fleet, harvest.fleet)
+  given_way = put_out_for_danger(edit harvest)
+  if quick_unload { put_out_for_fruit(edit harvest, waiting, far_rows) }
+  put_out_rested(edit harvest, waiting, far_rows)
+  given_way
+}
 
-    if unserved > 0 and is_done_docking(harvest.robots()[index], far_rows) {
-      spec before = harvest.fleet.robots
-      if harvest.fleet.try_assign(index, :go_to_yard) {
-        proof leaving_endangers_none(before, harvest.fleet.robots, harvest.field, index)
-        unserved -= 1
-      }
+// If the fleet refuses one free dock it would refuse them all, and FIELD may give any number.
+fn send_to_free_dock(edit harvest: Harvest, index: Size) -> Bool {
+  for dock in 1..=harvest.field.docks {
+    if not harvest.field.is_open(dock) { continue }
+    if harvest.robots().any(robot => robot.uses_dock(dock)) { continue }
+    return harvest.fleet.try_assign(index, :dock(dock))
+  }
+
+  false
+}
+
+// A robot that holds the reserve gives way, for each in danger that has no dock coming. The best
+// charged goes first.
+fn put_out_for_danger(edit harvest: Harvest) -> List<GivingWay> {
+  claim forgets_nothing(old harvest.fleet, harvest.fleet)
+  claim leaves_none_in_danger(harvest.fleet.robots, harvest.field)
+  claim only_puts_out_with_reserve((old harvest).fleet.robots, harvest.fleet.robots)
+
+  able = docked(harvest, robot => robot.known().charge >= robot.reserve)
+  leavers = by_reading(harvest.robots(), able, now => -now.charge)
+  prove every i in leavers {
+    i < harvest.fleet.robots.size and holds_reserve(harvest.fleet.robots[i])
+  }
+
+  var given_way = List<GivingWay>()
+  for turn, leaver in leavers {
+    invariant only_puts_out_with_reserve((old harvest).fleet.robots, harvest.fleet.robots)
+    invariant every i, robot in harvest.fleet.robots {
+      if can_give_way(robot, harvest.field) { leavers[turn..].has(i) }
     }
+
+    waiter = first_unserved_in_danger(harvest.robots(), harvest.field) else break
+    put_out(edit harvest, leaver)
+    given_way.push(GivingWay { leaver, waiter })
   }
 
   given_way
 }
 
-// For each robot in the queue that has fruit and no dock coming, a well-charged one that has been
-// unloaded goes to the yard. It would have been given a job by now, if there were one.
-fn make_way_for_fruit(edit harvest: Harvest, waiting: [Size], far_rows: [RowCrop]) {
+// A robot that could set out leaves, for each in the queue that has fruit and no dock coming. It
+// would have been given a job by now, if there were one. The rested go first, and then the best
+// charged.
+fn put_out_for_fruit(edit harvest: Harvest, waiting: [Size], far_rows: [RowCrop]) {
   claim keeps_books(old harvest, harvest) and harvest.is_finishing == old harvest.is_finishing
   claim harvest.field == old harvest.field
-  claim only_sends_unloaded_to_yard((old harvest).fleet.robots, harvest.fleet.robots)
+  claim only_puts_out_unloaded((old harvest).fleet.robots, harvest.fleet.robots)
   claim if leaves_none_in_danger((old harvest).fleet.robots, harvest.field) {
     leaves_none_in_danger(harvest.fleet.robots, harvest.field)
   }
 
   served = count_coming(harvest.robots(), harvest.field, at_most: waiting.size)
-  for waiter in waiting[served..] {
-    invariant only_sends_unloaded_to_yard((old harvest).fleet.robots, harvest.fleet.robots)
-
-    if harvest.robots()[waiter].known().tray == 0 { continue }
-    leaver = best_to_make_way(harvest) else return
-    if needs_dock(harvest.robots()[leaver], far_rows) { harvest.duties[waiter].is_owed_dock = true }
-    spec before = harvest.fleet.robots
-    if not harvest.fleet.try_assign(leaver, :go_to_yard) {
-      panic("nothing blocks the way to the yard")
-    }
-
-    proof leaving_endangers_none(before, harvest.fleet.robots, harvest.field, leaver)
+  unserved = waiting[served..].filter(index => harvest.robots()[index].known().tray > 0)
+  able = docked(harvest, can_leave_for_fruit)
+  leavers = by_reading(harvest.robots(), able, now => (not is_rested(now), -now.charge))
+  prove every i in leavers {
+    i < harvest.fleet.robots.size and is_unloaded_in_dock(harvest.fleet.robots[i])
   }
-}
 
-// It's at rest in a dock, with an empty tray and 60%.
-spec fn may_make_way(robot: Robot) -> Bool {
-  robot.is_ready()
-    and robot.reading is some(now)
-    and now.place is :dock(_)
-    and now.tray == 0
-    and 5 * now.charge >= 3 * now.capacity
-}
+  for turn, leaver in leavers.first_items(unserved.size) {
+    invariant only_puts_out_unloaded((old harvest).fleet.robots, harvest.fleet.robots)
 
-spec fn only_sends_unloaded_to_yard(before: [Robot], after: [Robot]) -> Bool {
-  after.size == before.size and every i, was in before {
-    now = after[i]
-    now == was
-      or may_make_way(was)
-        and now.task is :go_to_yard
-        and now.phase is :to_send
-        and now.reading == was.reading
-        and now.is_in_service()
+    is_leaving_early = needs_dock(harvest.robots()[leaver], far_rows)
+    if is_leaving_early { harvest.duties[unserved[turn]].is_owed_dock = true }
+    put_out(edit harvest, leaver)
   }
 }
 
 // One that would be in danger in the yard stays, since it would only take its dock back.
-fn best_to_make_way(harvest: Harvest) -> Size? {
-  claim if result is some(index) {
-    harvest.fleet.robots.get(index) is some(robot) and may_make_way(robot)
+fn can_leave_for_fruit(robot: Robot) -> Bool {
+  now = robot.known()
+  can_set_out(now, quick_unload: true) and not is_running_out(now, robot.reserve)
+}
+
+// A robot that no longer needs its dock leaves, for each in the queue that nobody is heard leaving
+// for. The first in FIELD goes first.
+fn put_out_rested(edit harvest: Harvest, waiting: [Size], far_rows: [RowCrop]) {
+  claim only_puts_out((old harvest).fleet.robots, harvest.fleet.robots)
+  claim if leaves_none_in_danger((old harvest).fleet.robots, harvest.field) {
+    leaves_none_in_danger(harvest.fleet.robots, harvest.field)
   }
 
-  var able = List<Size>()
-  for index, robot in harvest.robots() {
-    if robot.is_ready()
-        and harvest.field.is_working_dock(robot.known().place)
-        and can_set_out(robot.known(), quick_unload: true)
-        and not is_running_out(robot.known(), robot.reserve) {
-      able.push(index)
-    }
+  unserved = waiting.size - harvest.robots().count(robot => is_heard_leaving(robot, harvest.field))
+  if unserved <= 0 { return }
+  leavers = docked(harvest, robot => not needs_dock(robot, far_rows))
+  for leaver in leavers.first_items(unserved) { put_out(edit harvest, leaver) }
+}
+
+fn put_out(edit harvest: Harvest, leaver: Size) {
+  claim leaver < harvest.fleet.robots.size
+    and harvest.fleet.robots.size == (old harvest).fleet.robots.size
+  claim every i, was in (old harvest).fleet.robots {
+    now = harvest.fleet.robots[i]
+    if i == leaver { is_put_out(was, now) } else { now == was }
   }
 
-  able.max_by(index => {
-    now = harvest.robots()[index].known()
-    (is_rested(now), now.charge)
+  claim if leaves_none_in_danger((old harvest).fleet.robots, harvest.field) {
+    leaves_none_in_danger(harvest.fleet.robots, harvest.field)
+  }
+
+  spec before = harvest.fleet.robots
+  if not harvest.fleet.try_assign(leaver, :go_to_yard) {
+    panic("nothing blocks the way to the yard")
+  }
+
+  proof leaving_endangers_none(before, harvest.fleet.robots, harvest.field, leaver)
+}
+
+// Returns the positions of the robots that pass the test, of those that are ready in open docks.
+fn docked(harvest: Harvest, may_leave: fn(Robot) -> Bool) -> List<Size> {
+  positions_of(harvest.robots(), robot => {
+    robot.is_ready() and harvest.field.is_working_dock(robot.known().place) and may_leave(robot)
   })
 }
+
+fn positions_of(robots: [Robot], is_chosen: fn(Robot) -> Bool) -> List<Size> {
+  claim result.size == robots.count(is_chosen)
+
+  var chosen = List<Size>()
+  for index, robot in robots {
+    if is_chosen(robot) { chosen.push(index) }
+  }
+
+  chosen
+}
+
+// Sorts positions in the fleet by their robots' latest readings. Ties keep their order.
+fn by_reading<K: Ordered>(robots: [Robot], positions: [Size], key: fn(Reading) -> K) -> List<Size> {
+  positions.sorted_by(index => key(robots[index].known()))
+}
+
+// The docks that are coming are counted as the emptiest robots', so this is the emptiest of the
+// rest.
+fn first_unserved_in_danger(robots: [Robot], field: Field) -> Size? {
+  claim (result is none) == (number_in_danger(robots) <= docks_coming(robots, field, field.docks))
+
+  in_danger = by_reading(robots, positions_of(robots, is_in_danger), now => now.charge)
+  in_danger.get(count_coming(robots, field, at_most: in_danger.size))
+}
+
+// Counts the docks that are free, or whose robots are expected to leave. A free one counts even
+// while an unlocated robot blocks it, or one robot that waits would empty every dock.
+fn count_coming(robots: [Robot], field: Field, at_most: Size) -> Size {
+  claim result == min(at_most, docks_coming(robots, field, field.docks))
+
+  var coming = 0
+  for dock in 1..=field.docks {
+    if coming == at_most { break }
+    if not field.is_open(dock) { continue }
+    if robots.all(robot => not robot.uses_dock(dock) or is_expected_to_leave(robot)) { coming += 1 }
+  }
+
+  coming
+}
+
+// There are two tests of whether a dock is being vacated, which differ when its robot misses a
+// poll. This one still holds then. It's for danger and for fruit, where the next to be put out
+// would lose a dock that it may still need.
+fn is_expected_to_leave(robot: Robot) -> Bool { is_sent_away(robot) and not robot.needs_help() }
+
+// This one doesn't hold after a missed poll. It's for putting out the rested, who lose nothing.
+fn is_heard_leaving(robot: Robot, field: Field) -> Bool {
+  is_sent_away(robot) and robot.is_in_service() and field.is_working_dock(robot.known().place)
+}
+
+fn is_sent_away(robot: Robot) -> Bool { robot.task is :pick(_) | :go_to_yard }
+
+// ---- The terms of the claims ----
 
 // There's a dock coming for each robot that waits in the yard with less than half the reserve, or
 // else no docked robot holds the reserve and could be told to give way.
@@ -141,11 +230,14 @@ spec fn number_in_danger(robots: [Robot]) -> Int {
 }
 
 spec fn none_can_give_way(robots: [Robot], field: Field) -> Bool {
-  every robot in robots {
-    if robot.is_ready() and robot.reading is some(now) and now.place is :dock(dock) {
-      now.charge < robot.reserve or not field.is_open(dock)
-    }
-  }
+  every robot in robots { not can_give_way(robot, field) }
+}
+
+spec fn can_give_way(robot: Robot, field: Field) -> Bool {
+  robot.is_ready()
+    and robot.reading?.place is some(:dock(dock))
+    and field.is_open(dock)
+    and holds_reserve(robot)
 }
 
 // This counts the docks up to number `last`.
@@ -164,6 +256,43 @@ spec fn is_coming(robots: [Robot], dock: Int) -> Bool {
   }
 }
 
+// The robot was ready for an order, and has been given one for the yard.
+spec fn is_put_out(was: Robot, now: Robot) -> Bool {
+  was.is_ready()
+    and now.task is :go_to_yard
+    and now.phase is :to_send
+    and now.reading == was.reading
+    and now.is_in_service()
+}
+
+spec fn only_puts_out(before: [Robot], after: [Robot]) -> Bool {
+  after.size == before.size
+    and every i, was in before { after[i] == was or is_put_out(was, after[i]) }
+}
+
+spec fn only_puts_out_unloaded(before: [Robot], after: [Robot]) -> Bool {
+  only_puts_out(before, after)
+    and every i, was in before { after[i] == was or is_unloaded_in_dock(was) }
+}
+
+// Giving way doesn't put the one that leaves in danger.
+spec fn only_puts_out_with_reserve(before: [Robot], after: [Robot]) -> Bool {
+  only_puts_out(before, after) and every i, was in before { after[i] == was or holds_reserve(was) }
+}
+
+spec fn holds_reserve(robot: Robot) -> Bool {
+  robot.reading is some(now) and now.charge >= robot.reserve
+}
+
+// It's at rest in a dock, with an empty tray and 60%.
+spec fn is_unloaded_in_dock(robot: Robot) -> Bool {
+  robot.is_ready()
+    and robot.reading is some(now)
+    and now.place is :dock(_)
+    and now.tray == 0
+    and 5 * now.charge >= 3 * now.capacity
+}
+
 // Sending a robot to the yard adds none to those in danger, and takes no dock from them.
 proof fn leaving_endangers_none(before: [Robot], after: [Robot], field: Field, leaver: Size) {
   require leaver < before.size, after.size == before.size
@@ -178,103 +307,4 @@ proof fn leaving_endangers_none(before: [Robot], after: [Robot], field: Field, l
   prove every dock: Int {
     if is_coming(before, dock) { is_coming(after, dock) }
   }
-}
-
-// For each robot in danger that has no dock coming, the best charged docked robot goes to the yard.
-fn give_way(edit harvest: Harvest) -> List<GivingWay> {
-  claim forgets_nothing(old harvest.fleet, harvest.fleet)
-  claim leaves_none_in_danger(harvest.fleet.robots, harvest.field)
-
-  var given_way = List<GivingWay>()
-  loop {
-    waiter = first_unserved_in_danger(harvest.robots(), harvest.field) else return given_way
-    leaver = best_to_give_way(harvest) else return given_way
-    if not harvest.fleet.try_assign(leaver, :go_to_yard) {
-      panic("nothing blocks the way to the yard")
-    }
-
-    given_way.push(GivingWay { leaver, waiter })
-  }
-}
-
-// The docks that are coming will go to the emptiest, so this is the emptiest of the rest.
-fn first_unserved_in_danger(robots: [Robot], field: Field) -> Size? {
-  claim (result is none) == (number_in_danger(robots) <= docks_coming(robots, field, field.docks))
-
-  in_danger = emptiest_first(robots, is_in_danger)
-  in_danger.get(count_coming(robots, field, at_most: in_danger.size))
-}
-
-// Counts the docks that are free or being vacated. A free one counts even while an unlocated robot
-// blocks it, and so does one whose robot misses a poll as it leaves. Otherwise one robot that waits
-// would empty every dock.
-fn count_coming(robots: [Robot], field: Field, at_most: Size) -> Size {
-  claim result == min(at_most, docks_coming(robots, field, field.docks))
-
-  var coming = 0
-  for dock in 1..=field.docks {
-    if coming == at_most { break }
-    if field.is_open(dock) and not robots.any(robot => keeps_dock(robot, dock)) { coming += 1 }
-  }
-
-  coming
-}
-
-fn keeps_dock(robot: Robot, dock: Int) -> Bool {
-  robot.uses_dock(dock) and (robot.task is not :pick(_) | :go_to_yard or robot.needs_help())
-}
-
-fn best_to_give_way(harvest: Harvest) -> Size? {
-  claim if result is none { none_can_give_way(harvest.fleet.robots, harvest.field) }
-
-  // Giving way doesn't put the one that leaves in danger.
-  claim if result is some(index) {
-    harvest.fleet.robots.get(index) is some(robot)
-      and robot.reading is some(now)
-      and now.charge >= robot.reserve
-  }
-
-  var able = List<Size>()
-  for index, robot in harvest.robots() {
-    if robot.is_ready()
-        and harvest.field.is_working_dock(robot.known().place)
-        and robot.known().charge >= robot.reserve {
-      able.push(index)
-    }
-  }
-
-  able.max_by(index => harvest.robots()[index].known().charge)
-}
-
-// Returns the positions of the robots that pass the test, which have to have answered a poll.
-fn emptiest_first(robots: [Robot], is_chosen: fn(Robot) -> Bool) -> List<Size> {
-  claim result.size == robots.count(is_chosen)
-
-  var chosen = List<Size>()
-  for index, robot in robots {
-    if is_chosen(robot) { chosen.push(index) }
-  }
-
-  chosen.sorted_by(index => robots[index].known().charge)
-}
-
-// If the fleet refuses one free dock it would refuse them all, and FIELD may give any number.
-fn send_to_free_dock(edit harvest: Harvest, index: Size) -> Bool {
-  for dock in 1..=harvest.field.docks {
-    if not harvest.field.is_open(dock) { continue }
-    if harvest.robots().any(robot => robot.uses_dock(dock)) { continue }
-    return harvest.fleet.try_assign(index, :dock(dock))
-  }
-
-  false
-}
-
-fn is_leaving_dock(robot: Robot, field: Field) -> Bool {
-  robot.is_in_service()
-    and field.is_working_dock(robot.known().place)
-    and robot.task is :pick(_) | :go_to_yard
-}
-
-fn is_done_docking(robot: Robot, far_rows: [RowCrop]) -> Bool {
-  robot.is_ready() and robot.known().place is :dock(_) and not needs_dock(robot, far_rows)
 }
