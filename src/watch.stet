@@ -25,6 +25,9 @@ data Spot { place: Place, time: Duration }
 // `time` is how long the robot has stood in the dock since its highest charge or lowest tray.
 data Docking { dock: Int, highest: MilliwattHours, lowest: Percent, time: Duration }
 
+// What a round shows of a docking.
+type Progress = unknown | gaining | stalled(dock: Int, time: Duration)
+
 // `robot` is a position in the fleet.
 pub data FailedDocking { robot: Size, dock: Int, outcome: Outcome }
 
@@ -106,34 +109,45 @@ fn Watch.check_docks(
   elapsed: Duration,
 ) -> List<FailedDocking> {
   far_rows = far_work(harvest)
+  clear_records(edit harvest, far_rows)
+
+  // The robots go one at a time, since a dock that's closed for one may leave the next in the last.
   var failures = List<FailedDocking>()
   for index, was in before {
-    robot = harvest.robots()[index]
-    edit duty = harvest.duties[index]
-    edit clocks = @clocks[index]
-    if robot.is_in_service() and not needs_dock(robot, far_rows) { duty.has_closed_dock = false }
-
-    // A dock that was kept because it was the last is tried afresh once another is open.
-    needed = needed_dock(robot, harvest.field, far_rows)
-    if duty.dead_dock is some(dead) and (needed != dead or not harvest.field.is_last_open(dead)) {
-      duty.dead_dock = none
-      clocks.docking = none
-    }
-
-    if robot.contact is :silent or clocks.docking?.dock != needed { clocks.docking = none }
-    if edit clocks.docking is some(docking) and not was.has_order_to_move() {
-      docking.time += elapsed
-    }
-
-    dock = needed else continue
-    if robot.contact is not :answering { continue }
-    if clocks.note_gain(dock, robot.known()) { duty.dead_dock = none }
-    if duty.dead_dock is none and clocks.docking is some(docking) and docking.time >= @limit {
-      failures.push(FailedDocking { robot: index, dock, outcome: @act(edit harvest, index, dock) })
+    needed = needed_dock(harvest.robots()[index], harvest.field, far_rows)
+    @forget_dead_dock(edit harvest, index, needed)
+    match @clocks[index].time_docking(was, harvest.robots()[index], needed, elapsed) {
+      :unknown => {}
+      :gaining => harvest.duties[index].dead_dock = none
+      :stalled(dock, time) => if time >= @limit and harvest.duties[index].dead_dock is none {
+        failures.push(FailedDocking {
+          robot: index,
+          dock,
+          outcome: @act(edit harvest, index, dock),
+        })
+      }
     }
   }
 
   failures
+}
+
+// A robot that has had all that it needs is no longer under suspicion for a dock that was closed.
+fn clear_records(edit harvest: Harvest, far_rows: [RowCrop]) {
+  for index, robot in harvest.fleet.robots {
+    if robot.is_in_service() and not needs_dock(robot, far_rows) {
+      harvest.duties[index].has_closed_dock = false
+    }
+  }
+}
+
+// A dead dock that was kept because it was the last is forgotten once its robot doesn't need it,
+// and tried afresh once another is open.
+fn Watch.forget_dead_dock(edit self, edit harvest: Harvest, index: Size, needed: Int?) {
+  dead = harvest.duties[index].dead_dock else return
+  if needed == dead and harvest.field.is_last_open(dead) { return }
+  harvest.duties[index].dead_dock = none
+  @clocks[index].docking = none
 }
 
 // Returns the open dock that the robot is in, if it needs charge or unloading and isn't stuck.
@@ -143,17 +157,33 @@ fn needed_dock(robot: Robot, field: Field, far_rows: [RowCrop]) -> Int? {
   if field.is_open(dock) and needs_dock(robot, far_rows) { dock } else { none }
 }
 
-// Starts the docking's clock if it has none. Returns whether the reading has reset one that it had.
-fn Clocks.note_gain(edit self, dock: Int, now: Reading) -> Bool {
+// Runs the docking's clock over a round. `needed` is the dock that the robot is in and needs.
+fn Clocks.time_docking(
+  edit self,
+  was: Robot,
+  now: Robot,
+  needed: Int?,
+  elapsed: Duration,
+) -> Progress {
+  if now.contact is :silent or @docking?.dock != needed { @docking = none }
+  if edit @docking is some(docking) and not was.has_order_to_move() { docking.time += elapsed }
+
+  dock = needed else return :unknown
+  if now.contact is not :answering { return :unknown }
+  @note_reading(dock, now.known())
+}
+
+// Starts the docking's clock if it has none, and resets it if the reading shows a gain.
+fn Clocks.note_reading(edit self, dock: Int, now: Reading) -> Progress {
   best = @docking else {
     @docking = Docking { dock, highest: now.charge, lowest: now.tray, time: 0s }
-    return false
+    return :unknown
   }
 
-  if now.charge <= best.highest and now.tray >= best.lowest { return false }
+  if now.charge <= best.highest and now.tray >= best.lowest { return :stalled(dock, best.time) }
   highest = max(best.highest, now.charge)
   @docking = Docking { dock, highest, lowest: min(best.lowest, now.tray), time: 0s }
-  true
+  :gaining
 }
 
 // Decides what follows from a failed docking, and does it.
