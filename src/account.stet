@@ -1,9 +1,10 @@
 // The supervisor's running account: where the time has gone, and what's holding things up.
 import unicode
-import /share/field { meters }
+import /share/field { Place, meters }
 import ./harvest { Duty, Harvest }
 import ./reach { is_too_far }
 import ./robot { Robot }
+import ./task { Task }
 import ./timesheet { Activity, activity }
 
 pub fn account(harvest: Harvest) -> Text {
@@ -52,7 +53,10 @@ fn time_table(harvest: Harvest) -> Text {
   var rows: List<List<Text>> = [header]
   for index, robot in harvest.robots() { rows.push(cells(robot, harvest.duties[index])) }
   rows.push(totals)
-  unicode.format_table(rows, [unicode.Align.left] + List.filled(10, unicode.Align.right))
+
+  // The first and last columns hold words, and those between them hold numbers.
+  numbers = List.filled(header.size - 2, unicode.Align.right)
+  unicode.format_table(rows, [unicode.Align.left] + numbers + [unicode.Align.left])
 }
 
 fn cells(robot: Robot, duty: Duty) -> List<Text> {
@@ -73,49 +77,61 @@ fn status(robot: Robot) -> Text {
   "{activity(robot).name}, {place.describe()}"
 }
 
+type Area = row(Int) | dock(Int) | everywhere
+
+fn Area.describe(self) -> Text {
+  match self {
+    :row(number) => "row {number}"
+    :dock(number) => "dock {number}"
+    :everywhere => "every row and dock"
+  }
+}
+
+// What a robot keeps others out of. `sent_to` is none if that's where it stands.
+data Blocked { stands_in: Area?, sent_to: Area? }
+
+fn blocked_by(place: Place, task: Task) -> Blocked {
+  stands_in: Area? = match place {
+    :row(row, _) => :row(row.number)
+    :dock(dock) => :dock(dock)
+    :yard | :headland(_) => none
+  }
+
+  sent_to: Area? = match task {
+    :pick(job) => :row(job.row.number)
+    :leave_row(row, _) => :row(row.number)
+    :dock(dock) => :dock(dock)
+    :unknown => :everywhere
+    :idle | :go_to_yard => none
+  }
+
+  Blocked { stands_in, sent_to: if sent_to == stands_in { none } else { sent_to } }
+}
+
 // Says where to look for a silent robot, and what it's keeping others out of.
 pub fn silence(robot: Robot) -> Text {
   place = robot.place()
     else return "{robot.name} has never answered. It blocks every row and dock until it's found."
 
-  var blocked = List<Text>()
-  if place is :row(row, _) { blocked.push("row {row.number}") }
-  if robot.task.track() is some(track) { blocked.push_unique("row {track.row}") }
-  if place is :dock(dock) { blocked.push("dock {dock}") }
-  if robot.task is :dock(dock) { blocked.push_unique("dock {dock}") }
-
+  Blocked { stands_in, sent_to } = blocked_by(place, robot.task)
   last_seen = "{robot.name} is silent, and was last heard from {place.describe()}."
-  if robot.task is :unknown {
+  if sent_to == :everywhere {
     return "{last_seen} It may be anywhere, and blocks every row and dock until it's found."
   }
 
-  if blocked.is_empty() { return last_seen }
-  "{last_seen} It blocks {blocked.join(" and ")} until it's found."
+  rows_first = [stands_in, sent_to].filter_map(area => area).sorted_by(area => area is :dock(_))
+  if rows_first.is_empty() { return last_seen }
+  names = rows_first.map(area => area.describe())
+  "{last_seen} It blocks {names.join(" and ")} until it's found."
 }
 
 // Says where a stuck robot is, and what it's keeping others out of.
 pub fn sticking(robot: Robot) -> Text {
   place = robot.known().place
-  stands_in: Text? = match place {
-    :row(row, _) => "row {row.number}"
-    :dock(dock) => "dock {dock}"
-    :yard | :headland(_) => none
-  }
-
-  sent_to: Text? = match robot.task {
-    :pick(job) => "row {job.row.number}"
-    :leave_row(row, _) => "row {row.number}"
-    :dock(dock) => "dock {dock}"
-    :unknown => "every row and dock"
-    :idle | :go_to_yard => none
-  }
-
+  Blocked { stands_in, sent_to } = blocked_by(place, robot.task)
   var blocked = List<Text>()
-  if stands_in is some(name) { blocked.push("{name} until it's freed") }
-  if sent_to is some(name) and sent_to != stands_in {
-    blocked.push("{name} until it confirms the stop")
-  }
-
+  if stands_in is some(area) { blocked.push("{area.describe()} until it's freed") }
+  if sent_to is some(area) { blocked.push("{area.describe()} until it confirms the stop") }
   if blocked.is_empty() { blocked.push("no row or dock") }
   "{robot.name} is stuck at {place.describe()}. It blocks {blocked.join(", and ")}."
 }
