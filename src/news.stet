@@ -4,14 +4,17 @@ import /share/field { meters }
 import ./account { closure, silence, sticking }
 import ./docks { GivingWay }
 import ./harvest { Harvest }
+import ./radio { Answer }
 import ./robot { Robot }
 import ./watch { FailedDocking }
 
+// The last three parameters have the reasons for what happened, which the states don't show.
 pub fn between(
   before: Harvest,
   after: Harvest,
+  answers: [Answer],
+  failures: [FailedDocking],
   given_way: [GivingWay],
-  failures: [FailedDocking] = [],
 ) -> List<Text> {
   var lines = failures.map(failure => failed_docking(failure, after.robots()[failure.robot].name))
   picked_before = picked_rows(before)
@@ -19,9 +22,19 @@ pub fn between(
     if not picked_before.has(row) { lines.push("Row {row} is picked.") }
   }
 
+  var failed_polls = List<Text>()
   for index, robot in after.robots() {
-    if change_of_contact(before.robots()[index], robot) is some(line) { lines.push(line) }
-    if robot.is_stuck and not before.robots()[index].is_stuck { lines.push(sticking(robot)) }
+    was = before.robots()[index]
+    if was.contact is not :silent and robot.contact is :silent {
+      lines.push(silence(robot))
+      if answers[index] is :unheard(why) {
+        failed_polls.push("The last poll of {robot.name} failed: {why}")
+      }
+    } else if was.contact is :silent | :removed and robot.contact is :answering {
+      lines.push("{robot.name} is answering again, from {robot.known().place.describe()}.")
+    }
+
+    if robot.is_stuck and not was.is_stuck { lines.push(sticking(robot)) }
     if before.duties[index].recall is none and after.duties[index].recall is some(recall) {
       lines.push("{robot.name} is recalled, because {recall.reason}.")
     }
@@ -33,7 +46,7 @@ pub fn between(
     lines.push(giving_way(after.robots()[pair.leaver], after.robots()[pair.waiter]))
   }
 
-  lines
+  lines + failed_polls
 }
 
 // While a robot has a job in a row, its next answer may put some of that back.
@@ -66,15 +79,6 @@ fn failed_docking(failure: FailedDocking, name: Str) -> Text {
 fn giving_way(leaver: Robot, waiter: Robot) -> Text {
   reason = "{waiter.name} is waiting with less than half the reserve"
   "{leaver.name} gives way at {leaver.known().place.describe()}, because {reason}."
-}
-
-fn change_of_contact(before: Robot, after: Robot) -> Text? {
-  if before.contact is not :silent and after.contact is :silent { return silence(after) }
-  if before.contact is :silent | :removed and after.contact is :answering {
-    return "{after.name} is answering again, from {after.known().place.describe()}."
-  }
-
-  none
 }
 
 fn new_order(robot: Robot) -> Text? {

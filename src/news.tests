@@ -7,8 +7,10 @@ test "each change is told once" {
   expect round(edit harvest, [stopped(1, :yard)]).news
     == ["ada picks row 1, from 0.0 m to 100.0 m."]
   expect round(edit harvest, [moving(2, :row(row_1, 100))]).news == []
-  expect long_round(edit harvest, [none]).news
-    == ["ada is silent, and was last heard from row 1 at 1.0 m. It blocks row 1 until it's found."]
+  expect long_round(edit harvest, [none]).news == [
+    "ada is silent, and was last heard from row 1 at 1.0 m. It blocks row 1 until it's found.",
+    "The last poll of ada failed: it hung up",
+  ]
   expect long_round(edit harvest, [none]).news == []
   expect round(edit harvest, [stopped(3, :row(row_1, 10_000), tray: 99)]).news == [
     "Row 1 is picked.",
@@ -36,4 +38,13 @@ test "a row isn't called picked until the last answer on its job" {
 
   expect round(edit harvest, [stopped(2, :row(row_1, 10_000))]).news
     == ["Row 1 is picked.", "ada leaves row 1."]
+}
+
+test "why a poll failed is told after the rest of the round's news" {
+  var harvest = harvest_with([:yard, :yard], rows: [row_1])
+  expect long_round(edit harvest, [none, stopped(1, :yard)]).news == [
+    "ada is silent, and was last heard from the yard.",
+    "bo picks row 1, from 0.0 m to 100.0 m.",
+    "The last poll of ada failed: it hung up",
+  ]
 }

@@ -6,6 +6,7 @@ import ./fleet { Fleet }
 import ./harvest { Duty, Harvest }
 import ./news
 import ./planner
+import ./radio { Answer }
 import ./report { Reading, Report }
 import ./robot { Robot }
 import ./task { Task }
@@ -77,6 +78,14 @@ pub fn add_unheard(edit harvest: Harvest, name: Str = "unheard") {
   harvest.duties.push(Duty {})
 }
 
+pub fn over_radio(answers: [Report?]) -> List<Answer> {
+  answers.map(answer => if answer is some(report) {
+    Answer.heard(report)
+  } else {
+    :unheard("it hung up")
+  })
+}
+
 // After a round, the next polls carry these orders, the robots hold these tasks, and the supervisor
 // has been told this news.
 pub data Played { orders: List<Order?>, tasks: List<Task>, news: List<Text> }
@@ -96,7 +105,7 @@ pub fn round(
   Played {
     orders: harvest.robots().map(robot => robot.poll().order),
     tasks: harvest.robots().map(robot => robot.task),
-    news: news.between(before, harvest, given_way),
+    news: news.between(before, harvest, over_radio(answers), failures: [], given_way),
   }
 }
 

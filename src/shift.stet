@@ -147,13 +147,7 @@ fn Shift.play_round(edit self) {
   // A row or a dock has to be on record as taken before a robot is sent there, or anyone is told.
   @logbook.save(@harvest)
 
-  for line in replies + news.between(before, @harvest, given_way, failures) { @say(line) }
-  for index, robot in @harvest.robots() {
-    has_fallen_silent = robot.contact is :silent and before.robots()[index].contact is not :silent
-    if has_fallen_silent and answers[index] is :unheard(why) {
-      @say("The last poll of {robot.name} failed: {why}")
-    }
-  }
+  for line in replies + news.between(before, @harvest, answers, failures, given_way) { @say(line) }
 }
 
 // Sends each robot its order, and records its answer.

@@ -4,7 +4,7 @@ import ./commands { obey }
 import ./news
 import ./planner
 import ./report { Report }
-import ./samples { at, harvest_with, moving, row_2, stopped }
+import ./samples { at, harvest_with, moving, over_radio, row_2, stopped }
 
 // A keeper whose limit is a minute, and whose polls are a second apart.
 type Bench { harvest: Harvest, watch: Watch, told: List<Text> = [] }
@@ -18,7 +18,7 @@ fn Bench.round(edit self, answers: [Report?]) {
   @harvest.record(answers, 1s, silent_after: 10s)
   failures = @watch.review(edit @harvest, before.robots(), 1s)
   given_way = planner.plan(edit @harvest)
-  @told.append(news.between(before, @harvest, given_way, failures))
+  @told.append(news.between(before, @harvest, over_radio(answers), failures, given_way))
 }
 
 fn Bench.ada(self) -> read Robot { @harvest.robots()[0] }
