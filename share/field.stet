@@ -41,7 +41,7 @@ pub fn Field.open_dock_count(self) -> Int { @docks - @closed_docks.count(dock =>
 
 pub fn Field.is_last_open(self, dock: Int) -> Bool { @is_open(dock) and @open_dock_count() == 1 }
 
-pub fn Field.is_working_dock(self, place: Place) -> Bool { place is :dock(dock) and @is_open(dock) }
+pub fn Field.is_in_open_dock(self, place: Place) -> Bool { place is :dock(dock) and @is_open(dock) }
 
 pub fn Place.is_home(self) -> Bool { self is :yard | :dock(_) }
 

@@ -5,7 +5,7 @@ import ./samples { add_unheard, harvest_with, moving, row_1, stopped }
 test "the account shows each robot's time, and what's holding things up" {
   distant = Row { number: 2, mouth: 500_000, length: 5000 }
   var harvest = harvest_with([:yard], rows: [row_1, distant])
-  _ = planner.plan(edit harvest)
+  _ = planner.plan(edit harvest, quick_unload: false)
   add_unheard(edit harvest, "bo")
   harvest.record([moving(2, :row(row_1, 100)), stopped(0, :dock(1), 50_000)], 5s, 10s)
   harvest.record([moving(2, :row(row_1, 100)), stopped(1, :dock(1), 50_000)], 0s, 10s)
@@ -27,7 +27,7 @@ test "the account shows each robot's time, and what's holding things up" {
 
 test "a robot that falls silent on its way blocks the row that it was sent to" {
   var harvest = harvest_with([:headland(300)])
-  _ = planner.plan(edit harvest)
+  _ = planner.plan(edit harvest, quick_unload: false)
   harvest.record([none], 10s, 10s)
   expect silence(harvest.robots()[0])
     == "ada is silent, and was last heard from the headland at 3.0 m. It blocks row 1 until it's found."
@@ -80,7 +80,7 @@ test "a stuck robot is listed, and its time counts as stuck unless it's silent" 
 test "a stuck robot is said to block where it stands, and where it was sent until it has stopped" {
   var harvest = harvest_with([:dock(1), :row(row_1, 0), :yard, :yard], docks: 2)
   expect harvest.fleet.try_assign(2, :dock(2))
-  _ = planner.plan(edit harvest)
+  _ = planner.plan(edit harvest, quick_unload: false)
   harvest.fleet.hear(3, stopped(harvest.robots()[3].number, :yard))
   for index in 0..4 { harvest.fleet.mark_stuck(index) }
   expect harvest.robots().map(robot => sticking(robot)) == [

@@ -15,7 +15,7 @@ test "only a silent robot can be marked as found" {
 
 test "finish brings a picker home, and leaves the rest of its row" {
   var harvest = harvest_with([:yard])
-  _ = planner.plan(edit harvest)
+  _ = planner.plan(edit harvest, quick_unload: false)
   _ = obey(edit harvest, "finish")
   steps: List<(Report, Order)> = [
     (moving(2, :row(row_1, 500)), :stop),

@@ -15,7 +15,7 @@ pub const shortest_job = 100
 const shortest_to_share = 2000
 
 // Gives a job to each robot that's free for one, and the first choice to the best charged.
-pub fn hand_out_jobs(edit harvest: Harvest, quick_unload: Bool = false) {
+pub fn hand_out_jobs(edit harvest: Harvest, quick_unload: Bool) {
   claim forgets_nothing(old harvest.fleet, harvest.fleet)
   claim stays_in_field(old harvest, harvest.fleet)
   claim if sends_none_to_closed_docks(old harvest) { sends_none_to_closed_docks(harvest) }

@@ -6,7 +6,7 @@ fn job(row: Row, from: Centimeters, to: Centimeters, reached: Centimeters = 0) -
 }
 
 fn tasks_given(edit harvest: Harvest) -> List<Task> {
-  hand_out_jobs(edit harvest)
+  hand_out_jobs(edit harvest, quick_unload: false)
   harvest.robots().map(robot => robot.task)
 }
 

@@ -3,7 +3,7 @@ import /share/field { Field }
 import ./crop { RowCrop }
 import ./fleet { forgets_nothing }
 import ./harvest {
-  Harvest, keeps_books, leaves_none_in_old_docks, sends_none_out_too_soon,
+  Harvest, keeps_books, rests_only_in_open_docks, sends_none_out_too_soon,
   sends_none_to_closed_docks, stays_in_field,
 }
 import ./levels { can_set_out, is_rested, is_running_out }
@@ -18,7 +18,7 @@ pub data GivingWay { leaver: Size, waiter: Size }
 // The free docks go to the front of the queue. For those that are left waiting, there are three
 // reasons to put a robot out of its dock. They differ in who may leave, who goes first, and how
 // many have to.
-pub fn share_out(edit harvest: Harvest, quick_unload: Bool = false) -> List<GivingWay> {
+pub fn share_out(edit harvest: Harvest, quick_unload: Bool) -> List<GivingWay> {
   claim forgets_nothing(old harvest.fleet, harvest.fleet)
   claim stays_in_field(old harvest, harvest.fleet)
   claim if sends_none_to_closed_docks(old harvest) { sends_none_to_closed_docks(harvest) }
@@ -26,7 +26,7 @@ pub fn share_out(edit harvest: Harvest, quick_unload: Bool = false) -> List<Givi
     sends_none_out_too_soon(harvest, quick_unload)
   }
 
-  claim if leaves_none_in_old_docks(old harvest) { leaves_none_in_old_docks(harvest) }
+  claim if rests_only_in_open_docks(old harvest) { rests_only_in_open_docks(harvest) }
   claim leaves_none_in_danger(harvest.fleet.robots, harvest.field)
 
   review_docks_owed(edit harvest, quick_unload)
@@ -152,7 +152,7 @@ fn put_out(edit harvest: Harvest, leaver: Size) {
 // Returns the positions of the robots that pass the test, of those that are ready in open docks.
 fn docked(harvest: Harvest, may_leave: fn(Robot) -> Bool) -> List<Size> {
   positions_of(harvest.robots(), robot => {
-    robot.is_ready() and harvest.field.is_working_dock(robot.known().place) and may_leave(robot)
+    robot.is_ready() and harvest.field.is_in_open_dock(robot.known().place) and may_leave(robot)
   })
 }
 
@@ -203,7 +203,7 @@ fn is_expected_to_leave(robot: Robot) -> Bool { is_sent_away(robot) and not robo
 
 // This one doesn't hold after a missed poll. It's for putting out the rested, who lose nothing.
 fn is_heard_leaving(robot: Robot, field: Field) -> Bool {
-  is_sent_away(robot) and robot.is_in_service() and field.is_working_dock(robot.known().place)
+  is_sent_away(robot) and robot.is_in_service() and field.is_in_open_dock(robot.known().place)
 }
 
 fn is_sent_away(robot: Robot) -> Bool { robot.task is :pick(_) | :go_to_yard }

@@ -6,7 +6,7 @@ import ./samples {
 import ./task { Task }
 
 fn tasks_given(edit harvest: Harvest) -> List<Task> {
-  _ = share_out(edit harvest)
+  _ = share_out(edit harvest, quick_unload: false)
   harvest.robots().map(robot => robot.task)
 }
 
@@ -32,7 +32,7 @@ test "a robot that's still charging keeps its dock" {
 test "nobody waits on a silent robot that was leaving its dock" {
   var harvest = harvest_with([:dock(1), :dock(2), :yard], docks: 2)
   harvest.fleet.hear(2, stopped(1, :yard, tray: 1))
-  _ = share_out(edit harvest)
+  _ = share_out(edit harvest, quick_unload: false)
   harvest.fleet.miss(0, 10s, 10s)
   expect tasks_given(edit harvest) == [:go_to_yard, :go_to_yard, :idle]
 }
@@ -65,7 +65,7 @@ test "one robot gives way for each in danger that no free dock will serve" {
   free = each(0..=2)
   var harvest =
     charged([(:dock(1), 20_000), (:dock(2), 30_000), (:yard, 4000), (:yard, 3000)], docks: 2 + free)
-  given_way = share_out(edit harvest).map(pair => (pair.leaver, pair.waiter))
+  given_way = share_out(edit harvest, quick_unload: false).map(pair => (pair.leaver, pair.waiter))
   expected: List<List<(Size, Size)>> = [[(1, 3), (0, 2)], [(1, 2)], []]
   expect given_way == expected[free]
 }
@@ -105,12 +105,12 @@ test "a stuck robot doesn't give way, and its dock isn't being vacated" {
   expect tasks_given(edit harvest) == [:idle, :go_to_yard, :idle]
   harvest.fleet.mark_stuck(1)
   if each(false, true) { harvest.fleet.hear(1, stopped(3, :dock(2), 30_000)) }
-  expect share_out(edit harvest) == [GivingWay { leaver: 0, waiter: 2 }]
+  expect share_out(edit harvest, quick_unload: false) == [GivingWay { leaver: 0, waiter: 2 }]
 }
 
 test "nobody waits on a stuck robot that was leaving its dock" {
   var harvest = charged([(:dock(1), full), (:dock(2), full), (:yard, 40_000)], docks: 2)
-  _ = share_out(edit harvest)
+  _ = share_out(edit harvest, quick_unload: false)
   harvest.fleet.mark_stuck(0)
   expect tasks_given(edit harvest) == [:go_to_yard, :go_to_yard, :idle]
 }
@@ -140,7 +140,7 @@ test "with quick unloading, the same robots give way, and the same in danger are
   }
 
   var quick = copy plain
-  expect share_out(edit quick, quick_unload: true) == share_out(edit plain)
+  expect share_out(edit quick, quick_unload: true) == share_out(edit plain, quick_unload: false)
   is_fruit_waiting =
     plain.robots().any(robot => robot.known().place is :yard and robot.known().tray > 0)
   for index, robot in plain.robots() {
@@ -152,7 +152,7 @@ test "with quick unloading, the same robots give way, and the same in danger are
   }
 }
 
-test "whoever is docked, one that can go leaves for each with fruit, in the ticket's order" {
+test "whoever is docked, one that can go leaves for each with fruit, the best charged first" {
   states: [(MilliwattHours, Percent)] = [
     (59_999, 0),
     (60_000, 0),

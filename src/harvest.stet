@@ -23,8 +23,8 @@ pub data Duty {
   timesheet: Timesheet = Timesheet.new(),
   recall: Recall? = none,  // It gets no work until it's unloaded and charged.
   picked: Int = 0,         // in centimeters, as is the next
-  // A quick turnaround clears this too, or the robot would seem half spent as it set out.
-  picked_since_rest: Int = 0,
+  // A trip ends when the robot is home and could set out again, whether or not it's rested.
+  picked_this_trip: Int = 0,
   // A dock was closed for doing nothing for it, since it was last rested or freed.
   has_closed_dock: Bool = false,
   // It's in this dock, which is doing nothing for it, and was kept open because it's the last.
@@ -32,6 +32,9 @@ pub data Duty {
   // It's waiting with fruit, and a robot that would have kept its dock has left that for it.
   is_owed_dock: Bool = false,
 }
+
+// STATE folders have this field under its first name.
+pub Duty is Bytes { picked_this_trip as "picked_since_rest" }
 
 pub table Recall | reason: Str {
   low_battery    | "its battery is low"
@@ -61,7 +64,7 @@ pub fn Harvest.begin_again(edit self) -> Bool {
   if @fleet.robots.any(robot => robot.task is :pick(_)) { return false }
   @crop = Crop.new(@field)
   for edit duty in @duties {
-    duty = Duty { ..duty, timesheet: Timesheet.new(), picked: 0, picked_since_rest: 0 }
+    duty = Duty { ..duty, timesheet: Timesheet.new(), picked: 0, picked_this_trip: 0 }
   }
 
   true
@@ -123,7 +126,7 @@ pub spec fn sends_none_out_too_soon(harvest: Harvest, quick_unload: Bool) -> Boo
 
 // No robot that could be given a task is standing in a dock that's closed, or has been taken out
 // of FIELD.
-pub spec fn leaves_none_in_old_docks(harvest: Harvest) -> Bool {
+pub spec fn rests_only_in_open_docks(harvest: Harvest) -> Bool {
   every robot in harvest.fleet.robots {
     if robot.is_ready() and robot.reading?.place is some(:dock(dock)) {
       harvest.field.is_open(dock)
@@ -234,5 +237,5 @@ fn Harvest.settle_job(edit self, index: Size, report: Report) {
   duty.picked += gained
 
   // What's taken back may have been counted before the robot last reported from home.
-  duty.picked_since_rest = max(duty.picked_since_rest + gained, 0)
+  duty.picked_this_trip = max(duty.picked_this_trip + gained, 0)
 }

@@ -26,7 +26,7 @@ test "the supervisor is told once who gave way, and why" {
   answers: [Report?] = [stopped(1, :yard, 4999), stopped(1, :dock(1), 20_000)]
   expect round(edit harvest, answers).news
     == ["bo gives way at dock 1, because ada is waiting with less than half the reserve."]
-  expect planner.plan(edit harvest) == []
+  expect planner.plan(edit harvest, quick_unload: false) == []
 }
 
 test "a row isn't called picked until the last answer on its job" {

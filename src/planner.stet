@@ -3,7 +3,7 @@ import ./dispatch
 import ./docks { GivingWay }
 import ./fleet { forgets_nothing }
 import ./harvest {
-  Harvest, has_no_new_orders, keeps_books, leaves_none_in_old_docks, sends_none_out_too_soon,
+  Harvest, has_no_new_orders, keeps_books, rests_only_in_open_docks, sends_none_out_too_soon,
   sends_none_to_closed_docks, stays_in_field,
 }
 import ./levels { is_unloaded_and_half_charged }
@@ -12,13 +12,13 @@ import ./robot { Robot }
 
 // Each step only sees the robots that the earlier ones left without a task. Returns who gave up a
 // dock and for whom, which the new state doesn't show.
-pub fn plan(edit harvest: Harvest, quick_unload: Bool = false) -> List<GivingWay> {
+pub fn plan(edit harvest: Harvest, quick_unload: Bool) -> List<GivingWay> {
   claim keeps_books(old harvest, harvest) and harvest.is_finishing == old harvest.is_finishing
   claim harvest.field == old harvest.field
   claim forgets_nothing(old harvest.fleet, harvest.fleet)
   claim stays_in_field(old harvest, harvest.fleet)
   claim docks.leaves_none_in_danger(harvest.fleet.robots, harvest.field)
-  claim leaves_none_in_old_docks(harvest)
+  claim rests_only_in_open_docks(harvest)
   claim if has_no_new_orders(old harvest) { sends_none_to_closed_docks(harvest) }
   claim if has_no_new_orders(old harvest) { sends_none_out_too_soon(harvest, quick_unload) }
 

@@ -126,7 +126,7 @@ test "nobody comes in early for a dock that a silent robot holds" {
     harvest.record([stopped(1, :yard), stopped(1, :yard), none], 1s, 2s)
   }
 
-  _ = plan(edit harvest)
+  _ = plan(edit harvest, quick_unload: false)
   answers: [Report?] = [moving(2, at(3000), tray: 50), moving(2, :row(row_2, 3000), tray: 60), none]
   expect round(edit harvest, answers).orders == [none, none, :stop]
 }
@@ -323,7 +323,7 @@ test "a dock that's gone doesn't count as being vacated" {
 test "a silent robot in a dock that's gone doesn't hold up an early recall" {
   var harvest = harvest_with([:yard, :yard, :dock(2)])
   harvest.record([stopped(1, :yard), stopped(1, :yard), none], 2s, 2s)
-  _ = plan(edit harvest)
+  _ = plan(edit harvest, quick_unload: false)
   answers: [Report?] = [moving(2, at(3000), tray: 50), moving(2, :row(row_2, 3000), tray: 60), none]
   expect round(edit harvest, answers).orders == [none, :stop, :stop]
 }
@@ -469,7 +469,7 @@ test "a well-charged robot with no job queues, and keeps its dock until it's res
 
 test "robots that set out at 60% aren't called in early for what they picked on earlier trips" {
   var harvest = harvest_with([:dock(1), :yard])
-  for edit duty in harvest.duties { duty.picked_since_rest = 70_000 }
+  for edit duty in harvest.duties { duty.picked_this_trip = 70_000 }
   _ = quick_round(edit harvest, [stopped(1, :dock(1), 60_000), stopped(1, :yard, 60_000)])
   answers: [Report?] = [moving(2, at(10), 59_800), moving(2, :row(row_2, 10), 59_800)]
   expect quick_round(edit harvest, answers).orders == [none, none]

@@ -3,7 +3,7 @@ import /share/field { Field, Stretch }
 import ./dispatch { RowUsers, must_clear, shortest_job }
 import ./fleet { forgets_nothing, gap_behind }
 import ./harvest {
-  Harvest, Recall, has_no_new_orders, leaves_none_in_old_docks, sends_none_out_too_soon,
+  Harvest, Recall, has_no_new_orders, rests_only_in_open_docks, sends_none_out_too_soon,
   sends_none_to_closed_docks, stays_in_field,
 }
 import ./levels { can_set_out, is_rested }
@@ -16,13 +16,13 @@ import ./task { Job }
 const full_tray_percent = 95
 
 // Recalls each robot that needs a dock, and ends the recall of each that no longer does.
-pub fn review_recalls(edit harvest: Harvest, quick_unload: Bool = false) {
+pub fn review_recalls(edit harvest: Harvest, quick_unload: Bool) {
   for index, robot in harvest.fleet.robots {
     if not robot.is_in_service() { continue }
     edit duty = harvest.duties[index]
     if is_trip_over(robot.known(), harvest.field, quick_unload) {
       duty.recall = none
-      duty.picked_since_rest = 0
+      duty.picked_this_trip = 0
     } else if duty.recall is none {
       duty.recall = need(robot)
     }
@@ -31,7 +31,7 @@ pub fn review_recalls(edit harvest: Harvest, quick_unload: Bool = false) {
 
 fn is_trip_over(now: Reading, field: Field, quick_unload: Bool) -> Bool {
   if is_rested(now) { return now.place.is_home() }
-  can_set_out(now, quick_unload) and (now.place is :yard or field.is_working_dock(now.place))
+  can_set_out(now, quick_unload) and (now.place is :yard or field.is_in_open_dock(now.place))
 }
 
 // A picker's job ends before its charge does, so its battery is only judged once it has stopped.
@@ -67,7 +67,7 @@ fn percent_spent(harvest: Harvest, index: Size) -> Int? {
   if duty.recall is not none or not robot.is_in_service() { return none }
   budget = try robot.cautious_budget()
   (row, picked) = try robot.task.picked_by(budget.place)
-  done = duty.picked_since_rest
+  done = duty.picked_this_trip
   to_come = max(budget.reach(row, picked.to), 1)
   max(Int(robot.known().tray), 100 * done / (done + to_come))
 }
@@ -78,7 +78,7 @@ fn spare_docks(harvest: Harvest) -> Int {
   var spare = harvest.field.open_dock_count()
   for index, robot in harvest.robots() {
     reading = robot.reading else continue
-    has_dock = harvest.field.is_working_dock(reading.place)
+    has_dock = harvest.field.is_in_open_dock(reading.place)
       or robot.task is :dock(dock) and harvest.field.is_open(dock)
     is_coming = harvest.duties[index].recall is not none
       or robot.task.track() is none and needs_dock(robot, far_rows)
@@ -162,7 +162,7 @@ pub fn bring_back(edit harvest: Harvest) {
     }
   }
 
-  claim leaves_none_in_old_docks(harvest)
+  claim rests_only_in_open_docks(harvest)
 
   for index in 0..harvest.robots().size {
     robot = harvest.robots()[index]

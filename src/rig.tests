@@ -200,11 +200,11 @@ fn Trial.review(edit self, before: [Robot]) {
 }
 
 fn plan_without_stagger(edit harvest: Harvest) {
-  recall.review_recalls(edit harvest)
+  recall.review_recalls(edit harvest, quick_unload: false)
   recall.interrupt(edit harvest)
-  dispatch.hand_out_jobs(edit harvest)
+  dispatch.hand_out_jobs(edit harvest, quick_unload: false)
   recall.bring_back(edit harvest)
-  _ = share_out(edit harvest)
+  _ = share_out(edit harvest, quick_unload: false)
 }
 
 // Plays a round, in which a job may only be called off to clear the way for another robot, or once

@@ -17,7 +17,7 @@ fn Bench.round(edit self, answers: [Report?]) {
   before = copy @harvest
   @harvest.record(answers, 1s, silent_after: 10s)
   failures = @watch.review(edit @harvest, before.robots(), 1s)
-  given_way = planner.plan(edit @harvest)
+  given_way = planner.plan(edit @harvest, quick_unload: false)
   @told.append(news.between(before, @harvest, over_radio(answers), failures, given_way))
 }
 
