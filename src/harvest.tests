@@ -1,5 +1,9 @@
 import /share/field { Place }
-import ./samples { harvest_with, moving, row_1, row_2, stopped, stretch }
+import ./account { account }
+import ./samples {
+  full, harvest_with, moving, on_second_job, pick, round, row_1, row_2, row_of_80_m, stopped,
+  stretch,
+}
 import ./task { Job }
 
 fn picking_far_half() -> Harvest {
@@ -46,13 +50,27 @@ test "nothing is crossed off past a job's end, in another row, or for a robot wi
   expect harvest.duties.map(duty => duty.picked) == [0, 1000]
 }
 
-test "a new harvest clears the account, but keeps the fleet and its recalls" {
-  var harvest = picking_far_half()
-  harvest.record([stopped(2, :row(row_1, 7000))], 1s, 10s)
-  harvest.duties[0].recall = :full_tray
-  fleet_before = copy harvest.fleet
-  expect harvest.begin_again()
-  expect harvest.duties == [Duty { recall: :full_tray }] and harvest.fleet == fleet_before
+test "what one wrong answer crossed off is put back by the next" {
+  var harvest = on_second_job(row_of_80_m, 500)
+  for depth in [1500, each(4520, 8000), 1540] {
+    expect round(edit harvest, [moving(3, :row(row_of_80_m, depth))]).orders == [none]
+  }
+
+  expect harvest.duties[0].picked == 1540 and account(harvest).contains("Left to pick: 64.6 m")
+  expect round(edit harvest, [stopped(3, :row(row_of_80_m, 2400), tray: 100)]).orders
+    == [:leave_row]
+  expect round(edit harvest, [stopped(4, :yard)]).orders == [pick(1, stretch(2400, 8000))]
+}
+
+test "a wrong answer just before a restart is put right by the one that confirms the stop" {
+  var harvest = on_second_job(row_of_80_m, 500)
+  for depth in [1500, each(4520, 8000)] {
+    _ = round(edit harvest, [moving(3, :row(row_of_80_m, depth))])
+  }
+
+  harvest.fleet.resume(200, full / 10)
+  expect round(edit harvest, [stopped(4, :row(row_of_80_m, 1540))]).orders
+    == [pick(1, stretch(1540, 8000))]
 }
 
 // These are close together, so that answers often fall near the job's ends and where it began.
@@ -93,4 +111,13 @@ test "the crop and the account go by the last answer from a job's row, whatever 
     expect harvest.crop.rows.map(crop => crop.unpicked) == [left, [stretch(0, 10_000)]]
     expect harvest.duties[0].picked == picked_to - from
   }
+}
+
+test "a new harvest clears the account, but keeps the fleet and its recalls" {
+  var harvest = picking_far_half()
+  harvest.record([stopped(2, :row(row_1, 7000))], 1s, 10s)
+  harvest.duties[0].recall = :full_tray
+  fleet_before = copy harvest.fleet
+  expect harvest.begin_again()
+  expect harvest.duties == [Duty { recall: :full_tray }] and harvest.fleet == fleet_before
 }

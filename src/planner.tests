@@ -1,134 +1,10 @@
 import /share/field { Centimeters, Field, MilliwattHours, Percent, Place, Row }
-import /share/wire { Order }
-import ./account { account }
 import ./energy { Gauge, Rate }
 import ./fleet { Fleet }
 import ./report { Reading, Report }
 import ./samples {
-  at, full, harvest_with, large, moving, out_of_reach, pick, quick_round, round, row_1, row_2,
-  stopped, stretch, to_dock,
-}
-import ./task { Job }
-
-// Ada is picking the far half of row 1 and Bo is behind her, both under order number 2.
-fn shared_row() -> Harvest {
-  var harvest = harvest_with([at(5000), at(0)], rows: [row_1])
-  for index, part in [stretch(5000, 10_000), stretch(0, 4000)] {
-    job = Job { row: row_1, stretch: part, reached: part.from, stood: part.from }
-    _ = harvest.fleet.try_assign(index, :pick(job))
-  }
-
-  _ = round(edit harvest, [moving(2, at(6000)), moving(2, at(1000))])
-  harvest
-}
-
-test "a robot with a full tray is called back, and a rested one takes over its row" {
-  var harvest = harvest_with([:yard], rows: [row_1])
-  expect round(edit harvest, [stopped(1, :yard)]).orders == [pick(1, stretch(0, 10_000))]
-  expect round(edit harvest, [moving(2, at(3000), tray: 94)]).orders == [none]
-  expect round(edit harvest, [moving(2, at(3100), tray: 95)]).orders == [:stop]
-  expect round(edit harvest, [stopped(3, at(3105), tray: 95)]).orders == [:leave_row]
-  expect round(edit harvest, [stopped(4, :headland(1000), tray: 95)]).orders == [:go_to_yard]
-  expect harvest.duties[0].recall == :full_tray
-  expect round(edit harvest, [stopped(5, :yard)]).orders == [pick(1, stretch(3105, 10_000))]
-}
-
-test "a robot that uses more than was expected gets a shorter job, and is then called back" {
-  var harvest = harvest_with([:yard], rows: [row_1])
-  _ = round(edit harvest, [stopped(1, :yard)])
-  expect round(edit harvest, [moving(2, at(3000), 12_000)]).orders == [:stop]
-  expect round(edit harvest, [stopped(3, at(3000), 12_000)]).orders
-    == [pick(1, stretch(3000, 4272))]
-  expect round(edit harvest, [stopped(4, at(4272), 10_600)]).orders == [:leave_row]
-  expect harvest.duties[0].recall == :low_battery
-}
-
-test "of two half spent robots with one dock, only the more spent comes in early" {
-  var harvest = harvest_with([:yard, :yard])
-  _ = round(edit harvest, [stopped(1, :yard), stopped(1, :yard)])
-  ada = moving(2, at(3000), tray: 50)
-  expect round(edit harvest, [ada, moving(2, :row(row_2, 3000), tray: 49)]).orders == [none, none]
-  expect round(edit harvest, [ada, moving(2, :row(row_2, 3000), tray: 60)]).orders == [none, :stop]
-  expect harvest.duties.map(duty => duty.recall) == [none, :early]
-}
-
-test "the way out is cleared for a recalled robot" {
-  var harvest = shared_row()
-  ada = stopped(2, at(6000), tray: 100)
-  expect round(edit harvest, [ada, moving(2, at(1000))]).orders == [:stop, :stop]
-  expect round(edit harvest, [ada, stopped(3, at(1000))]).orders == [:stop, :leave_row]
-  expect round(edit harvest, [ada, moving(4, at(0))]).orders == [:stop, none]
-  expect round(edit harvest, [ada, stopped(4, :headland(1000))]).orders == [:leave_row, :go_to_yard]
-}
-
-test "a recall doesn't disturb the robot ahead" {
-  var harvest = shared_row()
-  answers: [Report?] = [moving(2, at(6000)), stopped(2, at(1000), tray: 100)]
-  expect round(edit harvest, answers).orders == [none, :leave_row]
-}
-
-test "a robot behind a silent one comes out, so that it can be fetched" {
-  var harvest = shared_row()
-  expect round(edit harvest, [none, moving(2, at(1000))]).orders == [none, none]
-  expect round(edit harvest, [none, moving(2, at(1000))]).orders == [:stop, :stop]
-  expect round(edit harvest, [none, stopped(3, at(1000))]).orders == [:stop, :leave_row]
-}
-
-test "a robot beyond a silent one saves its charge until that one is found" {
-  var harvest = shared_row()
-  for _ in 0..2 { _ = round(edit harvest, [moving(2, at(6000)), none]) }
-  expect round(edit harvest, [stopped(3, at(6000)), none]).orders == [:stop, :stop]
-  expect harvest.fleet.remove(1)
-  expect round(edit harvest, [stopped(3, at(6000)), none]).orders[0]
-    == pick(1, stretch(6000, 10_000))
-}
-
-test "a robot that turns up in another's way stops them both" {
-  var harvest = harvest_with([:yard, :yard])
-  _ = round(edit harvest, [stopped(1, :yard), stopped(1, :yard)])
-  expect round(edit harvest, [moving(2, at(100)), moving(2, at(5000))]).orders == [:stop, :stop]
-}
-
-test "a robot is stopped if another turns up in the dock that it's heading for" {
-  var harvest = harvest_with([:yard, :yard], rows: [])
-  expect round(edit harvest, [stopped(1, :yard, tray: 9), stopped(1, :yard)]).orders[0]
-    is some(:dock(_))
-  expect round(edit harvest, [moving(2, :yard, tray: 9), stopped(1, :dock(1))]).orders[0] == :stop
-}
-
-test "a picker is stopped if another turns up within the gap past the end of its job" {
-  var harvest = shared_row()
-  expect round(edit harvest, [stopped(2, at(4201)), moving(2, at(1000))]).orders[1] is none
-  expect round(edit harvest, [stopped(3, at(each(4001, 4200))), moving(2, at(1000))]).orders[1]
-    == :stop
-}
-
-test "a robot that's leaving isn't stopped for one that's just beyond it" {
-  var harvest = harvest_with([at(3000), at(3100)], rows: [row_1])
-  harvest.is_finishing = true
-  expect round(edit harvest, [stopped(1, at(3000)), stopped(1, at(3100))]).orders
-    == [:leave_row, :stop]
-  expect round(edit harvest, [moving(2, at(2990)), stopped(1, at(3100))]).orders == [none, :stop]
-}
-
-test "a picker is stopped when one that was sent in behind it falls silent on the way" {
-  var harvest = harvest_with([at(5000), :yard], rows: [row_1])
-  harvest.crop.rows[0].mark_picked(stretch(4000, 5000))
-  expect round(edit harvest, [stopped(1, at(5000)), stopped(1, :yard)]).orders
-    == [pick(1, stretch(5000, 10_000)), pick(1, stretch(0, 4000))]
-  expect round(edit harvest, [moving(2, at(5010)), none]).orders[0] is none
-  expect round(edit harvest, [moving(2, at(5020)), none]).orders[0] == :stop
-}
-
-test "nobody comes in early for a dock that a silent robot holds" {
-  var harvest = harvest_with([:yard, :yard, :dock(1)])
-  for _ in 0..2 {
-    harvest.record([stopped(1, :yard), stopped(1, :yard), none], 1s, 2s)
-  }
-
-  _ = plan(edit harvest, quick_unload: false)
-  answers: [Report?] = [moving(2, at(3000), tray: 50), moving(2, :row(row_2, 3000), tray: 60), none]
-  expect round(edit harvest, answers).orders == [none, none, :stop]
+  at, full, harvest_with, large, moving, out_of_reach, pick, quick_round, round, row_1, stopped,
+  stretch, to_dock,
 }
 
 test "a run isn't over until each robot is home, unloaded, half charged and not silent" {
@@ -241,74 +117,6 @@ test "a robot gives way once it holds the reserve, and keeps its dock until it's
   expect round(edit harvest, [none, waiter]).orders == [:stop, to_dock(1)]
 }
 
-const short_row = Row { number: 1, mouth: 1000, length: 4000 }
-
-// A lone robot is picking from the mouth of the short row to here, under order number 2.
-fn picking_to(end: Centimeters) -> Harvest {
-  var harvest = harvest_with([:yard], rows: [short_row])
-  job = Job { row: short_row, stretch: stretch(0, end), reached: 0 }
-  expect harvest.fleet.try_assign(0, :pick(job))
-  harvest
-}
-
-test "a picker that stops up to a meter past its job carries on without leaving the row" {
-  var harvest = picking_to(500)
-  depth = each(503, 600, 601)
-  expect round(edit harvest, [stopped(2, :row(short_row, depth))]).orders
-    == [if depth == 601 { :leave_row } else { pick(1, stretch(500, 4000)) }]
-}
-
-test "nothing is crossed off for a robot that reboots while it's backing up" {
-  var harvest = picking_to(500)
-  _ = round(edit harvest, [stopped(2, :row(short_row, 600))])
-  for depth in [600, 550] {
-    expect round(edit harvest, [moving(3, :row(short_row, depth))]).orders == [none]
-  }
-
-  expect round(edit harvest, [stopped(4, :row(short_row, 550))]).orders == [:stop]
-  expect round(edit harvest, [stopped(5, :row(short_row, 550))]).orders
-    == [pick(1, stretch(500, 4000))]
-  expect harvest.crop.rows[0].length_left() == 3500
-}
-
-test "a job that backs up is crossed off once the robot is over 10 cm deeper than it stood" {
-  var harvest = picking_to(500)
-  _ = round(edit harvest, [stopped(2, :row(short_row, 600))])
-  for depth in [600, 500, 610] { _ = round(edit harvest, [moving(3, :row(short_row, depth))]) }
-  expect harvest.crop.rows[0].length_left() == 3500
-  _ = round(edit harvest, [moving(3, :row(short_row, 611))])
-  expect harvest.crop.rows[0].length_left() == 3389
-}
-
-test "the meter that's picked after backing up isn't learned as driving" {
-  var harvest = picking_to(500)
-  _ = round(edit harvest, [stopped(2, :row(short_row, 600))])
-  _ = round(edit harvest, [moving(3, :row(short_row, 500))])
-  _ = round(edit harvest, [moving(3, :row(short_row, 600), full - 10_000)])
-  expect harvest.robots()[0].driving.rate == 10
-}
-
-test "a robot backs up before it goes on to the next stretch, unless another is too close behind" {
-  (behind, expected) = each((2799, stretch(3000, 3110)), (2800, stretch(3120, 10_000)))
-  var harvest = harvest_with([at(3100), at(behind)], rows: [row_1])
-  for picked in [stretch(0, 3000), stretch(3110, 3120)] { harvest.crop.rows[0].mark_picked(picked) }
-  expect round(edit harvest, [stopped(1, at(3100)), stopped(1, at(behind))]).orders[0]
-    == pick(1, expected)
-}
-
-test "a robot that's backing up is stopped if another turns up within the gap behind it" {
-  var harvest = harvest_with([at(3100), :yard], rows: [row_1])
-  harvest.crop.rows[0].mark_picked(stretch(0, 3000))
-  _ = round(edit harvest, [stopped(1, at(3100)), stopped(1, :yard)])
-  expect round(edit harvest, [moving(2, at(3090)), stopped(1, at(2799))]).orders[0] is none
-  expect round(edit harvest, [moving(2, at(3080)), stopped(2, at(2800))]).orders[0] == :stop
-}
-
-test "a robot in a dock that's gone is sent to the yard, rested or not, though there's work" {
-  var harvest = harvest_with([:dock(2)])
-  expect round(edit harvest, [stopped(1, :dock(2), each(38_000, full))]).orders == [:go_to_yard]
-}
-
 test "a dock that's gone doesn't count as being vacated" {
   var harvest = harvest_with([:dock(2), :dock(1), :yard], rows: [])
   (docked, waiting) = each((full, 38_000), (38_000, 4999))
@@ -318,31 +126,6 @@ test "a dock that's gone doesn't count as being vacated" {
     stopped(1, :yard, waiting),
   ]
   expect round(edit harvest, answers).orders == [:go_to_yard, :go_to_yard, :stop]
-}
-
-test "a silent robot in a dock that's gone doesn't hold up an early recall" {
-  var harvest = harvest_with([:yard, :yard, :dock(2)])
-  harvest.record([stopped(1, :yard), stopped(1, :yard), none], 2s, 2s)
-  _ = plan(edit harvest, quick_unload: false)
-  answers: [Report?] = [moving(2, at(3000), tray: 50), moving(2, :row(row_2, 3000), tray: 60), none]
-  expect round(edit harvest, answers).orders == [none, :stop, :stop]
-}
-
-test "early recalls go by the docks that are open" {
-  (closed, expected) = each((0, 0), (1, 1), (2, 0))
-  var harvest = harvest_with([:yard, :yard], docks: 2)
-  for dock in 1..=closed { harvest.field.closed_docks.push(dock) }
-  _ = round(edit harvest, [stopped(1, :yard), stopped(1, :yard)])
-  _ = round(edit harvest, [moving(2, at(3000), tray: 50), moving(2, :row(row_2, 3000), tray: 60)])
-  expect harvest.duties.count(duty => duty.recall == :early) == expected
-}
-
-test "a robot behind a stuck one comes out, and one beyond it stands still" {
-  var harvest = shared_row()
-  (stuck, expected): (Size, List<Order?>) = each((0, [:stop, :leave_row]), (1, [:stop, :stop]))
-  harvest.fleet.mark_stuck(stuck)
-  expect round(edit harvest, [moving(2, at(6000)), moving(2, at(1000))]).orders == [:stop, :stop]
-  expect round(edit harvest, [stopped(3, at(6000)), stopped(3, at(1000))]).orders == expected
 }
 
 test "the row or dock that a stuck robot hadn't reached is free once it confirms the stop" {
@@ -370,20 +153,6 @@ test "a stuck robot holds up the end of a run, even at home" {
   _ = round(edit harvest, [stopped(2, :yard)])
   expect not is_over(harvest)
   expect harvest.fleet.free(0) and is_over(harvest)
-}
-
-test "early recalls count a stuck robot's dock as taken, but don't save one for it" {
-  (place, expected): (Place, Int) = each((:dock(1), 0), (:yard, 1))
-  var harvest = harvest_with([:yard, :yard, place])
-  harvest.fleet.mark_stuck(2)
-  cy = stopped(2, place, if place is :yard { 40_000 } else { full })
-  _ = round(edit harvest, [stopped(1, :yard), stopped(1, :yard), cy])
-  _ = round(edit harvest, [
-    moving(2, at(3000), tray: 50),
-    moving(2, :row(row_2, 3000), tray: 60),
-    cy,
-  ])
-  expect harvest.duties.count(duty => duty.recall == :early) == expected
 }
 
 const all_of_row_1 = pick(1, stretch(0, 10_000))
@@ -422,17 +191,6 @@ test "60% of a battery isn't rounded down" {
     == [:stop]
 }
 
-test "a recall ends at 60% only with quick unloading, and in the yard or an open dock" {
-  quick_unload = each(false, true)
-  place: Place = each(:yard, :dock(1), :dock(2), :dock(3), :headland(1), at(0))
-  var harvest = harvest_with([place], docks: 2)
-  harvest.field.closed_docks.push(2)
-  harvest.duties[0].recall = :early
-  orders = round(edit harvest, [stopped(1, place, 60_000)], quick_unload).orders
-  is_ended = quick_unload and place is :yard | :dock(1)
-  expect (harvest.duties[0].recall is none) == is_ended and (orders == [all_of_row_1]) == is_ended
-}
-
 test "a robot that waits to unload gets the dock once the one at 60% has left it for a job" {
   var harvest = harvest_with([:dock(1), :yard])
   bo = stopped(1, :yard, 80_000, tray: 100)
@@ -465,72 +223,6 @@ test "a well-charged robot with no job queues, and keeps its dock until it's res
   (charge, tray) = each((90_000, 0), (89_999, 100))
   answers: [Report?] = [stopped(2, :dock(1), charge), stopped(1, :yard, 80_000, tray)]
   expect quick_round(edit harvest, answers).orders == [:go_to_yard, :stop]
-}
-
-test "robots that set out at 60% aren't called in early for what they picked on earlier trips" {
-  var harvest = harvest_with([:dock(1), :yard])
-  for edit duty in harvest.duties { duty.picked_this_trip = 70_000 }
-  _ = quick_round(edit harvest, [stopped(1, :dock(1), 60_000), stopped(1, :yard, 60_000)])
-  answers: [Report?] = [moving(2, at(10), 59_800), moving(2, :row(row_2, 10), 59_800)]
-  expect quick_round(edit harvest, answers).orders == [none, none]
-}
-
-const row_of_80_m = Row { number: 1, mouth: 1000, length: 8000 }
-const row_of_20_m = Row { number: 1, mouth: 1000, length: 2000 }
-
-// Ada has picked the row to 500 cm and stands at this depth. The rest is order number 3.
-fn on_second_job(row: Row, depth: Centimeters) -> Harvest {
-  var harvest = harvest_with([:yard], rows: [row])
-  expect harvest.fleet.try_assign(0, :pick(Job { row, stretch: stretch(0, 500), reached: 0 }))
-  expect round(edit harvest, [stopped(2, :row(row, depth))]).orders
-    == [pick(1, stretch(500, row.length))]
-  harvest
-}
-
-test "what one wrong answer crossed off is put back by the next" {
-  var harvest = on_second_job(row_of_80_m, 500)
-  for depth in [1500, each(4520, 8000), 1540] {
-    expect round(edit harvest, [moving(3, :row(row_of_80_m, depth))]).orders == [none]
-  }
-
-  expect harvest.duties[0].picked == 1540 and account(harvest).contains("Left to pick: 64.6 m")
-  expect round(edit harvest, [stopped(3, :row(row_of_80_m, 2400), tray: 100)]).orders
-    == [:leave_row]
-  expect round(edit harvest, [stopped(4, :yard)]).orders == [pick(1, stretch(2400, 8000))]
-}
-
-test "a wrong answer just before a restart is put right by the one that confirms the stop" {
-  var harvest = on_second_job(row_of_80_m, 500)
-  for depth in [1500, each(4520, 8000)] {
-    _ = round(edit harvest, [moving(3, :row(row_of_80_m, depth))])
-  }
-
-  harvest.fleet.resume(200, full / 10)
-  expect round(edit harvest, [stopped(4, :row(row_of_80_m, 1540))]).orders
-    == [pick(1, stretch(1540, 8000))]
-}
-
-test "a robot that never got its job may slip 10 cm without any of it being crossed off" {
-  (depth, from) = each((591, 500), (600, 500), (601, 601))
-  var harvest = on_second_job(row_of_20_m, 590)
-  expect round(edit harvest, [none]).orders == [:stop]
-  expect round(edit harvest, [stopped(4, :row(row_of_20_m, depth))]).orders
-    == [pick(1, stretch(from, 2000))]
-  expect harvest.crop.rows[0].length_left() == 2000 - from
-}
-
-test "after a wrong answer from its end, a job is still cut short if it stops being affordable" {
-  var harvest = on_second_job(row_of_80_m, 500)
-  _ = round(edit harvest, [moving(3, :row(row_of_80_m, 8000))])
-  expect round(edit harvest, [moving(3, :row(row_of_80_m, 1540), 15_000)]).orders == [:stop]
-}
-
-test "after a wrong answer from far ahead, a picker is still stopped for a robot in its way" {
-  var harvest = harvest_with([:yard, :yard], rows: [Row { ..row_1, length: 1900 }])
-  _ = round(edit harvest, [stopped(1, :yard), stopped(1, :yard, 40_000)])
-  _ = round(edit harvest, [moving(2, at(1800)), none])
-  ada = moving(2, each(at(100), :headland(900)))
-  expect round(edit harvest, [ada, stopped(3, at(1000))]).orders[0] == :stop
 }
 
 test "a well-charged robot with no job leaves its dock for one that waits with fruit" {

@@ -9,10 +9,11 @@ import ./planner
 import ./radio { Answer }
 import ./report { Reading, Report }
 import ./robot { Robot }
-import ./task { Task }
+import ./task { Job, Task }
 
 pub const row_1 = Row { number: 1, mouth: 1000, length: 10_000 }
 pub const row_2 = Row { number: 2, mouth: 1200, length: 10_000 }
+pub const row_of_80_m = Row { number: 1, mouth: 1000, length: 8000 }
 pub const out_of_reach = Row { number: 1, mouth: 10_000_000, length: 100 }
 
 // These are the capacities of the usual battery, and of two others.
@@ -116,4 +117,13 @@ pub fn quick_round(edit harvest: Harvest, answers: [Report?]) -> Played {
 // A robot that misses this one poll falls silent.
 pub fn long_round(edit harvest: Harvest, answers: [Report?]) -> Played {
   round(edit harvest, answers, elapsed: silent_after)
+}
+
+// Ada has picked the row to 500 cm and stands at this depth. The rest is order number 3.
+pub fn on_second_job(row: Row, depth: Centimeters) -> Harvest {
+  var harvest = harvest_with([:yard], rows: [row])
+  expect harvest.fleet.try_assign(0, :pick(Job { row, stretch: stretch(0, 500), reached: 0 }))
+  expect round(edit harvest, [stopped(2, :row(row, depth))]).orders
+    == [pick(1, stretch(500, row.length))]
+  harvest
 }
