@@ -4,7 +4,9 @@ import /share/field { MilliwattHours, Percent, Place }
 import ./commands { obey }
 import ./docks { share_out }
 import ./report { Reading, Report }
-import ./samples { full, harvest_with, large, stopped }
+import ./samples {
+  full, harvest_with, large, moving, out_of_reach, quick_round, round, stopped, to_dock,
+}
 
 fn order_served(waiting: [(MilliwattHours, Percent)], quick_unload: Bool) -> Text {
   order_of(waiting.map(((charge, tray)) => stopped(1, :yard, charge, tray)), quick_unload)
@@ -27,6 +29,8 @@ fn order_of(waiting: [Report], quick_unload: Bool) -> Text {
     harvest.fleet.hear(index, stopped(2, :headland(100)))
   }
 }
+
+// ---- The emptiest first, and those that only top up last ----
 
 test "the emptiest batteries get the docks" {
   var harvest = harvest_with([:yard, :yard, :yard, :yard], docks: 2)
@@ -53,6 +57,8 @@ test "a small robot that only tops up queues behind a large one with fruit or le
   expect harvest.robots()[served].task == :dock(1)
 }
 
+// ---- Robots that only unload ----
+
 test "with quick unloading, a robot with fruit and 60% goes ahead of an emptier one" {
   expect order_served([(30_000, 0), (60_000, each(1, 96))], quick_unload: true) == "bo ada"
   expect order_served([(30_000, 0), (59_999, 96)], quick_unload: true) == "ada bo"
@@ -74,6 +80,39 @@ test "those that an unloader passes keep their order" {
 test "an unloader doesn't pass a robot in danger" {
   expect order_served([(80_000, 100), (4999, 0), (5000, 0)], quick_unload: true) == "bo ada cy"
 }
+
+// ---- A dock that was given up for fruit ----
+
+test "a dock that's given up for fruit goes to fruit, unless there's danger or the option is gone" {
+  (charge, quick_unload, served) = each((30_000, true, 1), (4999, true, 2), (30_000, false, 2))
+  var harvest = harvest_with([:dock(1), :yard, :yard], rows: [out_of_reach])
+  bo = stopped(1, :yard, 55_000, tray: 96)
+  expect quick_round(edit harvest, [
+    stopped(1, :dock(1), 60_000),
+    bo,
+    stopped(1, :yard, 30_000),
+  ]).orders == [:go_to_yard, :stop, :stop]
+  answers: [Report?] = [stopped(2, :yard, 60_000), bo, stopped(1, :yard, charge)]
+  expect round(edit harvest, answers, quick_unload).orders[served] == to_dock(1)
+}
+
+test "a low robot that waits too puts no second robot out, and is next once the fruit is served" {
+  var harvest = harvest_with([:dock(1), :dock(2), :yard, :yard], rows: [out_of_reach], docks: 2)
+  (ada, cy) = (stopped(1, :dock(1), 60_000), stopped(1, :yard, 55_000, tray: 96))
+  di = stopped(1, :yard, 30_000)
+  _ = quick_round(edit harvest, [ada, stopped(1, :dock(2), 70_000), cy, di])
+  expect quick_round(edit harvest, [ada, moving(2, :dock(2), 70_000), cy, di]).orders
+    == [:stop, none, :stop, :stop]
+  expect quick_round(edit harvest, [ada, stopped(2, :yard, 70_000), cy, di]).orders
+    == [:stop, :stop, to_dock(2), :stop]
+
+  harvest.field.docks = 3
+  bo = stopped(2, :yard, 55_000, tray: 10)
+  expect quick_round(edit harvest, [ada, bo, stopped(2, :dock(2), 55_000, tray: 96), di]).orders[3]
+    == to_dock(3)
+}
+
+// ---- The whole order, against a plain model ----
 
 table Battery | mwh: MilliwattHours {
   tiny        | 8000  // It can be in danger with over half its charge.

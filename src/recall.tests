@@ -4,8 +4,8 @@ import /share/wire { Order }
 import ./planner { plan }
 import ./report { Report }
 import ./samples {
-  at, full, harvest_with, moving, on_second_job, pick, quick_round, round, row_1, row_2,
-  row_of_80_m, stopped, stretch,
+  all_of_row_1, at, full, harvest_with, moving, on_second_job, pick, quick_round, round, row_1,
+  row_2, row_of_80_m, stopped, stretch,
 }
 
 fn shared_row() -> Harvest {
@@ -62,7 +62,7 @@ test "a recall ends at 60% only with quick unloading, and in the yard or an open
   orders = round(edit harvest, [stopped(1, place, 60_000)], quick_unload).orders
   is_ended = quick_unload and place is :yard | :dock(1)
   expect (harvest.duties[0].recall is none) == is_ended
-  expect (orders == [pick(1, stretch(0, 10_000))]) == is_ended
+  expect (orders == [all_of_row_1]) == is_ended
 }
 
 // ---- Early recalls ----

@@ -29,6 +29,8 @@ pub fn pick(row: Int, stretch: Stretch) -> Order {
   :pick(Pick { row, from_cm: stretch.from, to_cm: stretch.to })
 }
 
+pub const all_of_row_1 = pick(1, stretch(0, 10_000))
+
 pub fn to_dock(dock: Int) -> Order { :dock(Dock { dock }) }
 
 // It keeps a tenth of its battery in reserve, and can pick about seven rows on the rest.
