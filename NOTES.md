@@ -72,6 +72,6 @@ Runs
 - A silent or stuck robot holds up the end of a run, even after `finish`, and so does one that needs a dock while they're all closed or dead. A missed poll doesn't.
 - If the keeper can't save or print, it stops the robots and exits. Output that's merely unread holds nothing up, and past 16 MB it's dropped and counted.
 - A keeper that is killed, or can't save, loses the account's time since its last save.
-- A robot that's being told to stop counts as waiting. So does the time for which the keeper was frozen, unless a poll was pending then. In that case it goes under what each robot was last doing.
+- A robot that's being told to stop counts as waiting. So does one that was on the move when the keeper froze for `--silent-after` or longer, unless any robot's poll was pending. Then the time goes under what it was last doing.
 - A STATE folder belongs to one list of rows and robots' names. The other settings may change between runs, and hold from the start of the next. The first guesses only count in a new folder.
 - `--new-harvest` keeps the learned rates and all that's known of stuck robots and failed docks, and is refused while a robot may still be picking.
