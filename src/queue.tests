@@ -1,5 +1,3 @@
-// The robots wait in the yard with these charges and trays, until the only dock is opened. Returns
-// their names in the order in which they're given it.
 import /share/field { MilliwattHours, Percent, Place }
 import ./commands { obey }
 import ./docks { share_out }
@@ -8,6 +6,8 @@ import ./samples {
   full, harvest_with, large, moving, out_of_reach, quick_round, round, stopped, to_dock,
 }
 
+// The robots wait in the yard with these charges and trays, until the only dock is opened. Returns
+// their names in the order in which they're given it.
 fn order_served(waiting: [(MilliwattHours, Percent)], quick_unload: Bool) -> Text {
   order_of(waiting.map(((charge, tray)) => stopped(1, :yard, charge, tray)), quick_unload)
 }

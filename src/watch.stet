@@ -120,11 +120,8 @@ fn Watch.check_docks(
       :unknown => {}
       :gaining => harvest.duties[index].dead_dock = none
       :stalled(dock, time) => if time >= @limit and harvest.duties[index].dead_dock is none {
-        failures.push(FailedDocking {
-          robot: index,
-          dock,
-          outcome: @act(edit harvest, index, dock),
-        })
+        outcome = @act(edit harvest, index, dock)
+        failures.push(FailedDocking { robot: index, dock, outcome })
       }
     }
   }
