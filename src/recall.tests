@@ -1,4 +1,3 @@
-// Ada is picking the far half of row 1 and Bo is behind her, both under order number 2.
 import /share/field { Place, Row }
 import /share/wire { Order }
 import ./planner { plan }
@@ -8,6 +7,7 @@ import ./samples {
   row_2, row_of_80_m, stopped, stretch,
 }
 
+// Ada is picking the far half of row 1 and Bo is behind her, both under order number 2.
 fn shared_row() -> Harvest {
   var harvest = harvest_with([at(5000), at(0)], rows: [row_1])
   for index, part in [stretch(5000, 10_000), stretch(0, 4000)] {
